@@ -1,0 +1,52 @@
+import time
+import ./boat { Boat }
+import ./plan { Contact, Container, Day, Load, Plan, clock_at }
+import ./river { FuelStop, Place, Reach, River }
+import ./sun { Position }
+
+pub fn day_to(id: Int, destination: Size?) -> Day {
+  Day { id, destination, departure: clock_at(7, 0), check_in: clock_at(18, 0), contact_id: 1 }
+}
+
+// A three-day trip that passes, with figures that are easy to work by hand.
+//
+//     Base --60 km-- Village --30 km-- Plot, upstream all the way out, against 5 km/h
+//
+// The load is 400 kg, at which the boat makes 20 km/h: 15 upstream and 25 downstream. It burns 10
+// liters an hour, so the legs take 40, 20, 12 and 24 liters, and 120 at the start leaves 24.
+pub fn small_trip() -> Plan {
+  Plan {
+    title: "Small trip",
+    start: time.Date { year: 2027, month: 2, day: 11 },
+    zone: :central,
+    river: River {
+      base_name: "Base",
+      base_position: Position { latitude: -3.119, longitude: -60.0217 },
+      reaches: [
+        Reach { from: 0, to: Place { name: "Village" }, km: 60, current: 5, heading: :upstream },
+        Reach { from: 1, to: Place { name: "Plot" }, km: 30, current: 5, heading: :upstream },
+      ],
+    },
+    days: [day_to(1, 2), day_to(2, none), day_to(3, 0)],
+    boat: Boat { name: "Skiff", light_speed: 24, laden_speed: 16, max_load: 800, burn_rate: 10 },
+    containers: [Container { name: "Jerrycan", count: 6, liters: 20 }],
+    starting_fuel: 120,
+    reserve: 20,
+    refuel_minutes: 30,
+    crew: [Load { name: "Ana", kg: 60 }, Load { name: "Beto", kg: 80 }],
+    cargo: [Load { name: "Gear", kg: 170 }],
+    contacts: [
+      Contact { id: 1, name: "Marta", phone: "555 0101" },
+      Contact { id: 2, name: "Davi" },
+    ],
+    device: "Satellite phone",
+    grace_minutes: 120,
+  }
+}
+
+// The same trip with less fuel at the start, and a fuel stop at the village.
+pub fn trip_with_stop(starting_fuel: river.Liters, stop: FuelStop) -> Plan {
+  var trip = Plan { ..small_trip(), starting_fuel }
+  trip.river.reaches[0].to.fuel = stop
+  trip
+}

@@ -1,0 +1,86 @@
+// Everything that the team enters on the form.
+import json { Json }
+import time { Date, TimeOfDay }
+import unicode
+import ./boat { Boat, Tenths }
+import ./fuel { Tanks }
+import ./river { Liters, River }
+import ./sun { Zone }
+
+// Gasoline weighs about this many grams a liter.
+const fuel_density = 750
+
+pub type Kg = Int where 0 <= it <= 100_000, "Enter 0 to 100,000 kg, in whole kilograms."
+pub type Count = Int where 1 <= it <= 999, "Enter 1 to 999."
+pub type Wait = Int where 0 <= it <= 1440, "Enter 0 to 1,440 minutes."
+pub type EngineHours = Tenths where 0 <= it <= 12, "Enter 0 to 12 hours."
+
+pub data Load is Json { name: Text = "", kg: Kg = 0 }
+pub data Container is Json { name: Text = "", count: Count = 1, liters: Liters = 0 }
+
+// Someone who stays behind and expects to hear from the team.
+pub data Contact is Json { key id: Int, name: Text = "", phone: Text = "" }
+
+// A day with no destination is a working day, which ends where the day before did. `departure`
+// only counts on a day of travel, and `engine_hours` and `samples` only on a working day.
+pub data Day is Json {
+  key id: Int,
+  destination: Size? = none,
+  departure: TimeOfDay,
+  activity: Text = "",
+  engine_hours: EngineHours = 0,
+  samples: Kg = 0,
+  check_in: TimeOfDay,
+  contact_id: Int? = none,
+}
+
+pub data Plan is Json {
+  title: Text,
+  start: Date,
+  zone: Zone,
+  river: River,
+  days: List<Day>,
+  boat: Boat,
+  containers: List<Container>,
+  starting_fuel: Liters,
+  reserve: Liters,
+  refuel_minutes: Wait,
+  crew: List<Load>,
+  cargo: List<Load>,
+  contacts: List<Contact>,
+  device: Text,
+  grace_minutes: Wait,
+} where every day in days { (day.destination else 0) <= river.reaches.size }
+
+pub fn is_named(name: Str) -> Bool { not unicode.trim(name).is_empty() }
+
+pub fn minute_of(clock: TimeOfDay) -> Int { clock.hour * 60 + clock.minute }
+
+pub fn clock_at(hour: Int, minute: Int) -> TimeOfDay {
+  TimeOfDay.of(hour, minute, 0) else panic("not a time of day")
+}
+
+pub fn Plan.capacity(self) -> Size { @containers.sum(kind => kind.count * kind.liters) }
+
+pub fn Plan.tanks(self) -> Tanks {
+  Tanks { capacity: @capacity(), start: @starting_fuel, reserve: @reserve }
+}
+
+// The containers always count as full, so that finding more fuel can never slow the boat.
+pub fn Plan.fuel_weight(self) -> Size { (@capacity() * fuel_density).ceil_div(1000) }
+
+pub fn Plan.starting_load(self) -> Size {
+  @crew.sum(person => person.kg) + @cargo.sum(item => item.kg) + @fuel_weight()
+}
+
+// Days are counted from 0 here, and from 1 on the page.
+pub fn Plan.date_of(self, day: Size) -> Date { time.date(@start.start_of_day() + 24h * day) }
+
+// The instant at which the plan's clock shows this many minutes after the start of a day.
+pub fn Plan.moment(self, day: Size, minute: Int) -> Moment {
+  @start.start_of_day() + 24h * day + 1m * minute + 1h * @zone.hours_behind_utc
+}
+
+pub fn Plan.daylight(self, day: Size, place: Size) -> sun.Daylight {
+  sun.daylight(@river.position_near(place), @date_of(day), @zone)
+}
