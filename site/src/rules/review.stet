@@ -1,0 +1,145 @@
+// Decides whether a plan passes, and says what's wrong with it if it doesn't.
+import ./fuel { lasts }
+import ./nights { CheckIn, check_ins }
+import ./plan { Plan, is_named }
+import ./river { base }
+import ./voyage { Leg, Run, steps_of }
+
+pub type Problem =
+  | no_trip
+  | not_home(place: Size)
+  | no_crew
+  | no_device
+  | no_contact(day: Size)
+  | overfilled
+  | overloaded(run: Run)
+  | no_headway(run: Run)
+  | reserve_broken(leg: Size)
+  | dark_departure(leg: Leg)
+  | dark_arrival(leg: Leg)
+  | early_check_in(leg: Leg)
+
+// `legs` is empty if the boat can't make headway somewhere.
+pub data Review { check_ins: List<CheckIn>, legs: List<Leg>, problems: List<Problem> }
+
+pub fn Review.passes(self) -> Bool { @problems.is_empty() }
+
+pub fn review(plan: Plan) -> Review {
+  claim result.check_ins == check_ins(plan)
+  claim if result.passes() {
+    result.legs == (voyage.legs(plan) catch _ { [] })
+  }
+
+  // The reserve is whole after every leg, without any unconfirmed fuel.
+  claim if result.passes() {
+    plan.starting_fuel <= plan.capacity()
+      and lasts(plan.tanks(), plan.starting_fuel, steps_of(result.legs))
+  }
+
+  // Someone with a name expects every check-in, and the last one is from the base.
+  claim if result.passes() {
+    every check_in in result.check_ins { check_in.contact is some(who) and is_named(who.name) }
+  }
+
+  claim if result.passes() { result.check_ins.last()?.place == base }
+
+  // The boat is never overloaded, and never leaves or reaches a place in the dark.
+  claim if result.passes() {
+    every leg in result.legs {
+      leg.run.load <= plan.boat.max_load
+        and not leaves_in_dark(plan, leg)
+        and not arrives_in_dark(plan, leg)
+    }
+  }
+
+  nightly = check_ins(plan)
+  paperwork = paperwork_problems(plan, nightly)
+  legs = voyage.legs(plan) catch stuck {
+    return Review {
+      check_ins: nightly,
+      legs: [],
+      problems: [Problem.no_headway(stuck.run)] + paperwork,
+    }
+  }
+
+  problems =
+    fuel_problems(plan, legs) + load_problems(plan, legs) + timing_problems(plan, legs, nightly)
+  Review { check_ins: nightly, legs, problems: problems + paperwork }
+}
+
+fn fuel_problems(plan: Plan, legs: [Leg]) -> List<Problem> {
+  claim result.is_empty()
+    == (plan.starting_fuel <= plan.capacity()
+      and lasts(plan.tanks(), plan.starting_fuel, steps_of(legs)))
+
+  tanks = plan.tanks()
+  var found = List<Problem>()
+  if tanks.start > tanks.capacity { found.push(:overfilled) }
+  if fuel.first_shortfall(tanks, tanks.loaded(), steps_of(legs)) is some(leg) {
+    found.push(:reserve_broken(leg))
+  }
+
+  found
+}
+
+fn load_problems(plan: Plan, legs: [Leg]) -> List<Problem> {
+  claim result.is_empty() == every leg in legs { leg.run.load <= plan.boat.max_load }
+
+  first = legs.first_where(leg => leg.run.load > plan.boat.max_load) else return []
+  [:overloaded(first.run)]
+}
+
+pub fn leaves_in_dark(plan: Plan, leg: Leg) -> Bool {
+  not leg.run.is_local() and leg.departs < plan.daylight(leg.run.day, leg.run.hop.from).sunrise
+}
+
+pub fn arrives_in_dark(plan: Plan, leg: Leg) -> Bool {
+  not leg.run.is_local() and not plan.daylight(leg.run.day, leg.run.hop.to).covers(leg.arrives())
+}
+
+// Each kind is reported once a day, since one late leg makes all those after it late.
+fn timing_problems(plan: Plan, legs: [Leg], nightly: [CheckIn]) -> List<Problem> {
+  claim if result.is_empty() {
+    every leg in legs {
+      not leaves_in_dark(plan, leg) and not arrives_in_dark(plan, leg)
+    }
+  }
+
+  starts = legs.filter(leg => leaves_in_dark(plan, leg))
+  arrivals = legs.filter(leg => arrives_in_dark(plan, leg))
+  calls = legs.filter(leg => not leg.run.is_local() and leg.arrives() > nightly[leg.run.day].due)
+  last_of_each_day(starts.reversed()).reversed().map(leg => Problem.dark_departure(leg))
+    + last_of_each_day(arrivals).map(leg => Problem.dark_arrival(leg))
+    + last_of_each_day(calls).map(leg => Problem.early_check_in(leg))
+}
+
+pub fn last_of_each_day(legs: [Leg]) -> List<Leg> {
+  claim result.is_empty() == legs.is_empty()
+
+  var found = List<Leg>()
+  for leg in legs {
+    if found.last()?.run.day == leg.run.day { found.pop() }
+    found.push(leg)
+  }
+
+  found
+}
+
+fn paperwork_problems(plan: Plan, nightly: [CheckIn]) -> List<Problem> {
+  claim if result.is_empty() { nightly.last()?.place == base }
+  claim if result.is_empty() {
+    every check_in in nightly { check_in.contact is not none }
+  }
+
+  var found = List<Problem>()
+  end = nightly.last()?.place else base
+  if nightly.all(check_in => check_in.is_working_day()) { found.push(:no_trip) }
+  if end != base { found.push(:not_home(end)) }
+  if plan.crew.is_empty() or plan.crew.any(person => not is_named(person.name)) {
+    found.push(:no_crew)
+  }
+
+  if not is_named(plan.device) { found.push(:no_device) }
+  unattended = nightly.filter(check_in => check_in.contact is none)
+  found + unattended.map(check_in => Problem.no_contact(check_in.day))
+}

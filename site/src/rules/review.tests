@@ -1,0 +1,79 @@
+import ./fixtures { day_to, small_trip, trip_with_stop }
+import ./plan { clock_at }
+import ./river { FuelStop }
+
+fn problems_after(change: fn(edit Plan)) -> List<Problem> {
+  var trip = small_trip()
+  change(edit trip)
+  review(trip).problems
+}
+
+test "a sound plan passes, even with nothing to spare" {
+  expect review(small_trip()).passes()
+  expect problems_after(it => it.starting_fuel = 116) == []
+  expect problems_after(it => it.starting_fuel = 115) == [:reserve_broken(3)]
+}
+
+test "a plan that needs a fuel stop passes only once the stop is confirmed" {
+  stop = FuelStop { outward: 40, homeward: 0, is_confirmed: false }
+  expect review(trip_with_stop(100, stop)).problems == [:reserve_broken(3)]
+  expect review(trip_with_stop(100, FuelStop { ..stop, is_confirmed: true })).passes()
+}
+
+test "fuel that doesn't fit in the containers can't make a plan pass" {
+  expect problems_after(it => it.starting_fuel = 121) == [:overfilled]
+  var trip = trip_with_stop(60, FuelStop { outward: 500, homeward: 0, is_confirmed: true })
+  trip.containers[0].count = 3
+  expect review(trip).problems == [:reserve_broken(3)]
+}
+
+// The trip takes six hours, and the sun is up from 06:09 to 18:21.
+test "the boat has to move between sunrise and sunset" {
+  light = small_trip().daylight(0, 2)
+  var trip = small_trip()
+  trip.days[0].check_in = clock_at(20, 0)
+  for (minute, is_fine) in [
+    (light.sunrise - 1, false),
+    (light.sunrise, true),
+    (light.sunset - 360, true),
+    (light.sunset - 359, false),
+  ] {
+    trip.days[0].departure = clock_at(minute / 60, minute % 60)
+    expect review(trip).passes() == is_fine
+  }
+}
+
+test "an arrival on the next morning is after dark, and after the check-in" {
+  [:dark_arrival(late), :early_check_in(_)] = problems_after(
+    it => it.days[0].departure = clock_at(23, 59)
+  ) else panic("expected two problems")
+  expect late.run.hop.to == 2 and late.arrives() == 1799
+}
+
+test "a check-in can't be due before the team arrives" {
+  expect problems_after(it => it.days[0].check_in = clock_at(13, 0)) == []
+  expect problems_after(it => it.days[0].check_in = clock_at(12, 59)) is [:early_check_in(_)]
+}
+
+test "samples can overload the boat on the way home" {
+  found = problems_after(it => it.days[1].samples = 401)
+  expect found.any(problem => problem is :overloaded(run) and run.day == 2 and run.load == 801)
+}
+
+test "the trip has to leave the base, and come back" {
+  expect problems_after(it => it.days = []) == [:no_trip]
+  expect problems_after(it => it.days = [day_to(1, none)]) == [:no_trip]
+  expect problems_after(it => it.days.truncate(2)) == [:not_home(2)]
+}
+
+test "everyone has to be named" {
+  expect problems_after(it => it.days[1].contact_id = none) == [:no_contact(1)]
+  expect problems_after(it => it.contacts[0].name = " ")
+    == [:no_contact(0), :no_contact(1), :no_contact(2)]
+  expect problems_after(it => it.crew[1].name = "") == [:no_crew]
+  expect problems_after(it => it.device = "") == [:no_device]
+}
+
+test "a plan on which the boat can't make headway fails" {
+  expect problems_after(it => it.river.reaches[0].current = 20) is [:no_headway(_)]
+}
