@@ -93,6 +93,7 @@ pub fn River.path(self, start: Size, end: Size) -> List<Hop> {
   var going = List<Hop>(), coming = List<Hop>(), near = start, far = end
   while near != far {
     invariant leads(going, start, near) and leads(coming, far, end)
+    decreases near + far
 
     if near > far {
       going.push(Hop { from: near, to: @reaches[near - 1].from })

@@ -1,0 +1,40 @@
+// Where to look for a team that has missed a check-in.
+import ./plan { Plan, minute_of }
+import ./review { Review }
+import ./voyage { Leg }
+
+// The search begins where the team was last heard from, and follows `legs` from there. `doubtful`
+// has the unconfirmed fuel stops on the way, at which the team may be waiting or have turned back.
+pub data Search { begin_at: Size, legs: List<Leg>, doubtful: List<Size> }
+
+// The team has been silent since the morning of day `first`, and it's now day `last`.
+pub fn search(review: Review, first: Size, last: Size) -> Search {
+  require first <= last < review.check_ins.size
+  claim result.begin_at == review.check_ins[first].woke_at
+
+  // No water that the team planned to cover in that time is left out, and no other is added.
+  claim every leg in review.legs {
+    if first <= leg.run.day <= last and not leg.run.is_local() { result.legs.has(leg) }
+  }
+
+  claim every leg in result.legs { first <= leg.run.day <= last }
+
+  legs = review.legs.filter(leg => first <= leg.run.day <= last)
+  doubtful = legs.filter(leg => leg.step.unconfirmed > 0).map(leg => leg.run.hop.from)
+  Search {
+    begin_at: review.check_ins[first].woke_at,
+    legs: legs.filter(leg => not leg.run.is_local()),
+    doubtful: Set.of(doubtful).keys(),
+  }
+}
+
+pub fn Search.km(self) -> Int { @legs.sum(leg => leg.km) }
+
+// How far the day's fastest current could carry a boat whose engine failed as it set off, by the
+// time that the team is overdue.
+pub fn drift_km(plan: Plan, review: Review, day: Size) -> Int {
+  legs = search(review, day, day).legs
+  fastest = legs.map(leg => plan.river.reach_of(leg.run.hop).current.units).max() else return 0
+  minutes = review.check_ins[day].overdue - minute_of(plan.days[day].departure)
+  (max(0, minutes) * fastest).ceil_div(600)
+}

@@ -1,0 +1,34 @@
+import ./fixtures { day_to, small_trip, trip_with_stop }
+import ./river { FuelStop }
+
+fn places(found: Search) -> List<Size> { [found.begin_at] + found.legs.map(leg => leg.run.hop.to) }
+
+test "a search follows the day's route from the place of the night before" {
+  checked = review.review(small_trip())
+  expect places(search(checked, 0, 0)) == [0, 1, 2]
+  expect places(search(checked, 1, 1)) == [2]
+  expect places(search(checked, 2, 2)) == [2, 1, 0]
+  expect search(checked, 2, 2).km() == 90
+}
+
+test "after several silent days, it begins where the team was last heard from" {
+  var trip = small_trip()
+  trip.days = [day_to(1, 1), day_to(2, 2), day_to(3, 1), day_to(4, 0)]
+  expect places(search(review.review(trip), 1, 2)) == [1, 2, 1]
+}
+
+test "an unconfirmed stop is named once, and only on the days that count on it" {
+  checked =
+    review.review(trip_with_stop(120, FuelStop { outward: 9, homeward: 9, is_confirmed: false }))
+  expect search(checked, 0, 2).doubtful == [1]
+  expect search(checked, 1, 1).doubtful == []
+}
+
+test "a boat can drift from the start of the day until it's overdue" {
+  var trip = small_trip()
+  trip.river.reaches[1].current = 5.5
+
+  // That's 13 hours, from 07:00 to 20:00, at 5.5 km/h.
+  expect drift_km(trip, review.review(trip), 0) == 72
+  expect drift_km(trip, review.review(trip), 1) == 0
+}

@@ -1,0 +1,73 @@
+// The home office's side: which check-ins have come, and whether the team is overdue.
+import json { Json }
+import ./nights { CheckIn }
+import ./plan { Plan }
+import ./review { review }
+
+// A call any earlier than this mustn't count as a check-in, or a team that rang at breakfast
+// wouldn't be missed that night.
+pub const earliest_call_minutes = 120
+
+// A call from the team, which answers the check-in of `day` and any missed ones before it.
+pub data Call is Json { day: Size, at: Moment, note: Text }
+
+// Only a plan that passes can be filed, and the copy that's filed never changes.
+pub type Filed { pub readonly plan: Plan } where review(plan).passes()
+pub Filed is Json
+
+pub fn file(plan: Plan) -> Filed? {
+  claim (result is not none) == review(plan).passes()
+  claim if result is some(filed) { identical(filed.plan, plan) }
+
+  if review(plan).passes() { Filed { plan } } else { none }
+}
+
+pub data Watch is Json { filed: Filed, calls: List<Call> = [] }
+
+// How many of the check-ins, from the first, are no longer expected.
+pub fn Watch.answered(self) -> Int {
+  if @calls.last() is some(call) { call.day + 1 } else { 0 }
+}
+
+// Each case but the last has the day of the first check-in that hasn't been answered.
+pub type Status = waiting(day: Size) | late(day: Size) | overdue(day: Size) | home
+
+// From here on, times are in minutes since the start of the trip's first day.
+pub fn minutes_into(plan: Plan, now: Moment) -> Int {
+  (now - plan.moment(0, 0)).ms().floor_div(60_000)
+}
+
+pub fn due_at(check_in: CheckIn) -> Int { check_in.day * 1440 + check_in.due }
+
+pub fn overdue_at(check_in: CheckIn) -> Int { check_in.day * 1440 + check_in.overdue }
+
+pub fn status(check_ins: [CheckIn], answered: Size, now: Int) -> Status {
+  // The team is overdue exactly when some unanswered check-in has run out of time.
+  claim (result is :overdue(_))
+    == any day in answered..check_ins.size { overdue_at(check_ins[day]) <= now }
+
+  // Silence never brings the team home, however long it lasts.
+  claim (result == :home) == (answered >= check_ins.size)
+
+  if answered >= check_ins.size { return :home }
+  unanswered = check_ins[answered..]
+  if unanswered.any(check_in => overdue_at(check_in) <= now) { return :overdue(answered) }
+  if due_at(unanswered[0]) <= now { :late(answered) } else { :waiting(answered) }
+}
+
+// The check-in that a call would answer now, which is the latest whose time has come.
+pub fn answerable(check_ins: [CheckIn], answered: Size, now: Int) -> Size? {
+  // A call never answers a check-in that's still hours away.
+  claim if result is some(day) {
+    answered <= day < check_ins.size and due_at(check_ins[day]) - now <= earliest_call_minutes
+  }
+
+  // A check-in that's due can always be answered, and then none is left that was due.
+  claim every day in answered..check_ins.size {
+    if due_at(check_ins[day]) <= now { result is some(latest) and latest >= day }
+  }
+
+  latest =
+    try check_ins.find_last_where(check_in => due_at(check_in) - now <= earliest_call_minutes)
+  if latest >= answered { latest } else { none }
+}

@@ -1,0 +1,31 @@
+import ./fixtures { small_trip }
+
+// Every check-in is due at 18:00, which is minute 1080, and is overdue two hours later.
+fn nightly() -> List<CheckIn> { nights.check_ins(small_trip()) }
+
+test "a silent team is late when its check-in is due, and overdue when the grace has run out" {
+  seen = [-9999, 1079, 1080, 1199, 1200, 999_999].map(now => status(nightly(), 0, now))
+  expect seen == [:waiting(0), :waiting(0), :late(0), :late(0), :overdue(0), :overdue(0)]
+  expect status(nightly(), 1, 1200) == :waiting(1)
+  expect status(nightly(), 3, 999_999) == :home
+}
+
+test "a call answers the latest check-in whose time has come" {
+  expect answerable(nightly(), 0, 959) is none
+  expect answerable(nightly(), 0, 960) == 0
+  expect answerable(nightly(), 1, 1300) is none
+  expect answerable(nightly(), 0, 2 * 1440 + 600) == 1
+}
+
+test "minutes are counted on the plan's clock" {
+  trip = small_trip()
+  expect minutes_into(trip, trip.moment(1, 30) + 59s) == 1470
+  expect minutes_into(trip, trip.moment(0, 0) - 1s) == -1
+}
+
+test "a plan that fails can't be filed, or loaded as if it had been" {
+  expect file(Plan { ..small_trip(), starting_fuel: 115 }) is none
+  saved = json.encode(file(small_trip()) else panic("the trip passes"))
+  expect json.try_decode<Filed>(saved) is not none
+  expect json.try_decode<Filed>(saved.replace(`"starting_fuel":120`, `"starting_fuel":115`)) is none
+}
