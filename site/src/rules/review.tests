@@ -27,7 +27,7 @@ test "fuel that doesn't fit in the containers can't make a plan pass" {
   expect review(trip).problems == [:reserve_broken(3)]
 }
 
-// The trip takes six hours, and the sun is up from 06:09 to 18:21.
+// The trip takes six hours.
 test "the boat has to move between sunrise and sunset" {
   light = small_trip().daylight(0, 2)
   var trip = small_trip()

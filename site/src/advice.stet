@@ -1,0 +1,154 @@
+// Puts a review's problems into words, with what to do about each, and adds some cautions.
+import ./rules/fuel
+import ./rules/plan { Plan, is_named, minute_of }
+import ./rules/review { Problem, Review, arrives_in_dark, last_of_each_day }
+import ./rules/voyage { Leg, Run, steps_of }
+import ./words { clock, liters, span, stretch }
+
+// An arrival this close to sunset still passes, but gets a caution.
+const dusk_minutes = 30
+
+pub table Section | label: Str {
+  river           | "River"
+  days            | "Days"
+  boat            | "Boat and fuel"
+  team            | "Team"
+}
+
+// `section` is the part of the form in which to mend it.
+pub data Note { section: Section, headline: Text, remedy: Text }
+
+fn note(section: Section, headline: Str, remedy: Str) -> Note { Note { section, headline, remedy } }
+
+pub fn problems(plan: Plan, review: Review) -> List<Note> {
+  review.problems.map(problem => explain(plan, review, problem))
+}
+
+fn explain(plan: Plan, review: Review, problem: Problem) -> Note {
+  match problem {
+    :no_trip => if plan.river.reaches.is_empty() {
+      note(:river, "There's nowhere to go yet", "Add the places along your route.")
+    } else {
+      note(:days, "The boat never leaves the base", "Add a day of travel.")
+    }
+    :not_home(place) => note(
+      :days,
+      "The plan ends at {plan.river.name(place)}",
+      "Add the days that bring the team back to {plan.river.base_name}.",
+    )
+    :no_crew => note(:team, "The crew list isn't complete", "Name everyone aboard.")
+    :no_device => note(:team, "There's no way to reach the team", "Say what it will call in on.")
+    :no_contact(day) => note(
+      if plan.contacts.any(who => is_named(who.name)) { :days } else { :team },
+      "Nobody expects the check-in on day {day + 1}",
+      "Choose a named contact for that day.",
+    )
+    :overfilled => note(
+      :boat,
+      "{liters(plan.starting_fuel)} won't fit in the containers",
+      "They hold {liters(plan.capacity())}, and only that much is counted.",
+    )
+    :overloaded(run) => note(
+      :boat,
+      "The boat is overloaded from day {run.day + 1}",
+      "It carries {run.load} kg, which is {run.load - plan.boat.max_load} kg too much.",
+    )
+    :no_headway(run) => no_headway(plan, run)
+    :reserve_broken(leg) => reserve_broken(plan, review.legs, leg)
+    :dark_departure(leg) => dark_departure(plan, leg)
+    :dark_arrival(leg) => dark_arrival(plan, review.legs, leg)
+    :early_check_in(leg) => note(
+      :days,
+      "Day {leg.run.day + 1}'s check-in comes before the team arrives",
+      "It reaches {plan.river.name(leg.run.hop.to)} at {clock(leg.arrives())}. Call later, or leave earlier.",
+    )
+  }
+}
+
+fn no_headway(plan: Plan, run: Run) -> Note {
+  current = plan.river.reach_of(run.hop).current
+  note(
+    :boat,
+    "The boat makes no headway {stretch(plan, run)} on day {run.day + 1}",
+    "It's too slow with {run.load} kg aboard, in a current of {current} km/h. No times or fuel can be worked out.",
+  )
+}
+
+fn reserve_broken(plan: Plan, legs: [Leg], index: Size) -> Note {
+  (tanks, steps, run) = (plan.tanks(), steps_of(legs), legs[index].run)
+  headline = "Fuel falls into the reserve on day {run.day + 1}, {stretch(plan, run)}"
+  carry = if fuel.least_needed(tanks, steps) is some(needed) {
+    "set out with at least {liters(needed)}"
+  } else {
+    "add containers and fill them"
+  }
+
+  if fuel.levels(tanks, steps, :stops_stocked).any(level => level.arrival < tanks.reserve) {
+    return note(:boat, headline, "Shorten the trip, or {carry}.")
+  }
+
+  stops = Set.of(legs.filter(leg => leg.step.unconfirmed > 0).map(leg => leg.run.hop.from)).keys()
+  names = stops.map(place => plan.river.name(place)).join(" and ")
+  note(:river, headline, "The trip relies on unconfirmed fuel at {names}. Confirm it, or {carry}.")
+}
+
+fn dark_departure(plan: Plan, leg: Leg) -> Note {
+  sunrise = plan.daylight(leg.run.day, leg.run.hop.from).sunrise
+  note(
+    :days,
+    "Day {leg.run.day + 1} starts in the dark, at {clock(leg.departs)}",
+    "The sun rises at {clock(sunrise)}.",
+  )
+}
+
+fn dark_arrival(plan: Plan, legs: [Leg], leg: Leg) -> Note {
+  (day, place) = (leg.run.day, leg.run.hop.to)
+  light = plan.daylight(day, place)
+  headline = "Day {day + 1} reaches {plan.river.name(place)} in the dark, at {clock(leg.arrives())}"
+  if leg.arrives() < light.sunrise { return note(:days, headline, "Leave after sunrise.") }
+
+  // Sunset differs a little from place to place, so every leg of the day has a say.
+  today = legs.filter(other => other.run.day == day)
+  lateness = today.map(it => it.arrives() - plan.daylight(day, it.run.hop.to).sunset).max() else 0
+  latest_start = minute_of(plan.days[day].departure) - lateness
+  remedy = if latest_start >= plan.daylight(day, today[0].run.hop.from).sunrise {
+    "Leave by {clock(latest_start)}, or camp on the way."
+  } else {
+    "That's too far for one day's light, so camp on the way."
+  }
+
+  note(:days, headline, "The sun sets at {clock(light.sunset)}. {remedy}")
+}
+
+// Things that are worth knowing, but don't stop a plan from passing.
+pub fn cautions(plan: Plan, review: Review) -> List<Note> {
+  dusk_arrivals(plan, review.legs) + fuel_left_behind(plan, review.legs)
+}
+
+fn dusk_arrivals(plan: Plan, legs: [Leg]) -> List<Note> {
+  var notes = List<Note>()
+  for leg in last_of_each_day(legs) {
+    margin = plan.daylight(leg.run.day, leg.run.hop.to).sunset - leg.arrives()
+    if leg.run.is_local() or arrives_in_dark(plan, leg) or margin >= dusk_minutes { continue }
+    headline = "Day {leg.run.day + 1} ends only {span(margin)} before sunset"
+    notes.push(note(:days, headline, "A small delay would mean arriving in the dark."))
+  }
+
+  notes
+}
+
+fn fuel_left_behind(plan: Plan, legs: [Leg]) -> List<Note> {
+  var notes = List<Note>()
+  for index, level in fuel.levels(plan.tanks(), steps_of(legs), :stops_stocked) {
+    leg = legs[index]
+    offered = leg.step.offered(:stops_stocked)
+    if level.taken_on == offered { continue }
+    headline =
+      "Not all the fuel at {plan.river.name(leg.run.hop.from)} fits on day {leg.run.day + 1}"
+    remedy =
+      "There's room for {liters(level.taken_on)} of the {liters(offered)}. The rest isn't counted."
+    notes.push(note(:river, headline, remedy))
+  }
+
+  notes
+}

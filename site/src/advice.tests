@@ -1,0 +1,51 @@
+import ./rules/fixtures { small_trip, trip_with_stop }
+import ./rules/plan { clock_at }
+import ./rules/river { FuelStop }
+import ./rules/templates
+
+fn said(trip: Plan) -> List<Text> {
+  checked = review.review(trip)
+  (problems(trip, checked) + cautions(trip, checked)).map(it => "{it.headline}. {it.remedy}")
+}
+
+test "a shortage is blamed on an unconfirmed stop only if its fuel would be enough" {
+  stop = FuelStop { outward: 16, homeward: 0, is_confirmed: false }
+  start = "Fuel falls into the reserve on day 3, between Village and Base."
+  expect said(trip_with_stop(100, stop)) == [
+    "{start} The trip relies on unconfirmed fuel at Village. Confirm it, or set out with at least 116 L.",
+  ]
+  expect said(trip_with_stop(99, stop))
+    == ["{start} Shorten the trip, or set out with at least 116 L."]
+}
+
+test "the latest start that's advised does arrive in daylight" {
+  var trip = small_trip()
+  trip.days[0].check_in = clock_at(21, 0)
+  trip.days[0].departure = clock_at(13, 0)
+  expect said(trip) == [
+    "Day 1 reaches Plot in the dark, at 19:00. The sun sets at 18:20. Leave by 12:20, or camp on the way.",
+  ]
+
+  trip.days[0].departure = clock_at(12, 20)
+  expect said(trip)
+    == ["Day 1 ends only 0 min before sunset. A small delay would mean arriving in the dark."]
+}
+
+test "a day that's longer than the daylight isn't told to start earlier" {
+  var trip = small_trip()
+  trip.river.reaches[0].km = 160
+  expect said(trip).any(text => text.ends_with("too far for one day's light, so camp on the way."))
+}
+
+test "fuel that won't fit gets a caution" {
+  expect said(trip_with_stop(120, FuelStop { outward: 55, homeward: 0, is_confirmed: true })) == [
+    "Not all the fuel at Village fits on day 1. There's room for 40 L of the 55 L. The rest isn't counted.",
+  ]
+}
+
+test "the example has its two faults on every day of the year" {
+  for day in 0..365 {
+    trip = templates.example(small_trip().date_of(day))
+    expect review.review(trip).problems is [:reserve_broken(_), :dark_arrival(_)]
+  }
+}

@@ -1,0 +1,62 @@
+// How figures are written. Times and dates are always the plan's own, whatever the device's zone.
+import time
+import ./rules/plan { Plan }
+import ./rules/sun { Position }
+import ./rules/voyage { Run }
+
+const weekdays: List<Text> = ["Mon", "Tue", "Wed", "Thu", "Fri", "Sat", "Sun"]
+
+// A time that's given in minutes after the start of a day, which it may run past.
+pub fn clock(minute: Int) -> Text {
+  face = "{(minute / 60 % 24).zero_pad(2)}:{(minute % 60).zero_pad(2)}"
+  match minute / 1440 {
+    0 => face
+    1 => "{face} next day"
+    days => "{face}, {days} days later"
+  }
+}
+
+pub fn span(minutes: Int) -> Text {
+  if minutes < 60 { return "{minutes} min" }
+  if minutes >= 48 * 60 { return "{minutes / 1440} days {minutes / 60 % 24} h" }
+  if minutes % 60 == 0 { "{minutes / 60} h" } else { "{minutes / 60} h {minutes % 60} min" }
+}
+
+pub fn date(day: time.Date) -> Text {
+  "{weekdays[day.weekday() - 1]} {day.day} {time.month_names[day.month - 1].first_bytes(3)}"
+}
+
+pub fn date_and_clock(plan: Plan, day: Size, minute: Int) -> Text {
+  "{date(plan.date_of(day + minute / 1440))}, {clock(minute % 1440)}"
+}
+
+pub fn zone(plan: Plan) -> Text { "UTC−{plan.zone.hours_behind_utc}" }
+
+pub fn title(plan: Plan) -> Text {
+  if plan.title.is_blank() { "Untitled trip" } else { plan.title }
+}
+
+pub fn liters(amount: Int) -> Text { "{amount.with_commas()} L" }
+
+// A level of fuel. Below zero, the engine has stopped.
+pub fn level(amount: Int) -> Text {
+  if amount < 0 { "Empty" } else { liters(amount) }
+}
+
+pub fn position(at: Position) -> Text {
+  north = if at.latitude < 0 { "S" } else { "N" }
+  "{at.latitude.abs()}° {north}, {at.longitude.abs()}° W"
+}
+
+// As in "between Base and Village", or "at Plot" for a working day.
+pub fn stretch(plan: Plan, run: Run) -> Text {
+  (from, to) = (plan.river.name(run.hop.from), plan.river.name(run.hop.to))
+  if run.is_local() { "at {from}" } else { "between {from} and {to}" }
+}
+
+expect [0, 605, 1439, 1440, 3000].map(clock)
+  == ["00:00", "10:05", "23:59", "00:00 next day", "02:00, 2 days later"]
+
+expect [59, 60, 61, 3000].map(span) == ["59 min", "1 h", "1 h 1 min", "2 days 2 h"]
+expect date(time.Date { year: 2027, month: 2, day: 14 }) == "Sun 14 Feb"
+expect position(Position { latitude: 1.5, longitude: -60.25 }) == "1.5000° N, 60.2500° W"
