@@ -1,0 +1,42 @@
+// The plan that's being written, which is saved in the browser, and what's worked out from it.
+import storage
+import time
+import extra/undo
+import ./advice { Section }
+import ./rules/plan { Plan }
+import ./rules/review { review }
+import ./rules/templates
+
+var usual_start = time.date(Clock.now() + 24h * 7)
+var history = undo.History<Plan>.new(max_steps: 200)
+
+// Undo is forgotten when another tab saves, since it would erase that tab's work.
+live saved =
+  storage.slot("plan", templates.example(@usual_start), on.outside_change: @history.clear())
+
+pub var section = Section.river
+
+pub live plan = @saved.value
+pub live checked = review(@plan)
+pub live is_unreadable = @saved.is_unreadable
+pub live can_undo = @history.can_undo()
+pub live can_redo = @history.can_redo()
+
+pub fn show_section(chosen: Section) { @section = chosen }
+
+// Makes one change, which is one step for Undo.
+pub fn change(make_change: pure fn(edit Plan)) {
+  before = copy @plan
+  @saved.change(make_change)
+  if @plan != before { @history.record(before) }
+}
+
+pub fn undo_change() {
+  var restored = copy @plan
+  if @history.undo(edit restored) { @saved.set(restored) }
+}
+
+pub fn redo_change() {
+  var restored = copy @plan
+  if @history.redo(edit restored) { @saved.set(restored) }
+}

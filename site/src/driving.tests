@@ -1,0 +1,20 @@
+import json
+import test_tabs { BrowserTab, css, open_blank_tab }
+import ./rules/plan { Plan }
+
+// Opens the page with this plan already saved.
+pub fn open_with(trip: Plan) -> BrowserTab {
+  tab = open_blank_tab()
+  tab.store(:local, "plan", json.encode(trip))
+  tab.visit("/")
+  tab
+}
+
+pub fn enter(tab: BrowserTab, field: Str, text: Str) {
+  tab.type(field, text)
+  tab.press("tab")
+}
+
+pub fn problems(tab: BrowserTab) -> List<Text> { tab.texts(css(".verdict .problem strong")) }
+
+pub fn passes(tab: BrowserTab) -> Bool { tab.texts(css(".verdict h2")) == ["This plan passes"] }
