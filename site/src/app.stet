@@ -1,5 +1,7 @@
 // The frame of the page.
 import icons { Icon }
+import widgets/toasts
+import widgets/tooltips
 import ./desk
 import ./views/planner { Planner }
 
@@ -34,5 +36,7 @@ view Page() {
       }
       <Planner/>
     </main>
+    <toasts.ToastList/>
+    <tooltips.Tooltips/>
   </div>
 }

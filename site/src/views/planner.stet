@@ -3,6 +3,7 @@ import widgets/tabs
 import ../advice { Section }
 import ../desk
 import ./boat_form { BoatForm }
+import ./river_form { RiverForm }
 import ./verdict { Verdict }
 
 pub view Planner() {
@@ -18,7 +19,11 @@ pub view Planner() {
         view label(section) { {section.label} }
       </tabs.Tabs>
       <tabs.Panel id="sections" class="stack form-part">
-        if desk.section == :boat { <BoatForm/> }
+        match desk.section {
+          :river => <RiverForm/>
+          :boat => <BoatForm/>
+          else => {}
+        }
       </tabs.Panel>
     </section>
     <aside class="stack checks" aria-label="The checks">
