@@ -50,7 +50,18 @@ pub data Plan is Json {
   contacts: List<Contact>,
   device: Text,
   grace_minutes: Wait,
-} where every day in days { (day.destination else 0) <= river.reaches.size }
+}
+  where (every day in days { (day.destination else 0) <= river.reaches.size })
+    and are_distinct(days.map(day => day.id))
+    and are_distinct(contacts.map(contact => contact.id))
+
+fn are_distinct(ids: [Int]) -> Bool { Set.of(ids).size == ids.size }
+
+fn unused_id(ids: [Int]) -> Int {
+  var id = 1
+  while ids.has(id) { id += 1 }
+  id
+}
 
 pub fn is_named(name: Str) -> Bool { not unicode.trim(name).is_empty() }
 
@@ -83,4 +94,26 @@ pub fn Plan.moment(self, day: Size, minute: Int) -> Moment {
 
 pub fn Plan.daylight(self, day: Size, place: Size) -> sun.Daylight {
   sun.daylight(@river.position_near(place), @date_of(day), @zone)
+}
+
+// A new day takes its check-in arrangements from the day before it.
+pub fn Plan.insert_day(edit self, at: Size, destination: Size?) {
+  before = @days[..at].last()
+  day = Day {
+    id: unused_id(@days.map(it => it.id)),
+    destination,
+    departure: clock_at(7, 30),
+    check_in: before?.check_in else clock_at(19, 0),
+    contact_id: if before is some(last) { last.contact_id } else { @contacts.first()?.id },
+  }
+
+  @days.insert(at, day)
+}
+
+// A removed contact's id isn't reused while a day refers to it, so those days stay unattended
+// until someone is chosen for them.
+pub fn Plan.add_contact(edit self) {
+  @contacts.push(Contact {
+    id: unused_id(@contacts.map(it => it.id) + @days.filter_map(it => it.contact_id)),
+  })
 }

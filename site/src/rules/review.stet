@@ -143,3 +143,5 @@ fn paperwork_problems(plan: Plan, nightly: [CheckIn]) -> List<Problem> {
   unattended = nightly.filter(check_in => check_in.contact is none)
   found + unattended.map(check_in => Problem.no_contact(check_in.day))
 }
+
+pub fn Review.legs_on(self, day: Size) -> List<Leg> { @legs.filter(leg => leg.run.day == day) }

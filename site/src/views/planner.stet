@@ -3,7 +3,9 @@ import widgets/tabs
 import ../advice { Section }
 import ../desk
 import ./boat_form { BoatForm }
+import ./days_form { DaysForm }
 import ./river_form { RiverForm }
+import ./team_form { TeamForm }
 import ./verdict { Verdict }
 
 pub view Planner() {
@@ -21,8 +23,9 @@ pub view Planner() {
       <tabs.Panel id="sections" class="stack form-part">
         match desk.section {
           :river => <RiverForm/>
+          :days => <DaysForm/>
           :boat => <BoatForm/>
-          else => {}
+          :team => <TeamForm/>
         }
       </tabs.Panel>
     </section>
