@@ -16,7 +16,7 @@
 body { background: var(--paper) }
 h1, h2, h3, .brand { font-family: var(--font-heading) }
 .brand { font-size: 1.15rem }
-.brand svg { color: var(--good) }
+.shell > header { padding-inline: max(clamp(0.75rem, 2vw, 1.5rem), 50% - 40.5rem) }
 
 .shell > main {
   display: grid;
@@ -38,6 +38,24 @@ h1, h2, h3, .brand { font-family: var(--font-heading) }
 }
 
 .panel h2 { font-size: 1.25rem }
+
+/* A map is drawn on forest green on the screen, and on white for paper. */
+.forest {
+  --forest: #0f3a2d;
+  --forest-text: #f6f1e0;
+  --forest-muted: #a9c9b6;
+  overflow: hidden;
+  border-radius: 12px;
+  background:
+    radial-gradient(40rem 16rem at 85% 0, #1d5a40, transparent),
+    radial-gradient(34rem 14rem at 10% 110%, #174d3a, transparent),
+    var(--forest);
+  color: var(--forest-text);
+}
+
+@media print {
+  .forest { --forest: white; --forest-text: black; --forest-muted: #444; background: none }
+}
 
 /* The forms */
 

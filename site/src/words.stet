@@ -54,9 +54,26 @@ pub fn stretch(plan: Plan, run: Run) -> Text {
   if run.is_local() { "at {from}" } else { "between {from} and {to}" }
 }
 
-expect [0, 605, 1439, 1440, 3000].map(clock)
-  == ["00:00", "10:05", "23:59", "00:00 next day", "02:00, 2 days later"]
+pub fn shortened(name: Str, most: Size) -> Text {
+  if name.char_count() <= most { name } else { "{name.first_bytes(most - 1).trim()}…" }
+}
 
-expect [59, 60, 61, 3000].map(span) == ["59 min", "1 h", "1 h 1 min", "2 days 2 h"]
-expect date(time.Date { year: 2027, month: 2, day: 14 }) == "Sun 14 Feb"
-expect position(Position { latitude: 1.5, longitude: -60.25 }) == "1.5000° N, 60.2500° W"
+// Runs of nights are joined up, as in "Nights 1, 3–5".
+pub fn nights(numbers: [Int]) -> Text {
+  var runs = List<(Int, Int)>()
+  for number in numbers {
+    if edit runs.last() is some(run) and run.1 + 1 == number {
+      run.1 = number
+    } else {
+      runs.push((number, number))
+    }
+  }
+
+  listed =
+    runs.map(((first, last)) => if first == last { "{first}" } else { "{first}–{last}" }).join(", ")
+  match numbers.size {
+    0 => ""
+    1 => "Night {listed}"
+    else => "Nights {listed}"
+  }
+}

@@ -1,4 +1,4 @@
-.day { display: grid; flex: 1; gap: 0.7rem; min-width: 0 }
+.day { display: grid; flex: 1; gap: 0.7rem; min-width: 0; padding: 0.5rem 0.25rem 0.5rem 0 }
 .day > header { display: flex; align-items: center; gap: 0.25rem }
 .day > header select { flex: 1; min-width: 0; font-weight: 600 }
 h4 { flex: none; width: 5.5rem; font-size: 1rem; line-height: 1.2 }

@@ -2,13 +2,16 @@
 import widgets/tabs
 import ../advice { Section }
 import ../desk
+import ../words
 import ./boat_form { BoatForm }
 import ./days_form { DaysForm }
 import ./river_form { RiverForm }
+import ./river_map { RiverMap }
 import ./team_form { TeamForm }
 import ./verdict { Verdict }
 
 pub view Planner() {
+  <Overview/>
   <div class="planner">
     <section class="panel" aria-label="The form">
       <tabs.Tabs
@@ -33,4 +36,31 @@ pub view Planner() {
       <Verdict/>
     </aside>
   </div>
+}
+
+view Overview() {
+  legs = desk.checked.legs
+
+  <section class="forest" aria-label="Overview">
+    <header>
+      <div class="title">
+        <h1>
+          <input
+            aria-label="Trip name"
+            placeholder="Name this trip"
+            value={desk.plan.title}
+            on.change={desk.change(it => it.title = value)}
+          />
+        </h1>
+        <p>"Check the fuel, the daylight and the way back before you take the boat."</p>
+      </div>
+      <dl>
+        <div><dt>"Days"</dt><dd>{desk.plan.days.size}</dd></div>
+        <div><dt>"By river"</dt><dd>"{legs.sum(leg => leg.km).with_commas()} km"</dd></div>
+        <div><dt>"Fuel burned"</dt><dd>{words.liters(legs.sum(leg => leg.step.burn))}</dd></div>
+      </dl>
+    </header>
+    <RiverMap plan={desk.plan} review={desk.checked}/>
+    <small>"Not to scale. Arrows show the current, and a dashed pump is unconfirmed fuel."</small>
+  </section>
 }

@@ -1,0 +1,30 @@
+import test_tabs { css }
+import ../driving { open_with }
+import ../map_layout { lay_out }
+import ../rules/fixtures { small_trip }
+
+with test_tabs
+
+test "the overview adds up the trip, and the map marks each night where it's spent" {
+  var trip = small_trip()
+  trip.river.reaches[1].heading = :downstream
+  tab = open_with(trip)
+  expect tab.texts(css(".forest dd")) == ["3", "180 km", "96 L"]
+  expect tab.texts(css(".place .name")) == ["Base", "Village", "Plot"]
+  expect tab.texts(css(".place:last-of-type .nights")) == ["Nights 1–2"]
+  expect tab.texts(css(".reach text")) == ["← 60 km", "30 km →"]
+  expect tab.count(css(".turning")) == 0
+}
+
+test "the turning point is drawn at its share of the leg" {
+  var trip = small_trip()
+  trip.starting_fuel = 100
+  halfway = lay_out(trip.river).along(trip.river, 2, 0.5)
+  expect open_with(trip).attribute(css(".turning"), "transform") == "translate({halfway.text()})"
+}
+
+test "water that the trip doesn't use is dimmed" {
+  var trip = small_trip()
+  trip.days[0].destination = 1
+  expect open_with(trip).attribute(css(".reach.used"), "data-place") == "1"
+}
