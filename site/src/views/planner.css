@@ -5,7 +5,11 @@
   gap: 1.25rem;
 }
 
-.checks { --gap: 1.25rem }
+/* The checks stay in sight while a long list of days is edited. */
+@media screen and (width >= 60rem) {
+  .checks { position: sticky; top: 4.25rem; max-height: calc(100dvh - 5rem); overflow-y: auto }
+  .checks > :global(*) { flex: none }
+}
 
 @media (width < 60rem) {
   .planner { grid-template-columns: minmax(0, 1fr) }

@@ -5,9 +5,11 @@ import ../desk
 import ../words
 import ./boat_form { BoatForm }
 import ./days_form { DaysForm }
+import ./fuel_chart { FuelChart }
 import ./river_form { RiverForm }
 import ./river_map { RiverMap }
 import ./team_form { TeamForm }
+import ./turning_back { TurningBack }
 import ./verdict { Verdict }
 
 pub view Planner() {
@@ -34,6 +36,13 @@ pub view Planner() {
     </section>
     <aside class="stack checks" aria-label="The checks">
       <Verdict/>
+      if not desk.checked.legs.is_empty() {
+        <section class="panel stack">
+          <h2>"Fuel and the way back"</h2>
+          <FuelChart plan={desk.plan} legs={desk.checked.legs}/>
+          <TurningBack plan={desk.plan} legs={desk.checked.legs}/>
+        </section>
+      }
     </aside>
   </div>
 }

@@ -1,0 +1,79 @@
+// The turning point, and what happens at each unconfirmed stop if it's empty.
+import icons { Icon }
+import ../rules/plan { Plan }
+import ../rules/turning { Halt, TurningPoint, halts, turning_point }
+import ../rules/voyage { Leg }
+import ../words { liters }
+
+pub view TurningBack(plan: Plan, legs: List<Leg>) {
+  <ul class="turning-back">
+    if turning_point(plan, legs) is some(point) {
+      <li class="bad">
+        <Icon name={icons.flag}/>
+        <p>
+          <strong>"Turning point: {whereabouts(plan, legs[point.leg], point)}"</strong>
+          <small>
+            "Past it, the team can't go straight home on confirmed fuel and keep its reserve."
+          </small>
+        </p>
+      </li>
+    } else {
+      <li class="good">
+        <Icon name={icons.undo_2}/>
+        <p>
+          <strong>"The team can turn back anywhere"</strong>
+          <small>"Going straight home on confirmed fuel always keeps the reserve."</small>
+        </p>
+      </li>
+    }
+    for halt in halts(plan, legs) if legs[halt.leg].step.unconfirmed > 0 key halt.leg {
+      run = legs[halt.leg].run
+      <li
+        class={
+          if halt.can_finish { "good" } else if halt.can_turn_back() { "doubt" } else { "bad" }
+        }
+      >
+        <Icon name={icons.fuel}/>
+        <p>
+          <strong>
+            "If {plan.river.name(run.hop.from)} is empty on day {run.day + 1}: {decision(halt)}"
+          </strong>
+          <small>{figures(halt)}</small>
+        </p>
+      </li>
+    }
+  </ul>
+}
+
+fn whereabouts(plan: Plan, leg: Leg, point: TurningPoint) -> Text {
+  (from, to) = (plan.river.name(leg.run.hop.from), plan.river.name(leg.run.hop.to))
+  day = "day {leg.run.day + 1}"
+  if leg.run.is_local() { return "{from}, before using the engine on {day}" }
+  if point.km == 0 { return "{from}, on {day}" }
+  if point.km == leg.km {
+    "{to}, on {day}"
+  } else {
+    "{point.km} km past {from} toward {to}, on {day}"
+  }
+}
+
+fn decision(halt: Halt) -> Str {
+  if halt.can_finish {
+    "carry on"
+  } else if halt.can_turn_back() {
+    "turn back there"
+  } else {
+    "the team is stuck"
+  }
+}
+
+fn figures(halt: Halt) -> Text {
+  if halt.aboard < 0 { return "The fuel has run out before then." }
+  home = if halt.needed is some(needed) {
+    "going straight home takes {liters(needed)} with the reserve"
+  } else {
+    "even full containers wouldn't get it straight home"
+  }
+
+  "It has {liters(halt.aboard)}, and {home}."
+}

@@ -1,0 +1,37 @@
+import test_tabs { css }
+import ../driving { open_with }
+import ../rules/fixtures { trip_with_stop }
+import ../rules/river { FuelStop, Liters }
+
+with test_tabs
+
+fn said_with(starting_fuel: Liters) -> List<Text> {
+  stop = FuelStop { outward: 40, homeward: 0, is_confirmed: false }
+  open_with(trip_with_stop(starting_fuel, stop))
+    .texts(css(".turning-back strong, .turning-back li + li small"))
+}
+
+test "a team that doesn't need the stop carries on" {
+  expect said_with(120) == [
+    "The team can turn back anywhere",
+    "If Village is empty on day 1: carry on",
+    "It has 80 L, and going straight home takes 44 L with the reserve.",
+  ]
+}
+
+test "a team with only enough for the way home turns back" {
+  expect said_with(100)[..2] == [
+    "Turning point: 15 km past Village toward Plot, on day 1",
+    "If Village is empty on day 1: turn back there",
+  ]
+  expect said_with(84)[..2]
+    == ["Turning point: Village, on day 1", "If Village is empty on day 1: turn back there"]
+}
+
+test "a team with one liter less than that is stuck" {
+  expect said_with(83) == [
+    "Turning point: 58 km past Base toward Village, on day 1",
+    "If Village is empty on day 1: the team is stuck",
+    "It has 43 L, and going straight home takes 44 L with the reserve.",
+  ]
+}
