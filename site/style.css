@@ -18,11 +18,18 @@ h1, h2, h3, .brand { font-family: var(--font-heading) }
 .brand { font-size: 1.15rem }
 .shell > header { padding-inline: max(clamp(0.75rem, 2vw, 1.5rem), 50% - 40.5rem) }
 
-.shell > main {
+.screens { align-self: stretch; margin-inline: 1.5rem; border: none; box-shadow: none }
+
+.shell > main, .screen {
   display: grid;
   grid-template-columns: minmax(0, 1fr);
   align-content: start;
   gap: 1.25rem;
+}
+
+.screen { padding: 0 }
+
+.shell > main {
   width: 100%;
   max-width: 84rem;
   margin-inline: auto;
@@ -55,6 +62,10 @@ h1, h2, h3, .brand { font-family: var(--font-heading) }
 
 @media print {
   .forest { --forest: white; --forest-text: black; --forest-muted: #444; background: none }
+  .shell > header, .screen-only { display: none }
+  .shell > main { padding: 0 }
+  .unbroken { break-inside: avoid }
+  body { background: none }
 }
 
 /* The forms */

@@ -1,15 +1,27 @@
 // The frame of the page.
 import icons { Icon }
+import widgets/tabs
 import widgets/toasts
 import widgets/tooltips
-import ./desk
+import ./desk { Screen }
 import ./views/planner { Planner }
+import ./views/trip_plan { TripPlan }
 
 view Page() {
   <div class="shell">
     <header>
       <span class="brand"><Icon name={icons.waves}/>"River Fieldwork Travel Plan"</span>
-      <div class="row end">
+      <tabs.Tabs
+        id="screens"
+        class="screens"
+        aria-label="Screens"
+        items={Screen.all}
+        selected={desk.screen}
+        on.select={desk.show(value)}
+      >
+        view label(screen) { {screen.label} }
+      </tabs.Tabs>
+      <div class="row end tools">
         <button
           class="ghost icon"
           aria-label="Undo"
@@ -34,7 +46,12 @@ view Page() {
           "The saved plan couldn't be read, so this is the example."
         </p>
       }
-      <Planner/>
+      <tabs.Panel id="screens" class="screen">
+        match desk.screen {
+          :planner => <Planner/>
+          :trip_plan => <TripPlan/>
+        }
+      </tabs.Panel>
     </main>
     <toasts.ToastList/>
     <tooltips.Tooltips/>

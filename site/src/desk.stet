@@ -14,6 +14,12 @@ var history = undo.History<Plan>.new(max_steps: 200)
 live saved =
   storage.slot("plan", templates.example(@usual_start), on.outside_change: @history.clear())
 
+pub table Screen | label: Str {
+  planner        | "Form"
+  trip_plan      | "Trip plan"
+}
+
+pub var screen = Screen.planner
 pub var section = Section.river
 
 pub live plan = @saved.value
@@ -21,6 +27,8 @@ pub live checked = review(@plan)
 pub live is_unreadable = @saved.is_unreadable
 pub live can_undo = @history.can_undo()
 pub live can_redo = @history.can_redo()
+
+pub fn show(chosen: Screen) { @screen = chosen }
 
 pub fn show_section(chosen: Section) { @section = chosen }
 

@@ -1,6 +1,7 @@
 // How figures are written. Times and dates are always the plan's own, whatever the device's zone.
 import time
-import ./rules/plan { Plan }
+import ./rules/nights { CheckIn }
+import ./rules/plan { Contact, Plan }
 import ./rules/sun { Position }
 import ./rules/voyage { Run }
 
@@ -38,11 +39,6 @@ pub fn title(plan: Plan) -> Text {
 
 pub fn liters(amount: Int) -> Text { "{amount.with_commas()} L" }
 
-// A level of fuel. Below zero, the engine has stopped.
-pub fn level(amount: Int) -> Text {
-  if amount < 0 { "Empty" } else { liters(amount) }
-}
-
 pub fn position(at: Position) -> Text {
   north = if at.latitude < 0 { "S" } else { "N" }
   "{at.latitude.abs()}° {north}, {at.longitude.abs()}° W"
@@ -76,4 +72,20 @@ pub fn nights(numbers: [Int]) -> Text {
     1 => "Night {listed}"
     else => "Nights {listed}"
   }
+}
+
+pub fn contact(who: Contact?) -> Text {
+  named = who else return "Nobody"
+  if named.phone.is_blank() { named.name } else { "{named.name}, {named.phone}" }
+}
+
+pub fn doing(plan: Plan, check_in: CheckIn) -> Text {
+  if not check_in.is_working_day() { return "Travel from {plan.river.name(check_in.woke_at)}" }
+  activity = plan.days[check_in.day].activity
+  if activity.is_blank() { "Fieldwork" } else { activity }
+}
+
+pub fn dates(plan: Plan) -> Text {
+  last = plan.date_of(max(0, plan.days.size - 1))
+  "{date(plan.start)} to {date(last)} {last.year}"
 }

@@ -1,0 +1,54 @@
+import test_tabs { BrowserTab, css }
+import ../driving { open_with }
+import ../rules/fixtures { small_trip, trip_with_stop }
+import ../rules/plan { Plan, clock_at }
+import ../rules/river { FuelStop }
+
+with test_tabs
+
+fn open_document(trip: Plan) -> BrowserTab {
+  tab = open_with(trip)
+  tab.click("Trip plan")
+  tab
+}
+
+fn rows(tab: BrowserTab, table: Str, columns: Size) -> List<Text> {
+  tab.texts(css("{table} tbody td")).chunks(columns).map(row => row.join(" | "))
+}
+
+test "the legs are listed with their speeds, times and confirmed fuel" {
+  var trip = trip_with_stop(100, FuelStop { outward: 70, homeward: 0, is_confirmed: true })
+  trip.days[1].engine_hours = 1.5
+  trip.days[1].samples = 400
+  tab = open_document(trip)
+  expect rows(tab, ".legs", 8) == [
+    "1 | Base → Village 60 km upstream at 15.0 km/h | 400 kg | 07:00 | 11:00 | – | 40 L | 60 L",
+    "1 | Village → Plot 30 km upstream at 15.0 km/h | 400 kg | 11:30 | 13:30 | 60 L | 20 L | 100 L",
+    "2 | Around Plot 1 h 30 min of engine time | 800 kg | – | – | – | 15 L | 85 L",
+    "3 | Plot → Village 30 km downstream at 21.0 km/h | 800 kg | 07:00 | 08:26 | – | 15 L | 70 L",
+    "3 | Village → Base 60 km downstream at 21.0 km/h | 800 kg | 08:26 | 11:18 | – | 29 L | 41 L",
+  ]
+  expect tab.texts(css(".stamp")) == ["Passes"]
+}
+
+test "a failing plan is stamped, and its dark and short legs are marked" {
+  var trip = trip_with_stop(70, FuelStop { outward: 70, homeward: 0, is_confirmed: false })
+  trip.days[0].departure = clock_at(13, 0)
+  tab = open_document(trip)
+  expect tab.texts(css(".stamp")) == ["Draft: does not pass"]
+  expect tab.texts(css(".legs .danger")) == ["19:30, dark", "10 L ⚠", "Empty ⚠", "Empty ⚠"]
+}
+
+test "each night has its place and its contact" {
+  var trip = small_trip()
+  (trip.days[1].activity, trip.days[1].contact_id) = ("Soil cores", 2)
+  tab = open_document(trip)
+  expect rows(tab, ".nightly", 5) == [
+    "1, Thu 11 Feb | Travel from Base | Plot | 18:00 | Marta, 555 0101",
+    "2, Fri 12 Feb | Soil cores | Plot | 18:00 | Davi",
+    "3, Sat 13 Feb | Travel from Plot | Base | 18:00 | Marta, 555 0101",
+  ]
+  expect tab.texts(css(".particulars dd"))
+    == ["Ana, Beto", "Skiff", "Satellite phone", "2 h after a missed check-in"]
+  expect tab.is_visible("Thu 11 Feb to Sat 13 Feb 2027 · all times are UTC−4")
+}
