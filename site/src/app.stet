@@ -5,6 +5,7 @@ import widgets/toasts
 import widgets/tooltips
 import ./desk { Screen }
 import ./views/planner { Planner }
+import ./views/search_sheet { SearchSheet }
 import ./views/trip_plan { TripPlan }
 
 view Page() {
@@ -50,6 +51,7 @@ view Page() {
         match desk.screen {
           :planner => <Planner/>
           :trip_plan => <TripPlan/>
+          :office => <SearchSheet plan={desk.plan} review={desk.checked}/>
         }
       </tabs.Panel>
     </main>

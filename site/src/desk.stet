@@ -17,6 +17,7 @@ live saved =
 pub table Screen | label: Str {
   planner        | "Form"
   trip_plan      | "Trip plan"
+  office         | "Home office"
 }
 
 pub var screen = Screen.planner

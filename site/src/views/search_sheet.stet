@@ -1,0 +1,128 @@
+// The sheet that says where to begin looking after each missed check-in.
+import icons { Icon }
+import ../rules/nights { CheckIn }
+import ../rules/plan { Plan }
+import ../rules/review { Review }
+import ../rules/river { Place }
+import ../rules/search { drift_km, search }
+import ../rules/voyage { Leg }
+import ../words { clock, date_and_clock }
+import ./document { Document, Particulars }
+import ./river_map { RiverMap }
+
+pub view SearchSheet(plan: Plan, review: Review) {
+  <Document kind="Search sheet" plan={plan} passes={review.passes()}>
+    <Particulars plan={plan}/>
+    <div class="forest"><RiverMap plan={plan} review={review}/></div>
+    <p>
+      "When a check-in is missed, keep calling the team. At the overdue time, start the search. "
+      "If several are missed in a row, begin with the first of them."
+    </p>
+    if review.check_ins.is_empty() { <p class="empty">"The plan has no days yet."</p> }
+    <ol class="entries">
+      for check_in in review.check_ins {
+        <Entry plan={plan} review={review} check_in={check_in}/>
+      }
+    </ol>
+  </Document>
+}
+
+view Entry(plan: Plan, review: Review, check_in: CheckIn) {
+  var shows_map = false
+
+  day = check_in.day
+
+  <li class="entry">
+    <div class="when">
+      <h2>"Day {day + 1}"</h2>
+      <dl>
+        <dt>"Check-in due"</dt>
+        <dd>{date_and_clock(plan, day, check_in.due)}</dd>
+        <dt>"Overdue from"</dt>
+        <dd class="danger"><strong>{date_and_clock(plan, day, check_in.overdue)}</strong></dd>
+        <dt>"Expected by"</dt>
+        <dd>{words.contact(check_in.contact)}</dd>
+      </dl>
+    </div>
+    <Directions plan={plan} review={review} first={day} last={day}/>
+    <button
+      class="ghost small screen-only"
+      aria-label="Map for day {day + 1}"
+      aria-expanded={@shows_map}
+      on.click={@shows_map = not @shows_map}
+    >
+      <Icon name={icons.map}/>
+      "Map"
+    </button>
+    if @shows_map {
+      <div class="forest">
+        <RiverMap plan={plan} review={review} search={search(review, day, day)}/>
+      </div>
+    }
+  </li>
+}
+
+// Where to look for a team that has been silent from day `first` to day `last`.
+pub view Directions(plan: Plan, review: Review, first: Size, last: Size) {
+  area = search(review, first, last)
+  start = plan.river.place(area.begin_at)
+  drift = drift_km(plan, review, first)
+
+  <div class="directions">
+    <ol>
+      <li class="begin">
+        <strong>"Begin at {start.name}"</strong>
+        <Signs place={start}/>
+        if review.check_ins[first].is_working_day() {
+          <Work plan={plan} check_in={review.check_ins[first]}/>
+        }
+      </li>
+      for i, leg in area.legs key i { <Stretch plan={plan} leg={leg}/> }
+    </ol>
+    for place in area.doubtful {
+      <p class="lead">
+        <Icon name={icons.fuel}/>
+        "Fuel at {plan.river.name(place)} was unconfirmed. The team may be waiting there, or heading home."
+      </p>
+    }
+    if drift > 0 {
+      <p class="lead">
+        <Icon name={icons.waves}/>
+        "A boat without power could be {drift} km downstream by the overdue time."
+      </p>
+    }
+  </div>
+}
+
+view Stretch(plan: Plan, leg: Leg) {
+  hop = leg.run.hop
+  river = plan.river.reach_of(hop).river
+  along = if river.is_blank() { "" } else { " on the {river}" }
+
+  <li>
+    <span>
+      "Then {leg.km} km {plan.river.heading_of(hop).label}{along} to "
+      <strong>{plan.river.name(hop.to)}</strong>
+      ", due {clock(leg.arrives())} on day {leg.run.day + 1}"
+    </span>
+    <Signs place={plan.river.place(hop.to)}/>
+  </li>
+}
+
+view Signs(place: Place) {
+  signs =
+    [place.landmark, place.position.map(words.position) else ""].filter(it => not it.is_blank())
+
+  if not signs.is_empty() { <small>{signs.join(" · ")}</small> }
+}
+
+view Work(plan: Plan, check_in: CheckIn) {
+  hours = plan.days[check_in.day].engine_hours
+  boat = if hours > 0 {
+    "The boat was to be out for {hours} h."
+  } else {
+    "The boat was to stay at camp."
+  }
+
+  <span>"Then the work site: {words.doing(plan, check_in)}. {boat}"</span>
+}
