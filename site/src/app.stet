@@ -1,11 +1,12 @@
 // The frame of the page.
 import icons { Icon }
+import widgets/dialog
 import widgets/tabs
 import widgets/toasts
 import widgets/tooltips
 import ./desk { Screen }
+import ./views/home_office { Alarm, HomeOffice }
 import ./views/planner { Planner }
-import ./views/search_sheet { SearchSheet }
 import ./views/trip_plan { TripPlan }
 
 view Page() {
@@ -42,6 +43,7 @@ view Page() {
       </div>
     </header>
     <main>
+      <Alarm/>
       if desk.is_unreadable {
         <p class="alert danger" role="alert">
           "The saved plan couldn't be read, so this is the example."
@@ -51,10 +53,11 @@ view Page() {
         match desk.screen {
           :planner => <Planner/>
           :trip_plan => <TripPlan/>
-          :office => <SearchSheet plan={desk.plan} review={desk.checked}/>
+          :office => <HomeOffice/>
         }
       </tabs.Panel>
     </main>
+    <dialog.ConfirmDialog/>
     <toasts.ToastList/>
     <tooltips.Tooltips/>
   </div>

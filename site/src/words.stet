@@ -28,7 +28,7 @@ pub fn date(day: time.Date) -> Text {
 }
 
 pub fn date_and_clock(plan: Plan, day: Size, minute: Int) -> Text {
-  "{date(plan.date_of(day + minute / 1440))}, {clock(minute % 1440)}"
+  "{date(plan.date_of(day + minute.floor_div(1440)))}, {clock(minute.floor_mod(1440))}"
 }
 
 pub fn zone(plan: Plan) -> Text { "UTC−{plan.zone.hours_behind_utc}" }

@@ -85,7 +85,7 @@ pub fn Plan.starting_load(self) -> Size {
 }
 
 // Days are counted from 0 here, and from 1 on the page.
-pub fn Plan.date_of(self, day: Size) -> Date { time.date(@start.start_of_day() + 24h * day) }
+pub fn Plan.date_of(self, day: Int) -> Date { time.date(@start.start_of_day() + 24h * day) }
 
 // The instant at which the plan's clock shows this many minutes after the start of a day.
 pub fn Plan.moment(self, day: Size, minute: Int) -> Moment {

@@ -1,6 +1,6 @@
 // The home office's side: which check-ins have come, and whether the team is overdue.
 import json { Json }
-import ./nights { CheckIn }
+import ./nights { CheckIn, check_ins }
 import ./plan { Plan }
 import ./review { review }
 
@@ -41,7 +41,7 @@ pub fn due_at(check_in: CheckIn) -> Int { check_in.day * 1440 + check_in.due }
 
 pub fn overdue_at(check_in: CheckIn) -> Int { check_in.day * 1440 + check_in.overdue }
 
-pub fn status(check_ins: [CheckIn], answered: Size, now: Int) -> Status {
+pub fn status_at(check_ins: [CheckIn], answered: Size, now: Int) -> Status {
   // The team is overdue exactly when some unanswered check-in has run out of time.
   claim (result is :overdue(_))
     == any day in answered..check_ins.size { overdue_at(check_ins[day]) <= now }
@@ -70,4 +70,18 @@ pub fn answerable(check_ins: [CheckIn], answered: Size, now: Int) -> Size? {
   latest =
     try check_ins.find_last_where(check_in => due_at(check_in) - now <= earliest_call_minutes)
   if latest >= answered { latest } else { none }
+}
+
+// Ignores a call for any check-in but the one that can be answered at its time.
+pub fn Watch.log(edit self, call: Call) {
+  spec nightly = check_ins(old @filed.plan)
+  claim identical(@filed, old @filed)
+  claim @calls == old @calls
+    or (@calls == old @calls + [call]
+      and old @answered() <= call.day < nightly.size
+      and due_at(nightly[call.day]) - minutes_into(@filed.plan, call.at) <= earliest_call_minutes)
+
+  now = minutes_into(@filed.plan, call.at)
+  latest = answerable(check_ins(@filed.plan), @answered(), now) else return
+  if call.day == latest { @calls.push(call) }
 }

@@ -1,13 +1,13 @@
 import ./fixtures { small_trip }
 
 // Every check-in is due at 18:00, which is minute 1080, and is overdue two hours later.
-fn nightly() -> List<CheckIn> { nights.check_ins(small_trip()) }
+fn nightly() -> List<CheckIn> { check_ins(small_trip()) }
 
 test "a silent team is late when its check-in is due, and overdue when the grace has run out" {
-  seen = [-9999, 1079, 1080, 1199, 1200, 999_999].map(now => status(nightly(), 0, now))
+  seen = [-9999, 1079, 1080, 1199, 1200, 999_999].map(now => status_at(nightly(), 0, now))
   expect seen == [:waiting(0), :waiting(0), :late(0), :late(0), :overdue(0), :overdue(0)]
-  expect status(nightly(), 1, 1200) == :waiting(1)
-  expect status(nightly(), 3, 999_999) == :home
+  expect status_at(nightly(), 1, 1200) == :waiting(1)
+  expect status_at(nightly(), 3, 999_999) == :home
 }
 
 test "a call answers the latest check-in whose time has come" {
@@ -28,4 +28,14 @@ test "a plan that fails can't be filed, or loaded as if it had been" {
   saved = json.encode(file(small_trip()) else panic("the trip passes"))
   expect json.try_decode<Filed>(saved) is not none
   expect json.try_decode<Filed>(saved.replace(`"starting_fuel":120`, `"starting_fuel":115`)) is none
+}
+
+test "a call that's logged twice, or too early, counts once or not at all" {
+  trip = small_trip()
+  var kept = Watch { filed: file(trip) else panic("the trip passes") }
+  for (day, minute) in [(0, 959), (1, 1080), (0, 1080), (0, 1081)] {
+    kept.log(Call { day, at: trip.moment(0, minute), note: "" })
+  }
+
+  expect kept.calls.map(call => (call.day, minutes_into(trip, call.at))) == [(0, 1080)]
 }

@@ -2,6 +2,7 @@
 import icons { Icon }
 import ../advice { Note }
 import ../desk
+import ../office
 
 pub view Verdict() {
   live problems = advice.problems(desk.plan, desk.checked)
@@ -18,10 +19,22 @@ pub view Verdict() {
           "{@problems.size.with_noun("thing", "things")} to mend before you go"
         }
       </h2>
+      if office.is_draft_filed {
+        <span class="badge success">"Filed"</span>
+      } else {
+        <button class="primary" disabled={not desk.checked.passes()} on.click={office.file_draft()}>
+          "File this plan"
+        </button>
+      }
     </header>
     if desk.checked.passes() {
       <p>
         "The reserve holds on confirmed fuel alone, the boat travels in daylight, and someone expects a call every night."
+      </p>
+    }
+    if office.watch is not none and not office.is_draft_filed {
+      <p class="warning">
+        "The home office has a different plan. It won't see this one until it's filed."
       </p>
     }
     <ul>

@@ -1,0 +1,27 @@
+.watch {
+  --tone: var(--good);
+  display: grid;
+  grid-template-columns: minmax(0, 1fr);
+  gap: 1rem;
+  padding: clamp(1rem, 3vw, 2.25rem);
+  border-color: color-mix(in srgb, var(--tone) 50%, var(--sheet));
+  background: color-mix(in srgb, var(--tone) 6%, var(--sheet));
+}
+
+.watch.late { --tone: var(--doubt) }
+.watch.overdue { --tone: var(--bad) }
+header { display: flex; flex-wrap: wrap; align-items: start; justify-content: space-between; gap: 0.5rem }
+h1 { color: var(--tone); font-size: 1.9rem }
+hgroup p { color: inherit }
+.call { display: flex; flex-flow: row wrap; align-items: end; gap: 0.75rem; max-width: none }
+.call label { flex: 1 1 18rem }
+.calls { display: grid; gap: 0.35rem; margin: 0; padding: 0; list-style: none; outline: none }
+.calls:empty { display: none }
+.calls li { display: flex; align-items: center; gap: 0.5rem; margin: 0; overflow-wrap: anywhere }
+.calls :global(svg) { flex: none; color: var(--good) }
+
+.alarm { display: flex; align-items: center; gap: 0.75rem; padding: 0.7rem 1.1rem; border-radius: 12px; background: #b3361f; color: white; font-weight: 600 }
+.alarm span { flex: 1 }
+.alarm button { background: white; color: #8d2815 }
+
+@media print { .watch, .alarm { display: none } }

@@ -1,0 +1,141 @@
+// The home office's screen: whether the team is overdue, the log of its calls, and the search
+// sheet.
+import icons { Icon }
+import ../desk
+import ../office
+import ../rules/review { Review }
+import ../rules/search { search }
+import ../rules/watch {
+  Status, Watch, answerable, due_at, earliest_call_minutes, minutes_into, overdue_at,
+}
+import ../words { date_and_clock, span }
+import ./river_map { RiverMap }
+import ./search_sheet { Directions, SearchSheet }
+
+pub view HomeOffice() {
+  if (office.watch, office.checked, office.status) is (some(watch), some(review), some(status)) {
+    <WatchPanel watch={watch} review={review} status={status}/>
+    <SearchSheet plan={watch.filed.plan} review={review}/>
+  } else {
+    <p class="alert warning screen-only">
+      "No plan is filed, so nobody is being watched. This is the sheet for the form as it stands."
+    </p>
+    <SearchSheet plan={desk.plan} review={desk.checked}/>
+  }
+}
+
+view WatchPanel(watch: Watch, review: Review, status: Status) {
+  plan = watch.filed.plan
+  now = minutes_into(plan, office.now)
+
+  <section
+    class="panel watch screen-only"
+    class.late={status is :late(_)}
+    class.overdue={status is :overdue(_)}
+  >
+    <header>
+      <Headline watch={watch} review={review} status={status} now={now}/>
+      <button class="ghost small" on.click={office.end_watch()}>"End the watch"</button>
+    </header>
+    if status is :overdue(first) {
+      // A team whose phone has failed may have carried on, so the search reaches as far as today.
+      last = (now / 1440).clamp(first, review.check_ins.size - 1)
+      <div class="forest">
+        <RiverMap plan={plan} review={review} search={search(review, first, last)}/>
+      </div>
+      <Directions plan={plan} review={review} first={first} last={last}/>
+    }
+    if answerable(review.check_ins, watch.answered(), now) is some(day) {
+      <CallForm key={day} day={day} place={plan.river.name(review.check_ins[day].place)}/>
+    } else if status != :home {
+      <p class="muted">
+        "A call can be logged from {span(earliest_call_minutes)} before it's due. Keep this page open, or work from the printed sheet."
+      </p>
+    }
+    <CallLog watch={watch}/>
+  </section>
+}
+
+view Headline(watch: Watch, review: Review, status: Status, now: Int) {
+  plan = watch.filed.plan
+
+  <hgroup>
+    match status {
+      :waiting(day) => {
+        next = review.check_ins[day]
+        <h1>"Next check-in in {span(due_at(next) - now)}"</h1>
+        <p>
+          "{next.contact?.name else ""} expects a call from {plan.river.name(next.place)} on {date_and_clock(plan, day, next.due)} {words.zone(plan)}."
+        </p>
+      }
+      :late(day) => {
+        missed = review.check_ins[day]
+        <h1>"Day {day + 1}'s check-in is due"</h1>
+        <p>"Try the team on: {plan.device}. It's overdue in {span(overdue_at(missed) - now)}."</p>
+      }
+      :overdue(day) => {
+        missed = review.check_ins[day]
+        <h1>"Overdue: start the search"</h1>
+        <p>
+          "The team has been overdue since {date_and_clock(plan, day, missed.overdue)} {words.zone(plan)}. {missed.contact?.name else ""} expected its call."
+        </p>
+      }
+      :home => {
+        <h1>"The team is home"</h1>
+        <p>"It has made its last check-in, from {plan.river.base_name}."</p>
+      }
+    }
+  </hgroup>
+}
+
+view CallForm(day: Size, place: Str) {
+  var note = ""
+
+  <form class="call" on.submit={office.log_call(day, @note)}>
+    <label>
+      "Where they are, and anything that they said"
+      <input placeholder="Planned: {place}" value={edit @note}/>
+    </label>
+    <button class="primary">
+      <Icon name={icons.phone_incoming}/>"Log day {day + 1}'s check-in"
+    </button>
+  </form>
+}
+
+view CallLog(watch: Watch) {
+  plan = watch.filed.plan
+
+  <ol class="calls" tabindex="-1">
+    for i, call in reverse watch.calls key i {
+      <li>
+        <Icon name={icons.check}/>
+        <span>
+          <strong>"Day {call.day + 1}"</strong>
+          ", heard {date_and_clock(plan, 0, minutes_into(plan, call.at))}"
+          if not call.note.is_empty() { ": {call.note}" }
+        </span>
+        if i + 1 == watch.calls.size {
+          <button class="link" on.click={office.take_back_last_call()}>"Take back"</button>
+        }
+      </li>
+    }
+  </ol>
+}
+
+// This shows on every screen, so that nobody has to be on the right one to hear of it.
+pub view Alarm() {
+  if office.is_unreadable {
+    <p class="alert danger screen-only" role="alert">
+      "The filed plan couldn't be read, so nobody is being watched. File it again."
+    </p>
+  }
+  if office.status is some(:overdue(day)) {
+    <p class="alarm screen-only" role="alert">
+      <Icon name={icons.siren}/>
+      <span>"The team missed day {day + 1}'s check-in, and is overdue."</span>
+      if desk.screen != :office {
+        <button class="small" on.click={desk.show(:office)}>"Where to look"</button>
+      }
+    </p>
+  }
+}

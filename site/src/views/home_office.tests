@@ -1,0 +1,120 @@
+import test_tabs { BrowserTab, css, open_tab, wait }
+import time
+import ../driving { enter, open_with }
+import ../rules/fixtures { small_trip }
+import ../rules/plan { Plan }
+
+with test_tabs
+
+// Check-ins are due at 18:00 on the plan's clock, and are overdue from 20:00.
+fn tomorrows_trip() -> Plan { Plan { ..small_trip(), start: time.date(Clock.now() + 24h) } }
+
+fn filed(trip: Plan) -> BrowserTab {
+  tab = open_with(trip)
+  tab.click("File this plan")
+  tab
+}
+
+// The page is closed meanwhile, as it might be overnight. The wait is rounded down to a whole
+// millisecond, so it takes one more to reach the minute.
+fn reopened_at(tab: BrowserTab, trip: Plan, day: Size, hour: Int, minute: Int) -> BrowserTab {
+  tab.close()
+  wait(trip.moment(day, hour * 60 + minute) - Clock.now() + 1ms)
+  again = open_tab("/")
+  again.click("Home office")
+  again
+}
+
+fn headline(tab: BrowserTab) -> Text { tab.texts(css(".watch h1")).join("") }
+
+fn is_alarmed(tab: BrowserTab) -> Bool { tab.count(css(".alarm")) == 1 }
+
+test "a plan that fails can't be filed" {
+  tab = open_with(Plan { ..small_trip(), starting_fuel: 115 })
+  expect tab.is_disabled("File this plan")
+}
+
+test "an open page goes from waiting to due to overdue, and says so on every screen" {
+  trip = Plan { ..tomorrows_trip(), grace_minutes: 3 }
+  tab = reopened_at(filed(trip), trip, 0, 17, 58)
+  expect headline(tab) == "Next check-in in 2 min"
+  wait(130s)
+  expect headline(tab) == "Day 1's check-in is due" and not is_alarmed(tab)
+  expect tab.is_visible("Try the team on: Satellite phone. It's overdue in 3 min.")
+  tab.click("Form")
+  wait(160s)
+  expect not is_alarmed(tab)
+  wait(20s)
+  tab.click("Where to look")
+  expect headline(tab) == "Overdue: start the search"
+  expect tab.texts(css(".watch .directions strong")) == ["Begin at Base", "Village", "Plot"]
+}
+
+test "a call in the morning can't stand for the evening's" {
+  trip = tomorrows_trip()
+  tab = reopened_at(filed(trip), trip, 0, 15, 59)
+  expect not tab.is_visible("Log day 1's check-in")
+  wait(70s)
+  tab.click("Log day 1's check-in")
+  expect headline(tab) == "Next check-in in 26 h" and tab.count(css(".call")) == 0
+}
+
+test "after two silent days the search starts at the last camp heard from, and one call ends it" {
+  trip = tomorrows_trip()
+  first_night = reopened_at(filed(trip), trip, 0, 18, 5)
+  first_night.type("Where they are, and anything that they said", "All well")
+  first_night.click("Log day 1's check-in")
+  expect first_night.texts(css(".calls span"))[0].ends_with(", 18:05: All well")
+
+  tab = reopened_at(first_night, trip, 2, 21, 0)
+  expect tab.is_visible("The team missed day 2's check-in, and is overdue.")
+  expect tab.texts(css(".watch .directions strong")) == ["Begin at Plot", "Village", "Base"]
+  tab.click("Log day 3's check-in")
+  expect headline(tab) == "The team is home" and not is_alarmed(tab)
+
+  tab.click("Take back")
+  expect is_alarmed(tab) and tab.count(css(".calls li")) == 1
+}
+
+test "two people who log the same call make one entry" {
+  trip = tomorrows_trip()
+  first = reopened_at(filed(trip), trip, 0, 18, 0)
+  second = open_tab("/")
+  second.click("Home office")
+  first.click("Log day 1's check-in")
+  expect second.count(css(".calls li")) == 1 and second.count(css(".call")) == 0
+}
+
+test "editing the form doesn't change what was filed, until it's filed again" {
+  tab = filed(tomorrows_trip())
+  tab.click("Form")
+  expect tab.is_visible("Filed")
+  tab.click("Team")
+  enter(tab, "Overdue after", "30")
+  tab.click("File this plan")
+  tab.click("Cancel")
+  tab.click("Home office")
+  expect tab.is_visible("2 h after a missed check-in")
+  tab.click("Form")
+  tab.click("File this plan")
+  tab.click("Replace")
+  expect tab.is_visible("30 min after a missed check-in")
+}
+
+test "ending the watch asks first" {
+  tab = filed(tomorrows_trip())
+  tab.click("End the watch")
+  tab.click("Cancel")
+  expect tab.count(css(".watch")) == 1
+  tab.click("End the watch")
+  tab.click("End it")
+  expect tab.count(css(".watch")) == 0
+}
+
+test "a filed plan that can't be read is reported" {
+  tab = filed(tomorrows_trip())
+  tab.store(:local, "watch", `{"watch":1}`)
+  expect tab.is_visible(
+    "The filed plan couldn't be read, so nobody is being watched. File it again."
+  )
+}
