@@ -83,10 +83,20 @@ h1, h2, h3, .brand { font-family: var(--font-heading) }
 }
 
 .fields > *, .fields input, .fields select { min-width: 0 }
-.lines { display: grid; gap: 0.5rem; margin: 0; padding: 0; list-style: none; outline: none }
+.lines { display: grid; grid-template-columns: minmax(0, 1fr); gap: 0.5rem; margin: 0; padding: 0; list-style: none; outline: none }
 .lines:empty { display: none }
 .lines > li { display: flex; align-items: center; gap: 0.5rem; margin: 0 }
 .lines > li > input { flex: 1; min-width: 0 }
-.lines .short { flex: none; width: 6rem }
-.lines .shortest { flex: none; width: 4.25rem }
+.lines .short { flex: none; width: clamp(5rem, 20vw, 6rem) }
+.lines .shortest { flex: none; width: clamp(3.75rem, 15vw, 4.5rem) }
 .input input { min-width: 0; width: 100% }
+
+/* On a phone, the tabs get a row of their own. */
+.tools { --gap: 0.15rem; flex-wrap: nowrap }
+
+@media screen and (width < 60rem) {
+  .shell > header { position: static; flex-wrap: wrap; height: auto; row-gap: 0; padding-top: 0.5rem }
+  .brand { flex: 1 1 0; min-width: 0; font-size: 1rem; line-height: 1.1; white-space: normal }
+  .tools button { padding-inline: 0.45rem }
+  .screens { order: 1; flex-basis: 100%; margin-inline: 0 }
+}

@@ -6,6 +6,7 @@ import widgets/toasts
 import widgets/tooltips
 import ./desk { Screen }
 import ./views/home_office { Alarm, HomeOffice }
+import ./views/plan_menu { PlanMenu }
 import ./views/planner { Planner }
 import ./views/trip_plan { TripPlan }
 
@@ -40,6 +41,7 @@ view Page() {
         >
           <Icon name={icons.redo_2}/>
         </button>
+        <PlanMenu/>
       </div>
     </header>
     <main>

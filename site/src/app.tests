@@ -41,3 +41,28 @@ test "a damaged save is reported" {
   tab.reload()
   expect tab.is_visible(notice)
 }
+
+test "the example passes once its own advice is followed" {
+  tab = open_tab("/")
+  tab.click("Fuel at Vila Aurora is confirmed")
+  tab.click("Days")
+  enter(tab, "Leave at, day 2", "08:00")
+  expect passes(tab)
+}
+
+test "clicking and typing at random never breaks the page" {
+  set_time_limit(120s)
+  tab = open_tab("/")
+  tab.click(each("River", "Days", "Boat and fuel", "Team"))
+  tab.run_random_steps(60)
+}
+
+test "every screen fits a phone" {
+  set_time_limit(120s)
+  tab = open_tab("/")
+  tab.resize(360, 740)
+  for screen in ["River", "Days", "Boat and fuel", "Team", "Trip plan", "Home office"] {
+    tab.click(screen)
+    expect not tab.overflows_horizontally(css("html"))
+  }
+}

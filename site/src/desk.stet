@@ -7,7 +7,7 @@ import ./rules/plan { Plan }
 import ./rules/review { review }
 import ./rules/templates
 
-var usual_start = time.date(Clock.now() + 24h * 7)
+pub var usual_start = time.date(Clock.now() + 24h * 7)
 var history = undo.History<Plan>.new(max_steps: 200)
 
 // Undo is forgotten when another tab saves, since it would erase that tab's work.
@@ -25,6 +25,7 @@ pub var section = Section.river
 
 pub live plan = @saved.value
 pub live checked = review(@plan)
+pub live has_saved_work = @saved.found is not none
 pub live is_unreadable = @saved.is_unreadable
 pub live can_undo = @history.can_undo()
 pub live can_redo = @history.can_redo()
@@ -38,6 +39,11 @@ pub fn change(make_change: pure fn(edit Plan)) {
   before = copy @plan
   @saved.change(make_change)
   if @plan != before { @history.record(before) }
+}
+
+pub fn replace_plan(replacement: Plan) {
+  change(it => it = replacement)
+  (@screen, @section) = (:planner, :river)
 }
 
 pub fn undo_change() {

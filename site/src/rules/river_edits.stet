@@ -47,7 +47,7 @@ pub fn without_place(plan: Plan, place: Size) -> Plan {
     destination: day.destination.map(to => closed_up(to, place)),
   })
 
-  Plan { ..plan, river: River { ..plan.river, reaches }, days }
+  Plan { ..copy plan, river: River { ..plan.river, reaches }, days }
 }
 
 // Puts `stop` on the reach that leads to `place`, this many kilometers from its start.
@@ -64,7 +64,7 @@ pub fn with_stop_before(plan: Plan, place: Size, stop: Place, km: Int) -> Plan {
   reaches.insert(place - 1, Reach { ..whole, to: stop, km })
   days =
     plan.days.map(day => Day { ..day, destination: day.destination.map(to => moved_up(to, place)) })
-  Plan { ..plan, river: River { ..plan.river, reaches }, days }
+  Plan { ..copy plan, river: River { ..plan.river, reaches }, days }
 }
 
 fn closed_up(number: Size, removed: Size) -> Size {

@@ -66,7 +66,7 @@ view Containers() {
               value={kind.count}
               on.change={change(it => it.containers[i].count = value)}
             />
-            "×"
+            <span>"×"</span>
           </span>
           <span class="input short">
             <input
@@ -75,7 +75,7 @@ view Containers() {
               value={kind.liters}
               on.change={change(it => it.containers[i].liters = value)}
             />
-            "L"
+            <span>"L"</span>
           </span>
           <RemoveButton
             aria-label="Remove container {i + 1}"

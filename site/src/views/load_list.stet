@@ -26,7 +26,7 @@ pub view LoadList(loads: List<Load>, noun: Str, add_label: Str, on.change: List<
             value={load.kg}
             on.change={change(it => it[i].kg = value)}
           />
-          "kg"
+          <span>"kg"</span>
         </span>
         <RemoveButton
           aria-label="Remove {noun.lower_ascii()} {i + 1}"

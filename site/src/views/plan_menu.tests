@@ -1,0 +1,78 @@
+import test_tabs { BrowserTab, css, open_tab }
+import ../driving { enter, open_with, passes, problems }
+import ../rules/fixtures { small_trip }
+
+with test_tabs
+
+fn open_bytes(tab: BrowserTab, contents: [u8]) {
+  tab.add_file("plan.json", "application/json", contents)
+  tab.type(css("input[type=file]"), "plan.json")
+}
+
+test "a plan that's downloaded opens the same on the office's computer" {
+  team = open_with(small_trip())
+  team.click("Download the plan")
+  [file] = team.downloads() else panic("expected one file")
+  expect file.name == "river-plan-2027-02-11.json"
+
+  office = open_tab("/", browser: "office")
+  open_bytes(office, file.body)
+  expect office.value("Trip name") == "Small trip" and passes(office)
+  expect office.stored(:local, "plan") == team.stored(:local, "plan")
+}
+
+test "a file that isn't a sound plan is turned down" {
+  sound = json.encode(small_trip())
+  contents = each(
+    "hello",
+    sound.replace(`"destination":2`, `"destination":3`),
+    sound.replace(`"id":3`, `"id":1`),
+  )
+  tab = open_with(small_trip())
+  open_bytes(tab, contents.bytes)
+  expect tab.is_visible("That file isn't a plan from this page.") and passes(tab)
+}
+
+test "starting afresh asks first, and can be undone" {
+  tab = open_with(small_trip())
+  for answer in ["Cancel", "Replace"] {
+    expect tab.value("Trip name") == "Small trip"
+    tab.click("New plan")
+    tab.click("Blank plan")
+    tab.click(answer)
+  }
+
+  expect tab.value("Trip name") == ""
+  tab.click("Undo")
+  expect tab.value("Trip name") == "Small trip"
+}
+
+test "a blank form can be filled in and filed" {
+  tab = open_tab("/")
+  tab.click("New plan")
+  tab.click("Blank plan")
+  expect problems(tab)[0] == "There's nowhere to go yet"
+  tab.click("Add a place")
+  for (field, text) in [("Name", "Plot"), ("Distance by river", "50"), ("Current", "3")] {
+    tab.type(field, text)
+  }
+
+  tab.click("Save")
+  tab.click("Team")
+  for (field, text) in [
+    ("Person 1", "Ana"),
+    ("Contact 1", "Marta"),
+    ("The team calls in on", "Radio"),
+  ] {
+    enter(tab, field, text)
+  }
+
+  tab.click("Days")
+  for kind in ["Add a day of travel", "Add a working day", "Add a day of travel"] {
+    tab.click(kind)
+  }
+
+  tab.click("File this plan")
+  expect tab.texts(css(".begin > strong"))
+    == ["Begin at Tefé station", "Begin at Plot", "Begin at Plot"]
+}
