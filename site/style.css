@@ -1,6 +1,6 @@
 @import "stet/look";
 
-@palette { color: #14694f; gray: warm }
+@palette { color: #14694f }
 
 :root {
   --font-heading: "Iowan Old Style", "Palatino Linotype", Palatino, Georgia, "Liberation Serif", serif;
@@ -68,7 +68,16 @@ h1, h2, h3, .brand { font-family: var(--font-heading) }
   body { background: none }
 }
 
+/* The documents' tables wrap their words, since paper can't be scrolled or hovered over. */
+.document-table { --row-background: var(--sheet) }
+.document-table table { table-layout: auto }
+.document-table :is(th, td) { background: none; white-space: normal }
+@media (width >= 48rem) { .document-table td { padding-block: 0.4rem } }
+
 /* The forms */
+
+.place-dialog { width: min(36rem, 100vw - 1.5rem); max-width: none }
+.place-dialog form { gap: 0.9rem; max-width: none }
 
 .form-part { --gap: 1.75rem; padding-top: 1.25rem }
 .group { --gap: 0.75rem }

@@ -11,7 +11,7 @@ import ./views/planner { Planner }
 import ./views/trip_plan { TripPlan }
 
 view Page() {
-  <div class="shell">
+  <div class="shell" id="top">
     <header>
       <span class="brand"><Icon name={icons.waves}/>"River Fieldwork Travel Plan"</span>
       <tabs.Tabs

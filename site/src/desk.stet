@@ -30,7 +30,10 @@ pub live is_unreadable = @saved.is_unreadable
 pub live can_undo = @history.can_undo()
 pub live can_redo = @history.can_redo()
 
-pub fn show(chosen: Screen) { @screen = chosen }
+pub fn show(chosen: Screen) {
+  @screen = chosen
+  Window.scroll_to("top")
+}
 
 pub fn show_section(chosen: Section) { @section = chosen }
 
@@ -43,7 +46,8 @@ pub fn change(make_change: pure fn(edit Plan)) {
 
 pub fn replace_plan(replacement: Plan) {
   change(it => it = replacement)
-  (@screen, @section) = (:planner, :river)
+  @section = :river
+  show(:planner)
 }
 
 pub fn undo_change() {

@@ -4,7 +4,7 @@ import ./rules/river { River }
 
 const pi = 3.141592653589793
 const margin = 80.0
-const top = 74.0
+const top = 80.0
 const lane_height = 96.0
 const least_width = 1200.0
 

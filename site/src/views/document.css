@@ -20,4 +20,4 @@ h1 { font-size: 1.9rem }
 dt { color: var(--muted-foreground); font-size: 0.8rem; font-weight: 400 }
 dd { margin: 0; color: inherit; overflow-wrap: anywhere }
 
-@media print { .document { gap: 1.1rem; padding: 0; border: none; background: none } }
+@media print { .document { gap: 1.1rem; padding: 0 0.75rem; border: none; background: none } }

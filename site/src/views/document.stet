@@ -1,5 +1,6 @@
 // What the trip plan and the search sheet have in common.
 import icons { Icon }
+import ../office
 import ../rules/plan { Plan, is_named }
 import ../words
 
@@ -12,15 +13,18 @@ pub view Document(kind: Str, plan: Plan, passes: Bool, children: view()) {
         <h1>{words.title(plan)}</h1>
         <p>"{words.dates(plan)} · all times are {words.zone(plan)}"</p>
       </hgroup>
-      <p class="stamp" class.failing={not passes}>
-        if passes { "Passes" } else { "Draft: does not pass" }
-      </p>
+      <p class="stamp" class.failing={not passes}>{stamp(plan, passes)}</p>
       <button class="screen-only" on.click={Window.print()}>
         <Icon name={icons.printer}/>"Print"
       </button>
     </header>
     children()
   </article>
+}
+
+fn stamp(plan: Plan, passes: Bool) -> Str {
+  if not passes { return "Draft: does not pass" }
+  if office.watch?.filed.plan == plan { "Filed" } else { "Passes, not filed" }
 }
 
 pub view Particulars(plan: Plan) {

@@ -1,4 +1,4 @@
-figure { display: grid; gap: 0.4rem; margin: 0; break-inside: avoid }
+figure { display: grid; align-content: start; gap: 0.4rem; margin: 0; break-inside: avoid }
 svg { width: 100%; height: auto; overflow: visible }
 text { fill: var(--muted-foreground); font-size: 12px }
 polyline { fill: none; stroke-linejoin: round; stroke-linecap: round }
@@ -18,3 +18,5 @@ polyline { fill: none; stroke-linejoin: round; stroke-linecap: round }
 figcaption { display: flex; flex-wrap: wrap; gap: 0.1rem 1.25rem; color: inherit; font-size: 0.85rem }
 .key::before { content: ""; display: inline-block; width: 1.25rem; margin-inline-end: 0.4rem; border-top: 2.5px solid var(--good); vertical-align: middle }
 .key.dashed::before { border-top: 2px dashed var(--doubt) }
+
+@media screen and (width < 36rem) { text { font-size: 17px } }

@@ -14,6 +14,7 @@ header { display: flex; flex-wrap: wrap; align-items: start; justify-content: sp
 h1 { color: var(--tone); font-size: 1.9rem }
 hgroup p { color: inherit }
 .call { display: flex; flex-flow: row wrap; align-items: end; gap: 0.75rem; max-width: none }
+.call button { align-self: end }
 .call label { flex: 1 1 18rem }
 .calls { display: grid; gap: 0.35rem; margin: 0; padding: 0; list-style: none; outline: none }
 .calls:empty { display: none }

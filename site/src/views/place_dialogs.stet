@@ -173,7 +173,7 @@ view Frame(title: Str, problem: Str, on.save, on.close, children: view()) {
   var river_at_opening = desk.plan.river
   live is_stale = desk.plan.river != @river_at_opening
 
-  <dialog.AlertDialog aria-label={title} on.close={on.close()}>
+  <dialog.AlertDialog class="place-dialog" aria-label={title} on.close={on.close()}>
     <form on.submit={if not @is_stale { on.save() }}>
       <h2>{title}</h2>
       children()

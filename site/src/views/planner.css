@@ -13,6 +13,10 @@
 
 @media (width < 60rem) {
   .planner { grid-template-columns: minmax(0, 1fr) }
+
+  /* The verdict goes above the form, and the chart stays below it. */
+  .checks { display: contents }
+  .checks > :global(:first-child) { order: -1 }
 }
 
 .forest > header { display: flex; flex-wrap: wrap; align-items: start; gap: 0.5rem 2rem; padding: 1rem 1.5rem 0 }

@@ -49,6 +49,7 @@ pub view Planner() {
 
 view Overview() {
   legs = desk.checked.legs
+  (km, burn) = (legs.sum(leg => leg.km), legs.sum(leg => leg.step.burn))
 
   <section class="forest" aria-label="Overview">
     <header>
@@ -61,15 +62,34 @@ view Overview() {
             on.change={desk.change(it => it.title = value)}
           />
         </h1>
-        <p>"Check the fuel, the daylight and the way back before you take the boat."</p>
+        <p>
+          "Check the fuel, the daylight and the way back before you take the boat."
+          if not desk.has_saved_work { " This trip is an example: mend it, or choose New." }
+        </p>
       </div>
       <dl>
         <div><dt>"Days"</dt><dd>{desk.plan.days.size}</dd></div>
-        <div><dt>"By river"</dt><dd>"{legs.sum(leg => leg.km).with_commas()} km"</dd></div>
-        <div><dt>"Fuel burned"</dt><dd>{words.liters(legs.sum(leg => leg.step.burn))}</dd></div>
+        <div>
+          <dt>"By river"</dt>
+          <dd>
+            {if legs.is_empty() { "–" } else { "{km.with_commas()} km" }}
+          </dd>
+        </div>
+        <div>
+          <dt>"Fuel burned"</dt>
+          <dd>
+            {if legs.is_empty() { "–" } else { words.liters(burn) }}
+          </dd>
+        </div>
       </dl>
     </header>
     <RiverMap plan={desk.plan} review={desk.checked}/>
-    <small>"Not to scale. Arrows show the current, and a dashed pump is unconfirmed fuel."</small>
+    <small>
+      if desk.plan.river.reaches.is_empty() {
+        "The river is drawn here as you add places."
+      } else {
+        "Not to scale. Arrows show the current, and a dashed pump is unconfirmed fuel."
+      }
+    </small>
   </section>
 }

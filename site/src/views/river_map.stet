@@ -52,7 +52,7 @@ view Water(plan: Plan, layout: Layout, place: Size, is_used: Bool) {
   middle = layout.along(plan.river, place, 0.5)
   level = (layout.spots[reach.from].at.y + layout.spots[place].at.y) / 2.0
   label_y = if layout.spots[place].lane == layout.spots[reach.from].lane {
-    level - 25.0
+    level - 30.0
   } else {
     middle.y + 32.0
   }
@@ -74,7 +74,7 @@ view Marker(plan: Plan, review: Review, place: Size, spot: Spot, is_start: Bool)
   is_above = spot.lane == 0
 
   <g class="place" class.start={is_start} transform="translate({spot.at.text()})">
-    if is_start { <circle class="halo" r="25"/> }
+    if is_start { <circle class="halo" r="21"/> }
     if place == base or not nights.is_empty() {
       <circle class="camp" r="15"/>
       <Glyph icon={if place == base { icons.house } else { icons.tent }}/>

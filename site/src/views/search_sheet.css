@@ -2,7 +2,7 @@ ol, dl, dd, li { margin: 0; padding: 0; list-style: none }
 
 .entry {
   display: grid;
-  grid-template-columns: 15rem minmax(0, 1fr) auto;
+  grid-template-columns: 16rem minmax(0, 1fr) auto;
   align-items: start;
   gap: 0.75rem 1.5rem;
   padding-block: 1.1rem;
@@ -11,8 +11,9 @@ ol, dl, dd, li { margin: 0; padding: 0; list-style: none }
 }
 
 .entry > .forest { grid-column: 1 / -1 }
-.when dl { display: grid; grid-template-columns: auto 1fr; gap: 0.15rem 0.75rem; margin-top: 0.35rem; font-size: 0.875rem }
+.when dl { display: grid; grid-template-columns: auto 1fr; align-items: baseline; gap: 0.15rem 0.75rem; margin-top: 0.35rem; font-size: 0.875rem }
 dt { color: var(--muted-foreground); font-weight: 400; white-space: nowrap }
+dd small { display: block }
 dd:not(.danger) { color: inherit }
 
 .directions { display: grid; gap: 0.4rem; overflow-wrap: anywhere }

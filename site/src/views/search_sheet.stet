@@ -41,7 +41,9 @@ view Entry(plan: Plan, review: Review, check_in: CheckIn) {
         <dt>"Overdue from"</dt>
         <dd class="danger"><strong>{date_and_clock(plan, day, check_in.overdue)}</strong></dd>
         <dt>"Expected by"</dt>
-        <dd>{words.contact(check_in.contact)}</dd>
+        <dd>
+          "{check_in.contact?.name else "Nobody"} " <small>{check_in.contact?.phone else ""}</small>
+        </dd>
       </dl>
     </div>
     <Directions plan={plan} review={review} first={day} last={day}/>

@@ -19,7 +19,7 @@ test "each check-in has its overdue time, even past midnight, and its own contac
   var trip = Plan { ..small_trip(), grace_minutes: 390 }
   trip.days[1].contact_id = 2
   tab = open_sheet(trip)
-  expect in_entry(tab, 1, "dd") == ["Thu 11 Feb, 18:00", "Fri 12 Feb, 00:30", "Marta, 555 0101"]
+  expect in_entry(tab, 1, "dd") == ["Thu 11 Feb, 18:00", "Fri 12 Feb, 00:30", "Marta 555 0101"]
   expect in_entry(tab, 2, "dd") == ["Fri 12 Feb, 18:00", "Sat 13 Feb, 00:30", "Davi"]
 }
 
@@ -32,7 +32,7 @@ test "the search begins at the night before's camp, and follows that day's route
   expect tab.texts(css(".begin > strong")) == ["Begin at Base", "Begin at Plot", "Begin at Plot"]
   expect in_entry(tab, 2, "span, .lead")
     == ["Then the work site: Soil cores. The boat was to stay at camp."]
-  expect in_entry(tab, 3, "span, small, .lead") == [
+  expect in_entry(tab, 3, "span, .directions small, .lead") == [
     "Red tarp",
     "Then 30 km downstream on the Negro to Village, due 08:12 on day 3",
     "Then 60 km downstream to Base, due 11:06 on day 3",

@@ -22,13 +22,17 @@ test "the legs are listed with their speeds, times and confirmed fuel" {
   trip.days[1].samples = 400
   tab = open_document(trip)
   expect rows(tab, ".legs", 8) == [
-    "1 | Base → Village 60 km upstream at 15.0 km/h | 400 kg | 07:00 | 11:00 | – | 40 L | 60 L",
-    "1 | Village → Plot 30 km upstream at 15.0 km/h | 400 kg | 11:30 | 13:30 | 60 L | 20 L | 100 L",
-    "2 | Around Plot 1 h 30 min of engine time | 800 kg | – | – | – | 15 L | 85 L",
-    "3 | Plot → Village 30 km downstream at 21.0 km/h | 800 kg | 07:00 | 08:26 | – | 15 L | 70 L",
-    "3 | Village → Base 60 km downstream at 21.0 km/h | 800 kg | 08:26 | 11:18 | – | 29 L | 41 L",
+    "Day 1 | Base → Village 60 km upstream at 15.0 km/h | 400 kg | 07:00 | 11:00 | – | 40 L | 60 L",
+    "Day 1 | Village → Plot 30 km upstream at 15.0 km/h | 400 kg | 11:30 | 13:30 | 60 L | 20 L | 100 L",
+    "Day 2 | Around Plot 1 h 30 min of engine time | 800 kg | – | – | – | 15 L | 85 L",
+    "Day 3 | Plot → Village 30 km downstream at 21.0 km/h | 800 kg | 07:00 | 08:26 | – | 15 L | 70 L",
+    "Day 3 | Village → Base 60 km downstream at 21.0 km/h | 800 kg | 08:26 | 11:18 | – | 29 L | 41 L",
   ]
-  expect tab.texts(css(".stamp")) == ["Passes"]
+  expect tab.texts(css(".stamp")) == ["Passes, not filed"]
+  tab.click("Form")
+  tab.click("File this plan")
+  tab.click("Trip plan")
+  expect tab.texts(css(".stamp")) == ["Filed"]
 }
 
 test "a failing plan is stamped, and its dark and short legs are marked" {
@@ -43,10 +47,10 @@ test "each night has its place and its contact" {
   var trip = small_trip()
   (trip.days[1].activity, trip.days[1].contact_id) = ("Soil cores", 2)
   tab = open_document(trip)
-  expect rows(tab, ".nightly", 5) == [
-    "1, Thu 11 Feb | Travel from Base | Plot | 18:00 | Marta, 555 0101",
-    "2, Fri 12 Feb | Soil cores | Plot | 18:00 | Davi",
-    "3, Sat 13 Feb | Travel from Plot | Base | 18:00 | Marta, 555 0101",
+  expect rows(tab, ".nightly", 6) == [
+    "Day 1 | Thu 11 Feb | Travel from Base | Plot | 18:00 | Marta, 555 0101",
+    "Day 2 | Fri 12 Feb | Soil cores | Plot | 18:00 | Davi",
+    "Day 3 | Sat 13 Feb | Travel from Plot | Base | 18:00 | Marta, 555 0101",
   ]
   expect tab.texts(css(".particulars dd"))
     == ["Ana, Beto", "Skiff", "Satellite phone", "2 h after a missed check-in"]

@@ -9,7 +9,7 @@ import ../words { clock, liters }
 
 data LegRow {
   number: Int,
-  day: Int,
+  day: Text,
   leg: Text,
   water: Text,
   load: Text,
@@ -33,7 +33,7 @@ fn leg_rows(plan: Plan, legs: [Leg]) -> List<LegRow> {
     is_local = leg.run.is_local()
     LegRow {
       number: index,
-      day: leg.run.day + 1,
+      day: "Day {leg.run.day + 1}",
       leg: if is_local { "Around {from}" } else { "{from} → {to}" },
       water: water(plan, leg),
       load: "{leg.run.load} kg",
@@ -78,7 +78,12 @@ pub view LegTable(plan: Plan, review: Review) {
   live table =
     data_table.table(leg_rows(plan, review.legs), row => "{row.number}", @columns, is_paged: false)
 
-  <data_table.Table table={@table} label="Legs" empty="There are no legs to show." class="legs">
+  <data_table.Table
+    table={@table}
+    label="Legs"
+    empty="There are no legs to show."
+    class="document-table legs"
+  >
     view cell(row, field) {
       match field {
         "leg" => <span>"{row.leg} " <small>{row.water}</small></span>
@@ -90,12 +95,13 @@ pub view LegTable(plan: Plan, review: Review) {
   </data_table.Table>
 }
 
-data NightRow { day: Text, place: Text, work: Text, due: Text, contact: Text }
+data NightRow { day: Text, date: Text, place: Text, work: Text, due: Text, contact: Text }
 NightRow is fields.Fields
 
 fn night_rows(plan: Plan, review: Review) -> List<NightRow> {
   review.check_ins.map(check_in => NightRow {
-    day: "{check_in.day + 1}, {words.date(plan.date_of(check_in.day))}",
+    day: "Day {check_in.day + 1}",
+    date: words.date(plan.date_of(check_in.day)),
     place: plan.river.name(check_in.place),
     work: words.doing(plan, check_in),
     due: clock(check_in.due),
@@ -106,6 +112,7 @@ fn night_rows(plan: Plan, review: Review) -> List<NightRow> {
 pub view NightTable(plan: Plan, review: Review) {
   live columns = [
     words_column("day", "Day"),
+    words_column("date", "Date"),
     words_column("work", "Doing"),
     words_column("place", "Ends at"),
     words_column("due", "Check-in"),
@@ -118,6 +125,6 @@ pub view NightTable(plan: Plan, review: Review) {
     table={@table}
     label="Nights and check-ins"
     empty="There are no days yet."
-    class="nightly"
+    class="document-table nightly"
   />
 }

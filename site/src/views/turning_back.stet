@@ -61,9 +61,9 @@ fn decision(halt: Halt) -> Str {
   if halt.can_finish {
     "carry on"
   } else if halt.can_turn_back() {
-    "turn back there"
+    "cut the trip short"
   } else {
-    "the team is stuck"
+    "there's no safe way home"
   }
 }
 
@@ -75,5 +75,5 @@ fn figures(halt: Halt) -> Text {
     "even full containers wouldn't get it straight home"
   }
 
-  "It has {liters(halt.aboard)}, and {home}."
+  "The boat has {liters(halt.aboard)}, and {home}."
 }

@@ -15,23 +15,23 @@ test "a team that doesn't need the stop carries on" {
   expect said_with(120) == [
     "The team can turn back anywhere",
     "If Village is empty on day 1: carry on",
-    "It has 80 L, and going straight home takes 44 L with the reserve.",
+    "The boat has 80 L, and going straight home takes 44 L with the reserve.",
   ]
 }
 
 test "a team with only enough for the way home turns back" {
   expect said_with(100)[..2] == [
     "Turning point: 15 km past Village toward Plot, on day 1",
-    "If Village is empty on day 1: turn back there",
+    "If Village is empty on day 1: cut the trip short",
   ]
   expect said_with(84)[..2]
-    == ["Turning point: Village, on day 1", "If Village is empty on day 1: turn back there"]
+    == ["Turning point: Village, on day 1", "If Village is empty on day 1: cut the trip short"]
 }
 
-test "a team with one liter less than that is stuck" {
+test "a team with one liter less than that has no safe way home" {
   expect said_with(83) == [
     "Turning point: 58 km past Base toward Village, on day 1",
-    "If Village is empty on day 1: the team is stuck",
-    "It has 43 L, and going straight home takes 44 L with the reserve.",
+    "If Village is empty on day 1: there's no safe way home",
+    "The boat has 43 L, and going straight home takes 44 L with the reserve.",
   ]
 }

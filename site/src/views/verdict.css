@@ -8,6 +8,7 @@
 
 .verdict.passes { --tone: var(--good) }
 header { display: flex; flex-wrap: wrap; align-items: center; justify-content: space-between; gap: 0.5rem }
+header > * { align-self: center }
 h2 { display: flex; align-items: center; gap: 0.5rem; color: var(--tone) }
 ul { display: grid; gap: 0.4rem; margin: 0; padding: 0; list-style: none }
 ul:empty { display: none }
