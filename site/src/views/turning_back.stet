@@ -1,6 +1,7 @@
 // The turning point, and what happens at each unconfirmed stop if it's empty.
 import icons { Icon }
 import ../rules/plan { Plan }
+import ../rules/river { base }
 import ../rules/turning { Halt, TurningPoint, halts, turning_point }
 import ../rules/voyage { Leg }
 import ../words { liters }
@@ -17,7 +18,8 @@ pub view TurningBack(plan: Plan, legs: List<Leg>) {
           </small>
         </p>
       </li>
-    } else {
+    } else if legs.last()?.run.hop.to == base {
+      // A trip that stops short of home may yet use up its way back, so it gets no such promise.
       <li class="good">
         <Icon name={icons.undo_2}/>
         <p>

@@ -1,6 +1,6 @@
 import test_tabs { css }
 import ../driving { open_with }
-import ../rules/fixtures { trip_with_stop }
+import ../rules/fixtures { small_trip, trip_with_stop }
 import ../rules/river { FuelStop, Liters }
 
 with test_tabs
@@ -34,4 +34,11 @@ test "a team with one liter less than that has no safe way home" {
     "If Village is empty on day 1: there's no safe way home",
     "The boat has 43 L, and going straight home takes 44 L with the reserve.",
   ]
+}
+
+test "an unfinished trip whose last day burns the fuel for home isn't told that it can turn back" {
+  var trip = small_trip()
+  trip.days.truncate(2)
+  trip.days[1].engine_hours = 3
+  expect not open_with(trip).is_visible("The team can turn back anywhere")
 }
