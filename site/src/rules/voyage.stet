@@ -3,7 +3,7 @@ import ./boat { Pace, minutes_for }
 import ./fuel { Step }
 import ./nights { check_ins }
 import ./plan { Plan, minute_of }
-import ./river { Hop, River }
+import ./river { Hop, River, base, leads }
 
 // One run of the engine that the plan calls for. On a working day it's the boat's local use, and
 // its hop ends where it starts.
@@ -19,10 +19,17 @@ pub fn Leg.arrives(self) -> Int { @departs + @minutes }
 pub data NoHeadway { run: Run }
 
 pub fn runs(plan: Plan) -> List<Run> {
+  // They lead from the base to where the last day ends, and skip no stretch of river.
+  claim leads(result.map(run => run.hop), base, check_ins(plan).last()?.place else base)
+  claim every run in result { run.is_local() or plan.river.joins(run.hop) }
+
   var found = List<Run>(), load = plan.starting_load()
-  for day, check_in in check_ins(plan) {
+  nightly = check_ins(plan)
+  for day, check_in in nightly {
+    invariant leads(found.map(run => run.hop), base, nightly[..day].last()?.place else base)
+
     (from, to) = (check_in.woke_at, check_in.place)
-    for hop in plan.river.path(from, to) { found.push(Run { day, hop, load }) }
+    found += plan.river.path(from, to).map(hop => Run { day, hop, load })
     if check_in.is_working_day() {
       load += plan.days[day].samples
       if plan.days[day].engine_hours > 0 { found.push(Run { day, hop: Hop { from, to }, load }) }
@@ -34,6 +41,11 @@ pub fn runs(plan: Plan) -> List<Run> {
 
 // Fails at the first run on which the current is as fast as the boat.
 pub fn legs(plan: Plan) -> List<Leg> {
+  claim if succeeds { result.map(leg => leg.run) == runs(plan) }
+  claim if succeeds {
+    every leg in result { is_fully_costed(plan, leg) }
+  }
+
   // Fuel only ever counts as confirmed at a stop that the plan marks as confirmed.
   claim if succeeds {
     every leg in result { is_backed(plan.river, leg.run.hop.from, leg.step) }
@@ -73,6 +85,18 @@ fn departure(plan: Plan, day: Size, step: Step, previous: Leg?) -> Int {
   }
 
   minute_of(plan.days[day].departure)
+}
+
+// Whether the leg has the time for its whole reach, at the pace for its own load and direction, and
+// the fuel for all of that time. Paces and burn rates are in tenths an hour, hence the 600.
+spec fn is_fully_costed(plan: Plan, leg: Leg) -> Bool {
+  if leg.step.burn * 600 < leg.minutes * plan.boat.burn_rate.units { return false }
+  if leg.run.is_local() {
+    return leg.minutes == plan.days[leg.run.day].engine_hours.units * 6
+  }
+
+  pace = pace_on(plan, leg.run.hop, leg.run.load) else return false
+  leg.minutes * pace >= plan.river.reach_of(leg.run.hop).km * 600
 }
 
 // Whether the step's confirmed fuel is no more than was promised at this place.
