@@ -1,6 +1,8 @@
+import time
+import ./rules/boat { Boat, Current }
 import ./rules/fixtures { small_trip, trip_with_stop }
 import ./rules/plan { clock_at }
-import ./rules/river { FuelStop }
+import ./rules/river { FuelStop, Km, Liters }
 import ./rules/templates
 
 fn said(trip: Plan) -> List<Text> {
@@ -48,4 +50,18 @@ test "the example has its two faults on every day of the year" {
     trip = templates.example(small_trip().date_of(day))
     expect review.review(trip).problems is [:reserve_broken(_), :dark_arrival(_)]
   }
+}
+
+test "whatever the figures, there's advice for every problem" (
+  boat: Boat,
+  reserve: Liters,
+  km: Km,
+  current: Current,
+  start: time.Date,
+  departure: time.TimeOfDay,
+) {
+  var trip = Plan { ..small_trip(), boat, reserve, start }
+  (trip.river.reaches[0].km, trip.river.reaches[0].current) = (km, current)
+  trip.days[0].departure = departure
+  expect said(trip).size >= review.review(trip).problems.size
 }

@@ -70,3 +70,12 @@ test "a day can be moved" {
   for key in ["space", "up", "space"] { tab.press(key) }
   expect nights(tab) == ["Night 1 at Base", "Night 2 at Plot", "Home at Base"]
 }
+
+test "a date can be typed a digit at a time, though each digit is saved" {
+  tab = open_days()
+  tab.focus("First day")
+  for key in ["0", "3", "1", "5", "2", "0", "2", "8"] { tab.press(key) }
+  tab.focus("Trip name")
+  expect tab.value("First day") == "2028-03-15"
+  expect tab.texts(css(".day h4 small"))[0] == "Wed 15 Mar"
+}

@@ -118,3 +118,13 @@ test "a filed plan that can't be read is reported" {
     "The filed plan couldn't be read, so nobody is being watched. File it again."
   )
 }
+
+test "a figure that's still being typed is checked before the plan is filed" {
+  tab = open_with(tomorrows_trip())
+  tab.click("Boat and fuel")
+  tab.type("Reserve", "21")
+  tab.click("File this plan")
+  tab.click("Trip plan")
+  expect tab.texts(css(".stamp")) == ["Filed"]
+  expect tab.has_text(css(".document"), "keeping 21 L in reserve")
+}
