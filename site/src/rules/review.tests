@@ -1,6 +1,7 @@
 import ./fixtures { day_to, small_trip, trip_with_stop }
 import ./plan { clock_at }
 import ./river { FuelStop }
+import ./sun
 
 fn problems_after(change: fn(edit Plan)) -> List<Problem> {
   var trip = small_trip()
@@ -76,4 +77,17 @@ test "everyone has to be named" {
 
 test "a plan on which the boat can't make headway fails" {
   expect problems_after(it => it.river.reaches[0].current = 20) is [:no_headway(_)]
+}
+
+test "sunset is that of the place reached, and of the day on which it's reached" {
+  var trip = small_trip()
+  trip.days[0].departure = clock_at(12, 0)
+  expect review(trip).passes()
+
+  // Ten degrees further east, the sun sets 40 minutes sooner.
+  trip.river.reaches[1].to.position = sun.Position { latitude: -3.119, longitude: -50.0217 }
+  expect review(trip).problems is [:dark_arrival(_)]
+
+  // 265 days on, it's 3 November, when the sun sets on Manaus at 17:50.
+  expect (trip.daylight(265, 0).sunset - (17 * 60 + 50)).abs() <= 2
 }

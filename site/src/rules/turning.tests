@@ -72,3 +72,11 @@ test "a trip that's planned to the turning point keeps its reserve, and a longer
     }
   }
 }
+
+test "the way home is worked out with the samples aboard" {
+  var trip = small_trip()
+  trip.days[1].samples = 400
+
+  // At 21 km/h the two legs take 15 and 29 liters, and the reserve is 20.
+  expect halts(trip, voyage.legs(trip))[2].needed == 64
+}

@@ -1,6 +1,7 @@
 import test_tabs { BrowserTab, css }
 import ../driving { enter, open_with, passes, problems }
-import ../rules/fixtures { small_trip }
+import ../rules/fixtures { small_trip, trip_with_stop }
+import ../rules/river { FuelStop }
 
 with test_tabs
 
@@ -56,4 +57,12 @@ test "each of the boat's figures has its own effect" {
     expect problems(tab).has(problem)
     tab.close()
   }
+}
+
+test "the time at a fuel stop delays the arrival" {
+  tab = open_with(trip_with_stop(120, FuelStop { outward: 10, homeward: 0, is_confirmed: true }))
+  tab.click("Boat and fuel")
+  enter(tab, "Time at a fuel stop", "45")
+  tab.click("Days")
+  expect tab.texts(css(".totals strong"))[0] == "Arrives 13:45"
 }

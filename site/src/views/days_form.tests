@@ -79,3 +79,10 @@ test "a date can be typed a digit at a time, though each digit is saved" {
   expect tab.value("First day") == "2028-03-15"
   expect tab.texts(css(".day h4 small"))[0] == "Wed 15 Mar"
 }
+
+test "the check-in is marked on the bar, and can't come before the arrival" {
+  tab = open_days()
+  enter(tab, "Check in at, day 1", "12:00")
+  expect tab.attribute(css(".days > li:first-child .call"), "style") == "left: 50%;"
+  expect problems(tab) == ["Day 1's check-in comes before the team arrives"]
+}

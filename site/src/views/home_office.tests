@@ -47,6 +47,9 @@ test "an open page goes from waiting to due to overdue, and says so on every scr
   wait(20s)
   tab.click("Where to look")
   expect headline(tab) == "Overdue: start the search"
+  expect tab.texts(css(".watch hgroup p")) == [
+    "The team has been overdue since {words.date(trip.start)}, 18:03 UTC−4. Marta expected its call.",
+  ]
   expect tab.texts(css(".watch .directions strong")) == ["Begin at Base", "Village", "Plot"]
 }
 

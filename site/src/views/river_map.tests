@@ -1,7 +1,8 @@
 import test_tabs { css }
 import ../driving { open_with }
 import ../map_layout { lay_out }
-import ../rules/fixtures { small_trip }
+import ../rules/fixtures { small_trip, trip_with_stop }
+import ../rules/river { FuelStop }
 
 with test_tabs
 
@@ -27,4 +28,11 @@ test "water that the trip doesn't use is dimmed" {
   var trip = small_trip()
   trip.days[0].destination = 1
   expect open_with(trip).attribute(css(".reach.used"), "data-place") == "1"
+}
+
+test "a pump is only drawn solid once its fuel is confirmed" {
+  tab = open_with(trip_with_stop(120, FuelStop { outward: 10, homeward: 0, is_confirmed: false }))
+  expect tab.count(css(".map .fuel")) == 1 and tab.count(css(".map .fuel.confirmed")) == 0
+  tab.click("Fuel at Village is confirmed")
+  expect tab.count(css(".map .fuel.confirmed")) == 1
 }
