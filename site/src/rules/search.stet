@@ -28,8 +28,6 @@ pub fn search(review: Review, first: Size, last: Size) -> Search {
   }
 }
 
-pub fn Search.km(self) -> Int { @legs.sum(leg => leg.km) }
-
 // How far the day's fastest current could carry a boat whose engine failed as it set off, by the
 // time that the team is overdue.
 pub fn drift_km(plan: Plan, review: Review, day: Size) -> Int {

@@ -8,7 +8,7 @@ test "a search follows the day's route from the place of the night before" {
   expect places(search(checked, 0, 0)) == [0, 1, 2]
   expect places(search(checked, 1, 1)) == [2]
   expect places(search(checked, 2, 2)) == [2, 1, 0]
-  expect search(checked, 2, 2).km() == 90
+  expect search(checked, 2, 2).legs.sum(leg => leg.km) == 90
 }
 
 test "after several silent days, it begins where the team was last heard from" {
