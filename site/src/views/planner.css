@@ -22,7 +22,7 @@
 .forest > header { display: flex; flex-wrap: wrap; align-items: start; gap: 0.5rem 2rem; padding: 1rem 1.5rem 0 }
 .title { flex: 1 1 20rem; min-width: 0 }
 .title p, dt, .forest > small { color: var(--forest-muted) }
-.forest > small { display: block; margin-top: -1rem; padding: 0 1.5rem 0.75rem }
+.forest > small { display: block; padding: 0 1.5rem 0.75rem }
 h1 { font-size: clamp(1.35rem, 4vw, 1.9rem) }
 
 h1 input {

@@ -1,5 +1,5 @@
-.map { overflow-x: auto }
-.map > svg { display: block; width: 100%; height: auto }
+.map, .map :global(.zoomable-frame) { border: none; background: none }
+.sketch { display: block; width: 100%; height: auto }
 polyline { fill: none; stroke-linecap: round; stroke-linejoin: round }
 
 text {
@@ -44,6 +44,11 @@ text {
 @media (prefers-reduced-motion: reduce) { .current { animation: none } }
 
 @media print {
-  .map > svg { min-width: 0 !important }
+  .map :global(button) { display: none }
   .start .nights { fill: black }
 }
+
+.map :global(button) { border: none; background: #ffffff22; color: var(--forest-text) }
+
+/* On a phone the whole river is a thin strip, so it gets room for the buttons, and to zoom into. */
+@media screen and (width < 48rem) { .sketch { padding-block: 1.25rem 3.25rem } }

@@ -1,5 +1,6 @@
 // A sketch of the rivers, with the camps, the fuel stops and the turning point.
 import icons { Icon }
+import extra/zoomable { Zoomable }
 import ../map_layout { Layout, Point, Spot, lay_out }
 import ../rules/plan { Plan }
 import ../rules/review { Review }
@@ -13,16 +14,11 @@ pub view RiverMap(plan: Plan, review: Review, search: Search? = none) {
   live layout = lay_out(plan.river)
   live legs = if search is some(area) { area.legs } else { review.legs }
 
-  <div
-    class="map"
-    class.searching={search is not none}
-    tabindex="0"
-    role="group"
-    aria-label="Sketch map, not to scale"
-  >
+  <Zoomable label="Sketch map, not to scale" class="map">
     <svg
       viewBox="0 0 {@layout.width} {@layout.height}"
-      style.min-width="{(@layout.width * 0.75).round()}px"
+      class="sketch"
+      class.searching={search is not none}
     >
       for index, _ in plan.river.reaches key index {
         is_used = @legs.any(
@@ -43,7 +39,7 @@ pub view RiverMap(plan: Plan, review: Review, search: Search? = none) {
         <TurningFlag plan={plan} review={review} layout={@layout}/>
       }
     </svg>
-  </div>
+  </Zoomable>
 }
 
 view Water(plan: Plan, layout: Layout, place: Size, is_used: Bool) {

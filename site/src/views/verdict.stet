@@ -32,6 +32,11 @@ pub view Verdict() {
         "The reserve holds on confirmed fuel alone, the boat travels in daylight, and someone expects a call every night."
       </p>
     }
+    if desk.checked.passes() {
+      <p class="muted">
+        "Filing starts the watch in this browser only. For an office on another computer, download the plan, and have it opened and filed there."
+      </p>
+    }
     if office.watch is not none and not office.is_draft_filed {
       <p class="warning">
         "The home office has a different plan. It won't see this one until it's filed."
