@@ -51,4 +51,4 @@ text {
 .map :global(button) { border: none; background: #ffffff22; color: var(--forest-text) }
 
 /* On a phone the whole river is a thin strip, so it gets room for the buttons, and to zoom into. */
-@media screen and (width < 48rem) { .sketch { padding-block: 1.25rem 3.25rem } }
+@media screen and (width < 48rem) { .sketch { padding-block: 3rem } }
