@@ -26,9 +26,10 @@ pub fn Review.passes(self) -> Bool { @problems.is_empty() }
 
 pub fn review(plan: Plan) -> Review {
   claim result.check_ins == check_ins(plan)
-  claim if result.passes() {
-    result.legs == (voyage.legs(plan) catch _ { [] })
-  }
+
+  // A plan only passes with all of its legs, so the claims below can't be met by leaving them out.
+  claim if voyage.legs(plan) returns legs { result.legs == legs }
+  claim if result.passes() { voyage.legs(plan) succeeds }
 
   // The reserve is whole after every leg, without any unconfirmed fuel.
   claim if result.passes() {

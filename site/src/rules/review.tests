@@ -79,6 +79,19 @@ test "a plan on which the boat can't make headway fails" {
   expect problems_after(it => it.river.reaches[0].current = 20) is [:no_headway(_)]
 }
 
+test "no headway fails a plan on a later day too" {
+  var trip = small_trip()
+  trip.river.reaches[1].heading = :downstream
+  trip.river.reaches[1].current = 20
+  expect review(trip).problems is [:no_headway(run)] and run.day == 2
+
+  // Here the boat is only stopped by the samples, which leave it 16 km/h.
+  trip.river.reaches[1].current = 16
+  expect not review(trip).legs.is_empty()
+  trip.days[1].samples = 400
+  expect review(trip).problems is [:no_headway(laden)] and laden.load == 800
+}
+
 test "sunset is that of the place reached, and of the day on which it's reached" {
   var trip = small_trip()
   trip.days[0].departure = clock_at(12, 0)
