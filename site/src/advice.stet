@@ -1,6 +1,7 @@
 // Puts a review's problems into words, with what to do about each, and adds some cautions.
 import ./rules/fuel
-import ./rules/plan { Plan, is_named, minute_of }
+import ./rules/names { is_named }
+import ./rules/plan { Plan, minute_of }
 import ./rules/review { Problem, Review, arrives_in_dark, last_of_each_day }
 import ./rules/voyage { Leg, Run, steps_of }
 import ./words { clock, liters, span, stretch }
@@ -35,6 +36,16 @@ fn explain(plan: Plan, review: Review, problem: Problem) -> Note {
       :days,
       "The plan ends at {plan.river.name(place)}",
       "Add the days that bring the team back to {plan.river.base_name}.",
+    )
+    :unnamed_place(place) => note(
+      :river,
+      "Place {place + 1} in the list has no name",
+      "Give it one that searchers will know.",
+    )
+    :shared_name(place) => note(
+      :river,
+      "Two places are named {plan.river.name(place)}",
+      "Rename one, so that searchers know which is meant.",
     )
     :no_crew => note(:team, "The crew list isn't complete", "Name everyone aboard.")
     :no_device => note(:team, "There's no way to reach the team", "Say what it will call in on.")

@@ -45,6 +45,12 @@ test "fuel that won't fit gets a caution" {
   ]
 }
 
+test "a place with no name is told by its number in the list" {
+  var trip = small_trip()
+  trip.river.reaches[0].to.name = "\u{ad}"
+  expect said(trip) == ["Place 2 in the list has no name. Give it one that searchers will know."]
+}
+
 test "the example has its two faults on every day of the year" {
   for day in 0..365 {
     trip = templates.example(small_trip().date_of(day))

@@ -1,6 +1,7 @@
 // A place while it's being typed in, when any part of it may still be missing.
 import unicode
 import ./rules/boat { Current, Heading }
+import ./rules/names { is_named }
 import ./rules/river { FuelStop, Km, Liters, Name, Place, Reach, River }
 import ./rules/river_edits { is_name_taken }
 import ./rules/sun { Latitude, Longitude, Position }
@@ -82,7 +83,8 @@ fn Draft.fuel_stop(self) -> FuelStop? {
 }
 
 pub fn checked_name(river: River, typed: Str, place: Size?) -> Name {
-  name = Name.of(unicode.trim(typed)) else fail Mistake { message: "Give the place a name." }
+  named = if is_named(typed) { Name.of(unicode.trim(typed)) } else { none }
+  name = named else fail Mistake { message: "Give the place a name." }
   if is_name_taken(river, name, place) { fail Mistake { message: "Another place has that name." } }
   name
 }

@@ -1,5 +1,6 @@
 // Where the team spends each night, and who is waiting to hear from it.
-import ./plan { Contact, Plan, is_named, minute_of }
+import ./names { is_named }
+import ./plan { Contact, Plan, minute_of }
 import ./river { base }
 
 // Every day ends with a check-in. On the last it says that the team is home, and on the others it
@@ -56,7 +57,7 @@ pub fn check_ins(plan: Plan) -> List<CheckIn> {
   found
 }
 
-// A contact who has been removed, or whose name is blank, counts as nobody.
+// A contact who has been removed, or who has no name, counts as nobody.
 pub fn named_contact(contacts: [Contact], id: Int?) -> Contact? {
   claim (result is not none)
     == any contact in contacts { id == contact.id and is_named(contact.name) }

@@ -1,7 +1,6 @@
 // Everything that the team enters on the form.
 import json { Json }
 import time { Date, TimeOfDay }
-import unicode
 import ./boat { Boat, Tenths }
 import ./fuel { Tanks }
 import ./river { Liters, River }
@@ -62,8 +61,6 @@ fn unused_id(ids: [Int]) -> Int {
   while ids.has(id) { id += 1 }
   id
 }
-
-pub fn is_named(name: Str) -> Bool { not unicode.trim(name).is_empty() }
 
 pub fn minute_of(clock: TimeOfDay) -> Int { clock.hour * 60 + clock.minute }
 

@@ -1,13 +1,16 @@
 // Decides whether a plan passes, and says what's wrong with it if it doesn't.
 import ./fuel { lasts }
+import ./names { is_named, key_of }
 import ./nights { CheckIn, check_ins }
-import ./plan { Plan, is_named }
-import ./river { base }
+import ./plan { Plan }
+import ./river { River, base }
 import ./voyage { Leg, Run, steps_of }
 
 pub type Problem =
   | no_trip
   | not_home(place: Size)
+  | unnamed_place(place: Size)
+  | shared_name(place: Size)
   | no_crew
   | no_device
   | no_contact(day: Size)
@@ -44,6 +47,9 @@ pub fn review(plan: Plan) -> Review {
 
   claim if result.passes() { result.check_ins.last()?.place == base }
 
+  // A night's location is written as a name, so each name has to mean one place.
+  claim if result.passes() { has_distinct_names(plan.river) }
+
   // The boat is never overloaded, and never leaves or reaches a place in the dark.
   claim if result.passes() {
     every leg in result.legs {
@@ -54,7 +60,7 @@ pub fn review(plan: Plan) -> Review {
   }
 
   nightly = check_ins(plan)
-  paperwork = paperwork_problems(plan, nightly)
+  paperwork = naming_problems(plan.river) + paperwork_problems(plan, nightly)
   legs = voyage.legs(plan) catch stuck {
     return Review {
       check_ins: nightly,
@@ -121,6 +127,34 @@ pub fn last_of_each_day(legs: [Leg]) -> List<Leg> {
   for leg in legs {
     if found.last()?.run.day == leg.run.day { found.pop() }
     found.push(leg)
+  }
+
+  found
+}
+
+pub spec fn has_distinct_names(river: River) -> Bool {
+  every place in 0..river.place_count() { has_own_name(river, place) }
+}
+
+spec fn has_own_name(river: River, place: Size) -> Bool {
+  is_named(river.name(place))
+    and every earlier in 0..place { key_of(river.name(earlier)) != key_of(river.name(place)) }
+}
+
+// The dialogs refuse these names, but a plan can also come from a file.
+fn naming_problems(river: River) -> List<Problem> {
+  claim result.is_empty() == has_distinct_names(river)
+
+  keys = List.filled_by(river.place_count(), place => key_of(river.name(place)))
+  var found = List<Problem>()
+  for place, key in keys {
+    invariant found.is_empty() == every done in 0..place { has_own_name(river, done) }
+
+    if not is_named(river.name(place)) {
+      found.push(:unnamed_place(place))
+    } else if keys[..place].has(key) {
+      found.push(:shared_name(place))
+    }
   }
 
   found

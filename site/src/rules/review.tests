@@ -75,6 +75,20 @@ test "everyone has to be named" {
   expect problems_after(it => it.device = "") == [:no_device]
 }
 
+test "a name that can't be seen names nobody" {
+  expect problems_after(it => it.contacts[0].name = "\u{200b}")
+    == [:no_contact(0), :no_contact(1), :no_contact(2)]
+  expect problems_after(it => it.crew[0].name = "\u{200b}") == [:no_crew]
+  expect problems_after(it => it.device = "\u{200b}") == [:no_device]
+}
+
+test "every place needs a name of its own" {
+  expect problems_after(it => it.river.reaches[1].to.name = "Village") == [:shared_name(2)]
+  expect problems_after(it => it.river.reaches[1].to.name = "BASE\u{200b}") == [:shared_name(2)]
+  expect problems_after(it => it.river.reaches[0].to.name = "\u{ad}") == [:unnamed_place(1)]
+  expect problems_after(it => it.river.base_name = "\u{3164}") == [:unnamed_place(0)]
+}
+
 test "a plan on which the boat can't make headway fails" {
   expect problems_after(it => it.river.reaches[0].current = 20) is [:no_headway(_)]
 }

@@ -1,6 +1,6 @@
 // Changes to the river that renumber its places. The days refer to places by number, so these have
 // to move every reference along too, or a night would silently move to another camp.
-import unicode
+import ./names { key_of }
 import ./plan { Day, Plan }
 import ./river { Place, Reach, River }
 
@@ -26,9 +26,7 @@ pub fn leads_further(river: River, place: Size) -> Bool {
 // Two places with one name would leave searchers unsure which was meant.
 pub fn is_name_taken(river: River, name: Str, except: Size?) -> Bool {
   for number in 0..river.place_count() {
-    if except != number and unicode.name_key(river.name(number)) == unicode.name_key(name) {
-      return true
-    }
+    if except != number and key_of(river.name(number)) == key_of(name) { return true }
   }
 
   false

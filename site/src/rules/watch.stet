@@ -1,8 +1,9 @@
 // The home office's side: which check-ins have come, and whether the team is overdue.
 import json { Json }
+import unicode
 import ./nights { CheckIn, check_ins }
 import ./plan { Plan }
-import ./review { review }
+import ./review { Problem, review }
 
 // A call any earlier than this mustn't count as a check-in, or a team that rang at breakfast
 // wouldn't be missed that night.
@@ -12,8 +13,25 @@ pub const earliest_call_minutes = 120
 pub data Call is Json { day: Size, at: Moment, note: Text }
 
 // Only a plan that passes can be filed, and the copy that's filed never changes.
-pub type Filed { pub readonly plan: Plan } where review(plan).passes()
+pub type Filed { pub readonly plan: Plan }
+  where review(plan).problems.all(problem => was_once_allowed(plan, problem))
+
 pub Filed is Json
+
+// An earlier version of the page filed plans with any name that wasn't just spaces. Such a team may
+// still be on the river, so its plan has to load, or the alarm would never be raised.
+fn was_once_allowed(plan: Plan, problem: Problem) -> Bool {
+  match problem {
+    :unnamed_place(_) | :shared_name(_) => true
+    :no_contact(day) =>
+      plan.contacts.any(who => plan.days[day].contact_id == who.id and is_filled_in(who.name))
+    :no_crew => not plan.crew.is_empty() and plan.crew.all(person => is_filled_in(person.name))
+    :no_device => is_filled_in(plan.device)
+    else => false
+  }
+}
+
+fn is_filled_in(name: Str) -> Bool { not unicode.trim(name).is_empty() }
 
 pub fn file(plan: Plan) -> Filed? {
   claim (result is not none) == review(plan).passes()

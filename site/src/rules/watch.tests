@@ -30,6 +30,36 @@ test "a plan that fails can't be filed, or loaded as if it had been" {
   expect json.try_decode<Filed>(saved.replace(`"starting_fuel":120`, `"starting_fuel":115`)) is none
 }
 
+// What the page would load, had this plan been saved as filed.
+fn loaded(trip: Plan) -> Filed? { json.try_decode<Filed>("\{\"plan\":{json.encode(trip)}}") }
+
+test "a plan with an unclear name can't be filed now, but still loads if it was filed before" {
+  var trip = small_trip()
+  match each(0..5) {
+    0 => trip.river.reaches[1].to.name = "Village"
+    1 => trip.river.reaches[1].to.name = "\u{ad}"
+    2 => trip.contacts[0].name = "\u{200b}"
+    3 => trip.crew[0].name = "?"
+    else => trip.device = "-"
+  }
+
+  expect file(trip) is none
+  expect loaded(trip)?.plan == trip
+}
+
+test "a plan with a missing name was never filed, and doesn't load" {
+  var trip = small_trip()
+  match each(0..5) {
+    0 => trip.contacts[0].name = " "
+    1 => trip.days[1].contact_id = none
+    2 => trip.crew[0].name = ""
+    3 => trip.crew = []
+    else => trip.device = ""
+  }
+
+  expect loaded(trip) is none
+}
+
 test "a call that's logged twice, or too early, counts once or not at all" {
   trip = small_trip()
   var kept = Watch { filed: file(trip) else panic("the trip passes") }

@@ -2,8 +2,9 @@
 import icons { Icon }
 import extra/sortable { Sortable }
 import ../desk { change }
+import ../rules/names { is_named }
 import ../rules/nights { CheckIn }
-import ../rules/plan { Day, is_named }
+import ../rules/plan { Day }
 import ../rules/river { base }
 import ../rules/sun { Zone }
 import ../words

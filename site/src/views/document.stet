@@ -1,7 +1,8 @@
 // What the trip plan and the search sheet have in common.
 import icons { Icon }
 import ../office
-import ../rules/plan { Plan, is_named }
+import ../rules/names { is_named }
+import ../rules/plan { Plan }
 import ../words
 
 // The stamp is printed too, so that a failing plan can't be mistaken for a good one on paper.

@@ -1,3 +1,4 @@
+import json
 import test_tabs { BrowserTab, css, open_tab, wait }
 import time
 import ../driving { enter, open_with }
@@ -120,6 +121,18 @@ test "a filed plan that can't be read is reported" {
   expect tab.is_visible(
     "The filed plan couldn't be read, so nobody is being watched. File it again."
   )
+}
+
+test "a team whose plan was filed before names were checked is still missed" {
+  var trip = tomorrows_trip()
+  (trip.river.reaches[1].to.name, trip.contacts[0].name) = ("Village", "\u{200b}")
+  earlier = open_tab("/")
+  earlier.store(
+    :local,
+    "watch",
+    `{"watch":{"filed":{"plan":PLAN}}}`.replace("PLAN", json.encode(trip)),
+  )
+  expect headline(reopened_at(earlier, trip, 0, 20, 0)) == "Overdue: start the search"
 }
 
 test "a figure that's still being typed is checked before the plan is filed" {

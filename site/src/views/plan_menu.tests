@@ -33,6 +33,16 @@ test "a file that isn't a sound plan is turned down" {
   expect tab.is_visible("That file isn't a plan from this page.") and passes(tab)
 }
 
+test "a file with two places of one name opens, but can't be filed until one is renamed" {
+  tab = open_tab("/")
+  open_bytes(tab, json.encode(small_trip()).replace(`"Plot"`, `"Village"`).bytes)
+  expect problems(tab) == ["Two places are named Village"] and tab.is_disabled("File this plan")
+  tab.click(css(".places li:last-child [data-tip=Edit]"))
+  tab.type("Name", "Plot")
+  tab.click("Save")
+  expect passes(tab)
+}
+
 test "starting afresh asks first, and can be undone" {
   tab = open_with(small_trip())
   for answer in ["Cancel", "Replace"] {

@@ -25,7 +25,11 @@ test "a new place is only added once its form is complete" {
   tab = open_with(small_trip())
   tab.click("Add a place")
   expect complaint_on_saving(tab) == ["Give the place a name."]
+  tab.type("Name", "\u{ad}")
+  expect complaint_on_saving(tab) == ["Give the place a name."]
   tab.type("Name", " village ")
+  expect complaint_on_saving(tab) == ["Another place has that name."]
+  tab.type("Name", "Vil\u{200b}lage")
   expect complaint_on_saving(tab) == ["Another place has that name."]
   tab.type("Name", "Lake")
   expect complaint_on_saving(tab) == ["Enter the distance by river."]
