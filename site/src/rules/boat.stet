@@ -37,6 +37,11 @@ pub type Pace = Int where it >= 1
 pub fn Boat.water_speed(self, load: Size) -> Int {
   claim result <= @light_speed.units
 
+  // The speed that's lost is the load's share of what a full load loses, rounded up.
+  spec lost = @light_speed.units - result
+  spec share = max(0, @light_speed.units - @laden_speed.units) * load
+  claim (lost - 1) * @max_load < share <= lost * @max_load
+
   lost_when_laden = max(0, @light_speed.units - @laden_speed.units)
   @light_speed.units - (lost_when_laden * load).ceil_div(@max_load)
 }

@@ -71,6 +71,10 @@ pub fn clock_at(hour: Int, minute: Int) -> TimeOfDay {
 pub fn Plan.capacity(self) -> Size { @containers.sum(kind => kind.count * kind.liters) }
 
 pub fn Plan.tanks(self) -> Tanks {
+  claim result.capacity == @capacity()
+    and result.start == @starting_fuel
+    and result.reserve == @reserve
+
   Tanks { capacity: @capacity(), start: @starting_fuel, reserve: @reserve }
 }
 
@@ -78,6 +82,10 @@ pub fn Plan.tanks(self) -> Tanks {
 pub fn Plan.fuel_weight(self) -> Size { (@capacity() * fuel_density).ceil_div(1000) }
 
 pub fn Plan.starting_load(self) -> Size {
+  // It's everyone aboard, all the cargo, and 3 kg for each 4 liters that the containers hold.
+  spec fuel = result - @crew.sum(person => person.kg) - @cargo.sum(item => item.kg)
+  claim (fuel - 1) * 4 < @capacity() * 3 <= fuel * 4
+
   @crew.sum(person => person.kg) + @cargo.sum(item => item.kg) + @fuel_weight()
 }
 

@@ -65,7 +65,16 @@ pub fn Hop.reversed(self) -> Hop { Hop { from: @to, to: @from } }
 
 pub fn River.reach_of(self, hop: Hop) -> Reach { @reaches[max(hop.from, hop.to) - 1] }
 
+// Whether a boat on this hop has the current against it. The reach's heading is as it was entered,
+// for a boat that sets out from the reach's own start, and is the opposite for one that comes back.
+pub spec fn River.is_against_current(self, hop: Hop) -> Bool {
+  reach = @reaches[max(hop.from, hop.to) - 1]
+  if hop.from == reach.from { reach.heading == :upstream } else { reach.heading == :downstream }
+}
+
 pub fn River.heading_of(self, hop: Hop) -> Heading {
+  claim if @joins(hop) { (result == :upstream) == @is_against_current(hop) }
+
   outward = @reach_of(hop).heading
   if hop.is_outward() { outward } else { outward.reversed() }
 }
@@ -88,11 +97,22 @@ pub fn River.path(self, start: Size, end: Size) -> List<Hop> {
   require start <= @reaches.size and end <= @reaches.size
   claim leads(result, start, end)
   claim every hop in result { @joins(hop) }
+  claim result.is_empty() == (start == end)
+
+  // The way home never turns away from the base, and no way doubles back.
+  claim if end == base {
+    every hop in result { hop.to < hop.from }
+  }
+
+  claim every i in 1..result.size { result[i].to != result[i - 1].from }
 
   // Both ends step toward the base, the later place first, until they meet.
   var going = List<Hop>(), coming = List<Hop>(), near = start, far = end
   while near != far {
     invariant leads(going, start, near) and leads(coming, far, end)
+    invariant every hop in going { hop.to < hop.from and hop.from > far }
+    invariant every hop in coming { hop.from < hop.to and hop.to > near }
+    invariant going.is_empty() or coming.is_empty() or going[going.size - 1].from != coming[0].to
     decreases near + far
 
     if near > far {
@@ -105,4 +125,10 @@ pub fn River.path(self, start: Size, end: Size) -> List<Hop> {
   }
 
   going + coming
+}
+
+// The current can't help a boat both ways.
+pub proof fn the_way_back_is_opposite(river: River, hop: Hop) {
+  require river.joins(hop)
+  claim river.heading_of(hop) != river.heading_of(hop.reversed())
 }

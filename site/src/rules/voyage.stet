@@ -1,7 +1,7 @@
 // Turns a plan's days into legs, each with its times and its fuel.
 import ./boat { Pace, minutes_for }
 import ./fuel { Step }
-import ./nights { check_ins }
+import ./nights { CheckIn, check_ins }
 import ./plan { Plan, minute_of }
 import ./river { Hop, River, base, leads }
 
@@ -23,10 +23,29 @@ pub fn runs(plan: Plan) -> List<Run> {
   claim leads(result.map(run => run.hop), base, check_ins(plan).last()?.place else base)
   claim every run in result { run.is_local() or plan.river.joins(run.hop) }
 
+  // They're in order of day, and each day has just the runs that it calls for.
+  claim every i, run in result {
+    run.day < plan.days.size and (i == 0 or result[i - 1].day <= run.day)
+  }
+
+  claim every day, check_in in check_ins(plan) { keeps_to(plan, check_in, hops_on(result, day)) }
+  claim every run in result { run.is_local() == check_ins(plan)[run.day].is_working_day() }
+
+  // The load is what the team set out with, and the samples of every working day so far.
+  claim every run in result { run.load == load_after(plan, check_ins(plan)[..run.day + 1]) }
+
   var found = List<Run>(), load = plan.starting_load()
   nightly = check_ins(plan)
   for day, check_in in nightly {
     invariant leads(found.map(run => run.hop), base, nightly[..day].last()?.place else base)
+    invariant load == load_after(plan, nightly[..day])
+    invariant every run in found {
+      run.day < day and run.load == load_after(plan, nightly[..run.day + 1])
+    }
+
+    invariant every done in 0..day { keeps_to(plan, nightly[done], hops_on(found, done)) }
+
+    spec earlier = found
 
     (from, to) = (check_in.woke_at, check_in.place)
     found += plan.river.path(from, to).map(hop => Run { day, hop, load })
@@ -34,13 +53,47 @@ pub fn runs(plan: Plan) -> List<Run> {
       load += plan.days[day].samples
       if plan.days[day].engine_hours > 0 { found.push(Run { day, hop: Hop { from, to }, load }) }
     }
+
+    prove every done in 0..day { hops_on(found, done) == hops_on(earlier, done) }
+    prove hops_on(earlier, day) == []
+    prove hops_on(found, day) == found[earlier.size..].map(run => run.hop)
+    prove keeps_to(plan, check_in, hops_on(found, day))
   }
 
   found
 }
 
+pub spec fn hops_on(all_runs: [Run], day: Int) -> [Hop] {
+  all_runs.filter(run => run.day == day).map(run => run.hop)
+}
+
+// Whether a day's hops take the team from that morning's camp to that night's. A working day has
+// one if it uses the engine, and otherwise none.
+pub spec fn keeps_to(plan: Plan, check_in: CheckIn, hops: [Hop]) -> Bool {
+  if check_in.day >= plan.days.size or not leads(hops, check_in.woke_at, check_in.place) {
+    return false
+  }
+
+  check_in.woke_at != check_in.place
+    or hops.size == (if plan.days[check_in.day].engine_hours > 0 { 1 } else { 0 })
+}
+
+pub spec fn load_after(plan: Plan, days_done: [CheckIn]) -> Int {
+  plan.starting_load() + days_done.sum(done => samples_of(plan, done))
+}
+
+spec fn samples_of(plan: Plan, check_in: CheckIn) -> Int {
+  if check_in.woke_at == check_in.place and check_in.day < plan.days.size {
+    plan.days[check_in.day].samples
+  } else {
+    0
+  }
+}
+
 // Fails at the first run on which the current is as fast as the boat.
 pub fn legs(plan: Plan) -> List<Leg> {
+  claim succeeds
+    == every run in runs(plan) { run.is_local() or ground_speed(plan, run.hop, run.load) > 0 }
   claim if succeeds { result.map(leg => leg.run) == runs(plan) }
   claim if succeeds {
     every leg in result { is_fully_costed(plan, leg) }
@@ -65,7 +118,17 @@ pub fn legs(plan: Plan) -> List<Leg> {
 
 pub fn steps_of(legs: [Leg]) -> List<Step> { legs.map(leg => leg.step) }
 
+// Over the ground, in tenths of a km/h. It's 0 or less if the boat makes no headway, which is also
+// so of a boat that's too laden to move by itself, and could only drift.
+pub spec fn ground_speed(plan: Plan, hop: Hop, load: Size) -> Int {
+  (still, current) = (plan.boat.water_speed(load), plan.river.reach_of(hop).current.units)
+  if still <= 0 { return 0 }
+  if plan.river.is_against_current(hop) { still - current } else { still + current }
+}
+
 pub fn pace_on(plan: Plan, hop: Hop, load: Size) -> Pace? {
+  claim if plan.river.joins(hop) { (result else 0) == max(0, ground_speed(plan, hop, load)) }
+
   plan.boat.pace(load, plan.river.reach_of(hop).current, plan.river.heading_of(hop))
 }
 
@@ -87,16 +150,23 @@ fn departure(plan: Plan, day: Size, step: Step, previous: Leg?) -> Int {
   minute_of(plan.days[day].departure)
 }
 
-// Whether the leg has the time for its whole reach, at the pace for its own load and direction, and
-// the fuel for all of that time. Paces and burn rates are in tenths an hour, hence the 600.
+// Whether the leg has the time for its whole reach, at the speed for its own load and direction,
+// and the fuel for all of that time. Neither has a whole minute or liter too many. Speeds and burn
+// rates are in tenths an hour, hence the 600.
 spec fn is_fully_costed(plan: Plan, leg: Leg) -> Bool {
-  if leg.step.burn * 600 < leg.minutes * plan.boat.burn_rate.units { return false }
-  if leg.run.is_local() {
-    return leg.minutes == plan.days[leg.run.day].engine_hours.units * 6
+  if not (leg.step.burn - 1) * 600
+      < leg.minutes * plan.boat.burn_rate.units
+      <= leg.step.burn * 600 {
+    return false
   }
 
-  pace = pace_on(plan, leg.run.hop, leg.run.load) else return false
-  leg.minutes * pace >= plan.river.reach_of(leg.run.hop).km * 600
+  if leg.run.is_local() {
+    return leg.km == 0 and leg.minutes == plan.days[leg.run.day].engine_hours.units * 6
+  }
+
+  speed = ground_speed(plan, leg.run.hop, leg.run.load)
+  leg.km == plan.river.reach_of(leg.run.hop).km
+    and (leg.minutes - 1) * speed < leg.km * 600 <= leg.minutes * speed
 }
 
 // Whether the step's confirmed fuel is no more than was promised at this place.
