@@ -99,9 +99,18 @@ pub fn legs(plan: Plan) -> List<Leg> {
     every leg in result { is_fully_costed(plan, leg) }
   }
 
-  // Fuel only ever counts as confirmed at a stop that the plan marks as confirmed.
+  // A stop gives its outward fuel the first time that the team leaves it, and its homeward fuel the
+  // last. That only counts as confirmed if the plan marks the stop as confirmed.
   claim if succeeds {
-    every leg in result { is_backed(plan.river, leg.run.hop.from, leg.step) }
+    every i, leg in result { collects_its_share(plan.river, runs(plan), i, leg.step) }
+  }
+
+  // No fuel is counted twice. The whole trip relies on no more from a place than was promised
+  // there.
+  claim if succeeds {
+    every place in 0..plan.river.place_count() {
+      confirmed_at(result, place) <= promised(plan.river, place)
+    }
   }
 
   all_runs = runs(plan)
@@ -111,6 +120,12 @@ pub fn legs(plan: Plan) -> List<Leg> {
     step = Step { ..pickup(plan.river, all_runs, index), burn: plan.boat.liters_for(minutes) }
     departs = departure(plan, run.day, step, found.last())
     found.push(Leg { run, km, minutes, departs, step })
+  }
+
+  prove every place in 0..plan.river.place_count() {
+    confirmed_at(found, place) <= promised(plan.river, place)
+  } by {
+    is_collected_once(plan.river, all_runs, found, place, found.size)
   }
 
   found
@@ -169,17 +184,38 @@ spec fn is_fully_costed(plan: Plan, leg: Leg) -> Bool {
     and (leg.minutes - 1) * speed < leg.km * 600 <= leg.minutes * speed
 }
 
-// Whether the step's confirmed fuel is no more than was promised at this place.
-pub spec fn is_backed(river: River, place: Size, step: Step) -> Bool {
-  step.confirmed == 0
-    or (river.place(place).fuel is some(stop)
-      and stop.is_confirmed
-      and step.confirmed <= stop.outward + stop.homeward)
+// All the confirmed fuel that these legs collect at a place.
+pub spec fn confirmed_at(legs: [Leg], place: Int) -> Int {
+  legs.sum(leg => if leg.run.hop.from == place { leg.step.confirmed } else { 0 })
+}
+
+pub spec fn promised(river: River, place: Size) -> Int {
+  if river.place(place).fuel is some(stop) and stop.is_confirmed {
+    stop.outward + stop.homeward
+  } else {
+    0
+  }
+}
+
+spec fn collects_its_share(river: River, all_runs: [Run], index: Int, step: Step) -> Bool {
+  if not 0 <= index < all_runs.size { return false }
+  place = all_runs[index].hop.from
+  stop = river.place(place).fuel else return step.confirmed == 0 and step.unconfirmed == 0
+  outward = if leaves(all_runs[..index], place) { 0 } else { stop.outward }
+  homeward = if leaves(all_runs[index + 1..], place) { 0 } else { stop.homeward }
+  step.confirmed + step.unconfirmed == outward + homeward
+    and if stop.is_confirmed { step.unconfirmed == 0 } else { step.confirmed == 0 }
+}
+
+spec fn leaves(some_runs: [Run], place: Int) -> Bool {
+  any run in some_runs { run.hop.from == place }
 }
 
 // The fuel that's waiting at the start of one run. Each amount is collected once, however often
 // the team passes.
 fn pickup(river: River, all_runs: [Run], index: Size) -> Step {
+  claim collects_its_share(river, all_runs, index, result)
+
   place = all_runs[index].hop.from
   stop = river.place(place).fuel else return Step { burn: 0 }
   is_first = not all_runs[..index].any(run => run.hop.from == place)
@@ -190,4 +226,22 @@ fn pickup(river: River, all_runs: [Run], index: Size) -> Step {
   } else {
     Step { unconfirmed: liters, burn: 0 }
   }
+}
+
+// The first `count` legs have collected nothing from a place until they've left it, and only its
+// outward fuel while they're still to leave it again.
+proof fn is_collected_once(river: River, all_runs: [Run], legs: [Leg], place: Size, count: Size) {
+  require place < river.place_count() and count <= legs.size and legs.size == all_runs.size
+  require every i, leg in legs {
+    leg.run == all_runs[i] and collects_its_share(river, all_runs, i, leg.step)
+  }
+
+  spec so_far = confirmed_at(legs[..count], place)
+  claim so_far <= promised(river, place)
+  claim if not leaves(all_runs[..count], place) { so_far == 0 }
+  claim if leaves(all_runs[count..], place) and river.place(place).fuel is some(stop) {
+    so_far <= stop.outward
+  }
+
+  if count > 0 { is_collected_once(river, all_runs, legs, place, count - 1) }
 }
