@@ -62,7 +62,11 @@ fn unused_id(ids: [Int]) -> Int {
   id
 }
 
-pub fn minute_of(clock: TimeOfDay) -> Int { clock.hour * 60 + clock.minute }
+pub fn minute_of(clock: TimeOfDay) -> Int {
+  claim 0 <= result < 1440 and result / 60 == clock.hour and result % 60 == clock.minute
+
+  clock.hour * 60 + clock.minute
+}
 
 pub fn clock_at(hour: Int, minute: Int) -> TimeOfDay {
   TimeOfDay.of(hour, minute, 0) else panic("not a time of day")

@@ -32,13 +32,10 @@ pub fn review(plan: Plan) -> Review {
 
   // A plan only passes with all of its legs, so the claims below can't be met by leaving them out.
   claim if voyage.legs(plan) returns legs { result.legs == legs }
-  claim if result.passes() { voyage.legs(plan) succeeds }
+  claim if result.passes() { voyage.legs(plan) succeeds and not result.legs.is_empty() }
 
   // The reserve is whole after every leg, without any unconfirmed fuel.
-  claim if result.passes() {
-    plan.starting_fuel <= plan.capacity()
-      and lasts(plan.tanks(), plan.starting_fuel, steps_of(result.legs))
-  }
+  claim if result.passes() { keeps_the_reserve(plan, result.legs) }
 
   // Someone with a name expects every check-in, and the last one is from the base.
   claim if result.passes() {
@@ -50,14 +47,20 @@ pub fn review(plan: Plan) -> Review {
   // A night's location is written as a name, so each name has to mean one place.
   claim if result.passes() { has_distinct_names(plan.river) }
 
-  // The boat is never overloaded, and never leaves or reaches a place in the dark.
+  // The boat is never overloaded, travels in daylight, and is in camp by each day's check-in.
   claim if result.passes() {
     every leg in result.legs {
-      leg.run.load <= plan.boat.max_load
-        and not leaves_in_dark(plan, leg)
-        and not arrives_in_dark(plan, leg)
+      leg.run.load <= plan.boat.max_load and is_timely(plan, result.check_ins, leg)
     }
   }
+
+  // The plan never has the boat on two stretches of river at once, even across midnight.
+  claim if result.passes() {
+    every i in 1..result.legs.size { is_in_turn(result.legs[i - 1], result.legs[i]) }
+  }
+
+  // Nothing else fails a plan.
+  claim if voyage.legs(plan) returns legs { result.passes() == is_sound(plan, legs) }
 
   nightly = check_ins(plan)
   paperwork = naming_problems(plan.river) + paperwork_problems(plan, nightly)
@@ -74,10 +77,47 @@ pub fn review(plan: Plan) -> Review {
   Review { check_ins: nightly, legs, problems: problems + paperwork }
 }
 
+spec fn is_sound(plan: Plan, legs: [Leg]) -> Bool {
+  keeps_the_reserve(plan, legs)
+    and has_distinct_names(plan.river)
+    and is_complete(plan, check_ins(plan))
+    and every leg in legs {
+      leg.run.load <= plan.boat.max_load and is_timely(plan, check_ins(plan), leg)
+    }
+}
+
+spec fn keeps_the_reserve(plan: Plan, legs: [Leg]) -> Bool {
+  plan.starting_fuel <= plan.capacity() and lasts(plan.tanks(), plan.starting_fuel, steps_of(legs))
+}
+
+// The engine time of a working day has no hour set for it, so it can't be late.
+spec fn is_timely(plan: Plan, nightly: [CheckIn], leg: Leg) -> Bool {
+  (day, hop, arrives) = (leg.run.day, leg.run.hop, leg.departs + leg.minutes)
+  if hop.from == hop.to { return true }
+  plan.daylight(day, hop.from).sunrise <= leg.departs
+    and plan.daylight(day, hop.to).sunrise <= arrives <= plan.daylight(day, hop.to).sunset
+    and day < nightly.size
+    and arrives <= nightly[day].due
+}
+
+spec fn is_in_turn(first: Leg, second: Leg) -> Bool {
+  first.run.is_local()
+    or first.run.day * 1440 + first.departs + first.minutes
+      <= second.run.day * 1440 + second.departs
+}
+
+// The team leaves the base and comes back, everyone is named, and someone expects every call.
+spec fn is_complete(plan: Plan, nightly: [CheckIn]) -> Bool {
+  (any check_in in nightly { check_in.place != check_in.woke_at })
+    and nightly.last()?.place == base
+    and (every check_in in nightly { check_in.contact is not none })
+    and plan.crew.size > 0
+    and (every person in plan.crew { is_named(person.name) })
+    and is_named(plan.device)
+}
+
 fn fuel_problems(plan: Plan, legs: [Leg]) -> List<Problem> {
-  claim result.is_empty()
-    == (plan.starting_fuel <= plan.capacity()
-      and lasts(plan.tanks(), plan.starting_fuel, steps_of(legs)))
+  claim result.is_empty() == keeps_the_reserve(plan, legs)
 
   tanks = plan.tanks()
   var found = List<Problem>()
@@ -106,11 +146,7 @@ pub fn arrives_in_dark(plan: Plan, leg: Leg) -> Bool {
 
 // Each kind is reported once a day, since one late leg makes all those after it late.
 fn timing_problems(plan: Plan, legs: [Leg], nightly: [CheckIn]) -> List<Problem> {
-  claim if result.is_empty() {
-    every leg in legs {
-      not leaves_in_dark(plan, leg) and not arrives_in_dark(plan, leg)
-    }
-  }
+  claim result.is_empty() == every leg in legs { is_timely(plan, nightly, leg) }
 
   starts = legs.filter(leg => leaves_in_dark(plan, leg))
   arrivals = legs.filter(leg => arrives_in_dark(plan, leg))
@@ -132,7 +168,7 @@ pub fn last_of_each_day(legs: [Leg]) -> List<Leg> {
   found
 }
 
-pub spec fn has_distinct_names(river: River) -> Bool {
+spec fn has_distinct_names(river: River) -> Bool {
   every place in 0..river.place_count() { has_own_name(river, place) }
 }
 
@@ -161,10 +197,7 @@ fn naming_problems(river: River) -> List<Problem> {
 }
 
 fn paperwork_problems(plan: Plan, nightly: [CheckIn]) -> List<Problem> {
-  claim if result.is_empty() { nightly.last()?.place == base }
-  claim if result.is_empty() {
-    every check_in in nightly { check_in.contact is not none }
-  }
+  claim result.is_empty() == is_complete(plan, nightly)
 
   var found = List<Problem>()
   end = nightly.last()?.place else base

@@ -99,6 +99,19 @@ pub fn legs(plan: Plan) -> List<Leg> {
     every leg in result { is_fully_costed(plan, leg) }
   }
 
+  // A day's first leg leaves at the planned time. Each other leaves once the one before has
+  // arrived, and the team has had time for any fuel that it hopes to find.
+  claim if succeeds {
+    every i, leg in result {
+      if i > 0 and result[i - 1].run.day == leg.run.day {
+        stop = if leg.step.confirmed + leg.step.unconfirmed > 0 { plan.refuel_minutes } else { 0 }
+        leg.departs == result[i - 1].departs + result[i - 1].minutes + stop
+      } else {
+        leg.departs == minute_of(plan.days[leg.run.day].departure)
+      }
+    }
+  }
+
   // A stop gives its outward fuel the first time that the team leaves it, and its homeward fuel the
   // last. That only counts as confirmed if the plan marks the stop as confirmed.
   claim if succeeds {
