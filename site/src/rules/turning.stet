@@ -17,7 +17,8 @@ pub fn halts(plan: Plan, legs: [Leg]) -> List<Halt> {
   (tanks, steps) = (plan.tanks(), steps_of(legs))
   var found = List<Halt>(), aboard: Int = tanks.loaded()
   for index, level in fuel.levels(tanks, steps, :stops_empty) {
-    home = way_home(plan, legs[index], legs[index..])
+    run = legs[index].run
+    home = way_home(plan, run.hop.from, run.load, legs[index..])
     found.push(assess(tanks, index, aboard, home, steps[index..]))
     aboard = level.arrival
   }
@@ -36,12 +37,12 @@ fn assess(tanks: Tanks, leg: Size, aboard: Int, home: List<Step>?, onward: [Step
   Halt { leg, aboard, needed, can_finish }
 }
 
-// The way to the base from where `leg` starts, with that leg's load. It collects the confirmed fuel
-// that the `remaining` legs would have, at the places that it passes.
-fn way_home(plan: Plan, leg: Leg, remaining: [Leg]) -> List<Step>? {
+// The way to the base from a place. It collects the confirmed fuel that the `remaining` legs would
+// have, at the places that it passes.
+fn way_home(plan: Plan, place: Size, load: Size, remaining: [Leg]) -> List<Step>? {
   var steps = List<Step>()
-  for hop in plan.river.path(leg.run.hop.from, base) {
-    pace = try pace_on(plan, hop, leg.run.load)
+  for hop in plan.river.path(place, base) {
+    pace = try pace_on(plan, hop, load)
     burn = plan.boat.liters_for(minutes_for(plan.river.reach_of(hop).km, pace))
     waiting = remaining.filter(later => later.run.hop.from == hop.from)
     steps.push(Step { confirmed: waiting.sum(later => later.step.confirmed), burn })
@@ -60,21 +61,31 @@ pub fn turning_point(plan: Plan, legs: [Leg]) -> TurningPoint? {
   var last_safe = TurningPoint { leg: 0, km: 0 }
   for index, halt in halts(plan, legs) {
     if not halt.can_turn_back() { return last_safe }
-    last_safe = TurningPoint { leg: index, km: 0 }
-    if legs[index].run.hop.is_outward() {
-      last_safe.km = safe_km(plan, legs[index], legs[index + 1..], levels[index].departure)
-      if last_safe.km < legs[index].km { return last_safe }
+    (leg, level, remaining) = (legs[index], levels[index], legs[index + 1..])
+    if leg.run.hop.is_outward() {
+      last_safe = TurningPoint { leg: index, km: safe_km(plan, leg, remaining, level.departure) }
+      if last_safe.km < leg.km { return last_safe }
+    } else if can_go_on_home(plan, leg, remaining, level.arrival) {
+      last_safe = TurningPoint { leg: index, km: leg.km }
+    } else {
+      return TurningPoint { leg: index, km: 0 }
     }
   }
 
   none
 }
 
+// A team that's heading toward the base, or using the engine at a camp, finishes that leg first.
+fn can_go_on_home(plan: Plan, leg: Leg, remaining: [Leg], aboard: Int) -> Bool {
+  home = way_home(plan, leg.run.hop.to, leg.run.load, remaining) else return false
+  fuel.least_needed(plan.tanks(), home) is some(needed) and aboard >= needed
+}
+
 // How far along an outward leg the boat can go and still get home.
 fn safe_km(plan: Plan, leg: Leg, remaining: [Leg], aboard: Int) -> Size {
   out = pace_on(plan, leg.run.hop, leg.run.load) else return 0
   back = pace_on(plan, leg.run.hop.reversed(), leg.run.load) else return 0
-  home = way_home(plan, leg, remaining) else return 0
+  home = way_home(plan, leg.run.hop.from, leg.run.load, remaining) else return 0
   needed = fuel.least_needed(plan.tanks(), home) else return 0
   furthest(plan.boat, out, back, leg.km, aboard - needed)
 }

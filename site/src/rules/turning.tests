@@ -45,6 +45,25 @@ test "a working day that burns the fuel for the way home is a turning point" {
   expect point_of(trip) == TurningPoint { leg: 2, km: 0 }
 }
 
+test "the last leg can be the turning point too" {
+  var trip = small_trip()
+  trip.days.push(plan.Day { ..day_to(4, none), engine_hours: 0.4 })
+  expect point_of(trip) is none
+  trip.days[3].engine_hours = 0.5
+  expect point_of(trip) == TurningPoint { leg: 4, km: 0 }
+}
+
+test "samples that are taken on the way home put the turning point at their camp" {
+  var trip = Plan { ..small_trip(), starting_fuel: 116 }
+  trip.days = [
+    day_to(1, 2),
+    day_to(2, 1),
+    plan.Day { ..day_to(3, none), samples: 400 },
+    day_to(4, 0),
+  ]
+  expect point_of(trip) == TurningPoint { leg: 2, km: 30 }
+}
+
 test "a boat that couldn't come back up a reach mustn't start down it" {
   var trip = small_trip()
   trip.river.reaches[1].heading = :downstream

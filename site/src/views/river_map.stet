@@ -105,6 +105,8 @@ view TurningFlag(plan: Plan, review: Review, layout: Layout) {
   leg = review.legs[point.leg]
   at = if point.km == 0 {
     layout.spots[leg.run.hop.from].at
+  } else if point.km == leg.km {
+    layout.spots[leg.run.hop.to].at
   } else {
     layout.along(plan.river, leg.run.hop.to, F64(point.km) / F64(leg.km))
   }

@@ -1,7 +1,8 @@
 import test_tabs { css }
 import ../driving { open_with }
 import ../map_layout { lay_out }
-import ../rules/fixtures { small_trip, trip_with_stop }
+import ../rules/fixtures { day_to, small_trip, trip_with_stop }
+import ../rules/plan { Day }
 import ../rules/river { FuelStop }
 
 with test_tabs
@@ -22,6 +23,16 @@ test "the turning point is drawn at its share of the leg" {
   trip.starting_fuel = 100
   halfway = lay_out(trip.river).along(trip.river, 2, 0.5)
   expect open_with(trip).attribute(css(".turning"), "transform") == "translate({halfway.text()})"
+}
+
+test "a turning point at the end of a leg toward home is drawn at that camp" {
+  var trip = small_trip()
+  trip.starting_fuel = 116
+  trip.days = [day_to(1, 2), day_to(2, 1), Day { ..day_to(3, none), samples: 400 }, day_to(4, 0)]
+  tab = open_with(trip)
+  village = lay_out(trip.river).spots[1].at
+  expect tab.attribute(css(".turning"), "transform") == "translate({village.text()})"
+  expect tab.is_visible("Turning point: Village, on day 2")
 }
 
 test "water that the trip doesn't use is dimmed" {

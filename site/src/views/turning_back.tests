@@ -1,6 +1,7 @@
 import test_tabs { css }
 import ../driving { open_with }
-import ../rules/fixtures { small_trip, trip_with_stop }
+import ../rules/fixtures { day_to, small_trip, trip_with_stop }
+import ../rules/plan { Day }
 import ../rules/river { FuelStop, Liters }
 
 with test_tabs
@@ -41,4 +42,17 @@ test "an unfinished trip whose last day burns the fuel for home isn't told that 
   trip.days.truncate(2)
   trip.days[1].engine_hours = 3
   expect not open_with(trip).is_visible("The team can turn back anywhere")
+}
+
+test "a trip that burns its reserve on a last day at the base isn't told that it can turn back" {
+  var trip = small_trip()
+  trip.days.push(Day { ..day_to(4, none), engine_hours: 0.5 })
+  expect open_with(trip).texts(css(".turning-back strong"))
+    == ["Turning point: Base, before using the engine on day 4"]
+}
+
+test "an unfinished trip gets no promise, even while it has fuel to spare" {
+  var trip = small_trip()
+  trip.days.truncate(2)
+  expect open_with(trip).count(css(".turning-back li")) == 0
 }
