@@ -44,7 +44,7 @@ pub action file_draft() {
     }
   }
 
-  @saved.set(Saved { watch: Watch { filed } })
+  @saved.set(Saved { watch: Watch(filed) })
   desk.show(:office)
 }
 
@@ -55,7 +55,7 @@ pub fn log_call(day: Size, note: Str) {
 }
 
 pub fn take_back_last_call() {
-  @saved.change(it => if edit it.watch is some(kept) { kept.calls.pop() })
+  @saved.change(it => if edit it.watch is some(kept) { kept.take_back_last_call() })
 }
 
 pub action end_watch() {

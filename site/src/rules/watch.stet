@@ -40,10 +40,28 @@ pub fn file(plan: Plan) -> Filed? {
   if review(plan).passes() { Filed { plan } } else { none }
 }
 
-pub data Watch is Json { filed: Filed, calls: List<Call> = [] }
+// Other files can't write the log, so a check-in is only ever answered through `log`.
+pub type Watch { pub readonly filed: Filed, pub readonly calls: List<Call> = [] }
+  claim every i, call in @calls {
+    call.day < @filed.plan.days.size and (i == 0 or @calls[i - 1].day < call.day)
+  }
+
+pub Watch is Json
+
+pub fn Watch.new(filed: Filed) -> Watch {
+  claim identical(result.filed, filed) and result.calls.is_empty()
+
+  Watch { filed }
+}
 
 // How many of the check-ins, from the first, are no longer expected.
 pub fn Watch.answered(self) -> Int {
+  // A check-in is only let off by a call for that day, or for a later one.
+  claim 0 <= result <= @filed.plan.days.size
+  claim every day in 0..@filed.plan.days.size {
+    (day < result) == any call in @calls { call.day >= day }
+  }
+
   if @calls.last() is some(call) { call.day + 1 } else { 0 }
 }
 
@@ -73,16 +91,25 @@ pub fn status_at(check_ins: [CheckIn], answered: Size, now: Int) -> Status {
   if due_at(unanswered[0]) <= now { :late(answered) } else { :waiting(answered) }
 }
 
+// Whether the check-in is past due, or due within two hours.
+spec fn has_come(check_in: CheckIn, now: Int) -> Bool {
+  check_in.day * 1440 + check_in.due <= now + 2 * 60
+}
+
+spec fn is_latest_to_come(check_ins: [CheckIn], day: Int, now: Int) -> Bool {
+  0 <= day < check_ins.size
+    and has_come(check_ins[day], now)
+    and every later in day + 1..check_ins.size { not has_come(check_ins[later], now) }
+}
+
 // The check-in that a call would answer now, which is the latest whose time has come.
 pub fn answerable(check_ins: [CheckIn], answered: Size, now: Int) -> Size? {
   // A call never answers a check-in that's still hours away.
-  claim if result is some(day) {
-    answered <= day < check_ins.size and due_at(check_ins[day]) - now <= earliest_call_minutes
-  }
+  claim if result is some(day) { answered <= day and is_latest_to_come(check_ins, day, now) }
 
-  // A check-in that's due can always be answered, and then none is left that was due.
+  // A check-in whose time has come can always be answered, and then none is left that was due.
   claim every day in answered..check_ins.size {
-    if due_at(check_ins[day]) <= now { result is some(latest) and latest >= day }
+    if has_come(check_ins[day], now) { result is some(latest) and latest >= day }
   }
 
   latest =
@@ -92,14 +119,20 @@ pub fn answerable(check_ins: [CheckIn], answered: Size, now: Int) -> Size? {
 
 // Ignores a call for any check-in but the one that can be answered at its time.
 pub fn Watch.log(edit self, call: Call) {
-  spec nightly = check_ins(old @filed.plan)
+  spec plan = old @filed.plan
+  spec counts = call.day >= old @answered()
+    and is_latest_to_come(check_ins(plan), call.day, minutes_into(plan, call.at))
   claim identical(@filed, old @filed)
-  claim @calls == old @calls
-    or (@calls == old @calls + [call]
-      and old @answered() <= call.day < nightly.size
-      and due_at(nightly[call.day]) - minutes_into(@filed.plan, call.at) <= earliest_call_minutes)
+  claim @calls == if counts { old @calls + [call] } else { old @calls }
 
   now = minutes_into(@filed.plan, call.at)
   latest = answerable(check_ins(@filed.plan), @answered(), now) else return
   if call.day == latest { @calls.push(call) }
+}
+
+pub fn Watch.take_back_last_call(edit self) {
+  claim identical(@filed, old @filed)
+  claim @calls == (old @calls)[..max(0, old @calls.size - 1)]
+
+  _ = @calls.pop()
 }

@@ -62,10 +62,19 @@ test "a plan with a missing name was never filed, and doesn't load" {
 
 test "a call that's logged twice, or too early, counts once or not at all" {
   trip = small_trip()
-  var kept = Watch { filed: file(trip) else panic("the trip passes") }
+  var kept = Watch(file(trip) else panic("the trip passes"))
   for (day, minute) in [(0, 959), (1, 1080), (0, 1080), (0, 1081)] {
     kept.log(Call { day, at: trip.moment(0, minute), note: "" })
   }
 
   expect kept.calls.map(call => (call.day, minutes_into(trip, call.at))) == [(0, 1080)]
+}
+
+test "a saved log that the page couldn't have written isn't read as the team being home" {
+  trip = small_trip()
+  var kept = Watch(file(trip) else panic("the trip passes"))
+  for day in 0..2 { kept.log(Call { day, at: trip.moment(day, 1080), note: "" }) }
+  saved = json.encode(kept)
+  expect json.try_decode<Watch>(saved) == kept
+  expect json.try_decode<Watch>(saved.replace(`"day":1`, each(`"day":0`, `"day":3`))) is none
 }
