@@ -4,7 +4,7 @@ import storage
 import widgets/dialog
 import ./desk
 import ./rules/review { review }
-import ./rules/watch { Call, Status, Watch, file, minutes_into, status_at }
+import ./rules/watch { Call, Status, Watch, file }
 import ./words
 
 data Saved is Json { watch: Watch? = none }
@@ -18,11 +18,7 @@ pub live is_unreadable = @saved.is_unreadable
 pub live is_draft_filed = @watch?.filed.plan == desk.plan
 pub live checked = @watch.map(it => review(it.filed.plan))
 
-pub live status: Status? = match (@watch, @checked) {
-  (some(kept), some(found)) =>
-    status_at(found.check_ins, kept.answered(), minutes_into(kept.filed.plan, @now))
-  else => none
-}
+pub live status: Status? = @watch.map(it => it.status(@now))
 
 task keep_time {
   loop {

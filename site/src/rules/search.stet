@@ -17,7 +17,14 @@ pub fn search(review: Review, first: Size, last: Size) -> Search {
     if first <= leg.run.day <= last and not leg.run.is_local() { result.legs.has(leg) }
   }
 
-  claim every leg in result.legs { first <= leg.run.day <= last }
+  claim every leg in result.legs { review.legs.has(leg) and first <= leg.run.day <= last }
+
+  // Every unconfirmed stop that the team was hoping on in that time is a lead, and nothing else is.
+  claim every place: Size {
+    result.doubtful.has(place) == any leg in review.legs {
+      first <= leg.run.day <= last and leg.run.hop.from == place and leg.step.unconfirmed > 0
+    }
+  }
 
   legs = review.legs.filter(leg => first <= leg.run.day <= last)
   doubtful = legs.filter(leg => leg.step.unconfirmed > 0).map(leg => leg.run.hop.from)
@@ -26,6 +33,16 @@ pub fn search(review: Review, first: Size, last: Size) -> Search {
     legs: legs.filter(leg => not leg.run.is_local()),
     doubtful: Set.of(doubtful).keys(),
   }
+}
+
+// A team whose phone has failed may have carried on, so a search reaches as far as today. `now` is
+// in minutes since the start of the trip's first day.
+pub fn last_day_to_search(review: Review, first: Size, now: Int) -> Size {
+  require first < review.check_ins.size
+  claim first <= result < review.check_ins.size
+  claim every day in first + 1..review.check_ins.size { (day <= result) == (day * 1440 <= now) }
+
+  (now / 1440).clamp(first, review.check_ins.size - 1)
 }
 
 // How far the day's fastest current could carry a boat whose engine failed as it set off, by the

@@ -32,3 +32,9 @@ test "a boat can drift from the start of the day until it's overdue" {
   expect drift_km(trip, review.review(trip), 0) == 72
   expect drift_km(trip, review.review(trip), 1) == 0
 }
+
+test "a search takes in each new day from midnight, until the trip's last" {
+  checked = review.review(small_trip())
+  expect [1200, 1439, 1440, 2880, 99_999].map(now => last_day_to_search(checked, 0, now))
+    == [0, 0, 1, 2, 2]
+}

@@ -2,7 +2,7 @@
 import json { Json }
 import unicode
 import ./nights { CheckIn, check_ins }
-import ./plan { Plan }
+import ./plan { Plan, minute_of }
 import ./review { Problem, review }
 
 // A call any earlier than this mustn't count as a check-in, or a team that rang at breakfast
@@ -79,8 +79,21 @@ pub fn overdue_at(check_in: CheckIn) -> Int { check_in.day * 1440 + check_in.ove
 
 pub fn status_at(check_ins: [CheckIn], answered: Size, now: Int) -> Status {
   // The team is overdue exactly when some unanswered check-in has run out of time.
-  claim (result is :overdue(_))
-    == any day in answered..check_ins.size { overdue_at(check_ins[day]) <= now }
+  claim (result is :overdue(_)) == any missed in check_ins[min(answered, check_ins.size)..] {
+    missed.day * 1440 + missed.overdue <= now
+  }
+
+  // Until then it's late from the minute that the next one is due.
+  claim if result is :late(day) {
+    day == answered and check_ins[day].day * 1440 + check_ins[day].due <= now
+  }
+
+  claim if result is :waiting(day) {
+    day == answered and now < check_ins[day].day * 1440 + check_ins[day].due
+  }
+
+  // The search is for the first check-in that was missed, and not for a later one.
+  claim if result is :overdue(day) { day == answered }
 
   // Silence never brings the team home, however long it lasts.
   claim (result == :home) == (answered >= check_ins.size)
@@ -89,6 +102,22 @@ pub fn status_at(check_ins: [CheckIn], answered: Size, now: Int) -> Status {
   unanswered = check_ins[answered..]
   if unanswered.any(check_in => overdue_at(check_in) <= now) { return :overdue(answered) }
   if due_at(unanswered[0]) <= now { :late(answered) } else { :waiting(answered) }
+}
+
+pub fn Watch.status(self, now: Moment) -> Status {
+  // The alarm is up just when a day's check-in time and the grace have passed, and there's been no
+  // call for that day or since.
+  spec plan = @filed.plan
+  claim (result is :overdue(_)) == any day, planned in plan.days {
+    day * 1440 + minute_of(planned.check_in) + plan.grace_minutes <= minutes_into(plan, now)
+      and every call in @calls { call.day < day }
+  }
+
+  // The team is only home once it has made the last day's call.
+  claim (result == :home)
+    == (plan.days.is_empty() or any call in @calls { call.day == plan.days.size - 1 })
+
+  status_at(check_ins(@filed.plan), @answered(), minutes_into(@filed.plan, now))
 }
 
 // Whether the check-in is past due, or due within two hours.

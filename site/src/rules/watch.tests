@@ -1,4 +1,6 @@
+import time
 import ./fixtures { small_trip }
+import ./sun { Zone }
 
 // Every check-in is due at 18:00, which is minute 1080, and is overdue two hours later.
 fn nightly() -> List<CheckIn> { check_ins(small_trip()) }
@@ -77,4 +79,21 @@ test "a saved log that the page couldn't have written isn't read as the team bei
   saved = json.encode(kept)
   expect json.try_decode<Watch>(saved) == kept
   expect json.try_decode<Watch>(saved.replace(`"day":1`, each(`"day":0`, `"day":3`))) is none
+}
+
+test "the alarm goes up at the right instant in each zone, and a call puts it off for a day" {
+  // That's 20:00 on the plan's clock.
+  (zone, utc) = each(
+    (Zone.eastern, "2027-02-11T23:00:00Z"),
+    (Zone.central, "2027-02-12T00:00:00Z"),
+    (Zone.western, "2027-02-12T01:00:00Z"),
+  )
+  deadline = time.parse(utc) else panic("not a time")
+  var trip = Plan { ..small_trip(), zone }
+  for edit day in trip.days { day.departure = plan.clock_at(8, 0) }
+  var kept = Watch(file(trip) else panic("the trip passes"))
+  expect (kept.status(deadline - 1ms), kept.status(deadline)) == (:late(0), :overdue(0))
+  kept.log(Call { day: 0, at: deadline, note: "" })
+  expect (kept.status(deadline + 24h - 1ms), kept.status(deadline + 24h)) == (:late(1), :overdue(1))
+  expect kept.status(deadline + 24h * 36_500) == :overdue(1)
 }

@@ -4,7 +4,7 @@ import icons { Icon }
 import ../desk
 import ../office
 import ../rules/review { Review }
-import ../rules/search { search }
+import ../rules/search { last_day_to_search, search }
 import ../rules/watch {
   Status, Watch, answerable, due_at, earliest_call_minutes, minutes_into, overdue_at,
 }
@@ -38,8 +38,7 @@ view WatchPanel(watch: Watch, review: Review, status: Status) {
       <button class="ghost small" on.click={office.end_watch()}>"End the watch"</button>
     </header>
     if status is :overdue(first) {
-      // A team whose phone has failed may have carried on, so the search reaches as far as today.
-      last = (now / 1440).clamp(first, review.check_ins.size - 1)
+      last = last_day_to_search(review, first, now)
       <div class="forest">
         <RiverMap plan={plan} review={review} search={search(review, first, last)}/>
       </div>
