@@ -87,7 +87,8 @@ spec fn is_sound(plan: Plan, legs: [Leg]) -> Bool {
 }
 
 spec fn keeps_the_reserve(plan: Plan, legs: [Leg]) -> Bool {
-  plan.starting_fuel <= plan.capacity() and lasts(plan.tanks(), plan.starting_fuel, steps_of(legs))
+  plan.starting_fuel <= plan.capacity()
+    and lasts(plan.tanks(), plan.starting_fuel, legs.map(leg => leg.step))
 }
 
 // The engine time of a working day has no hour set for it, so it can't be late.

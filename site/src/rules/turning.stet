@@ -20,7 +20,7 @@ spec fn gets_home(plan: Plan, place: Size, load: Size, aboard: Int, remaining: [
 }
 
 spec fn levels_of(plan: Plan, legs: [Leg]) -> [Level] {
-  fuel.levels(plan.tanks(), steps_of(legs), :stops_empty)
+  fuel.levels(plan.tanks(), legs.map(leg => leg.step), :stops_empty)
 }
 
 spec fn aboard_before(plan: Plan, legs: [Leg], index: Size) -> Int {
@@ -43,7 +43,8 @@ pub fn halts(plan: Plan, legs: [Leg]) -> List<Halt> {
   claim every index, halt in result { halt.can_turn_back() == can_turn_before(plan, legs, index) }
   claim every index, halt in result {
     halt.can_finish
-      == (halt.aboard >= plan.reserve and lasts(plan.tanks(), halt.aboard, steps_of(legs)[index..]))
+      == (halt.aboard >= plan.reserve
+        and lasts(plan.tanks(), halt.aboard, legs.map(leg => leg.step)[index..]))
   }
 
   (tanks, steps) = (plan.tanks(), steps_of(legs))
