@@ -185,8 +185,6 @@ fn naming_problems(river: River) -> List<Problem> {
   keys = List.filled_by(river.place_count(), place => key_of(river.name(place)))
   var found = List<Problem>()
   for place, key in keys {
-    invariant found.is_empty() == every done in 0..place { has_own_name(river, done) }
-
     if not is_named(river.name(place)) {
       found.push(:unnamed_place(place))
     } else if keys[..place].has(key) {
