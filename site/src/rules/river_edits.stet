@@ -36,6 +36,7 @@ pub fn without_place(plan: Plan, place: Size) -> Plan {
   require 1 <= place <= plan.river.reaches.size
   require not is_visited(plan, place) and not leads_further(plan.river, place)
   claim keeps_the_camps(plan, result)
+  claim result.river.reaches.size == plan.river.reaches.size - 1
 
   var reaches =
     plan.river.reaches.map(reach => Reach { ..reach, from: closed_up(reach.from, place) })

@@ -47,6 +47,15 @@ pub fn halts(plan: Plan, legs: [Leg]) -> List<Halt> {
         and lasts(plan.tanks(), halt.aboard, legs.map(leg => leg.step)[index..]))
   }
 
+  // The fuel that it's told it needs is the least that gets it home.
+  claim every index, halt in result {
+    run = legs[index].run
+    every liters: Int {
+      (halt.needed is some(needed) and liters >= needed)
+        == gets_home(plan, run.hop.from, run.load, liters, legs[index..])
+    }
+  }
+
   (tanks, steps) = (plan.tanks(), steps_of(legs))
   var found = List<Halt>(), aboard: Int = tanks.loaded()
   for index, level in fuel.levels(tanks, steps, :stops_empty) {
