@@ -18,28 +18,34 @@ The rules are in site/src/rules, the state in desk.stet and office.stet, and the
 
 ## The rules, and how each is checked
 
-The proofs are about the rules' functions, for calls that return. What the page draws from them is only tested, by reading its figures, tables and drawings back.
+The proofs are about the rules' functions, for calls that return. What the page hands to them, and what it draws from them, is only tested, by reading its figures, tables and drawings back.
 
 | Rule | Proved | Only tested |
 |-|-|-|
-| **A plan passes only if the reserve is whole on every leg, without unconfirmed fuel.** | That rule. The legs lead from the base to the trip's end with no gap, and each has the time for its reach and the fuel for that time. Only a stop that's marked confirmed gives confirmed fuel. Finding more fuel than that can't break the reserve. | Which day each leg falls on, adding up its load, how much the load slows the boat, which way is upstream, and that each stop's fuel is collected once. Generated trips are compared with a separate, slow model. |
+| **A plan passes only if the reserve is whole on every leg, without unconfirmed fuel.** | That rule. A plan can't pass with a leg left out, or with one on which the boat makes no headway. Each day's legs lead from one camp to the next, and each has the time and fuel for its reach, at its own load, with the current for or against it. Only a stop that's marked confirmed gives confirmed fuel, and each amount is counted once. Finding more fuel than that can't break the reserve. | Adding up the containers, whose weight is part of the load. |
 | **Fuel aboard never exceeds the containers' capacity.** | That rule, whether or not the unconfirmed stops have fuel. A plan that starts with too much doesn't pass. | Adding up the containers. |
-| **Every night away has exactly one location, and a named person expecting contact.** | Each day has exactly one end place, which is where the next begins. A plan passes only if each has a contact with a name, and the last is at the base. Removing a place or splitting a leg leaves each day's destination as it was. | What counts as a blank name, and refusing two places with one name. |
-| **The boat travels in daylight, and isn't overloaded.** | A plan that passes has no leg that leaves before sunrise, arrives in the dark, or is over the full load. | The times of the legs, and sunrise and sunset, which agree with another formula to two minutes on five sample days. |
-| **The return is tested at each unconfirmed stop.** | Given the legs of the way home, the team is told that it can get home just when they keep the reserve. | Finding those legs, and the turning point. |
-| **The team is overdue when an unanswered check-in has run out of time.** | That rule, in minutes from the start of the trip. Silence never counts as being home, and a call can't answer a check-in that's more than two hours away. | Turning the clock into those minutes, and counting the check-ins that have been answered. |
-| **A search covers the planned route.** | For a run of silent days, it begins where the first of them began, and has every leg of travel in them. | Choosing those days, the leads about fuel, and the drift. |
+| **Every night away has exactly one location, and a named person expecting contact.** | Each day has exactly one end place, which is where the next begins. A plan passes only if each has a contact with a name, the last is at the base, and every place has a name of its own. Removing a place or splitting a leg leaves each day's destination as it was. | What counts as a name, and which names count as the same. Looking up a place's name. |
+| **The boat travels in daylight, isn't overloaded, and arrives before it calls.** | In a plan that passes, no leg is over the full load. No leg of travel leaves before sunrise, arrives in the dark, or arrives after that day's check-in. A day's legs follow one another from its planned start, with time for each fuel stop on the way. A working day's engine time has no hour, so it isn't checked against the sun. | Sunrise and sunset, and the position and date that they're worked out for. They agree with another formula to two minutes on five sample days. |
+| **A sound plan passes.** | A plan that keeps the rules above passes if it leaves the base, and names everyone aboard and a way to call in. | Which problem is reported for one that doesn't, and its remedy. |
+| **The return is tested at each unconfirmed stop.** | The team is told that it can go home, or carry on, just when that keeps the reserve on confirmed fuel. The liters quoted for the way home are the least that would do. | Picking out the unconfirmed stops to show. |
+| **The team can turn back anywhere up to the turning point.** | Unless it sets out with less than its reserve, it gets home with the reserve whole from every camp and every whole kilometer up to there, and not from the next. If there's no turning point, it gets home from all of them. | Putting the point into words, and on the map. Making no promise for a trip that doesn't end at the base. |
+| **The team is overdue when an unanswered check-in has run out of time.** | That rule, from the filed plan and its calls, in minutes from the start of the trip. The team is only home once the last day's call is logged. A call is logged just when it's for the latest check-in that's due within two hours or already past, and that one is unanswered. | Turning the clock into those minutes, and keeping the page's clock running. |
+| **A search covers the planned route.** | It runs from the first unanswered check-in to today. It begins where that day began, has every leg of travel since, and names each unconfirmed stop at which those days hoped for fuel. | The order of the legs, and the drift. |
+| **Only a plan that passes can be filed.** | That rule, and that logging a call or taking one back leaves the filed plan as it was. | Asking before a watch is replaced or ended. |
 
-That a sound plan does pass is only tested. Only a plan that passes can be filed, which is checked on every filing, and again each time that it's loaded.
+Generated trips are also compared with a separate, slow model, for their legs, times and faults (model.tests), and for the turning point, by turning the boat at every kilometer (turning_model.tests).
+
+A filed plan is checked again each time that it's loaded, and so is the order of its calls. One that an earlier version filed with a shared or unreadable name still loads, since its team may be on the river. Its sheet is stamped as not passing, but its alarm works.
 
 ## Where the brief was silent
 
 The first three are the ones that an institute is likeliest to want otherwise.
 
 - **Darkness fails a plan.** So does leaving before sunrise, an overload, a current as fast as the boat, a check-in that's due before the team arrives, an unnamed person aboard, or no way to call in. Arriving within 30 minutes of sunset is only a caution.
-- **There's one check-in a day,** including one from the base on the last. A call can be logged from two hours before it's due, and answers any that were missed before it.
+- **There's one check-in a day,** including one from the base on the last. A call can be logged from two hours before it's due, and answers any that were missed before it. The page doesn't know where a call came from, so logging the last day's says that the team is home, even if it rang from the river.
 - **One plan is filed at a time.** Filing another, even an amended one, replaces it and its log of calls, after asking.
-- The turning point is the last point before the team first can't go straight home on confirmed fuel with its reserve. It takes no account of daylight. A plan can pass and still have one, if confirmed fuel lies beyond it.
+- The turning point is the last point before the team first can't go straight home on confirmed fuel with its reserve. It takes no account of daylight, and a team that's already heading toward the base finishes its leg first. A plan can pass and still have one, if confirmed fuel lies beyond it.
+- A name needs a letter or a digit that can be seen. Two places have the same name if they differ only in case, in spacing or in invisible characters. A file that breaks either rule opens, but doesn't pass.
 - A stop's fuel "on the way out" is collected the first time that the team leaves it, and "on the way back" the last. What doesn't fit isn't counted.
 - Speed falls evenly from empty to full load. Containers always weigh as if full, at 0.75 kg a liter, and food is never counted as eaten. Each leg's minutes and liters are rounded up.
 - The whole plan is on one clock, UTC−3, −4 or −5, whatever the device's zone.
