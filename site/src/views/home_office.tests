@@ -30,6 +30,11 @@ fn headline(tab: BrowserTab) -> Text { tab.texts(css(".watch h1")).join("") }
 
 fn is_alarmed(tab: BrowserTab) -> Bool { tab.count(css(".alarm")) == 1 }
 
+fn log_from_elsewhere(tab: BrowserTab, day: Int, whereabouts: Str) {
+  tab.type("Where they are, and anything that they said", whereabouts)
+  tab.click("Log day {day}'s check-in")
+}
+
 test "a plan that fails can't be filed" {
   tab = open_with(Plan { ..small_trip(), starting_fuel: 115 })
   expect tab.is_disabled("File this plan")
@@ -78,6 +83,16 @@ test "after two silent days the search starts at the last camp heard from, and o
 
   tab.click("Take back")
   expect is_alarmed(tab) and tab.count(css(".calls li")) == 1
+}
+
+test "a team that rings from the river on its last day is missed if it doesn't get back" {
+  trip = tomorrows_trip()
+  afternoon = reopened_at(filed(trip), trip, 2, 16, 0)
+  log_from_elsewhere(afternoon, 3, "Below Village, with engine trouble")
+  expect headline(afternoon) == "Next check-in in 2 h"
+
+  night = reopened_at(afternoon, trip, 2, 20, 0)
+  expect headline(night) == "Overdue: start the search" and is_alarmed(night)
 }
 
 test "two people who log the same call make one entry" {
