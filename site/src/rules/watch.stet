@@ -10,7 +10,8 @@ import ./review { Problem, review }
 pub const earliest_call_minutes = 120
 
 // A call from the team, which answers the check-in of `day` and any missed ones before it.
-pub data Call is Json { day: Size, at: Moment, note: Text }
+// `is_off_plan` says that it didn't come from the place at which that day was to end.
+pub data Call is Json { day: Size, at: Moment, note: Text, is_off_plan: Bool = false }
 
 // Only a plan that passes can be filed, and the copy that's filed never changes.
 pub type Filed { pub readonly plan: Plan }
@@ -113,9 +114,16 @@ pub fn Watch.status(self, now: Moment) -> Status {
       and every call in @calls { call.day < day }
   }
 
-  // The team is only home once it has made the last day's call.
+  // The team is home just when it has called from the base on the last day.
   claim (result == :home)
-    == (plan.days.is_empty() or any call in @calls { call.day == plan.days.size - 1 })
+    == (plan.days.is_empty()
+      or any call in @calls { call.day == plan.days.size - 1 and not call.is_off_plan })
+
+  // Whatever else has been heard, a team that isn't back is overdue once its trip is over.
+  claim if result != :home
+      and minutes_into(plan, now) >= plan.days.size * 1440 + plan.grace_minutes {
+    result is :overdue(_)
+  }
 
   status_at(check_ins(@filed.plan), @answered(), minutes_into(@filed.plan, now))
 }
