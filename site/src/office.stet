@@ -45,8 +45,8 @@ pub action file_draft() {
 }
 
 // `day` is the check-in that the page offered, so a press can't answer any other.
-pub fn log_call(day: Size, note: Str) {
-  call = Call { day, at: Clock.now(), note: note.trim() }
+pub fn log_call(day: Size, note: Str, is_off_plan: Bool) {
+  call = Call { day, at: Clock.now(), note: note.trim(), is_off_plan }
   @saved.change(it => if edit it.watch is some(kept) { kept.log(call) })
 }
 

@@ -9,9 +9,15 @@ import ./review { Problem, review }
 // wouldn't be missed that night.
 pub const earliest_call_minutes = 120
 
-// A call from the team, which answers the check-in of `day` and any missed ones before it.
-// `is_off_plan` says that it didn't come from the place at which that day was to end.
+// A call from the team, for the check-in of `day`. `is_off_plan` says that it didn't come from the
+// place at which that day was to end, and then `note` says where it did come from.
 pub data Call is Json { day: Size, at: Moment, note: Text, is_off_plan: Bool = false }
+
+// How many check-ins a call answers: its own, and any missed ones before it. But nobody expects a
+// call after the last, so that one can only be answered from the base.
+fn Call.answers(self, plan: Plan) -> Int {
+  if @is_off_plan and @day + 1 == plan.days.size { @day } else { @day + 1 }
+}
 
 // Only a plan that passes can be filed, and the copy that's filed never changes.
 pub type Filed { pub readonly plan: Plan }
@@ -44,7 +50,7 @@ pub fn file(plan: Plan) -> Filed? {
 // Other files can't write the log, so a check-in is only ever answered through `log`.
 pub type Watch { pub readonly filed: Filed, pub readonly calls: List<Call> = [] }
   claim every i, call in @calls {
-    call.day < @filed.plan.days.size and (i == 0 or @calls[i - 1].day < call.day)
+    call.day < @filed.plan.days.size and (i == 0 or @calls[i - 1].answers(@filed.plan) <= call.day)
   }
 
 pub Watch is Json
@@ -57,13 +63,18 @@ pub fn Watch.new(filed: Filed) -> Watch {
 
 // How many of the check-ins, from the first, are no longer expected.
 pub fn Watch.answered(self) -> Int {
-  // A check-in is only let off by a call for that day, or for a later one.
   claim 0 <= result <= @filed.plan.days.size
   claim every day in 0..@filed.plan.days.size {
-    (day < result) == any call in @calls { call.day >= day }
+    (day < result) == any call in @calls { lets_off(@filed.plan, call, day) }
   }
 
-  if @calls.last() is some(call) { call.day + 1 } else { 0 }
+  if @calls.last() is some(call) { call.answers(@filed.plan) } else { 0 }
+}
+
+// A check-in is only let off by a call for that day or a later one, and the last only from the
+// base.
+spec fn lets_off(plan: Plan, call: Call, day: Int) -> Bool {
+  call.day >= day and not (day == plan.days.size - 1 and call.is_off_plan)
 }
 
 // Each case but the last has the day of the first check-in that hasn't been answered.
@@ -106,12 +117,12 @@ pub fn status_at(check_ins: [CheckIn], answered: Size, now: Int) -> Status {
 }
 
 pub fn Watch.status(self, now: Moment) -> Status {
-  // The alarm is up just when a day's check-in time and the grace have passed, and there's been no
-  // call for that day or since.
+  // The alarm is up just when a day's check-in time and the grace have passed, and no call has
+  // let it off.
   spec plan = @filed.plan
   claim (result is :overdue(_)) == any day, planned in plan.days {
     day * 1440 + minute_of(planned.check_in) + plan.grace_minutes <= minutes_into(plan, now)
-      and every call in @calls { call.day < day }
+      and every call in @calls { not lets_off(plan, call, day) }
   }
 
   // The team is home just when it has called from the base on the last day.

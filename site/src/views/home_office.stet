@@ -3,6 +3,9 @@
 import icons { Icon }
 import ../desk
 import ../office
+import ../rules/names { is_named }
+import ../rules/nights { CheckIn }
+import ../rules/plan { Plan }
 import ../rules/review { Review }
 import ../rules/search { last_day_to_search, search }
 import ../rules/watch {
@@ -45,7 +48,7 @@ view WatchPanel(watch: Watch, review: Review, status: Status) {
       <Directions plan={plan} review={review} first={first} last={last}/>
     }
     if answerable(review.check_ins, watch.answered(), now) is some(day) {
-      <CallForm key={day} day={day} place={plan.river.name(review.check_ins[day].place)}/>
+      <CallForm key={(day, watch.calls.size)} plan={plan} check_in={review.check_ins[day]}/>
     } else if status != :home {
       <p class="muted">
         "A call can be logged from {span(earliest_call_minutes)} before it's due. Keep this page open, or work from the printed sheet."
@@ -87,16 +90,53 @@ view Headline(watch: Watch, review: Review, status: Status, now: Int) {
   </hgroup>
 }
 
-view CallForm(day: Size, place: Str) {
-  var note = ""
+type Whereabouts = as_planned | elsewhere
 
-  <form class="call" on.submit={office.log_call(day, @note)}>
+view CallForm(plan: Plan, check_in: CheckIn) {
+  // Neither is chosen to begin with, so that nobody is taken to have arrived without being asked.
+  var whereabouts: Whereabouts? = none
+  var note = ""
+  live is_off_plan = @whereabouts == :elsewhere
+  live is_complete = @whereabouts is not none and (is_named(@note) or not @is_off_plan)
+
+  place = plan.river.name(check_in.place)
+  is_last = check_in.day + 1 == plan.days.size
+
+  <form class="call" on.submit={office.log_call(check_in.day, @note, @is_off_plan)}>
+    <fieldset>
+      <legend>"Where is the team?"</legend>
+      <label>
+        <input
+          type="radio"
+          name="whereabouts"
+          checked={@whereabouts == :as_planned}
+          on.change={@whereabouts = :as_planned}
+        />
+        "At {place}"
+      </label>
+      <label>
+        <input
+          type="radio"
+          name="whereabouts"
+          checked={@is_off_plan}
+          on.change={@whereabouts = :elsewhere}
+        />
+        "Somewhere else"
+      </label>
+      <small>
+        if is_last {
+          "Until it's at {place}, it can still fall overdue. For another night away, file an amended plan."
+        } else {
+          "If it's still on its way, don't log this call. Have it call again once it has stopped for the night."
+        }
+      </small>
+    </fieldset>
     <label>
-      "Where they are, and anything that they said"
-      <input placeholder="Planned: {place}" value={edit @note}/>
+      if @is_off_plan { "Where it is, and anything that it said" } else { "Anything that it said" }
+      <input value={edit @note}/>
     </label>
-    <button class="primary">
-      <Icon name={icons.phone_incoming}/>"Log day {day + 1}'s check-in"
+    <button class="primary" disabled={not @is_complete}>
+      <Icon name={icons.phone_incoming}/>"Log day {check_in.day + 1}'s check-in"
     </button>
   </form>
 }
@@ -111,6 +151,7 @@ view CallLog(watch: Watch) {
         <span>
           <strong>"Day {call.day + 1}"</strong>
           ", heard {date_and_clock(plan, 0, minutes_into(plan, call.at))}"
+          if call.is_off_plan { ", away from the planned place" }
           if not call.note.is_empty() { ": {call.note}" }
         </span>
         if i + 1 == watch.calls.size {
@@ -131,7 +172,13 @@ pub view Alarm() {
   if office.status is some(:overdue(day)) {
     <p class="alarm screen-only" role="alert">
       <Icon name={icons.siren}/>
-      <span>"The team missed day {day + 1}'s check-in, and is overdue."</span>
+      <span>
+        if office.watch?.calls.last()?.day == day {
+          "The team has called, but isn't back at the base, and is overdue."
+        } else {
+          "The team missed day {day + 1}'s check-in, and is overdue."
+        }
+      </span>
       if desk.screen != :office {
         <button class="small" on.click={desk.show(:office)}>"Where to look"</button>
       }

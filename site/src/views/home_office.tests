@@ -30,8 +30,14 @@ fn headline(tab: BrowserTab) -> Text { tab.texts(css(".watch h1")).join("") }
 
 fn is_alarmed(tab: BrowserTab) -> Bool { tab.count(css(".alarm")) == 1 }
 
+fn log_from(tab: BrowserTab, day: Int, place: Str) {
+  tab.click("At {place}")
+  tab.click("Log day {day}'s check-in")
+}
+
 fn log_from_elsewhere(tab: BrowserTab, day: Int, whereabouts: Str) {
-  tab.type("Where they are, and anything that they said", whereabouts)
+  tab.click("Somewhere else")
+  tab.type("Where it is, and anything that it said", whereabouts)
   tab.click("Log day {day}'s check-in")
 }
 
@@ -64,21 +70,21 @@ test "a call in the morning can't stand for the evening's" {
   tab = reopened_at(filed(trip), trip, 0, 15, 59)
   expect not tab.is_visible("Log day 1's check-in")
   wait(70s)
-  tab.click("Log day 1's check-in")
+  log_from(tab, 1, "Plot")
   expect headline(tab) == "Next check-in in 26 h" and tab.count(css(".call")) == 0
 }
 
 test "after two silent days the search starts at the last camp heard from, and one call ends it" {
   trip = tomorrows_trip()
   first_night = reopened_at(filed(trip), trip, 0, 18, 5)
-  first_night.type("Where they are, and anything that they said", "All well")
-  first_night.click("Log day 1's check-in")
+  first_night.type("Anything that it said", "All well")
+  log_from(first_night, 1, "Plot")
   expect first_night.texts(css(".calls span"))[0].ends_with(", 18:05: All well")
 
   tab = reopened_at(first_night, trip, 2, 21, 0)
   expect tab.is_visible("The team missed day 2's check-in, and is overdue.")
   expect tab.texts(css(".watch .directions strong")) == ["Begin at Plot", "Village", "Base"]
-  tab.click("Log day 3's check-in")
+  log_from(tab, 3, "Base")
   expect headline(tab) == "The team is home" and not is_alarmed(tab)
 
   tab.click("Take back")
@@ -93,6 +99,27 @@ test "a team that rings from the river on its last day is missed if it doesn't g
 
   night = reopened_at(afternoon, trip, 2, 20, 0)
   expect headline(night) == "Overdue: start the search" and is_alarmed(night)
+  log_from_elsewhere(night, 3, "Paddling")
+  expect night.is_visible("The team has called, but isn't back at the base, and is overdue.")
+  expect night.texts(css(".calls span"))[0]
+    .ends_with("20:00, away from the planned place: Paddling")
+  expect night.is_disabled("Log day 3's check-in")
+  log_from(night, 3, "Base")
+  night.reload()
+  night.click("Home office")
+  expect headline(night) == "The team is home" and night.count(css(".calls li")) == 3
+}
+
+test "a call can't be logged until it's known where it came from" {
+  trip = tomorrows_trip()
+  tab = reopened_at(filed(trip), trip, 0, 18, 0)
+  tab.type("Anything that it said", " ")
+  tab.press("enter")
+  expect tab.is_disabled("Log day 1's check-in") and tab.count(css(".calls li")) == 0
+  tab.click("Somewhere else")
+  expect tab.is_disabled("Log day 1's check-in")
+  log_from_elsewhere(tab, 1, "Village")
+  expect headline(tab) == "Next check-in in 24 h"
 }
 
 test "two people who log the same call make one entry" {
@@ -100,7 +127,7 @@ test "two people who log the same call make one entry" {
   first = reopened_at(filed(trip), trip, 0, 18, 0)
   second = open_tab("/")
   second.click("Home office")
-  first.click("Log day 1's check-in")
+  log_from(first, 1, "Plot")
   expect second.count(css(".calls li")) == 1 and second.count(css(".call")) == 0
 }
 

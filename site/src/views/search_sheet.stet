@@ -16,7 +16,8 @@ pub view SearchSheet(plan: Plan, review: Review) {
     <div class="forest"><RiverMap plan={plan} review={review}/></div>
     <p>
       "When a check-in is missed, keep calling the team. At the overdue time, start the search. "
-      "If several are missed in a row, begin with the first of them."
+      "If several are missed in a row, begin with the first of them. "
+      "The last check-in only counts if the team is back at {plan.river.base_name}."
     </p>
     if review.check_ins.is_empty() { <p class="empty">"The plan has no days yet."</p> }
     <ol class="entries">
