@@ -122,6 +122,18 @@ test "a call can't be logged until it's known where it came from" {
   expect headline(tab) == "Next check-in in 24 h"
 }
 
+test "a search begins where the team last called from, and not at a camp that it never reached" {
+  trip = tomorrows_trip()
+  evening = reopened_at(filed(trip), trip, 0, 18, 0)
+  log_from_elsewhere(evening, 1, "Sandbar below Village")
+
+  tab = reopened_at(evening, trip, 1, 20, 0)
+  expect tab.texts(css(".watch .directions strong"))
+    == ["Begin where the team last called from", "Base", "Village", "Plot"]
+  expect tab.has_text(css(".watch .begin"), "Sandbar below Village")
+  expect tab.count(css(".watch .used")) == 2 and tab.count(css(".watch .start")) == 0
+}
+
 test "two people who log the same call make one entry" {
   trip = tomorrows_trip()
   first = reopened_at(filed(trip), trip, 0, 18, 0)
