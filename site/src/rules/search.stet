@@ -2,14 +2,24 @@
 import ./plan { Plan, minute_of }
 import ./review { Review }
 import ./voyage { Leg }
+import ./watch { Call, Watch }
 
-// The search begins where the team was last heard from, and follows `legs` from there. `doubtful`
-// has the unconfirmed fuel stops on the way, at which the team may be waiting or have turned back.
-pub data Search { begin_at: Size, legs: List<Leg>, doubtful: List<Size> }
+// The planned route of the days from `first` to `last`, which follows `legs` from `begin_at`.
+// `doubtful` has the unconfirmed fuel stops on the way, at which the team may be waiting or have
+// turned back. If it was last heard from off its plan, `stray` is that call, and comes before all.
+pub data Search {
+  first: Size,
+  last: Size,
+  begin_at: Size,
+  legs: List<Leg>,
+  doubtful: List<Size>,
+  stray: Call? = none,
+}
 
 // The team has been silent since the morning of day `first`, and it's now day `last`.
 pub fn search(review: Review, first: Size, last: Size) -> Search {
   require first <= last < review.check_ins.size
+  claim result.first == first and result.last == last and result.stray is none
   claim result.begin_at == review.check_ins[first].woke_at
 
   // No water that the team planned to cover in that time is left out, and no other is added.
@@ -29,10 +39,37 @@ pub fn search(review: Review, first: Size, last: Size) -> Search {
   legs = review.legs.filter(leg => first <= leg.run.day <= last)
   doubtful = legs.filter(leg => leg.step.unconfirmed > 0).map(leg => leg.run.hop.from)
   Search {
+    first,
+    last,
     begin_at: review.check_ins[first].woke_at,
     legs: legs.filter(leg => not leg.run.is_local()),
     doubtful: Set.of(doubtful).keys(),
   }
+}
+
+// Where to look for the team that's being watched. `now` is in minutes since the start of the
+// trip's first day.
+pub fn search_for(watch: Watch, review: Review, now: Int) -> Search {
+  require watch.answered() < review.check_ins.size
+
+  // A day's route is only left out if the team has called from where that day, or a later one, was
+  // to end.
+  claim every day in 0..review.check_ins.size {
+    (day < result.first) == any call in watch.calls { call.day >= day and not call.is_off_plan }
+  }
+
+  claim result.last == last_day_to_search(review, watch.answered(), now)
+  claim result == Search { ..search(review, result.first, result.last), stray: result.stray }
+
+  // Nobody is sent to a planned camp first if the team has since said that it's somewhere else.
+  claim if watch.calls.last() is some(call) and call.is_off_plan {
+    result.stray == call
+  } else {
+    result.stray is none
+  }
+
+  missed = watch.answered()
+  search(review, missed, last_day_to_search(review, missed, now))
 }
 
 // A team whose phone has failed may have carried on, so a search reaches as far as today. `now` is

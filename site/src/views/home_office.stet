@@ -7,7 +7,7 @@ import ../rules/names { is_named }
 import ../rules/nights { CheckIn }
 import ../rules/plan { Plan }
 import ../rules/review { Review }
-import ../rules/search { last_day_to_search, search }
+import ../rules/search { search_for }
 import ../rules/watch {
   Status, Watch, answerable, due_at, earliest_call_minutes, minutes_into, overdue_at,
 }
@@ -40,12 +40,12 @@ view WatchPanel(watch: Watch, review: Review, status: Status) {
       <Headline watch={watch} review={review} status={status} now={now}/>
       <button class="ghost small" on.click={office.end_watch()}>"End the watch"</button>
     </header>
-    if status is :overdue(first) {
-      last = last_day_to_search(review, first, now)
+    if status is :overdue(_) {
+      area = search_for(watch, review, now)
       <div class="forest">
-        <RiverMap plan={plan} review={review} search={search(review, first, last)}/>
+        <RiverMap plan={plan} review={review} search={copy area}/>
       </div>
-      <Directions plan={plan} review={review} first={first} last={last}/>
+      <Directions plan={plan} review={review} area={area}/>
     }
     if answerable(review.check_ins, watch.answered(), now) is some(day) {
       <CallForm key={(day, watch.calls.size)} plan={plan} check_in={review.check_ins[day]}/>

@@ -4,7 +4,7 @@ import ../rules/nights { CheckIn }
 import ../rules/plan { Plan }
 import ../rules/review { Review }
 import ../rules/river { Place }
-import ../rules/search { drift_km, search }
+import ../rules/search { Search, drift_km, search }
 import ../rules/voyage { Leg }
 import ../words { clock, date_and_clock }
 import ./document { Document, Particulars }
@@ -30,6 +30,7 @@ pub view SearchSheet(plan: Plan, review: Review) {
 
 view Entry(plan: Plan, review: Review, check_in: CheckIn) {
   var shows_map = false
+  live area = search(review, check_in.day, check_in.day)
 
   day = check_in.day
 
@@ -47,7 +48,7 @@ view Entry(plan: Plan, review: Review, check_in: CheckIn) {
         </dd>
       </dl>
     </div>
-    <Directions plan={plan} review={review} first={day} last={day}/>
+    <Directions plan={plan} review={review} area={@area}/>
     <button
       class="ghost small screen-only"
       aria-label="Map for day {day + 1}"
@@ -59,25 +60,23 @@ view Entry(plan: Plan, review: Review, check_in: CheckIn) {
     </button>
     if @shows_map {
       <div class="forest">
-        <RiverMap plan={plan} review={review} search={search(review, day, day)}/>
+        <RiverMap plan={plan} review={review} search={@area}/>
       </div>
     }
   </li>
 }
 
-// Where to look for a team that has been silent from day `first` to day `last`.
-pub view Directions(plan: Plan, review: Review, first: Size, last: Size) {
-  area = search(review, first, last)
+pub view Directions(plan: Plan, review: Review, area: Search) {
   start = plan.river.place(area.begin_at)
-  drift = drift_km(plan, review, first)
+  drift = drift_km(plan, review, area.first)
 
   <div class="directions">
     <ol>
       <li class="begin">
         <strong>"Begin at {start.name}"</strong>
         <Signs place={start}/>
-        if review.check_ins[first].is_working_day() {
-          <Work plan={plan} check_in={review.check_ins[first]}/>
+        if review.check_ins[area.first].is_working_day() {
+          <Work plan={plan} check_in={review.check_ins[area.first]}/>
         }
       </li>
       for i, leg in area.legs key i { <Stretch plan={plan} leg={leg}/> }
