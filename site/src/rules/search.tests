@@ -38,3 +38,22 @@ test "a search takes in each new day from midnight, until the trip's last" {
   expect [1200, 1439, 1440, 2880, 99_999].map(now => last_day_to_search(checked, 0, now))
     == [0, 0, 1, 2, 2]
 }
+
+test "a search goes back to the last call from a planned camp" {
+  var trip = small_trip()
+  trip.days = [day_to(1, 1), day_to(2, 2), day_to(3, 1), day_to(4, 0)]
+  (off_plan, route) = each(
+    ([false, false, false], "1 0"),
+    ([true, true, false], "1 0"),
+    ([false, true, true], "1 2 1 0"),
+    ([true, false, true], "2 1 0"),
+  )
+  var kept = Watch(watch.file(trip) else panic("the trip passes"))
+  for day, is_off_plan in off_plan {
+    kept.log(Call { day, at: trip.moment(day, 1080), note: "Call {day}", is_off_plan })
+  }
+
+  found = search_for(kept, review.review(trip), 3 * 1440 + 1200)
+  expect places(found).map(place => "{place}").join(" ") == route
+  expect found.stray?.note == if off_plan[2] { some("Call 2") } else { none }
+}

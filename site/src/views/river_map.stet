@@ -32,7 +32,7 @@ pub view RiverMap(plan: Plan, review: Review, search: Search? = none) {
           review={review}
           place={place}
           spot={spot}
-          is_start={search?.begin_at == place}
+          is_start={search is some(area) and area.stray is none and area.begin_at == place}
         />
       }
       if search is none {

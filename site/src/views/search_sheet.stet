@@ -6,6 +6,7 @@ import ../rules/review { Review }
 import ../rules/river { Place }
 import ../rules/search { Search, drift_km, search }
 import ../rules/voyage { Leg }
+import ../rules/watch { minutes_into }
 import ../words { clock, date_and_clock }
 import ./document { Document, Particulars }
 import ./river_map { RiverMap }
@@ -17,6 +18,7 @@ pub view SearchSheet(plan: Plan, review: Review) {
     <p>
       "When a check-in is missed, keep calling the team. At the overdue time, start the search. "
       "If several are missed in a row, begin with the first of them. "
+      "If the team last called from somewhere other than its planned camp, begin there, and then search from the day on which it left the plan. "
       "The last check-in only counts if the team is back at {plan.river.base_name}."
     </p>
     if review.check_ins.is_empty() { <p class="empty">"The plan has no days yet."</p> }
@@ -72,8 +74,18 @@ pub view Directions(plan: Plan, review: Review, area: Search) {
 
   <div class="directions">
     <ol>
-      <li class="begin">
-        <strong>"Begin at {start.name}"</strong>
+      if area.stray is some(call) {
+        <li class="begin">
+          <strong>"Begin where the team last called from"</strong>
+          <span>"{date_and_clock(plan, 0, minutes_into(plan, call.at))}: {call.note}"</span>
+        </li>
+      }
+      <li class.begin={area.stray is none}>
+        if area.stray is none {
+          <strong>"Begin at {start.name}"</strong>
+        } else {
+          <span>"Then the planned route, from " <strong>{start.name}</strong></span>
+        }
         <Signs place={start}/>
         if review.check_ins[area.first].is_working_day() {
           <Work plan={plan} check_in={review.check_ins[area.first]}/>
