@@ -134,6 +134,14 @@ test "a search begins where the team last called from, and not at a camp that it
   expect tab.count(css(".watch .used")) == 2 and tab.count(css(".watch .start")) == 0
 }
 
+test "a search goes on to the work site that the team was to reach while it was silent" {
+  var trip = tomorrows_trip()
+  trip.days[1].activity = "Soil cores on the east trail"
+  tab = reopened_at(filed(trip), trip, 1, 21, 0)
+  expect tab.texts(css(".watch .directions span")).last()
+    == "Then the work site: Soil cores on the east trail. The boat was to stay at camp."
+}
+
 test "two people who log the same call make one entry" {
   trip = tomorrows_trip()
   first = reopened_at(filed(trip), trip, 0, 18, 0)
