@@ -3,7 +3,9 @@ import test_tabs { BrowserTab, css, open_tab, wait }
 import time
 import ../driving { enter, open_with }
 import ../rules/fixtures { small_trip }
+import ../rules/generated { trip_numbered }
 import ../rules/plan { Plan }
+import ../rules/review { review }
 
 with test_tabs
 
@@ -140,6 +142,21 @@ test "a search goes on to the work site that the team was to reach while it was 
   tab = reopened_at(filed(trip), trip, 1, 21, 0)
   expect tab.texts(css(".watch .directions span")).last()
     == "Then the work site: Soil cores on the east trail. The boat was to stay at camp."
+}
+
+// The first numbered trip from `seed` on that passes with this start.
+fn sound_trip(seed: u32, start: time.Date) -> Plan {
+  trip = Plan { ..trip_numbered(seed), start }
+  if review(trip).passes() { trip } else { sound_trip(seed +% 1, start) }
+}
+
+test "a search has all that the sheet has for each silent day, in order" (seed: u32, days: u8) {
+  set_time_limit(120s)
+  silent_days = 2 + days % 6
+  trip = sound_trip(seed, time.date(Clock.now() - 4h - 24h * silent_days))
+  tab = filed(trip)
+  on_the_sheet = tab.texts(css(".entry:nth-child(-n + {silent_days + 1}) .directions span"))
+  expect not on_the_sheet.is_empty() and tab.texts(css(".watch .directions span")) == on_the_sheet
 }
 
 test "two people who log the same call make one entry" {
