@@ -91,7 +91,12 @@ pub view Directions(plan: Plan, review: Review, area: Search) {
           <Work plan={plan} check_in={review.check_ins[area.first]}/>
         }
       </li>
-      for i, leg in area.legs key i { <Stretch plan={plan} leg={leg}/> }
+      for day in area.first..=area.last {
+        for i, leg in area.legs if leg.run.day == day key i { <Stretch plan={plan} leg={leg}/> }
+        if day > area.first and review.check_ins[day].is_working_day() {
+          <li><Work plan={plan} check_in={review.check_ins[day]}/></li>
+        }
+      }
     </ol>
     for place in area.doubtful {
       <p class="lead">
