@@ -144,6 +144,14 @@ test "a search goes on to the work site that the team was to reach while it was 
     == "Then the work site: Soil cores on the east trail. The boat was to stay at camp."
 }
 
+test "a boat goes on drifting after the team is overdue" {
+  trip = tomorrows_trip()
+
+  // That's 26 hours since it set off, at 5 km/h.
+  expect reopened_at(filed(trip), trip, 1, 9, 0).texts(css(".watch .lead"))
+    == ["A boat without power could be 130 km downstream by now."]
+}
+
 // The first numbered trip from `seed` on that passes with this start.
 fn sound_trip(seed: u32, start: time.Date) -> Plan {
   trip = Plan { ..trip_numbered(seed), start }

@@ -1,6 +1,6 @@
 import test_tabs { BrowserTab, css }
 import ../driving { open_with }
-import ../rules/fixtures { small_trip, trip_with_stop }
+import ../rules/fixtures { day_to, small_trip, trip_with_stop }
 import ../rules/river { FuelStop }
 
 with test_tabs
@@ -40,6 +40,25 @@ test "the search begins at the night before's camp, and follows that day's route
     "Fuel at Village was unconfirmed. The team may be waiting there, or heading home.",
     "A boat without power could be 65 km downstream by the overdue time.",
   ]
+}
+
+test "a boat that loses power at the mouth of a slow creek drifts at the river's speed" {
+  var trip = small_trip()
+  trip.river.reaches[1].current = 0.5
+  trip.days = [day_to(1, 1), day_to(2, 2), day_to(3, 0)]
+
+  // That's 13 hours, from 07:00 to 20:00, at 5 km/h.
+  expect in_entry(open_sheet(trip), 2, ".lead")
+    == ["A boat without power could be 65 km downstream by the overdue time."]
+}
+
+test "a boat that's out on a working day can drift too" {
+  var trip = small_trip()
+  trip.days[1].engine_hours = 0.2
+
+  // That's 13 hours and 52 minutes, from sunrise at 06:08 to 20:00, at 5 km/h.
+  expect in_entry(open_sheet(trip), 2, ".lead")
+    == ["A boat without power could be 70 km downstream by the overdue time."]
 }
 
 test "a day's map picks out where to begin, and only that day's water" {
