@@ -2,7 +2,7 @@
 import ./plan { Plan, minute_of }
 import ./review { Review }
 import ./voyage { Leg }
-import ./watch { Call, Watch }
+import ./watch { Call, Watch, minutes_into }
 
 // The planned route of the days from `first` to `last`, which follows `legs` from `begin_at`.
 // `doubtful` has the unconfirmed fuel stops on the way, at which the team may be waiting or have
@@ -85,9 +85,28 @@ pub fn last_day_to_search(review: Review, first: Size, now: Int) -> Size {
   (now / 1440).clamp(first, review.check_ins.size - 1)
 }
 
-// How far the day's fastest current could carry a boat whose engine failed as it set off, by the
-// time that the team is overdue.
-pub fn drift_km(plan: Plan, review: Review, day: Size) -> Int {
+// Whether the boat could have lost power at this minute of the trip: as it set off on one of the
+// search's days, or as soon as it had called from off the plan. A working day's engine time has no
+// hour, so it may begin at sunrise.
+spec fn could_lose_power(plan: Plan, review: Review, area: Search, minute: Int) -> Bool {
+  if area.stray is some(call) { return minute == minutes_into(plan, call.at) }
+  any leg in review.legs {
+    (day, hop) = (leg.run.day, leg.run.hop)
+    start = if hop.from == hop.to { plan.daylight(day, hop.from).sunrise } else { leg.departs }
+    area.first <= day <= area.last and minute == day * 1440 + start
+  }
+}
+
+// How far the current could carry a boat without power, by minute `until` of the trip.
+pub fn drift_km(plan: Plan, review: Review, area: Search, until: Int) -> Int {
+  // A drifting boat doesn't keep to its route, so no current in the plan takes it any further.
+  claim every minute: Int {
+    if minute <= until and could_lose_power(plan, review, area, minute) {
+      every reach in plan.river.reaches { (until - minute) * reach.current.units <= result * 600 }
+    }
+  }
+
+  day = area.first
   legs = search(review, day, day).legs
   fastest = legs.map(leg => plan.river.reach_of(leg.run.hop).current.units).max() else return 0
   minutes = review.check_ins[day].overdue - minute_of(plan.days[day].departure)

@@ -29,8 +29,9 @@ test "a boat can drift from the start of the day until it's overdue" {
   trip.river.reaches[1].current = 5.5
 
   // That's 13 hours, from 07:00 to 20:00, at 5.5 km/h.
-  expect drift_km(trip, review.review(trip), 0) == 72
-  expect drift_km(trip, review.review(trip), 1) == 0
+  checked = review.review(trip)
+  expect drift_km(trip, checked, search(checked, 0, 0), 1200) == 72
+  expect drift_km(trip, checked, search(checked, 1, 1), 1440 + 1200) == 0
 }
 
 test "a search takes in each new day from midnight, until the trip's last" {

@@ -45,7 +45,7 @@ view WatchPanel(watch: Watch, review: Review, status: Status) {
       <div class="forest">
         <RiverMap plan={plan} review={review} search={copy area}/>
       </div>
-      <Directions plan={plan} review={review} area={area}/>
+      <Directions plan={plan} review={review} area={area} now={now}/>
     }
     if answerable(review.check_ins, watch.answered(), now) is some(day) {
       <CallForm key={(day, watch.calls.size)} plan={plan} check_in={review.check_ins[day]}/>

@@ -6,7 +6,7 @@ import ../rules/review { Review }
 import ../rules/river { Place }
 import ../rules/search { Search, drift_km, search }
 import ../rules/voyage { Leg }
-import ../rules/watch { minutes_into }
+import ../rules/watch { minutes_into, overdue_at }
 import ../words { clock, date_and_clock }
 import ./document { Document, Particulars }
 import ./river_map { RiverMap }
@@ -68,9 +68,10 @@ view Entry(plan: Plan, review: Review, check_in: CheckIn) {
   </li>
 }
 
-pub view Directions(plan: Plan, review: Review, area: Search) {
+// `now` is the minute of the trip, if the search is under way.
+pub view Directions(plan: Plan, review: Review, area: Search, now: Int? = none) {
   start = plan.river.place(area.begin_at)
-  drift = drift_km(plan, review, area.first)
+  drift = drift_km(plan, review, area, now else overdue_at(review.check_ins[area.last]))
 
   <div class="directions">
     <ol>
