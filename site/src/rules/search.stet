@@ -1,5 +1,5 @@
 // Where to look for a team that has missed a check-in.
-import ./plan { Plan, minute_of }
+import ./plan { Plan }
 import ./review { Review }
 import ./voyage { Leg }
 import ./watch { Call, Watch, minutes_into }
@@ -99,6 +99,8 @@ spec fn could_lose_power(plan: Plan, review: Review, area: Search, minute: Int) 
 
 // How far the current could carry a boat without power, by minute `until` of the trip.
 pub fn drift_km(plan: Plan, review: Review, area: Search, until: Int) -> Int {
+  require every leg in review.legs { leg.run.hop.from < plan.river.place_count() }
+
   // A drifting boat doesn't keep to its route, so no current in the plan takes it any further.
   claim every minute: Int {
     if minute <= until and could_lose_power(plan, review, area, minute) {
@@ -106,9 +108,26 @@ pub fn drift_km(plan: Plan, review: Review, area: Search, until: Int) -> Int {
     }
   }
 
-  day = area.first
-  legs = search(review, day, day).legs
-  fastest = legs.map(leg => plan.river.reach_of(leg.run.hop).current.units).max() else return 0
-  minutes = review.check_ins[day].overdue - minute_of(plan.days[day].departure)
-  (max(0, minutes) * fastest).ceil_div(600)
+  since = afloat_since(plan, review, area) else return 0
+  fastest = plan.river.reaches.map(reach => reach.current.units).max() else return 0
+  (max(0, until - since) * fastest).ceil_div(600)
+}
+
+fn afloat_since(plan: Plan, review: Review, area: Search) -> Int? {
+  claim if result is some(since) { could_lose_power(plan, review, area, since) }
+  claim every minute: Int {
+    if could_lose_power(plan, review, area, minute) { result is some(since) and since <= minute }
+  }
+
+  if area.stray is some(call) { return minutes_into(plan, call.at) }
+  legs = review.legs.filter(leg => area.first <= leg.run.day <= area.last)
+  legs.map(leg => leg.run.day * 1440 + earliest_start(plan, leg)).min()
+}
+
+fn earliest_start(plan: Plan, leg: Leg) -> Int {
+  if leg.run.is_local() {
+    plan.daylight(leg.run.day, leg.run.hop.from).sunrise
+  } else {
+    leg.departs
+  }
 }

@@ -134,6 +134,9 @@ test "a search begins where the team last called from, and not at a camp that it
     == ["Begin where the team last called from", "Base", "Village", "Plot"]
   expect tab.has_text(css(".watch .begin"), "Sandbar below Village")
   expect tab.count(css(".watch .used")) == 2 and tab.count(css(".watch .start")) == 0
+
+  // It's 26 hours since that call, at 5 km/h.
+  expect tab.is_visible("A boat without power could be 130 km downstream by now.")
 }
 
 test "a search goes on to the work site that the team was to reach while it was silent" {

@@ -72,6 +72,7 @@ view Entry(plan: Plan, review: Review, check_in: CheckIn) {
 pub view Directions(plan: Plan, review: Review, area: Search, now: Int? = none) {
   start = plan.river.place(area.begin_at)
   drift = drift_km(plan, review, area, now else overdue_at(review.check_ins[area.last]))
+  deadline = if now is none { "the overdue time" } else { "now" }
 
   <div class="directions">
     <ol>
@@ -108,7 +109,7 @@ pub view Directions(plan: Plan, review: Review, area: Search, now: Int? = none) 
     if drift > 0 {
       <p class="lead">
         <Icon name={icons.waves}/>
-        "A boat without power could be {drift} km downstream by the overdue time."
+        "A boat without power could be {drift} km downstream by {deadline}."
       </p>
     }
   </div>
