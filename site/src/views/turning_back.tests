@@ -56,3 +56,14 @@ test "an unfinished trip gets no promise, even while it has fuel to spare" {
   trip.days.truncate(2)
   expect open_with(trip).count(css(".turning-back li")) == 0
 }
+
+test "a boat that runs dry short of a fuel stop doesn't fill up there, and isn't told to carry on" {
+  var trip = trip_with_stop(30, FuelStop { outward: 500, homeward: 0, is_confirmed: true })
+  trip.river.reaches[1].to.fuel = FuelStop { outward: 10, homeward: 0, is_confirmed: false }
+  tab = open_with(trip)
+  expect tab.texts(css(".turning-back li + li :is(strong, small)"))
+    == ["If Plot is empty on day 3: there's no safe way home", "The fuel has run out before then."]
+  expect tab.count(css(".verdict .caution")) == 0
+  tab.click("Trip plan")
+  expect tab.texts(css(".legs tbody td")).chunks(8).map(row => row[5]) == ["–", "–", "–", "–"]
+}
