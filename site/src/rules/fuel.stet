@@ -31,6 +31,12 @@ pub fn levels(tanks: Tanks, steps: [Step], outlook: Outlook) -> List<Level> {
 
   // Fuel aboard never exceeds the containers' capacity.
   claim every level in result { level.arrival <= level.departure <= tanks.capacity }
+  claim every level in result { 0 <= level.taken_on <= tanks.capacity }
+
+  // A boat that has run dry never has fuel again, since it doesn't reach the next stop.
+  claim every later, level in result {
+    every earlier in result[..later] { earlier.arrival >= 0 or level.departure < 0 }
+  }
 
   // No fuel appears from nowhere, and none is left behind while there's room for it.
   claim every i, level in result {
