@@ -151,6 +151,7 @@ fn dusk_arrivals(plan: Plan, legs: [Leg]) -> List<Note> {
 fn fuel_left_behind(plan: Plan, legs: [Leg]) -> List<Note> {
   var notes = List<Note>()
   for index, level in fuel.levels(plan.tanks(), steps_of(legs), :stops_stocked) {
+    if level.departure < 0 { break }
     leg = legs[index]
     offered = leg.step.offered(:stops_stocked)
     if level.taken_on == offered { continue }

@@ -41,14 +41,15 @@ pub fn levels(tanks: Tanks, steps: [Step], outlook: Outlook) -> List<Level> {
   // No fuel appears from nowhere, and none is left behind while there's room for it.
   claim every i, level in result {
     before = if i == 0 { tanks.loaded() } else { result[i - 1].arrival }
-    level.taken_on == min(steps[i].offered(outlook), tanks.capacity - before)
+    room = if before < 0 { 0 } else { tanks.capacity - before }
+    level.taken_on == min(steps[i].offered(outlook), room)
       and level.departure == before + level.taken_on
       and level.arrival == level.departure - steps[i].burn
   }
 
   var found = List<Level>(), aboard: Int = tanks.loaded()
   for step in steps {
-    taken_on = min(step.offered(outlook), tanks.capacity - aboard)
+    taken_on = if aboard < 0 { 0 } else { min(step.offered(outlook), tanks.capacity - aboard) }
     departure = aboard + taken_on
     aboard = departure - step.burn
     found.push(Level { taken_on, departure, arrival: aboard })

@@ -41,7 +41,10 @@ fn trials(trip: Plan, starts: [Start]) -> List<Trial> {
     gets_home = sails_home(trip, start.from, start.load, aboard, waiting)
     found.push(Trial { point: TurningPoint { leg, km: 0 }, is_halt: true, gets_home })
     waiting[start.from] -= counted_on(trip, starts, leg)
-    aboard = min(capacity(trip), aboard + counted_on(trip, starts, leg))
+    if aboard >= 0 {
+      aboard = min(capacity(trip), aboard + counted_on(trip, starts, leg))
+    }
+
     length = if start.from == start.to {
       0
     } else {

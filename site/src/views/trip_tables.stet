@@ -26,7 +26,6 @@ LegRow is fields.Fields
 
 fn leg_rows(plan: Plan, legs: [Leg]) -> List<LegRow> {
   levels = fuel.levels(plan.tanks(), steps_of(legs), :stops_empty)
-  ran_out = levels.find_where(level => level.arrival < 0) else legs.size
   List.filled_by(legs.size, index => {
     (leg, level) = (legs[index], levels[index])
     (from, to) = (plan.river.name(leg.run.hop.from), plan.river.name(leg.run.hop.to))
@@ -41,9 +40,9 @@ fn leg_rows(plan: Plan, legs: [Leg]) -> List<LegRow> {
       arrives: if is_local { "–" } else { clock(leg.arrives()) },
       taken_on: if level.taken_on > 0 { liters(level.taken_on) } else { "–" },
       burn: liters(leg.step.burn),
-      left: if index >= ran_out { "Empty" } else { liters(level.arrival) },
+      left: if level.arrival < 0 { "Empty" } else { liters(level.arrival) },
       is_dark: arrives_in_dark(plan, leg),
-      is_short: index >= ran_out or level.arrival < plan.reserve,
+      is_short: level.arrival < plan.reserve,
     }
   })
 }
