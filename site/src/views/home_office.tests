@@ -205,6 +205,25 @@ test "ending the watch asks first" {
   expect tab.count(css(".watch")) == 0
 }
 
+test "ending one team's watch doesn't end the next team's, filed while the question was up" {
+  first = filed(tomorrows_trip())
+  first.click("End the watch")
+  second = open_tab("/")
+  enter(second, "Trip name", "Next team")
+  second.click("File this plan")
+  second.click("Replace")
+  first.click("End it")
+  expect second.count(css(".watch")) == 1
+}
+
+test "a call isn't erased by one press" {
+  trip = tomorrows_trip()
+  tab = reopened_at(filed(trip), trip, 0, 18, 0)
+  log_from_elsewhere(tab, 1, "Sandbar below Village")
+  tab.click("Take back")
+  expect tab.count(css(".calls li")) == 1
+}
+
 test "a filed plan that can't be read is reported" {
   tab = filed(tomorrows_trip())
   tab.store(:local, "watch", `{"watch":1}`)
