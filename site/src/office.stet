@@ -9,6 +9,13 @@ import ./words
 
 data Saved is Json { watch: Watch? = none }
 
+fn Saved.replace(edit self, seen: Watch?, next: Watch?) {
+  // What someone else has filed or logged meanwhile is never lost.
+  claim @watch == if old @watch == seen { next } else { old @watch }
+
+  @watch = next
+}
+
 live saved = storage.slot("watch", Saved {})
 
 pub var now = Clock.now()
@@ -40,7 +47,7 @@ pub action file_draft() {
     }
   }
 
-  @saved.set(Saved { watch: Watch(filed) })
+  overwrite(@watch, Watch(filed))
   desk.show(:office)
 }
 
@@ -66,6 +73,11 @@ pub action end_watch() {
         accept: "End it",
         is_destructive: true,
       ) {
-    @saved.set(Saved {})
+    overwrite(@watch, none)
   }
+}
+
+// Puts `next` in the place of the record that the person had `seen`.
+fn overwrite(seen: Watch?, next: Watch?) {
+  @saved.change(it => it.replace(seen, next))
 }

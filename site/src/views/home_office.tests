@@ -224,6 +224,70 @@ test "a call isn't erased by one press" {
   expect tab.count(css(".calls li")) == 1
 }
 
+// Every way in which the page erases some of the office's record.
+table Erasure | button: Str      | yes: Str {
+  ending      | "End the watch"  | "End it"
+  replacing   | "File this plan" | "Replace"
+  taking_back | "Take back"      | "Take it back"
+}
+
+fn ask_for(tab: BrowserTab, erasure: Erasure) {
+  if erasure == :replacing {
+    tab.click("Form")
+    enter(tab, "Trip name", "{tab.value("Trip name")}, amended")
+  }
+
+  tab.click(erasure.button)
+}
+
+// The office's screen, in a tab that's only looking on.
+fn record() -> Text {
+  onlooker = open_tab("/")
+  onlooker.click("Home office")
+  seen = onlooker.texts(css(".watch, .document h1")).join(" ")
+  onlooker.close()
+  seen
+}
+
+// It's the last evening, and two calls are logged. The second may have come from the base.
+fn with_calls(is_home: Bool) -> BrowserTab {
+  trip = tomorrows_trip()
+  tab = reopened_at(filed(trip), trip, 2, 18, 0)
+  log_from_elsewhere(tab, 3, "Village")
+  if is_home { log_from(tab, 3, "Base") } else { log_from_elsewhere(tab, 3, "Sandbar") }
+  tab
+}
+
+test "nothing is erased until someone says yes, even once the team is home" {
+  (erasure, tab) = (each(Erasure.all), with_calls(each(false, true)))
+  before = record()
+  ask_for(tab, erasure)
+  expect record() == before
+  tab.click("Cancel")
+  expect record() == before
+  tab.click(erasure.button)
+  tab.click(erasure.yes)
+  expect record() != before
+}
+
+test "a yes erases nothing if someone else has changed the record since the question" {
+  (erasure, tab) = (each(Erasure.all), with_calls(false))
+  ask_for(tab, erasure)
+  other = open_tab("/")
+  other.click("Home office")
+  if each(Erasure.taking_back, Erasure.replacing, none) is some(theirs) {
+    ask_for(other, theirs)
+    other.click(theirs.yes)
+  } else {
+    log_from_elsewhere(other, 3, "Still at the sandbar")
+  }
+
+  changed = record()
+  tab.click(erasure.yes)
+  expect record() == changed
+  expect tab.is_visible("The watch was changed in another tab, so it's been left as it is.")
+}
+
 test "a filed plan that can't be read is reported" {
   tab = filed(tomorrows_trip())
   tab.store(:local, "watch", `{"watch":1}`)
