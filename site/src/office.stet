@@ -2,6 +2,7 @@
 import json { Json }
 import storage
 import widgets/dialog
+import widgets/toasts
 import ./desk
 import ./rules/review { review }
 import ./rules/watch { Call, Status, Watch, file }
@@ -9,11 +10,14 @@ import ./words
 
 data Saved is Json { watch: Watch? = none }
 
-fn Saved.replace(edit self, seen: Watch?, next: Watch?) {
+fn Saved.replace(edit self, seen: Watch?, next: Watch?) -> Bool {
   // What someone else has filed or logged meanwhile is never lost.
   claim @watch == if old @watch == seen { next } else { old @watch }
+  claim result == (old @watch == seen)
 
+  if @watch != seen { return false }
   @watch = next
+  true
 }
 
 live saved = storage.slot("watch", Saved {})
@@ -38,17 +42,11 @@ pub action file_draft() {
   skip if running
 
   filed = file(desk.plan) else return
-  if @watch is some(kept) and @status != :home {
-    title = words.title(kept.filed.plan)
-    detail =
-      "The home office is watching “{title}”. That plan and its log of calls will be replaced."
-    if not await dialog.confirm("Replace the filed plan?", detail: detail, accept: "Replace") {
-      return
-    }
+  title = @watch.map(kept => words.title(kept.filed.plan)) else ""
+  detail = "The home office has “{title}” on file. That plan and its log of calls will be replaced."
+  if await overwrite(Watch(filed), "Replace the filed plan?", detail, "Replace") {
+    desk.show(:office)
   }
-
-  overwrite(@watch, Watch(filed))
-  desk.show(:office)
 }
 
 // `day` is the check-in that the page offered, so a press can't answer any other.
@@ -57,27 +55,37 @@ pub fn log_call(day: Size, note: Str, is_off_plan: Bool) {
   @saved.change(it => if edit it.watch is some(kept) { kept.log(call) })
 }
 
-pub fn take_back_last_call() {
-  @saved.change(it => if edit it.watch is some(kept) { kept.take_back_last_call() })
+pub action take_back_last_call() {
+  skip if running
+
+  var shortened = copy (@watch else return)
+  shortened.take_back_last_call()
+  detail = "Its time, and what was noted from it, will be erased."
+  _ = await overwrite(shortened, "Take back the last call?", detail, "Take it back")
 }
 
 pub action end_watch() {
   skip if running
 
-  detail =
+  detail = if @status == :home {
+    "The filed plan and its log of calls will be erased."
+  } else {
     "Do this only if the team is back or the trip is off. Nobody will be told of a missed check-in."
-  if @status == :home
-      or await dialog.confirm(
-        "End the watch?",
-        detail: detail,
-        accept: "End it",
-        is_destructive: true,
-      ) {
-    overwrite(@watch, none)
   }
+
+  _ = await overwrite(none, "End the watch?", detail, "End it")
 }
 
-// Puts `next` in the place of the record that the person had `seen`.
-fn overwrite(seen: Watch?, next: Watch?) {
-  @saved.change(it => it.replace(seen, next))
+// This is the only way to erase any of the record. It asks first, if there's anything to lose, and
+// returns whether it went ahead.
+fn overwrite(next: Watch?, question: Str, detail: Str, accept: Str) -> Bool {
+  seen = copy @watch
+  if seen is not none
+      and not await dialog.confirm(question, detail: detail, accept: accept, is_destructive: true) {
+    return false
+  }
+
+  if @saved.change(it => it.replace(seen, next)) { return true }
+  toasts.show("The watch was changed in another tab, so it's been left as it is.", kind: :error)
+  false
 }

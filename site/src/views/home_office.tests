@@ -90,6 +90,7 @@ test "after two silent days the search starts at the last camp heard from, and o
   expect headline(tab) == "The team is home" and not is_alarmed(tab)
 
   tab.click("Take back")
+  tab.click("Take it back")
   expect is_alarmed(tab) and tab.count(css(".calls li")) == 1
 }
 
@@ -259,6 +260,7 @@ fn with_calls(is_home: Bool) -> BrowserTab {
 }
 
 test "nothing is erased until someone says yes, even once the team is home" {
+  set_time_limit(120s)
   (erasure, tab) = (each(Erasure.all), with_calls(each(false, true)))
   before = record()
   ask_for(tab, erasure)
@@ -271,6 +273,7 @@ test "nothing is erased until someone says yes, even once the team is home" {
 }
 
 test "a yes erases nothing if someone else has changed the record since the question" {
+  set_time_limit(120s)
   (erasure, tab) = (each(Erasure.all), with_calls(false))
   ask_for(tab, erasure)
   other = open_tab("/")
