@@ -33,6 +33,14 @@ test "Undo can't erase what another tab did" {
   expect first.is_disabled("Undo")
 }
 
+// A test can't kill its browser, so this only sees that both are where the browser guards them.
+test "the form and the filed plan are saved in the area that outlasts a crash" {
+  tab = open_with(small_trip())
+  enter(tab, "Trip name", "Soil survey")
+  tab.click("File this plan")
+  expect (tab.stored(:unsent, each("plan", "watch")) else "").contains("Soil survey")
+}
+
 test "a damaged save is reported" {
   tab = open_tab("/")
   notice = "The saved plan couldn't be read, so this is the example."
