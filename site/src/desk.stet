@@ -3,6 +3,7 @@ import storage
 import time
 import extra/undo
 import ./advice { Section }
+import ./earlier_saves
 import ./rules/plan { Plan }
 import ./rules/review { review }
 import ./rules/templates
@@ -11,8 +12,14 @@ pub var usual_start = time.date(Clock.now() + 24h * 7)
 var history = undo.History<Plan>.new(max_steps: 200)
 
 // Undo is forgotten when another tab saves, since it would erase that tab's work.
-live saved =
-  storage.slot("plan", templates.example(@usual_start), on.outside_change: @history.clear())
+live saved = storage.slot(
+  "plan",
+  templates.example(@usual_start),
+  area: :unsent,
+  on.outside_change: @history.clear(),
+)
+
+task carry_over { earlier_saves.carry_over("plan") }
 
 pub table Screen | label: Str {
   planner        | "Form"

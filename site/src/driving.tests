@@ -1,12 +1,11 @@
 import json
-import test_tabs { BrowserTab, css, open_blank_tab }
+import test_tabs { BrowserTab, css, open_tab }
 import ./rules/plan { Plan }
 
 // Opens the page with this plan already saved.
 pub fn open_with(trip: Plan) -> BrowserTab {
-  tab = open_blank_tab()
-  tab.store(:local, "plan", json.encode(trip))
-  tab.visit("/")
+  tab = open_tab("/")
+  tab.store(:unsent, "plan", json.encode(trip))
   tab
 }
 

@@ -4,6 +4,7 @@ import storage
 import widgets/dialog
 import widgets/toasts
 import ./desk
+import ./earlier_saves
 import ./rules/review { review }
 import ./rules/watch { Call, Status, Watch, file }
 import ./words
@@ -20,7 +21,7 @@ fn Saved.replace(edit self, seen: Watch?, next: Watch?) -> Bool {
   true
 }
 
-live saved = storage.slot("watch", Saved {})
+live saved = storage.slot("watch", Saved {}, area: :unsent)
 
 pub var now = Clock.now()
 
@@ -30,6 +31,8 @@ pub live is_draft_filed = @watch?.filed.plan == desk.plan
 pub live checked = @watch.map(it => review(it.filed.plan))
 
 pub live status: Status? = @watch.map(it => it.status(@now))
+
+task carry_over { earlier_saves.carry_over("watch") }
 
 task keep_time {
   loop {

@@ -293,7 +293,7 @@ test "a yes erases nothing if someone else has changed the record since the ques
 
 test "a filed plan that can't be read is reported" {
   tab = filed(tomorrows_trip())
-  tab.store(:local, "watch", `{"watch":1}`)
+  tab.store(:unsent, "watch", `{"watch":1}`)
   expect tab.is_visible(
     "The filed plan couldn't be read, so nobody is being watched. File it again."
   )

@@ -18,7 +18,7 @@ test "a plan that's downloaded opens the same on the office's computer" {
   office = open_tab("/", browser: "office")
   open_bytes(office, file.body)
   expect office.value("Trip name") == "Small trip" and passes(office)
-  expect office.stored(:local, "plan") == team.stored(:local, "plan")
+  expect office.stored(:unsent, "plan") == json.encode(small_trip())
 }
 
 test "a file that isn't a sound plan is turned down" {
