@@ -97,3 +97,13 @@ test "the alarm goes up at the right instant in each zone, and a call puts it of
   expect (kept.status(deadline + 24h - 1ms), kept.status(deadline + 24h)) == (:late(1), :overdue(1))
   expect kept.status(deadline + 24h * 36_500) == :overdue(1)
 }
+
+// This is in the layout from before a call said where it came from, and must go on loading.
+const saved_watch: [u8] = embed "samples/watch.json"
+
+test "a watch that an earlier version saved still loads, with its calls as planned" {
+  kept = json.decode<Watch>(saved_watch.utf8() else panic("not text"))
+  expect kept.filed.plan == small_trip()
+  expect kept.calls.map(call => (call.day, call.is_off_plan)) == [(0, false)]
+  expect kept.status(small_trip().moment(1, 1200)) == :overdue(1)
+}
