@@ -4,9 +4,9 @@ A form for research trips by boat on Amazon rivers. It checks the fuel, the dayl
 
 1. **Form.** Enter the river legs and fuel stops, the days, the boat and its load, and the team. Each problem comes with a remedy. The first visit shows an invented trip with two faults to mend.
 2. **Trip plan.** Print it and take it along.
-3. **Home office.** File a plan that passes, print its search sheet, and log each call. The page raises the alarm when a check-in is overdue.
+3. **Home office.** File a plan that passes, print its search sheet, and log each call with where it came from. The page raises the alarm when a check-in is overdue.
 
-Everything is saved in this browser only. To give a plan to an office on another computer, choose Download, and have it opened and filed there. The alarm only shows while the page is open, so the office should keep the printed sheet too.
+Everything is saved in this browser only, and outlasts a crash. A field is saved once you leave it, and a place or a call once you submit it. To give a plan to an office on another computer, choose Download, and have it opened and filed there. The alarm only shows while the page is open, so the office should keep the printed sheet too.
 
 It's written in Stet, whose pages are experimental. It has only been tried in Chromium, and never on a river: its answers are as good as the speeds, currents and burn rate that you give it.
 
@@ -16,6 +16,17 @@ It's written in Stet, whose pages are experimental. It has only been tried in Ch
 
 The rules are in site/src/rules, the state in desk.stet and office.stet, and the screens in site/src/views.
 
+## Open questions for the institute
+
+The brief doesn't settle these, and each can do harm as it's built.
+
+- **Should a contact who's also aboard fail a plan?** It passes today, though nobody at home would then expect that call. Two people can share a name, so the page can't be sure.
+- **Should a working day's boat use have an hour?** It has none, so 12 hours of engine time passes, as does a check-in at 06:00 before the boat goes out.
+- **Is there a least reserve?** A reserve of 0 L passes, and so does a person who's left at 0 kg.
+- **May a team that turns back early count on fuel that was confirmed for a later day?** It does today. The turning point also takes no account of daylight, and only the first is shown.
+- **Should a far camp need a position?** Without one it borrows the daylight of a place nearer the base. For each 110 km that it lies east of there, the sun really sets 4 minutes sooner.
+- **Should an amended plan keep its log?** Filing one in mid-trip erases the calls, so the alarm is up until the latest check-in is logged again. A second team's plan replaces the first's, and a filed plan can't be copied back to the form.
+
 ## The rules, and how each is checked
 
 The proofs are about the rules' functions, for calls that return. What the page hands to them, and what it draws from them, is only tested, by reading its figures, tables and drawings back.
@@ -23,17 +34,20 @@ The proofs are about the rules' functions, for calls that return. What the page 
 | Rule | Proved | Only tested |
 |-|-|-|
 | **A plan passes only if the reserve is whole on every leg, without unconfirmed fuel.** | That rule. A plan can't pass with a leg left out, or with one on which the boat makes no headway. Each day's legs lead from one camp to the next, and each has the time and fuel for its reach, at its own load, with the current for or against it. Only a stop that's marked confirmed gives confirmed fuel, and each amount is counted once. Finding more fuel than that can't break the reserve. | Adding up the containers, whose weight is part of the load. |
-| **Fuel aboard never exceeds the containers' capacity.** | That rule, whether or not the unconfirmed stops have fuel. A plan that starts with too much doesn't pass. | Adding up the containers. |
+| **Fuel aboard never exceeds the containers' capacity.** | That rule, whether or not the unconfirmed stops have fuel. No stop gives more than they hold, and none gives any to a boat that has already run dry. A plan that starts with too much doesn't pass. | Adding up the containers. |
 | **Every night away has exactly one location, and a named person expecting contact.** | Each day has exactly one end place, which is where the next begins. A plan passes only if each has a contact with a name, the last is at the base, and every place has a name of its own. Removing a place or splitting a leg leaves each day's destination as it was. | What counts as a name, and which names count as the same. Looking up a place's name. |
 | **The boat travels in daylight, isn't overloaded, and arrives before it calls.** | In a plan that passes, no leg is over the full load. No leg of travel leaves before sunrise, arrives in the dark, or arrives after that day's check-in. A day's legs follow one another from its planned start, with time for each fuel stop on the way. A working day's engine time has no hour, so it isn't checked against the sun. | Sunrise and sunset, and the position and date that they're worked out for. They agree with another formula to two minutes on five sample days. |
 | **A sound plan passes.** | A plan that keeps the rules above passes if it leaves the base, and names everyone aboard and a way to call in. | Which problem is reported for one that doesn't, and its remedy. |
 | **The return is tested at each unconfirmed stop.** | The team is told that it can go home, or carry on, just when that keeps the reserve on confirmed fuel. The liters quoted for the way home are the least that would do. | Picking out the unconfirmed stops to show. |
 | **The team can turn back anywhere up to the turning point.** | Unless it sets out with less than its reserve, it gets home with the reserve whole from every camp and every whole kilometer up to there, and not from the next. If there's no turning point, it gets home from all of them. | Putting the point into words, and on the map. Making no promise for a trip that doesn't end at the base. |
-| **The team is overdue when an unanswered check-in has run out of time.** | That rule, from the filed plan and its calls, in minutes from the start of the trip. The team is only home once the last day's call is logged. A call is logged just when it's for the latest check-in that's due within two hours or already past, and that one is unanswered. | Turning the clock into those minutes, and keeping the page's clock running. |
-| **A search covers the planned route.** | It runs from the first unanswered check-in to today. It begins where that day began, has every leg of travel since, and names each unconfirmed stop at which those days hoped for fuel. | The order of the legs, and the drift. |
-| **Only a plan that passes can be filed.** | That rule, and that logging a call or taking one back leaves the filed plan as it was. | Asking before a watch is replaced or ended. |
+| **The team is overdue when an unanswered check-in has run out of time.** | That rule, from the filed plan and its calls, in minutes from the start of the trip. The team is home just when a call from the base is logged for the last day, and no other call lets off the last check-in. A call is logged just when it's for the latest check-in that's due within two hours or already past, and that one is unanswered. | Turning the clock into those minutes, keeping the page's clock running, and asking where a call came from. |
+| **A search covers the planned route.** | It runs from the last planned camp that the team called from, or else the base, to today. It has every leg of travel since, and names each unconfirmed stop at which those days hoped for fuel. If the last call came from somewhere else, it carries that call. From when the boat was to set off, or from that call, no current in the plan carries it further than the quoted drift. | Putting that call's place first, the order of the legs, and the work sites. That the drift is no longer than it need be. |
+| **Only a plan that passes can be filed.** | That rule, and that logging a call or taking one back leaves the filed plan as it was. | Filing the plan that's in the form. |
+| **The office's record is only erased with a yes.** | The step that erases it does nothing if the record isn't the one that was asked about. | Asking first, and that filing, ending the watch and taking back a call all use that step. |
 
 Generated trips are also compared with a separate, slow model, for their legs, times and faults (model.tests), and for the turning point, by turning the boat at every kilometer (turning_model.tests).
+
+Outlasting a crash was tried by hand, by killing Chromium. The tests only see that the right kind of storage is used.
 
 A filed plan is checked again each time that it's loaded, and so is the order of its calls. One that an earlier version filed with a shared or unreadable name still loads, since its team may be on the river. Its sheet is stamped as not passing, but its alarm works.
 
@@ -42,9 +56,10 @@ A filed plan is checked again each time that it's loaded, and so is the order of
 The first three are the ones that an institute is likeliest to want otherwise.
 
 - **Darkness fails a plan.** So does leaving before sunrise, an overload, a current as fast as the boat, a check-in that's due before the team arrives, an unnamed person aboard, or no way to call in. Arriving within 30 minutes of sunset is only a caution.
-- **There's one check-in a day,** including one from the base on the last. A call can be logged from two hours before it's due, and answers any that were missed before it. The page doesn't know where a call came from, so logging the last day's says that the team is home, even if it rang from the river.
+- **There's one check-in a day,** including one from the base on the last. A call can be logged from two hours before it's due, and answers any that were missed before it. The office says whether it came from the planned place. One from anywhere else answers a night's check-in, and the next search begins there. But only a call from the base answers the last, so a team that rings to say that it's late still falls overdue.
 - **One plan is filed at a time.** Filing another, even an amended one, replaces it and its log of calls, after asking.
 - The turning point is the last point before the team first can't go straight home on confirmed fuel with its reserve. It takes no account of daylight, and a team that's already heading toward the base finishes its leg first. A plan can pass and still have one, if confirmed fuel lies beyond it.
+- The drift is an outer limit. It uses the fastest current anywhere in the plan, from when the boat first set off or last called from off the plan, and from sunrise on a working day.
 - A name needs a letter or a digit that can be seen. Two places have the same name if they differ only in case, in spacing or in invisible characters. A file that breaks either rule opens, but doesn't pass.
 - A stop's fuel "on the way out" is collected the first time that the team leaves it, and "on the way back" the last. What doesn't fit isn't counted.
 - Speed falls evenly from empty to full load. Containers always weigh as if full, at 0.75 kg a liter, and food is never counted as eaten. Each leg's minutes and liters are rounded up.
