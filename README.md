@@ -16,16 +16,13 @@ It's written in Stet, whose pages are experimental. It has only been tried in Ch
 
 The rules are in site/src/rules, the state in desk.stet and office.stet, and the screens in site/src/views.
 
-## Open questions for the institute
+## Limits
 
-The brief doesn't settle these, and each can do harm as it's built.
-
-- **Should a contact who's also aboard fail a plan?** It passes today, though nobody at home would then expect that call. Two people can share a name, so the page can't be sure.
-- **Should a working day's boat use have an hour?** It has none, so 12 hours of engine time passes, as does a check-in at 06:00 before the boat goes out.
-- **Is there a least reserve?** A reserve of 0 L passes, and so does a person who's left at 0 kg.
-- **May a team that turns back early count on fuel that was confirmed for a later day?** It does today. The turning point also takes no account of daylight, and only the first is shown.
-- **Should a far camp need a position?** Without one it borrows the daylight of a place nearer the base. For each 110 km that it lies east of there, the sun really sets 4 minutes sooner.
-- **Should an amended plan keep its log?** Filing one in mid-trip erases the calls, so the alarm is up until the latest check-in is logged again. A second team's plan replaces the first's, and a filed plan can't be copied back to the form.
+- **Darkness fails a plan,** so a trip that travels by night can't be filed.
+- **There's one check-in a day,** including one from the base on the last.
+- **One team is watched at a time.** A second team's plan replaces the first's, and a filed plan can't be copied back to the form.
+- **A camp with no position borrows its daylight** from a place nearer the base. For each 110 km that it lies east of there, the sun really sets 4 minutes sooner.
+- **Turning back ignores daylight, and counts on confirmed fuel being there early.** The form and the trip plan say so. Only the first turning point is shown.
 
 ## The rules, and how each is checked
 
@@ -53,12 +50,14 @@ A filed plan is checked again each time that it's loaded, and so is the order of
 
 ## Where the brief was silent
 
-The first three are the ones that an institute is likeliest to want otherwise.
-
-- **Darkness fails a plan.** So does leaving before sunrise, an overload, a current as fast as the boat, a check-in that's due before the team arrives, an unnamed person aboard, or no way to call in. Arriving within 30 minutes of sunset is only a caution.
-- **There's one check-in a day,** including one from the base on the last. A call can be logged from two hours before it's due, and answers any that were missed before it. The office says whether it came from the planned place. One from anywhere else answers a night's check-in, and the next search begins there. But only a call from the base answers the last, so a team that rings to say that it's late still falls overdue.
+- **These fail a plan too:** leaving before sunrise, an overload, a current as fast as the boat, a check-in that's due before the team arrives, an unnamed person aboard, or no way to call in. Arriving within 30 minutes of sunset is only a caution.
+- **A day's contact can't be aboard.** People's names are compared as places' are, so two namesakes have to be told apart. A contact whom no day uses doesn't matter.
+- **A working day's engine time has to fit its day.** It has no hour, so it's counted from sunrise at that camp, and must end by sunset and by that day's check-in. Ending on the minute passes.
+- **The reserve is at least one hour's burn,** rounded up to whole liters.
+- **Nobody aboard weighs 0 kg,** though cargo may. A saved form or a file that breaks any of these rules opens, but doesn't pass.
+- **A call can be logged from two hours before it's due,** and answers any that were missed before it. The office says whether it came from the planned place. One from anywhere else answers a night's check-in, and the next search begins there. But only a call from the base answers the last, so a team that rings to say that it's late still falls overdue.
 - **One plan is filed at a time.** Filing another, even an amended one, replaces it and its log of calls, after asking.
-- The turning point is the last point before the team first can't go straight home on confirmed fuel with its reserve. It takes no account of daylight, and a team that's already heading toward the base finishes its leg first. A plan can pass and still have one, if confirmed fuel lies beyond it.
+- The turning point is the last point before the team first can't go straight home on confirmed fuel with its reserve. A team that's already heading toward the base finishes its leg first. A plan can pass and still have one, if confirmed fuel lies beyond it.
 - The drift is an outer limit. It uses the fastest current anywhere in the plan, from when the boat first set off or last called from off the plan, and from sunrise on a working day.
 - A name needs a letter or a digit that can be seen. Two places have the same name if they differ only in case, in spacing or in invisible characters. A file that breaks either rule opens, but doesn't pass.
 - A stop's fuel "on the way out" is collected the first time that the team leaves it, and "on the way back" the last. What doesn't fit isn't counted.
