@@ -311,6 +311,20 @@ test "a team whose plan was filed before names were checked is still missed" {
   expect headline(reopened_at(earlier, trip, 0, 20, 0)) == "Overdue: start the search"
 }
 
+test "a team whose filed plan no longer passes is still missed" {
+  trip = Plan { ..tomorrows_trip(), starting_fuel: 115 }
+  earlier = open_tab("/")
+  earlier.store(
+    :unsent,
+    "watch",
+    `{"watch":{"filed":{"plan":PLAN}}}`.replace("PLAN", json.encode(trip)),
+  )
+  tab = reopened_at(earlier, trip, 0, 20, 0)
+  expect headline(tab) == "Overdue: start the search" and is_alarmed(tab)
+  expect tab.texts(css(".watch .directions strong")) == ["Begin at Base", "Village", "Plot"]
+  expect tab.texts(css(".stamp")) == ["Draft: does not pass"]
+}
+
 test "a figure that's still being typed is checked before the plan is filed" {
   tab = open_with(tomorrows_trip())
   tab.click("Boat and fuel")
