@@ -47,6 +47,12 @@ pub fn file(plan: Plan) -> Filed? {
   if review(plan).passes() { Filed { plan } } else { none }
 }
 
+// No verdict on a plan, today's or a later version's, keeps it from being on file.
+pub proof fn any_trip_can_be_on_file(plan: Plan) {
+  require not plan.days.is_empty()
+  claim identical(Filed { plan }.plan, plan)
+}
+
 // Other files can't write the log, so a check-in is only ever answered through `log`.
 pub type Watch { pub readonly filed: Filed, pub readonly calls: List<Call> = [] }
   claim every i, call in @calls {

@@ -1,6 +1,9 @@
 import time
 import ./fixtures { small_trip }
+import ./generated { trip_numbered }
+import ./search { search_for }
 import ./sun { Zone }
+import ./river
 
 // Every check-in is due at 18:00, which is minute 1080, and is overdue two hours later.
 fn nightly() -> List<CheckIn> { check_ins(small_trip()) }
@@ -106,4 +109,29 @@ test "a watch that an earlier version saved still loads, with its calls as plann
   expect kept.filed.plan == small_trip()
   expect kept.calls.map(call => (call.day, call.is_off_plan)) == [(0, false)]
   expect kept.status(small_trip().moment(1, 1200)) == :overdue(1)
+}
+
+// Whatever is wrong with the plan, its watch loads with its call, and the team is missed.
+fn expect_to_stay_watched(trip: Plan) {
+  calls = [Call { day: 0, at: trip.moment(0, 1080), note: "Camped", is_off_plan: true }]
+  kept = json.decode<Watch>(json.fill(`{"filed": {"plan": ?}, "calls": ?}`, trip, calls[..]))
+  expect kept.filed.plan == trip and kept.calls == calls
+
+  missed = min(1, trip.days.size - 1)
+  deadline = overdue_at(check_ins(trip)[missed])
+  expect kept.status(trip.moment(0, deadline)) == :overdue(missed)
+  area = search_for(kept, review(trip), deadline)
+  expect area.stray == calls[0] and area.begin_at == river.base and area.last >= missed
+}
+
+test "a filed plan stays watched, whichever rules it breaks" (
+  seed: u32,
+  crew: List<plan.Load>,
+  contacts: List<Text>,
+  device: Text,
+) {
+  trip = trip_numbered(seed)
+  expect_to_stay_watched(trip)
+  named = List.filled_by(contacts.size, id => plan.Contact { id, name: contacts[id] })
+  expect_to_stay_watched(Plan { ..trip, crew, contacts: named, device })
 }
