@@ -40,13 +40,14 @@ The proofs are about the rules' functions, for calls that return. What the page 
 | **The team is overdue when an unanswered check-in has run out of time.** | That rule, from the filed plan and its calls, in minutes from the start of the trip. The team is home just when a call from the base is logged for the last day, and no other call lets off the last check-in. A call is logged just when it's for the latest check-in that's due within two hours or already past, and that one is unanswered. | Turning the clock into those minutes, keeping the page's clock running, and asking where a call came from. |
 | **A search covers the planned route.** | It runs from the last planned camp that the team called from, or else the base, to today. It has every leg of travel since, and names each unconfirmed stop at which those days hoped for fuel. If the last call came from somewhere else, it carries that call. From when the boat was to set off, or from that call, no current in the plan carries it further than the quoted drift. | Putting that call's place first, the order of the legs, and the work sites. That the drift is no longer than it need be. |
 | **Only a plan that passes can be filed.** | That rule, and that logging a call or taking one back leaves the filed plan as it was. | Filing the plan that's in the form. |
+| **A plan that was filed stays watched, whatever rules are added later.** | Any plan that has a day can be on file, whatever the review says of it. The claims about the alarm and the search don't ask that it passes. | Reading it from storage, for trips that break each rule. |
 | **The office's record is only erased with a yes.** | The step that erases it does nothing if the record isn't the one that was asked about. | Asking first, and that filing, ending the watch and taking back a call all use that step. |
 
 Generated trips are also compared with a separate, slow model, for their legs, times and faults (model.tests), and for the turning point, by turning the boat at every kilometer (turning_model.tests).
 
 Outlasting a crash was tried by hand, by killing Chromium. The tests only see that the right kind of storage is used.
 
-A filed plan is checked again each time that it's loaded, and so is the order of its calls. One that an earlier version filed with a shared or unreadable name still loads, since its team may be on the river. Its sheet is stamped as not passing, but its alarm works.
+A filed plan loads whatever today's rules make of it, since its team may be on the river. If it no longer passes, its sheet is stamped as not passing, and it keeps its log, alarm and search. A saved watch is only refused if it's damaged, as when it has no days or its calls are out of order.
 
 ## Where the brief was silent
 

@@ -1,9 +1,8 @@
 // The home office's side: which check-ins have come, and whether the team is overdue.
 import json { Json }
-import unicode
 import ./nights { CheckIn, check_ins }
 import ./plan { Plan, minute_of }
-import ./review { Problem, review }
+import ./review { review }
 
 // A call any earlier than this mustn't count as a check-in, or a team that rang at breakfast
 // wouldn't be missed that night.
@@ -19,26 +18,11 @@ fn Call.answers(self, plan: Plan) -> Int {
   if @is_off_plan and @day + 1 == plan.days.size { @day } else { @day + 1 }
 }
 
-// Only a plan that passes can be filed, and the copy that's filed never changes.
-pub type Filed { pub readonly plan: Plan }
-  where review(plan).problems.all(problem => was_once_allowed(plan, problem))
+// A plan that passed by the rules of the day on which it was filed. Its team may be on the river
+// when the rules change, so loading it must never depend on `review`.
+pub type Filed { pub readonly plan: Plan } where not plan.days.is_empty()
 
 pub Filed is Json
-
-// An earlier version of the page filed plans with any name that wasn't just spaces. Such a team may
-// still be on the river, so its plan has to load, or the alarm would never be raised.
-fn was_once_allowed(plan: Plan, problem: Problem) -> Bool {
-  match problem {
-    :unnamed_place(_) | :shared_name(_) => true
-    :no_contact(day) =>
-      plan.contacts.any(who => plan.days[day].contact_id == who.id and is_filled_in(who.name))
-    :no_crew => not plan.crew.is_empty() and plan.crew.all(person => is_filled_in(person.name))
-    :no_device => is_filled_in(plan.device)
-    else => false
-  }
-}
-
-fn is_filled_in(name: Str) -> Bool { not unicode.trim(name).is_empty() }
 
 pub fn file(plan: Plan) -> Filed? {
   claim (result is not none) == review(plan).passes()
@@ -133,8 +117,7 @@ pub fn Watch.status(self, now: Moment) -> Status {
 
   // The team is home just when it has called from the base on the last day.
   claim (result == :home)
-    == (plan.days.is_empty()
-      or any call in @calls { call.day == plan.days.size - 1 and not call.is_off_plan })
+    == any call in @calls { call.day == plan.days.size - 1 and not call.is_off_plan }
 
   // Whatever else has been heard, a team that isn't back is overdue once its trip is over.
   claim if result != :home

@@ -28,15 +28,19 @@ test "minutes are counted on the plan's clock" {
   expect minutes_into(trip, trip.moment(0, 0) - 1s) == -1
 }
 
-test "a plan that fails can't be filed, or loaded as if it had been" {
-  expect file(Plan { ..small_trip(), starting_fuel: 115 }) is none
-  saved = json.encode(file(small_trip()) else panic("the trip passes"))
-  expect json.try_decode<Filed>(saved) is not none
-  expect json.try_decode<Filed>(saved.replace(`"starting_fuel":120`, `"starting_fuel":115`)) is none
-}
-
 // What the page would load, had this plan been saved as filed.
 fn loaded(trip: Plan) -> Filed? { json.try_decode<Filed>("\{\"plan\":{json.encode(trip)}}") }
+
+test "a plan that fails can't be filed, but one that was filed still loads" {
+  trip = Plan { ..small_trip(), starting_fuel: 115 }
+  expect file(trip) is none and loaded(trip)?.plan == trip
+  saved = json.encode(file(small_trip()) else panic("the trip passes"))
+  expect json.try_decode<Filed>(saved) is not none
+}
+
+test "a damaged plan with no days isn't read as the team being home" {
+  expect loaded(Plan { ..small_trip(), days: [] }) is none
+}
 
 test "a plan with an unclear name can't be filed now, but still loads if it was filed before" {
   var trip = small_trip()
@@ -52,7 +56,7 @@ test "a plan with an unclear name can't be filed now, but still loads if it was 
   expect loaded(trip)?.plan == trip
 }
 
-test "a plan with a missing name was never filed, and doesn't load" {
+test "a plan with a missing name can't be filed either, and loads too" {
   var trip = small_trip()
   match each(0..5) {
     0 => trip.contacts[0].name = " "
@@ -62,7 +66,8 @@ test "a plan with a missing name was never filed, and doesn't load" {
     else => trip.device = ""
   }
 
-  expect loaded(trip) is none
+  expect file(trip) is none
+  expect loaded(trip)?.plan == trip
 }
 
 test "a call that's logged twice, or too early, counts once or not at all" {
