@@ -2,7 +2,7 @@
 import ./rules/fuel
 import ./rules/names { is_named }
 import ./rules/plan { Plan, minute_of }
-import ./rules/review { Problem, Review, arrives_in_dark, last_of_each_day }
+import ./rules/review { Problem, Review, arrives_in_dark, is_aboard, last_of_each_day }
 import ./rules/voyage { Leg, Run, steps_of }
 import ./words { clock, liters, span, stretch }
 
@@ -53,6 +53,15 @@ fn explain(plan: Plan, review: Review, problem: Problem) -> Note {
       if plan.contacts.any(who => is_named(who.name)) { :days } else { :team },
       "Nobody expects the check-in on day {day + 1}",
       "Choose a named contact for that day.",
+    )
+    :contact_aboard(contact) => note(
+      if plan.contacts.any(who => is_named(who.name) and not is_aboard(plan, who)) {
+        :days
+      } else {
+        :team
+      },
+      "{contact.name} is aboard, and can't expect the team's call at home",
+      "Choose someone who stays behind. If these are two people, tell their names apart.",
     )
     :overfilled => note(
       :boat,

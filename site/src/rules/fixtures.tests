@@ -50,3 +50,41 @@ pub fn trip_with_stop(starting_fuel: river.Liters, stop: FuelStop) -> Plan {
   trip.river.reaches[0].to.fuel = stop
   trip
 }
+
+// A five-day trip that passes, and gets home with 59 liters. It begins on the Monday on which a
+// page test's clock does. The days are: to Village, to Plot, work at Plot, to Village, to Base.
+pub fn march_trip() -> Plan {
+  village = Place {
+    name: "Village",
+    fuel: FuelStop { outward: 40, homeward: 0, is_confirmed: false },
+  }
+
+  usual = Day { id: 0, departure: clock_at(7, 30), check_in: clock_at(19, 0), contact_id: 1 }
+  Plan {
+    ..small_trip(),
+    title: "March trip",
+    start: time.Date { year: 2027, month: 3, day: 1 },
+    river: River {
+      base_name: "Base",
+      base_position: Position { latitude: -3.354, longitude: -64.711 },
+      reaches: [
+        Reach { from: 0, to: village, km: 100, current: 4, heading: :upstream },
+        Reach { from: 1, to: Place { name: "Plot" }, km: 90, current: 4, heading: :upstream },
+      ],
+    },
+    days: [
+      Day { ..usual, id: 1, destination: 1 },
+      Day { ..usual, id: 2, destination: 2 },
+      Day { ..usual, id: 3 },
+      Day { ..usual, id: 4, destination: 1 },
+      Day { ..usual, id: 5, destination: 0, check_in: clock_at(13, 0) },
+    ],
+    boat: Boat { name: "Skiff", light_speed: 30, laden_speed: 20, max_load: 900, burn_rate: 11 },
+    containers: [Container { name: "Can", count: 12, liters: 20 }],
+    starting_fuel: 240,
+    reserve: 35,
+    crew: [Load { name: "Ana", kg: 70 }, Load { name: "Rui", kg: 80 }],
+    cargo: [Load { name: "Gear", kg: 200 }],
+    contacts: [Contact { id: 1, name: "Marta" }],
+  }
+}

@@ -2,7 +2,7 @@
 import ./fuel { lasts }
 import ./names { is_named, key_of }
 import ./nights { CheckIn, check_ins }
-import ./plan { Plan }
+import ./plan { Contact, Plan }
 import ./river { River, base }
 import ./voyage { Leg, Run, steps_of }
 
@@ -14,6 +14,7 @@ pub type Problem =
   | no_crew
   | no_device
   | no_contact(day: Size)
+  | contact_aboard(contact: Contact)
   | overfilled
   | overloaded(run: Run)
   | no_headway(run: Run)
@@ -43,6 +44,15 @@ pub fn review(plan: Plan) -> Review {
   }
 
   claim if result.passes() { result.check_ins.last()?.place == base }
+
+  // No call is left to someone who's in the boat: each day has a contact who stays behind.
+  claim if result.passes() {
+    every day in plan.days {
+      any who in plan.contacts {
+        day.contact_id == who.id and is_named(who.name) and stays_behind(plan, who)
+      }
+    }
+  }
 
   // A night's location is written as a name, so each name has to mean one place.
   claim if result.passes() { has_distinct_names(plan.river) }
@@ -107,11 +117,16 @@ spec fn is_in_turn(first: Leg, second: Leg) -> Bool {
       <= second.run.day * 1440 + second.departs
 }
 
-// The team leaves the base and comes back, everyone is named, and someone expects every call.
+spec fn stays_behind(plan: Plan, contact: Contact) -> Bool {
+  every person in plan.crew { key_of(person.name) != key_of(contact.name) }
+}
+
+// The team leaves the base and comes back, everyone is named, and someone at home expects every
+// call.
 spec fn is_complete(plan: Plan, nightly: [CheckIn]) -> Bool {
   (any check_in in nightly { check_in.place != check_in.woke_at })
     and nightly.last()?.place == base
-    and (every check_in in nightly { check_in.contact is not none })
+    and (every check_in in nightly { check_in.contact is some(who) and stays_behind(plan, who) })
     and plan.crew.size > 0
     and (every person in plan.crew { is_named(person.name) })
     and is_named(plan.device)
@@ -208,7 +223,31 @@ fn paperwork_problems(plan: Plan, nightly: [CheckIn]) -> List<Problem> {
 
   if not is_named(plan.device) { found.push(:no_device) }
   unattended = nightly.filter(check_in => check_in.contact is none)
-  found + unattended.map(check_in => Problem.no_contact(check_in.day))
+  found
+    + unattended.map(check_in => Problem.no_contact(check_in.day))
+    + contacts_aboard(plan, nightly)
+}
+
+// Each is reported once, however many days they have.
+fn contacts_aboard(plan: Plan, nightly: [CheckIn]) -> List<Problem> {
+  claim result.is_empty() == every check_in in nightly {
+    if check_in.contact is some(who) { stays_behind(plan, who) }
+  }
+
+  var found = List<Problem>()
+  for check_in in nightly {
+    who = check_in.contact else continue
+    if is_aboard(plan, who) and not found.has(:contact_aboard(who)) {
+      found.push(:contact_aboard(who))
+    }
+  }
+
+  found
+}
+
+pub fn is_aboard(plan: Plan, contact: Contact) -> Bool {
+  key = key_of(contact.name)
+  plan.crew.any(person => key_of(person.name) == key)
 }
 
 pub fn Review.legs_on(self, day: Size) -> List<Leg> { @legs.filter(leg => leg.run.day == day) }

@@ -1,4 +1,4 @@
-import ./fixtures { day_to, small_trip, trip_with_stop }
+import ./fixtures { day_to, march_trip, small_trip, trip_with_stop }
 import ./plan { clock_at }
 import ./river { FuelStop }
 import ./sun
@@ -80,6 +80,27 @@ test "a name that can't be seen names nobody" {
     == [:no_contact(0), :no_contact(1), :no_contact(2)]
   expect problems_after(it => it.crew[0].name = "\u{200b}") == [:no_crew]
   expect problems_after(it => it.device = "\u{200b}") == [:no_device]
+}
+
+test "the March trip passes, and gets home with 59 liters" {
+  checked = review(march_trip())
+  expect checked.passes() and checked.legs.sum(leg => leg.step.burn) == 240 - 59
+}
+
+test "a day's contact can't be aboard, however the name is written" {
+  var trip = march_trip()
+  trip.contacts[0].name = each("ANA", "Rui", " r u\u{200b}i")
+  expect review(trip).problems == [:contact_aboard(trip.contacts[0])]
+  trip.contacts[0].name = "Ana Souza"
+  expect review(trip).passes()
+}
+
+test "a contact who's aboard only matters if some day uses them" {
+  var trip = march_trip()
+  trip.contacts.push(Contact { id: 2, name: "Rui" })
+  expect review(trip).passes()
+  trip.days[each(0..5)].contact_id = 2
+  expect review(trip).problems == [:contact_aboard(trip.contacts[1])]
 }
 
 test "every place needs a name of its own" {

@@ -1,6 +1,6 @@
 import test_tabs { css }
 import ../driving { enter, open_with, passes, problems }
-import ../rules/fixtures { small_trip }
+import ../rules/fixtures { march_trip, small_trip }
 
 with test_tabs
 
@@ -28,5 +28,21 @@ test "a person with no name, or a team with no phone, stops the plan" {
   expect problems(tab) == ["The crew list isn't complete", "There's no way to reach the team"]
   enter(tab, "Person 3", "Caio")
   enter(tab, "The team calls in on", "Radio")
+  expect passes(tab)
+}
+
+test "a plan whose contact is aboard can't be filed until the namesakes are told apart" {
+  tab = open_with(march_trip())
+  tab.click("Team")
+  enter(tab, "Contact 1", "ANA")
+  expect tab.texts(css(".verdict .problem :is(strong, small)")) == [
+    "ANA is aboard, and can't expect the team's call at home",
+    "Choose someone who stays behind. If these are two people, tell their names apart.",
+  ]
+  expect tab.is_disabled("File this plan")
+
+  // There's nobody else to choose, so the problem leads here and not to the days.
+  tab.click(css(".verdict .problem button"))
+  enter(tab, "Contact 1", "Ana Souza")
   expect passes(tab)
 }
