@@ -48,6 +48,7 @@ fn explain(plan: Plan, review: Review, problem: Problem) -> Note {
       "Rename one, so that searchers know which is meant.",
     )
     :no_crew => note(:team, "The crew list isn't complete", "Name everyone aboard.")
+    :no_weight(person) => no_weight(plan, person)
     :no_device => note(:team, "There's no way to reach the team", "Say what it will call in on.")
     :no_contact(day) => note(
       if plan.contacts.any(who => is_named(who.name)) { :days } else { :team },
@@ -68,6 +69,11 @@ fn explain(plan: Plan, review: Review, problem: Problem) -> Note {
       "{liters(plan.starting_fuel)} won't fit in the containers",
       "They hold {liters(plan.capacity())}, and only that much is counted.",
     )
+    :small_reserve(least) => note(
+      :boat,
+      "A reserve of {liters(plan.reserve)} is less than one hour's burn",
+      "Keep at least {liters(least)} in reserve.",
+    )
     :overloaded(run) => note(
       :boat,
       "The boat is overloaded from day {run.day + 1}",
@@ -83,6 +89,12 @@ fn explain(plan: Plan, review: Review, problem: Problem) -> Note {
       "It reaches {plan.river.name(leg.run.hop.to)} at {clock(leg.arrives())}. Call later, or leave earlier.",
     )
   }
+}
+
+fn no_weight(plan: Plan, person: Size) -> Note {
+  name = plan.crew[person].name
+  who = if is_named(name) { name } else { "Person {person + 1}" }
+  note(:team, "{who} weighs 0 kg", "Enter their weight, or the fuel will be understated.")
 }
 
 fn no_headway(plan: Plan, run: Run) -> Note {

@@ -1,6 +1,6 @@
 import time
 import ./rules/boat { Boat, Current }
-import ./rules/fixtures { small_trip, trip_with_stop }
+import ./rules/fixtures { march_trip, small_trip, trip_with_stop }
 import ./rules/plan { clock_at }
 import ./rules/river { FuelStop, Km, Liters }
 import ./rules/templates
@@ -49,6 +49,23 @@ test "a place with no name is told by its number in the list" {
   var trip = small_trip()
   trip.river.reaches[0].to.name = "\u{ad}"
   expect said(trip) == ["Place 2 in the list has no name. Give it one that searchers will know."]
+}
+
+test "a reserve that's too small is told the least that would do" {
+  var trip = Plan { ..march_trip(), reserve: 10 }
+  expect said(trip)
+    == ["A reserve of 10 L is less than one hour's burn. Keep at least 11 L in reserve."]
+  trip.boat.burn_rate = 11.1
+  expect said(trip)
+    == ["A reserve of 10 L is less than one hour's burn. Keep at least 12 L in reserve."]
+}
+
+test "the person who has no weight is named" {
+  var trip = march_trip()
+  trip.crew[1].kg = 0
+  expect said(trip) == ["Rui weighs 0 kg. Enter their weight, or the fuel will be understated."]
+  (trip.crew[1].kg, trip.cargo[0].kg) = (80, 0)
+  expect said(trip) == []
 }
 
 test "the example has its two faults on every day of the year" {

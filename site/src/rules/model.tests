@@ -147,11 +147,23 @@ fn light_at(trip: Plan, day: Int, place: Int) -> sun.Daylight {
   sun.daylight(position, trip.start.plus_days(day) else panic("not a date"), trip.zone)
 }
 
-type Fault = stuck | overfilled | short_of_fuel | overloaded | in_the_dark | late_for_the_call
+type Fault =
+  | stuck
+  | overfilled
+  | small_reserve
+  | short_of_fuel
+  | overloaded
+  | in_the_dark
+  | late_for_the_call
 
 fn faults(trip: Plan) -> Set<Fault> {
-  starts = engine_starts(trip) else return Set.of([Fault.stuck])
   var found = Set<Fault>()
+  if trip.reserve < burned_in(trip, 60) { _ = found.add(:small_reserve) }
+  starts = engine_starts(trip) else {
+    _ = found.add(:stuck)
+    return found
+  }
+
   if trip.starting_fuel > capacity(trip) { _ = found.add(:overfilled) }
   if not keeps_reserve(trip) { _ = found.add(:short_of_fuel) }
   for index, leaves in departures(trip, starts) {
@@ -173,6 +185,7 @@ fn fault_of(problem: Problem) -> Fault? {
   match problem {
     :no_headway(_) => :stuck
     :overfilled => :overfilled
+    :small_reserve(_) => :small_reserve
     :reserve_broken(_) => :short_of_fuel
     :overloaded(_) => :overloaded
     :dark_departure(_) | :dark_arrival(_) => :in_the_dark

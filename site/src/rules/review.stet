@@ -12,10 +12,12 @@ pub type Problem =
   | unnamed_place(place: Size)
   | shared_name(place: Size)
   | no_crew
+  | no_weight(person: Size)
   | no_device
   | no_contact(day: Size)
   | contact_aboard(contact: Contact)
   | overfilled
+  | small_reserve(least: Size)
   | overloaded(run: Run)
   | no_headway(run: Run)
   | reserve_broken(leg: Size)
@@ -37,6 +39,9 @@ pub fn review(plan: Plan) -> Review {
 
   // The reserve is whole after every leg, without any unconfirmed fuel.
   claim if result.passes() { keeps_the_reserve(plan, result.legs) }
+
+  // That reserve runs the engine for an hour, and nobody's weight is left out of the load.
+  claim if result.passes() { has_an_hours_reserve(plan) and is_everyone_weighed(plan) }
 
   // Someone with a name expects every check-in, and the last one is from the base.
   claim if result.passes() {
@@ -73,7 +78,8 @@ pub fn review(plan: Plan) -> Review {
   claim if voyage.legs(plan) returns legs { result.passes() == is_sound(plan, legs) }
 
   nightly = check_ins(plan)
-  paperwork = naming_problems(plan.river) + paperwork_problems(plan, nightly)
+  paperwork =
+    naming_problems(plan.river) + paperwork_problems(plan, nightly) + figure_problems(plan)
   legs = voyage.legs(plan) catch stuck {
     return Review {
       check_ins: nightly,
@@ -89,6 +95,8 @@ pub fn review(plan: Plan) -> Review {
 
 spec fn is_sound(plan: Plan, legs: [Leg]) -> Bool {
   keeps_the_reserve(plan, legs)
+    and has_an_hours_reserve(plan)
+    and is_everyone_weighed(plan)
     and has_distinct_names(plan.river)
     and is_complete(plan, check_ins(plan))
     and every leg in legs {
@@ -99,6 +107,13 @@ spec fn is_sound(plan: Plan, legs: [Leg]) -> Bool {
 spec fn keeps_the_reserve(plan: Plan, legs: [Leg]) -> Bool {
   plan.starting_fuel <= plan.capacity()
     and lasts(plan.tanks(), plan.starting_fuel, legs.map(leg => leg.step))
+}
+
+// The burn rate is in tenths of a liter an hour.
+spec fn has_an_hours_reserve(plan: Plan) -> Bool { plan.reserve * 10 >= plan.boat.burn_rate.units }
+
+spec fn is_everyone_weighed(plan: Plan) -> Bool {
+  every person in plan.crew { person.kg > 0 }
 }
 
 // The engine time of a working day has no hour set for it, so it can't be late.
@@ -130,6 +145,20 @@ spec fn is_complete(plan: Plan, nightly: [CheckIn]) -> Bool {
     and plan.crew.size > 0
     and (every person in plan.crew { is_named(person.name) })
     and is_named(plan.device)
+}
+
+// Figures that are too low to be meant, whatever the route.
+fn figure_problems(plan: Plan) -> List<Problem> {
+  claim result.is_empty() == (has_an_hours_reserve(plan) and is_everyone_weighed(plan))
+
+  var found = List<Problem>()
+  least = plan.boat.liters_for(60)
+  if plan.reserve < least { found.push(:small_reserve(least)) }
+  for index, person in plan.crew {
+    if person.kg == 0 { found.push(:no_weight(index)) }
+  }
+
+  found
 }
 
 fn fuel_problems(plan: Plan, legs: [Leg]) -> List<Problem> {

@@ -2,6 +2,7 @@ import ./fixtures { day_to, march_trip, small_trip, trip_with_stop }
 import ./plan { clock_at }
 import ./river { FuelStop }
 import ./sun
+import ./boat
 
 fn problems_after(change: fn(edit Plan)) -> List<Problem> {
   var trip = small_trip()
@@ -101,6 +102,22 @@ test "a contact who's aboard only matters if some day uses them" {
   expect review(trip).passes()
   trip.days[each(0..5)].contact_id = 2
   expect review(trip).problems == [:contact_aboard(trip.contacts[1])]
+}
+
+test "the reserve is at least an hour's burn, rounded up" {
+  var trip = march_trip()
+  (burn_rate, least) = each((boat.Tenths.units(110), 11), (boat.Tenths.units(111), 12))
+  trip.boat.burn_rate = burn_rate
+  trip.reserve = each(0, 10, least - 1)
+  expect review(trip).problems == [:small_reserve(least)]
+  trip.reserve = least
+  expect review(trip).passes()
+}
+
+test "nobody aboard weighs 0 kg, but cargo may" {
+  expect problems_after(it => it.crew[1].kg = 0) == [:no_weight(1)]
+  expect problems_after(it => it.crew[1].kg = 1) == []
+  expect problems_after(it => it.cargo[0].kg = 0) == []
 }
 
 test "every place needs a name of its own" {

@@ -71,6 +71,7 @@ test "a blank form can be filled in and filed" {
   tab.click("Team")
   for (field, text) in [
     ("Person 1", "Ana"),
+    ("Person 1 weight", "70"),
     ("Contact 1", "Marta"),
     ("The team calls in on", "Radio"),
   ] {

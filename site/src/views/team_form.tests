@@ -20,13 +20,15 @@ test "a new contact doesn't inherit the nights of one who was removed" {
   expect passes(tab)
 }
 
-test "a person with no name, or a team with no phone, stops the plan" {
+test "a person with no name or weight, or a team with no phone, stops the plan" {
   tab = open_with(small_trip())
   tab.click("Team")
   tab.click("Add a person")
   enter(tab, "The team calls in on", " ")
-  expect problems(tab) == ["The crew list isn't complete", "There's no way to reach the team"]
+  expect problems(tab)
+    == ["The crew list isn't complete", "There's no way to reach the team", "Person 3 weighs 0 kg"]
   enter(tab, "Person 3", "Caio")
+  enter(tab, "Person 3 weight", "9")
   enter(tab, "The team calls in on", "Radio")
   expect passes(tab)
 }
