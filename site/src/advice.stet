@@ -1,8 +1,11 @@
 // Puts a review's problems into words, with what to do about each, and adds some cautions.
+import ./rules/boat { Tenths }
 import ./rules/fuel
 import ./rules/names { is_named }
 import ./rules/plan { Plan, minute_of }
-import ./rules/review { Problem, Review, arrives_in_dark, is_aboard, last_of_each_day }
+import ./rules/review {
+  Problem, Review, arrives_in_dark, engine_minutes_that_fit, is_aboard, last_of_each_day,
+}
 import ./rules/voyage { Leg, Run, steps_of }
 import ./words { clock, liters, span, stretch }
 
@@ -88,6 +91,7 @@ fn explain(plan: Plan, review: Review, problem: Problem) -> Note {
       "Day {leg.run.day + 1}'s check-in comes before the team arrives",
       "It reaches {plan.river.name(leg.run.hop.to)} at {clock(leg.arrives())}. Call later, or leave earlier.",
     )
+    :long_engine_time(leg) => long_engine_time(plan, review, leg.run)
   }
 }
 
@@ -150,6 +154,24 @@ fn dark_arrival(plan: Plan, legs: [Leg], leg: Leg) -> Note {
   }
 
   note(:days, headline, "The sun sets at {clock(light.sunset)}. {remedy}")
+}
+
+fn long_engine_time(plan: Plan, review: Review, run: Run) -> Note {
+  (light, due) = (plan.daylight(run.day, run.hop.from), review.check_ins[run.day].due)
+
+  // The form takes tenths of an hour, and a check-in before sunrise leaves none.
+  hours = Tenths.units(max(0, engine_minutes_that_fit(plan, review.check_ins, run)) / 6)
+  (end, remedy) = if due < light.sunset {
+    ("the check-in at {clock(due)}", "Use the engine less, or call later.")
+  } else {
+    ("sunset at {clock(light.sunset)}", "Use the engine less, or add a working day.")
+  }
+
+  note(
+    :days,
+    "Day {run.day + 1}'s {plan.days[run.day].engine_hours} h of engine time doesn't fit the day",
+    "From sunrise at {clock(light.sunrise)} to {end}, {hours} h would fit. {remedy}",
+  )
 }
 
 // Things that are worth knowing, but don't stop a plan from passing.

@@ -60,6 +60,30 @@ test "a reserve that's too small is told the least that would do" {
     == ["A reserve of 10 L is less than one hour's burn. Keep at least 12 L in reserve."]
 }
 
+test "engine time that runs past the check-in is told how many hours would fit" {
+  var trip = march_trip()
+  (trip.days[2].engine_hours, trip.days[2].check_in) = (2, clock_at(8, 0))
+  expect said(trip) == [
+    "Day 3's 2.0 h of engine time doesn't fit the day. From sunrise at 06:27 to the check-in at 08:00, 1.5 h would fit. Use the engine less, or call later.",
+  ]
+
+  trip.days[2].check_in = clock_at(5, 0)
+  expect said(trip) is [text] and text.contains("05:00, 0.0 h would fit")
+  trip.days[2].check_in = clock_at(9, 0)
+  expect said(trip) == []
+}
+
+test "so is engine time that runs past sunset, and those hours do fit" {
+  var trip = Plan { ..march_trip(), start: time.Date { year: 2027, month: 6, day: 21 } }
+  (trip.river.base_position.latitude, trip.boat.burn_rate) = (-14, 5)
+  trip.days[2].engine_hours = 12
+  expect said(trip)[0]
+    == "Day 3's 12.0 h of engine time doesn't fit the day. From sunrise at 06:42 to sunset at 17:59, 11.2 h would fit. Use the engine less, or add a working day."
+
+  trip.days[2].engine_hours = Tenths.units(each(110, 112))
+  expect review.review(trip).passes()
+}
+
 test "the person who has no weight is named" {
   var trip = march_trip()
   trip.crew[1].kg = 0

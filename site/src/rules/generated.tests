@@ -32,6 +32,12 @@ pub fn trip_numbered(seed: u32) -> Plan {
   // Most trips come home, and some of those go on working at the base.
   if rng.below(6) > 0 { trip.days.push(day_of(edit rng, 98, base)) }
   if rng.below(6) == 0 { trip.days.push(day_of(edit rng, 99, none)) }
+
+  // Some have the boat out for about as long as a working day lasts.
+  if rng.below(8) == 0 {
+    for edit day in trip.days { day.engine_hours = Tenths.units(90 + rng.below(31)) }
+  }
+
   trip
 }
 

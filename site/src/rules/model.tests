@@ -155,6 +155,7 @@ type Fault =
   | overloaded
   | in_the_dark
   | late_for_the_call
+  | out_too_long
 
 fn faults(trip: Plan) -> Set<Fault> {
   var found = Set<Fault>()
@@ -169,10 +170,15 @@ fn faults(trip: Plan) -> Set<Fault> {
   for index, leaves in departures(trip, starts) {
     start = starts[index]
     if start.load > trip.boat.max_load { _ = found.add(:overloaded) }
-    if start.from == start.to { continue }
     (arrives, call) = (leaves + start.minutes, trip.days[start.day].check_in)
-    if arrives > call.hour * 60 + call.minute { _ = found.add(:late_for_the_call) }
     (here, there) = (light_at(trip, start.day, start.from), light_at(trip, start.day, start.to))
+    if start.from == start.to {
+      back = here.sunrise + start.minutes
+      if back > here.sunset or back > call.hour * 60 + call.minute { _ = found.add(:out_too_long) }
+      continue
+    }
+
+    if arrives > call.hour * 60 + call.minute { _ = found.add(:late_for_the_call) }
     if leaves < here.sunrise or arrives < there.sunrise or arrives > there.sunset {
       _ = found.add(:in_the_dark)
     }
@@ -190,6 +196,7 @@ fn fault_of(problem: Problem) -> Fault? {
     :overloaded(_) => :overloaded
     :dark_departure(_) | :dark_arrival(_) => :in_the_dark
     :early_check_in(_) => :late_for_the_call
+    :long_engine_time(_) => :out_too_long
     else => none
   }
 }

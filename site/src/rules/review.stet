@@ -24,6 +24,7 @@ pub type Problem =
   | dark_departure(leg: Leg)
   | dark_arrival(leg: Leg)
   | early_check_in(leg: Leg)
+  | long_engine_time(leg: Leg)
 
 // `legs` is empty if the boat can't make headway somewhere.
 pub data Review { check_ins: List<CheckIn>, legs: List<Leg>, problems: List<Problem> }
@@ -62,7 +63,7 @@ pub fn review(plan: Plan) -> Review {
   // A night's location is written as a name, so each name has to mean one place.
   claim if result.passes() { has_distinct_names(plan.river) }
 
-  // The boat is never overloaded, travels in daylight, and is in camp by each day's check-in.
+  // The boat is never overloaded, runs in daylight, and is in camp by each day's check-in.
   claim if result.passes() {
     every leg in result.legs {
       leg.run.load <= plan.boat.max_load and is_timely(plan, result.check_ins, leg)
@@ -88,8 +89,20 @@ pub fn review(plan: Plan) -> Review {
     }
   }
 
+  // A day of travel has a leg.
+  prove every day, check_in in nightly { check_in.is_working_day() or not legs.is_empty() } by {
+    prove voyage.keeps_to(plan, check_in, voyage.hops_on(legs.map(leg => leg.run), day))
+  }
+
   problems =
     fuel_problems(plan, legs) + load_problems(plan, legs) + timing_problems(plan, legs, nightly)
+
+  // A leg that arrives by its day's check-in is over before midnight.
+  prove if problems.is_empty() {
+    every leg in legs { leg.run.is_local() or leg.departs + leg.minutes < 1440 }
+  }
+
+  prove every i in 1..legs.size { legs[i - 1].run.day <= legs[i].run.day }
   Review { check_ins: nightly, legs, problems: problems + paperwork }
 }
 
@@ -116,10 +129,15 @@ spec fn is_everyone_weighed(plan: Plan) -> Bool {
   every person in plan.crew { person.kg > 0 }
 }
 
-// The engine time of a working day has no hour set for it, so it can't be late.
+// The engine time of a working day has no hour set for it, so it's counted from sunrise.
 spec fn is_timely(plan: Plan, nightly: [CheckIn], leg: Leg) -> Bool {
   (day, hop, arrives) = (leg.run.day, leg.run.hop, leg.departs + leg.minutes)
-  if hop.from == hop.to { return true }
+  if hop.from == hop.to {
+    light = plan.daylight(day, hop.from)
+    ends = light.sunrise + leg.minutes
+    return ends <= light.sunset and day < nightly.size and ends <= nightly[day].due
+  }
+
   plan.daylight(day, hop.from).sunrise <= leg.departs
     and plan.daylight(day, hop.to).sunrise <= arrives <= plan.daylight(day, hop.to).sunset
     and day < nightly.size
@@ -189,6 +207,13 @@ pub fn arrives_in_dark(plan: Plan, leg: Leg) -> Bool {
   not leg.run.is_local() and not plan.daylight(leg.run.day, leg.run.hop.to).covers(leg.arrives())
 }
 
+// The longest that the engine can run on a working day: from sunrise at the camp, until sunset or
+// the check-in.
+pub fn engine_minutes_that_fit(plan: Plan, nightly: [CheckIn], run: Run) -> Int {
+  light = plan.daylight(run.day, run.hop.from)
+  min(light.sunset, nightly[run.day].due) - light.sunrise
+}
+
 // Each kind is reported once a day, since one late leg makes all those after it late.
 fn timing_problems(plan: Plan, legs: [Leg], nightly: [CheckIn]) -> List<Problem> {
   claim result.is_empty() == every leg in legs { is_timely(plan, nightly, leg) }
@@ -196,9 +221,13 @@ fn timing_problems(plan: Plan, legs: [Leg], nightly: [CheckIn]) -> List<Problem>
   starts = legs.filter(leg => leaves_in_dark(plan, leg))
   arrivals = legs.filter(leg => arrives_in_dark(plan, leg))
   calls = legs.filter(leg => not leg.run.is_local() and leg.arrives() > nightly[leg.run.day].due)
+  outings = legs.filter(
+    leg => leg.run.is_local() and leg.minutes > engine_minutes_that_fit(plan, nightly, leg.run)
+  )
   last_of_each_day(starts.reversed()).reversed().map(leg => Problem.dark_departure(leg))
     + last_of_each_day(arrivals).map(leg => Problem.dark_arrival(leg))
     + last_of_each_day(calls).map(leg => Problem.early_check_in(leg))
+    + outings.map(leg => Problem.long_engine_time(leg))
 }
 
 pub fn last_of_each_day(legs: [Leg]) -> List<Leg> {

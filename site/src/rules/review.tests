@@ -1,3 +1,4 @@
+import time
 import ./fixtures { day_to, march_trip, small_trip, trip_with_stop }
 import ./plan { clock_at }
 import ./river { FuelStop }
@@ -55,6 +56,38 @@ test "an arrival on the next morning is after dark, and after the check-in" {
 test "a check-in can't be due before the team arrives" {
   expect problems_after(it => it.days[0].check_in = clock_at(13, 0)) == []
   expect problems_after(it => it.days[0].check_in = clock_at(12, 59)) is [:early_check_in(_)]
+}
+
+test "engine time is counted from sunrise, and may end on the minute of the check-in" {
+  var trip = march_trip()
+  trip.days[2].engine_hours = 2
+  ends = trip.daylight(2, 2).sunrise + 120
+  for (minute, is_fine) in [(8 * 60, false), (ends - 1, false), (ends, true), (9 * 60, true)] {
+    trip.days[2].check_in = clock_at(minute / 60, minute % 60)
+    found = review(trip).problems
+    expect if is_fine {
+      found == []
+    } else {
+      found is [:long_engine_time(leg)] and leg.run.day == 2
+    }
+  }
+}
+
+test "engine time may end on the minute of sunset, which is the camp's own" {
+  var trip = march_trip()
+  (trip.start, trip.boat.burn_rate) = (time.Date { year: 2027, month: 6, day: 21 }, 5)
+  trip.river.reaches[1].to.position = sun.Position { latitude: -13.68, longitude: -64.711 }
+  light = trip.daylight(2, 2)
+  expect light.sunset - light.sunrise == 11 * 60 + 18
+  trip.days[2].engine_hours = 11.3
+  expect review(trip).passes()
+  trip.days[2].engine_hours = 11.4
+  expect review(trip).problems is [:long_engine_time(_)]
+}
+
+test "a day with the boat in camp may check in before sunrise, and travel has no engine time" {
+  expect problems_after(it => it.days[1].check_in = clock_at(5, 0)) == []
+  expect problems_after(it => it.days[0].engine_hours = 12) == []
 }
 
 test "samples can overload the boat on the way home" {
