@@ -2,7 +2,7 @@ import json
 import test_tabs { BrowserTab, css, open_tab, wait }
 import time
 import ../driving { enter, open_with }
-import ../rules/fixtures { small_trip }
+import ../rules/fixtures { march_trip, small_trip }
 import ../rules/generated { trip_numbered }
 import ../rules/plan { Plan }
 import ../rules/review { review }
@@ -323,6 +323,22 @@ test "a team whose filed plan no longer passes is still missed" {
   expect headline(tab) == "Overdue: start the search" and is_alarmed(tab)
   expect tab.texts(css(".watch .directions strong")) == ["Begin at Base", "Village", "Plot"]
   expect tab.texts(css(".stamp")) == ["Draft: does not pass"]
+}
+
+// The page saved this before it had the four rules that it breaks. Day 1's call is logged.
+const march_watch: [u8] = embed "../rules/samples/march_watch.json"
+
+test "a watch from before the rules were tightened keeps its log, alarm and search" {
+  earlier = open_tab("/")
+  earlier.store(:unsent, "watch", march_watch.utf8() else panic("not text"))
+  tab = reopened_at(earlier, march_trip(), 1, 20, 59)
+  expect tab.texts(css(".calls span")) == ["Day 1, heard Mon 1 Mar, 19:00"]
+  expect tab.texts(css(".stamp")) == ["Draft: does not pass"] and not is_alarmed(tab)
+  wait(70s)
+  expect headline(tab) == "Overdue: start the search" and is_alarmed(tab)
+  expect tab.texts(css(".watch .directions strong")) == ["Begin at Village", "Plot"]
+  log_from(tab, 2, "Plot")
+  expect tab.count(css(".calls li")) == 2 and not is_alarmed(tab)
 }
 
 test "a figure that's still being typed is checked before the plan is filed" {

@@ -1,6 +1,7 @@
 import test_tabs { BrowserTab, css, open_tab }
 import ../driving { enter, open_with, passes, problems }
-import ../rules/fixtures { small_trip }
+import ../rules/fixtures { march_trip, small_trip }
+import ../rules/plan { clock_at }
 
 with test_tabs
 
@@ -41,6 +42,22 @@ test "a file with two places of one name opens, but can't be filed until one is 
   tab.type("Name", "Plot")
   tab.click("Save")
   expect passes(tab)
+}
+
+test "a file or a saved form that breaks the newer rules opens, and doesn't pass" {
+  var trip = march_trip()
+  (trip.contacts[0].name, trip.reserve, trip.crew[1].kg) = ("Ana", 0, 0)
+  (trip.days[2].engine_hours, trip.days[2].check_in) = (2, clock_at(8, 0))
+  tab = open_tab("/")
+  open_bytes(tab, json.encode(trip).bytes)
+  if each(false, true) { tab.reload() }
+  expect tab.is_disabled("File this plan")
+    and problems(tab) == [
+      "Day 3's 2.0 h of engine time doesn't fit the day",
+      "Ana is aboard, and can't expect the team's call at home",
+      "A reserve of 0 L is less than one hour's burn",
+      "Rui weighs 0 kg",
+    ]
 }
 
 test "starting afresh asks first, and can be undone" {
