@@ -6,6 +6,8 @@ import ../rules/turning { Halt, TurningPoint, halts, turning_point }
 import ../rules/voyage { Leg }
 import ../words { liters }
 
+const caveat = "Turning back ignores daylight, and counts on confirmed fuel being there early."
+
 pub view TurningBack(plan: Plan, legs: List<Leg>) {
   <ul class="turning-back">
     if turning_point(plan, legs) is some(point) {
@@ -16,6 +18,7 @@ pub view TurningBack(plan: Plan, legs: List<Leg>) {
           <small>
             "Past it, the team can't go straight home on confirmed fuel and keep its reserve."
           </small>
+          <small>{caveat}</small>
         </p>
       </li>
     } else if legs.last()?.run.hop.to == base {
@@ -25,6 +28,7 @@ pub view TurningBack(plan: Plan, legs: List<Leg>) {
         <p>
           <strong>"The team can turn back anywhere"</strong>
           <small>"Going straight home on confirmed fuel always keeps the reserve."</small>
+          <small>{caveat}</small>
         </p>
       </li>
     }

@@ -37,6 +37,13 @@ test "a team with one liter less than that has no safe way home" {
   ]
 }
 
+test "the form and the trip plan say what turning back leaves out, with a turning point or none" {
+  tab = open_with(Plan { ..small_trip(), starting_fuel: each(100, 120) })
+  tab.click(each("Form", "Trip plan"))
+  expect tab.texts(css(".turning-back li:first-child small")).last()
+    == "Turning back ignores daylight, and counts on confirmed fuel being there early."
+}
+
 test "an unfinished trip whose last day burns the fuel for home isn't told that it can turn back" {
   var trip = small_trip()
   trip.days.truncate(2)
