@@ -196,6 +196,35 @@ test "editing the form doesn't change what was filed, until it's filed again" {
   expect tab.is_visible("30 min after a missed check-in")
 }
 
+// The March trip is filed, day 2's check-in is logged from Plot, and it's 09:00 on day 3.
+fn at_the_plot() -> BrowserTab {
+  evening = reopened_at(filed(march_trip()), march_trip(), 1, 19, 0)
+  log_from(evening, 2, "Plot")
+  reopened_at(evening, march_trip(), 2, 9, 0)
+}
+
+test "a day that's added in mid-trip starts no search, and the calls are kept" {
+  tab = at_the_plot()
+  for step in ["Form", "Days", "Add a day after day 3", "File this plan", "Amend"] {
+    tab.click(step)
+  }
+
+  if each(false, true) {
+    tab.reload()
+    tab.click("Home office")
+  }
+
+  expect tab.texts(css(".calls span")) == ["Day 2, heard Tue 2 Mar, 19:00"] and not is_alarmed(tab)
+  expect headline(tab) == "Next check-in in 10 h" and tab.count(css(".entry")) == 6
+  expect tab.is_visible("Marta expects a call from Plot on Wed 3 Mar, 19:00 UTC−4.")
+
+  night = reopened_at(tab, march_trip(), 2, 20, 59)
+  expect not is_alarmed(night)
+  wait(70s)
+  expect night.is_visible("The team missed day 3's check-in, and is overdue.")
+  expect night.texts(css(".watch .directions strong")) == ["Begin at Plot"]
+}
+
 test "ending the watch asks first" {
   tab = filed(tomorrows_trip())
   tab.click("End the watch")
