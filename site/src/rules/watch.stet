@@ -167,6 +167,32 @@ pub fn Watch.log(edit self, call: Call) {
   if call.day == latest { @calls.push(call) }
 }
 
+// The same team's watch under an amended plan, or none if that plan can't take over its calls.
+pub fn Watch.amended(self, filed: Filed) -> Watch? {
+  claim if result is some(after) { identical(after.filed, filed) }
+
+  // No call is lost, or changed from how it was logged.
+  claim if result is some(after) {
+    after.calls.size == @calls.size and every i, call in @calls {
+      kept = after.calls[i]
+      (kept.day, kept.at, kept.is_off_plan) == (call.day, call.at, call.is_off_plan)
+        and kept.note == call.note
+    }
+  }
+
+  // No check-in is answered or reopened, and the team is still expected to call.
+  claim if result is some(after) { after.answered() == @answered() < filed.plan.days.size }
+
+  // That holds call by call, so taking one back later reopens just what it answered.
+  claim if result is some(after) {
+    every i, call in @calls {
+      after.calls[i].answers(filed.plan) == call.answers(@filed.plan)
+    }
+  }
+
+  Watch { filed }
+}
+
 pub fn Watch.take_back_last_call(edit self) {
   claim identical(@filed, old @filed)
   claim @calls == (old @calls)[..max(0, old @calls.size - 1)]
