@@ -47,8 +47,9 @@ pub action file_draft() {
   filed = file(desk.plan) else return
   title = @watch.map(kept => words.title(kept.filed.plan)) else ""
   detail = "The home office has “{title}” on file. That plan and its log of calls will be replaced."
-  next = @watch?.amended(filed) else Watch(filed)
-  if await overwrite(next, "Replace the filed plan?", detail, "Replace") { desk.show(:office) }
+  if await overwrite(Watch(filed), "Replace the filed plan?", detail, "Replace") {
+    desk.show(:office)
+  }
 }
 
 // `day` is the check-in that the page offered, so a press can't answer any other.

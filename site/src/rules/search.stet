@@ -68,9 +68,7 @@ pub fn search_for(watch: Watch, review: Review, now: Int) -> Search {
     result.stray is none
   }
 
-  on_plan = watch.calls.last_where(call => not call.is_off_plan)
-  first = if on_plan is some(call) { call.day + 1 } else { 0 }
-  var area = search(review, first, last_day_to_search(review, watch.answered(), now))
+  var area = search(review, watch.days_kept_to(), last_day_to_search(review, watch.answered(), now))
   if watch.calls.last() is some(call) and call.is_off_plan { area.stray = call }
   area
 }

@@ -1,5 +1,6 @@
 // The home office's side: which check-ins have come, and whether the team is overdue.
 import json { Json }
+import ./amending { can_amend, obstacles }
 import ./nights { CheckIn, check_ins }
 import ./plan { Plan, minute_of }
 import ./review { review }
@@ -10,12 +11,21 @@ pub const earliest_call_minutes = 120
 
 // A call from the team, for the check-in of `day`. `is_off_plan` says that it didn't come from the
 // place at which that day was to end, and then `note` says where it did come from.
-pub data Call is Json { day: Size, at: Moment, note: Text, is_off_plan: Bool = false }
+// `was_due_home` says that this was the last day, under a plan that has since been amended.
+pub data Call is Json {
+  day: Size,
+  at: Moment,
+  note: Text,
+  is_off_plan: Bool = false,
+  was_due_home: Bool = false,
+}
+
+fn Call.is_for_last_day(self, plan: Plan) -> Bool { @was_due_home or @day + 1 == plan.days.size }
 
 // How many check-ins a call answers: its own, and any missed ones before it. But nobody expects a
 // call after the last, so that one can only be answered from the base.
 fn Call.answers(self, plan: Plan) -> Int {
-  if @is_off_plan and @day + 1 == plan.days.size { @day } else { @day + 1 }
+  if @is_off_plan and @is_for_last_day(plan) { @day } else { @day + 1 }
 }
 
 // A plan that passed by the rules of the day on which it was filed. Its team may be on the river
@@ -61,10 +71,21 @@ pub fn Watch.answered(self) -> Int {
   if @calls.last() is some(call) { call.answers(@filed.plan) } else { 0 }
 }
 
-// A check-in is only let off by a call for that day or a later one, and the last only from the
-// base.
+// A check-in is only let off by a call for that day or a later one. The last is only let off from
+// the base, and adding days afterward doesn't change that.
 spec fn lets_off(plan: Plan, call: Call, day: Int) -> Bool {
-  call.day >= day and not (day == plan.days.size - 1 and call.is_off_plan)
+  was_last = day == plan.days.size - 1 or (day == call.day and call.was_due_home)
+  call.day >= day and not (was_last and call.is_off_plan)
+}
+
+// How many days, from the first, end at or before the last planned camp that the team called from.
+pub fn Watch.days_kept_to(self) -> Size {
+  claim result <= @answered()
+  claim every day: Size {
+    (day < result) == any call in @calls { call.day >= day and not call.is_off_plan }
+  }
+
+  if @calls.last_where(call => not call.is_off_plan) is some(call) { call.day + 1 } else { 0 }
 }
 
 // Each case but the last has the day of the first check-in that hasn't been answered.
@@ -169,6 +190,7 @@ pub fn Watch.log(edit self, call: Call) {
 
 // The same team's watch under an amended plan, or none if that plan can't take over its calls.
 pub fn Watch.amended(self, filed: Filed) -> Watch? {
+  claim (result is not none) == can_amend(self, filed.plan)
   claim if result is some(after) { identical(after.filed, filed) }
 
   // No call is lost, or changed from how it was logged.
@@ -190,7 +212,9 @@ pub fn Watch.amended(self, filed: Filed) -> Watch? {
     }
   }
 
-  Watch { filed }
+  if not obstacles(self, filed.plan).is_empty() { return none }
+  calls = @calls.map(call => Call { ..call, was_due_home: call.is_for_last_day(@filed.plan) })
+  Watch { filed, calls }
 }
 
 pub fn Watch.take_back_last_call(edit self) {
