@@ -57,7 +57,7 @@ A filed plan loads whatever today's rules make of it, since its team may be on t
 - **The reserve is at least one hour's burn,** rounded up to whole liters.
 - **Nobody aboard weighs 0 kg,** though cargo may. A saved form or a file that breaks any of these rules opens, but doesn't pass.
 - **A call can be logged from two hours before it's due,** and answers any that were missed before it. The office says whether it came from the planned place. One from anywhere else answers a night's check-in, and the next search begins there. But only a call from the base answers the last, so a team that rings to say that it's late still falls overdue.
-- **One plan is filed at a time.** Filing another, even an amended one, replaces it and its log of calls, after asking.
+- **Filing while a team is away asks whether to Amend or Replace.** A team counts as away from when its plan is filed until it's home. Replace starts a new watch, with no calls. Amend keeps every call, and the alarm, search and sheet follow the new plan. It's only offered if the first day and the clock are unchanged, every night up to the last call from a planned place is at the same place, by name, and a check-in is left unanswered. A late team's calls on its last day answered nothing, and still answer nothing once it's given another night.
 - The turning point is the last point before the team first can't go straight home on confirmed fuel with its reserve. A team that's already heading toward the base finishes its leg first. A plan can pass and still have one, if confirmed fuel lies beyond it.
 - The drift is an outer limit. It uses the fastest current anywhere in the plan, from when the boat first set off or last called from off the plan, and from sunrise on a working day.
 - A name needs a letter or a digit that can be seen. Two places have the same name if they differ only in case, in spacing or in invisible characters. A file that breaks either rule opens, but doesn't pass.

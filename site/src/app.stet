@@ -5,6 +5,7 @@ import widgets/tabs
 import widgets/toasts
 import widgets/tooltips
 import ./desk { Screen }
+import ./views/filing_dialog { FilingDialog }
 import ./views/home_office { Alarm, HomeOffice }
 import ./views/plan_menu { PlanMenu }
 import ./views/planner { Planner }
@@ -59,6 +60,7 @@ view Page() {
         }
       </tabs.Panel>
     </main>
+    <FilingDialog/>
     <dialog.ConfirmDialog/>
     <toasts.ToastList/>
     <tooltips.Tooltips/>

@@ -5,6 +5,8 @@ import widgets/dialog
 import widgets/toasts
 import ./desk
 import ./earlier_saves
+import ./rules/amending { obstacles }
+import ./rules/plan { Plan }
 import ./rules/review { review }
 import ./rules/watch { Call, Status, Watch, file }
 import ./words
@@ -41,15 +43,43 @@ task keep_time {
   }
 }
 
+// The team of `seen` is away, and the office has yet to say whether `amended` is still that trip.
+pub data Choice { seen: Watch, amended: Watch }
+
+pub var choice: Choice? = none
+
 pub action file_draft() {
   skip if running
 
   filed = file(desk.plan) else return
-  title = @watch.map(kept => words.title(kept.filed.plan)) else ""
-  detail = "The home office has “{title}” on file. That plan and its log of calls will be replaced."
+  if @watch is some(seen) and seen.amended(filed) is some(amended) {
+    @choice = Choice { seen, amended }
+    return
+  }
+
+  detail = @watch.map(kept => why_replace(kept, filed.plan)) else ""
   if await overwrite(Watch(filed), "Replace the filed plan?", detail, "Replace") {
     desk.show(:office)
   }
+}
+
+fn why_replace(kept: Watch, plan: Plan) -> Text {
+  title = words.title(kept.filed.plan)
+  reasons = obstacles(kept, plan).map(words.obstacle).join(", and ")
+  "The home office has “{title}” on file. It can't be amended, since {reasons}. That plan and its log of calls will be replaced."
+}
+
+pub type Answer = amend | replace | cancel
+
+pub fn choose(answer: Answer) {
+  asked = @choice.take() else return
+  next = match answer {
+    :amend => asked.amended
+    :replace => Watch(asked.amended.filed)
+    :cancel => return
+  }
+
+  if store(asked.seen, next) { desk.show(:office) }
 }
 
 // `day` is the check-in that the page offered, so a press can't answer any other.
@@ -79,8 +109,7 @@ pub action end_watch() {
   _ = await overwrite(none, "End the watch?", detail, "End it")
 }
 
-// This is the only way to erase any of the record. It asks first, if there's anything to lose, and
-// returns whether it went ahead.
+// Asks first, if there's anything to lose, and returns whether it went ahead.
 fn overwrite(next: Watch?, question: Str, detail: Str, accept: Str) -> Bool {
   seen = copy @watch
   if seen is not none
@@ -88,6 +117,12 @@ fn overwrite(next: Watch?, question: Str, detail: Str, accept: Str) -> Bool {
     return false
   }
 
+  store(seen, next)
+}
+
+// This is the only way to erase any of the record. `seen` is the one that the office was asked
+// about.
+fn store(seen: Watch?, next: Watch?) -> Bool {
   if @saved.change(it => it.replace(seen, next)) { return true }
   toasts.show("The watch was changed in another tab, so it's been left as it is.", kind: :error)
   false

@@ -1,5 +1,6 @@
 // How figures are written. Times and dates are always the plan's own, whatever the device's zone.
 import time
+import ./rules/amending { Obstacle }
 import ./rules/nights { CheckIn }
 import ./rules/plan { Contact, Plan }
 import ./rules/sun { Position }
@@ -88,4 +89,15 @@ pub fn doing(plan: Plan, check_in: CheckIn) -> Text {
 pub fn dates(plan: Plan) -> Text {
   last = plan.date_of(max(0, plan.days.size - 1))
   "{date(plan.start)} to {date(last)} {last.year}"
+}
+
+// Why a filed plan can't be amended, to follow "since".
+pub fn obstacle(reason: Obstacle) -> Text {
+  match reason {
+    :team_is_home => "its team is home"
+    :first_day_changed => "the first day has changed"
+    :clock_changed => "the clock has changed"
+    :night_changed(day, was, now) => "night {day + 1} has changed from {was} to {now}"
+    :no_check_in_left => "the new plan leaves no check-in unanswered"
+  }
 }

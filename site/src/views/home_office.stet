@@ -173,7 +173,9 @@ pub view Alarm() {
     <p class="alarm screen-only" role="alert">
       <Icon name={icons.siren}/>
       <span>
-        if office.watch?.calls.last()?.day == day {
+        if office.watch is some(watch)
+            and day + 1 == watch.filed.plan.days.size
+            and watch.calls.last()?.day == day {
           "The team has called, but isn't back at the base, and is overdue."
         } else {
           "The team missed day {day + 1}'s check-in, and is overdue."

@@ -4,7 +4,7 @@ import time
 import ../driving { enter, open_with }
 import ../rules/fixtures { march_trip, small_trip }
 import ../rules/generated { trip_numbered }
-import ../rules/plan { Plan }
+import ../rules/plan { Plan, clock_at }
 import ../rules/review { review }
 
 with test_tabs
@@ -225,6 +225,98 @@ test "a day that's added in mid-trip starts no search, and the calls are kept" {
   expect night.texts(css(".watch .directions strong")) == ["Begin at Plot"]
 }
 
+// Day 2 becomes work at Village, and day 3 the travel to Plot.
+fn file_a_day_later(tab: BrowserTab) {
+  for step in ["Form", "Days"] { tab.click(step) }
+  tab.type("Plan for day 2", "Work at Village")
+  tab.type("Plan for day 3", "Travel to Plot")
+  tab.click("File this plan")
+}
+
+fn answers(tab: BrowserTab) -> List<Text> { tab.texts(css("dialog button")) }
+
+test "a plan that moves a night that the team has called from can only replace the filed one" {
+  tab = at_the_plot()
+  before = tab.stored(:unsent, "watch")
+  file_a_day_later(tab)
+  expect answers(tab) == ["Cancel", "Replace"]
+  expect tab.has_text(css("dialog"), "since night 2 has changed from Plot to Village.")
+  tab.click("Cancel")
+  expect tab.stored(:unsent, "watch") == before
+}
+
+test "it can amend it if that call came from somewhere else" {
+  evening = reopened_at(filed(march_trip()), march_trip(), 1, 19, 0)
+  log_from_elsewhere(evening, 2, "Still at Village")
+  tab = reopened_at(evening, march_trip(), 2, 9, 0)
+  file_a_day_later(tab)
+  expect answers(tab) == ["Cancel", "Replace", "Amend"]
+  tab.click("Amend")
+  expect tab.is_visible("Marta expects a call from Plot on Wed 3 Mar, 19:00 UTC−4.")
+}
+
+test "the question says what else stops an amendment" {
+  trip = march_trip()
+  tab = reopened_at(filed(trip), trip, 2, 19, 0)
+  log_from_elsewhere(tab, 3, "Village")
+  (draft, reason) = each(
+    (Plan { ..trip, start: trip.date_of(1) }, "the first day has changed"),
+    (Plan { ..trip, zone: :eastern }, "the clock has changed"),
+    (
+      Plan { ..trip, days: trip.days[..2] + trip.days[4..] },
+      "the new plan leaves no check-in unanswered",
+    ),
+  )
+  var sound = draft
+  for edit day in sound.days {
+    (day.departure, day.check_in) = (clock_at(8, 0), clock_at(19, 0))
+  }
+
+  tab.store(:unsent, "plan", json.encode(sound))
+  for step in ["Form", "File this plan"] { tab.click(step) }
+  expect answers(tab) == ["Cancel", "Replace"]
+  expect tab.has_text(css("dialog"), "It can't be amended, since {reason}.")
+}
+
+test "Replace starts a new watch even where Amend is offered, and Escape does neither" {
+  tab = at_the_plot()
+  before = tab.stored(:unsent, "watch")
+  for step in ["Form", "Days", "Add a day after day 3", "File this plan"] { tab.click(step) }
+  tab.press("escape")
+  expect answers(tab) == [] and tab.stored(:unsent, "watch") == before
+  for step in ["File this plan", "Replace"] { tab.click(step) }
+  expect tab.count(css(".calls li")) == 0 and tab.count(css(".entry")) == 6
+}
+
+test "a late team's calls are kept when it's given another night, and that night's is still expected" {
+  trip = march_trip()
+  thursday = reopened_at(filed(trip), trip, 3, 19, 0)
+  log_from(thursday, 4, "Village")
+  morning = reopened_at(thursday, trip, 4, 11, 5)
+  log_from_elsewhere(morning, 5, "Engine trouble")
+  noon = reopened_at(morning, trip, 4, 12, 0)
+  log_from_elsewhere(noon, 5, "Back at Village")
+  logged = noon.texts(css(".calls span"))
+  for step in ["Form", "Days"] { noon.click(step) }
+  noon.type("Plan for day 5", "Work at Village")
+  noon.click("Add a day of travel")
+  noon.type("Check in at, day 5", "19:00")
+  for step in ["File this plan", "Amend"] { noon.click(step) }
+  expect logged.size == 3 and noon.texts(css(".calls span")) == logged
+  expect headline(noon) == "Next check-in in 7 h"
+
+  tab = reopened_at(noon, trip, 4, 16, 59)
+  expect not tab.is_visible("Log day 5's check-in")
+  wait(70s)
+  expect tab.is_visible("Log day 5's check-in")
+  night = reopened_at(tab, trip, 4, 20, 59)
+  expect not is_alarmed(night)
+  wait(70s)
+  expect night.is_visible("The team missed day 5's check-in, and is overdue.")
+  log_from(night, 5, "Village")
+  expect night.is_visible("Marta expects a call from Base on Sat 6 Mar, 13:00 UTC−4.")
+}
+
 test "ending the watch asks first" {
   tab = filed(tomorrows_trip())
   tab.click("End the watch")
@@ -258,11 +350,12 @@ test "a call isn't erased by one press" {
 table Erasure | button: Str      | yes: Str {
   ending      | "End the watch"  | "End it"
   replacing   | "File this plan" | "Replace"
+  amending    | "File this plan" | "Amend"
   taking_back | "Take back"      | "Take it back"
 }
 
 fn ask_for(tab: BrowserTab, erasure: Erasure) {
-  if erasure == :replacing {
+  if erasure is :replacing | :amending {
     tab.click("Form")
     enter(tab, "Trip name", "{tab.value("Trip name")}, amended")
   }
@@ -290,7 +383,11 @@ fn with_calls(is_home: Bool) -> BrowserTab {
 
 test "nothing is erased until someone says yes, even once the team is home" {
   set_time_limit(120s)
-  (erasure, tab) = (each(Erasure.all), with_calls(each(false, true)))
+  (erasure, is_home) = (each(Erasure.all), each(false, true))
+
+  // A team that's home has no plan left to amend, which the next test sees.
+  if erasure == :amending and is_home { return }
+  tab = with_calls(is_home)
   before = record()
   ask_for(tab, erasure)
   expect record() == before
@@ -299,6 +396,12 @@ test "nothing is erased until someone says yes, even once the team is home" {
   tab.click(erasure.button)
   tab.click(erasure.yes)
   expect record() != before
+}
+
+test "once the team is home, its plan can only be replaced" {
+  tab = with_calls(true)
+  ask_for(tab, :amending)
+  expect answers(tab) == ["Cancel", "Replace"] and tab.has_text(css("dialog"), "its team is home")
 }
 
 test "a yes erases nothing if someone else has changed the record since the question" {
