@@ -1,5 +1,6 @@
-import test_tabs { css }
+import test_tabs { css, open_tab }
 import ../driving { enter, open_with, passes, problems }
+import ../rules/plan { Load }
 import ../rules/fixtures { march_trip, small_trip }
 
 with test_tabs
@@ -47,4 +48,20 @@ test "a plan whose contact is aboard can't be filed until the namesakes are told
   tab.click(css(".verdict .problem button"))
   enter(tab, "Contact 1", "Ana Souza")
   expect passes(tab)
+}
+
+test "a weight that's being typed doesn't go to someone else when another tab removes a person" {
+  var trip = march_trip()
+  trip.crew.push(Load { name: "Bia", kg: 55 })
+  (tab, other) = (open_with(trip), open_tab("/"))
+  tab.click("Team")
+  other.click("Team")
+  tab.type("Person 2 weight", "95")
+  (removed, left) = each((1, "Rui 80 Bia 55"), (2, "Ana 70 Bia 55"))
+  other.click("Remove person {removed}")
+  tab.press("tab")
+  fields = ["Person 1", "Person 1 weight", "Person 2", "Person 2 weight"]
+  expect fields.map(field => other.value(field)).join(" ") == left
+  expect fields.map(field => tab.value(field)).join(" ") == left
+  expect tab.has_text(css("body"), "your entry was dropped")
 }
