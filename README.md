@@ -60,6 +60,7 @@ A filed plan loads whatever today's rules make of it, since its team may be on t
 - **Filing while a team is away asks whether to Amend or Replace.** A team counts as away from when its plan is filed until it's home. Replace starts a new watch, with no calls. Amend keeps every call, and the alarm, search and sheet follow the new plan. It's only offered if the first day and the clock are unchanged, every night up to the last call from a planned place is at the same place, by name, and a check-in is left unanswered. A late team's calls on its last day answered nothing, and still answer nothing once it's given another night.
 - The turning point is the last point before the team first can't go straight home on confirmed fuel with its reserve. A team that's already heading toward the base finishes its leg first. A plan can pass and still have one, if confirmed fuel lies beyond it.
 - The drift is an outer limit. It uses the fastest current anywhere in the plan, from when the boat first set off or last called from off the plan, and from sunrise on a working day.
+- An entry goes to the row that it was typed in. If another tab changes that row first, the entry is dropped, with a message. People, cargo and containers go by position, so that's also so if it adds or removes a row of that list.
 - A name needs a letter or a digit that can be seen. Two places have the same name if they differ only in case, in spacing or in invisible characters. A file that breaks either rule opens, but doesn't pass.
 - A stop's fuel "on the way out" is collected the first time that the team leaves it, and "on the way back" the last. What doesn't fit isn't counted.
 - Speed falls evenly from empty to full load. Containers always weigh as if full, at 0.75 kg a liter, and food is never counted as eaten. Each leg's minutes and liters are rounded up.

@@ -95,7 +95,7 @@ h1, h2, h3, .brand { font-family: var(--font-heading) }
 .lines { display: grid; grid-template-columns: minmax(0, 1fr); gap: 0.5rem; margin: 0; padding: 0; list-style: none; outline: none }
 .lines:empty { display: none }
 .lines > li { display: flex; align-items: center; gap: 0.5rem; margin: 0 }
-.lines > li > input { flex: 1; min-width: 0 }
+.lines > li > div > input { flex: 1; min-width: 0 }
 .lines .short { flex: none; width: clamp(5rem, 20vw, 6rem) }
 .lines .shortest { flex: none; width: clamp(3.75rem, 15vw, 4.5rem) }
 .input input { min-width: 0; width: 100% }

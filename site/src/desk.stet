@@ -2,6 +2,7 @@
 import storage
 import time
 import extra/undo
+import widgets/toasts
 import ./advice { Section }
 import ./earlier_saves
 import ./rules/plan { Plan }
@@ -11,13 +12,21 @@ import ./rules/templates
 pub var usual_start = time.date(Clock.now() + 24h * 7)
 var history = undo.History<Plan>.new(max_steps: 200)
 
-// Undo is forgotten when another tab saves, since it would erase that tab's work.
+// Whether the latest change to the plan was another tab's.
+pub var is_changed_elsewhere = false
+
 live saved = storage.slot(
   "plan",
   templates.example(@usual_start),
   area: :unsent,
-  on.outside_change: @history.clear(),
+  on.outside_change: hear_other_tab(),
 )
+
+// Undo is forgotten when another tab saves, since it would erase that tab's work.
+fn hear_other_tab() {
+  @history.clear()
+  @is_changed_elsewhere = true
+}
 
 task carry_over { earlier_saves.carry_over("plan") }
 
@@ -47,8 +56,26 @@ pub fn show_section(chosen: Section) { @section = chosen }
 // Makes one change, which is one step for Undo.
 pub fn change(make_change: pure fn(edit Plan)) {
   before = copy @plan
-  @saved.change(make_change)
+
+  // Another tab may have saved so lately that this one hasn't drawn it, and moved the row.
+  is_made = @saved.change(it => {
+    if it != before { return false }
+    make_change(edit it)
+    true
+  })
+
+  if not is_made { return report_dropped_entry() }
   if @plan != before { @history.record(before) }
+  @is_changed_elsewhere = false
+}
+
+// It stays until it's dismissed, since whoever was typing may be looking at the other tab.
+pub fn report_dropped_entry() {
+  toasts.show(
+    "The plan was changed in another tab, so your entry was dropped.",
+    kind: :error,
+    duration: 0s,
+  )
 }
 
 pub fn replace_plan(replacement: Plan) {

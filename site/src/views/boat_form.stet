@@ -4,6 +4,7 @@ import ../rules/plan { Container }
 import ../words
 import ./load_list { LoadList }
 import ./parts { AddButton, Group, Measure, RemoveButton }
+import ./rows { Row }
 
 pub view BoatForm() {
   <Fuel/>
@@ -53,34 +54,36 @@ view Containers() {
     <ul class="lines" tabindex="-1">
       for i, kind in desk.plan.containers key i {
         <li>
-          <input
-            aria-label="Container {i + 1}"
-            placeholder="Kind"
-            value={kind.name}
-            on.change={change(it => it.containers[i].name = value)}
-          />
-          <span class="input shortest">
+          <Row identity={(kind, desk.plan.containers.size)}>
             <input
-              aria-label="Container {i + 1} count"
-              inputmode="numeric"
-              value={kind.count}
-              on.change={change(it => it.containers[i].count = value)}
+              aria-label="Container {i + 1}"
+              placeholder="Kind"
+              value={kind.name}
+              on.change={change(it => it.containers[i].name = value)}
             />
-            <span>"×"</span>
-          </span>
-          <span class="input short">
-            <input
-              aria-label="Container {i + 1} size"
-              inputmode="numeric"
-              value={kind.liters}
-              on.change={change(it => it.containers[i].liters = value)}
+            <span class="input shortest">
+              <input
+                aria-label="Container {i + 1} count"
+                inputmode="numeric"
+                value={kind.count}
+                on.change={change(it => it.containers[i].count = value)}
+              />
+              <span>"×"</span>
+            </span>
+            <span class="input short">
+              <input
+                aria-label="Container {i + 1} size"
+                inputmode="numeric"
+                value={kind.liters}
+                on.change={change(it => it.containers[i].liters = value)}
+              />
+              <span>"L"</span>
+            </span>
+            <RemoveButton
+              aria-label="Remove container {i + 1}"
+              on.click={change(it => _ = it.containers.remove(i))}
             />
-            <span>"L"</span>
-          </span>
-          <RemoveButton
-            aria-label="Remove container {i + 1}"
-            on.click={change(it => _ = it.containers.remove(i))}
-          />
+          </Row>
         </li>
       }
     </ul>

@@ -10,6 +10,7 @@ import ../rules/sun { Zone }
 import ../words
 import ./daylight_bar { DaylightBar }
 import ./parts { AddButton, Group, Measure, RemoveButton }
+import ./rows { Row }
 
 pub view DaysForm() {
   <Group title="Days" hint="Each day ends at one place, with a call to one person.">
@@ -45,7 +46,9 @@ pub view DaysForm() {
     >
       view row(day) {
         check_in = desk.checked.check_ins.get(number_of(day)) else return
-        <DayCard day={day} check_in={check_in}/>
+        <Row identity={(day, check_in.is_working_day())}>
+          <DayCard day={day} check_in={check_in}/>
+        </Row>
       }
     </Sortable>
     <div class="row">

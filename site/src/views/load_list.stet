@@ -1,6 +1,7 @@
 // A list of names and weights, which serves for the crew and for the cargo.
 import ../rules/plan { Load }
 import ./parts { AddButton, RemoveButton }
+import ./rows { Row }
 
 // `noun` names one row, as in "Person".
 pub view LoadList(loads: List<Load>, noun: Str, add_label: Str, on.change: List<Load>) {
@@ -13,25 +14,27 @@ pub view LoadList(loads: List<Load>, noun: Str, add_label: Str, on.change: List<
   <ul class="lines" tabindex="-1">
     for i, load in loads key i {
       <li>
-        <input
-          aria-label="{noun} {i + 1}"
-          placeholder="Name"
-          value={load.name}
-          on.change={change(it => it[i].name = value)}
-        />
-        <span class="input short">
+        <Row identity={(load, loads.size)}>
           <input
-            aria-label="{noun} {i + 1} weight"
-            inputmode="numeric"
-            value={load.kg}
-            on.change={change(it => it[i].kg = value)}
+            aria-label="{noun} {i + 1}"
+            placeholder="Name"
+            value={load.name}
+            on.change={change(it => it[i].name = value)}
           />
-          <span>"kg"</span>
-        </span>
-        <RemoveButton
-          aria-label="Remove {noun.lower_ascii()} {i + 1}"
-          on.click={change(it => _ = it.remove(i))}
-        />
+          <span class="input short">
+            <input
+              aria-label="{noun} {i + 1} weight"
+              inputmode="numeric"
+              value={load.kg}
+              on.change={change(it => it[i].kg = value)}
+            />
+            <span>"kg"</span>
+          </span>
+          <RemoveButton
+            aria-label="Remove {noun.lower_ascii()} {i + 1}"
+            on.click={change(it => _ = it.remove(i))}
+          />
+        </Row>
       </li>
     }
   </ul>

@@ -53,7 +53,9 @@ view PlaceRow(place: Size, reach: Reach) {
       <small>
         "{reach.km} km {reach.heading.label} from {desk.plan.river.name(reach.from)} · current {reach.current} km/h{on_river}"
       </small>
-      if reach.to.fuel is some(stop) { <FuelLine place={place} name={name} stop={stop}/> }
+      if reach.to.fuel is some(stop) {
+        <FuelLine key={name} place={place} name={name} stop={stop}/>
+      }
     </div>
     <button
       class="ghost icon small"

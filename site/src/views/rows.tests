@@ -1,9 +1,10 @@
 // Every field of every list, against every kind of change that another tab can make meanwhile.
 import json
 import test_tabs { BrowserTab, css }
-import ../driving { open_with }
+import ../driving { enter, open_with }
 import ../rules/fixtures { day_to, small_trip }
 import ../rules/plan { Contact, Container, Day, Load, Plan }
+import ../rules/river { FuelStop }
 
 with test_tabs
 
@@ -103,4 +104,33 @@ test "an entry is dropped with a message if its working day becomes one of trave
   tab.store(:unsent, "plan", json.encode(trip))
   tab.focus("Trip name")
   expect saved(tab) == trip and is_told(tab)
+}
+
+test "a finished entry isn't reported as dropped, and the tab's own entries keep the focus" {
+  tab = interrupted(:person, with_rows([11, 2, 3, 4]))
+  tab.type("Person 2", "Rui")
+  tab.press("enter")
+  expect tab.is_focused("Person 2") and saved(tab).crew[1].name == "Rui"
+  tab.store(:unsent, "plan", json.encode(with_rows([1])))
+  expect not is_told(tab)
+}
+
+test "a key that was meant for one place's fuel switch doesn't confirm another's" {
+  stop = FuelStop { outward: 10, homeward: 0, is_confirmed: false }
+  var trip = Plan { ..small_trip(), days: [] }
+  for edit reach in trip.river.reaches { (reach.from, reach.to.fuel) = (0, stop) }
+  tab = open_with(trip)
+  tab.focus("Fuel at Village is confirmed")
+  _ = trip.river.reaches.remove(0)
+  tab.store(:unsent, "plan", json.encode(trip))
+  tab.press("space")
+  expect saved(tab) == trip
+}
+
+test "entries go on being taken while the browser can't save them" {
+  tab = open_with(with_rows([1, 2]))
+  tab.set_storage_full(true)
+  tab.click("Team")
+  for field in ["Person 1", "Person 2"] { enter(tab, field, "9") }
+  expect tab.value("Person 1") == "9" and tab.value("Person 2") == "9" and not is_told(tab)
 }

@@ -2,6 +2,7 @@
 import ../desk { change }
 import ./load_list { LoadList }
 import ./parts { AddButton, Group, Measure, RemoveButton }
+import ./rows { Row }
 
 pub view TeamForm() {
   <Group title="Aboard" hint="Searchers need every name, and the boat needs every weight.">
@@ -42,23 +43,25 @@ view Contacts() {
     <ul class="lines" tabindex="-1">
       for i, contact in desk.plan.contacts {
         <li>
-          <input
-            aria-label="Contact {i + 1}"
-            placeholder="Name"
-            value={contact.name}
-            on.change={change(it => it.contacts[i].name = value)}
-          />
-          <input
-            aria-label="Contact {i + 1} phone"
-            type="tel"
-            placeholder="Phone"
-            value={contact.phone}
-            on.change={change(it => it.contacts[i].phone = value)}
-          />
-          <RemoveButton
-            aria-label="Remove contact {i + 1}"
-            on.click={change(it => _ = it.contacts.remove(i))}
-          />
+          <Row identity={contact}>
+            <input
+              aria-label="Contact {i + 1}"
+              placeholder="Name"
+              value={contact.name}
+              on.change={change(it => it.contacts[i].name = value)}
+            />
+            <input
+              aria-label="Contact {i + 1} phone"
+              type="tel"
+              placeholder="Phone"
+              value={contact.phone}
+              on.change={change(it => it.contacts[i].phone = value)}
+            />
+            <RemoveButton
+              aria-label="Remove contact {i + 1}"
+              on.click={change(it => _ = it.contacts.remove(i))}
+            />
+          </Row>
         </li>
       }
     </ul>
