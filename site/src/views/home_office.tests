@@ -255,6 +255,15 @@ test "it can amend it if that call came from somewhere else" {
   expect tab.is_visible("Marta expects a call from Plot on Wed 3 Mar, 19:00 UTC−4.")
 }
 
+test "a team that was said to be at one camp isn't logged at another, after an amendment" {
+  tab = reopened_at(filed(march_trip()), march_trip(), 1, 19, 0)
+  tab.click("At Plot")
+  other = open_tab("/")
+  file_a_day_later(other)
+  other.click("Amend")
+  expect not tab.is_checked("At Village") and tab.is_disabled("Log day 2's check-in")
+}
+
 test "the question says what else stops an amendment" {
   trip = march_trip()
   tab = reopened_at(filed(trip), trip, 2, 19, 0)
