@@ -48,7 +48,9 @@ view WatchPanel(watch: Watch, review: Review, status: Status) {
       <Directions plan={plan} review={review} area={area} now={now}/>
     }
     if answerable(review.check_ins, watch.answered(), now) is some(day) {
-      <CallForm key={(day, watch.calls.size)} plan={plan} check_in={review.check_ins[day]}/>
+      check_in = review.check_ins[day]
+      camp = plan.river.name(check_in.place)
+      <CallForm key={(day, camp, watch.calls.size)} plan={plan} check_in={check_in}/>
     } else if status != :home {
       <p class="muted">
         "A call can be logged from {span(earliest_call_minutes)} before it's due. Keep this page open, or work from the printed sheet."
