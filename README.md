@@ -4,7 +4,7 @@ A form for research trips by boat on Amazon rivers. It checks the fuel, the dayl
 
 1. **Form.** Enter the river legs and fuel stops, the days, the boat and its load, and the team. Each problem comes with a remedy. The first visit shows an invented trip with two faults to mend.
 2. **Trip plan.** Print it and take it along.
-3. **Home office.** File a plan that passes, print its search sheet, and log each call with where it came from. The page raises the alarm when a check-in is overdue.
+3. **Home office.** File a plan that passes, print its search sheet, and log each call with where it came from. The page raises the alarm when a check-in is overdue. If the trip changes on the way, file the plan again and choose Amend.
 
 Everything is saved in this browser only, and outlasts a crash. A field is saved once you leave it, and a place or a call once you submit it. To give a plan to an office on another computer, choose Download, and have it opened and filed there. The alarm only shows while the page is open, so the office should keep the printed sheet too.
 
@@ -33,15 +33,19 @@ The proofs are about the rules' functions, for calls that return. What the page 
 | **A plan passes only if the reserve is whole on every leg, without unconfirmed fuel.** | That rule. A plan can't pass with a leg left out, or with one on which the boat makes no headway. Each day's legs lead from one camp to the next, and each has the time and fuel for its reach, at its own load, with the current for or against it. Only a stop that's marked confirmed gives confirmed fuel, and each amount is counted once. Finding more fuel than that can't break the reserve. | Adding up the containers, whose weight is part of the load. |
 | **Fuel aboard never exceeds the containers' capacity.** | That rule, whether or not the unconfirmed stops have fuel. No stop gives more than they hold, and none gives any to a boat that has already run dry. A plan that starts with too much doesn't pass. | Adding up the containers. |
 | **Every night away has exactly one location, and a named person expecting contact.** | Each day has exactly one end place, which is where the next begins. A plan passes only if each has a contact with a name, the last is at the base, and every place has a name of its own. Removing a place or splitting a leg leaves each day's destination as it was. | What counts as a name, and which names count as the same. Looking up a place's name. |
-| **The boat travels in daylight, isn't overloaded, and arrives before it calls.** | In a plan that passes, no leg is over the full load. No leg of travel leaves before sunrise, arrives in the dark, or arrives after that day's check-in. A day's legs follow one another from its planned start, with time for each fuel stop on the way. A working day's engine time has no hour, so it isn't checked against the sun. | Sunrise and sunset, and the position and date that they're worked out for. They agree with another formula to two minutes on five sample days. |
+| **A plan only passes if someone who isn't aboard expects every check-in.** | That rule: each day's contact has a name, and nobody aboard has the same one. | Which names count as the same. Someone who's entered under two different names isn't noticed. |
+| **The reserve is at least an hour's burn, and everyone aboard has a weight.** | A plan passes only if both hold. | The least reserve that's quoted, and who is named. |
+| **The boat travels in daylight, isn't overloaded, and arrives before it calls.** | In a plan that passes, no leg is over the full load. No leg of travel leaves before sunrise, arrives in the dark, or arrives after that day's check-in. A day's legs follow one another from its planned start, with time for each fuel stop on the way. A working day's engine time, counted from sunrise at its camp, ends by sunset and by that day's check-in. | Sunrise and sunset, and the position and date that they're worked out for. They agree with another formula to two minutes on five sample days. The hours that are said to fit. |
 | **A sound plan passes.** | A plan that keeps the rules above passes if it leaves the base, and names everyone aboard and a way to call in. | Which problem is reported for one that doesn't, and its remedy. |
 | **The return is tested at each unconfirmed stop.** | The team is told that it can go home, or carry on, just when that keeps the reserve on confirmed fuel. The liters quoted for the way home are the least that would do. | Picking out the unconfirmed stops to show. |
 | **The team can turn back anywhere up to the turning point.** | Unless it sets out with less than its reserve, it gets home with the reserve whole from every camp and every whole kilometer up to there, and not from the next. If there's no turning point, it gets home from all of them. | Putting the point into words, and on the map. Making no promise for a trip that doesn't end at the base. |
 | **The team is overdue when an unanswered check-in has run out of time.** | That rule, from the filed plan and its calls, in minutes from the start of the trip. The team is home just when a call from the base is logged for the last day, and no other call lets off the last check-in. A call is logged just when it's for the latest check-in that's due within two hours or already past, and that one is unanswered. | Turning the clock into those minutes, keeping the page's clock running, and asking where a call came from. |
 | **A search covers the planned route.** | It runs from the last planned camp that the team called from, or else the base, to today. It has every leg of travel since, and names each unconfirmed stop at which those days hoped for fuel. If the last call came from somewhere else, it carries that call. From when the boat was to set off, or from that call, no current in the plan carries it further than the quoted drift. | Putting that call's place first, the order of the legs, and the work sites. That the drift is no longer than it need be. |
 | **Only a plan that passes can be filed.** | That rule, and that logging a call or taking one back leaves the filed plan as it was. | Filing the plan that's in the form. |
-| **A plan that was filed stays watched, whatever rules are added later.** | Any plan that has a day can be on file, whatever the review says of it. The claims about the alarm and the search don't ask that it passes. | Reading it from storage, for trips that break each rule. |
-| **The office's record is only erased with a yes.** | The step that erases it does nothing if the record isn't the one that was asked about. | Asking first, and that filing, ending the watch and taking back a call all use that step. |
+| **Amending a plan never loses a call, and never changes which check-ins have been answered.** | That rule. Each call keeps its day, time, note and whether it came from the planned place, and answers just what it did. A plan can be amended just when the team isn't home, the first day and the clock are unchanged, the nights up to the last call from a planned place have the same names, and a check-in is left unanswered. | Offering Amend, saving the amended watch, and the reasons that are given against it. Which names count as the same. |
+| **A plan that was filed stays watched, whatever rules are added later.** | Any plan that has a day can be on file, whatever the review says of it. The claims about the alarm and the search don't ask that it passes. | Reading it from storage, for generated trips that fail, and for a watch that was saved before the newest rules. |
+| **The office's record is only erased with a yes.** | The step that erases it does nothing if the record isn't the one that was asked about. | Asking first, and that filing, amending, ending the watch and taking back a call all use that step. |
+| **An entry goes to the row that it was typed in, or is dropped with a message.** | Nothing. | Each typed name and figure of each list, while another tab removes, adds, moves or replaces rows. A save that lands just before this tab hears of it was tried by hand. |
 
 Generated trips are also compared with a separate, slow model, for their legs, times and faults (model.tests), and for the turning point, by turning the boat at every kilometer (turning_model.tests).
 
@@ -55,12 +59,13 @@ A filed plan loads whatever today's rules make of it, since its team may be on t
 - **A day's contact can't be aboard.** People's names are compared as places' are, so two namesakes have to be told apart. A contact whom no day uses doesn't matter.
 - **A working day's engine time has to fit its day.** It has no hour, so it's counted from sunrise at that camp, and must end by sunset and by that day's check-in. Ending on the minute passes.
 - **The reserve is at least one hour's burn,** rounded up to whole liters.
-- **Nobody aboard weighs 0 kg,** though cargo may. A saved form or a file that breaks any of these rules opens, but doesn't pass.
+- **Nobody aboard weighs 0 kg,** though cargo may.
+- A saved form or a file that breaks any of those rules opens, but doesn't pass.
 - **A call can be logged from two hours before it's due,** and answers any that were missed before it. The office says whether it came from the planned place. One from anywhere else answers a night's check-in, and the next search begins there. But only a call from the base answers the last, so a team that rings to say that it's late still falls overdue.
 - **Filing while a team is away asks whether to Amend or Replace.** A team counts as away from when its plan is filed until it's home. Replace starts a new watch, with no calls. Amend keeps every call, and the alarm, search and sheet follow the new plan. It's only offered if the first day and the clock are unchanged, every night up to the last call from a planned place is at the same place, by name, and a check-in is left unanswered. A late team's calls on its last day answered nothing, and still answer nothing once it's given another night.
 - The turning point is the last point before the team first can't go straight home on confirmed fuel with its reserve. A team that's already heading toward the base finishes its leg first. A plan can pass and still have one, if confirmed fuel lies beyond it.
 - The drift is an outer limit. It uses the fastest current anywhere in the plan, from when the boat first set off or last called from off the plan, and from sunrise on a working day.
-- An entry goes to the row that it was typed in. If another tab changes that row first, the entry is dropped, with a message. People, cargo and containers go by position, so that's also so if it adds or removes a row of that list.
+- If another tab changes the row that's being typed in, the entry is dropped, with a message. People, cargo and containers go by position, so the same happens if it adds or removes any row of that list.
 - A name needs a letter or a digit that can be seen. Two places have the same name if they differ only in case, in spacing or in invisible characters. A file that breaks either rule opens, but doesn't pass.
 - A stop's fuel "on the way out" is collected the first time that the team leaves it, and "on the way back" the last. What doesn't fit isn't counted.
 - Speed falls evenly from empty to full load. Containers always weigh as if full, at 0.75 kg a liter, and food is never counted as eaten. Each leg's minutes and liters are rounded up.
