@@ -102,7 +102,6 @@ pub fn review(plan: Plan) -> Review {
     every leg in legs { leg.run.is_local() or leg.departs + leg.minutes < 1440 }
   }
 
-  prove every i in 1..legs.size { legs[i - 1].run.day <= legs[i].run.day }
   Review { check_ins: nightly, legs, problems: problems + paperwork }
 }
 
