@@ -4,7 +4,7 @@ A form for research trips by boat on Amazon rivers. It checks the fuel, the dayl
 
 1. **Form.** Enter the river legs and fuel stops, the days, the boat and its load, and the team. Each problem comes with a remedy. The first visit shows an invented trip with two faults to mend.
 2. **Trip plan.** Print it and take it along.
-3. **Home office.** File a plan that passes, print its search sheet, and log each call with where it came from. The page raises the alarm when a check-in is overdue. If the trip changes on the way, file the plan again and choose Amend.
+3. **Home office.** File a plan that passes, print its search sheet, and log each call, at any hour, with where it came from. Given the liters aboard, the page says whether to carry on or turn back. It raises the alarm when a check-in is overdue, or the team calls for help. If the trip changes on the way, copy the filed plan to the form, change it, file it again and choose Amend.
 
 Everything is saved in this browser only, and outlasts a crash. A field is saved once you leave it, and a place or a call once you submit it. To give a plan to an office on another computer, choose Download, and have it opened and filed there. The alarm only shows while the page is open, so the office should keep the printed sheet too.
 
@@ -20,9 +20,10 @@ The rules are in site/src/rules, the state in desk.stet and office.stet, and the
 
 - **Darkness fails a plan,** so a trip that travels by night can't be filed.
 - **There's one check-in a day,** including one from the base on the last.
-- **One team is watched at a time.** A second team's plan replaces the first's, and a filed plan can't be copied back to the form.
+- **One team is watched at a time.** A second team's plan replaces the first's.
 - **A camp with no position borrows its daylight** from a place nearer the base. For each 110 km that it lies east of there, the sun really sets 4 minutes sooner.
 - **Turning back ignores daylight, and counts on confirmed fuel being there early.** The form and the trip plan say so. Only the first turning point is shown.
+- **The advice can't know whether a stop's fuel has been taken already.** It names the fuel that each way counts on, so ask the team.
 
 ## The rules, and how each is checked
 
@@ -53,6 +54,22 @@ Outlasting a crash was tried by hand, by killing Chromium. The tests only see th
 
 A filed plan loads whatever today's rules make of it, since its team may be on the river. If it no longer passes, its sheet is stamped as not passing, and it keeps its log, alarm and search. A saved watch is only refused if it's damaged, as when it has no days or its calls are out of order.
 
+## Calls from the river
+
+- **A call has a point or a note.** A point is a place, or whole kilometers along a leg, from either end. 0 km, or the whole leg, is logged as the place at that end. The liters are those that the team will leave there with, and can't be more than the containers hold.
+- **Only a check-in or a homecoming answers anything.** A check-in from any point but the planned place is from "somewhere else". A call from the base that's home for good brings the team home, even days early.
+- **A search begins at the latest call's point, or its note,** and then follows the planned route. Drift counts from that call, unless it was a check-in from the planned place.
+- **The map marks the latest point that was logged.** If a later call had only a note, the mark says "Earlier call".
+- **A call for help keeps the alarm up** until it's stood down, a later call brings the team home, or that call or the watch is erased. Replacing the plan erases the watch. Standing down ends every call for help so far. A call that's both for help and from a team that's home raises the alarm too, with no route to search.
+- **The advice needs a point and liters in the latest call.** "That day" is the day of the next unanswered check-in. Its travel, and the way home, have the load at its end, and a part of a leg is rounded as a leg.
+  - Going on is straight to that day's camp, all of that day's engine time, and then the later days as planned. A stop gives its confirmed fuel on the day planned, if the team passes it then.
+  - Going home is straight to the base, and a stop gives whatever going on would be offered there.
+  - Neither adds more than fits, or any fuel before the boat has left the call's point. Engine time at a camp doesn't count as leaving it. The fuel is named as the stop offers it, even if only some would fit.
+  - It's Carry on if going on keeps the reserve, else Turn back if going home does, else No safe way home. Less than the reserve does for neither, even at the base.
+  - If the call came on that day, it gives the time of arrival at that camp, and warns if that's after sunset or the check-in. The usual time is allowed at each stop on the way at which that day hopes for fuel, confirmed or not.
+- **After an amendment, a call keeps its words,** and the advice follows the new plan. If its place is gone, by name, or its leg's ends or length have changed, it has no mark and no advice.
+- **Copying the filed plan to the form** doesn't ask first. Undo reverses it.
+
 ## Where the brief was silent
 
 - **These fail a plan too:** leaving before sunrise, an overload, a current as fast as the boat, a check-in that's due before the team arrives, an unnamed person aboard, or no way to call in. Arriving within 30 minutes of sunset is only a caution.
@@ -61,8 +78,8 @@ A filed plan loads whatever today's rules make of it, since its team may be on t
 - **The reserve is at least one hour's burn,** rounded up to whole liters.
 - **Nobody aboard weighs 0 kg,** though cargo may.
 - A saved form or a file that breaks any of those rules opens, but doesn't pass.
-- **A call can be logged from two hours before it's due,** and answers any that were missed before it. The office says whether it came from the planned place. One from anywhere else answers a night's check-in, and the next search begins there. But only a call from the base answers the last, so a team that rings to say that it's late still falls overdue.
-- **Filing while a team is away asks whether to Amend or Replace.** A team counts as away from when its plan is filed until it's home. Replace starts a new watch, with no calls. Amend keeps every call, and the alarm, search and sheet follow the new plan. It's only offered if the first day and the clock are unchanged, every night up to the last call from a planned place is at the same place, by name, and a check-in is left unanswered. A late team's calls on its last day answered nothing, and still answer nothing once it's given another night.
+- **A check-in can be logged from two hours before it's due,** and answers any that were missed before it. One from anywhere but the planned place answers a night's check-in, and the next search begins there. But only a call from the base answers the last, so a team that rings to say that it's late still falls overdue.
+- **Filing while a team is away asks whether to Amend or Replace.** A team counts as away from when its plan is filed until it's home. Replace starts a new watch, with no calls. Amend keeps every call, and the alarm, search and sheet follow the new plan. It's only offered if the first day and the clock are unchanged, every night up to the last check-in from a planned place is at the same place, by name, and a check-in is left unanswered. A late team's calls on its last day answered nothing, and still answer nothing once it's given another night.
 - The turning point is the last point before the team first can't go straight home on confirmed fuel with its reserve. A team that's already heading toward the base finishes its leg first. A plan can pass and still have one, if confirmed fuel lies beyond it.
 - The drift is an outer limit. It uses the fastest current anywhere in the plan, from when the boat first set off or last called from off the plan, and from sunrise on a working day.
 - If another tab changes the row that's being typed in, the entry is dropped, with a message. People, cargo and containers go by position, so the same happens if it adds or removes any row of that list.
