@@ -1,5 +1,6 @@
 import json
-import test_tabs { BrowserTab, css, open_tab }
+import test_tabs { BrowserTab, css, open_tab, wait }
+import ./rules/fixtures { march_trip }
 import ./rules/plan { Plan }
 
 // Opens the page with this plan already saved.
@@ -17,3 +18,55 @@ pub fn enter(tab: BrowserTab, field: Str, text: Str) {
 pub fn problems(tab: BrowserTab) -> List<Text> { tab.texts(css(".verdict .problem strong")) }
 
 pub fn passes(tab: BrowserTab) -> Bool { tab.texts(css(".verdict h2")) == ["This plan passes"] }
+
+pub fn filed(trip: Plan) -> BrowserTab {
+  tab = open_with(trip)
+  tab.click("File this plan")
+  tab
+}
+
+// The page is closed meanwhile, as it might be overnight. The wait is rounded down to a whole
+// millisecond, so it takes one more to reach the minute.
+pub fn reopened_at(tab: BrowserTab, trip: Plan, day: Size, hour: Int, minute: Int) -> BrowserTab {
+  tab.close()
+  wait(trip.moment(day, hour * 60 + minute) - Clock.now() + 1ms)
+  again = open_tab("/")
+  again.click("Home office")
+  again
+}
+
+// The same, for the March trip. Day 0 is Monday.
+pub fn in_march(tab: BrowserTab, day: Size, hour: Int, minute: Int = 0) -> BrowserTab {
+  reopened_at(tab, march_trip(), day, hour, minute)
+}
+
+pub fn headline(tab: BrowserTab) -> Text { tab.texts(css(".watch h1")).join("") }
+
+pub fn is_alarmed(tab: BrowserTab) -> Bool { tab.count(css(".alarm")) > 0 }
+
+pub fn call_log(tab: BrowserTab) -> List<Text> { tab.texts(css(".calls span")) }
+
+pub fn search_route(tab: BrowserTab) -> List<Text> { tab.texts(css(".watch .directions strong")) }
+
+pub const where_field = "Where is the team?"
+pub const fuel_field = "Fuel it will leave there with, if known"
+
+pub fn say_past(tab: BrowserTab, km: Int, from: Str, to: Str) {
+  tab.type(where_field, "Past {from} toward {to}")
+  tab.type("How far past {from}", "{km}")
+}
+
+pub fn say_the_bend(tab: BrowserTab) { say_past(tab, 60, "Base", "Village") }
+
+pub fn log_from(tab: BrowserTab, day: Int, place: Str) {
+  tab.type(where_field, "At {place}")
+  tab.click("Yes")
+  tab.click("Log day {day}'s check-in")
+}
+
+pub fn log_from_elsewhere(tab: BrowserTab, day: Int, whereabouts: Str) {
+  tab.type(where_field, "Somewhere else")
+  tab.type("Where it is, and anything that it said", whereabouts)
+  tab.click("Yes")
+  tab.click("Log day {day}'s check-in")
+}

@@ -8,7 +8,7 @@ import ./earlier_saves
 import ./rules/amending { obstacles }
 import ./rules/plan { Plan }
 import ./rules/review { review }
-import ./rules/watch { Call, Status, Watch, file }
+import ./rules/watch { Report, Status, Watch, file }
 import ./words
 
 data Saved is Json { watch: Watch? = none }
@@ -82,10 +82,15 @@ pub fn choose(answer: Answer) {
   if store(asked.seen, next) { desk.show(:office) }
 }
 
-// `day` is the check-in that the page offered, so a press can't answer any other.
-pub fn log_call(day: Size, note: Str, is_off_plan: Bool) {
-  call = Call { day, at: Clock.now(), note: note.trim(), is_off_plan }
-  @saved.change(it => if edit it.watch is some(kept) { kept.log(call) })
+// The report names the check-in that the page offered, so a press can't answer any other. Returns
+// whether it was logged.
+pub fn log_call(report: Report) -> Bool {
+  if @saved.change(it => if edit it.watch is some(kept) { kept.log(report) } else { false }) {
+    return true
+  }
+
+  toasts.show("The watch has just changed, so the call wasn't logged. Try again.", kind: :error)
+  false
 }
 
 pub action take_back_last_call() {

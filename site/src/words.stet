@@ -3,6 +3,7 @@ import time
 import ./rules/amending { Obstacle }
 import ./rules/nights { CheckIn }
 import ./rules/plan { Contact, Plan }
+import ./rules/points { CallPoint }
 import ./rules/sun { Position }
 import ./rules/voyage { Run }
 
@@ -49,6 +50,13 @@ pub fn position(at: Position) -> Text {
 pub fn stretch(plan: Plan, run: Run) -> Text {
   (from, to) = (plan.river.name(run.hop.from), plan.river.name(run.hop.to))
   if run.is_local() { "at {from}" } else { "between {from} and {to}" }
+}
+
+pub fn point(called_from: CallPoint) -> Text {
+  match called_from {
+    :at(place) => place
+    :along(way) => "{way.km} km past {way.from} toward {way.to}"
+  }
 }
 
 pub fn shortened(name: Str, most: Size) -> Text {

@@ -1,9 +1,9 @@
 import json
-import ./fixtures { day_to, march_trip }
+import ./fixtures { checking_in, day_to, march_trip }
 import ./plan { Day, clock_at }
 import ./river { Place }
 import ./river_edits { with_stop_before }
-import ./watch { Call, Filed, file }
+import ./watch { Filed, Report, file }
 
 fn filed(trip: Plan) -> Filed { file(trip) else panic("the trip passes") }
 
@@ -11,7 +11,7 @@ fn filed(trip: Plan) -> Filed { file(trip) else panic("the trip passes") }
 fn heard(calls: [(Size, Bool)]) -> Watch {
   var kept = Watch(filed(march_trip()))
   for (day, is_off_plan) in calls {
-    kept.log(Call { day, at: march_trip().moment(day, 19 * 60), note: "Call", is_off_plan })
+    _ = kept.log(checking_in(march_trip(), day, march_trip().moment(day, 19 * 60), is_off_plan))
   }
 
   expect kept.calls.size == calls.size
@@ -71,7 +71,7 @@ test "a late team's calls don't answer the night that's then added, however ofte
     expect kept.calls.size == 3 and kept.answered() == 4
   }
 
-  kept.log(Call { day: 4, at: longer.moment(4, 18 * 60), note: "Camped", is_off_plan: true })
+  expect kept.log(checking_in(longer, 4, longer.moment(4, 18 * 60), is_off_plan: true))
   expect kept.answered() == 5
   for _ in 0..2 {
     kept.take_back_last_call()
@@ -79,7 +79,7 @@ test "a late team's calls don't answer the night that's then added, however ofte
   }
 }
 
-type Step = call(days_on: u8, is_off_plan: Bool) | amend(last_day: u8) | take_back
+type Step = call(days_on: u8, is_off_plan: Bool) | ring(day: u8) | amend(last_day: u8) | take_back
 
 // The model notes how many check-ins stood answered after each call, as it was logged.
 test "calls, amendments and calls taken back match a model" (steps: List<Step>) {
@@ -89,10 +89,17 @@ test "calls, amendments and calls taken back match a model" (steps: List<Step>) 
     match step {
       :call(days_on, is_off_plan) if so_far < days => {
         day = min(so_far + days_on % 2, days - 1)
-        kept.log(Call { day, at: march_trip().moment(day, 18 * 60), note: "", is_off_plan })
+        expect kept.log(
+          checking_in(kept.filed.plan, day, march_trip().moment(day, 1080), is_off_plan)
+        )
         answered.push(if is_off_plan and day == days - 1 { day } else { day + 1 })
       }
       :call(_, _) => {}
+      :ring(day) => {
+        is_logged = kept.log(Report { at: march_trip().moment(day, 1080), point: :at("Base") })
+        expect is_logged == (so_far < days)
+        if is_logged { answered.push(so_far) }
+      }
       :amend(last_day) => {
         nights = List.filled(1 + last_day % 6, Size(1))
         after = kept.amended(filed(camping_at(nights + [0])))

@@ -1,8 +1,11 @@
 import time
 import ./boat { Boat }
+import ./nights { check_ins }
 import ./plan { Contact, Container, Day, Load, Plan, clock_at }
+import ./points { CallPoint, PartWay }
 import ./river { FuelStop, Place, Reach, River }
 import ./sun { Position }
+import ./watch { Report }
 
 pub fn day_to(id: Int, destination: Size?) -> Day {
   Day { id, destination, departure: clock_at(7, 0), check_in: clock_at(18, 0), contact_id: 1 }
@@ -87,4 +90,15 @@ pub fn march_trip() -> Plan {
     cargo: [Load { name: "Gear", kg: 200 }],
     contacts: [Contact { id: 1, name: "Marta" }],
   }
+}
+
+// A point on the March trip's first leg.
+pub fn the_bend() -> CallPoint {
+  :along(PartWay { from: "Base", to: "Village", length: 100, km: 60 })
+}
+
+// A day's check-in, from the planned place or with just a note.
+pub fn checking_in(trip: Plan, day: Size, at: Moment, is_off_plan: Bool = false) -> Report {
+  camp = CallPoint.at(trip.river.name(check_ins(trip)[day].place))
+  Report { at, point: if is_off_plan { none } else { camp }, note: "Call {day}", check_in: day }
 }

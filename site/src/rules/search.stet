@@ -6,7 +6,8 @@ import ./watch { Call, Watch, minutes_into }
 
 // The planned route of the days from `first` to `last`, which follows `legs` from `begin_at`.
 // `doubtful` has the unconfirmed fuel stops on the way, at which the team may be waiting or have
-// turned back. If it was last heard from off its plan, `stray` is that call, and comes before all.
+// turned back. Unless its latest call was a check-in from the planned place, `stray` is that call,
+// and comes before all.
 pub data Search {
   first: Size,
   last: Size,

@@ -1,4 +1,4 @@
-import ./fixtures { day_to, small_trip, trip_with_stop }
+import ./fixtures { checking_in, day_to, small_trip, trip_with_stop }
 import ./river { FuelStop }
 
 fn places(found: Search) -> List<Size> { [found.begin_at] + found.legs.map(leg => leg.run.hop.to) }
@@ -51,7 +51,7 @@ test "a search goes back to the last call from a planned camp" {
   )
   var kept = Watch(watch.file(trip) else panic("the trip passes"))
   for day, is_off_plan in off_plan {
-    kept.log(Call { day, at: trip.moment(day, 1080), note: "Call {day}", is_off_plan })
+    expect kept.log(checking_in(trip, day, trip.moment(day, 1080), is_off_plan))
   }
 
   found = search_for(kept, review.review(trip), 3 * 1440 + 1200)

@@ -1,16 +1,20 @@
 // The home office's side: which check-ins have come, and whether the team is overdue.
 import json { Json }
 import ./amending { can_amend, obstacles }
+import ./names { is_named }
 import ./nights { CheckIn, check_ins }
 import ./plan { Plan, minute_of }
+import ./points { CallPoint, is_at }
 import ./review { review }
+import ./river { Liters }
 
 // A call any earlier than this mustn't count as a check-in, or a team that rang at breakfast
 // wouldn't be missed that night.
 pub const earliest_call_minutes = 120
 
-// A call from the team, for the check-in of `day`. `is_off_plan` says that it didn't come from the
-// place at which that day was to end, and then `note` says where it did come from.
+// A call from the team. A check-in is for that of `day`, and any other call has the day of the next
+// that was unanswered. Every call `is_off_plan`, except a check-in from the place at which that day
+// was to end. If one that's off the plan has no `point`, its `note` says where it came from.
 // `was_due_home` says that this was the last day, under a plan that has since been amended.
 pub data Call is Json {
   day: Size,
@@ -18,14 +22,27 @@ pub data Call is Json {
   note: Text,
   is_off_plan: Bool = false,
   was_due_home: Bool = false,
+  point: CallPoint? = none,
+  liters: Liters? = none,
+  is_check_in: Bool = true,
+} where is_check_in or is_off_plan
+
+// What the office enters about a call. `check_in` has the day of the one that it's meant for.
+pub data Report {
+  at: Moment,
+  point: CallPoint? = none,
+  note: Text = "",
+  liters: Liters? = none,
+  check_in: Size? = none,
 }
 
 fn Call.is_for_last_day(self, plan: Plan) -> Bool { @was_due_home or @day + 1 == plan.days.size }
 
-// How many check-ins a call answers: its own, and any missed ones before it. But nobody expects a
-// call after the last, so that one can only be answered from the base.
+// How many check-ins stand answered after a call. A check-in answers its own, and any missed ones
+// before it. But nobody expects a call after the last, so that one can only be answered from the
+// base.
 fn Call.answers(self, plan: Plan) -> Int {
-  if @is_off_plan and @is_for_last_day(plan) { @day } else { @day + 1 }
+  if not @is_check_in or (@is_off_plan and @is_for_last_day(plan)) { @day } else { @day + 1 }
 }
 
 // A plan that passed by the rules of the day on which it was filed. Its team may be on the river
@@ -52,6 +69,9 @@ pub type Watch { pub readonly filed: Filed, pub readonly calls: List<Call> = [] 
   claim every i, call in @calls {
     call.day < @filed.plan.days.size and (i == 0 or @calls[i - 1].answers(@filed.plan) <= call.day)
   }
+  claim every i, call in @calls {
+    call.is_check_in or call.day == if i == 0 { 0 } else { @calls[i - 1].answers(@filed.plan) }
+  }
 
 pub Watch is Json
 
@@ -71,11 +91,11 @@ pub fn Watch.answered(self) -> Int {
   if @calls.last() is some(call) { call.answers(@filed.plan) } else { 0 }
 }
 
-// A check-in is only let off by a call for that day or a later one. The last is only let off from
+// A check-in is only let off by one for that day or a later one. The last is only let off from
 // the base, and adding days afterward doesn't change that.
 spec fn lets_off(plan: Plan, call: Call, day: Int) -> Bool {
   was_last = day == plan.days.size - 1 or (day == call.day and call.was_due_home)
-  call.day >= day and not (was_last and call.is_off_plan)
+  call.is_check_in and call.day >= day and not (was_last and call.is_off_plan)
 }
 
 // How many days, from the first, end at or before the last planned camp that the team called from.
@@ -175,17 +195,75 @@ pub fn answerable(check_ins: [CheckIn], answered: Size, now: Int) -> Size? {
   if latest >= answered { latest } else { none }
 }
 
-// Ignores a call for any check-in but the one that can be answered at its time.
-pub fn Watch.log(edit self, call: Call) {
-  spec plan = old @filed.plan
-  spec counts = call.day >= old @answered()
-    and is_latest_to_come(check_ins(plan), call.day, minutes_into(plan, call.at))
-  claim identical(@filed, old @filed)
-  claim @calls == if counts { old @calls + [call] } else { old @calls }
+pub type Refusal = team_is_home | no_whereabouts | too_much_fuel | wrong_check_in
 
-  now = minutes_into(@filed.plan, call.at)
-  latest = answerable(check_ins(@filed.plan), @answered(), now) else return
-  if call.day == latest { @calls.push(call) }
+// Why a call can't be logged, or none if it can.
+pub fn Watch.refusal(self, report: Report) -> Refusal? {
+  claim (result is none) == can_log(self, report)
+
+  plan = @filed.plan
+  if @answered() == plan.days.size { return :team_is_home }
+  if report.liters is some(liters) and liters > plan.capacity() { return :too_much_fuel }
+  if report.point is none and not is_named(report.note) { return :no_whereabouts }
+  day = report.check_in else return none
+  latest = answerable(check_ins(plan), @answered(), minutes_into(plan, report.at))
+  if latest == day { none } else { :wrong_check_in }
+}
+
+// Only a check-in has to wait for its hour.
+spec fn can_log(watch: Watch, report: Report) -> Bool {
+  plan = watch.filed.plan
+  watch.answered() < plan.days.size
+    and (report.point is not none or is_named(report.note))
+    and (report.liters else 0) <= plan.capacity()
+    and if report.check_in is some(day) {
+      day >= watch.answered()
+        and is_latest_to_come(check_ins(plan), day, minutes_into(plan, report.at))
+    }
+}
+
+// Returns whether the call was logged.
+pub fn Watch.log(edit self, report: Report) -> Bool {
+  spec plan = old @filed.plan
+  claim identical(@filed, old @filed)
+  claim result == can_log(old self, report)
+  claim if result {
+    @calls.last() is some(call) and @calls == old @calls + [call] and records(plan, call, report)
+  } else {
+    @calls == old @calls
+  }
+
+  // A call that isn't the check-in never delays or ends an alarm.
+  claim if report.check_in is none {
+    every now: Moment { @status(now) == (old self).status(now) }
+  }
+
+  if @refusal(report) is not none { return false }
+  day = report.check_in else @answered()
+  camp = @filed.plan.river.name(check_ins(@filed.plan)[day].place)
+  @calls.push(Call {
+    day,
+    at: report.at,
+    note: report.note,
+    is_off_plan: report.check_in is none or not is_at(report.point, camp),
+    point: report.point,
+    liters: report.liters,
+    is_check_in: report.check_in is not none,
+  })
+
+  true
+}
+
+// Whether the call has all that was reported. Any point but the planned place is off the plan.
+spec fn records(plan: Plan, call: Call, report: Report) -> Bool {
+  (call.at, call.liters) == (report.at, report.liters)
+    and call.point == report.point
+    and call.note == report.note
+    and not call.was_due_home
+    and report.check_in == (if call.is_check_in { some(call.day) } else { none })
+    and call.day < plan.days.size
+    and call.is_off_plan
+      != (call.is_check_in and is_at(call.point, plan.river.name(check_ins(plan)[call.day].place)))
 }
 
 // The same team's watch under an amended plan, or none if that plan can't take over its calls.
@@ -196,9 +274,7 @@ pub fn Watch.amended(self, filed: Filed) -> Watch? {
   // No call is lost, or changed from how it was logged.
   claim if result is some(after) {
     after.calls.size == @calls.size and every i, call in @calls {
-      kept = after.calls[i]
-      (kept.day, kept.at, kept.is_off_plan) == (call.day, call.at, call.is_off_plan)
-        and kept.note == call.note
+      Call { ..after.calls[i], was_due_home: call.was_due_home } == call
     }
   }
 

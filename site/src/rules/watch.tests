@@ -1,5 +1,5 @@
 import time
-import ./fixtures { small_trip }
+import ./fixtures { checking_in, march_trip, small_trip, the_bend }
 import ./generated { trip_numbered }
 import ./search { search_for }
 import ./sun { Zone }
@@ -74,7 +74,7 @@ test "a call that's logged twice, or too early, counts once or not at all" {
   trip = small_trip()
   var kept = Watch(file(trip) else panic("the trip passes"))
   for (day, minute) in [(0, 959), (1, 1080), (0, 1080), (0, 1081)] {
-    kept.log(Call { day, at: trip.moment(0, minute), note: "" })
+    _ = kept.log(checking_in(trip, day, trip.moment(0, minute)))
   }
 
   expect kept.calls.map(call => (call.day, minutes_into(trip, call.at))) == [(0, 1080)]
@@ -83,7 +83,10 @@ test "a call that's logged twice, or too early, counts once or not at all" {
 test "a saved log that the page couldn't have written isn't read as the team being home" {
   trip = small_trip()
   var kept = Watch(file(trip) else panic("the trip passes"))
-  for day in 0..2 { kept.log(Call { day, at: trip.moment(day, 1080), note: "" }) }
+  for day in 0..2 {
+    expect kept.log(checking_in(trip, day, trip.moment(day, 1080)))
+  }
+
   saved = json.encode(kept)
   expect json.try_decode<Watch>(saved) == kept
   expect json.try_decode<Watch>(saved.replace(`"day":1`, each(`"day":0`, `"day":3`))) is none
@@ -101,7 +104,7 @@ test "the alarm goes up at the right instant in each zone, and a call puts it of
   for edit day in trip.days { day.departure = plan.clock_at(8, 0) }
   var kept = Watch(file(trip) else panic("the trip passes"))
   expect (kept.status(deadline - 1ms), kept.status(deadline)) == (:late(0), :overdue(0))
-  kept.log(Call { day: 0, at: deadline, note: "" })
+  expect kept.log(checking_in(trip, 0, deadline))
   expect (kept.status(deadline + 24h - 1ms), kept.status(deadline + 24h)) == (:late(1), :overdue(1))
   expect kept.status(deadline + 24h * 36_500) == :overdue(1)
 }
@@ -139,4 +142,35 @@ test "a filed plan stays watched, whichever rules it breaks" (
   expect_to_stay_watched(trip)
   named = List.filled_by(contacts.size, id => plan.Contact { id, name: contacts[id] })
   expect_to_stay_watched(Plan { ..trip, crew, contacts: named, device })
+}
+
+fn march_watch() -> Watch { Watch(file(march_trip()) else panic("the trip passes")) }
+
+fn march(day: Size, hour: Int) -> Moment { march_trip().moment(day, hour * 60) }
+
+test "a call that isn't the check-in is logged at any hour, and answers nothing" {
+  var kept = march_watch()
+  at = each(march(0, -30), march(0, 11), march(0, 19), march(2, 19), march(4, 13), march(900, 0))
+  expect kept.log(Report { at, point: each(the_bend(), :at("Village"), :at("Base")) })
+  expect kept.status(march(0, 20)) == :late(0) and kept.status(march(0, 21)) == :overdue(0)
+  expect kept.days_kept_to() == 0 and json.decode<Watch>(json.encode(kept)) == kept
+}
+
+test "a check-in from any point but the planned place is from somewhere else" {
+  var kept = march_watch()
+  (point, is_off_plan) =
+    each<(CallPoint, Bool)>((the_bend(), true), (:at("Plot"), true), (:at("Village"), false))
+  expect kept.log(Report { at: march(0, 19), point, check_in: 0 })
+  expect kept.calls[0].is_off_plan == is_off_plan and kept.answered() == 1
+}
+
+test "a call is refused with no whereabouts, too much fuel, or once the team is home" {
+  var kept = march_watch()
+  sound = Report { at: march(0, 11), point: the_bend(), liters: 240 }
+  expect kept.refusal(sound) is none
+  expect kept.refusal(Report { ..sound, liters: 241 }) == :too_much_fuel
+  expect kept.refusal(Report { ..sound, point: none, note: "?" }) == :no_whereabouts
+  expect kept.refusal(Report { ..sound, check_in: 0 }) == :wrong_check_in
+  expect kept.log(checking_in(march_trip(), 4, march(4, 13)))
+  expect not kept.log(sound) and kept.calls.size == 1
 }

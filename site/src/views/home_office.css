@@ -13,11 +13,6 @@
 header { display: flex; flex-wrap: wrap; align-items: start; justify-content: space-between; gap: 0.5rem }
 h1 { color: var(--tone); font-size: 1.9rem }
 hgroup p { color: inherit }
-.call { display: flex; flex-flow: row wrap; align-items: end; gap: 0.75rem; max-width: none }
-.call button { align-self: end }
-.call > label { flex: 1 1 18rem }
-.call fieldset { display: flex; flex: 1 1 100%; flex-flow: row wrap; gap: 0.35rem 1.5rem; min-width: 0; overflow-wrap: anywhere }
-.call fieldset small { flex-basis: 100%; color: var(--muted-foreground) }
 .calls { display: grid; gap: 0.35rem; margin: 0; padding: 0; list-style: none; outline: none }
 .calls:empty { display: none }
 .calls li { display: flex; align-items: center; gap: 0.5rem; margin: 0; overflow-wrap: anywhere }

@@ -3,15 +3,11 @@
 import icons { Icon }
 import ../desk
 import ../office
-import ../rules/names { is_named }
-import ../rules/nights { CheckIn }
-import ../rules/plan { Plan }
 import ../rules/review { Review }
 import ../rules/search { search_for }
-import ../rules/watch {
-  Status, Watch, answerable, due_at, earliest_call_minutes, minutes_into, overdue_at,
-}
+import ../rules/watch { Status, Watch, due_at, minutes_into, overdue_at }
 import ../words { date_and_clock, span }
+import ./call_form { CallForm }
 import ./river_map { RiverMap }
 import ./search_sheet { Directions, SearchSheet }
 
@@ -47,14 +43,8 @@ view WatchPanel(watch: Watch, review: Review, status: Status) {
       </div>
       <Directions plan={plan} review={review} area={area} now={now}/>
     }
-    if answerable(review.check_ins, watch.answered(), now) is some(day) {
-      check_in = review.check_ins[day]
-      camp = plan.river.name(check_in.place)
-      <CallForm key={(day, camp, watch.calls.size)} plan={plan} check_in={check_in}/>
-    } else if status != :home {
-      <p class="muted">
-        "A call can be logged from {span(earliest_call_minutes)} before it's due. Keep this page open, or work from the printed sheet."
-      </p>
+    if status != :home {
+      <CallForm key={plan} watch={watch} review={review}/>
     }
     <CallLog watch={watch}/>
   </section>
@@ -92,68 +82,21 @@ view Headline(watch: Watch, review: Review, status: Status, now: Int) {
   </hgroup>
 }
 
-type Whereabouts = as_planned | elsewhere
-
-view CallForm(plan: Plan, check_in: CheckIn) {
-  // Neither is chosen to begin with, so that nobody is taken to have arrived without being asked.
-  var whereabouts: Whereabouts? = none
-  var note = ""
-  live is_off_plan = @whereabouts == :elsewhere
-  live is_complete = @whereabouts is not none and (is_named(@note) or not @is_off_plan)
-
-  place = plan.river.name(check_in.place)
-  is_last = check_in.day + 1 == plan.days.size
-
-  <form class="call" on.submit={office.log_call(check_in.day, @note, @is_off_plan)}>
-    <fieldset>
-      <legend>"Where is the team?"</legend>
-      <label>
-        <input
-          type="radio"
-          name="whereabouts"
-          checked={@whereabouts == :as_planned}
-          on.change={@whereabouts = :as_planned}
-        />
-        "At {place}"
-      </label>
-      <label>
-        <input
-          type="radio"
-          name="whereabouts"
-          checked={@is_off_plan}
-          on.change={@whereabouts = :elsewhere}
-        />
-        "Somewhere else"
-      </label>
-      <small>
-        if is_last {
-          "Until it's at {place}, it can still fall overdue. For another night away, file an amended plan."
-        } else {
-          "If it's still on its way, don't log this call. Have it call again once it has stopped for the night."
-        }
-      </small>
-    </fieldset>
-    <label>
-      if @is_off_plan { "Where it is, and anything that it said" } else { "Anything that it said" }
-      <input value={edit @note}/>
-    </label>
-    <button class="primary" disabled={not @is_complete}>
-      <Icon name={icons.phone_incoming}/>"Log day {check_in.day + 1}'s check-in"
-    </button>
-  </form>
-}
-
 view CallLog(watch: Watch) {
   plan = watch.filed.plan
 
   <ol class="calls" tabindex="-1">
     for i, call in reverse watch.calls key i {
       <li>
-        <Icon name={icons.check}/>
+        <Icon name={if call.is_check_in { icons.check } else { icons.phone_incoming }}/>
         <span>
-          <strong>"Day {call.day + 1}"</strong>
+          <strong>
+            if call.is_check_in { "Day {call.day + 1}" } else { "Not a check-in" }
+          </strong>
           ", heard {date_and_clock(plan, 0, minutes_into(plan, call.at))}"
-          if call.is_off_plan { ", away from the planned place" }
+          if call.point is some(point) { ", from {words.point(point)}" }
+          if call.is_check_in and call.is_off_plan { ", away from the planned place" }
+          if call.liters is some(aboard) { ", with {words.liters(aboard)}" }
           if not call.note.is_empty() { ": {call.note}" }
         </span>
         if i + 1 == watch.calls.size {
@@ -177,7 +120,7 @@ pub view Alarm() {
       <span>
         if office.watch is some(watch)
             and day + 1 == watch.filed.plan.days.size
-            and watch.calls.last()?.day == day {
+            and watch.calls.any(call => call.is_check_in and call.day == day) {
           "The team has called, but isn't back at the base, and is overdue."
         } else {
           "The team missed day {day + 1}'s check-in, and is overdue."

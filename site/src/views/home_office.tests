@@ -1,7 +1,10 @@
 import json
 import test_tabs { BrowserTab, css, open_tab, wait }
 import time
-import ../driving { enter, open_with }
+import ../driving {
+  enter, filed, headline, is_alarmed, log_from, log_from_elsewhere, open_with, reopened_at,
+  where_field,
+}
 import ../rules/fixtures { march_trip, small_trip }
 import ../rules/generated { trip_numbered }
 import ../rules/plan { Plan, clock_at }
@@ -11,37 +14,6 @@ with test_tabs
 
 // Check-ins are due at 18:00 on the plan's clock, and are overdue from 20:00.
 fn tomorrows_trip() -> Plan { Plan { ..small_trip(), start: time.date(Clock.now() + 24h) } }
-
-fn filed(trip: Plan) -> BrowserTab {
-  tab = open_with(trip)
-  tab.click("File this plan")
-  tab
-}
-
-// The page is closed meanwhile, as it might be overnight. The wait is rounded down to a whole
-// millisecond, so it takes one more to reach the minute.
-fn reopened_at(tab: BrowserTab, trip: Plan, day: Size, hour: Int, minute: Int) -> BrowserTab {
-  tab.close()
-  wait(trip.moment(day, hour * 60 + minute) - Clock.now() + 1ms)
-  again = open_tab("/")
-  again.click("Home office")
-  again
-}
-
-fn headline(tab: BrowserTab) -> Text { tab.texts(css(".watch h1")).join("") }
-
-fn is_alarmed(tab: BrowserTab) -> Bool { tab.count(css(".alarm")) == 1 }
-
-fn log_from(tab: BrowserTab, day: Int, place: Str) {
-  tab.click("At {place}")
-  tab.click("Log day {day}'s check-in")
-}
-
-fn log_from_elsewhere(tab: BrowserTab, day: Int, whereabouts: Str) {
-  tab.click("Somewhere else")
-  tab.type("Where it is, and anything that it said", whereabouts)
-  tab.click("Log day {day}'s check-in")
-}
 
 test "a plan that fails can't be filed" {
   tab = open_with(Plan { ..small_trip(), starting_fuel: 115 })
@@ -70,10 +42,10 @@ test "an open page goes from waiting to due to overdue, and says so on every scr
 test "a call in the morning can't stand for the evening's" {
   trip = tomorrows_trip()
   tab = reopened_at(filed(trip), trip, 0, 15, 59)
-  expect not tab.is_visible("Log day 1's check-in")
+  expect not tab.is_visible("Is this day 1's check-in?")
   wait(70s)
   log_from(tab, 1, "Plot")
-  expect headline(tab) == "Next check-in in 26 h" and tab.count(css(".call")) == 0
+  expect headline(tab) == "Next check-in in 26 h" and tab.count(css(".call fieldset")) == 0
 }
 
 test "after two silent days the search starts at the last camp heard from, and one call ends it" {
@@ -81,7 +53,7 @@ test "after two silent days the search starts at the last camp heard from, and o
   first_night = reopened_at(filed(trip), trip, 0, 18, 5)
   first_night.type("Anything that it said", "All well")
   log_from(first_night, 1, "Plot")
-  expect first_night.texts(css(".calls span"))[0].ends_with(", 18:05: All well")
+  expect first_night.texts(css(".calls span"))[0].ends_with(", 18:05, from Plot: All well")
 
   tab = reopened_at(first_night, trip, 2, 21, 0)
   expect tab.is_visible("The team missed day 2's check-in, and is overdue.")
@@ -106,7 +78,7 @@ test "a team that rings from the river on its last day is missed if it doesn't g
   expect night.is_visible("The team has called, but isn't back at the base, and is overdue.")
   expect night.texts(css(".calls span"))[0]
     .ends_with("20:00, away from the planned place: Paddling")
-  expect night.is_disabled("Log day 3's check-in")
+  expect night.is_disabled("Log the call")
   log_from(night, 3, "Base")
   night.reload()
   night.click("Home office")
@@ -116,10 +88,11 @@ test "a team that rings from the river on its last day is missed if it doesn't g
 test "a call can't be logged until it's known where it came from" {
   trip = tomorrows_trip()
   tab = reopened_at(filed(trip), trip, 0, 18, 0)
+  tab.click("Yes")
   tab.type("Anything that it said", " ")
   tab.press("enter")
   expect tab.is_disabled("Log day 1's check-in") and tab.count(css(".calls li")) == 0
-  tab.click("Somewhere else")
+  tab.type(where_field, "Somewhere else")
   expect tab.is_disabled("Log day 1's check-in")
   log_from_elsewhere(tab, 1, "Village")
   expect headline(tab) == "Next check-in in 24 h"
@@ -177,7 +150,7 @@ test "two people who log the same call make one entry" {
   second = open_tab("/")
   second.click("Home office")
   log_from(first, 1, "Plot")
-  expect second.count(css(".calls li")) == 1 and second.count(css(".call")) == 0
+  expect second.count(css(".calls li")) == 1 and second.count(css(".call fieldset")) == 0
 }
 
 test "editing the form doesn't change what was filed, until it's filed again" {
@@ -214,7 +187,8 @@ test "a day that's added in mid-trip starts no search, and the calls are kept" {
     tab.click("Home office")
   }
 
-  expect tab.texts(css(".calls span")) == ["Day 2, heard Tue 2 Mar, 19:00"] and not is_alarmed(tab)
+  expect tab.texts(css(".calls span")) == ["Day 2, heard Tue 2 Mar, 19:00, from Plot"]
+    and not is_alarmed(tab)
   expect headline(tab) == "Next check-in in 10 h" and tab.count(css(".entry")) == 6
   expect tab.is_visible("Marta expects a call from Plot on Wed 3 Mar, 19:00 UTC−4.")
 
@@ -257,11 +231,12 @@ test "it can amend it if that call came from somewhere else" {
 
 test "a team that was said to be at one camp isn't logged at another, after an amendment" {
   tab = reopened_at(filed(march_trip()), march_trip(), 1, 19, 0)
-  tab.click("At Plot")
+  tab.type(where_field, "At Plot")
+  tab.click("Yes")
   other = open_tab("/")
   file_a_day_later(other)
   other.click("Amend")
-  expect not tab.is_checked("At Village") and tab.is_disabled("Log day 2's check-in")
+  expect tab.value(where_field) == "" and tab.is_disabled("Log the call")
 }
 
 test "the question says what else stops an amendment" {
@@ -315,9 +290,9 @@ test "a late team's calls are kept when it's given another night, and that night
   expect headline(noon) == "Next check-in in 7 h"
 
   tab = reopened_at(noon, trip, 4, 16, 59)
-  expect not tab.is_visible("Log day 5's check-in")
+  expect not tab.is_visible("Is this day 5's check-in?")
   wait(70s)
-  expect tab.is_visible("Log day 5's check-in")
+  expect tab.is_visible("Is this day 5's check-in?")
   night = reopened_at(tab, trip, 4, 20, 59)
   expect not is_alarmed(night)
   wait(70s)

@@ -2,11 +2,12 @@
 import icons { Icon }
 import ../rules/nights { CheckIn }
 import ../rules/plan { Plan }
+import ../rules/points { locate }
 import ../rules/review { Review }
 import ../rules/river { Place }
 import ../rules/search { Search, drift_km, search }
 import ../rules/voyage { Leg }
-import ../rules/watch { minutes_into, overdue_at }
+import ../rules/watch { Call, minutes_into, overdue_at }
 import ../words { clock, date_and_clock }
 import ./document { Document, Particulars }
 import ./river_map { RiverMap }
@@ -18,7 +19,7 @@ pub view SearchSheet(plan: Plan, review: Review) {
     <p>
       "When a check-in is missed, keep calling the team. At the overdue time, start the search. "
       "If several are missed in a row, begin with the first of them. "
-      "If the team last called from somewhere other than its planned camp, begin there, and then search from the day on which it left the plan. "
+      "If the team last called from somewhere other than its planned camp, or between check-ins, begin there, and then search from the last planned camp at which it checked in. "
       "The last check-in only counts if the team is back at {plan.river.base_name}."
     </p>
     if review.check_ins.is_empty() { <p class="empty">"The plan has no days yet."</p> }
@@ -76,12 +77,7 @@ pub view Directions(plan: Plan, review: Review, area: Search, now: Int? = none) 
 
   <div class="directions">
     <ol>
-      if area.stray is some(call) {
-        <li class="begin">
-          <strong>"Begin where the team last called from"</strong>
-          <span>"{date_and_clock(plan, 0, minutes_into(plan, call.at))}: {call.note}"</span>
-        </li>
-      }
+      if area.stray is some(call) { <LatestCall plan={plan} call={call}/> }
       <li class.begin={area.stray is none}>
         if area.stray is none {
           <strong>"Begin at {start.name}"</strong>
@@ -113,6 +109,24 @@ pub view Directions(plan: Plan, review: Review, area: Search, now: Int? = none) 
       </p>
     }
   </div>
+}
+
+view LatestCall(plan: Plan, call: Call) {
+  heard = date_and_clock(plan, 0, minutes_into(plan, call.at))
+
+  <li class="begin">
+    if call.point is some(point) {
+      <strong>"Begin at {words.point(point)}"</strong>
+      <span>
+        "The team called from there on {heard}"
+        if not call.note.is_empty() { ": {call.note}" }
+      </span>
+      if locate(plan.river, point) is some(:at(place)) { <Signs place={plan.river.place(place)}/> }
+    } else {
+      <strong>"Begin where the team last called from"</strong>
+      <span>"{heard}: {call.note}"</span>
+    }
+  </li>
 }
 
 view Stretch(plan: Plan, leg: Leg) {

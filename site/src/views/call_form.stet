@@ -1,0 +1,155 @@
+// The form on which the office logs a call, at any hour.
+import icons { Icon }
+import ../office
+import ../rules/plan { Plan }
+import ../rules/points { CallPoint, is_at, point_along }
+import ../rules/review { Review }
+import ../rules/river { Hop, Liters, River }
+import ../rules/watch { Report, Watch, answerable, earliest_call_minutes, minutes_into }
+import ../words
+import ./parts { Measure }
+
+type Whereabouts = at(place: Size) | along(Hop) | elsewhere
+
+// Each leg is offered both ways, so that the office can enter the kilometers as it hears them.
+fn choices_on(river: River) -> List<Whereabouts> {
+  legs = List.filled_by(river.reaches.size, i => Hop { from: river.reaches[i].from, to: i + 1 })
+  List.filled_by(river.place_count(), place => Whereabouts.at(place))
+    + legs.flat_map(hop => [Whereabouts.along(hop), :along(hop.reversed())])
+    + [Whereabouts.elsewhere]
+}
+
+fn Whereabouts.label(self, river: River) -> Text {
+  match self {
+    :at(place) => "At {river.name(place)}"
+    :along(hop) => "Past {river.name(hop.from)} toward {river.name(hop.to)}"
+    :elsewhere => "Somewhere else"
+  }
+}
+
+fn Whereabouts.point(self, river: River, km: Int?) -> CallPoint? {
+  match self {
+    :at(place) => :at(river.name(place))
+    :along(hop) => point_along(river, hop, try km)
+    :elsewhere => none
+  }
+}
+
+// Whether the call is this day's check-in. It's asked again if another day's comes up meanwhile.
+data Answer { day: Size, is_check_in: Bool }
+
+// Nothing is chosen to begin with, so that nobody is taken to have arrived without being asked.
+data Draft {
+  choice: Size? = none,
+  km: Int? = none,
+  liters: Liters? = none,
+  answer: Answer? = none,
+  note: Text = "",
+}
+
+pub view CallForm(watch: Watch, review: Review) {
+  var draft = Draft {}
+  live plan = watch.filed.plan
+  live choices = choices_on(@plan.river)
+  live whereabouts = @draft.choice.map(index => @choices[index])
+  live point = if @whereabouts is some(chosen) {
+    chosen.point(@plan.river, @draft.km)
+  } else {
+    none
+  }
+
+  live open_day = answerable(review.check_ins, watch.answered(), minutes_into(@plan, office.now))
+  live report = Report {
+    at: office.now,
+    point: @point,
+    note: @draft.note.trim(),
+    liters: @draft.liters,
+    check_in: if @draft.answer?.is_check_in == true and @is_answered { @open_day } else { none },
+  }
+
+  live is_answered = @open_day is none or @draft.answer?.day == @open_day
+  live refusal = watch.refusal(@report)
+  live is_complete =
+    (@point is not none or @whereabouts == :elsewhere) and @is_answered and @refusal is none
+
+  fn submit() {
+    if office.log_call(Report { ..@report, at: Clock.now() }) { @draft = Draft {} }
+  }
+
+  <form class="call" on.submit={submit()}>
+    <div class="fields">
+      <label>
+        "Where is the team?"
+        <select value={edit @draft.choice}>
+          <option value="">"Choose…"</option>
+          for index, choice in @choices key index {
+            <option value={index}>{choice.label(@plan.river)}</option>
+          }
+        </select>
+      </label>
+      if @whereabouts is some(:along(hop)) {
+        <Measure label="How far past {@plan.river.name(hop.from)}" unit="km">
+          <input inputmode="numeric" value={edit @draft.km}/>
+        </Measure>
+      }
+      <Measure label="Fuel it will leave there with, if known" unit="L">
+        <input inputmode="numeric" value={edit @draft.liters}/>
+      </Measure>
+    </div>
+    if @whereabouts is some(:along(hop)) and @draft.km is not none and @point is none {
+      <p class="danger" role="alert">
+        "That leg is {@plan.river.reach_of(hop).km} km long, so that point isn't on it."
+      </p>
+    }
+    if @refusal == :too_much_fuel {
+      <p class="danger" role="alert">
+        "The containers only hold {words.liters(@plan.capacity())}."
+      </p>
+    }
+    if @open_day is some(day) {
+      camp = @plan.river.name(review.check_ins[day].place)
+      <CheckInQuestion day={day} answer={edit @draft.answer}>
+        if day + 1 == @plan.days.size {
+          "Until it's at {camp}, it can still fall overdue. For another night away, file an amended plan."
+        } else if not is_at(@point, camp) {
+          "It's due at {camp}. If it's still on its way, choose No, and have it call again once it has stopped for the night."
+        }
+      </CheckInQuestion>
+    }
+    <label>
+      if @whereabouts == :elsewhere {
+        "Where it is, and anything that it said"
+      } else {
+        "Anything that it said"
+      }
+      <input value={edit @draft.note}/>
+    </label>
+    <button class="primary" disabled={not @is_complete}>
+      <Icon name={icons.phone_incoming}/>
+      if @report.check_in is some(day) { "Log day {day + 1}'s check-in" } else { "Log the call" }
+    </button>
+    if @open_day is none {
+      <p class="muted">
+        "A check-in can be logged from {words.span(earliest_call_minutes)} before it's due. Keep this page open, or work from the printed sheet."
+      </p>
+    }
+  </form>
+}
+
+view CheckInQuestion(day: Size, edit answer: Answer?, children: view()) {
+  <fieldset>
+    <legend>"Is this day {day + 1}'s check-in?"</legend>
+    for is_check_in in [true, false] {
+      <label>
+        <input
+          type="radio"
+          name="is-check-in"
+          checked={@answer == Answer { day, is_check_in }}
+          on.change={@answer = Answer { day, is_check_in }}
+        />
+        if is_check_in { "Yes" } else { "No" }
+      </label>
+    }
+    <small>children()</small>
+  </fieldset>
+}
