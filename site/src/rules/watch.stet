@@ -25,6 +25,7 @@ pub data Call is Json {
   point: CallPoint? = none,
   liters: Liters? = none,
   is_check_in: Bool = true,
+  is_home_for_good: Bool = false,
 } where is_check_in or is_off_plan
 
 // What the office enters about a call. `check_in` has the day of the one that it's meant for.
@@ -34,6 +35,7 @@ pub data Report {
   note: Text = "",
   liters: Liters? = none,
   check_in: Size? = none,
+  is_home_for_good: Bool = false,
 }
 
 fn Call.is_for_last_day(self, plan: Plan) -> Bool { @was_due_home or @day + 1 == plan.days.size }
@@ -42,6 +44,7 @@ fn Call.is_for_last_day(self, plan: Plan) -> Bool { @was_due_home or @day + 1 ==
 // before it. But nobody expects a call after the last, so that one can only be answered from the
 // base.
 fn Call.answers(self, plan: Plan) -> Int {
+  if @is_home_for_good { return plan.days.size }
   if not @is_check_in or (@is_off_plan and @is_for_last_day(plan)) { @day } else { @day + 1 }
 }
 
@@ -91,11 +94,16 @@ pub fn Watch.answered(self) -> Int {
   if @calls.last() is some(call) { call.answers(@filed.plan) } else { 0 }
 }
 
-// A check-in is only let off by one for that day or a later one. The last is only let off from
-// the base, and adding days afterward doesn't change that.
+// A check-in is only let off by one for that day or a later one, or by the team's coming home. The
+// last is only let off from the base, and adding days afterward doesn't change that.
 spec fn lets_off(plan: Plan, call: Call, day: Int) -> Bool {
   was_last = day == plan.days.size - 1 or (day == call.day and call.was_due_home)
-  call.is_check_in and call.day >= day and not (was_last and call.is_off_plan)
+  call.is_home_for_good
+    or (call.is_check_in and call.day >= day and not (was_last and call.is_off_plan))
+}
+
+spec fn brings_home(plan: Plan, call: Call) -> Bool {
+  call.is_home_for_good or (call.day == plan.days.size - 1 and not call.is_off_plan)
 }
 
 // How many days, from the first, end at or before the last planned camp that the team called from.
@@ -156,9 +164,8 @@ pub fn Watch.status(self, now: Moment) -> Status {
       and every call in @calls { not lets_off(plan, call, day) }
   }
 
-  // The team is home just when it has called from the base on the last day.
-  claim (result == :home)
-    == any call in @calls { call.day == plan.days.size - 1 and not call.is_off_plan }
+  // The team is home just when it has made its last check-in from the base, or is home for good.
+  claim (result == :home) == any call in @calls { brings_home(plan, call) }
 
   // Whatever else has been heard, a team that isn't back is overdue once its trip is over.
   claim if result != :home
@@ -195,7 +202,7 @@ pub fn answerable(check_ins: [CheckIn], answered: Size, now: Int) -> Size? {
   if latest >= answered { latest } else { none }
 }
 
-pub type Refusal = team_is_home | no_whereabouts | too_much_fuel | wrong_check_in
+pub type Refusal = team_is_home | no_whereabouts | too_much_fuel | not_at_base | wrong_check_in
 
 // Why a call can't be logged, or none if it can.
 pub fn Watch.refusal(self, report: Report) -> Refusal? {
@@ -205,6 +212,10 @@ pub fn Watch.refusal(self, report: Report) -> Refusal? {
   if @answered() == plan.days.size { return :team_is_home }
   if report.liters is some(liters) and liters > plan.capacity() { return :too_much_fuel }
   if report.point is none and not is_named(report.note) { return :no_whereabouts }
+  if report.is_home_for_good and not is_at(report.point, plan.river.base_name) {
+    return :not_at_base
+  }
+
   day = report.check_in else return none
   latest = answerable(check_ins(plan), @answered(), minutes_into(plan, report.at))
   if latest == day { none } else { :wrong_check_in }
@@ -216,6 +227,7 @@ spec fn can_log(watch: Watch, report: Report) -> Bool {
   watch.answered() < plan.days.size
     and (report.point is not none or is_named(report.note))
     and (report.liters else 0) <= plan.capacity()
+    and (is_at(report.point, plan.river.base_name) or not report.is_home_for_good)
     and if report.check_in is some(day) {
       day >= watch.answered()
         and is_latest_to_come(check_ins(plan), day, minutes_into(plan, report.at))
@@ -233,8 +245,8 @@ pub fn Watch.log(edit self, report: Report) -> Bool {
     @calls == old @calls
   }
 
-  // A call that isn't the check-in never delays or ends an alarm.
-  claim if report.check_in is none {
+  // A call that's neither the check-in nor a homecoming never delays or ends an alarm.
+  claim if report.check_in is none and not report.is_home_for_good {
     every now: Moment { @status(now) == (old self).status(now) }
   }
 
@@ -249,6 +261,7 @@ pub fn Watch.log(edit self, report: Report) -> Bool {
     point: report.point,
     liters: report.liters,
     is_check_in: report.check_in is not none,
+    is_home_for_good: report.is_home_for_good,
   })
 
   true
@@ -259,6 +272,7 @@ spec fn records(plan: Plan, call: Call, report: Report) -> Bool {
   (call.at, call.liters) == (report.at, report.liters)
     and call.point == report.point
     and call.note == report.note
+    and call.is_home_for_good == report.is_home_for_good
     and not call.was_due_home
     and report.check_in == (if call.is_check_in { some(call.day) } else { none })
     and call.day < plan.days.size

@@ -174,3 +174,15 @@ test "a call is refused with no whereabouts, too much fuel, or once the team is 
   expect kept.log(checking_in(march_trip(), 4, march(4, 13)))
   expect not kept.log(sound) and kept.calls.size == 1
 }
+
+test "only a team that's at the base can be home for good, and that lets off every check-in" {
+  var kept = march_watch()
+  (at, check_in) = each<(Moment, Size?)>((march(0, 9), none), (march(1, 19), 1))
+  homecoming = Report { at, point: :at("Base"), note: "Back", check_in, is_home_for_good: true }
+  for point in [some(the_bend()), CallPoint.at("Village"), none] {
+    expect kept.refusal(Report { ..homecoming, point }) == :not_at_base
+  }
+
+  expect kept.log(homecoming) and json.decode<Watch>(json.encode(kept)) == kept
+  expect kept.status(march(900, 0)) == :home and kept.amended(kept.filed) is none
+}

@@ -44,6 +44,7 @@ data Draft {
   km: Int? = none,
   liters: Liters? = none,
   answer: Answer? = none,
+  is_home_for_good: Bool = false,
   note: Text = "",
 }
 
@@ -59,15 +60,20 @@ pub view CallForm(watch: Watch, review: Review) {
   }
 
   live open_day = answerable(review.check_ins, watch.answered(), minutes_into(@plan, office.now))
+  live is_answered = @open_day is none or @draft.answer?.day == @open_day
+  live check_in = if @is_answered and @draft.answer?.is_check_in == true { @open_day } else { none }
+
+  // The last check-in from the base brings the team home by itself.
+  live can_be_home_early = is_at(@point, @plan.river.base_name) and @check_in != @plan.days.size - 1
   live report = Report {
     at: office.now,
     point: @point,
     note: @draft.note.trim(),
     liters: @draft.liters,
-    check_in: if @draft.answer?.is_check_in == true and @is_answered { @open_day } else { none },
+    check_in: @check_in,
+    is_home_for_good: @can_be_home_early and @draft.is_home_for_good,
   }
 
-  live is_answered = @open_day is none or @draft.answer?.day == @open_day
   live refusal = watch.refusal(@report)
   live is_complete =
     (@point is not none or @whereabouts == :elsewhere) and @is_answered and @refusal is none
@@ -111,10 +117,15 @@ pub view CallForm(watch: Watch, review: Review) {
       <CheckInQuestion day={day} answer={edit @draft.answer}>
         if day + 1 == @plan.days.size {
           "Until it's at {camp}, it can still fall overdue. For another night away, file an amended plan."
-        } else if not is_at(@point, camp) {
+        } else if not is_at(@point, camp) and not @report.is_home_for_good {
           "It's due at {camp}. If it's still on its way, choose No, and have it call again once it has stopped for the night."
         }
       </CheckInQuestion>
+    }
+    if @can_be_home_early {
+      <label class="tick">
+        <input type="checkbox" checked={edit @draft.is_home_for_good}/>"It's home for good"
+      </label>
     }
     <label>
       if @whereabouts == :elsewhere {
@@ -126,7 +137,7 @@ pub view CallForm(watch: Watch, review: Review) {
     </label>
     <button class="primary" disabled={not @is_complete}>
       <Icon name={icons.phone_incoming}/>
-      if @report.check_in is some(day) { "Log day {day + 1}'s check-in" } else { "Log the call" }
+      if @check_in is some(day) { "Log day {day + 1}'s check-in" } else { "Log the call" }
     </button>
     if @open_day is none {
       <p class="muted">

@@ -107,6 +107,49 @@ test "an earlier call doesn't pass for the last day's check-in, in the alarm's w
   expect in_march(thursday, 4, 15).is_visible("The team missed day 5's check-in, and is overdue.")
 }
 
+// Day 3's check-in came from Plot, and at 16:00 on Thursday the team says that it's at Base.
+fn at_base_early() -> BrowserTab {
+  wednesday = in_march(filed(march_trip()), 2, 19)
+  log_from(wednesday, 3, "Plot")
+  tab = in_march(wednesday, 3, 16)
+  tab.type(where_field, "At Base")
+  tab
+}
+
+test "a team that's home for good isn't missed, unless that call is taken back" {
+  thursday = at_base_early()
+  for step in ["It's home for good", "Log the call"] { thursday.click(step) }
+  expect call_log(thursday)[0] == "Not a check-in, heard Thu 4 Mar, 16:00, from Base, home for good"
+  expect thursday.is_visible("It has called from Base, and is home for good.")
+
+  tab = in_march(thursday, 4, 16)
+  expect headline(tab) == "The team is home"
+    and not is_alarmed(tab)
+    and tab.count(css(".call")) == 0
+  for step in ["Take back", "Take it back"] { tab.click(step) }
+  expect is_alarmed(tab)
+  expect tab.has_text(css(".watch hgroup"), "overdue since Thu 4 Mar, 21:00")
+}
+
+test "a team that only calls from the base is still missed, and is looked for there" {
+  thursday = at_base_early()
+  thursday.click("Log the call")
+  tab = in_march(thursday, 3, 20, 59)
+  expect not is_alarmed(tab)
+  wait(70s)
+  expect is_alarmed(tab) and search_route(tab) == ["Begin at Base", "Plot", "Village"]
+  expect tab.texts(css(".watch .begin small")) == ["3.3540° S, 64.7110° W"]
+}
+
+test "home for good is dropped when the team turns out not to be at the base" {
+  tab = at_base_early()
+  tab.click("It's home for good")
+  tab.type(where_field, "At Village")
+  expect not tab.is_visible("It's home for good")
+  tab.click("Log the call")
+  expect headline(tab) == "Next check-in in 3 h" and call_log(tab).size == 2
+}
+
 // The page saved this before a call had a point. Day 2's came from somewhere else.
 const stray_watch: [u8] = embed "../rules/samples/stray_watch.json"
 

@@ -76,7 +76,11 @@ view Headline(watch: Watch, review: Review, status: Status, now: Int) {
       }
       :home => {
         <h1>"The team is home"</h1>
-        <p>"It has made its last check-in, from {plan.river.base_name}."</p>
+        if watch.calls.last()?.is_home_for_good == true {
+          <p>"It has called from {plan.river.base_name}, and is home for good."</p>
+        } else {
+          <p>"It has made its last check-in, from {plan.river.base_name}."</p>
+        }
       }
     }
   </hgroup>
@@ -97,6 +101,7 @@ view CallLog(watch: Watch) {
           if call.point is some(point) { ", from {words.point(point)}" }
           if call.is_check_in and call.is_off_plan { ", away from the planned place" }
           if call.liters is some(aboard) { ", with {words.liters(aboard)}" }
+          if call.is_home_for_good { ", home for good" }
           if not call.note.is_empty() { ": {call.note}" }
         </span>
         if i + 1 == watch.calls.size {
