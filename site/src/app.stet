@@ -5,11 +5,15 @@ import widgets/tabs
 import widgets/toasts
 import widgets/tooltips
 import ./desk { Screen }
+import ./rules/watch { Watch }
 import ./views/filing_dialog { FilingDialog }
 import ./views/home_office { Alarm, HomeOffice }
 import ./views/plan_menu { PlanMenu }
 import ./views/planner { Planner }
 import ./views/trip_plan { TripPlan }
+
+// Whichever screen does it, a call for help is only stood down after a yes.
+claim before Watch.stand_down { dialog.confirm returned true }
 
 view Page() {
   <div class="shell" id="top">

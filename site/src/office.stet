@@ -32,6 +32,7 @@ pub live is_unreadable = @saved.is_unreadable
 pub live is_draft_filed = @watch?.filed.plan == desk.plan
 pub live checked = @watch.map(it => review(it.filed.plan))
 
+pub live call_for_help = if @watch is some(kept) { kept.call_for_help() } else { none }
 pub live status: Status? = @watch.map(it => it.status(@now))
 
 task carry_over { earlier_saves.carry_over("watch") }
@@ -66,7 +67,16 @@ pub action file_draft() {
 fn why_replace(kept: Watch, plan: Plan) -> Text {
   title = words.title(kept.filed.plan)
   reasons = obstacles(kept, plan).map(words.obstacle).join(", and ")
-  "The home office has “{title}” on file. It can't be amended, since {reasons}. That plan and its log of calls will be replaced."
+  "The home office has “{title}” on file. It can't be amended, since {reasons}. That plan and its log of calls will be replaced.{help_warning(kept)}"
+}
+
+// It follows any other sentence about erasing this watch.
+pub fn help_warning(kept: Watch) -> Str {
+  if kept.needs_help() {
+    " The team has called for help, and erasing the log ends that alarm."
+  } else {
+    ""
+  }
 }
 
 pub type Answer = amend | replace | cancel
@@ -98,7 +108,12 @@ pub action take_back_last_call() {
 
   var shortened = copy (@watch else return)
   shortened.take_back_last_call()
-  detail = "Its time, and what was noted from it, will be erased."
+  detail = if @call_for_help is not none and not shortened.needs_help() {
+    "It's a call for help. It will be erased, and that ends its alarm."
+  } else {
+    "Its time, and what was noted from it, will be erased."
+  }
+
   _ = await overwrite(shortened, "Take back the last call?", detail, "Take it back")
 }
 
@@ -111,7 +126,28 @@ pub action end_watch() {
     "Do this only if the team is back or the trip is off. Nobody will be told of a missed check-in."
   }
 
-  _ = await overwrite(none, "End the watch?", detail, "End it")
+  warning = help_warning(@watch else return)
+  _ = await overwrite(none, "End the watch?", "{detail}{warning}", "End it")
+}
+
+// A yes is for the calls that had been logged when it was asked, and not for one that comes later.
+pub action stand_down() {
+  skip if running
+
+  seen = copy (@watch else return)
+  detail = "Do this only if the team no longer needs help. Its check-ins are still expected."
+  if not await dialog.confirm(
+    "Stand down the call for help?",
+    detail: detail,
+    accept: "Stand it down",
+    is_destructive: true,
+  ) {
+    return
+  }
+
+  var calm = copy seen
+  calm.stand_down(Clock.now())
+  _ = store(seen, calm)
 }
 
 // Asks first, if there's anything to lose, and returns whether it went ahead.

@@ -6,6 +6,7 @@ import ./rules/plan { Contact, Plan }
 import ./rules/points { CallPoint }
 import ./rules/sun { Position }
 import ./rules/voyage { Run }
+import ./rules/watch { minutes_into }
 
 const weekdays: List<Text> = ["Mon", "Tue", "Wed", "Thu", "Fri", "Sat", "Sun"]
 
@@ -32,6 +33,8 @@ pub fn date(day: time.Date) -> Text {
 pub fn date_and_clock(plan: Plan, day: Size, minute: Int) -> Text {
   "{date(plan.date_of(day + minute.floor_div(1440)))}, {clock(minute.floor_mod(1440))}"
 }
+
+pub fn moment(plan: Plan, at: Moment) -> Text { date_and_clock(plan, 0, minutes_into(plan, at)) }
 
 pub fn zone(plan: Plan) -> Text { "UTC−{plan.zone.hours_behind_utc}" }
 

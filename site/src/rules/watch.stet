@@ -26,6 +26,8 @@ pub data Call is Json {
   liters: Liters? = none,
   is_check_in: Bool = true,
   is_home_for_good: Bool = false,
+  needs_help: Bool = false,
+  stood_down: Moment? = none,
 } where is_check_in or is_off_plan
 
 // What the office enters about a call. `check_in` has the day of the one that it's meant for.
@@ -34,6 +36,7 @@ pub data Report {
   point: CallPoint? = none,
   note: Text = "",
   liters: Liters? = none,
+  needs_help: Bool = false,
   check_in: Size? = none,
   is_home_for_good: Bool = false,
 }
@@ -250,6 +253,10 @@ pub fn Watch.log(edit self, report: Report) -> Bool {
     every now: Moment { @status(now) == (old self).status(now) }
   }
 
+  // A call for help always raises the alarm, and no call ends that unless it brings the team home.
+  claim if result and report.needs_help { @needs_help() }
+  claim if old @needs_help() and @answered() < plan.days.size { @needs_help() }
+
   if @refusal(report) is not none { return false }
   day = report.check_in else @answered()
   camp = @filed.plan.river.name(check_ins(@filed.plan)[day].place)
@@ -262,6 +269,7 @@ pub fn Watch.log(edit self, report: Report) -> Bool {
     liters: report.liters,
     is_check_in: report.check_in is not none,
     is_home_for_good: report.is_home_for_good,
+    needs_help: report.needs_help,
   })
 
   true
@@ -273,6 +281,8 @@ spec fn records(plan: Plan, call: Call, report: Report) -> Bool {
     and call.point == report.point
     and call.note == report.note
     and call.is_home_for_good == report.is_home_for_good
+    and call.needs_help == report.needs_help
+    and call.stood_down is none
     and not call.was_due_home
     and report.check_in == (if call.is_check_in { some(call.day) } else { none })
     and call.day < plan.days.size
@@ -302,6 +312,8 @@ pub fn Watch.amended(self, filed: Filed) -> Watch? {
     }
   }
 
+  claim if result is some(after) { after.needs_help() == @needs_help() }
+
   if not obstacles(self, filed.plan).is_empty() { return none }
   calls = @calls.map(call => Call { ..call, was_due_home: call.is_for_last_day(@filed.plan) })
   Watch { filed, calls }
@@ -311,5 +323,54 @@ pub fn Watch.take_back_last_call(edit self) {
   claim identical(@filed, old @filed)
   claim @calls == (old @calls)[..max(0, old @calls.size - 1)]
 
+  // Taking back one call doesn't end another's call for help.
+  claim if any call in @calls { call.needs_help and call.stood_down is none } { @needs_help() }
+
   _ = @calls.pop()
+}
+
+fn Call.is_asking_for_help(self) -> Bool { @needs_help and @stood_down is none }
+
+// The latest call for help whose alarm is still up.
+pub fn Watch.call_for_help(self) -> Call? {
+  claim if result is some(call) { @calls.has(call) and call.needs_help }
+
+  is_home = @answered() == @filed.plan.days.size
+  first = if is_home { @calls.size - 1 } else { 0 }
+  @calls[first..].last_where(call => call.is_asking_for_help())
+}
+
+pub fn Watch.needs_help(self) -> Bool {
+  // The alarm is up just when a call for help hasn't been stood down, and no later call has brought
+  // the team home.
+  claim result == any i, call in @calls {
+    call.needs_help
+      and call.stood_down is none
+      and every later in @calls[i + 1..] { not brings_home(@filed.plan, later) }
+  }
+
+  @call_for_help() is not none
+}
+
+pub fn Watch.stand_down(edit self, at: Moment) {
+  claim identical(@filed, old @filed) and not @needs_help()
+
+  // It's logged against each call that it ends, and nothing else changes.
+  claim @calls.size == old @calls.size and every i, was in old @calls {
+    @calls[i]
+      == if was.needs_help and was.stood_down is none {
+        Call { ..was, stood_down: at }
+      } else {
+        was
+      }
+  }
+
+  // A team that's overdue stays overdue.
+  claim every now: Moment { @status(now) == (old self).status(now) }
+
+  @calls = @calls.map(call => if call.is_asking_for_help() {
+    Call { ..call, stood_down: at }
+  } else {
+    call
+  })
 }

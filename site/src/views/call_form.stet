@@ -43,6 +43,7 @@ data Draft {
   choice: Size? = none,
   km: Int? = none,
   liters: Liters? = none,
+  needs_help: Bool = false,
   answer: Answer? = none,
   is_home_for_good: Bool = false,
   note: Text = "",
@@ -70,6 +71,7 @@ pub view CallForm(watch: Watch, review: Review) {
     point: @point,
     note: @draft.note.trim(),
     liters: @draft.liters,
+    needs_help: @draft.needs_help,
     check_in: @check_in,
     is_home_for_good: @can_be_home_early and @draft.is_home_for_good,
   }
@@ -112,6 +114,9 @@ pub view CallForm(watch: Watch, review: Review) {
         "The containers only hold {words.liters(@plan.capacity())}."
       </p>
     }
+    <label class="tick">
+      <input type="checkbox" checked={edit @draft.needs_help}/>"It needs help"
+    </label>
     if @open_day is some(day) {
       camp = @plan.river.name(review.check_ins[day].place)
       <CheckInQuestion day={day} answer={edit @draft.answer}>

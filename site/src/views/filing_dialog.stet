@@ -15,7 +15,10 @@ pub view FilingDialog() {
       <strong>"Amend"</strong>
       " it if this is the same trip. Its calls are kept, and the alarm follows the new plan."
     </p>
-    <p><strong>"Replace"</strong>" it to start a new watch. Its log of calls will be erased."</p>
+    <p>
+      <strong>"Replace"</strong>
+      " it to start a new watch. Its log of calls will be erased.{office.help_warning(choice.seen)}"
+    </p>
     <footer>
       <button on.click={choose(:cancel)}>"Cancel"</button>
       <button class="danger" on.click={choose(:replace)}>"Replace"</button>

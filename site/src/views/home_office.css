@@ -9,9 +9,11 @@
 }
 
 .watch.late { --tone: var(--doubt) }
-.watch.overdue { --tone: var(--bad) }
+.watch.overdue, .watch.help { --tone: var(--bad) }
 header { display: flex; flex-wrap: wrap; align-items: start; justify-content: space-between; gap: 0.5rem }
 h1 { color: var(--tone); font-size: 1.9rem }
+header + header h1 { color: inherit; font-size: 1.25rem }
+hgroup { flex: 1 1 16rem; min-width: 0; overflow-wrap: anywhere }
 hgroup p { color: inherit }
 .calls { display: grid; gap: 0.35rem; margin: 0; padding: 0; list-style: none; outline: none }
 .calls:empty { display: none }

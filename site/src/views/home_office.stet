@@ -3,9 +3,10 @@
 import icons { Icon }
 import ../desk
 import ../office
+import ../rules/plan { Plan }
 import ../rules/review { Review }
 import ../rules/search { search_for }
-import ../rules/watch { Status, Watch, due_at, minutes_into, overdue_at }
+import ../rules/watch { Call, Status, Watch, due_at, minutes_into, overdue_at }
 import ../words { date_and_clock, span }
 import ./call_form { CallForm }
 import ./river_map { RiverMap }
@@ -31,12 +32,14 @@ view WatchPanel(watch: Watch, review: Review, status: Status) {
     class="panel watch screen-only"
     class.late={status is :late(_)}
     class.overdue={status is :overdue(_)}
+    class.help={office.call_for_help is not none}
   >
+    if office.call_for_help is some(call) { <HelpHeadline plan={plan} call={call}/> }
     <header>
       <Headline watch={watch} review={review} status={status} now={now}/>
       <button class="ghost small" on.click={office.end_watch()}>"End the watch"</button>
     </header>
-    if status is :overdue(_) {
+    if status is :overdue(_) or (office.call_for_help is not none and status != :home) {
       area = search_for(watch, review, now)
       <div class="forest">
         <RiverMap plan={plan} review={review} search={copy area}/>
@@ -48,6 +51,20 @@ view WatchPanel(watch: Watch, review: Review, status: Status) {
     }
     <CallLog watch={watch}/>
   </section>
+}
+
+view HelpHeadline(plan: Plan, call: Call) {
+  <header>
+    <hgroup>
+      <h1>"The team needs help"</h1>
+      <p>
+        "It called for help on {words.moment(plan, call.at)} {words.zone(plan)}"
+        if call.point is some(point) { ", from {words.point(point)}" }
+        if call.note.is_empty() { "." } else { ": {call.note}" }
+      </p>
+    </hgroup>
+    <button on.click={office.stand_down()}>"Stand down"</button>
+  </header>
 }
 
 view Headline(watch: Watch, review: Review, status: Status, now: Int) {
@@ -97,11 +114,13 @@ view CallLog(watch: Watch) {
           <strong>
             if call.is_check_in { "Day {call.day + 1}" } else { "Not a check-in" }
           </strong>
-          ", heard {date_and_clock(plan, 0, minutes_into(plan, call.at))}"
+          ", heard {words.moment(plan, call.at)}"
           if call.point is some(point) { ", from {words.point(point)}" }
           if call.is_check_in and call.is_off_plan { ", away from the planned place" }
           if call.liters is some(aboard) { ", with {words.liters(aboard)}" }
           if call.is_home_for_good { ", home for good" }
+          if call.needs_help { ", " <strong class="danger">"needs help"</strong> }
+          if call.stood_down is some(at) { " (stood down {words.moment(plan, at)})" }
           if not call.note.is_empty() { ": {call.note}" }
         </span>
         if i + 1 == watch.calls.size {
@@ -119,21 +138,26 @@ pub view Alarm() {
       "The filed plan couldn't be read, so nobody is being watched. File it again."
     </p>
   }
+  if office.call_for_help is not none { <Siren>"The team has called for help."</Siren> }
   if office.status is some(:overdue(day)) {
-    <p class="alarm screen-only" role="alert">
-      <Icon name={icons.siren}/>
-      <span>
-        if office.watch is some(watch)
-            and day + 1 == watch.filed.plan.days.size
-            and watch.calls.any(call => call.is_check_in and call.day == day) {
-          "The team has called, but isn't back at the base, and is overdue."
-        } else {
-          "The team missed day {day + 1}'s check-in, and is overdue."
-        }
-      </span>
-      if desk.screen != :office {
-        <button class="small" on.click={desk.show(:office)}>"Where to look"</button>
+    <Siren>
+      if office.watch is some(watch)
+          and day + 1 == watch.filed.plan.days.size
+          and watch.calls.any(call => call.is_check_in and call.day == day) {
+        "The team has called, but isn't back at the base, and is overdue."
+      } else {
+        "The team missed day {day + 1}'s check-in, and is overdue."
       }
-    </p>
+    </Siren>
   }
+}
+
+view Siren(children: view()) {
+  <p class="alarm screen-only" role="alert">
+    <Icon name={icons.siren}/>
+    <span>children()</span>
+    if desk.screen != :office {
+      <button class="small" on.click={desk.show(:office)}>"Where to look"</button>
+    }
+  </p>
 }

@@ -7,7 +7,7 @@ import ../rules/review { Review }
 import ../rules/river { Place }
 import ../rules/search { Search, drift_km, search }
 import ../rules/voyage { Leg }
-import ../rules/watch { Call, minutes_into, overdue_at }
+import ../rules/watch { Call, overdue_at }
 import ../words { clock, date_and_clock }
 import ./document { Document, Particulars }
 import ./river_map { RiverMap }
@@ -17,7 +17,7 @@ pub view SearchSheet(plan: Plan, review: Review) {
     <Particulars plan={plan}/>
     <div class="forest"><RiverMap plan={plan} review={review}/></div>
     <p>
-      "When a check-in is missed, keep calling the team. At the overdue time, start the search. "
+      "When a check-in is missed, keep calling the team. At the overdue time, start the search. If the team calls for help, start it at once. "
       "If several are missed in a row, begin with the first of them. "
       "If the team last called from somewhere other than its planned camp, or between check-ins, begin there, and then search from the last planned camp at which it checked in. "
       "The last check-in only counts if the team is back at {plan.river.base_name}."
@@ -112,7 +112,7 @@ pub view Directions(plan: Plan, review: Review, area: Search, now: Int? = none) 
 }
 
 view LatestCall(plan: Plan, call: Call) {
-  heard = date_and_clock(plan, 0, minutes_into(plan, call.at))
+  heard = words.moment(plan, call.at)
 
   <li class="begin">
     if call.point is some(point) {

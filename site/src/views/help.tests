@@ -1,0 +1,107 @@
+// A call for help, from when it's logged until its alarm is ended.
+import test_tabs { BrowserTab, css, open_tab }
+import ../driving { call_log, filed, in_march, log_from, say_the_bend, search_route, where_field }
+import ../rules/fixtures { march_trip }
+
+with test_tabs
+
+const help = "The team has called for help."
+const overdue = "The team missed day 1's check-in, and is overdue."
+
+fn alarms(tab: BrowserTab) -> List<Text> { tab.texts(css(".alarm span")) }
+
+fn call_for_help(tab: BrowserTab) {
+  say_the_bend(tab)
+  for step in ["It needs help", "Log the call"] { tab.click(step) }
+}
+
+// It's 11:00 on Monday, and the team has just called for help from the bend.
+fn adrift() -> BrowserTab {
+  tab = in_march(filed(march_trip()), 0, 11)
+  expect alarms(tab) == []
+  call_for_help(tab)
+  tab
+}
+
+test "a call for help raises the alarm at once, on every screen, and shows the search" {
+  tab = adrift()
+  expect search_route(tab) == ["Begin at 60 km past Base toward Village", "Base", "Village"]
+  expect tab.is_visible(
+    "It called for help on Mon 1 Mar, 11:00 UTC−4, from 60 km past Base toward Village."
+  )
+  for screen in ["Form", "Trip plan", "Home office"] {
+    tab.click(screen)
+    expect alarms(tab) == [help]
+  }
+
+  expect in_march(tab, 0, 13).is_visible("A boat without power could be 8 km downstream by now.")
+}
+
+test "the alarm outlasts a check-in, an amendment and a reload, until it's stood down" {
+  evening = in_march(adrift(), 0, 19)
+  log_from(evening, 1, "Village")
+  for step in ["Form", "Days", "Add a day after day 3", "File this plan", "Amend"] {
+    evening.click(step)
+  }
+
+  tab = in_march(evening, 0, 19, 30)
+  expect alarms(tab) == [help] and search_route(tab) == ["Begin at Village", "Plot"]
+  before = tab.stored(:unsent, "watch")
+  for step in ["Stand down", "Cancel"] { tab.click(step) }
+  expect alarms(tab) == [help] and tab.stored(:unsent, "watch") == before
+  for step in ["Stand down", "Stand it down"] { tab.click(step) }
+  expect alarms(tab) == [] and search_route(tab) == []
+  expect call_log(tab)[1]
+    == "Not a check-in, heard Mon 1 Mar, 11:00, from 60 km past Base toward Village, needs help (stood down Mon 1 Mar, 19:30)"
+}
+
+test "a check-in still falls overdue, and standing down doesn't answer it" {
+  tab = in_march(adrift(), 0, 21, 30)
+  expect alarms(tab) == [help, overdue]
+  for step in ["Stand down", "Stand it down"] { tab.click(step) }
+  expect alarms(tab) == [overdue] and search_route(tab)[0].starts_with("Begin at 60 km")
+}
+
+test "a check-in that asks for help answers the check-in, and raises the alarm" {
+  tab = in_march(filed(march_trip()), 0, 19)
+  tab.click("It needs help")
+  log_from(tab, 1, "Village")
+  expect alarms(in_march(tab, 0, 22)) == [help]
+}
+
+test "a yes doesn't stand down a call for help that came after the question" {
+  tab = adrift()
+  tab.click("Stand down")
+  other = open_tab("/")
+  other.click("Home office")
+  call_for_help(other)
+  tab.click("Stand it down")
+  expect alarms(tab) == [help] and alarms(other) == [help]
+}
+
+test "getting home ends the alarm, unless that call asks for help too" {
+  tab = in_march(adrift(), 0, 15)
+  needs_help = each(false, true)
+  tab.type(where_field, "At Base")
+  if needs_help { tab.click("It needs help") }
+  for step in ["It's home for good", "Log the call"] { tab.click(step) }
+  expect alarms(tab).has(help) == needs_help and search_route(tab) == []
+  for step in ["Take back", "Take it back"] { tab.click(step) }
+  expect alarms(tab) == [help]
+}
+
+test "erasing the call or the watch ends the alarm, and the question says so" {
+  tab = adrift()
+  if each(false, true) {
+    for step in ["Form", "Days", "Add a day after day 3", "File this plan"] { tab.click(step) }
+    expect tab.has_text(css("dialog"), "erasing the log ends that alarm")
+    tab.click("Replace")
+  } else {
+    (button, yes) = each(("Take back", "Take it back"), ("End the watch", "End it"))
+    tab.click(button)
+    expect tab.has_text(css("dialog"), "for help")
+    tab.click(yes)
+  }
+
+  expect alarms(tab) == []
+}
