@@ -92,6 +92,13 @@ pub fn march_trip() -> Plan {
   }
 }
 
+// The March trip, with 40 L at Village on the way out and 30 L on the way back.
+pub fn stocked_march_trip(is_confirmed: Bool) -> Plan {
+  var trip = march_trip()
+  trip.river.reaches[0].to.fuel = FuelStop { outward: 40, homeward: 30, is_confirmed }
+  trip
+}
+
 // A point on the March trip's first leg.
 pub fn the_bend() -> CallPoint {
   :along(PartWay { from: "Base", to: "Village", length: 100, km: 60 })
