@@ -35,7 +35,7 @@ fn trip_from(places: [PlacePick], days: [DayPick], starting_fuel: u8) -> Plan {
   trip
 }
 
-fn is_on_way_home(trip: Plan, place: Int, from: Int) -> Bool {
+pub fn is_on_way_home(trip: Plan, place: Int, from: Int) -> Bool {
   place == from or (from > 0 and is_on_way_home(trip, place, trip.river.reaches[from - 1].from))
 }
 
@@ -97,7 +97,7 @@ pub fn engine_starts(trip: Plan) -> List<Start>? {
 }
 
 // The fuel that the team hopes to take on before one of the starts.
-fn hoped_for(trip: Plan, starts: [Start], index: Int) -> Int {
+pub fn hoped_for(trip: Plan, starts: [Start], index: Int) -> Int {
   place = starts[index].from
   stop = trip.river.place(place).fuel else return 0
   var liters = 0
