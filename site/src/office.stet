@@ -6,6 +6,7 @@ import widgets/toasts
 import ./desk
 import ./earlier_saves
 import ./rules/amending { obstacles }
+import ./rules/counsel { counsel }
 import ./rules/plan { Plan }
 import ./rules/review { review }
 import ./rules/watch { Report, Status, Watch, file }
@@ -33,6 +34,7 @@ pub live is_draft_filed = @watch?.filed.plan == desk.plan
 pub live checked = @watch.map(it => review(it.filed.plan))
 
 pub live call_for_help = if @watch is some(kept) { kept.call_for_help() } else { none }
+pub live advice = if @watch is some(kept) { counsel(kept) } else { none }
 pub live status: Status? = @watch.map(it => it.status(@now))
 
 task carry_over { earlier_saves.carry_over("watch") }

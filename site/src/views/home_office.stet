@@ -8,6 +8,7 @@ import ../rules/review { Review }
 import ../rules/search { search_for }
 import ../rules/watch { Call, Status, Watch, due_at, minutes_into, overdue_at }
 import ../words { date_and_clock, span }
+import ./call_advice { CallAdvice }
 import ./call_form { CallForm }
 import ./river_map { RiverMap }
 import ./search_sheet { Directions, SearchSheet }
@@ -46,6 +47,7 @@ view WatchPanel(watch: Watch, review: Review, status: Status) {
       </div>
       <Directions plan={plan} review={review} area={area} now={now}/>
     }
+    <CallAdvice watch={watch} review={review}/>
     if status != :home {
       <CallForm key={plan} watch={watch} review={review}/>
     }

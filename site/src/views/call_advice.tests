@@ -1,0 +1,111 @@
+import test_tabs { BrowserTab, css }
+import ../driving { filed, fuel_field, in_march, log_from, say_past, say_the_bend, where_field }
+import ../rules/fixtures { march_trip, stocked_march_trip }
+
+with test_tabs
+
+fn advice(tab: BrowserTab) -> List<Text> { tab.texts(css(".advice :is(h2, strong)")) }
+
+fn counted_on(tab: BrowserTab) -> List<Text> { tab.texts(css(".advice .supplies")) }
+
+fn arrival(tab: BrowserTab) -> List<Text> { tab.texts(css(".advice .arrival")) }
+
+fn said(decision: Str, going_on: Int, going_home: Int) -> List<Text> {
+  [
+    decision,
+    "Going on takes {going_on} L with the reserve.",
+    "Going home takes {going_home} L with the reserve.",
+  ]
+}
+
+fn log_with(tab: BrowserTab, liters: Int) {
+  tab.type(fuel_field, "{liters}")
+  tab.click(css(".call button"))
+}
+
+const no_fuel = "It counts on no fuel on the way."
+
+test "each call from the bend gets the advice for its liters" {
+  tab = in_march(filed(march_trip()), 0, 11)
+  for (liters, decision) in [
+    (205, "Carry on"), (183, "Carry on"), (182, "Turn back"), (59, "Turn back"),
+    (58, "No safe way home"),
+  ] {
+    say_the_bend(tab)
+    log_with(tab, liters)
+    expect advice(tab) == said(decision, 183, 59) and counted_on(tab) == [no_fuel, no_fuel]
+    expect arrival(tab) == ["Leaving at once, the team would reach Village at 13:00."]
+  }
+
+  expect tab.is_visible("From 60 km past Base toward Village, with 58 L, as of Mon 1 Mar, 11:00.")
+}
+
+test "a late call is warned of sunset and the check-in, unless it's the check-in itself" {
+  tab = in_march(filed(march_trip()), 0, 17, 30)
+  is_check_in = each(false, true)
+  say_the_bend(tab)
+  tab.click(if is_check_in { "Yes" } else { "No" })
+  log_with(tab, 205)
+  expect advice(tab) == said("Carry on", 183, 59)
+  expect arrival(tab).join(" ")
+    == if is_check_in {
+      ""
+    } else {
+      "Leaving at once, the team would reach Village at 19:30. That's after sunset, at 18:36. That's after the check-in, at 19:00."
+    }
+}
+
+test "each way names the confirmed fuel that it counts on" {
+  morning = in_march(filed(stocked_march_trip(true)), 0, 11)
+  say_the_bend(morning)
+  log_with(morning, 205)
+  expect advice(morning) == said("Carry on", 113, 59)
+  expect counted_on(morning)
+    == ["It counts on 40 L at Village on day 2, and 30 L at Village on day 5.", no_fuel]
+
+  evening = in_march(morning, 0, 19)
+  evening.type(fuel_field, "180")
+  log_from(evening, 1, "Village")
+  expect advice(evening) == said("Carry on", 131, 75)
+  expect counted_on(evening) == ["It counts on 30 L at Village on day 5.", no_fuel]
+
+  tab = in_march(evening, 1, 9)
+  say_past(tab, 30, "Village", "Plot")
+  log_with(tab, 100)
+  expect advice(tab) == said("Turn back", 114, 57)
+  expect counted_on(tab)
+    == ["It counts on 30 L at Village on day 5.", "It counts on 30 L at Village."]
+}
+
+test "a working day's advice changes at its check-in, and a call with no liters leaves none" {
+  var trip = march_trip()
+  (trip.days[2].engine_hours, trip.days[2].samples) = (1, 200)
+  tuesday = in_march(filed(trip), 1, 19)
+  log_from(tuesday, 2, "Plot")
+  noon = in_march(tuesday, 2, 12)
+  noon.type(where_field, "At Plot")
+  log_with(noon, 120)
+  expect advice(noon) == said("Turn back", 128, 117)
+  expect arrival(noon) == ["The team is already at Plot."]
+
+  tab = in_march(noon, 2, 19)
+  tab.type(fuel_field, "120")
+  log_from(tab, 3, "Plot")
+  expect advice(tab) == said("Carry on", 117, 117) and arrival(tab) == []
+  tab.type(where_field, "At Plot")
+  tab.click("Log the call")
+  expect advice(tab) == []
+}
+
+test "a way that full containers wouldn't cover says so" {
+  var trip = march_trip()
+  (trip.days[0].destination, trip.days[1].destination, trip.days[2].destination) = (none, 1, 2)
+  tab = in_march(filed(trip), 0, 11)
+  tab.type(where_field, "At Plot")
+  log_with(tab, 240)
+  expect advice(tab) == [
+    "Turn back",
+    "Going on: no amount of fuel would do.",
+    "Going home takes 111 L with the reserve.",
+  ]
+}
