@@ -81,6 +81,11 @@ pub fn help_warning(kept: Watch) -> Str {
   }
 }
 
+pub fn copy_to_form() {
+  kept = @watch else return
+  desk.replace_plan(kept.filed.plan)
+}
+
 pub type Answer = amend | replace | cancel
 
 pub fn choose(answer: Answer) {

@@ -1,5 +1,8 @@
 import test_tabs { BrowserTab, css }
-import ../driving { filed, fuel_field, in_march, log_from, say_past, say_the_bend, where_field }
+import ../driving {
+  call_log, enter, filed, fuel_field, in_march, log_from, say_past, say_the_bend, search_route,
+  where_field,
+}
 import ../rules/fixtures { march_trip, stocked_march_trip }
 
 with test_tabs
@@ -108,4 +111,51 @@ test "a way that full containers wouldn't cover says so" {
     "Going on: no amount of fuel would do.",
     "Going home takes 111 L with the reserve.",
   ]
+}
+
+// It's 11:00 on Monday, and the team has called from the bend with 205 L.
+fn heard_from_the_bend() -> BrowserTab {
+  tab = in_march(filed(march_trip()), 0, 11)
+  say_the_bend(tab)
+  log_with(tab, 205)
+  tab
+}
+
+const copy_button = "Copy the filed plan to the form"
+
+test "the filed plan is copied to the form in one step, and the advice follows its amendment" {
+  tab = heard_from_the_bend()
+  expect not tab.is_visible(copy_button)
+  for step in [
+    "Form",
+    "New plan",
+    "Blank plan",
+    "Replace",
+    each("Form", "Home office"),
+    copy_button,
+  ] {
+    tab.click(step)
+  }
+
+  expect tab.value("Trip name") == "March trip" and tab.is_visible("Filed")
+  tab.click("Undo")
+  expect tab.value("Trip name") == "" and not tab.is_visible("Filed")
+  tab.click("Redo")
+  expect tab.value("Trip name") == "March trip" and tab.is_visible("Filed")
+
+  tab.click("Days")
+  enter(tab, "Engine time, day 3", "2")
+  for step in ["File this plan", "Amend"] { tab.click(step) }
+  expect advice(tab) == said("Carry on", 205, 59)
+}
+
+test "a call whose leg is amended to another length keeps its words, and gets no advice" {
+  tab = heard_from_the_bend()
+  for step in ["Form", "Edit Village"] { tab.click(step) }
+  tab.type("Distance by river", "110")
+  for step in ["Save", "File this plan", "Amend"] { tab.click(step) }
+  expect advice(tab) == [] and tab.has_text(css(".watch"), "no mark and no advice")
+  expect call_log(tab)
+    == ["Not a check-in, heard Mon 1 Mar, 11:00, from 60 km past Base toward Village, with 205 L"]
+  expect search_route(in_march(tab, 0, 21))[0] == "Begin at 60 km past Base toward Village"
 }

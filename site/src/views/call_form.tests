@@ -161,7 +161,7 @@ test "a watch from before calls had points keeps its log, alarm and search" {
     "Day 2, heard Tue 2 Mar, 19:00, away from the planned place: Still at Village",
     "Day 1, heard Mon 1 Mar, 19:00",
   ]
-  expect not is_alarmed(tab)
+  expect not is_alarmed(tab) and tab.count(css(".advice")) == 0
   wait(70s)
   expect tab.texts(css(".alarm span")) == ["The team missed day 3's check-in, and is overdue."]
   expect search_route(tab) == ["Begin where the team last called from", "Village", "Plot"]

@@ -12,6 +12,7 @@ import ./call_advice { CallAdvice }
 import ./call_form { CallForm }
 import ./river_map { RiverMap }
 import ./search_sheet { Directions, SearchSheet }
+import ./verdict { CopyToForm }
 
 pub view HomeOffice() {
   if (office.watch, office.checked, office.status) is (some(watch), some(review), some(status)) {
@@ -52,6 +53,7 @@ view WatchPanel(watch: Watch, review: Review, status: Status) {
       <CallForm key={plan} watch={watch} review={review}/>
     }
     <CallLog watch={watch}/>
+    if not office.is_draft_filed { <CopyToForm/> }
   </section>
 }
 

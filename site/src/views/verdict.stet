@@ -41,12 +41,19 @@ pub view Verdict() {
       <p class="warning">
         "The home office has a different plan. It won't see this one until it's filed."
       </p>
+      <CopyToForm/>
     }
     <ul>
       for i, note in @problems key i { <NoteRow note={note} class="problem"/> }
       for i, note in @cautions key i { <NoteRow note={note} class="caution"/> }
     </ul>
   </section>
+}
+
+pub view CopyToForm() {
+  <button class="small add" on.click={office.copy_to_form()}>
+    <Icon name={icons.clipboard_copy}/>"Copy the filed plan to the form"
+  </button>
 }
 
 view NoteRow(note: Note, ...li) {
