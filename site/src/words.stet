@@ -62,10 +62,6 @@ pub fn point(called_from: CallPoint) -> Text {
   }
 }
 
-pub fn shortened(name: Str, most: Size) -> Text {
-  if name.char_count() <= most { name } else { "{name.first_bytes(most - 1).trim()}…" }
-}
-
 // Runs of nights are joined up, as in "Nights 1, 3–5".
 pub fn nights(numbers: [Int]) -> Text {
   var runs = List<(Int, Int)>()

@@ -99,6 +99,23 @@ pub fn stocked_march_trip(is_confirmed: Bool) -> Plan {
   trip
 }
 
+// A trip among fifteen places whose long names begin alike. `forks` has where each is reached from.
+pub fn crowded_trip(forks: [Size]) -> Plan {
+  var trip = Plan { ..march_trip(), starting_fuel: 100 }
+  trip.river.reaches = List.filled_by(14, index => {
+    saint = ["José", "Francisco do Aranapu", "João"][index % 3]
+    fuel: FuelStop? = if index % 4 == 0 { FuelStop { outward: 5, homeward: 0, is_confirmed: index > 0 } } else { none }
+    to = Place { name: "Comunidade de São {saint} {index + 1}", fuel }
+    Reach { from: forks[index], to, km: 8 + index, current: 4, heading: :upstream }
+  })
+
+  trip.days = [day_to(1, 3), day_to(2, 8), day_to(3, none), day_to(4, 14), day_to(5, 0)]
+  trip
+}
+
+pub const one_river: List<Size> = [0, 1, 2, 3, 4, 5, 6, 7, 8, 9, 10, 11, 12, 13]
+pub const many_branches: List<Size> = [0, 1, 2, 3, 4, 5, 6, 7, 2, 9, 10, 5, 5, 7]
+
 // A point on the March trip's first leg.
 pub fn the_bend() -> CallPoint {
   :along(PartWay { from: "Base", to: "Village", length: 100, km: 60 })

@@ -12,8 +12,7 @@ text {
   text-anchor: middle;
 }
 
-.reach { opacity: 0.45 }
-.reach.used { opacity: 1 }
+.reach:not(.used) polyline { opacity: 0.45 }
 .reach text { fill: var(--forest-muted); font-size: 12px }
 .bank { stroke: #5f9b6d; stroke-opacity: 0.25; stroke-width: 20 }
 .water { stroke: #cfa86c; stroke-width: 9 }
@@ -36,19 +35,20 @@ text {
 .fuel.confirmed circle { fill: #7fdcb4; stroke: none }
 .fuel.confirmed .glyph { color: #0f3a2d }
 
-.turning { fill: #d8401f }
-.turning line { stroke: #ff8a5c; stroke-width: 2 }
-.turning circle { stroke: white; stroke-width: 2 }
-.turning text { fill: white; stroke: none; font-size: 13px; font-weight: 600 }
+.flag { fill: #d8401f }
+.flag line { stroke: #ff8a5c; stroke-width: 2 }
+.flag circle { stroke: white; stroke-width: 2 }
+.flag text { fill: white; stroke: none; font-size: 13px; font-weight: 600 }
 
 @media (prefers-reduced-motion: reduce) { .current { animation: none } }
 
 @media print {
   .map :global(button) { display: none }
   .start .nights { fill: black }
+  .sketch { max-height: 22cm }
 }
 
 .map :global(button) { border: none; background: #ffffff22; color: var(--forest-text) }
 
-/* On a phone the whole river is a thin strip, so it gets room for the buttons, and to zoom into. */
-@media screen and (width < 48rem) { .sketch { padding-block: 3rem } }
+/* The buttons get a strip of their own. */
+@media screen { .map { padding-bottom: 3rem } }

@@ -1,7 +1,8 @@
-import test_tabs { css }
+import test_tabs { BrowserTab, css }
 import ../driving { open_with }
-import ../map_layout { lay_out }
-import ../rules/fixtures { day_to, small_trip, trip_with_stop }
+import ../rules/fixtures {
+  crowded_trip, day_to, many_branches, one_river, small_trip, trip_with_stop,
+}
 import ../rules/plan { Day }
 import ../rules/river { FuelStop }
 
@@ -18,11 +19,29 @@ test "the overview adds up the trip, and the map marks each night where it's spe
   expect tab.count(css(".turning")) == 0
 }
 
+fn drawn_at(tab: BrowserTab, selector: Str) -> (F64, F64) {
+  transform = tab.attribute(css(selector), "transform") else ""
+  [x, y] = transform
+      .replace("translate(", "")
+      .replace(")", "")
+      .split(',')
+      .list()
+      .filter_map(it => it.to_float())
+    else panic("it has no place")
+  (x, y)
+}
+
+// How far the element is drawn along the first or second leg, in hundredths.
+fn share_of_leg(tab: BrowserTab, selector: Str, leg: Int) -> F64 {
+  (from, to) =
+    (drawn_at(tab, ".place[data-place='{leg - 1}']"), drawn_at(tab, ".place[data-place='{leg}']"))
+  (100.0 * (drawn_at(tab, selector).0 - from.0) / (to.0 - from.0)).round_to(1)
+}
+
 test "the turning point is drawn at its share of the leg" {
   var trip = small_trip()
   trip.starting_fuel = 100
-  halfway = lay_out(trip.river).along(trip.river, 2, 0.5)
-  expect open_with(trip).attribute(css(".turning"), "transform") == "translate({halfway.text()})"
+  expect share_of_leg(open_with(trip), ".turning", 2) == 50.0
 }
 
 test "a turning point at the end of a leg toward home is drawn at that camp" {
@@ -30,8 +49,7 @@ test "a turning point at the end of a leg toward home is drawn at that camp" {
   trip.starting_fuel = 116
   trip.days = [day_to(1, 2), day_to(2, 1), Day { ..day_to(3, none), samples: 400 }, day_to(4, 0)]
   tab = open_with(trip)
-  village = lay_out(trip.river).spots[1].at
-  expect tab.attribute(css(".turning"), "transform") == "translate({village.text()})"
+  expect drawn_at(tab, ".turning") == drawn_at(tab, ".place[data-place='1']")
   expect tab.is_visible("Turning point: Village, on day 2")
 }
 
@@ -46,4 +64,41 @@ test "a pump is only drawn solid once its fuel is confirmed" {
   expect tab.count(css(".map .fuel")) == 1 and tab.count(css(".map .fuel.confirmed")) == 0
   tab.click("Fuel at Village is confirmed")
   expect tab.count(css(".map .fuel.confirmed")) == 1
+}
+
+test "an arrow follows the current where the river runs back across the map" {
+  tab = open_with(crowded_trip(one_river))
+  expect tab.texts(css(".reach:is([data-place='1'], [data-place='6']) text"))
+    == ["← 8 km", "13 km →"]
+}
+
+test "fifteen places can be read in full, with nothing on top of anything else" {
+  set_time_limit(120s)
+  trip = crowded_trip(each(one_river, many_branches))
+  tab = open_with(trip)
+  tab.click("Trip plan")
+  for (width, is_printing) in [(360, false), (768, false), (1280, false), (720, true)] {
+    tab.resize(width, 800)
+    tab.set_printing(is_printing)
+    expect tab.texts(css(".place .name")) == List.filled_by(15, place => trip.river.name(place))
+
+    // A line of 12-pixel type is at least 13 pixels tall.
+    expect tab.bounding_boxes(css(".name tspan")).all(line => line.height >= 13.0)
+    parts = tab.bounding_boxes(
+      css(".map :is(.name, .nights, .reach text, .camp, .fuel, .flag rect, button)")
+    )
+    frame = tab.bounding_box(css(".map"))
+    for i, part in parts {
+      expect frame.x <= part.x and part.x + part.width <= frame.x + frame.width
+      for other in parts[..i] { expect not part.overlaps(other) }
+    }
+  }
+}
+
+test "the zoom buttons are clear of the picture, however it's zoomed" {
+  tab = open_with(small_trip())
+  tab.resize(each(360, 1280), 800)
+  tab.click("Zoom in")
+  picture = tab.bounding_box(css(".map .zoomable-frame"))
+  for button in tab.bounding_boxes(css(".map button")) { expect not button.overlaps(picture) }
 }
