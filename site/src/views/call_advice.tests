@@ -151,10 +151,12 @@ test "the filed plan is copied to the form in one step, and the advice follows i
 
 test "a call whose leg is amended to another length keeps its words, and gets no advice" {
   tab = heard_from_the_bend()
+  expect tab.count(css(".mark")) == 1
   for step in ["Form", "Edit Village"] { tab.click(step) }
   tab.type("Distance by river", "110")
   for step in ["Save", "File this plan", "Amend"] { tab.click(step) }
-  expect advice(tab) == [] and tab.has_text(css(".watch"), "no mark and no advice")
+  expect advice(tab) == [] and tab.count(css(".mark")) == 0
+  expect tab.has_text(css(".watch"), "no mark and no advice")
   expect call_log(tab)
     == ["Not a check-in, heard Mon 1 Mar, 11:00, from 60 km past Base toward Village, with 205 L"]
   expect search_route(in_march(tab, 0, 21))[0] == "Begin at 60 km past Base toward Village"

@@ -4,13 +4,14 @@ import icons { Icon }
 import ../desk
 import ../office
 import ../rules/plan { Plan }
+import ../rules/points { locate }
 import ../rules/review { Review }
 import ../rules/search { search_for }
 import ../rules/watch { Call, Status, Watch, due_at, minutes_into, overdue_at }
 import ../words { date_and_clock, span }
 import ./call_advice { CallAdvice }
 import ./call_form { CallForm }
-import ./river_map { RiverMap }
+import ./river_map { Mark, RiverMap }
 import ./search_sheet { Directions, SearchSheet }
 import ./verdict { CopyToForm }
 
@@ -29,6 +30,8 @@ pub view HomeOffice() {
 view WatchPanel(watch: Watch, review: Review, status: Status) {
   plan = watch.filed.plan
   now = minutes_into(plan, office.now)
+  is_searching = status is :overdue(_) or (office.call_for_help is not none and status != :home)
+  mark = latest_mark(watch, is_searching)
 
   <section
     class="panel watch screen-only"
@@ -41,10 +44,10 @@ view WatchPanel(watch: Watch, review: Review, status: Status) {
       <Headline watch={watch} review={review} status={status} now={now}/>
       <button class="ghost small" on.click={office.end_watch()}>"End the watch"</button>
     </header>
-    if status is :overdue(_) or (office.call_for_help is not none and status != :home) {
+    if is_searching {
       area = search_for(watch, review, now)
       <div class="forest">
-        <RiverMap plan={plan} review={review} search={copy area}/>
+        <RiverMap plan={plan} review={review} search={copy area} mark={mark}/>
       </div>
       <Directions plan={plan} review={review} area={area} now={now}/>
     }
@@ -53,8 +56,20 @@ view WatchPanel(watch: Watch, review: Review, status: Status) {
       <CallForm key={plan} watch={watch} review={review}/>
     }
     <CallLog watch={watch}/>
+    if mark is not none and not is_searching {
+      <div class="forest"><RiverMap plan={plan} review={review} mark={mark}/></div>
+    }
     if not office.is_draft_filed { <CopyToForm/> }
   </section>
+}
+
+// The latest point that was logged, unless an amendment has done away with it.
+fn latest_mark(watch: Watch, is_searching: Bool) -> Mark? {
+  index = try watch.calls.find_last_where(call => call.point is not none)
+  call = watch.calls[index]
+  fix = try locate(watch.filed.plan.river, try call.point)
+  if index + 1 < watch.calls.size { return Mark { fix, label: "Earlier call" } }
+  Mark { fix, label: if is_searching and call.is_off_plan { "Begin here" } else { "Latest call" } }
 }
 
 view HelpHeadline(plan: Plan, call: Call) {

@@ -37,6 +37,8 @@ text {
 
 .flag { fill: #d8401f }
 .flag line { stroke: #ff8a5c; stroke-width: 2 }
+.flag.mark { fill: #1d6a8c }
+.flag.mark line { stroke: #79c0e0 }
 .flag circle { stroke: white; stroke-width: 2 }
 .flag text { fill: white; stroke: none; font-size: 13px; font-weight: 600 }
 

@@ -11,8 +11,12 @@ import ../rules/search { Search }
 import ../rules/turning { turning_point }
 import ../words
 
-// With a `search`, the map picks out the water to search and the place to begin.
-pub view RiverMap(plan: Plan, review: Review, search: Search? = none) {
+// The point of a call, and what its flag says.
+pub data Mark { fix: Fix, label: Text }
+
+// With a `search`, the map picks out the water to search and the place to begin. With that or a
+// `mark`, it leaves out the turning point.
+pub view RiverMap(plan: Plan, review: Review, search: Search? = none, mark: Mark? = none) {
   live legs = if search is some(area) { area.legs } else { review.legs }
   live used = Set.of(
     @legs.filter(leg => not leg.run.is_local()).map(leg => max(leg.run.hop.from, leg.run.hop.to))
@@ -25,8 +29,13 @@ pub view RiverMap(plan: Plan, review: Review, search: Search? = none) {
     words.nights(@nights[place])
   })
 
-  live turning = if search is none { turning_fix(plan, review) } else { none }
-  live layout = lay_out(plan.river, map_room.width, @notes, flag: @turning)
+  live turning = if search is none and mark is none { turning_fix(plan, review) } else { none }
+  live layout = lay_out(
+    plan.river,
+    map_room.width,
+    @notes,
+    flag: if mark is some(called) { called.fix } else { @turning },
+  )
 
   // Branches share some water, so those that are used are drawn last.
   reached =
@@ -52,6 +61,9 @@ pub view RiverMap(plan: Plan, review: Review, search: Search? = none) {
       }
       if @turning is some(fix) {
         <Flag class="flag turning" plan={plan} layout={@layout} fix={fix} label="Turning point"/>
+      }
+      if mark is some(called) {
+        <Flag class="flag mark" plan={plan} layout={@layout} fix={called.fix} label={called.label}/>
       }
     </svg>
   </Zoomable>

@@ -1,7 +1,7 @@
 import test_tabs { BrowserTab, css }
-import ../driving { open_with }
+import ../driving { filed, in_march, log_from, open_with, say_past, say_the_bend, where_field }
 import ../rules/fixtures {
-  crowded_trip, day_to, many_branches, one_river, small_trip, trip_with_stop,
+  crowded_trip, day_to, many_branches, march_trip, one_river, small_trip, trip_with_stop,
 }
 import ../rules/plan { Day }
 import ../rules/river { FuelStop }
@@ -33,8 +33,11 @@ fn drawn_at(tab: BrowserTab, selector: Str) -> (F64, F64) {
 
 // How far the element is drawn along the first or second leg, in hundredths.
 fn share_of_leg(tab: BrowserTab, selector: Str, leg: Int) -> F64 {
-  (from, to) =
-    (drawn_at(tab, ".place[data-place='{leg - 1}']"), drawn_at(tab, ".place[data-place='{leg}']"))
+  map = ".map:has({selector})"
+  (from, to) = (
+    drawn_at(tab, "{map} .place[data-place='{leg - 1}']"),
+    drawn_at(tab, "{map} .place[data-place='{leg}']"),
+  )
   (100.0 * (drawn_at(tab, selector).0 - from.0) / (to.0 - from.0)).round_to(1)
 }
 
@@ -101,4 +104,28 @@ test "the zoom buttons are clear of the picture, however it's zoomed" {
   tab.click("Zoom in")
   picture = tab.bounding_box(css(".map .zoomable-frame"))
   for button in tab.bounding_boxes(css(".map button")) { expect not button.overlaps(picture) }
+}
+
+fn marks(tab: BrowserTab) -> List<Text> { tab.texts(css(".mark text")) }
+
+test "the office's map marks the latest point, and says what has happened since" {
+  tab = in_march(filed(march_trip()), 0, 11)
+  expect marks(tab) == []
+  say_the_bend(tab)
+  tab.click("Log the call")
+  expect marks(tab) == ["Latest call"] and share_of_leg(tab, ".mark", 1) == 60.0
+
+  say_past(tab, 18, "Plot", "Village")
+  for step in ["It needs help", "Log the call"] { tab.click(step) }
+  expect marks(tab) == ["Begin here"] and share_of_leg(tab, ".mark", 2) == 80.0
+
+  tab.type(where_field, "Somewhere else")
+  tab.type("Where it is, and anything that it said", "Up a creek")
+  tab.click("Log the call")
+  expect marks(tab) == ["Earlier call"] and share_of_leg(tab, ".mark", 2) == 80.0
+
+  evening = in_march(tab, 0, 19)
+  log_from(evening, 1, "Village")
+  expect marks(evening) == ["Latest call"] and share_of_leg(evening, ".mark", 1) == 100.0
+  expect evening.texts(css(".start .name")) == ["Village"]
 }
