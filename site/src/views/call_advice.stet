@@ -72,7 +72,7 @@ view Timing(plan: Plan, check_in: CheckIn, arrival: Arrival) {
   sunset = plan.daylight(check_in.day, check_in.place).sunset
 
   <p class="arrival">
-    "Leaving at once, the team would reach {plan.river.name(check_in.place)} at {clock(arrival.minute)}."
+    "Going on at once, the team would reach {plan.river.name(check_in.place)} at {clock(arrival.minute)}."
   </p>
   if arrival.is_after_sunset {
     <p class="arrival late">

@@ -37,7 +37,7 @@ test "each call from the bend gets the advice for its liters" {
     say_the_bend(tab)
     log_with(tab, liters)
     expect advice(tab) == said(decision, 183, 59) and counted_on(tab) == [no_fuel, no_fuel]
-    expect arrival(tab) == ["Leaving at once, the team would reach Village at 13:00."]
+    expect arrival(tab) == ["Going on at once, the team would reach Village at 13:00."]
   }
 
   expect tab.is_visible("From 60 km past Base toward Village, with 58 L, as of Mon 1 Mar, 11:00.")
@@ -54,7 +54,7 @@ test "a late call is warned of sunset and the check-in, unless it's the check-in
     == if is_check_in {
       ""
     } else {
-      "Leaving at once, the team would reach Village at 19:30. That's after sunset, at 18:36. That's after the check-in, at 19:00."
+      "Going on at once, the team would reach Village at 19:30. That's after sunset, at 18:36. That's after the check-in, at 19:00."
     }
 }
 

@@ -4,5 +4,5 @@
 .call .fields { flex: 1 1 100%; grid-template-columns: repeat(auto-fit, minmax(min(15rem, 100%), 1fr)) }
 .call > .tick { flex-basis: 100% }
 fieldset { display: flex; flex: 1 1 100%; flex-flow: row wrap; gap: 0.35rem 1.5rem; min-width: 0; overflow-wrap: anywhere }
-fieldset small, p { flex-basis: 100%; margin: 0 }
+h2, fieldset small, p { flex-basis: 100%; margin: 0 }
 fieldset small { color: var(--muted-foreground) }

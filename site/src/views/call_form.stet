@@ -85,6 +85,7 @@ pub view CallForm(watch: Watch, review: Review) {
   }
 
   <form class="call" on.submit={submit()}>
+    <h2>"Log a call"</h2>
     <div class="fields">
       <label>
         "Where is the team?"
