@@ -2,10 +2,11 @@
 import ./nights { check_ins }
 import ./plan { Plan }
 import ./points { Fix, is_on, locate }
-import ./voyage { Leg }
+import ./voyage { Leg, promised }
 import ./watch { Watch, minutes_into }
 import ./ways {
-  Stage, going_home, going_on, keeps_the_reserve, least_for, load_at_end_of, minutes_on, route,
+  Stage, going_home, going_on, keeps_the_reserve, least_for, load_at_end_of, minutes_on, offered_at,
+  route,
 }
 
 pub table Decision | label: Str {
@@ -71,6 +72,14 @@ pub fn counsel(watch: Watch) -> Counsel? {
   claim if result is some(advice) {
     advice.going_on.least == least_for(plan, advice.going_on.stages)
       and advice.going_home.least == least_for(plan, advice.going_home.stages)
+  }
+
+  // Neither way counts on unconfirmed fuel, or on more from a stop than was promised there.
+  claim if result is some(advice) {
+    every place in 0..plan.river.place_count() {
+      offered_at(advice.going_on.stages, place) <= promised(plan.river, place)
+        and offered_at(advice.going_home.stages, place) <= promised(plan.river, place)
+    }
   }
 
   (filed, day, call) = (watch.filed.plan, watch.answered(), try watch.calls.last())

@@ -104,7 +104,12 @@ pub fn crowded_trip(forks: [Size]) -> Plan {
   var trip = Plan { ..march_trip(), starting_fuel: 100 }
   trip.river.reaches = List.filled_by(14, index => {
     saint = ["José", "Francisco do Aranapu", "João"][index % 3]
-    fuel: FuelStop? = if index % 4 == 0 { FuelStop { outward: 5, homeward: 0, is_confirmed: index > 0 } } else { none }
+    fuel: FuelStop? = if index % 4 == 0 {
+      FuelStop { outward: 5, homeward: 0, is_confirmed: index > 0 }
+    } else {
+      none
+    }
+
     to = Place { name: "Comunidade de São {saint} {index + 1}", fuel }
     Reach { from: forks[index], to, km: 8 + index, current: 4, heading: :upstream }
   })

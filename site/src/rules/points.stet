@@ -74,15 +74,13 @@ pub fn locate(river: River, point: CallPoint) -> Fix? {
 // A plan that was filed before names were checked can have two places of one name. Neither is
 // picked then.
 fn place_named(river: River, name: Str) -> Size? {
-  claim every place: Size { (result == place) == is_only_one_named(river, place, name) }
-
-  key = key_of(name)
-  var found: Size? = none
-  for place in 0..river.place_count() {
-    if key_of(river.name(place)) != key { continue }
-    if found is not none { return none }
-    found = place
+  claim if result is some(place) { is_only_one_named(river, place, name) }
+  claim if result is none {
+    every place in 0..river.place_count() { not is_only_one_named(river, place, name) }
   }
 
-  found
+  keys = List.filled_by(river.place_count(), place => key_of(river.name(place)))
+  key = key_of(name)
+  first = try keys.find(key)
+  if keys[first + 1..].has(key) { none } else { first }
 }

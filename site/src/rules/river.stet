@@ -106,6 +106,9 @@ pub fn River.path(self, start: Size, end: Size) -> List<Hop> {
 
   claim every i in 1..result.size { result[i].to != result[i - 1].from }
 
+  // No place is left twice.
+  claim every place: Size { result.count(hop => hop.from == place) <= 1 }
+
   // Both ends step toward the base, the later place first, until they meet.
   var going = List<Hop>(), coming = List<Hop>(), near = start, far = end
   while near != far {
@@ -113,6 +116,9 @@ pub fn River.path(self, start: Size, end: Size) -> List<Hop> {
     invariant every hop in going { hop.to < hop.from and hop.from > far }
     invariant every hop in coming { hop.from < hop.to and hop.to > near }
     invariant going.is_empty() or coming.is_empty() or going[going.size - 1].from != coming[0].to
+    invariant every hop in going { hop.from > near }
+    invariant every hop in coming { hop.from >= far }
+    invariant every place: Size { (going + coming).count(hop => hop.from == place) <= 1 }
     decreases near + far
 
     if near > far {

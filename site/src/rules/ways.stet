@@ -16,6 +16,11 @@ pub fn route(river: River, from: Fix, to: Size) -> List<Move> {
   proved require is_on(river, from) and to < river.place_count()
   claim goes_straight(river, result, from, to)
 
+  // After the first, which may begin in mid-leg, no two moves leave the same place.
+  claim every place: Size {
+    result[min(1, result.size)..].count(move => move.hop.from == place) <= 1
+  }
+
   match from {
     :at(place) => whole(river, river.path(place, to))
     :along(hop, km) => {
@@ -83,9 +88,47 @@ fn stage_of(plan: Plan, day: Size, load: Size, move: Move, offered: Size) -> Sta
   Stage { day, hop: move.hop, offered, burn }
 }
 
+// Whether the stages make these moves at this load, with the fuel for all of each one's time.
+spec fn makes(plan: Plan, stages: [Stage], moves: [Move], load: Int) -> Bool {
+  load >= 0 and stages.size == moves.size and every i, move in moves {
+    stages[i].hop == move.hop
+      and if minutes_on(plan, move, load) is some(minutes) {
+        stages[i].burn == plan.boat.liters_for(minutes)
+      } else {
+        stages[i].burn is none
+      }
+  }
+}
+
+// Whether the boat has been anywhere but the call's point, once these stages are over.
+spec fn has_left(stages: [Stage]) -> Bool {
+  any stage in stages { stage.hop.from != stage.hop.to }
+}
+
 // Straight to the camp of `day`, then that day's engine time, and then the later days as planned.
 pub fn going_on(plan: Plan, legs: [Leg], day: Size, from: Fix) -> List<Stage> {
   proved require day < plan.days.size and is_on(plan.river, from)
+  spec moves = route(plan.river, from, check_ins(plan)[day].place)
+  spec rest = legs.filter(leg => leg.run.day > day or (leg.run.day == day and leg.run.is_local()))
+  claim result.size == moves.size + rest.size
+  claim makes(plan, result[..moves.size], moves, load_at_end_of(plan, day))
+
+  // A stop gives its confirmed fuel on the day planned, once the boat has left the call's point.
+  claim every i, move in moves {
+    planned =
+      confirmed_at(legs.filter(leg => leg.run.day == day and not leg.run.is_local()), move.hop.from)
+    result[i].offered == if has_left(result[..i]) { planned } else { 0 }
+  }
+
+  claim every i, leg in rest {
+    (stage, before) = (result[moves.size + i], result[..moves.size + i])
+    stage.hop == leg.run.hop
+      and stage.burn == leg.step.burn
+      and stage.offered == if has_left(before) { leg.step.confirmed } else { 0 }
+  }
+
+  // No fuel is counted that the plan doesn't have confirmed, and none is counted twice.
+  claim every place: Size { offered_at(result, place) <= confirmed_at(legs, place) }
 
   load = load_at_end_of(plan, day)
   travel = legs.filter(leg => leg.run.day == day and not leg.run.is_local())
@@ -103,27 +146,57 @@ pub fn going_on(plan: Plan, legs: [Leg], day: Size, from: Fix) -> List<Stage> {
     burn: leg.step.burn,
   })
 
-  once_it_has_left(to_camp + as_planned)
+  stages = once_it_has_left(to_camp + as_planned)
+  prove every place: Size { offered_at(stages, place) <= confirmed_at(legs, place) } by {
+    (first, count) = (min(1, moves.size), moves.size)
+    is_offered_once(moves[first..], stages[first..count], place, confirmed_at(travel, place))
+    is_offered_as_planned(later, stages[count..], place)
+    prove offered_at(stages[..first], place) == 0
+    prove stages == stages[..first] + stages[first..count] + stages[count..]
+    prove confirmed_at(travel, place) + confirmed_at(later, place) <= confirmed_at(legs, place)
+  }
+
+  stages
 }
 
 // Straight to the base. A stop gives whatever going on, which is `onward`, would be offered there.
 pub fn going_home(plan: Plan, onward: [Stage], day: Size, from: Fix) -> List<Stage> {
   proved require day < plan.days.size and is_on(plan.river, from)
+  claim makes(plan, result, route(plan.river, from, base), load_at_end_of(plan, day))
+  claim every i, stage in result {
+    stage.offered == if has_left(result[..i]) { offered_at(onward, stage.hop.from) } else { 0 }
+  }
+
+  claim every place: Size { offered_at(result, place) <= offered_at(onward, place) }
 
   load = load_at_end_of(plan, day)
   moves = route(plan.river, from, base)
-  once_it_has_left(
-    moves.map(move => stage_of(plan, day, load, move, offered_at(onward, move.hop.from)))
-  )
+  stages = once_it_has_left(moves.map(move => {
+    offered = onward.sum(stage => if stage.hop.from == move.hop.from { stage.offered } else { 0 })
+    stage_of(plan, day, load, move, offered)
+  }))
+
+  prove every place: Size { offered_at(stages, place) <= offered_at(onward, place) } by {
+    first = min(1, moves.size)
+    is_offered_once(moves[first..], stages[first..], place, offered_at(onward, place))
+    prove offered_at(stages[..first], place) == 0
+    prove stages == stages[..first] + stages[first..]
+  }
+
+  stages
 }
 
-pub fn offered_at(stages: [Stage], place: Size) -> Size {
+pub spec fn offered_at(stages: [Stage], place: Int) -> Int {
   stages.sum(stage => if stage.hop.from == place { stage.offered } else { 0 })
 }
 
 // A call's liters include any that the team takes on at its point, so none is added until the boat
 // has been somewhere else. Engine time at a camp takes it nowhere.
 fn once_it_has_left(stages: [Stage]) -> List<Stage> {
+  claim result.size == stages.size and every i, stage in stages {
+    result[i] == if has_left(stages[..i]) { stage } else { Stage { ..stage, offered: 0 } }
+  }
+
   leaving = stages.find_where(stage => stage.hop.from != stage.hop.to) else stages.size
   List.filled_by(stages.size, i => if i <= leaving {
     Stage { ..stages[i], offered: 0 }
@@ -154,4 +227,30 @@ pub fn least_for(plan: Plan, stages: [Stage]) -> Int? {
   }
 
   fuel.least_needed(plan.tanks(), steps)
+}
+
+// A route that leaves a place at most once gets its fuel at most once.
+proof fn is_offered_once(moves: [Move], stages: [Stage], place: Size, most: Int) {
+  require most >= 0 and stages.size == moves.size
+  require every i, stage in stages {
+    stage.hop == moves[i].hop and (stage.hop.from != place or stage.offered <= most)
+  }
+
+  spec visits = moves.count(move => move.hop.from == place)
+  claim if visits <= 1 {
+    offered_at(stages, place) <= if visits == 0 { 0 } else { most }
+  }
+
+  if not moves.is_empty() { is_offered_once(moves[1..], stages[1..], place, most) }
+}
+
+proof fn is_offered_as_planned(legs: [Leg], stages: [Stage], place: Size) {
+  require stages.size == legs.size
+  require every i, stage in stages {
+    stage.hop == legs[i].run.hop and stage.offered <= legs[i].step.confirmed
+  }
+
+  claim offered_at(stages, place) <= confirmed_at(legs, place)
+
+  if not legs.is_empty() { is_offered_as_planned(legs[1..], stages[1..], place) }
 }
