@@ -1,7 +1,11 @@
 // A call for help, from when it's logged until its alarm is ended.
 import test_tabs { BrowserTab, css, open_tab }
-import ../driving { call_log, filed, in_march, log_from, say_the_bend, search_route, where_field }
-import ../rules/fixtures { march_trip }
+import ../driving {
+  call_log, filed, fuel_field, in_march, log_from, reopened_at, say_past, say_the_bend,
+  search_route, where_field,
+}
+import ../rules/fixtures { crowded_trip, many_branches, march_trip }
+import ../rules/plan { Plan }
 
 with test_tabs
 
@@ -104,4 +108,29 @@ test "erasing the call or the watch ends the alarm, and the question says so" {
   }
 
   expect alarms(tab) == []
+}
+
+test "a call for help before the first day, or long after the last, shows the search too" {
+  trip = march_trip()
+  (day, hour) = each((0, -2), (40, 9))
+  later = Plan { ..trip, start: trip.date_of(3) }
+  tab = reopened_at(filed(later), later, day, hour, 0)
+  say_the_bend(tab)
+  if day > 0 { tab.click("No") }
+  for step in ["It needs help", "Log the call"] { tab.click(step) }
+  expect alarms(tab)[0] == help
+  expect search_route(tab)[..3] == ["Begin at 60 km past Base toward Village", "Base", "Village"]
+}
+
+test "the alarm, the advice and the form fit a phone, and random steps don't break them" {
+  set_time_limit(120s)
+  trip = Plan { ..crowded_trip(many_branches), starting_fuel: 240 }
+  tab = in_march(filed(trip), 0, 17)
+  tab.resize(360, 740)
+  say_past(tab, 3, trip.river.name(1), trip.river.name(2))
+  tab.type(fuel_field, "200")
+  for step in ["It needs help", "No", "Log the call"] { tab.click(step) }
+  say_past(tab, 300, trip.river.name(2), trip.river.name(1))
+  expect tab.count(css(".advice")) == 1 and not tab.overflows_horizontally(css("html"))
+  tab.run_random_steps(40)
 }
