@@ -23,7 +23,8 @@ The rules are in site/src/rules, the state in desk.stet and office.stet, and the
 - **One team is watched at a time.** A second team's plan replaces the first's.
 - **A camp with no position borrows its daylight** from a place nearer the base. For each 110 km that it lies east of there, the sun really sets 4 minutes sooner.
 - **Turning back ignores daylight, and counts on confirmed fuel being there early.** The form and the trip plan say so. Only the first turning point is shown.
-- **The advice can't know whether a stop's fuel has been taken already.** It names the fuel that each way counts on, so ask the team.
+- **The advice can't know whether a stop's fuel has been taken already.** It names the fuel that each way counts on, so ask the team. It goes by fuel alone, and isn't brought up to date as time passes.
+- **The map bends its rivers to fit the screen,** so it grows taller with more places. It only shrinks on a phone that's under 360 pixels wide or where several branches bend at once, and on paper if it's taller than a page.
 
 ## The rules, and how each is checked
 
@@ -40,15 +41,22 @@ The proofs are about the rules' functions, for calls that return. What the page 
 | **A sound plan passes.** | A plan that keeps the rules above passes if it leaves the base, and names everyone aboard and a way to call in. | Which problem is reported for one that doesn't, and its remedy. |
 | **The return is tested at each unconfirmed stop.** | The team is told that it can go home, or carry on, just when that keeps the reserve on confirmed fuel. The liters quoted for the way home are the least that would do. | Picking out the unconfirmed stops to show. |
 | **The team can turn back anywhere up to the turning point.** | Unless it sets out with less than its reserve, it gets home with the reserve whole from every camp and every whole kilometer up to there, and not from the next. If there's no turning point, it gets home from all of them. | Putting the point into words, and on the map. Making no promise for a trip that doesn't end at the base. |
-| **The team is overdue when an unanswered check-in has run out of time.** | That rule, from the filed plan and its calls, in minutes from the start of the trip. The team is home just when a call from the base is logged for the last day, and no other call lets off the last check-in. A call is logged just when it's for the latest check-in that's due within two hours or already past, and that one is unanswered. | Turning the clock into those minutes, keeping the page's clock running, and asking where a call came from. |
-| **A search covers the planned route.** | It runs from the last planned camp that the team called from, or else the base, to today. It has every leg of travel since, and names each unconfirmed stop at which those days hoped for fuel. If the last call came from somewhere else, it carries that call. From when the boat was to set off, or from that call, no current in the plan carries it further than the quoted drift. | Putting that call's place first, the order of the legs, and the work sites. That the drift is no longer than it need be. |
+| **The team is overdue when an unanswered check-in has run out of time.** | That rule, from the filed plan and its calls, in minutes from the start of the trip. The team is home just when it has made its last check-in from the base, or is home for good, and no other call lets off the last check-in. | Turning the clock into those minutes, and keeping the page's clock running. |
+| **A call is logged as it was reported, at any hour.** | It's logged just when the team is away, it has a point or a note, its liters fit, and it's from the base if it's home for good. A check-in must also be the latest that's due within two hours or already past, and be unanswered. A point along a leg is accepted just when it's on that leg. | The form and the log. Adding up the containers, and which names count as the same. |
+| **A call that's neither the check-in nor a homecoming never delays or ends an alarm.** | Logging one leaves the team waiting, late or overdue just as it was, at every moment, and doesn't end a call for help. | Asking whether a call is the check-in. |
+| **A call for help keeps the alarm up until it's ended.** | The alarm is up just when a call for help hasn't been stood down, and no later call has brought the team home. An amendment leaves it as it was, and taking back another call doesn't end it. Standing down needs a yes, is logged, and answers no check-in. | Showing it on every screen, and keeping it through a reload. |
+| **The team is told to carry on, or turn back, only if that keeps the reserve without unconfirmed fuel.** | That rule, and that it's told to carry on whenever it can, or else to turn back whenever it can. The liters quoted are the least that would do. Each way covers all the water from the call's point, at the load for that day's end, and going on has every later leg of the plan. Neither adds fuel before the boat has left that point, or counts on more from a stop than was confirmed there. There's advice just when the team is away and its latest call has liters and a point that's still on the plan, unless that plan has a leg with no headway. | The time of arrival and its warnings, and naming the fuel. |
+| **A call's point outlasts an amendment just if it's still on the river.** | It's found just when its places are there, by name, and its leg still joins them and has the same length. | Its mark on the map. Which names count as the same. |
+| **A search covers the planned route.** | It runs from the last planned camp that the team checked in from, or else the base, to today. It has every leg of travel since, and names each unconfirmed stop at which those days hoped for fuel. Unless the latest call was a check-in from the planned place, it carries that call. From when the boat was to set off, or from that call, no current in the plan carries it further than the quoted drift. | Putting that call's place first, the order of the legs, and the work sites. That the drift is no longer than it need be. |
 | **Only a plan that passes can be filed.** | That rule, and that logging a call or taking one back leaves the filed plan as it was. | Filing the plan that's in the form. |
-| **Amending a plan never loses a call, and never changes which check-ins have been answered.** | That rule. Each call keeps its day, time, note and whether it came from the planned place, and answers just what it did. A plan can be amended just when the team isn't home, the first day and the clock are unchanged, the nights up to the last call from a planned place have the same names, and a check-in is left unanswered. | Offering Amend, saving the amended watch, and the reasons that are given against it. Which names count as the same. |
+| **Amending a plan never loses a call, and never changes which check-ins have been answered.** | That rule. Each call keeps all that was logged about it, and answers just what it did. A plan can be amended just when the team isn't home, the first day and the clock are unchanged, the nights up to the last check-in from a planned place have the same names, and a check-in is left unanswered. | Offering Amend, saving the amended watch, and the reasons that are given against it. Which names count as the same. |
 | **A plan that was filed stays watched, whatever rules are added later.** | Any plan that has a day can be on file, whatever the review says of it. The claims about the alarm and the search don't ask that it passes. | Reading it from storage, for generated trips that fail, and for a watch that was saved before the newest rules. |
-| **The office's record is only erased with a yes.** | The step that erases it does nothing if the record isn't the one that was asked about. | Asking first, and that filing, amending, ending the watch and taking back a call all use that step. |
+| **The office's record is only erased with a yes.** | The step that erases it does nothing if the record isn't the one that was asked about. | Asking first, and that filing, amending, standing down, ending the watch and taking back a call all use that step. |
 | **An entry goes to the row that it was typed in, or is dropped with a message.** | Nothing. | Each typed name and figure of each list, while another tab removes, adds, moves or replaces rows. A save that lands just before this tab hears of it was tried by hand. |
 
-Generated trips are also compared with a separate, slow model, for their legs, times and faults (model.tests), and for the turning point, by turning the boat at every kilometer (turning_model.tests).
+Generated trips are also compared with a separate, slow model, for their legs, times and faults (model.tests), for the turning point, by turning the boat at every kilometer (turning_model.tests), and for the advice, by sailing each way with every amount of fuel (counsel_model.tests).
+
+The map is only tested. For generated rivers, no name meets a place, another name or the water, and in Chromium fifteen places can be read in full on a phone, a tablet, a desktop and paper.
 
 Outlasting a crash was tried by hand, by killing Chromium. The tests only see that the right kind of storage is used.
 
@@ -60,7 +68,7 @@ A filed plan loads whatever today's rules make of it, since its team may be on t
 - **Only a check-in or a homecoming answers anything.** A check-in from any point but the planned place is from "somewhere else". A call from the base that's home for good brings the team home, even days early.
 - **A search begins at the latest call's point, or its note,** and then follows the planned route. Drift counts from that call, unless it was a check-in from the planned place.
 - **The map marks the latest point that was logged.** If a later call had only a note, the mark says "Earlier call".
-- **A call for help keeps the alarm up** until it's stood down, a later call brings the team home, or that call or the watch is erased. Replacing the plan erases the watch. Standing down ends every call for help so far. A call that's both for help and from a team that's home raises the alarm too, with no route to search.
+- **A call for help keeps the alarm up** until it's stood down, a later call brings the team home, or that call or the watch is erased. Replacing the plan erases the watch. Standing down ends every call for help so far. A call that brings the team home and asks for help raises the alarm too, with no route to search.
 - **The advice needs a point and liters in the latest call.** "That day" is the day of the next unanswered check-in. Its travel, and the way home, have the load at its end, and a part of a leg is rounded as a leg.
   - Going on is straight to that day's camp, all of that day's engine time, and then the later days as planned. A stop gives its confirmed fuel on the day planned, if the team passes it then.
   - Going home is straight to the base, and a stop gives whatever going on would be offered there.
@@ -78,7 +86,7 @@ A filed plan loads whatever today's rules make of it, since its team may be on t
 - **The reserve is at least one hour's burn,** rounded up to whole liters.
 - **Nobody aboard weighs 0 kg,** though cargo may.
 - A saved form or a file that breaks any of those rules opens, but doesn't pass.
-- **A check-in can be logged from two hours before it's due,** and answers any that were missed before it. One from anywhere but the planned place answers a night's check-in, and the next search begins there. But only a call from the base answers the last, so a team that rings to say that it's late still falls overdue.
+- **A check-in can be logged from two hours before it's due,** and answers any that were missed before it. One from anywhere but the planned place answers a night's check-in, and the next search begins there. But only one from the base answers the last, so a team that rings to say that it's late still falls overdue.
 - **Filing while a team is away asks whether to Amend or Replace.** A team counts as away from when its plan is filed until it's home. Replace starts a new watch, with no calls. Amend keeps every call, and the alarm, search and sheet follow the new plan. It's only offered if the first day and the clock are unchanged, every night up to the last check-in from a planned place is at the same place, by name, and a check-in is left unanswered. A late team's calls on its last day answered nothing, and still answer nothing once it's given another night.
 - The turning point is the last point before the team first can't go straight home on confirmed fuel with its reserve. A team that's already heading toward the base finishes its leg first. A plan can pass and still have one, if confirmed fuel lies beyond it.
 - The drift is an outer limit. It uses the fastest current anywhere in the plan, from when the boat first set off or last called from off the plan, and from sunrise on a working day.
