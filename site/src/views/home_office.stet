@@ -18,6 +18,12 @@ import ./verdict { CopyToForm }
 pub view HomeOffice() {
   if (office.watch, office.checked, office.status) is (some(watch), some(review), some(status)) {
     <WatchPanel watch={watch} review={review} status={status}/>
+    if not office.is_draft_filed {
+      <div class="row screen-only">
+        <span class="muted">"The form has a different plan from the one on file."</span>
+        <CopyToForm/>
+      </div>
+    }
     <SearchSheet plan={watch.filed.plan} review={review}/>
   } else {
     <p class="alert warning screen-only">
@@ -59,7 +65,6 @@ view WatchPanel(watch: Watch, review: Review, status: Status) {
     if mark is not none and not is_searching {
       <div class="forest"><RiverMap plan={plan} review={review} mark={mark}/></div>
     }
-    if not office.is_draft_filed { <CopyToForm/> }
   </section>
 }
 
