@@ -4,7 +4,7 @@ A form for research trips by boat on Amazon rivers. It checks the fuel, the dayl
 
 1. **Form.** Enter the river legs and fuel stops, the days, the boat and its load, and the team. Each problem comes with a remedy. The first visit shows an invented trip with two faults to mend.
 2. **Trip plan.** Print it and take it along.
-3. **Home office.** File a plan that passes, print its search sheet, and log each call, at any hour, with where it came from. Given the liters aboard, the page says whether to carry on or turn back. It raises the alarm when a check-in is overdue, or the team calls for help. If the trip changes on the way, copy the filed plan to the form, change it, file it again and choose Amend.
+3. **Home office.** File a plan that passes, print its search sheet, and log each call, at any hour, with where it came from, and when if that was earlier. Given the liters aboard, the page says whether to carry on or turn back. It raises the alarm when a check-in is overdue, or the team calls for help. If the trip changes on the way, copy the filed plan to the form, change it, file it again and choose Amend.
 
 Everything is saved in this browser only, and outlasts a crash. A field is saved once you leave it, and a place or a call once you submit it. To give a plan to an office on another computer, choose Download, and have it opened and filed there. The alarm only shows while the page is open, so the office should keep the printed sheet too.
 
@@ -67,7 +67,7 @@ A filed plan loads whatever today's rules make of it, since its team may be on t
 - **A call has a point or a note.** A point is a place, or whole kilometers along a leg, from either end. 0 km, or the whole leg, is logged as the place at that end. The liters are those that the team will leave there with, and can't be more than the containers hold.
 - **Only a check-in or a homecoming answers anything.** A check-in from any point but the planned place is from "somewhere else". A call from the base that's home for good brings the team home, even days early.
 - **A search begins at the latest call's point, or its note,** and then follows the planned route. Drift counts from that call, unless it was a check-in from the planned place.
-- **The map marks the latest point that was logged.** If a later call had only a note, the mark says "Earlier call".
+- **The map marks the latest point that a call gave.** If a later call had only a note, the mark says "Earlier call".
 - **A call for help keeps the alarm up** until it's stood down, a later call brings the team home, or that call or the watch is erased. Replacing the plan erases the watch. Standing down ends every call for help so far. A call that brings the team home and asks for help raises the alarm too, with no route to search.
 - **The advice needs a point and liters in the latest call.** "That day" is the day of the next unanswered check-in. Its travel, and the way home, have the load at its end, and a part of a leg is rounded as a leg.
   - Going on is straight to that day's camp, all of that day's engine time, and then the later days as planned. A stop gives its confirmed fuel on the day planned, if the team passes it then.
@@ -78,6 +78,19 @@ A filed plan loads whatever today's rules make of it, since its team may be on t
 - **After an amendment, a call keeps its words,** and the advice follows the new plan. If its place is gone, by name, or its leg's ends or length have changed, it has no mark and no advice.
 - **Copying the filed plan to the form** doesn't ask first. Undo reverses it.
 
+## When a call came
+
+- **The office can enter the date and time at which a call came,** to the minute, on the plan's clock. It needs both. Left blank, it's the moment of logging. An entered time is refused if it's still to come, or before the trip's first day.
+- **No call is dated later than it was logged.** The log gives both times if it was logged in a later minute.
+- **Logging a call late never answers a check-in that it couldn't have answered when it came.** It can be the one that a call at that time could have been, under the plan on file, if that's still unanswered. If changing the time changes which one that is, the form asks again.
+- **Drift and the time of arrival count from when it came.**
+- **The log is in order of when calls came,** and of two in one minute, the one logged later is the later. "Latest" and "later" always mean in that order, for the search, the mark, the advice and a call for help.
+- **A call whose time was left blank comes after all that were logged before it,** even if the device's clock has been set back. So a watch that was saved before times could be entered keeps its order.
+- **Take back removes the call that was logged last,** and its button is on that call's line.
+- **A homecoming doesn't end a call for help that came after it.** The team counts as home, but the alarm and the search stay as they were.
+- **A call for help that's logged late raises the alarm,** even if another was stood down since it came.
+- **Once the team is home, no call can be logged,** whenever it came. Take back the homecoming first.
+
 ## Where the brief was silent
 
 - **These fail a plan too:** leaving before sunrise, an overload, a current as fast as the boat, a check-in that's due before the team arrives, an unnamed person aboard, or no way to call in. Arriving within 30 minutes of sunset is only a caution.
@@ -86,7 +99,7 @@ A filed plan loads whatever today's rules make of it, since its team may be on t
 - **The reserve is at least one hour's burn,** rounded up to whole liters.
 - **Nobody aboard weighs 0 kg,** though cargo may.
 - A saved form or a file that breaks any of those rules opens, but doesn't pass.
-- **A check-in can be logged from two hours before it's due,** and answers any that were missed before it. One from anywhere but the planned place answers a night's check-in, and the next search begins there. But only one from the base answers the last, so a team that rings to say that it's late still falls overdue.
+- **A check-in can come from two hours before it's due,** and answers any that were missed before it. One from anywhere but the planned place answers a night's check-in, and the next search begins there. But only one from the base answers the last, so a team that rings to say that it's late still falls overdue.
 - **Filing while a team is away asks whether to Amend or Replace.** A team counts as away from when its plan is filed until it's home. Replace starts a new watch, with no calls. Amend keeps every call, and the alarm, search and sheet follow the new plan. It's only offered if the first day and the clock are unchanged, every night up to the last check-in from a planned place is at the same place, by name, and a check-in is left unanswered. A late team's calls on its last day answered nothing, and still answer nothing once it's given another night.
 - The turning point is the last point before the team first can't go straight home on confirmed fuel with its reserve. A team that's already heading toward the base finishes its leg first. A plan can pass and still have one, if confirmed fuel lies beyond it.
 - The drift is an outer limit. It uses the fastest current anywhere in the plan, from when the boat first set off or last called from off the plan, and from sunrise on a working day.
