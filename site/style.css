@@ -96,8 +96,8 @@ h1, h2, h3, .brand { font-family: var(--font-heading) }
 .lines:empty { display: none }
 .lines > li { display: flex; align-items: center; gap: 0.5rem; margin: 0 }
 .lines > li > div > input { flex: 1; min-width: 0 }
-.lines .short { flex: none; width: clamp(5rem, 20vw, 6rem) }
-.lines .shortest { flex: none; width: clamp(3.75rem, 15vw, 4.5rem) }
+.lines .short { flex: none; width: 6rem }
+.lines .shortest { flex: none; width: calc(3ch + 3.25rem) }
 .input input { min-width: 0; width: 100% }
 
 /* On a phone, the tabs get a row of their own. */

@@ -56,6 +56,7 @@ view Containers() {
         <li>
           <Row identity={(kind, desk.plan.containers.size)}>
             <input
+              class="kind"
               aria-label="Container {i + 1}"
               placeholder="Kind"
               value={kind.name}

@@ -1,6 +1,8 @@
-import test_tabs { BrowserTab, css }
+import json
+import test_tabs { BrowserTab, css, open_blank_tab }
 import ../driving { enter, open_with, passes, problems }
 import ../rules/fixtures { small_trip, trip_with_stop }
+import ../rules/plan { Container, Plan }
 import ../rules/river { FuelStop }
 
 with test_tabs
@@ -65,4 +67,21 @@ test "the time at a fuel stop delays the arrival" {
   enter(tab, "Time at a fuel stop", "45")
   tab.click("Days")
   expect tab.texts(css(".totals strong"))[0] == "Arrives 13:45"
+}
+
+test "every count, and a size or weight of four digits, can be read in full" {
+  set_time_limit(120s)
+  containers: List<Container> = [Container { count: 12, liters: 1000 }, Container { count: 999 }]
+  tab = open_blank_tab()
+  if each(false, true) { tab.add_touch_screen() }
+  tab.visit("/")
+  tab.store(:unsent, "plan", json.encode(Plan { ..small_trip(), containers }))
+  tab.click("Boat and fuel")
+  enter(tab, "Cargo 1 weight", "2000")
+  expect (tab.value("Container 1 count"), tab.value("Container 2 count")) == ("12", "999")
+  for width in [320, 390, 1280] {
+    tab.resize(width, 800)
+    expect not tab.overflows_horizontally(css(".lines .input input"))
+    expect not tab.overflows_horizontally(css("html"))
+  }
 }
