@@ -16,6 +16,8 @@ pub const earliest_call_minutes = 120
 // that was unanswered. Every call `is_off_plan`, except a check-in from the place at which that day
 // was to end. If one that's off the plan has no `point`, its `note` says where it came from.
 // `was_due_home` says that this was the last day, under a plan that has since been amended.
+// It came `at`. If the office entered that time, it has `logged_at` too, and otherwise it was
+// logged as it came.
 pub data Call is Json {
   day: Size,
   at: Moment,
@@ -28,11 +30,14 @@ pub data Call is Json {
   is_home_for_good: Bool = false,
   needs_help: Bool = false,
   stood_down: Moment? = none,
-} where is_check_in or is_off_plan
+  logged_at: Moment? = none,
+} where (is_check_in or is_off_plan) and at <= (logged_at else at)
 
-// What the office enters about a call. `check_in` has the day of the one that it's meant for.
+// What the office enters about a call. `check_in` has the day of the one that it's meant for, and
+// the times are as in a Call.
 pub data Report {
   at: Moment,
+  logged_at: Moment? = none,
   point: CallPoint? = none,
   note: Text = "",
   liters: Liters? = none,
@@ -190,7 +195,7 @@ spec fn is_latest_to_come(check_ins: [CheckIn], day: Int, now: Int) -> Bool {
     and every later in day + 1..check_ins.size { not has_come(check_ins[later], now) }
 }
 
-// The check-in that a call would answer now, which is the latest whose time has come.
+// The check-in that a call would answer if it came `now`, which is the latest whose time has come.
 pub fn answerable(check_ins: [CheckIn], answered: Size, now: Int) -> Size? {
   // A call never answers a check-in that's still hours away.
   claim if result is some(day) { answered <= day and is_latest_to_come(check_ins, day, now) }
@@ -205,7 +210,20 @@ pub fn answerable(check_ins: [CheckIn], answered: Size, now: Int) -> Size? {
   if latest >= answered { latest } else { none }
 }
 
-pub type Refusal = team_is_home | no_whereabouts | too_much_fuel | not_at_base | wrong_check_in
+pub type Refusal =
+  | team_is_home
+  | still_to_come
+  | before_the_trip
+  | no_whereabouts
+  | too_much_fuel
+  | not_at_base
+  | wrong_check_in
+
+// Why the office can't say, at `logged_at`, that a call came `at`, or none if it can.
+pub fn time_refusal(plan: Plan, at: Moment, logged_at: Moment) -> Refusal? {
+  if at > logged_at { return :still_to_come }
+  if at < plan.moment(0, 0) { :before_the_trip } else { none }
+}
 
 // Why a call can't be logged, or none if it can.
 pub fn Watch.refusal(self, report: Report) -> Refusal? {
@@ -213,6 +231,10 @@ pub fn Watch.refusal(self, report: Report) -> Refusal? {
 
   plan = @filed.plan
   if @answered() == plan.days.size { return :team_is_home }
+  if report.logged_at is some(logged_at) and time_refusal(plan, report.at, logged_at) is some(why) {
+    return why
+  }
+
   if report.liters is some(liters) and liters > plan.capacity() { return :too_much_fuel }
   if report.point is none and not is_named(report.note) { return :no_whereabouts }
   if report.is_home_for_good and not is_at(report.point, plan.river.base_name) {
@@ -224,10 +246,11 @@ pub fn Watch.refusal(self, report: Report) -> Refusal? {
   if latest == day { none } else { :wrong_check_in }
 }
 
-// Only a check-in has to wait for its hour.
+// Only a check-in has to wait for its hour, and only a time that was entered has to be in the trip.
 spec fn can_log(watch: Watch, report: Report) -> Bool {
   plan = watch.filed.plan
   watch.answered() < plan.days.size
+    and (if report.logged_at is some(logged_at) { plan.moment(0, 0) <= report.at <= logged_at })
     and (report.point is not none or is_named(report.note))
     and (report.liters else 0) <= plan.capacity()
     and (is_at(report.point, plan.river.base_name) or not report.is_home_for_good)
@@ -253,6 +276,13 @@ pub fn Watch.log(edit self, report: Report) -> Bool {
     every now: Moment { @status(now) == (old self).status(now) }
   }
 
+  // However late it's logged, a call answers no check-in that was over two hours off when it came,
+  // unless the team was home for good.
+  claim if not report.is_home_for_good and @answered() > old @answered() {
+    last = @answered() - 1
+    last * 1440 + minute_of(plan.days[last].check_in) <= minutes_into(plan, report.at) + 2 * 60
+  }
+
   // A call for help always raises the alarm, and no call ends that unless it brings the team home.
   claim if result and report.needs_help { @needs_help() }
   claim if old @needs_help() and @answered() < plan.days.size { @needs_help() }
@@ -263,6 +293,7 @@ pub fn Watch.log(edit self, report: Report) -> Bool {
   @calls.push(Call {
     day,
     at: report.at,
+    logged_at: report.logged_at,
     note: report.note,
     is_off_plan: report.check_in is none or not is_at(report.point, camp),
     point: report.point,
@@ -277,7 +308,7 @@ pub fn Watch.log(edit self, report: Report) -> Bool {
 
 // Whether the call has all that was reported. Any point but the planned place is off the plan.
 spec fn records(plan: Plan, call: Call, report: Report) -> Bool {
-  (call.at, call.liters) == (report.at, report.liters)
+  (call.at, call.logged_at, call.liters) == (report.at, report.logged_at, report.liters)
     and call.point == report.point
     and call.note == report.note
     and call.is_home_for_good == report.is_home_for_good

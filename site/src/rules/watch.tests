@@ -187,6 +187,40 @@ test "only a team that's at the base can be home for good, and that lets off eve
   expect kept.status(march(900, 0)) == :home and kept.amended(kept.filed) is none
 }
 
+test "an entered time can't be still to come, or before the first day" {
+  var kept = march_watch()
+  (at, refusal) = each<(Moment, Refusal?)>(
+    (march(0, 14) + 1m, :still_to_come),
+    (march(0, 0) - 1m, :before_the_trip),
+    (march(0, 14), none),
+    (march(0, 0), none),
+  )
+  report = Report { at, logged_at: march(0, 14), point: the_bend() }
+  expect kept.refusal(report) == refusal and kept.log(report) == (refusal is none)
+  expect json.decode<Watch>(json.encode(kept)) == kept
+}
+
+test "a saved call that's dated later than it was logged is damaged" {
+  var kept = march_watch()
+  expect kept.log(Report { at: march(0, 11), logged_at: march(0, 14), point: the_bend() })
+  expect json.try_decode<Watch>(json.encode(kept).replace("T15:00", "T18:00")) is not none
+  expect json.try_decode<Watch>(json.encode(kept).replace("T15:00", "T18:01")) is none
+}
+
+test "a call that's logged late can only be the check-in that it could have been when it came" {
+  (at, could_be) = each<(Moment, Size?)>(
+    (march(0, 17) - 1m, none),
+    (march(0, 17), 0),
+    (march(1, 17) - 1m, 0),
+    (march(1, 17), 1),
+  )
+  for day in 0..5 {
+    var kept = march_watch()
+    report = Report { ..checking_in(march_trip(), day, at), logged_at: march(4, 16) }
+    expect kept.log(report) == (could_be == day) and not kept.log(report)
+  }
+}
+
 type Event =
   | call(needs_help: Bool, is_check_in: Bool)
   | come_home(needs_help: Bool)
