@@ -1,4 +1,5 @@
 // What to tell a team that has called from the river: to carry on, or to turn back.
+import ./call_order { latest }
 import ./nights { check_ins }
 import ./plan { Plan }
 import ./points { Fix, is_on, locate }
@@ -41,14 +42,14 @@ pub fn counsel(watch: Watch) -> Counsel? {
   claim (result is not none)
     == (watch.answered() < plan.days.size
       and voyage.legs(plan) succeeds
-      and watch.calls.last() is some(call)
+      and latest(watch.calls) is some(call)
       and call.liters is not none
       and call.point is some(point)
       and locate(plan.river, point) is not none)
 
   // It's for that call, under the plan that's now on file.
   claim if result is some(advice)
-      and watch.calls.last() is some(call)
+      and latest(watch.calls) is some(call)
       and call.point is some(point) {
     call.liters == advice.liters
       and locate(plan.river, point) == advice.from
@@ -82,7 +83,7 @@ pub fn counsel(watch: Watch) -> Counsel? {
     }
   }
 
-  (filed, day, call) = (watch.filed.plan, watch.answered(), try watch.calls.last())
+  (filed, day, call) = (watch.filed.plan, watch.answered(), try latest(watch.calls))
   if day == filed.days.size { return none }
   (liters, from) = (try call.liters, try locate(filed.river, try call.point))
   legs = voyage.legs(filed) catch _ { return none }

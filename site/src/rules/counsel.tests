@@ -114,6 +114,15 @@ test "a team that's a day behind spends the usual time at a stop that it has yet
   expect advised(watching(trip, 1), from(:at("Village"), march(1, 8))).arrival?.minute == 480 + 269
 }
 
+test "the advice is for the call that came last, and its arrival counts from when it came" {
+  var kept = watching(march_trip(), 0)
+  late = Report { ..from(the_bend(), march(0, 11), 100), logged_at: march(0, 15, 30) }
+  expect advised(kept, late).arrival?.minute == 13 * 60
+  expect kept.log(from(:at("Village"), march(0, 15), 185))
+  expect advised(kept, late).decision == :carry_on
+  expect advised(kept, Report { ..late, at: march(0, 15) }).decision == :turn_back
+}
+
 test "there's no time of arrival for a call before that day, or after it" {
   at = each(march(0, 23, 59), march(2, 0))
   expect advised(watching(march_trip(), 1), from(the_bend(), at)).arrival is none

@@ -1,4 +1,5 @@
 // Where to look for a team that has missed a check-in.
+import ./call_order { latest }
 import ./plan { Plan }
 import ./review { Review }
 import ./voyage { Leg }
@@ -63,14 +64,14 @@ pub fn search_for(watch: Watch, review: Review, now: Int) -> Search {
   claim result == Search { ..search(review, result.first, result.last), stray: result.stray }
 
   // Nobody is sent to a planned camp first if the team has since said that it's somewhere else.
-  claim if watch.calls.last() is some(call) and call.is_off_plan {
+  claim if latest(watch.calls) is some(call) and call.is_off_plan {
     result.stray == call
   } else {
     result.stray is none
   }
 
   var area = search(review, watch.days_kept_to(), last_day_to_search(review, watch.answered(), now))
-  if watch.calls.last() is some(call) and call.is_off_plan { area.stray = call }
+  if latest(watch.calls) is some(call) and call.is_off_plan { area.stray = call }
   area
 }
 

@@ -1,5 +1,6 @@
 import ./fixtures { checking_in, day_to, small_trip, trip_with_stop }
 import ./river { FuelStop }
+import ./watch { Report }
 
 fn places(found: Search) -> List<Size> { [found.begin_at] + found.legs.map(leg => leg.run.hop.to) }
 
@@ -57,4 +58,18 @@ test "a search goes back to the last call from a planned camp" {
   found = search_for(kept, review.review(trip), 3 * 1440 + 1200)
   expect places(found).map(place => "{place}").join(" ") == route
   expect found.stray?.note == if off_plan[2] { some("Call 2") } else { none }
+}
+
+test "a search goes by the call that came last, whichever was logged last" {
+  trip = small_trip()
+  (minute, stray) = each<(Int, Text?)>((1079, none), (1081, "Adrift"))
+  check_in = checking_in(trip, 0, trip.moment(0, 1080))
+  other = Report { at: trip.moment(0, minute), note: "Adrift" }
+  var kept = Watch(watch.file(trip) else panic("the trip passes"))
+  for report in each([check_in, other], [other, check_in]) {
+    expect kept.log(Report { ..report, logged_at: trip.moment(1, 480) })
+  }
+
+  found = search_for(kept, review.review(trip), 1440 + 1200)
+  expect found.stray?.note == stray and found.begin_at == 2
 }

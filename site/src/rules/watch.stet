@@ -75,7 +75,8 @@ pub proof fn any_trip_can_be_on_file(plan: Plan) {
   claim identical(Filed { plan }.plan, plan)
 }
 
-// Other files can't write the log, so a check-in is only ever answered through `log`.
+// Other files can't write the log, so a check-in is only ever answered through `log`. The calls are
+// in the order in which they were logged, and call_order has the one in which they came.
 pub type Watch { pub readonly filed: Filed, pub readonly calls: List<Call> = [] }
   claim every i, call in @calls {
     call.day < @filed.plan.days.size and (i == 0 or @calls[i - 1].answers(@filed.plan) <= call.day)

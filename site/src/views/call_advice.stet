@@ -1,6 +1,7 @@
 // What to tell the team after its latest call.
 import icons { Icon }
 import ../office
+import ../rules/call_order { latest }
 import ../rules/counsel { Arrival, Way }
 import ../rules/nights { CheckIn }
 import ../rules/plan { Plan }
@@ -13,7 +14,7 @@ const caveat = "This goes by fuel alone. Ask whether the team has already taken 
 
 pub view CallAdvice(watch: Watch, review: Review) {
   plan = watch.filed.plan
-  call = watch.calls.last() else return
+  call = latest(watch.calls) else return
   point = call.point else return
 
   if office.advice is some(advice) {

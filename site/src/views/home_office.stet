@@ -3,6 +3,7 @@
 import icons { Icon }
 import ../desk
 import ../office
+import ../rules/call_order { in_order, whole_minutes }
 import ../rules/plan { Plan }
 import ../rules/points { locate }
 import ../rules/review { Review }
@@ -68,12 +69,13 @@ view WatchPanel(watch: Watch, review: Review, status: Status) {
   </section>
 }
 
-// The latest point that was logged, unless an amendment has done away with it.
+// The latest point that a call gave, unless an amendment has done away with it.
 fn latest_mark(watch: Watch, is_searching: Bool) -> Mark? {
-  index = try watch.calls.find_last_where(call => call.point is not none)
+  order = in_order(watch.calls)
+  index = try order.last_where(it => watch.calls[it].point is not none)
   call = watch.calls[index]
   fix = try locate(watch.filed.plan.river, try call.point)
-  if index + 1 < watch.calls.size { return Mark { fix, label: "Earlier call" } }
+  if order.last() != index { return Mark { fix, label: "Earlier call" } }
   Mark { fix, label: if is_searching and call.is_off_plan { "Begin here" } else { "Latest call" } }
 }
 
@@ -131,7 +133,8 @@ view CallLog(watch: Watch) {
   plan = watch.filed.plan
 
   <ol class="calls" tabindex="-1">
-    for i, call in reverse watch.calls key i {
+    for i in reverse in_order(watch.calls) key i {
+      call = watch.calls[i]
       <li>
         <Icon name={if call.is_check_in { icons.check } else { icons.phone_incoming }}/>
         <span>
@@ -139,6 +142,9 @@ view CallLog(watch: Watch) {
             if call.is_check_in { "Day {call.day + 1}" } else { "Not a check-in" }
           </strong>
           ", heard {words.moment(plan, call.at)}"
+          if call.logged_at is some(at) and whole_minutes(at) > whole_minutes(call.at) {
+            " (logged {words.moment(plan, at)})"
+          }
           if call.point is some(point) { ", from {words.point(point)}" }
           if call.is_check_in and call.is_off_plan { ", away from the planned place" }
           if call.liters is some(aboard) { ", with {words.liters(aboard)}" }
