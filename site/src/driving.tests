@@ -70,3 +70,12 @@ pub fn log_from_elsewhere(tab: BrowserTab, day: Int, whereabouts: Str) {
   tab.click("Yes")
   tab.click("Log day {day}'s check-in")
 }
+
+pub const date_field = "Date it came"
+pub const time_field = "Time it came, UTC−4"
+
+// Day 0 is the March trip's Monday.
+pub fn say_it_came(tab: BrowserTab, day: Int, clock: Str) {
+  tab.type(date_field, "{march_trip().date_of(day)}")
+  tab.type(time_field, clock)
+}

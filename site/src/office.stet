@@ -39,10 +39,12 @@ pub live status: Status? = @watch.map(it => it.status(@now))
 
 task carry_over { earlier_saves.carry_over("watch") }
 
+pub fn read_clock() { @now = Clock.now() }
+
 task keep_time {
   loop {
     await sleep(5s)
-    @now = Clock.now()
+    read_clock()
   }
 }
 

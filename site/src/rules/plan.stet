@@ -101,6 +101,11 @@ pub fn Plan.moment(self, day: Size, minute: Int) -> Moment {
   @start.start_of_day() + 24h * day + 1m * minute + 1h * @zone.hours_behind_utc
 }
 
+// The same, for any date.
+pub fn Plan.moment_on(self, date: Date, clock: TimeOfDay) -> Moment {
+  @moment(0, time.days_between(@start, date) * 1440 + minute_of(clock))
+}
+
 pub fn Plan.daylight(self, day: Size, place: Size) -> sun.Daylight {
   sun.daylight(@river.position_near(place), @date_of(day), @zone)
 }

@@ -1,11 +1,14 @@
 // The form on which the office logs a call, at any hour.
 import icons { Icon }
+import time { Date, TimeOfDay }
 import ../office
 import ../rules/plan { Plan }
 import ../rules/points { CallPoint, is_at, point_along }
 import ../rules/review { Review }
 import ../rules/river { Hop, Liters, River }
-import ../rules/watch { Report, Watch, answerable, earliest_call_minutes, minutes_into }
+import ../rules/watch {
+  Report, Watch, answerable, earliest_call_minutes, minutes_into, time_refusal,
+}
 import ../words
 import ./parts { Measure }
 
@@ -39,7 +42,10 @@ fn Whereabouts.point(self, river: River, km: Int?) -> CallPoint? {
 data Answer { day: Size, is_check_in: Bool }
 
 // Nothing is chosen to begin with, so that nobody is taken to have arrived without being asked.
+// With no `date` or `clock`, the call counts as coming when it's logged.
 data Draft {
+  date: Date? = none,
+  clock: TimeOfDay? = none,
   choice: Size? = none,
   km: Int? = none,
   liters: Liters? = none,
@@ -51,6 +57,7 @@ data Draft {
 
 pub view CallForm(watch: Watch, review: Review) {
   var draft = Draft {}
+  var clearings = 0
   live plan = watch.filed.plan
   live choices = choices_on(@plan.river)
   live whereabouts = @draft.choice.map(index => @choices[index])
@@ -60,14 +67,38 @@ pub view CallForm(watch: Watch, review: Review) {
     none
   }
 
-  live open_day = answerable(review.check_ins, watch.answered(), minutes_into(@plan, office.now))
+  live is_timed = @draft.date is not none or @draft.clock is not none
+  live entered = if (@draft.date, @draft.clock) is (some(date), some(clock)) {
+    @plan.moment_on(date, clock)
+  } else {
+    none
+  }
+
+  live bad_time = if @entered is some(at) { time_refusal(@plan, at, office.now) } else { none }
+
+  // It's none while the time is half entered, or refused.
+  live came: Moment? = if not @is_timed {
+    office.now
+  } else if @bad_time is none {
+    @entered
+  } else {
+    none
+  }
+
+  live open_day = if @came is some(at) {
+    answerable(review.check_ins, watch.answered(), minutes_into(@plan, at))
+  } else {
+    none
+  }
+
   live is_answered = @open_day is none or @draft.answer?.day == @open_day
   live check_in = if @is_answered and @draft.answer?.is_check_in == true { @open_day } else { none }
 
   // The last check-in from the base brings the team home by itself.
   live can_be_home_early = is_at(@point, @plan.river.base_name) and @check_in != @plan.days.size - 1
   live report = Report {
-    at: office.now,
+    at: @entered else office.now,
+    logged_at: if @is_timed { office.now } else { none },
     point: @point,
     note: @draft.note.trim(),
     liters: @draft.liters,
@@ -77,11 +108,33 @@ pub view CallForm(watch: Watch, review: Review) {
   }
 
   live refusal = watch.refusal(@report)
-  live is_complete =
-    (@point is not none or @whereabouts == :elsewhere) and @is_answered and @refusal is none
+  live is_complete = (@point is not none or @whereabouts == :elsewhere)
+    and @came is not none
+    and @is_answered
+    and @refusal is none
+
+  // The page's clock can be seconds behind, and would then refuse the minute that has just begun.
+  fn notice_new_time() {
+    office.read_clock()
+    if @came is not none and @draft.answer?.day != @open_day { @draft.answer = none }
+  }
+
+  // What's half typed in a field isn't in the draft, so the fields start over too.
+  fn clear_time() {
+    @clearings += 1
+    (@draft.date, @draft.clock) = (none, none)
+    notice_new_time()
+  }
 
   fn submit() {
-    if office.log_call(Report { ..@report, at: Clock.now() }) { @draft = Draft {} }
+    now = Clock.now()
+    stamped = if @is_timed {
+      Report { ..@report, logged_at: now }
+    } else {
+      Report { ..@report, at: now }
+    }
+
+    if office.log_call(stamped) { @draft = Draft {} }
   }
 
   <form class="call" on.submit={submit()}>
@@ -115,6 +168,30 @@ pub view CallForm(watch: Watch, review: Review) {
         "The containers only hold {words.liters(@plan.capacity())}."
       </p>
     }
+    <div class="when">
+      <label>
+        "Date it came"
+        <input type="date" key={@clearings} value={edit @draft.date} on.input={notice_new_time()}/>
+      </label>
+      <label>
+        "Time it came, {words.zone(@plan)}"
+        <input type="time" key={@clearings} value={edit @draft.clock} on.input={notice_new_time()}/>
+      </label>
+      <button type="button" on.click={clear_time()}>"Clear the time"</button>
+      if @bad_time == :still_to_come {
+        <p class="danger" role="alert">
+          "That time is still to come. It's now {words.moment(@plan, office.now)} {words.zone(@plan)}."
+        </p>
+      } else if @bad_time == :before_the_trip {
+        <p class="danger" role="alert">
+          "That's before the trip's first day, {words.date(@plan.start)} {@plan.start.year}."
+        </p>
+      } else if @came is none {
+        <p role="status">"Enter both the date and the time, or leave both blank."</p>
+      } else if not @is_timed {
+        <p class="muted">"Leave these blank if the call has just come."</p>
+      }
+    </div>
     <label class="tick">
       <input type="checkbox" checked={edit @draft.needs_help}/>"It needs help"
     </label>
@@ -145,7 +222,9 @@ pub view CallForm(watch: Watch, review: Review) {
       <Icon name={icons.phone_incoming}/>
       if @check_in is some(day) { "Log day {day + 1}'s check-in" } else { "Log the call" }
     </button>
-    if @open_day is none {
+    if @open_day is none and @is_timed and @came is not none {
+      <p class="muted">"A call at that time can't be a check-in that's still unanswered."</p>
+    } else if @open_day is none and not @is_timed {
       <p class="muted">
         "A check-in can be logged from {words.span(earliest_call_minutes)} before it's due. Keep this page open, or work from the printed sheet."
       </p>

@@ -1,5 +1,7 @@
 import test_tabs { BrowserTab, css }
-import ../driving { filed, in_march, log_from, open_with, say_past, say_the_bend, where_field }
+import ../driving {
+  filed, in_march, log_from, open_with, say_it_came, say_past, say_the_bend, where_field,
+}
 import ../rules/fixtures {
   crowded_trip, day_to, many_branches, march_trip, one_river, small_trip, trip_with_stop,
 }
@@ -128,4 +130,16 @@ test "the office's map marks the latest point, and says what has happened since"
   log_from(evening, 1, "Village")
   expect marks(evening) == ["Latest call"] and share_of_leg(evening, ".mark", 1) == 100.0
   expect evening.texts(css(".start .name")) == ["Village"]
+}
+
+test "the mark stays at the call that came last, when an earlier one is logged after it" {
+  tab = in_march(filed(march_trip()), 0, 15)
+  tab.type(where_field, "At Village")
+  tab.click("Log the call")
+  for (came, share) in [("11:00", 100.0), ("15:00", 60.0)] {
+    say_past(tab, 60, "Base", "Village")
+    say_it_came(tab, 0, came)
+    tab.click("Log the call")
+    expect marks(tab) == ["Latest call"] and share_of_leg(tab, ".mark", 1) == share
+  }
 }
