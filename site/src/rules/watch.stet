@@ -1,6 +1,7 @@
 // The home office's side: which check-ins have come, and whether the team is overdue.
 import json { Json }
 import ./amending { can_amend, obstacles }
+import ./call_order { came_before, in_order, whole_minutes }
 import ./names { is_named }
 import ./nights { CheckIn, check_ins }
 import ./plan { Plan, minute_of }
@@ -288,6 +289,17 @@ pub fn Watch.log(edit self, report: Report) -> Bool {
   claim if result and report.needs_help { @needs_help() }
   claim if old @needs_help() and @answered() < plan.days.size { @needs_help() }
 
+  // News that the team was home never silences a call for help that it has made since.
+  claim every call in old @calls {
+    if call.needs_help
+        and call.stood_down is none
+        and result
+        and report.logged_at is not none
+        and whole_minutes(call.at) > whole_minutes(report.at) {
+      @needs_help()
+    }
+  }
+
   if @refusal(report) is not none { return false }
   day = report.check_in else @answered()
   camp = @filed.plan.river.name(check_ins(@filed.plan)[day].place)
@@ -367,18 +379,23 @@ fn Call.is_asking_for_help(self) -> Bool { @needs_help and @stood_down is none }
 pub fn Watch.call_for_help(self) -> Call? {
   claim if result is some(call) { @calls.has(call) and call.needs_help }
 
-  is_home = @answered() == @filed.plan.days.size
-  first = if is_home { @calls.size - 1 } else { 0 }
-  @calls[first..].last_where(call => call.is_asking_for_help())
+  // Nothing can be logged once the team is home, so its homecoming is the call that was logged
+  // last.
+  (is_home, last) = (@answered() == @filed.plan.days.size, @calls.size - 1)
+  found = try in_order(@calls).last_where(
+    i => @calls[i].is_asking_for_help()
+      and (not is_home or i == last or came_before(@calls[last], @calls[i]))
+  )
+  @calls[found]
 }
 
 pub fn Watch.needs_help(self) -> Bool {
   // The alarm is up just when a call for help hasn't been stood down, and no later call has brought
-  // the team home.
+  // the team home. One that was only logged later doesn't count.
   claim result == any i, call in @calls {
-    call.needs_help
-      and call.stood_down is none
-      and every later in @calls[i + 1..] { not brings_home(@filed.plan, later) }
+    call.needs_help and call.stood_down is none and every later in @calls[i + 1..] {
+      not brings_home(@filed.plan, later) or came_before(later, call)
+    }
   }
 
   @call_for_help() is not none

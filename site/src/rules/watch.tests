@@ -261,3 +261,55 @@ test "the alarm for help matches a model, whatever the office does" (events: Lis
     expect kept.needs_help() == (model.any(call => call.has('H')) and not model.has("x."))
   }
 }
+
+type Deed = hear(minutes_ago: u16?, kind: Kind, needs_help: Bool) | pass(minutes: u16) | calm | undo
+type Kind = plain | check_in | homecoming
+
+// What the model knows of a call. `answers` counts the check-ins that it lets off, from the first.
+data Heard { came: Int, number: Int, answers: Int, needs_help: Bool }
+
+// The model works from the ticket's words, and the March trip's check-in times.
+test "calls that are logged at any time after they came match a model" (deeds: List<Deed>) {
+  (trip, dues) = (march_trip(), [1140, 2580, 4020, 5460, 6540])
+  var kept = march_watch(), model = List<Heard>(), now = 600
+  for number, deed in deeds {
+    answered = model.map(call => call.answers).max() else 0
+    match deed {
+      :hear(minutes_ago, kind, needs_help) => {
+        came = now - (minutes_ago else 0) % 2000
+        come = dues.count(due => due - 120 <= came)
+        day = max(0, come - 1)
+        var report = checking_in(trip, day, trip.moment(0, came))
+        (report.note, report.needs_help) = ("{number}", needs_help)
+        if minutes_ago is not none { report.logged_at = trip.moment(0, now) }
+        if kind != :check_in { (report.check_in, report.point) = (none, :at("Base")) }
+        report.is_home_for_good = kind == :homecoming
+        is_logged = answered < 5 and came >= 0 and (kind != :check_in or come > answered)
+        expect kept.log(report) == is_logged
+        answers = match kind {
+          :plain => 0
+          :check_in => come
+          :homecoming => 5
+        }
+
+        if is_logged { model.push(Heard { came, number, answers, needs_help }) }
+      }
+      :pass(minutes) => now += minutes % 2000
+      :calm => {
+        kept.stand_down(trip.moment(0, now))
+        for edit call in model { call.needs_help = false }
+      }
+      :undo => {
+        kept.take_back_last_call()
+        _ = model.pop()
+      }
+    }
+
+    ordered = model.sorted_by(call => (call.came, call.number))
+    expect in_order(kept.calls).map(i => kept.calls[i].note) == ordered.map(call => "{call.number}")
+    expect kept.answered() == (model.map(call => call.answers).max() else 0)
+    since_home = ordered[(ordered.find_where(call => call.answers == 5) else 0)..]
+    expect kept.call_for_help()?.note
+      == since_home.last_where(call => call.needs_help).map(call => "{call.number}")
+  }
+}

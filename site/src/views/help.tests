@@ -1,7 +1,7 @@
 // A call for help, from when it's logged until its alarm is ended.
 import test_tabs { BrowserTab, css, open_tab }
 import ../driving {
-  call_log, filed, fuel_field, in_march, log_from, reopened_at, say_past, say_the_bend,
+  call_log, filed, fuel_field, in_march, log_from, reopened_at, say_it_came, say_past, say_the_bend,
   search_route, where_field,
 }
 import ../rules/fixtures { crowded_trip, many_branches, march_trip }
@@ -92,6 +92,40 @@ test "getting home ends the alarm, unless that call asks for help too" {
   expect alarms(tab).has(help) == needs_help and search_route(tab) == []
   for step in ["Take back", "Take it back"] { tab.click(step) }
   expect alarms(tab) == [help]
+}
+
+test "a homecoming that's logged late only ends a call for help that didn't come after it" {
+  tab = in_march(adrift(), 0, 14)
+  (came, is_ended) = each(("10:59", false), ("11:00", true))
+  tab.type(where_field, "At Base")
+  say_it_came(tab, 0, came)
+  for step in ["It's home for good", "Log the call"] { tab.click(step) }
+  expect tab.is_visible("The team is home") and alarms(tab).has(help) != is_ended
+  if is_ended {
+    expect search_route(tab) == []
+    return
+  }
+
+  expect search_route(tab) == ["Begin at 60 km past Base toward Village", "Base", "Village"]
+  expect tab.is_visible("A boat without power could be 12 km downstream by now.")
+  for step in ["Stand down", "Stand it down"] { tab.click(step) }
+  expect alarms(tab) == [] and search_route(tab) == []
+}
+
+test "a call for help that's logged late raises the alarm, and the one that came last is named" {
+  tab = in_march(adrift(), 0, 14)
+  is_stood_down = each(false, true)
+  if is_stood_down {
+    for step in ["Stand down", "Stand it down"] { tab.click(step) }
+  }
+
+  say_it_came(tab, 0, "10:00")
+  call_for_help(tab)
+  expect alarms(tab) == [help]
+  expect tab.has_text(
+    css(".watch"),
+    "for help on Mon 1 Mar, {if is_stood_down { 10 } else { 11 }}:00",
+  )
 }
 
 test "erasing the call or the watch ends the alarm, and the question says so" {

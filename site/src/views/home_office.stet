@@ -7,7 +7,7 @@ import ../rules/call_order { in_order, whole_minutes }
 import ../rules/plan { Plan }
 import ../rules/points { locate }
 import ../rules/review { Review }
-import ../rules/search { search_for }
+import ../rules/search { Search, search_for }
 import ../rules/watch { Call, Status, Watch, due_at, minutes_into, overdue_at }
 import ../words { date_and_clock, span }
 import ./call_advice { CallAdvice }
@@ -37,8 +37,13 @@ pub view HomeOffice() {
 view WatchPanel(watch: Watch, review: Review, status: Status) {
   plan = watch.filed.plan
   now = minutes_into(plan, office.now)
-  is_searching = status is :overdue(_) or (office.call_for_help is not none and status != :home)
-  mark = latest_mark(watch, is_searching)
+  search = if status is :overdue(_) or office.call_for_help is not none {
+    area_to_search(watch, review, status, now)
+  } else {
+    none
+  }
+
+  mark = latest_mark(watch, search is not none)
 
   <section
     class="panel watch screen-only"
@@ -51,8 +56,7 @@ view WatchPanel(watch: Watch, review: Review, status: Status) {
       <Headline watch={watch} review={review} status={status} now={now}/>
       <button class="ghost small" on.click={office.end_watch()}>"End the watch"</button>
     </header>
-    if is_searching {
-      area = search_for(watch, review, now)
+    if search is some(area) {
       <div class="forest">
         <RiverMap plan={plan} review={review} search={copy area} mark={mark}/>
       </div>
@@ -63,10 +67,20 @@ view WatchPanel(watch: Watch, review: Review, status: Status) {
       <CallForm key={plan} watch={watch} review={review}/>
     }
     <CallLog watch={watch}/>
-    if mark is not none and not is_searching {
+    if mark is not none and search is none {
       <div class="forest"><RiverMap plan={plan} review={review} mark={mark}/></div>
     }
   </section>
+}
+
+// A team that's home has no route to search, unless another call came after its homecoming. The
+// search is then what it was before that was logged.
+fn area_to_search(watch: Watch, review: Review, status: Status, now: Int) -> Search? {
+  if status != :home { return search_for(watch, review, now) }
+  if in_order(watch.calls).last() == watch.calls.size - 1 { return none }
+  var away = copy watch
+  away.take_back_last_call()
+  search_for(away, review, now)
 }
 
 // The latest point that a call gave, unless an amendment has done away with it.
