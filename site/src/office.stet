@@ -6,6 +6,7 @@ import widgets/toasts
 import ./desk
 import ./earlier_saves
 import ./rules/amending { obstacles }
+import ./rules/call_order { latest }
 import ./rules/counsel { counsel }
 import ./rules/plan { Plan }
 import ./rules/review { review }
@@ -116,6 +117,12 @@ pub action take_back_last_call() {
   skip if running
 
   var shortened = copy (@watch else return)
+  question = if shortened.calls.last() is some(call) and latest(shortened.calls) != call {
+    "Take back the call that came on {words.moment(shortened.filed.plan, call.at)}?"
+  } else {
+    "Take back the last call?"
+  }
+
   shortened.take_back_last_call()
   detail = if @call_for_help is not none and not shortened.needs_help() {
     "It's a call for help. It will be erased, and that ends its alarm."
@@ -123,7 +130,7 @@ pub action take_back_last_call() {
     "Its time, and what was noted from it, will be erased."
   }
 
-  _ = await overwrite(shortened, "Take back the last call?", detail, "Take it back")
+  _ = await overwrite(shortened, question, detail, "Take it back")
 }
 
 pub action end_watch() {

@@ -142,8 +142,12 @@ test "an earlier call that's logged last moves nothing, and is the one that's ta
   tab = in_march(afternoon, 0, 21)
   expect search_route(tab)[0] == "Begin at Village" and drift(tab) == drifted(24)
   expect tab.texts(css(".calls li:has(button) span")) == [late_from_the_bend("11:00")]
-  take_back(tab)
+  tab.click("Take back")
+  expect tab.is_visible("Take back the call that came on Mon 1 Mar, 11:00?")
+  tab.click("Take it back")
   expect call_log(tab) == [from_village]
+  tab.click("Take back")
+  expect tab.is_visible("Take back the last call?")
 }
 
 test "of two calls in one minute, the one that was logged later is the latest" {
