@@ -42,9 +42,12 @@ The proofs are about the rules' functions, for calls that return. What the page 
 | **The return is tested at each unconfirmed stop.** | The team is told that it can go home, or carry on, just when that keeps the reserve on confirmed fuel. The liters quoted for the way home are the least that would do. | Picking out the unconfirmed stops to show. |
 | **The team can turn back anywhere up to the turning point.** | Unless it sets out with less than its reserve, it gets home with the reserve whole from every camp and every whole kilometer up to there, and not from the next. If there's no turning point, it gets home from all of them. | Putting the point into words, and on the map. Making no promise for a trip that doesn't end at the base. |
 | **The team is overdue when an unanswered check-in has run out of time.** | That rule, from the filed plan and its calls, in minutes from the start of the trip. The team is home just when it has made its last check-in from the base, or is home for good, and no other call lets off the last check-in. | Turning the clock into those minutes, and keeping the page's clock running. |
-| **A call is logged as it was reported, at any hour.** | It's logged just when the team is away, it has a point or a note, its liters fit, and it's from the base if it's home for good. A check-in must also be the latest that's due within two hours or already past, and be unanswered. A point along a leg is accepted just when it's on that leg. | The form and the log. Adding up the containers, and which names count as the same. |
+| **A call is logged as it was reported, at any hour.** | It's logged just when the team is away, it has a point or a note, its liters fit, it's from the base if it's home for good, and any time that was entered is between the start of the first day and the moment of logging. A check-in must also be the latest that was due within two hours, or already past, when the call came, and be unanswered. A point along a leg is accepted just when it's on that leg. | The form and the log. Adding up the containers, and which names count as the same. |
+| **No call is dated later than it was logged.** | That rule, for every call that's logged. A saved call is checked for it as it loads. | Reading the clock, turning the entered date and time into a moment on the plan's clock, and the reason that's given for a refusal. |
+| **Logging a call late never answers a check-in that it couldn't have answered when it came.** | That rule, under the plan on file. Unless the team is home for good, the last check-in that a call answers was due no more than two hours after it came. | Turning its time into minutes of the trip, and asking again when the time is changed. |
+| **The log is in order of when calls came.** | Every call is in it once. Unless the device's clock was set back, they go by minute and then by when they were logged, and the search and the advice use the last of them. A watch with no entered times keeps its order. Take back removes just the call that was logged last. | Drawing the log and its two times, the mark, and which call for help is named. The order of entered times once the clock has been set back. |
 | **A call that's neither the check-in nor a homecoming never delays or ends an alarm.** | Logging one leaves the team waiting, late or overdue just as it was, at every moment, and doesn't end a call for help. | Asking whether a call is the check-in. |
-| **A call for help keeps the alarm up until it's ended.** | The alarm is up just when a call for help hasn't been stood down, and no later call has brought the team home. An amendment leaves it as it was, and taking back another call doesn't end it. Standing down needs a yes, is logged, and answers no check-in. | Showing it on every screen, and keeping it through a reload. |
+| **A call for help keeps the alarm up until it's ended.** | The alarm is up just when a call for help hasn't been stood down, and no later call has brought the team home. A homecoming that was logged later, but came in an earlier minute, doesn't end it. An amendment leaves it as it was, and taking back another call doesn't end it. Standing down needs a yes, is logged, and answers no check-in. | Showing it on every screen, and keeping it through a reload. Keeping the search up after such a homecoming. |
 | **The team is told to carry on, or turn back, only if that keeps the reserve without unconfirmed fuel.** | That rule, and that it's told to carry on whenever it can, or else to turn back whenever it can. The liters quoted are the least that would do. Each way covers all the water from the call's point, at the load for that day's end, and going on has every later leg of the plan. Neither adds fuel before the boat has left that point, or counts on more from a stop than was confirmed there. There's advice just when the team is away and its latest call has liters and a point that's still on the plan, unless that plan has a leg with no headway. | The time of arrival and its warnings, and naming the fuel. |
 | **A call's point outlasts an amendment just if it's still on the river.** | It's found just when its places are there, by name, and its leg still joins them and has the same length. | Its mark on the map. Which names count as the same. |
 | **A search covers the planned route.** | It runs from the last planned camp that the team checked in from, or else the base, to today. It has every leg of travel since, and names each unconfirmed stop at which those days hoped for fuel. Unless the latest call was a check-in from the planned place, it carries that call. From when the boat was to set off, or from that call, no current in the plan carries it further than the quoted drift. | Putting that call's place first, the order of the legs, and the work sites. That the drift is no longer than it need be. |
@@ -54,13 +57,13 @@ The proofs are about the rules' functions, for calls that return. What the page 
 | **The office's record is only erased with a yes.** | The step that erases it does nothing if the record isn't the one that was asked about. | Asking first, and that filing, amending, standing down, ending the watch and taking back a call all use that step. |
 | **An entry goes to the row that it was typed in, or is dropped with a message.** | Nothing. | Each typed name and figure of each list, while another tab removes, adds, moves or replaces rows. A save that lands just before this tab hears of it was tried by hand. |
 
-Generated trips are also compared with a separate, slow model, for their legs, times and faults (model.tests), for the turning point, by turning the boat at every kilometer (turning_model.tests), and for the advice, by sailing each way with every amount of fuel (counsel_model.tests).
+Generated trips are also compared with a separate, slow model, for their legs, times and faults (model.tests), for the turning point, by turning the boat at every kilometer (turning_model.tests), and for the advice, by sailing each way with every amount of fuel (counsel_model.tests). Generated calls that are logged late, taken back and stood down are compared with a model for their order, the check-ins and the alarm (watch.tests).
 
-The map is only tested. For generated rivers, no name meets a place, another name or the water, and in Chromium fifteen places can be read in full on a phone, a tablet, a desktop and paper.
+The map is only tested. For generated rivers, no name meets a place, another name or the water, and in Chromium fifteen places can be read in full on a phone, a tablet, a desktop and paper. Container counts up to 999, and sizes and weights of four digits, are tested to show in full from 320 pixels up.
 
 Outlasting a crash was tried by hand, by killing Chromium. The tests only see that the right kind of storage is used.
 
-A filed plan loads whatever today's rules make of it, since its team may be on the river. If it no longer passes, its sheet is stamped as not passing, and it keeps its log, alarm and search. A saved watch is only refused if it's damaged, as when it has no days or its calls are out of order.
+A filed plan loads whatever today's rules make of it, since its team may be on the river. If it no longer passes, its sheet is stamped as not passing, and it keeps its log, alarm and search. A saved watch is only refused if it's damaged, as when it has no days or its check-ins are out of order.
 
 ## Calls from the river
 
@@ -80,14 +83,14 @@ A filed plan loads whatever today's rules make of it, since its team may be on t
 
 ## When a call came
 
-- **The office can enter the date and time at which a call came,** to the minute, on the plan's clock. It needs both. Left blank, it's the moment of logging. An entered time is refused if it's still to come, or before the trip's first day.
+- **The office can enter the date and time at which a call came,** to the minute, on the plan's clock. It needs both, since guessing the date could answer the wrong check-in. Left blank, it's the moment of logging. An entered time is refused if it's still to come, or before the trip's first day.
 - **No call is dated later than it was logged.** The log gives both times if it was logged in a later minute.
 - **Logging a call late never answers a check-in that it couldn't have answered when it came.** It can be the one that a call at that time could have been, under the plan on file, if that's still unanswered. If changing the time changes which one that is, the form asks again.
 - **Drift and the time of arrival count from when it came.**
 - **The log is in order of when calls came,** and of two in one minute, the one logged later is the later. "Latest" and "later" always mean in that order, for the search, the mark, the advice and a call for help.
 - **A call whose time was left blank comes after all that were logged before it,** even if the device's clock has been set back. So a watch that was saved before times could be entered keeps its order.
 - **Take back removes the call that was logged last,** and its button is on that call's line.
-- **A homecoming doesn't end a call for help that came after it.** The team counts as home, but the alarm and the search stay as they were.
+- **A homecoming doesn't end a call for help that came after it.** The team counts as home, but the alarm and the search stay as they were until it's stood down. Any other call that came after a homecoming leaves the team home.
 - **A call for help that's logged late raises the alarm,** even if another was stood down since it came.
 - **Once the team is home, no call can be logged,** whenever it came. Take back the homecoming first.
 
