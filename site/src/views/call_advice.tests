@@ -23,7 +23,7 @@ fn said(decision: Str, going_on: Int, going_home: Int) -> List<Text> {
 
 fn log_with(tab: BrowserTab, liters: Int) {
   tab.type(fuel_field, "{liters}")
-  tab.click(css(".call button"))
+  tab.click(css(".call button.primary"))
 }
 
 const no_fuel = "It counts on no fuel on the way."
