@@ -59,7 +59,7 @@ The proofs are about the rules' functions, for calls that return. What the page 
 
 Generated trips are also compared with a separate, slow model, for their legs, times and faults (model.tests), for the turning point, by turning the boat at every kilometer (turning_model.tests), and for the advice, by sailing each way with every amount of fuel (counsel_model.tests). Generated calls that are logged late, taken back and stood down are compared with a model for their order, the check-ins and the alarm (watch.tests).
 
-The map is only tested. For generated rivers, no name meets a place, another name or the water, and in Chromium fifteen places can be read in full on a phone, a tablet, a desktop and paper. Container counts up to 999, and sizes and weights of four digits, are tested to show in full from 320 pixels up.
+The map is only tested. For generated rivers, no name meets a place, another name or the water, and in Chromium fifteen places can be read in full on a phone, a tablet, a desktop and paper. Container counts up to 999, and sizes and weights of four digits, are tested to show in full at 320, 390 and 1,280 pixels.
 
 Outlasting a crash was tried by hand, by killing Chromium. The tests only see that the right kind of storage is used.
 

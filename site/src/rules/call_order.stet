@@ -1,7 +1,11 @@
 // The order in which calls came. A watch keeps them in the order in which they were logged.
 import ./watch { Call }
 
-pub fn whole_minutes(at: Moment) -> Int { at.ms().floor_div(60_000) }
+pub fn whole_minutes(at: Moment) -> Int {
+  claim result * 60_000 <= at.ms() < (result + 1) * 60_000
+
+  at.ms().floor_div(60_000)
+}
 
 // Whether a call came before one that was logged ahead of it. One that was logged as it came never
 // did, whatever has been done to the device's clock.
