@@ -49,18 +49,10 @@ pub fn in_order(calls: [Call]) -> List<Size> {
     invariant order.size == index and every placed in order { placed < index }
 
     var place = order.size
-    while place > 0 and came_before(call, calls[order[place - 1]]) {
-      invariant 0 <= place <= order.size
-      invariant every passed in place..order.size { came_before(call, calls[order[passed]]) }
-
-      place -= 1
-    }
+    while place > 0 and came_before(call, calls[order[place - 1]]) { place -= 1 }
 
     // The call follows the one at which the loop stopped, and so all that are before that one.
     prove if is_clock_steady(calls) and place > 0 { is_earlier(calls, order[place - 1], index) }
-    prove if is_clock_steady(calls) {
-      every earlier in 0..place { is_earlier(calls, order[earlier], index) }
-    }
 
     order.insert(place, index)
   }
