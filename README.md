@@ -28,33 +28,39 @@ The rules are in site/src/rules, the state in desk.stet and office.stet, and the
 
 ## The rules, and how each is checked
 
-The proofs are about the rules' functions, for calls that return. What the page hands to them, and what it draws from them, is only tested, by reading its figures, tables and drawings back.
+The proofs cover the rules' functions, whenever those give an answer. These parts, which many of the rules depend on, are only tested:
 
-| Rule | Proved | Only tested |
+- **The page itself:** reading its fields and the clock, saving, and all that it shows. The tests read its figures, tables and drawings back.
+- **Dates and times:** turning one on the plan's clock into a minute of the trip.
+- **Names:** what counts as a name, which names count as the same, and looking up a place's name.
+- **The containers' capacity,** which also sets their weight.
+- **Sunrise and sunset,** and the position and date that they're worked out for. They agree with another formula to two minutes on five sample days.
+
+| Rule | Proved | Also only tested |
 |-|-|-|
-| **A plan passes only if the reserve is whole on every leg, without unconfirmed fuel.** | That rule. A plan can't pass with a leg left out, or with one on which the boat makes no headway. Each day's legs lead from one camp to the next, and each has the time and fuel for its reach, at its own load, with the current for or against it. Only a stop that's marked confirmed gives confirmed fuel, and each amount is counted once. Finding more fuel than that can't break the reserve. | Adding up the containers, whose weight is part of the load. |
-| **Fuel aboard never exceeds the containers' capacity.** | That rule, whether or not the unconfirmed stops have fuel. No stop gives more than they hold, and none gives any to a boat that has already run dry. A plan that starts with too much doesn't pass. | Adding up the containers. |
-| **Every night away has exactly one location, and a named person expecting contact.** | Each day has exactly one end place, which is where the next begins. A plan passes only if each has a contact with a name, the last is at the base, and every place has a name of its own. Removing a place or splitting a leg leaves each day's destination as it was. | What counts as a name, and which names count as the same. Looking up a place's name. |
-| **A plan only passes if someone who isn't aboard expects every check-in.** | That rule: each day's contact has a name, and nobody aboard has the same one. | Which names count as the same. Someone who's entered under two different names isn't noticed. |
-| **The reserve is at least an hour's burn, and everyone aboard has a weight.** | A plan passes only if both hold. | The least reserve that's quoted, and who is named. |
-| **The boat travels in daylight, isn't overloaded, and arrives before it calls.** | In a plan that passes, no leg is over the full load. No leg of travel leaves before sunrise, arrives in the dark, or arrives after that day's check-in. A day's legs follow one another from its planned start, with time for each fuel stop on the way. A working day's engine time, counted from sunrise at its camp, ends by sunset and by that day's check-in. | Sunrise and sunset, and the position and date that they're worked out for. They agree with another formula to two minutes on five sample days. The hours that are said to fit. |
-| **A sound plan passes.** | A plan that keeps the rules above passes if it leaves the base, and names everyone aboard and a way to call in. | Which problem is reported for one that doesn't, and its remedy. |
-| **The return is tested at each unconfirmed stop.** | The team is told that it can go home, or carry on, just when that keeps the reserve on confirmed fuel. The liters quoted for the way home are the least that would do. | Picking out the unconfirmed stops to show. |
-| **The team can turn back anywhere up to the turning point.** | Unless it sets out with less than its reserve, it gets home with the reserve whole from every camp and every whole kilometer up to there, and not from the next. If there's no turning point, it gets home from all of them. | Putting the point into words, and on the map. Making no promise for a trip that doesn't end at the base. |
-| **The team is overdue when an unanswered check-in has run out of time.** | That rule, from the filed plan and its calls, in minutes from the start of the trip. The team is home just when it has made its last check-in from the base, or is home for good, and no other call lets off the last check-in. | Turning the clock into those minutes, and keeping the page's clock running. |
-| **A call is logged as it was reported, at any hour.** | It's logged just when the team is away, it has a point or a note, its liters fit, it's from the base if it's home for good, and any time that was entered is between the start of the first day and the moment of logging. A check-in must also be the latest that was due within two hours, or already past, when the call came, and be unanswered. A point along a leg is accepted just when it's on that leg. | The form and the log. Adding up the containers, and which names count as the same. |
-| **No call is dated later than it was logged.** | That rule, for every call that's logged. A saved call is checked for it as it loads. | Reading the clock, turning the entered date and time into a moment on the plan's clock, and the reason that's given for a refusal. |
-| **Logging a call late never answers a check-in that it couldn't have answered when it came.** | That rule, under the plan on file. Unless the team is home for good, the last check-in that a call answers was due no more than two hours after it came. | Turning its time into minutes of the trip, and asking again when the time is changed. |
-| **The log is in order of when calls came.** | Every call is in it once. Unless the device's clock was set back, they go by minute and then by when they were logged, and the search and the advice use the last of them. A watch with no entered times keeps its order. Take back removes just the call that was logged last. | Drawing the log and its two times, the mark, and which call for help is named. The order of entered times once the clock has been set back. |
-| **A call that's neither the check-in nor a homecoming never delays or ends an alarm.** | Logging one leaves the team waiting, late or overdue just as it was, at every moment, and doesn't end a call for help. | Asking whether a call is the check-in. |
-| **A call for help keeps the alarm up until it's ended.** | The alarm is up just when a call for help hasn't been stood down, and no later call has brought the team home. A homecoming that was logged later, but came in an earlier minute, doesn't end it. An amendment leaves it as it was, and taking back another call doesn't end it. Standing down needs a yes, is logged, and answers no check-in. | Showing it on every screen, and keeping it through a reload. Keeping the search up after such a homecoming. |
-| **The team is told to carry on, or turn back, only if that keeps the reserve without unconfirmed fuel.** | That rule, and that it's told to carry on whenever it can, or else to turn back whenever it can. The liters quoted are the least that would do. Each way covers all the water from the call's point, at the load for that day's end, and going on has every later leg of the plan. Neither adds fuel before the boat has left that point, or counts on more from a stop than was confirmed there. There's advice just when the team is away and its latest call has liters and a point that's still on the plan, unless that plan has a leg with no headway. | The time of arrival and its warnings, and naming the fuel. |
-| **A call's point outlasts an amendment just if it's still on the river.** | It's found just when its places are there, by name, and its leg still joins them and has the same length. | Its mark on the map. Which names count as the same. |
-| **A search covers the planned route.** | It runs from the last planned camp that the team checked in from, or else the base, to today. It has every leg of travel since, and names each unconfirmed stop at which those days hoped for fuel. Unless the latest call was a check-in from the planned place, it carries that call. From when the boat was to set off, or from that call, no current in the plan carries it further than the quoted drift. | Putting that call's place first, the order of the legs, and the work sites. That the drift is no longer than it need be. |
-| **Only a plan that passes can be filed.** | That rule, and that logging a call or taking one back leaves the filed plan as it was. | Filing the plan that's in the form. |
-| **Amending a plan never loses a call, and never changes which check-ins have been answered.** | That rule. Each call keeps all that was logged about it, and answers just what it did. A plan can be amended just when the team isn't home, the first day and the clock are unchanged, the nights up to the last check-in from a planned place have the same names, and a check-in is left unanswered. | Offering Amend, saving the amended watch, and the reasons that are given against it. Which names count as the same. |
-| **A plan that was filed stays watched, whatever rules are added later.** | Any plan that has a day can be on file, whatever the review says of it. The claims about the alarm and the search don't ask that it passes. | Reading it from storage, for generated trips that fail, and for a watch that was saved before the newest rules. |
-| **The office's record is only erased with a yes.** | The step that erases it does nothing if the record isn't the one that was asked about. | Asking first, and that filing, amending, standing down, ending the watch and taking back a call all use that step. |
+| **A plan passes only if the reserve is whole on every leg, without unconfirmed fuel.** | That rule. No leg is left out, and the boat makes headway on each. Each has the time and fuel for its length, load and current. Confirmed fuel is counted once, and finding more can't break the reserve. | |
+| **Fuel aboard never exceeds the containers' capacity.** | That rule, whether or not the unconfirmed stops have fuel. A plan that starts with too much doesn't pass, and a boat that has run dry gets no more. | |
+| **Every night away has exactly one location, and a named person expecting contact.** | Each day ends at one place, where the next begins. In a plan that passes, each day has a named contact, the last ends at the base, and no two places share a name. Removing a place or splitting a leg changes no day's destination. | |
+| **A plan only passes if someone who isn't aboard expects every check-in.** | No day's contact has the same name as anyone aboard. Someone who's entered under two spellings, such as João and Joao, isn't noticed. | |
+| **The reserve is at least an hour's burn, and everyone aboard has a weight.** | A plan passes only if both hold. | |
+| **The boat travels in daylight, isn't overloaded, and arrives before it calls.** | That rule, for a plan that passes. A day's legs follow one another from its planned start, with time for each fuel stop. A working day's engine time, counted from sunrise, ends by sunset and by the check-in. | |
+| **A sound plan passes.** | A plan that keeps the rules above passes if it leaves the base, and names everyone aboard and a way to call in. | Which problems are reported for one that fails, and their remedies. |
+| **The return is tested at each unconfirmed stop.** | The team is told that it can go home, or carry on, just when that keeps the reserve on confirmed fuel. The liters quoted for the way home are the least that would do. | Picking out the stops to show. |
+| **The team can turn back anywhere up to the turning point.** | It gets home with its reserve from every camp and every whole kilometer up to there, and not from the next, unless it sets out with less than the reserve. With no turning point, it gets home from all of them. | Making no promise for a trip that doesn't end at the base. |
+| **The team is overdue when an unanswered check-in has run out of time.** | That rule, until the team is home. It's home just when the log has a homecoming: its last check-in from the base, or a call that it's home for good. That's so even if a later call came from the river. | |
+| **A call is logged as it was reported, at any hour.** | It's logged, unchanged, just when the team is away and it keeps the rules in the next two sections on its point or note, its liters, its time and being home for good. A check-in must be unanswered, and the latest that was past or due within two hours when the call came. A point along a leg is accepted just when it's on that leg. | Turning a leg and its kilometers into that point. |
+| **No call is dated later than it was logged.** | That rule, for a call whose time was entered. A saved call is checked for it as it loads. | Dating a call whose time was left blank. |
+| **Logging a call late never answers a check-in that it couldn't have answered when it came.** | A call answers no check-in that, under the plan on file, was due over two hours after it came. The exception is "home for good", which answers them all. | Asking again when the time is changed. |
+| **The log is in order of when calls came.** | Every call is in it once. Unless the device's clock was set back, calls go by their minute and then by when they were logged, and the search and the advice use the latest. A log with no entered times keeps its order. Take back removes just the call that was logged last. | Which call is marked on the map, and which call for help is named. The order of entered times once the clock has been set back. |
+| **A call that's neither the check-in nor a homecoming never delays or ends an alarm.** | That rule, for the overdue alarm and for a call for help. | |
+| **A call for help keeps the alarm up until it's ended.** | The alarm is up just when a call for help hasn't been stood down, and no later call has brought the team home. Amending the plan, or taking back another call, doesn't end it. Standing down needs a yes, is logged, and answers no check-in. | Keeping the search up if a homecoming is dated before the call for help. |
+| **The team is told to carry on, or turn back, only if that keeps the reserve without unconfirmed fuel.** | That rule, but with the load and the fuel stops as of the day of the next unanswered check-in. **If check-ins were missed, the boat may be heavier by now, or have taken that fuel, and the advice can be wrong** (REVIEWS.md). On those figures, the team is told to carry on whenever it can, or else to turn back whenever it can, and the liters quoted are the least that would do. No leg is left out, and no stop gives more than was confirmed, or any fuel before the boat has left the call's point. There's advice just when the team is away, the latest call has liters and a point that's still on the plan, and the boat makes headway on every planned leg. | The time of arrival and its warnings. |
+| **A call's point outlasts an amendment just if it's still on the river.** | It's kept just when its places are still there, by name, and its leg still joins them and has the same length. | |
+| **A search covers the planned route.** | It has every leg of travel from the last planned camp that the team checked in from, or else the base, up to today. It names each unconfirmed stop at which those days hoped for fuel, and has the latest call unless that was a check-in from the planned place. The drift is no less than the plan's fastest current would give since that call, or else since the boat was to set off. So it leaves out any drift before that call, even if the call gave no point. | Putting that call's place first, the order of the legs, and the work sites. That the drift is no longer than it need be. |
+| **Only a plan that passes can be filed.** | That rule. Logging a call or taking one back doesn't change the filed plan. | |
+| **Amending a plan never loses a call, and never changes which check-ins have been answered.** | That rule, and each call keeps all that was logged about it. A plan can be amended just when the team isn't home, the first day and the clock are unchanged, the nights up to the last check-in from a planned place have the same names, and a check-in is left unanswered. | The reasons that are given when it can't be. |
+| **A plan that was filed stays watched, whatever rules are added later.** | Any plan that has a day can be on file, and what's proved of the alarm and the search holds whether or not it passes. | Loading it: for generated trips that fail, and for a watch that was saved before the newest rules. |
+| **The office's record is only erased with a yes.** | Only that the step that erases it does nothing if the record has changed since the question. | Asking first, and that filing, amending, standing down, ending the watch and taking back a call all use that step. |
 | **An entry goes to the row that it was typed in, or is dropped with a message.** | Nothing. | Each typed name and figure of each list, while another tab removes, adds, moves or replaces rows. A save that lands just before this tab hears of it was tried by hand. |
 
 Generated trips are also compared with a separate, slow model, for their legs, times and faults (model.tests), for the turning point, by turning the boat at every kilometer (turning_model.tests), and for the advice, by sailing each way with every amount of fuel (counsel_model.tests). Generated calls that are logged late, taken back and stood down are compared with a model for their order, the check-ins and the alarm (watch.tests).
