@@ -1,0 +1,103 @@
+// A homecoming that's dated before another call.
+import test_tabs { BrowserTab, css, open_tab }
+import ../driving {
+  call_log, filed, fuel_field, headline, in_march, is_alarmed, log_from, say_it_came, say_the_bend,
+  search_route, where_field,
+}
+import ../rules/fixtures { march_trip }
+
+with test_tabs
+
+fn complaints(tab: BrowserTab) -> List<Text> { tab.texts(css(".call [role=alert]")) }
+
+fn say_home_for_good(tab: BrowserTab) {
+  tab.type(where_field, "At Base")
+  tab.click("It's home for good")
+}
+
+fn expect_refusal(tab: BrowserTab, call: Str) {
+  before = call_log(tab)
+  tab.press_in(fuel_field, "enter")
+  expect call_log(tab) == before and is_alarmed(tab) and not tab.is_visible("The team is home")
+  expect tab.is_disabled(css(".call button.primary"))
+  expect complaints(tab) == ["The team can't have been home by then, since it called on {call}."]
+}
+
+// It's 22:00 on Thursday, and nothing has been heard since Wednesday's check-in.
+fn missing_since_wednesday() -> BrowserTab {
+  wednesday = in_march(filed(march_trip()), 2, 19)
+  log_from(wednesday, 3, "Plot")
+  in_march(wednesday, 3, 22)
+}
+
+test "home for good is refused as having come before a check-in from the river" {
+  tab = missing_since_wednesday()
+  say_home_for_good(tab)
+  (day, clock) = each((0, "08:00"), (2, "18:59"))
+  say_it_came(tab, day, clock)
+  expect_refusal(tab, "Wed 3 Mar, 19:00, from Plot")
+  expect headline(tab) == "Overdue: start the search"
+}
+
+test "it's accepted in that call's minute, or with the time left blank" {
+  tab = missing_since_wednesday()
+  say_home_for_good(tab)
+  if each(false, true) { say_it_came(tab, 2, "19:00") } else { tab.click("No") }
+  tab.click("Log the call")
+  expect headline(tab) == "The team is home" and not is_alarmed(tab)
+}
+
+test "the last check-in is refused as having come before a call from the river" {
+  thursday = in_march(filed(march_trip()), 3, 19)
+  log_from(thursday, 4, "Village")
+  noon = in_march(thursday, 4, 12)
+  say_the_bend(noon)
+  for step in ["No", "Log the call"] { noon.click(step) }
+  tab = in_march(noon, 4, 16)
+  tab.type(where_field, "At Base")
+  say_it_came(tab, 4, "11:30")
+  tab.click("Yes")
+  expect_refusal(tab, "Fri 5 Mar, 12:00, from 60 km past Base toward Village")
+  say_it_came(tab, 4, "14:30")
+  tab.click("Log day 5's check-in")
+  expect headline(tab) == "The team is home" and not is_alarmed(tab)
+}
+
+test "after a call for help from the river, or with only a note, more calls can still be logged" {
+  morning = in_march(filed(march_trip()), 0, 11)
+  has_point = each(true, false)
+  if has_point {
+    say_the_bend(morning)
+  } else {
+    morning.type(where_field, "Somewhere else")
+    morning.type("Where it is, and anything that it said", "Adrift")
+  }
+
+  for step in ["It needs help", "Log the call"] { morning.click(step) }
+  tab = in_march(morning, 0, 12)
+  say_home_for_good(tab)
+  say_it_came(tab, 0, "10:00")
+  whereabouts = if has_point { "from 60 km past Base toward Village" } else { "saying “Adrift”" }
+  expect_refusal(tab, "Mon 1 Mar, 11:00, {whereabouts}")
+  say_the_bend(tab)
+  for step in ["Clear the time", "Log the call"] { tab.click(step) }
+  expect call_log(tab).size == 2 and is_alarmed(tab)
+}
+
+// The page saved this when it still let a homecoming come before a call for help from the bend.
+const adrift_watch: [u8] = embed "../rules/samples/adrift_watch.json"
+
+test "a watch that was saved with such a homecoming keeps its calls, its alarm and its search" {
+  earlier = open_tab("/")
+  earlier.store(:unsent, "watch", adrift_watch.utf8() else panic("not text"))
+  tab = in_march(earlier, 0, 14)
+  expect call_log(tab) == [
+    "Not a check-in, heard Mon 1 Mar, 11:00, from 60 km past Base toward Village, needs help",
+    "Not a check-in, heard Mon 1 Mar, 10:00 (logged Mon 1 Mar, 12:00), from Base, home for good",
+  ]
+  expect tab.is_visible("The team is home") and is_alarmed(tab)
+  expect search_route(tab) == ["Begin at 60 km past Base toward Village", "Base", "Village"]
+  expect tab.is_visible("A boat without power could be 12 km downstream by now.")
+  for step in ["Stand down", "Stand it down"] { tab.click(step) }
+  expect not is_alarmed(tab) and search_route(tab) == []
+}
