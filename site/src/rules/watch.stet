@@ -7,7 +7,7 @@ import ./nights { CheckIn, check_ins }
 import ./plan { Plan, minute_of }
 import ./points { CallPoint, is_at }
 import ./review { review }
-import ./river { Liters }
+import ./river { Liters, base }
 
 // A call any earlier than this mustn't count as a check-in, or a team that rang at breakfast
 // wouldn't be missed that night.
@@ -285,6 +285,13 @@ pub fn Watch.log(edit self, report: Report) -> Bool {
     last * 1440 + minute_of(plan.days[last].check_in) <= minutes_into(plan, report.at) + 2 * 60
   }
 
+  // Whatever brings the team home, it isn't put before a call from the river.
+  claim if result and @answered() == plan.days.size {
+    @calls.last() is some(homecoming) and every call in old @calls {
+      not (is_from_the_river(plan, call) and came_before(homecoming, call))
+    }
+  }
+
   // A call for help always raises the alarm, and no call ends that unless it brings the team home.
   claim if result and report.needs_help { @needs_help() }
   claim if old @needs_help() and @answered() < plan.days.size { @needs_help() }
@@ -317,6 +324,16 @@ pub fn Watch.log(edit self, report: Report) -> Bool {
   })
 
   true
+}
+
+// Anywhere but the base counts, and so does a call with only a note. A check-in from the planned
+// place has no point if it was saved before calls had one.
+spec fn is_from_the_river(plan: Plan, call: Call) -> Bool {
+  if call.point is none and not call.is_off_plan {
+    return call.day < plan.days.size and check_ins(plan)[call.day].place != base
+  }
+
+  not is_at(call.point, plan.river.base_name)
 }
 
 // Whether the call has all that was reported. Any point but the planned place is off the plan.
