@@ -47,7 +47,8 @@ The proofs cover the rules' functions, whenever those give an answer. These part
 | **A sound plan passes.** | A plan that keeps the rules above passes if it leaves the base, and names everyone aboard and a way to call in. | Which problems are reported for one that fails, and their remedies. |
 | **The return is tested at each unconfirmed stop.** | The team is told that it can go home, or carry on, just when that keeps the reserve on confirmed fuel. The liters quoted for the way home are the least that would do. | Picking out the stops to show. |
 | **The team can turn back anywhere up to the turning point.** | It gets home with its reserve from every camp and every whole kilometer up to there, and not from the next, unless it sets out with less than the reserve. With no turning point, it gets home from all of them. | Making no promise for a trip that doesn't end at the base. |
-| **The team is overdue when an unanswered check-in has run out of time.** | That rule, until the team is home. It's home just when the log has a homecoming: its last check-in from the base, or a call that it's home for good. That's so even if a later call came from the river. | |
+| **The team is overdue when an unanswered check-in has run out of time.** | That rule, until the team is home. It's home just when the log has a homecoming: its last check-in from the base, or a call that it's home for good. | |
+| **No homecoming can be logged as coming before a call from the river.** | No call that brings the team home is logged with an entered time in an earlier minute than a logged call from anywhere but the base. A watch that was saved with such a homecoming still loads, and its team counts as home. | That the call which is named is the latest. |
 | **A call is logged as it was reported, at any hour.** | It's logged, unchanged, just when the team is away and it keeps the rules in the next two sections on its point or note, its liters, its time and being home for good. A check-in must be unanswered, and the latest that was past or due within two hours when the call came. A point along a leg is accepted just when it's on that leg. | Turning a leg and its kilometers into that point. |
 | **No call is dated later than it was logged.** | That rule, for a call whose time was entered. A saved call is checked for it as it loads. | Dating a call whose time was left blank. |
 | **Logging a call late never answers a check-in that it couldn't have answered when it came.** | A call answers no check-in that, under the plan on file, was due over two hours after it came. The exception is "home for good", which answers them all. | Asking again when the time is changed. |
@@ -96,7 +97,8 @@ A filed plan loads whatever today's rules make of it, since its team may be on t
 - **The log is in order of when calls came,** and of two in one minute, the one logged later is the later. "Latest" and "later" always mean in that order, for the search, the mark, the advice and a call for help.
 - **A call whose time was left blank comes after all that were logged before it,** even if the device's clock has been set back. So a watch that was saved before times could be entered keeps its order.
 - **Take back removes the call that was logged last,** and its button is on that call's line.
-- **A homecoming doesn't end a call for help that came after it.** The team counts as home, but the alarm and the search stay as they were until it's stood down. Any other call that came after a homecoming leaves the team home.
+- **No homecoming can be logged as coming before a call from the river.** "Home for good", or the last check-in from the base, is refused if its entered time is in an earlier minute than a logged call from anywhere but the base. The form names the latest such call. A call with only a note isn't from the base, and nor is one from a base that an amendment has since renamed.
+- **A homecoming doesn't end a call for help that came after it,** which can only be one from the base, or one in a watch that was saved before that rule. The team counts as home, but the alarm and the search stay as they were until it's stood down. Any other call that came after a homecoming leaves the team home.
 - **A call for help that's logged late raises the alarm,** even if another was stood down since it came.
 - **Once the team is home, no call can be logged,** whenever it came. Take back the homecoming first.
 

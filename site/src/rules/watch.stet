@@ -212,6 +212,7 @@ pub fn answerable(check_ins: [CheckIn], answered: Size, now: Int) -> Size? {
   if latest >= answered { latest } else { none }
 }
 
+// `called_since` has the latest call from the river, which a homecoming can't come before.
 pub type Refusal =
   | team_is_home
   | still_to_come
@@ -220,6 +221,7 @@ pub type Refusal =
   | too_much_fuel
   | not_at_base
   | wrong_check_in
+  | called_since(Call)
 
 // Why the office can't say, at `logged_at`, that a call came `at`, or none if it can.
 pub fn time_refusal(plan: Plan, at: Moment, logged_at: Moment) -> Refusal? {
@@ -230,6 +232,13 @@ pub fn time_refusal(plan: Plan, at: Moment, logged_at: Moment) -> Refusal? {
 // Why a call can't be logged, or none if it can.
 pub fn Watch.refusal(self, report: Report) -> Refusal? {
   claim (result is none) == can_log(self, report)
+
+  // Only a call that would bring the team home is refused for what came after it.
+  claim if result is some(:called_since(call)) {
+    @calls.has(call)
+      and is_from_the_river(@filed.plan, call)
+      and (report.is_home_for_good or report.check_in == @filed.plan.days.size - 1)
+  }
 
   plan = @filed.plan
   if @answered() == plan.days.size { return :team_is_home }
@@ -243,12 +252,32 @@ pub fn Watch.refusal(self, report: Report) -> Refusal? {
     return :not_at_base
   }
 
-  day = report.check_in else return none
-  latest = answerable(check_ins(plan), @answered(), minutes_into(plan, report.at))
-  if latest == day { none } else { :wrong_check_in }
+  nightly = check_ins(plan)
+  latest = answerable(nightly, @answered(), minutes_into(plan, report.at))
+  if report.check_in is not none and report.check_in != latest { return :wrong_check_in }
+  if report.logged_at is none or not report.is_homecoming(plan) { return none }
+  since = @calls.filter(
+    call => whole_minutes(call.at) > whole_minutes(report.at)
+      and not call.is_from_base(plan, nightly)
+  )
+  :called_since(try since.max_by(call => call.at))
 }
 
-// Only a check-in has to wait for its hour, and only a time that was entered has to be in the trip.
+fn Report.is_homecoming(self, plan: Plan) -> Bool {
+  last = check_ins(plan).last() else return false
+  @is_home_for_good or (@check_in == last.day and is_at(@point, plan.river.name(last.place)))
+}
+
+fn Call.is_from_base(self, plan: Plan, nightly: [CheckIn]) -> Bool {
+  if @point is none {
+    not @is_off_plan and nightly[@day].place == base
+  } else {
+    is_at(@point, plan.river.base_name)
+  }
+}
+
+// Only a check-in has to wait for its hour. Only a time that was entered has to be in the trip, and
+// for a homecoming, no earlier than any call from the river.
 spec fn can_log(watch: Watch, report: Report) -> Bool {
   plan = watch.filed.plan
   watch.answered() < plan.days.size
@@ -256,6 +285,11 @@ spec fn can_log(watch: Watch, report: Report) -> Bool {
     and (report.point is not none or is_named(report.note))
     and (report.liters else 0) <= plan.capacity()
     and (is_at(report.point, plan.river.base_name) or not report.is_home_for_good)
+    and (if report.logged_at is not none and report.is_homecoming(plan) {
+      every call in watch.calls {
+        not is_from_the_river(plan, call) or whole_minutes(call.at) <= whole_minutes(report.at)
+      }
+    })
     and if report.check_in is some(day) {
       day >= watch.answered()
         and is_latest_to_come(check_ins(plan), day, minutes_into(plan, report.at))

@@ -221,6 +221,48 @@ test "a call that's logged late can only be the check-in that it could have been
   }
 }
 
+fn home_as_of(at: Moment) -> Report {
+  Report { at, logged_at: march(4, 23), point: :at("Base"), is_home_for_good: true }
+}
+
+test "a homecoming's refusal names the call from the river that came last, and goes by the minute" {
+  var kept = march_watch()
+  expect kept.log(Report { at: march(0, 12) + 59s, point: the_bend() })
+  expect kept.log(Report { at: march(0, 11), logged_at: march(0, 13), note: "Adrift" })
+  expect kept.log(Report { at: march(0, 14), point: :at("Base") })
+  expect kept.refusal(home_as_of(each(march(0, 10), march(0, 12) - 1m)))
+    == :called_since(kept.calls[0])
+  expect kept.refusal(home_as_of(march(0, 12))) is none
+}
+
+test "a homecoming with its time left blank is accepted, even if the clock has been set back" {
+  var kept = march_watch()
+  expect kept.log(Report { at: march(0, 12), point: the_bend() })
+  expect kept.log(Report { ..home_as_of(march(0, 10)), logged_at: none })
+}
+
+test "the last check-in from anywhere but the base is no homecoming, so a later call doesn't stop it" {
+  var kept = march_watch()
+  expect kept.log(Report { at: march(4, 12), point: the_bend() })
+  expect kept.log(Report {
+    at: march(4, 11),
+    logged_at: march(4, 16),
+    point: :at("Village"),
+    check_in: 4,
+  })
+
+  expect kept.status(march(4, 16)) is :overdue(_)
+}
+
+test "a check-in that was saved with no point came from its planned place" {
+  var trip = march_trip()
+  is_at_base = each(false, true)
+  if is_at_base { trip.days[0].destination = none }
+  calls = [Call { day: 0, at: march(0, 19), note: "" }]
+  kept = json.decode<Watch>(json.fill(`{"filed": {"plan": ?}, "calls": ?}`, trip, calls[..]))
+  expect (kept.refusal(home_as_of(march(0, 8))) is none) == is_at_base
+}
+
 type Event =
   | call(needs_help: Bool, is_check_in: Bool)
   | come_home(needs_help: Bool)
@@ -263,10 +305,10 @@ test "the alarm for help matches a model, whatever the office does" (events: Lis
 }
 
 type Deed = hear(minutes_ago: u16?, kind: Kind, needs_help: Bool) | pass(minutes: u16) | calm | undo
-type Kind = plain | check_in | homecoming
+type Kind = from_base | from_the_bend | only_a_note | check_in | homecoming
 
 // What the model knows of a call. `answers` counts the check-ins that it lets off, from the first.
-data Heard { came: Int, number: Int, answers: Int, needs_help: Bool }
+data Heard { came: Int, number: Int, answers: Int, needs_help: Bool, is_from_base: Bool }
 
 // The model works from the ticket's words, and the March trip's check-in times.
 test "calls that are logged at any time after they came match a model" (deeds: List<Deed>) {
@@ -283,16 +325,24 @@ test "calls that are logged at any time after they came match a model" (deeds: L
         (report.note, report.needs_help) = ("{number}", needs_help)
         if minutes_ago is not none { report.logged_at = trip.moment(0, now) }
         if kind != :check_in { (report.check_in, report.point) = (none, :at("Base")) }
+        if kind == :from_the_bend { report.point = the_bend() }
+        if kind == :only_a_note { report.point = none }
         report.is_home_for_good = kind == :homecoming
-        is_logged = answered < 5 and came >= 0 and (kind != :check_in or come > answered)
-        expect kept.log(report) == is_logged
         answers = match kind {
-          :plain => 0
           :check_in => come
           :homecoming => 5
+          else => 0
         }
 
-        if is_logged { model.push(Heard { came, number, answers, needs_help }) }
+        is_logged = answered < 5
+          and came >= 0
+          and (kind != :check_in or come > answered)
+          and (answers < 5 or model.all(call => call.is_from_base or call.came <= came))
+        expect kept.log(report) == is_logged
+        is_from_base = kind == :from_base or answers == 5
+        if is_logged {
+          model.push(Heard { came, number, answers, needs_help, is_from_base })
+        }
       }
       :pass(minutes) => now += minutes % 2000
       :calm => {

@@ -7,7 +7,7 @@ import ../rules/points { CallPoint, is_at, point_along }
 import ../rules/review { Review }
 import ../rules/river { Hop, Liters, River }
 import ../rules/watch {
-  Report, Watch, answerable, earliest_call_minutes, minutes_into, time_refusal,
+  Call, Report, Watch, answerable, earliest_call_minutes, minutes_into, time_refusal,
 }
 import ../words
 import ./parts { Measure }
@@ -188,6 +188,10 @@ pub view CallForm(watch: Watch, review: Review) {
         </p>
       } else if @came is none {
         <p role="status">"Enter both the date and the time, or leave both blank."</p>
+      } else if @refusal is some(:called_since(call)) {
+        <p class="danger" role="alert">
+          "The team can't have been home by then, since it called on {described(@plan, review, call)}."
+        </p>
       } else if not @is_timed {
         <p class="muted">"Leave these blank if the call has just come."</p>
       }
@@ -230,6 +234,13 @@ pub view CallForm(watch: Watch, review: Review) {
       </p>
     }
   </form>
+}
+
+fn described(plan: Plan, review: Review, call: Call) -> Text {
+  when = words.moment(plan, call.at)
+  if call.point is some(point) { return "{when}, from {words.point(point)}" }
+  if call.is_off_plan { return "{when}, saying “{call.note}”" }
+  "{when}, from {plan.river.name(review.check_ins[call.day].place)}"
 }
 
 view CheckInQuestion(day: Size, edit answer: Answer?, children: view()) {

@@ -95,8 +95,12 @@ test "getting home ends the alarm, unless that call asks for help too" {
 }
 
 test "a homecoming that's logged late only ends a call for help that didn't come after it" {
-  tab = in_march(adrift(), 0, 14)
-  (came, is_ended) = each(("10:59", false), ("11:00", true))
+  (place, came, is_ended) =
+    each(("Base", "10:59", false), ("Base", "11:00", true), ("Village", "11:00", true))
+  morning = in_march(filed(march_trip()), 0, 11)
+  morning.type(where_field, "At {place}")
+  for step in ["It needs help", "Log the call"] { morning.click(step) }
+  tab = in_march(morning, 0, 14)
   tab.type(where_field, "At Base")
   say_it_came(tab, 0, came)
   for step in ["It's home for good", "Log the call"] { tab.click(step) }
@@ -106,7 +110,7 @@ test "a homecoming that's logged late only ends a call for help that didn't come
     return
   }
 
-  expect search_route(tab) == ["Begin at 60 km past Base toward Village", "Base", "Village"]
+  expect search_route(tab) == ["Begin at Base", "Base", "Village"]
   expect tab.is_visible("A boat without power could be 12 km downstream by now.")
   for step in ["Stand down", "Stand it down"] { tab.click(step) }
   expect alarms(tab) == [] and search_route(tab) == []

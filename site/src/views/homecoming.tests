@@ -59,7 +59,7 @@ test "the last check-in is refused as having come before a call from the river" 
   tab.click("Yes")
   expect_refusal(tab, "Fri 5 Mar, 12:00, from 60 km past Base toward Village")
   say_it_came(tab, 4, "14:30")
-  tab.click("Log day 5's check-in")
+  for step in ["Yes", "Log day 5's check-in"] { tab.click(step) }
   expect headline(tab) == "The team is home" and not is_alarmed(tab)
 }
 
@@ -82,6 +82,18 @@ test "after a call for help from the river, or with only a note, more calls can 
   say_the_bend(tab)
   for step in ["Clear the time", "Log the call"] { tab.click(step) }
   expect call_log(tab).size == 2 and is_alarmed(tab)
+}
+
+// The page saved this before calls had a point. It has Monday's check-in.
+const march_watch: [u8] = embed "../rules/samples/march_watch.json"
+
+test "a check-in that was saved with no point is named by its planned place" {
+  earlier = open_tab("/")
+  earlier.store(:unsent, "watch", march_watch.utf8() else panic("not text"))
+  tab = in_march(earlier, 1, 22)
+  say_home_for_good(tab)
+  say_it_came(tab, 0, "08:00")
+  expect_refusal(tab, "Mon 1 Mar, 19:00, from Village")
 }
 
 // The page saved this when it still let a homecoming come before a call for help from the bend.
