@@ -1,7 +1,7 @@
 import test_tabs { BrowserTab, css }
 import ../driving {
-  call_log, enter, filed, fuel_field, in_march, log_from, say_past, say_the_bend, search_route,
-  where_field,
+  call_log, enter, filed, fuel_field, in_march, log_from, say_it_came, say_past, say_the_bend,
+  search_route, where_field,
 }
 import ../rules/fixtures { march_trip, stocked_march_trip }
 
@@ -98,6 +98,55 @@ test "a working day's advice changes at its check-in, and a call with no liters 
   tab.type(where_field, "At Plot")
   tab.click("Log the call")
   expect advice(tab) == []
+}
+
+// Day 3 has 350 kg of samples, and only Monday's check-in has come.
+fn silent_until(day: Size, hour: Int) -> BrowserTab {
+  var trip = march_trip()
+  trip.days[2].samples = 350
+  monday = in_march(filed(trip), 0, 19)
+  log_from(monday, 1, "Village")
+  in_march(monday, day, hour)
+}
+
+test "after missed check-ins, the advice has the samples that are aboard by the day of the call" {
+  tab = silent_until(3, 8)
+  for (liters, decision) in [(110, "No safe way home"), (118, "Carry on")] {
+    say_past(tab, 10, "Plot", "Village")
+    tab.click("No")
+    log_with(tab, liters)
+    expect advice(tab) == said(decision, 118, 118)
+    expect tab.is_visible("That's to day 4's camp at Village, and the rest as planned.")
+    expect arrival(tab) == ["Going on at once, the team would reach Village at 11:19."]
+    expect tab.has_text(css(".watch hgroup", showing: "Overdue"), "overdue since Tue 2 Mar, 21:00")
+  }
+}
+
+test "that's the day on which the call came, and not the one on which it's logged" {
+  tab = silent_until(3, 8)
+  say_past(tab, 10, "Plot", "Village")
+  say_it_came(tab, 1, "11:00")
+  log_with(tab, 110)
+  expect advice(tab) == said("Turn back", 129, 107)
+}
+
+test "a call after the trip's last day gets that day's advice, with no time of arrival" {
+  tab = silent_until(5, 8)
+  say_the_bend(tab)
+  tab.click("No")
+  log_with(tab, 60)
+  expect advice(tab) == said("No safe way home", 63, 63) and arrival(tab) == []
+}
+
+test "after a missed check-in, the advice doesn't count on fuel that the team has passed" {
+  tab = in_march(filed(stocked_march_trip(true)), 1, 9)
+  say_past(tab, 30, "Village", "Plot")
+  tab.click(each("No", "Yes"))
+  log_with(tab, 50)
+  expect advice(tab) == said("No safe way home", 114, 57)
+  expect counted_on(tab)
+    == ["It counts on 30 L at Village on day 5.", "It counts on 30 L at Village."]
+  expect arrival(tab) == ["Going on at once, the team would reach Plot at 12:00."]
 }
 
 test "a way that full containers wouldn't cover says so" {
