@@ -3,11 +3,11 @@ import ./call_order { latest }
 import ./nights { check_ins }
 import ./plan { Plan }
 import ./points { Fix, is_on, locate }
-import ./voyage { Leg, promised }
+import ./voyage { Leg, load_after, promised }
 import ./watch { Watch, minutes_into }
 import ./ways {
   Stage, going_home, going_on, keeps_the_reserve, least_for, load_at_end_of, minutes_on, offered_at,
-  route,
+  route, still_to_collect,
 }
 
 pub table Decision | label: Str {
@@ -80,6 +80,22 @@ pub fn counsel(watch: Watch) -> Counsel? {
     every place in 0..plan.river.place_count() {
       offered_at(advice.going_on.stages, place) <= promised(plan.river, place)
         and offered_at(advice.going_home.stages, place) <= promised(plan.river, place)
+    }
+  }
+
+  // However many check-ins were missed, neither way leaves out samples, or counts on fuel, that
+  // were to be collected before a day that has begun.
+  claim if result is some(advice)
+      and voyage.legs(plan) returns legs
+      and latest(watch.calls) is some(call) {
+    every day in 0..plan.days.size {
+      if day <= watch.answered() or day * 1440 <= minutes_into(plan, call.at) {
+        load_at_end_of(plan, advice.day) >= load_after(plan, check_ins(plan)[..day])
+          and every place: Size {
+            offered_at(advice.going_on.stages, place) <= still_to_collect(legs, day, place)
+              and offered_at(advice.going_home.stages, place) <= still_to_collect(legs, day, place)
+          }
+      }
     }
   }
 

@@ -118,14 +118,15 @@ fn modeled(trip: Plan, starts: [Start], from: Spot, day: Int) -> Expected {
   }
 }
 
-// Makes a call from anywhere on the river, on any day, and returns what the team was told.
+// Makes a call from anywhere on the river, on any day, after any number of missed check-ins, and
+// returns what the team was told.
 fn checked_decision(seed: u32) -> Decision? {
   trip = trip_numbered(seed)
   starts = try engine_starts(trip)
   var rng = random.new(seed), kept = Watch(json.decode<Filed>(json.fill(`{"plan": ?}`, trip)))
-  day = rng.below(trip.days.size)
-  if day > 0 {
-    expect kept.log(checking_in(trip, day - 1, trip.moment(day - 1, 1380)))
+  answered = rng.below(trip.days.size)
+  if answered > 0 {
+    expect kept.log(checking_in(trip, answered - 1, trip.moment(answered - 1, 1380)))
   }
 
   far = 1 + rng.below(trip.river.reaches.size)
@@ -139,7 +140,9 @@ fn checked_decision(seed: u32) -> Decision? {
   }
 
   liters = rng.below(capacity(trip) + 1)
-  expect kept.log(Report { at: trip.moment(day, 480), point, liters })
+  came_on = answered + [0, 0, -1, 1, 2, 9][rng.below(6)]
+  leaves = if came_on < answered { 1439 } else { [480, 0, 1439][rng.below(3)] }
+  expect kept.log(Report { at: trip.moment(0, came_on * 1440 + leaves), point, liters })
   advice = counsel(kept) else panic("there's advice")
   spot = if km == 0 {
     Spot { place: reach.from }
@@ -147,10 +150,12 @@ fn checked_decision(seed: u32) -> Decision? {
     Spot { place: far, short: reach.km - km }
   }
 
+  day = min(max(answered, came_on), trip.days.size - 1)
   expected = modeled(trip, starts, spot, day)
   expect advice.going_on.least == expected.going_on
     and advice.going_home.least == expected.going_home
-  expect advice.arrival.map(it => it.minute - 480) == expected.minutes_to_camp
+  expect advice.arrival.map(it => it.minute - leaves)
+    == if came_on == day { expected.minutes_to_camp } else { none }
   expect (advice.decision == :carry_on) == (liters >= (expected.going_on else 999))
   expect (advice.decision == :no_safe_way)
     == (liters < min(expected.going_on else 999, expected.going_home else 999))

@@ -130,6 +130,11 @@ pub fn going_on(plan: Plan, legs: [Leg], day: Size, from: Fix) -> List<Stage> {
   // No fuel is counted that the plan doesn't have confirmed, and none is counted twice.
   claim every place: Size { offered_at(result, place) <= confirmed_at(legs, place) }
 
+  // Nor is any that was to be collected on an earlier day.
+  claim every place: Size {
+    offered_at(result, place) <= still_to_collect(legs, day, place)
+  }
+
   load = load_at_end_of(plan, day)
   travel = legs.filter(leg => leg.run.day == day and not leg.run.is_local())
   to_camp = route(plan.river, from, check_ins(plan)[day].place).map(move => {
@@ -147,13 +152,16 @@ pub fn going_on(plan: Plan, legs: [Leg], day: Size, from: Fix) -> List<Stage> {
   })
 
   stages = once_it_has_left(to_camp + as_planned)
-  prove every place: Size { offered_at(stages, place) <= confirmed_at(legs, place) } by {
+  prove every place: Size {
+    offered_at(stages, place) <= still_to_collect(legs, day, place)
+  } by {
     (first, count) = (min(1, moves.size), moves.size)
     is_offered_once(moves[first..], stages[first..count], place, confirmed_at(travel, place))
     is_offered_as_planned(later, stages[count..], place)
     prove offered_at(stages[..first], place) == 0
     prove stages == stages[..first] + stages[first..count] + stages[count..]
-    prove confirmed_at(travel, place) + confirmed_at(later, place) <= confirmed_at(legs, place)
+    prove confirmed_at(travel, place) + confirmed_at(later, place)
+      <= still_to_collect(legs, day, place)
   }
 
   stages
@@ -188,6 +196,15 @@ pub fn going_home(plan: Plan, onward: [Stage], day: Size, from: Fix) -> List<Sta
 
 pub spec fn offered_at(stages: [Stage], place: Int) -> Int {
   stages.sum(stage => if stage.hop.from == place { stage.offered } else { 0 })
+}
+
+// The confirmed fuel that the plan collects at a place, from the start of `day` on.
+pub spec fn still_to_collect(legs: [Leg], day: Int, place: Int) -> Int {
+  legs.sum(leg => if leg.run.day >= day and leg.run.hop.from == place {
+    leg.step.confirmed
+  } else {
+    0
+  })
 }
 
 // A call's liters include any that the team takes on at its point, so none is added until the boat
