@@ -23,6 +23,7 @@ The rules are in site/src/rules, the state in desk.stet and office.stet, and the
 - **One team is watched at a time.** A second team's plan replaces the first's.
 - **A camp with no position borrows its daylight** from a place nearer the base. For each 110 km that it lies east of there, the sun really sets 4 minutes sooner.
 - **Turning back ignores daylight, and counts on confirmed fuel being there early.** The form and the trip plan say so. Only the first turning point is shown.
+- **The page can't know whether the team is ahead of its plan or behind it.** The advice takes it to be on the day of its call, or of the next unanswered check-in if that's later. For a team that's on another day, the load, the fuel stops and the camp can all be wrong, so its plan needs amending.
 - **The advice can't know whether a stop's fuel has been taken already.** It names the fuel that each way counts on, so ask the team. It goes by fuel alone, and isn't brought up to date as time passes.
 - **The map bends its rivers to fit the screen,** so it grows taller with more places. It only shrinks on a phone that's under 360 pixels wide or where several branches bend at once, and on paper if it's taller than a page.
 
@@ -55,7 +56,7 @@ The proofs cover the rules' functions, whenever those give an answer. These part
 | **The log is in order of when calls came.** | Every call is in it once. Unless the device's clock was set back, calls go by their minute and then by when they were logged, and the search and the advice use the latest. A log with no entered times keeps its order. Take back removes just the call that was logged last. | Which call is marked on the map, and which call for help is named. The order of entered times once the clock has been set back. |
 | **A call that's neither the check-in nor a homecoming never delays or ends an alarm.** | That rule, for the overdue alarm and for a call for help. | |
 | **A call for help keeps the alarm up until it's ended.** | The alarm is up just when a call for help hasn't been stood down, and no later call has brought the team home. Amending the plan, or taking back another call, doesn't end it. Standing down needs a yes, is logged, and answers no check-in. | Keeping the search up if a homecoming is dated before the call for help. |
-| **The team is told to carry on, or turn back, only if that keeps the reserve without unconfirmed fuel.** | That rule, but with the load and the fuel stops as of the day of the next unanswered check-in. **If check-ins were missed, the boat may be heavier by now, or have taken that fuel, and the advice can be wrong** (REVIEWS.md). On those figures, the team is told to carry on whenever it can, or else to turn back whenever it can, and the liters quoted are the least that would do. No leg is left out, and no stop gives more than was confirmed, or any fuel before the boat has left the call's point. There's advice just when the team is away, the latest call has liters and a point that's still on the plan, and the boat makes headway on every planned leg. | The time of arrival and its warnings. |
+| **The team is told to carry on, or turn back, only if that keeps the reserve without unconfirmed fuel.** | That rule, with the load and the fuel stops that the plan has for "that day" (see Calls from the river). The advice leaves out no samples, and counts on no fuel, that were to be collected before that day. On those figures, the team is told to carry on whenever it can, or else to turn back whenever it can, and the liters quoted are the least that would do. No leg is left out, and no stop gives more than was confirmed, or any fuel before the boat has left the call's point. There's advice just when the team is away, the latest call has liters and a point that's still on the plan, and the boat makes headway on every planned leg. | The time of arrival and its warnings. |
 | **A call's point outlasts an amendment just if it's still on the river.** | It's kept just when its places are still there, by name, and its leg still joins them and has the same length. | |
 | **A search covers the planned route.** | It has every leg of travel from the last planned camp that the team checked in from, or else the base, up to today. It names each unconfirmed stop at which those days hoped for fuel, and has the latest call unless that was a check-in from the planned place. The drift is no less than the plan's fastest current would give since that call, or else since the boat was to set off. So it leaves out any drift before that call, even if the call gave no point. | Putting that call's place first, the order of the legs, and the work sites. That the drift is no longer than it need be. |
 | **Only a plan that passes can be filed.** | That rule. Logging a call or taking one back doesn't change the filed plan. | |
@@ -79,7 +80,7 @@ A filed plan loads whatever today's rules make of it, since its team may be on t
 - **A search begins at the latest call's point, or its note,** and then follows the planned route. Drift counts from that call, unless it was a check-in from the planned place.
 - **The map marks the latest point that a call gave.** If a later call had only a note, the mark says "Earlier call".
 - **A call for help keeps the alarm up** until it's stood down, a later call brings the team home, or that call or the watch is erased. Replacing the plan erases the watch. Standing down ends every call for help so far. A call that brings the team home and asks for help raises the alarm too, with no route to search.
-- **The advice needs a point and liters in the latest call.** "That day" is the day of the next unanswered check-in. Its travel, and the way home, have the load at its end, and a part of a leg is rounded as a leg.
+- **The advice needs a point and liters in the latest call.** "That day" is the later of the next unanswered check-in's day and the day on which the call came, but never past the trip's last. Its travel, and the way home, have the load at its end, and a part of a leg is rounded as a leg.
   - Going on is straight to that day's camp, all of that day's engine time, and then the later days as planned. A stop gives its confirmed fuel on the day planned, if the team passes it then.
   - Going home is straight to the base, and a stop gives whatever going on would be offered there.
   - Neither adds more than fits, or any fuel before the boat has left the call's point. Engine time at a camp doesn't count as leaving it. The fuel is named as the stop offers it, even if only some would fit.

@@ -22,8 +22,8 @@ pub data Way { stages: List<Stage>, least: Int? }
 // `minute` is after the start of the day.
 pub data Arrival { minute: Int, is_after_sunset: Bool, is_after_check_in: Bool }
 
-// `day` is that of the next unanswered check-in. There's an `arrival` if the call came on that day,
-// and the boat can reach its camp.
+// `day` is that of the next unanswered check-in, or of the call if that's later, but never past the
+// trip's last. There's an `arrival` if the call came on that day, and the boat can reach its camp.
 pub data Counsel {
   from: Fix,
   liters: Size,
@@ -53,7 +53,11 @@ pub fn counsel(watch: Watch) -> Counsel? {
       and call.point is some(point) {
     call.liters == advice.liters
       and locate(plan.river, point) == advice.from
-      and advice.day == watch.answered()
+      and advice.day < plan.days.size
+      and every day in 0..plan.days.size {
+        (day <= advice.day)
+          == (day <= watch.answered() or day * 1440 <= minutes_into(plan, call.at))
+      }
   }
 
   claim if result is some(advice) and voyage.legs(plan) returns legs {
@@ -99,8 +103,10 @@ pub fn counsel(watch: Watch) -> Counsel? {
     }
   }
 
-  (filed, day, call) = (watch.filed.plan, watch.answered(), try latest(watch.calls))
-  if day == filed.days.size { return none }
+  (filed, answered, call) = (watch.filed.plan, watch.answered(), try latest(watch.calls))
+  if answered == filed.days.size { return none }
+  came = minutes_into(filed, call.at)
+  day: Size = came.floor_div(1440).clamp(answered, filed.days.size - 1)
   (liters, from) = (try call.liters, try locate(filed.river, try call.point))
   legs = voyage.legs(filed) catch _ { return none }
   onward = way(filed, going_on(filed, legs, day, from))
@@ -113,7 +119,7 @@ pub fn counsel(watch: Watch) -> Counsel? {
     :no_safe_way
   }
 
-  leaves = minutes_into(filed, call.at) - day * 1440
+  leaves = came - day * 1440
   arrival = if 0 <= leaves < 1440 { arrival_at_camp(filed, legs, day, from, leaves) } else { none }
   Counsel { from, liters, day, going_on: onward, going_home: home, decision, arrival }
 }

@@ -123,8 +123,20 @@ test "the advice is for the call that came last, and its arrival counts from whe
   expect advised(kept, Report { ..late, at: march(0, 15) }).decision == :turn_back
 }
 
-test "there's no time of arrival for a call before that day, or after it" {
-  at = each(march(0, 23, 59), march(2, 0))
+test "that day is the later of the next unanswered check-in's and the call's, up to the last" {
+  (answered, at, day) = each(
+    (0, march(0, -1), 0),
+    (1, march(0, 23, 59), 1),
+    (1, march(1, 23, 59), 1),
+    (1, march(2, 0), 2),
+    (1, march(4, 0), 4),
+    (1, march(36_500, 0), 4),
+  )
+  expect advised(watching(march_trip(), answered), from(the_bend(), at)).day == day
+}
+
+test "there's no time of arrival for a call before that day, or after the trip's last" {
+  at = each(march(0, 23, 59), march(5, 0))
   expect advised(watching(march_trip(), 1), from(the_bend(), at)).arrival is none
 }
 
