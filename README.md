@@ -4,7 +4,7 @@ A form for research trips by boat on Amazon rivers. It checks the fuel, the dayl
 
 1. **Form.** Enter the river legs and fuel stops, the days, the boat and its load, and the team. Each problem comes with a remedy. The first visit shows an invented trip with two faults to mend.
 2. **Trip plan.** Print it and take it along.
-3. **Home office.** File a plan that passes, print its search sheet, and log each call, at any hour, with where it came from, and when if that was earlier. Given the liters aboard, the page says whether to carry on or turn back. It raises the alarm when a check-in is overdue, or the team calls for help. If the trip changes on the way, copy the filed plan to the form, change it, file it again and choose Amend.
+3. **Home office.** File a plan that passes, print its search sheet, and log each call, at any hour, with where it came from, and when if that was earlier. Given the liters aboard, the page says whether to carry on or turn back. It raises the alarm when a check-in is overdue, or the team calls for help. The alarm stays at the top of every screen, clear of the field that has the focus, and the tab's title begins "Help needed", or else "Overdue". If the trip changes on the way, copy the filed plan to the form, change it, file it again and choose Amend.
 
 Everything is saved in this browser only, and outlasts a crash. A field is saved once you leave it, and a place or a call once you submit it. To give a plan to an office on another computer, choose Download, and have it opened and filed there. The alarm only shows while the page is open, so the office should keep the printed sheet too.
 
@@ -21,6 +21,7 @@ The rules are in site/src/rules, the state in desk.stet and office.stet, and the
 - **Darkness fails a plan,** so a trip that travels by night can't be filed.
 - **There's one check-in a day,** including one from the base on the last.
 - **One team is watched at a time.** A second team's plan replaces the first's.
+- **A browser may slow a hidden tab, or put it to sleep.** Its title can then be a minute late, or not change until it's woken.
 - **A camp with no position borrows its daylight** from a place nearer the base. For each 110 km that it lies east of there, the sun really sets 4 minutes sooner.
 - **Turning back ignores daylight, and counts on confirmed fuel being there early.** The form and the trip plan say so. Only the first turning point is shown.
 - **The page can't know whether the team is ahead of its plan or behind it.** The advice takes it to be on the day of its call, or of the next unanswered check-in if that's later. For a team that's on another day, the load, the fuel stops and the camp can all be wrong, so its plan needs amending.
@@ -57,6 +58,7 @@ The proofs cover the rules' functions, whenever those give an answer. These part
 | **A call that's neither the check-in nor a homecoming never delays or ends an alarm.** | That rule, for the overdue alarm and for a call for help. | |
 | **A call for help keeps the alarm up until it's ended.** | The alarm is up just when a call for help hasn't been stood down, and no later call has brought the team home. Amending the plan, or taking back another call, doesn't end it. Standing down needs a yes, is logged, and answers no check-in. | Keeping the search up if a homecoming is dated before the call for help. |
 | **The team is told to carry on, or turn back, only if that keeps the reserve without unconfirmed fuel.** | That rule, with the load and the fuel stops that the plan has for "that day" (see Calls from the river). The advice leaves out no samples, and counts on no fuel, that were to be collected before that day. On those figures, the team is told to carry on whenever it can, or else to turn back whenever it can, and the liters quoted are the least that would do. No leg is left out, and no stop gives more than was confirmed, or any fuel before the boat has left the call's point. There's advice just when the team is away, the latest call has liters and a point that's still on the plan, and the boat makes headway on every planned leg. | The time of arrival and its warnings. |
+| **The alarm is in sight on every screen, and in the tab's title.** | Nothing. | In Chromium, at widths from 320 to 1,280 pixels: scrolled, behind a dialog, going back with Shift+Tab, and going up over a field. The title in a hidden tab, and that paper doesn't change. |
 | **A call's point outlasts an amendment just if it's still on the river.** | It's kept just when its places are still there, by name, and its leg still joins them and has the same length. | |
 | **A search covers the planned route.** | It has every leg of travel from the last planned camp that the team checked in from, or else the base, up to today. It names each unconfirmed stop at which those days hoped for fuel, and has the latest call unless that was a check-in from the planned place. The drift is no less than the plan's fastest current would give since that call, or else since the boat was to set off. So it leaves out any drift before that call, even if the call gave no point. | Putting that call's place first, the order of the legs, and the work sites. That the drift is no longer than it need be. |
 | **Only a plan that passes can be filed.** | That rule. Logging a call or taking one back doesn't change the filed plan. | |

@@ -5,6 +5,7 @@
 :root {
   --font-heading: "Iowan Old Style", "Palatino Linotype", Palatino, Georgia, "Liberation Serif", serif;
   --radius: 8px;
+  --gutter: max(clamp(0.75rem, 2vw, 1.5rem), 50% - 40.5rem);
   --paper: light-dark(#f6f3ea, #131815);
   --sheet: light-dark(#fffefa, #1b221e);
   --good: light-dark(#14694f, #6fd3ac);
@@ -13,10 +14,33 @@
   --water: light-dark(#1d6a8c, #79c0e0);
 }
 
+/* The alarms stay at the top of the window, below the bar if that stays too. They never take more
+   than `--alarm-room`, so the focus, the checks and any dialog keep clear of them by that much. */
+:root {
+  --bar-height: 3.25rem;
+  --alarm-count: 0;
+  --alarm-height: 2.75rem;
+  --alarm-room: calc(var(--alarm-count) * var(--alarm-height));
+  scroll-padding-top: calc(4.5rem + var(--alarm-room));
+}
+
+:root:has(.alarm) { --alarm-count: 1 }
+:root:has(.alarm + .alarm) { --alarm-count: 2 }
+@media (width < 48rem) { :root { --alarm-height: 5.5rem } }
+
+/* A phone's bar is 5.25rem high. In a very low window, a dialog keeps enough room to be used. */
+@media screen {
+  .alarms ~ dialog, .alarms ~ * dialog {
+    --dialog-top: min(5.25rem + var(--alarm-room), 100dvh - 13rem);
+    top: var(--dialog-top);
+    max-height: calc(100dvh - 0.75rem - var(--dialog-top));
+  }
+}
+
 body { background: var(--paper) }
 h1, h2, h3, .brand { font-family: var(--font-heading) }
 .brand { font-size: 1.15rem }
-.shell > header { padding-inline: max(clamp(0.75rem, 2vw, 1.5rem), 50% - 40.5rem) }
+.shell > header { padding-inline: var(--gutter) }
 
 .screens { align-self: stretch; margin-inline: 1.5rem; border: none; box-shadow: none }
 
@@ -104,6 +128,7 @@ h1, h2, h3, .brand { font-family: var(--font-heading) }
 .tools { --gap: 0.15rem; flex-wrap: nowrap }
 
 @media screen and (width < 60rem) {
+  :root { --bar-height: 0px }
   .shell > header { position: static; flex-wrap: wrap; height: auto; row-gap: 0; padding-top: 0.5rem }
   .brand { flex: 1 1 0; min-width: 0; font-size: 1rem; line-height: 1.1; white-space: normal }
   .tools button { padding-inline: 0.45rem }

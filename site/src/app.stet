@@ -5,12 +5,15 @@ import widgets/tabs
 import widgets/toasts
 import widgets/tooltips
 import ./desk { Screen }
+import ./office
 import ./rules/watch { Watch }
+import ./views/alarm { Alarm }
 import ./views/filing_dialog { FilingDialog }
-import ./views/home_office { Alarm, HomeOffice }
+import ./views/home_office { HomeOffice }
 import ./views/plan_menu { PlanMenu }
 import ./views/planner { Planner }
 import ./views/trip_plan { TripPlan }
+import ./words
 
 // Whichever screen does it, a call for help is only stood down after a yes.
 claim before Watch.stand_down { dialog.confirm returned true }
@@ -18,7 +21,7 @@ claim before Watch.stand_down { dialog.confirm returned true }
 view Page() {
   <div class="shell" id="top">
     <header>
-      <span class="brand"><Icon name={icons.waves}/>"River Fieldwork Travel Plan"</span>
+      <span class="brand"><Icon name={icons.waves}/>{words.page_name}</span>
       <tabs.Tabs
         id="screens"
         class="screens"
@@ -49,8 +52,13 @@ view Page() {
         <PlanMenu/>
       </div>
     </header>
+    <Alarm/>
     <main>
-      <Alarm/>
+      if office.is_unreadable {
+        <p class="alert danger screen-only" role="alert">
+          "The filed plan couldn't be read, so nobody is being watched. File it again."
+        </p>
+      }
       if desk.is_unreadable {
         <p class="alert danger" role="alert">
           "The saved plan couldn't be read, so this is the example."

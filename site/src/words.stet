@@ -8,6 +8,8 @@ import ./rules/sun { Position }
 import ./rules/voyage { Run }
 import ./rules/watch { minutes_into }
 
+pub const page_name = "River Fieldwork Travel Plan"
+
 const weekdays: List<Text> = ["Mon", "Tue", "Wed", "Thu", "Fri", "Sat", "Sun"]
 
 // A time that's given in minutes after the start of a day, which it may run past.

@@ -51,12 +51,14 @@ test "the title begins with the alarm, in a hidden tab too, and is as usual with
   expect [tab.title(), hidden.title()] == [usual_title, usual_title]
 }
 
-// Every alarm is whole, in the window, and clear of the bar and of whatever has the focus.
+// Every alarm is whole, in the window, and clear of the bar, any dialog and what has the focus.
 fn expect_nothing_hidden(tab: BrowserTab, height: Int) {
   alarms = tab.bounding_boxes(css(".alarm"))
-  others = tab.bounding_boxes(css(".shell > header, main :is(input, select, button):focus"))
+  others = tab.bounding_boxes(css(".shell > header, dialog, main :is(input, select, button):focus"))
+  band = tab.bounding_box(css(".alarms"))
   expect not alarms.is_empty()
   for alarm in alarms {
+    expect alarm.y + alarm.height <= band.y + band.height
     expect alarm.y >= 0.0 and alarm.y + alarm.height <= F64(height)
     expect not others.any(other => other.overlaps(alarm))
   }
@@ -98,7 +100,7 @@ test "going back up the form with Shift+Tab leaves no focused field under an ala
   tab.focus("Expected by, day 5")
   for _ in 0..100 {
     expect_nothing_hidden(tab, height)
-    if tab.is_focused("Trip name") { return }
+    if tab.is_focused("Trip name") { break }
     tab.press("shift+tab")
   }
 
@@ -125,6 +127,21 @@ test "an alarm that goes up over the field that's being typed in moves it clear,
   say_the_bend(other)
   for step in ["It needs help", "No", "Log the call"] { other.click(step) }
   expect tab.count(css(".alarm")) == 2
+  expect_nothing_hidden(tab, height)
+}
+
+test "a dialog leaves the alarms in sight, and can still be filled in" {
+  set_time_limit(120s)
+  tab = late_on_the_last_day(true)
+  (width, height) = each((1280, 800), (768, 400), (320, 568))
+  tab.resize(width, height)
+  for step in ["Form", "Edit Village"] { tab.click(step) }
+  expect_nothing_hidden(tab, height)
+  expect is_in_window(tab, css("dialog"), height)
+  tab.type("Name", "Vila")
+  tab.click("Save")
+  tab.click("File this plan")
+  expect tab.has_text(css("dialog"), "from Village to Vila")
   expect_nothing_hidden(tab, height)
 }
 

@@ -20,8 +20,4 @@ hgroup p { color: inherit }
 .calls li { display: flex; align-items: center; gap: 0.5rem; margin: 0; overflow-wrap: anywhere }
 .calls :global(svg) { flex: none; color: var(--good) }
 
-.alarm { display: flex; align-items: center; gap: 0.75rem; margin: 0; padding: 0.7rem 1.1rem; border-radius: 12px; background: #b3361f; color: white; font-weight: 600 }
-.alarm span { flex: 1 }
-.alarm button { background: white; color: #8d2815 }
-
-@media print { .watch, .alarm { display: none } }
+@media print { .watch { display: none } }

@@ -174,34 +174,3 @@ view CallLog(watch: Watch) {
     }
   </ol>
 }
-
-// This shows on every screen, so that nobody has to be on the right one to hear of it.
-pub view Alarm() {
-  if office.is_unreadable {
-    <p class="alert danger screen-only" role="alert">
-      "The filed plan couldn't be read, so nobody is being watched. File it again."
-    </p>
-  }
-  if office.call_for_help is not none { <Siren>"The team has called for help."</Siren> }
-  if office.status is some(:overdue(day)) {
-    <Siren>
-      if office.watch is some(watch)
-          and day + 1 == watch.filed.plan.days.size
-          and watch.calls.any(call => call.is_check_in and call.day == day) {
-        "The team has called, but isn't back at the base, and is overdue."
-      } else {
-        "The team missed day {day + 1}'s check-in, and is overdue."
-      }
-    </Siren>
-  }
-}
-
-view Siren(children: view()) {
-  <p class="alarm screen-only" role="alert">
-    <Icon name={icons.siren}/>
-    <span>children()</span>
-    if desk.screen != :office {
-      <button class="small" on.click={desk.show(:office)}>"Where to look"</button>
-    }
-  </p>
-}

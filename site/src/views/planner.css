@@ -7,7 +7,7 @@
 
 /* The checks stay in sight while a long list of days is edited. */
 @media screen and (width >= 60rem) {
-  .checks { position: sticky; top: 4.25rem; max-height: calc(100dvh - 5rem); overflow-y: auto }
+  .checks { position: sticky; top: calc(4.25rem + var(--alarm-room)); max-height: calc(100dvh - 5rem - var(--alarm-room)); overflow-y: auto }
   .checks > :global(*) { flex: none }
 }
 
