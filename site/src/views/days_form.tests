@@ -1,6 +1,7 @@
 import test_tabs { BrowserTab, css }
 import ../driving { enter, open_with, passes, problems }
-import ../rules/fixtures { small_trip }
+import ../rules/fixtures { march_trip, small_trip }
+import ../rules/plan { clock_at }
 
 with test_tabs
 
@@ -85,4 +86,28 @@ test "the check-in is marked on the bar, and can't come before the arrival" {
   enter(tab, "Check in at, day 1", "12:00")
   expect tab.attribute(css(".days > li:first-child .call"), "style") == "left: 50%;"
   expect problems(tab) == ["Day 1's check-in comes before the team arrives"]
+}
+
+test "a check-in before sunrise fails the plan, and is told how to say midnight" {
+  tab = open_with(march_trip())
+  tab.click("Days")
+  for (clock, is_fine) in [
+    ("00:00", false), ("07:00", true), ("06:00", false), ("23:59", true), ("06:26", false),
+    ("06:27", true),
+  ] {
+    enter(tab, "Check in at, day 3", clock)
+    expect passes(tab) == is_fine and tab.is_enabled("File this plan") == is_fine
+    if is_fine { continue }
+    expect tab.texts(css(".verdict .problem :is(strong, small)")) == [
+      "Day 3's check-in is before sunrise, at {clock}",
+      "The sun rises at 06:27, so call no earlier. For midnight, enter 23:59.",
+    ]
+  }
+}
+
+test "of check-ins at 23:00 and at 00:30 the next day, only the second fails" {
+  var trip = march_trip()
+  trip.days = [trip.days[0], trip.days[2], trip.days[4]]
+  (trip.days[0].check_in, trip.days[1].check_in) = (clock_at(23, 0), clock_at(0, 30))
+  expect problems(open_with(trip)) == ["Day 2's check-in is before sunrise, at 00:30"]
 }

@@ -457,6 +457,18 @@ test "a watch from before the rules were tightened keeps its log, alarm and sear
   expect tab.count(css(".calls li")) == 2 and not is_alarmed(tab)
 }
 
+// The page saved this when day 3's check-in could be at 00:00. The first two are logged.
+const midnight_watch: [u8] = embed "../rules/samples/midnight_watch.json"
+
+test "a watch that was filed with a check-in at midnight keeps its log and its alarm" {
+  earlier = open_tab("/")
+  earlier.store(:unsent, "watch", midnight_watch.utf8() else panic("not text"))
+  tab = reopened_at(earlier, march_trip(), 2, 1, 59)
+  expect tab.texts(css(".calls strong")) == ["Day 2", "Day 1"] and not is_alarmed(tab)
+  wait(70s)
+  expect headline(tab) == "Overdue: start the search" and is_alarmed(tab)
+}
+
 test "a figure that's still being typed is checked before the plan is filed" {
   tab = open_with(tomorrows_trip())
   tab.click("Boat and fuel")
