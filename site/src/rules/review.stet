@@ -2,7 +2,7 @@
 import ./fuel { lasts }
 import ./names { is_named, key_of }
 import ./nights { CheckIn, check_ins }
-import ./plan { Contact, Plan }
+import ./plan { Contact, Plan, minute_of }
 import ./river { River, base }
 import ./voyage { Leg, Run, steps_of }
 
@@ -69,6 +69,9 @@ pub fn review(plan: Plan) -> Review {
       leg.run.load <= plan.boat.max_load and is_timely(plan, result.check_ins, leg)
     }
   }
+
+  // No check-in belongs to the night before its day, even on a day that has no legs.
+  claim if result.passes() { calls_after_sunrise(plan) }
 
   // The plan never has the boat on two stretches of river at once, even across midnight.
   claim if result.passes() {
@@ -141,6 +144,12 @@ spec fn is_timely(plan: Plan, nightly: [CheckIn], leg: Leg) -> Bool {
     and plan.daylight(day, hop.to).sunrise <= arrives <= plan.daylight(day, hop.to).sunset
     and day < nightly.size
     and arrives <= nightly[day].due
+}
+
+spec fn calls_after_sunrise(plan: Plan) -> Bool {
+  every day, check_in in check_ins(plan) {
+    minute_of(plan.days[day].check_in) >= plan.daylight(day, check_in.place).sunrise
+  }
 }
 
 spec fn is_in_turn(first: Leg, second: Leg) -> Bool {
