@@ -19,7 +19,7 @@ The rules are in site/src/rules, the state in desk.stet and office.stet, and the
 ## Limits
 
 - **Darkness fails a plan,** so a trip that travels by night can't be filed.
-- **There's one check-in a day,** including one from the base on the last.
+- **There's one check-in a day,** including one from the base on the last. It can be at any time from sunrise, so after a morning check-in the next may be well over a day away, with no call expected that evening.
 - **One team is watched at a time.** A second team's plan replaces the first's.
 - **A browser may slow a hidden tab, or put it to sleep.** Its title can then be a minute late, or not change until it's woken.
 - **A camp with no position borrows its daylight** from a place nearer the base. For each 110 km that it lies east of there, the sun really sets 4 minutes sooner.
@@ -46,6 +46,7 @@ The proofs cover the rules' functions, whenever those give an answer. These part
 | **A plan only passes if someone who isn't aboard expects every check-in.** | No day's contact has the same name as anyone aboard. Someone who's entered under two spellings, such as João and Joao, isn't noticed. | |
 | **The reserve is at least an hour's burn, and everyone aboard has a weight.** | A plan passes only if both hold. | |
 | **The boat travels in daylight, isn't overloaded, and arrives before it calls.** | That rule, for a plan that passes. A day's legs follow one another from its planned start, with time for each fuel stop. A working day's engine time, counted from sunrise, ends by sunset and by the check-in. | |
+| **A plan passes only if every check-in is at or after that day's sunrise.** | That rule, for the sunrise at that day's camp. | That no call can then answer the next day's check-in. |
 | **A sound plan passes.** | A plan that keeps the rules above passes if it leaves the base, and names everyone aboard and a way to call in. | Which problems are reported for one that fails, and their remedies. |
 | **The return is tested at each unconfirmed stop.** | The team is told that it can go home, or carry on, just when that keeps the reserve on confirmed fuel. The liters quoted for the way home are the least that would do. | Picking out the stops to show. |
 | **The team can turn back anywhere up to the turning point.** | It gets home with its reserve from every camp and every whole kilometer up to there, and not from the next, unless it sets out with less than the reserve. With no turning point, it gets home from all of them. | Making no promise for a trip that doesn't end at the base. |
@@ -108,6 +109,7 @@ A filed plan loads whatever today's rules make of it, since its team may be on t
 ## Where the brief was silent
 
 - **These fail a plan too:** leaving before sunrise, an overload, a current as fast as the boat, a check-in that's due before the team arrives, an unnamed person aboard, or no way to call in. Arriving within 30 minutes of sunset is only a caution.
+- **A check-in before sunrise at that day's camp fails a plan,** since 00:00 is the start of its day. For midnight, enter 23:59. The minute of sunrise passes.
 - **A day's contact can't be aboard.** People's names are compared as places' are, so two namesakes have to be told apart. A contact whom no day uses doesn't matter.
 - **A working day's engine time has to fit its day.** It has no hour, so it's counted from sunrise at that camp, and must end by sunset and by that day's check-in. Ending on the minute passes.
 - **The reserve is at least one hour's burn,** rounded up to whole liters.

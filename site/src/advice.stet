@@ -91,6 +91,11 @@ fn explain(plan: Plan, review: Review, problem: Problem) -> Note {
       "Day {leg.run.day + 1}'s check-in comes before the team arrives",
       "It reaches {plan.river.name(leg.run.hop.to)} at {clock(leg.arrives())}. Call later, or leave earlier.",
     )
+    :check_in_before_sunrise(day) => note(
+      :days,
+      "Day {day + 1}'s check-in is before sunrise, at {clock(review.check_ins[day].due)}",
+      "The sun rises at {clock(plan.daylight(day, review.check_ins[day].place).sunrise)}, so call no earlier. For midnight, enter 23:59.",
+    )
     :long_engine_time(leg) => long_engine_time(plan, review, leg.run)
   }
 }

@@ -68,7 +68,9 @@ test "engine time that runs past the check-in is told how many hours would fit" 
   ]
 
   trip.days[2].check_in = clock_at(5, 0)
-  expect said(trip) is [text] and text.contains("05:00, 0.0 h would fit")
+  expect said(trip) is [engine, check_in]
+    and engine.contains("05:00, 0.0 h would fit")
+    and check_in.starts_with("Day 3's check-in is before sunrise, at 05:00")
   trip.days[2].check_in = clock_at(9, 0)
   expect said(trip) == []
 }

@@ -38,6 +38,11 @@ pub fn trip_numbered(seed: u32) -> Plan {
     for edit day in trip.days { day.engine_hours = Tenths.units(90 + rng.below(31)) }
   }
 
+  // Some have a check-in at about sunrise.
+  if rng.below(20) == 0 {
+    trip.days[rng.below(trip.days.size)].check_in = clock_at(5 + rng.below(2), rng.below(60))
+  }
+
   trip
 }
 

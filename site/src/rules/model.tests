@@ -155,11 +155,19 @@ type Fault =
   | overloaded
   | in_the_dark
   | late_for_the_call
+  | call_before_sunrise
   | out_too_long
 
 fn faults(trip: Plan) -> Set<Fault> {
   var found = Set<Fault>()
   if trip.reserve < burned_in(trip, 60) { _ = found.add(:small_reserve) }
+  var camp = 0
+  for day, planned in trip.days {
+    camp = planned.destination else camp
+    call = planned.check_in.hour * 60 + planned.check_in.minute
+    if call < light_at(trip, day, camp).sunrise { _ = found.add(:call_before_sunrise) }
+  }
+
   starts = engine_starts(trip) else {
     _ = found.add(:stuck)
     return found
@@ -196,6 +204,7 @@ fn fault_of(problem: Problem) -> Fault? {
     :overloaded(_) => :overloaded
     :dark_departure(_) | :dark_arrival(_) => :in_the_dark
     :early_check_in(_) => :late_for_the_call
+    :check_in_before_sunrise(_) => :call_before_sunrise
     :long_engine_time(_) => :out_too_long
     else => none
   }

@@ -24,6 +24,7 @@ pub type Problem =
   | dark_departure(leg: Leg)
   | dark_arrival(leg: Leg)
   | early_check_in(leg: Leg)
+  | check_in_before_sunrise(day: Size)
   | long_engine_time(leg: Leg)
 
 // `legs` is empty if the boat can't make headway somewhere.
@@ -82,8 +83,10 @@ pub fn review(plan: Plan) -> Review {
   claim if voyage.legs(plan) returns legs { result.passes() == is_sound(plan, legs) }
 
   nightly = check_ins(plan)
-  paperwork =
-    naming_problems(plan.river) + paperwork_problems(plan, nightly) + figure_problems(plan)
+  paperwork = naming_problems(plan.river)
+    + paperwork_problems(plan, nightly)
+    + figure_problems(plan)
+    + check_ins_before_sunrise(plan, nightly)
   legs = voyage.legs(plan) catch stuck {
     return Review {
       check_ins: nightly,
@@ -114,6 +117,7 @@ spec fn is_sound(plan: Plan, legs: [Leg]) -> Bool {
     and is_everyone_weighed(plan)
     and has_distinct_names(plan.river)
     and is_complete(plan, check_ins(plan))
+    and calls_after_sunrise(plan)
     and every leg in legs {
       leg.run.load <= plan.boat.max_load and is_timely(plan, check_ins(plan), leg)
     }
@@ -236,6 +240,17 @@ fn timing_problems(plan: Plan, legs: [Leg], nightly: [CheckIn]) -> List<Problem>
     + last_of_each_day(arrivals).map(leg => Problem.dark_arrival(leg))
     + last_of_each_day(calls).map(leg => Problem.early_check_in(leg))
     + outings.map(leg => Problem.long_engine_time(leg))
+}
+
+// 00:00 is the start of its day, so a check-in that's meant for late that night would come a day
+// early.
+fn check_ins_before_sunrise(plan: Plan, nightly: [CheckIn]) -> List<Problem> {
+  claim result.is_empty() == every check_in in nightly {
+    check_in.due >= plan.daylight(check_in.day, check_in.place).sunrise
+  }
+
+  early = nightly.filter(it => it.due < plan.daylight(it.day, it.place).sunrise)
+  early.map(it => Problem.check_in_before_sunrise(it.day))
 }
 
 pub fn last_of_each_day(legs: [Leg]) -> List<Leg> {

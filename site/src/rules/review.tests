@@ -85,8 +85,26 @@ test "engine time may end on the minute of sunset, which is the camp's own" {
   expect review(trip).problems is [:long_engine_time(_)]
 }
 
-test "a day with the boat in camp may check in before sunrise, and travel has no engine time" {
-  expect problems_after(it => it.days[1].check_in = clock_at(5, 0)) == []
+test "a check-in may be on the minute of sunrise, which is the camp's own" {
+  var trip = march_trip()
+  trip.river.reaches[1].to.position = sun.Position { latitude: -3.354, longitude: each(-62, -67) }
+  sunrise = trip.daylight(2, 2).sunrise
+  for minute in [0, sunrise - 1, sunrise, 1439] {
+    trip.days[2].check_in = clock_at(minute / 60, minute % 60)
+    expect review(trip).problems
+      == if minute < sunrise { [Problem.check_in_before_sunrise(2)] } else { [] }
+  }
+}
+
+test "a check-in before sunrise is reported on a day of travel too, and with no headway" {
+  var trip = march_trip()
+  trip.days[0].check_in = clock_at(0, 0)
+  expect review(trip).problems is [:early_check_in(_), :check_in_before_sunrise(0)]
+  trip.river.reaches[0].current = 30
+  expect review(trip).problems is [:no_headway(_), :check_in_before_sunrise(0)]
+}
+
+test "a day of travel has no engine time" {
   expect problems_after(it => it.days[0].engine_hours = 12) == []
 }
 

@@ -22,6 +22,16 @@ test "a call answers the latest check-in whose time has come" {
   expect answerable(nightly(), 0, 2 * 1440 + 600) == 1
 }
 
+test "no call can answer a check-in that's due at the next day's sunrise" (
+  position: sun.Position,
+  date: time.Date,
+  zone: Zone,
+) {
+  sunrise = sun.daylight(position, date, zone).sunrise
+  next_day = CheckIn { ..nightly()[1], due: sunrise }
+  expect answerable([nightly()[0], next_day], 0, 1439) == 0
+}
+
 test "minutes are counted on the plan's clock" {
   trip = small_trip()
   expect minutes_into(trip, trip.moment(1, 30) + 59s) == 1470
