@@ -1,6 +1,6 @@
 import test_tabs { BrowserTab, css }
-import ../driving { open_with }
-import ../rules/fixtures { small_trip, trip_with_stop }
+import ../driving { open_with, passes }
+import ../rules/fixtures { march_trip, small_trip, trip_with_stop }
 import ../rules/plan { Plan, clock_at }
 import ../rules/river { FuelStop }
 
@@ -55,4 +55,38 @@ test "each night has its place and its contact" {
   expect tab.texts(css(".particulars dd"))
     == ["Ana, Beto", "Skiff", "Satellite phone", "2 h after a missed check-in"]
   expect tab.is_visible("Thu 11 Feb to Sat 13 Feb 2027 · all times are UTC−4")
+}
+
+fn cautions(tab: BrowserTab) -> List<Text> {
+  tab.texts(css(".verdict .caution :is(strong, small)"))
+}
+
+test "the caution about confirmed fuel gives the room that the trip plan has" {
+  var trip = march_trip()
+  (outward, taken_on) = each((100, 100), (105, 105), (120, 105))
+  trip.river.reaches[1].to.fuel = FuelStop { outward, homeward: 0, is_confirmed: true }
+  trip.days[2].engine_hours = 10
+  tab = open_with(trip)
+  expect passes(tab)
+  expect cautions(tab)
+    == if outward == taken_on {
+      List<Text>()
+    } else {
+      [
+        "Not all the fuel at Plot fits on day 3",
+        "There's room for 105 L of the 120 L. The rest isn't counted.",
+      ]
+    }
+
+  tab.click("Trip plan")
+  expect tab.texts(css(".legs tbody tr:nth-child(3) td"))[5] == "{taken_on} L"
+}
+
+test "the caution about unconfirmed fuel says that none of it is counted" {
+  var trip = march_trip()
+  trip.river.reaches[0].to.fuel = FuelStop { outward: 80, homeward: 0, is_confirmed: false }
+  expect cautions(open_with(trip)) == [
+    "Not all the fuel at Village fits on day 2",
+    "There's room for 55 L of the 80 L. It's unconfirmed, so none of it is counted.",
+  ]
 }
