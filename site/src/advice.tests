@@ -1,6 +1,8 @@
 import time
 import ./rules/boat { Boat, Current }
 import ./rules/fixtures { march_trip, small_trip, trip_with_stop }
+import ./rules/generated { trip_numbered }
+import ./rules/model { burned_in, capacity, counted_on, engine_starts, hoped_for }
 import ./rules/plan { clock_at }
 import ./rules/river { FuelStop, Km, Liters }
 import ./rules/templates
@@ -43,6 +45,46 @@ test "fuel that won't fit gets a caution" {
   expect said(trip_with_stop(120, FuelStop { outward: 55, homeward: 0, is_confirmed: true })) == [
     "Not all the fuel at Village fits on day 1. There's room for 40 L of the 55 L. The rest isn't counted.",
   ]
+}
+
+// Sails a numbered trip from full containers, with every unconfirmed stop empty, and expects a
+// caution just where a stop has more than fits. Returns those cautions.
+fn checked_fuel_cautions(seed: u32) -> List<Text> {
+  var trip = trip_numbered(seed), expected = List<Text>()
+  trip.starting_fuel = capacity(trip)
+  starts = engine_starts(trip) else []
+  var room = 0
+  for index, start in starts {
+    if room > capacity(trip) { break }
+    (there, counted) = (hoped_for(trip, starts, index), counted_on(trip, starts, index))
+    if there > room {
+      rest = if counted > 0 {
+        "The rest isn't counted."
+      } else {
+        "It's unconfirmed, so none of it is counted."
+      }
+
+      expected.push(
+        "Not all the fuel at {trip.river.name(start.from)} fits on day {start.day + 1}. There's room for {room} L of the {there} L. {rest}"
+      )
+    }
+
+    room = max(0, room - counted) + burned_in(trip, start.minutes)
+  }
+
+  expect said(trip).filter(text => text.starts_with("Not all the fuel")) == expected
+  expected
+}
+
+test "a caution about fuel gives the room that's left on confirmed fuel alone" (seed: u32) {
+  _ = checked_fuel_cautions(seed)
+}
+
+test "the trips that are tried get both kinds of that caution" {
+  found = List.filled_by(1000, seed => checked_fuel_cautions(u32(seed)))
+  for kind in ["The rest", "unconfirmed"] {
+    expect found.count(texts => texts.any(text => text.contains(kind))) >= 50
+  }
 }
 
 test "a place with no name is told by its number in the list" {
