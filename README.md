@@ -41,7 +41,7 @@ The proofs cover the rules' functions, whenever those give an answer. These part
 | Rule | Proved | Also only tested |
 |-|-|-|
 | **A plan passes only if the reserve is whole on every leg, without unconfirmed fuel.** | That rule. No leg is left out, and the boat makes headway on each. Each has the time and fuel for its length, load and current. Confirmed fuel is counted once, and finding more can't break the reserve. | |
-| **Fuel aboard never exceeds the containers' capacity.** | That rule, whether or not the unconfirmed stops have fuel. A plan that starts with too much doesn't pass, and a boat that has run dry gets no more. | |
+| **Fuel aboard never exceeds the containers' capacity.** | That rule, whether or not the unconfirmed stops have fuel. A plan that starts with too much doesn't pass, and a boat that has run dry gets no more. | The caution about fuel that won't fit. |
 | **Every night away has exactly one location, and a named person expecting contact.** | Each day ends at one place, where the next begins. In a plan that passes, each day has a named contact, the last ends at the base, and no two places share a name. Removing a place or splitting a leg changes no day's destination. | |
 | **A plan only passes if someone who isn't aboard expects every check-in.** | No day's contact has the same name as anyone aboard. Someone who's entered under two spellings, such as João and Joao, isn't noticed. | |
 | **The reserve is at least an hour's burn, and everyone aboard has a weight.** | A plan passes only if both hold. | |
@@ -68,7 +68,7 @@ The proofs cover the rules' functions, whenever those give an answer. These part
 | **The office's record is only erased with a yes.** | Only that the step that erases it does nothing if the record has changed since the question. | Asking first, and that filing, amending, standing down, ending the watch and taking back a call all use that step. |
 | **An entry goes to the row that it was typed in, or is dropped with a message.** | Nothing. | Each typed name and figure of each list, while another tab removes, adds, moves or replaces rows. A save that lands just before this tab hears of it was tried by hand. |
 
-Generated trips are also compared with a separate, slow model, for their legs, times and faults (model.tests), for the turning point, by turning the boat at every kilometer (turning_model.tests), and for the advice, by sailing each way with every amount of fuel (counsel_model.tests). Generated calls that are logged late, taken back and stood down are compared with a model for their order, the check-ins and the alarm (watch.tests).
+Generated trips are also compared with a separate, slow model, for their legs, times and faults (model.tests), for the cautions about fuel (advice.tests), for the turning point, by turning the boat at every kilometer (turning_model.tests), and for the advice, by sailing each way with every amount of fuel (counsel_model.tests). Generated calls that are logged late, taken back and stood down are compared with a model for their order, the check-ins and the alarm (watch.tests).
 
 The map is only tested. For generated rivers, no name meets a place, another name or the water, and in Chromium fifteen places can be read in full on a phone, a tablet, a desktop and paper. Container counts up to 999, and sizes and weights of four digits, are tested to show in full at 320, 390 and 1,280 pixels.
 
@@ -121,7 +121,7 @@ A filed plan loads whatever today's rules make of it, since its team may be on t
 - The drift is an outer limit. It uses the fastest current anywhere in the plan, from when the boat first set off or last called from off the plan, and from sunrise on a working day.
 - If another tab changes the row that's being typed in, the entry is dropped, with a message. People, cargo and containers go by position, so the same happens if it adds or removes any row of that list.
 - A name needs a letter or a digit that can be seen. Two places have the same name if they differ only in case, in spacing or in invisible characters. A file that breaks either rule opens, but doesn't pass.
-- A stop's fuel "on the way out" is collected the first time that the team leaves it, and "on the way back" the last. What doesn't fit isn't counted.
+- A stop's fuel "on the way out" is collected the first time that the team leaves it, and "on the way back" the last. What doesn't fit isn't counted, and gets a caution. That gives the room that the trip plan has, with every unconfirmed stop empty, and at an unconfirmed stop says that none of its fuel is counted.
 - Speed falls evenly from empty to full load. Containers always weigh as if full, at 0.75 kg a liter, and food is never counted as eaten. Each leg's minutes and liters are rounded up.
 - The whole plan is on one clock, UTC−3, −4 or −5, whatever the device's zone.
 

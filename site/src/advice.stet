@@ -196,17 +196,24 @@ fn dusk_arrivals(plan: Plan, legs: [Leg]) -> List<Note> {
   notes
 }
 
+// The room is what the trip plan has, with every unconfirmed stop empty.
 fn fuel_left_behind(plan: Plan, legs: [Leg]) -> List<Note> {
   var notes = List<Note>()
-  for index, level in fuel.levels(plan.tanks(), steps_of(legs), :stops_stocked) {
+  for index, level in fuel.levels(plan.tanks(), steps_of(legs), :stops_empty) {
     if level.departure < 0 { break }
     leg = legs[index]
     offered = leg.step.offered(:stops_stocked)
-    if level.taken_on == offered { continue }
+    room = plan.capacity() - (level.departure - level.taken_on)
+    if offered <= room { continue }
     headline =
       "Not all the fuel at {plan.river.name(leg.run.hop.from)} fits on day {leg.run.day + 1}"
-    remedy =
-      "There's room for {liters(level.taken_on)} of the {liters(offered)}. The rest isn't counted."
+    counted = if leg.step.unconfirmed > 0 {
+      "It's unconfirmed, so none of it is counted."
+    } else {
+      "The rest isn't counted."
+    }
+
+    remedy = "There's room for {liters(room)} of the {liters(offered)}. {counted}"
     notes.push(note(:river, headline, remedy))
   }
 

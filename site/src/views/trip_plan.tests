@@ -79,7 +79,8 @@ test "the caution about confirmed fuel gives the room that the trip plan has" {
     }
 
   tab.click("Trip plan")
-  expect tab.texts(css(".legs tbody tr:nth-child(3) td"))[5] == "{taken_on} L"
+  expect rows(tab, ".legs", 8)[2]
+    == "Day 3 | Around Plot 10 h of engine time | 530 kg | – | – | {taken_on} L | 110 L | {25 + taken_on} L"
 }
 
 test "the caution about unconfirmed fuel says that none of it is counted" {
