@@ -51,7 +51,7 @@ The proofs cover the rules' functions, whenever those give an answer. These part
 | **The return is tested at each unconfirmed stop.** | The team is told that it can go home, or carry on, just when that keeps the reserve on confirmed fuel. The liters quoted for the way home are the least that would do. | Picking out the stops to show. |
 | **The team can turn back anywhere up to the turning point.** | It gets home with its reserve from every camp and every whole kilometer up to there, and not from the next, unless it sets out with less than the reserve. With no turning point, it gets home from all of them. | Making no promise for a trip that doesn't end at the base. |
 | **The team is overdue when an unanswered check-in has run out of time.** | That rule, until the team is home. It's home just when the log has a homecoming: its last check-in from the base, or a call that it's home for good. | |
-| **No homecoming can be logged as coming before a call from the river.** | No call that brings the team home is logged with an entered time in an earlier minute than a logged call from anywhere but the base. A watch that was saved with such a homecoming still loads, and its team counts as home. | That the call which is named is the latest. |
+| **No homecoming can be logged as coming before a call from the river.** | No call that brings the team home is logged with an entered time in an earlier minute than a logged call from anywhere but the base. | That the call which is named is the latest. Loading a watch that was saved with such a homecoming, whose team still counts as home. |
 | **A call is logged as it was reported, at any hour.** | It's logged, unchanged, just when the team is away and it keeps the rules in the next two sections on its point or note, its liters, its time and being home for good. A check-in must be unanswered, and the latest that was past or due within two hours when the call came. A point along a leg is accepted just when it's on that leg. | Turning a leg and its kilometers into that point. |
 | **No call is dated later than it was logged.** | That rule, for a call whose time was entered. A saved call is checked for it as it loads. | Dating a call whose time was left blank. |
 | **Logging a call late never answers a check-in that it couldn't have answered when it came.** | A call answers no check-in that, under the plan on file, was due over two hours after it came. The exception is "home for good", which answers them all. | Asking again when the time is changed. |

@@ -319,7 +319,12 @@ pub fn Watch.log(edit self, report: Report) -> Bool {
     last * 1440 + minute_of(plan.days[last].check_in) <= minutes_into(plan, report.at) + 2 * 60
   }
 
-  // Whatever brings the team home, it isn't put before a call from the river.
+  // A homecoming is just what brings the team home, and it's never put before a call from the
+  // river.
+  claim if result {
+    report.is_homecoming(plan) == (@answered() == plan.days.size)
+  }
+
   claim if result and @answered() == plan.days.size {
     @calls.last() is some(homecoming) and every call in old @calls {
       not (is_from_the_river(plan, call) and came_before(homecoming, call))
