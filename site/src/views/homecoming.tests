@@ -84,6 +84,18 @@ test "after a call for help from the river, or with only a note, more calls can 
   expect call_log(tab).size == 2 and is_alarmed(tab)
 }
 
+test "the refusal fits a phone, however long a word the call's note has" {
+  set_time_limit(120s)
+  tab = in_march(filed(march_trip()), 0, 11)
+  tab.resize(360, 740)
+  tab.type(where_field, "Somewhere else")
+  tab.paste("Where it is, and anything that it said", "Adrift".repeat(15))
+  tab.click("Log the call")
+  say_home_for_good(tab)
+  say_it_came(tab, 0, "10:00")
+  expect complaints(tab).size == 1 and not tab.overflows_horizontally(css("html"))
+}
+
 // The page saved this before calls had a point. It has Monday's check-in.
 const march_watch: [u8] = embed "../rules/samples/march_watch.json"
 
