@@ -51,7 +51,7 @@ The proofs cover the rules' functions, whenever those give an answer. These part
 | **The return is tested at each unconfirmed stop.** | The team is told that it can go home, or carry on, just when that keeps the reserve on confirmed fuel. The liters quoted for the way home are the least that would do. | Picking out the stops to show. |
 | **The team can turn back anywhere up to the turning point.** | It gets home with its reserve from every camp and every whole kilometer up to there, and not from the next, unless it sets out with less than the reserve. With no turning point, it gets home from all of them. | Making no promise for a trip that doesn't end at the base. |
 | **The team is overdue when an unanswered check-in has run out of time.** | That rule, until the team is home. It's home just when the log has a homecoming: its last check-in from the base, or a call that it's home for good. | |
-| **No homecoming can be logged as coming before a call from the river.** | No call that brings the team home is logged with an entered time in an earlier minute than a logged call from anywhere but the base. | That the call which is named is the latest. Loading a watch that was saved with such a homecoming, whose team still counts as home. |
+| **No homecoming can be logged as coming before a call from the river.** | No call that brings the team home is logged with an entered time in an earlier minute than a logged call from anywhere but the base. | Which call the refusal names. Loading a watch that was saved with such a homecoming, whose team still counts as home. |
 | **A call is logged as it was reported, at any hour.** | It's logged, unchanged, just when the team is away and it keeps the rules in the next two sections on its point or note, its liters, its time and being home for good. A check-in must be unanswered, and the latest that was past or due within two hours when the call came. A point along a leg is accepted just when it's on that leg. | Turning a leg and its kilometers into that point. |
 | **No call is dated later than it was logged.** | That rule, for a call whose time was entered. A saved call is checked for it as it loads. | Dating a call whose time was left blank. |
 | **Logging a call late never answers a check-in that it couldn't have answered when it came.** | A call answers no check-in that, under the plan on file, was due over two hours after it came. The exception is "home for good", which answers them all. | Asking again when the time is changed. |
@@ -101,7 +101,7 @@ A filed plan loads whatever today's rules make of it, since its team may be on t
 - **The log is in order of when calls came,** and of two in one minute, the one logged later is the later. "Latest" and "later" always mean in that order, for the search, the mark, the advice and a call for help.
 - **A call whose time was left blank comes after all that were logged before it,** even if the device's clock has been set back. So a watch that was saved before times could be entered keeps its order.
 - **Take back removes the call that was logged last,** and its button is on that call's line.
-- **No homecoming can be logged as coming before a call from the river.** "Home for good", or the last check-in from the base, is refused if its entered time is in an earlier minute than a logged call from anywhere but the base. The form names the latest such call. A call with only a note isn't from the base, and nor is one from a base that an amendment has since renamed.
+- **No homecoming can be logged as coming before a call from the river.** "Home for good", or the last check-in from the base, is refused if its entered time is in an earlier minute than a logged call from anywhere but the base. The form names the one whose time is the latest, to the second. Of two calls in one minute, that may not be the one that the log has as the later. A call with only a note isn't from the base, and nor is one from a base that an amendment has since renamed.
 - **A homecoming doesn't end a call for help that came after it,** which can only be one from the base, or one in a watch that was saved before that rule. The team counts as home, but the alarm and the search stay as they were until it's stood down. Any other call that came after a homecoming leaves the team home.
 - **A call for help that's logged late raises the alarm,** even if another was stood down since it came.
 - **Once the team is home, no call can be logged,** whenever it came. Take back the homecoming first.
@@ -120,7 +120,7 @@ A filed plan loads whatever today's rules make of it, since its team may be on t
 - The turning point is the last point before the team first can't go straight home on confirmed fuel with its reserve. A team that's already heading toward the base finishes its leg first. A plan can pass and still have one, if confirmed fuel lies beyond it.
 - The drift is an outer limit. It uses the fastest current anywhere in the plan, from when the boat first set off or last called from off the plan, and from sunrise on a working day.
 - If another tab changes the row that's being typed in, the entry is dropped, with a message. People, cargo and containers go by position, so the same happens if it adds or removes any row of that list.
-- A name needs a letter or a digit that can be seen. Two places have the same name if they differ only in case, in spacing or in invisible characters. A file that breaks either rule opens, but doesn't pass.
+- A name needs a letter or a digit that can be seen. Two places have the same name if they differ only in case, in spacing or in invisible characters. A file that breaks either rule opens, but doesn't pass, unless a place's name is blank, with only spaces or invisible characters. That file is turned down.
 - A stop's fuel "on the way out" is collected the first time that the team leaves it, and "on the way back" the last. What doesn't fit isn't counted, and gets a caution. That gives the room that the trip plan has, with every unconfirmed stop empty, and at an unconfirmed stop says that none of its fuel is counted.
 - Speed falls evenly from empty to full load. Containers always weigh as if full, at 0.75 kg a liter, and food is never counted as eaten. Each leg's minutes and liters are rounded up.
 - The whole plan is on one clock, UTC−3, −4 or −5, whatever the device's zone.
