@@ -1,7 +1,8 @@
 import json
 import test_tabs { css, open_blank_tab, open_tab }
 import ./driving { enter, open_with, passes, problems }
-import ./rules/fixtures { small_trip }
+import ./rules/fixtures { march_trip, small_trip }
+import ./rules/plan { Plan, clock_at }
 
 with test_tabs
 
@@ -9,6 +10,20 @@ test "the first visit shows the example, with its two faults" {
   tab = open_tab("/")
   expect tab.texts(css(".verdict h2")) == ["2 things to mend before you go"]
   expect problems(tab).size == 2
+}
+
+test "problems of many kinds are listed together, in a set order" {
+  var trip = Plan { ..march_trip(), starting_fuel: 250, reserve: 10, device: "" }
+  trip.crew[1].kg = 0
+  (trip.days[0].departure, trip.days[2].check_in) = (clock_at(6, 0), clock_at(0, 0))
+  expect problems(open_with(trip)) == [
+    "250 L won't fit in the containers",
+    "Day 1 starts in the dark, at 06:00",
+    "There's no way to reach the team",
+    "A reserve of 10 L is less than one hour's burn",
+    "Rui weighs 0 kg",
+    "Day 3's check-in is before sunrise, at 00:00",
+  ]
 }
 
 test "a change is kept after a reload, and can be undone and redone before it" {
@@ -66,12 +81,19 @@ test "a damaged save is reported" {
   expect tab.is_visible(notice)
 }
 
-test "the example passes once its own advice is followed" {
+test "the example passes once its own remedies are followed, and can then be filed" {
   tab = open_tab("/")
   tab.click("Fuel at Vila Aurora is confirmed")
   tab.click("Days")
   enter(tab, "Leave at, day 2", "08:00")
-  expect passes(tab)
+  expect passes(tab) and tab.texts(css(".forest dd")) == ["7", "470 km", "262 L"]
+  expect tab.is_visible("The team can turn back anywhere") and tab.is_visible("lowest 91 L")
+  tab.click("Trip plan")
+  expect tab.texts(css(".legs tbody td")).last() == "113 L"
+  for step in ["Form", "File this plan"] { tab.click(step) }
+  (upland, lake) = ("Castanhal plot", "Lago Preto plot")
+  starts = ["Tefé station", "Vila Aurora", upland, upland, upland, lake, lake]
+  expect tab.texts(css(".entry .begin > strong")) == starts.map(place => "Begin at {place}")
 }
 
 test "clicking and typing at random never breaks the page" {

@@ -48,6 +48,8 @@ pub fn call_log(tab: BrowserTab) -> List<Text> { tab.texts(css(".calls span")) }
 
 pub fn search_route(tab: BrowserTab) -> List<Text> { tab.texts(css(".watch .directions strong")) }
 
+pub fn marks(tab: BrowserTab) -> List<Text> { tab.texts(css(".mark text")) }
+
 pub const where_field = "Where is the team?"
 pub const fuel_field = "Fuel it will leave there with, if known"
 

@@ -1,9 +1,11 @@
 import test_tabs { BrowserTab, css }
 import ../driving {
-  call_log, enter, filed, fuel_field, in_march, log_from, say_it_came, say_past, say_the_bend,
-  search_route, where_field,
+  call_log, enter, filed, fuel_field, in_march, log_from, open_with, passes, say_it_came, say_past,
+  say_the_bend, search_route, where_field,
 }
 import ../rules/fixtures { march_trip, stocked_march_trip }
+import ../rules/plan { Plan }
+import ../rules/river { FuelStop }
 
 with test_tabs
 
@@ -80,6 +82,26 @@ test "each way names the confirmed fuel that it counts on" {
     == ["It counts on 30 L at Village on day 5.", "It counts on 30 L at Village."]
 }
 
+test "going home counts on the fuel for the way back, at the turning point and beyond it" {
+  var trip = Plan { ..march_trip(), starting_fuel: 160 }
+  trip.river.reaches[0].to.fuel = FuelStop { outward: 0, homeward: 30, is_confirmed: true }
+  trip.river.reaches[1].to.fuel = FuelStop { outward: 60, homeward: 0, is_confirmed: true }
+  form = open_with(trip)
+  expect passes(form) and form.is_visible("Turning point: 63 km past Village toward Plot, on day 2")
+  form.click("File this plan")
+  monday = in_march(form, 0, 19)
+  log_from(monday, 1, "Village")
+
+  tab = in_march(monday, 1, 9)
+  say_past(tab, 63, "Village", "Plot")
+  log_with(tab, 70)
+  expect advice(tab) == said("Carry on", 50, 70)
+  expect counted_on(tab)[1] == "It counts on 30 L at Village."
+  say_past(tab, 26, "Plot", "Village")
+  log_with(tab, 69)
+  expect advice(tab) == said("Carry on", 50, 71)
+}
+
 test "a working day's advice changes at its check-in, and a call with no liters leaves none" {
   var trip = march_trip()
   (trip.days[2].engine_hours, trip.days[2].samples) = (1, 200)
@@ -128,6 +150,22 @@ test "that's the day on which the call came, and not the one on which it's logge
   say_it_came(tab, 1, "11:00")
   log_with(tab, 110)
   expect advice(tab) == said("Turn back", 129, 107)
+}
+
+test "just after midnight the team is heading for the new day's camp, and just before it isn't" {
+  tab = in_march(filed(march_trip()), 1, 0, 10)
+  is_before_midnight = each(false, true)
+  say_the_bend(tab)
+  if is_before_midnight { say_it_came(tab, 0, "23:59") }
+  tab.click("No")
+  log_with(tab, 205)
+  expect advice(tab) == said("Carry on", 183, 59)
+  expect arrival(tab).join(" ")
+    == if is_before_midnight {
+      "Going on at once, the team would reach Village at 01:59 next day. That's after sunset, at 18:36. That's after the check-in, at 19:00."
+    } else {
+      "Going on at once, the team would reach Plot at 07:09."
+    }
 }
 
 test "a call after the trip's last day gets that day's advice, with no time of arrival" {

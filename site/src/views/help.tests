@@ -1,8 +1,8 @@
 // A call for help, from when it's logged until its alarm is ended.
 import test_tabs { BrowserTab, css, open_tab }
 import ../driving {
-  call_log, filed, fuel_field, in_march, log_from, reopened_at, say_it_came, say_past, say_the_bend,
-  search_route, where_field,
+  call_log, filed, fuel_field, headline, in_march, log_from, marks, reopened_at, say_it_came,
+  say_past, say_the_bend, search_route, where_field,
 }
 import ../rules/fixtures { crowded_trip, many_branches, march_trip }
 import ../rules/plan { Plan }
@@ -114,6 +114,28 @@ test "a homecoming that's logged late only ends a call for help that didn't come
   expect tab.is_visible("A boat without power could be 12 km downstream by now.")
   for step in ["Stand down", "Stand it down"] { tab.click(step) }
   expect alarms(tab) == [] and search_route(tab) == []
+}
+
+test "a team that's home is searched for from its later call for help, until that's stood down" {
+  early = in_march(filed(march_trip()), 0, 9)
+  say_the_bend(early)
+  early.click("Log the call")
+  morning = in_march(early, 0, 11)
+  morning.type(where_field, "At Base")
+  for step in ["It needs help", "Log the call"] { morning.click(step) }
+  tab = in_march(morning, 0, 12)
+  tab.type(where_field, "At Base")
+  say_it_came(tab, 0, "10:00")
+  for step in ["It's home for good", "Log the call"] { tab.click(step) }
+  expect tab.is_visible("The team is home") and tab.title().starts_with("Help needed")
+  expect search_route(tab)[0] == "Begin at Base" and marks(tab) == ["Begin here"]
+  expect tab.is_visible("A boat without power could be 4 km downstream by now.")
+
+  for step in ["Stand down", "Stand it down"] { tab.click(step) }
+  expect alarms(tab) == [] and search_route(tab) == [] and marks(tab) == ["Latest call"]
+  expect tab.title() == "River Fieldwork Travel Plan"
+  for step in ["Take back", "Take it back"] { tab.click(step) }
+  expect headline(tab) == "Next check-in in 7 h"
 }
 
 test "a call for help that's logged late raises the alarm, and the one that came last is named" {

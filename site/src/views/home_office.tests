@@ -2,8 +2,8 @@ import json
 import test_tabs { BrowserTab, css, open_tab, wait }
 import time
 import ../driving {
-  enter, filed, headline, is_alarmed, log_from, log_from_elsewhere, open_with, reopened_at,
-  where_field,
+  enter, filed, headline, in_march, is_alarmed, log_from, log_from_elsewhere, marks, open_with,
+  reopened_at, say_the_bend, search_route, where_field,
 }
 import ../rules/fixtures { march_trip, small_trip }
 import ../rules/generated { trip_numbered }
@@ -111,6 +111,28 @@ test "a search begins where the team last called from, and not at a camp that it
 
   // It's 26 hours since that call, at 5 km/h.
   expect tab.is_visible("A boat without power could be 130 km downstream by now.")
+}
+
+test "a team that's only heard from on its last day is searched for along its whole route" {
+  noon = in_march(filed(march_trip()), 4, 12)
+  say_the_bend(noon)
+  for step in ["Yes", "Log day 5's check-in"] { noon.click(step) }
+  tab = in_march(noon, 4, 15)
+  not_back = "The team has called, but isn't back at the base, and is overdue."
+  route: List<Text> = ["Base", "Village", "Plot", "Village", "Base"]
+  expect tab.is_visible(not_back)
+  expect search_route(tab) == ["Begin at 60 km past Base toward Village"] + route
+  expect tab.is_visible("A boat without power could be 12 km downstream by now.")
+
+  tab.type(where_field, "Somewhere else")
+  tab.type("Where it is, and anything that it said", "Paddling")
+  for step in ["No", "Log the call"] { tab.click(step) }
+  expect tab.is_visible(not_back) and marks(tab) == ["Earlier call"]
+  expect search_route(tab) == ["Begin where the team last called from"] + route
+
+  for step in ["Take back", "Take it back", "Take back", "Take it back"] { tab.click(step) }
+  expect tab.is_visible("The team missed day 1's check-in, and is overdue.")
+  expect tab.has_text(css(".watch hgroup"), "overdue since Mon 1 Mar, 21:00")
 }
 
 test "a search goes on to the work site that the team was to reach while it was silent" {

@@ -1,5 +1,5 @@
 // A homecoming that's dated before another call.
-import test_tabs { BrowserTab, css, open_tab }
+import test_tabs { BrowserTab, css, open_tab, wait }
 import ../driving {
   call_log, filed, fuel_field, headline, in_march, is_alarmed, log_from, say_it_came, say_the_bend,
   search_route, where_field,
@@ -82,6 +82,44 @@ test "after a call for help from the river, or with only a note, more calls can 
   say_the_bend(tab)
   for step in ["Clear the time", "Log the call"] { tab.click(step) }
   expect call_log(tab).size == 2 and is_alarmed(tab)
+}
+
+test "a call from the base stops counting as one once an amendment has renamed the base" {
+  morning = in_march(filed(march_trip()), 0, 7)
+  morning.type(where_field, "At Base")
+  morning.click("Log the call")
+  tab = in_march(morning, 0, 12)
+  say_home_for_good(tab)
+  say_it_came(tab, 0, "06:00")
+  expect complaints(tab) == [] and not tab.is_disabled("Log the call")
+
+  for step in ["Form", "Edit Base"] { tab.click(step) }
+  tab.type("Name", "Station")
+  for step in ["Save", "File this plan", "Amend"] { tab.click(step) }
+  tab.type(where_field, "At Station")
+  tab.click("It's home for good")
+  say_it_came(tab, 0, "06:00")
+  expect tab.is_disabled("Log the call")
+  expect complaints(tab)
+    == ["The team can't have been home by then, since it called on Mon 1 Mar, 07:00, from Base."]
+  say_it_came(tab, 0, "07:00")
+  tab.click("Log the call")
+  expect headline(tab) == "The team is home"
+}
+
+test "of two calls in one minute, the refusal goes by the second, and the log doesn't" {
+  tab = in_march(filed(march_trip()), 0, 11)
+  wait(20s)
+  tab.type(where_field, "Somewhere else")
+  tab.type("Where it is, and anything that it said", "Adrift")
+  for step in ["It needs help", "Log the call"] { tab.click(step) }
+  say_the_bend(tab)
+  say_it_came(tab, 0, "11:00")
+  tab.click("Log the call")
+  expect call_log(tab)[0].ends_with("from 60 km past Base toward Village")
+  say_home_for_good(tab)
+  say_it_came(tab, 0, "10:00")
+  expect_refusal(tab, "Mon 1 Mar, 11:00, saying “Adrift”")
 }
 
 test "the refusal fits a phone, however long a word the call's note has" {

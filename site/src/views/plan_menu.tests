@@ -34,6 +34,16 @@ test "a file that isn't a sound plan is turned down" {
   expect tab.is_visible("That file isn't a plan from this page.") and passes(tab)
 }
 
+test "a file with a blank name for a place is turned down, but one with an unreadable name opens" {
+  sound = json.encode(march_trip())
+  tab = open_tab("/")
+  open_bytes(tab, sound.replace("Village", each("  ", "\u{200b}")).bytes)
+  expect tab.is_visible("That file isn't a plan from this page.")
+  expect tab.value("Trip name") == "Japurá forest plot census"
+  open_bytes(tab, sound.replace("Village", "?").bytes)
+  expect problems(tab) == ["Place 2 in the list has no name"]
+}
+
 test "a file with two places of one name opens, but can't be filed until one is renamed" {
   tab = open_tab("/")
   open_bytes(tab, json.encode(small_trip()).replace(`"Plot"`, `"Village"`).bytes)

@@ -1,6 +1,6 @@
 import test_tabs { BrowserTab, css }
 import ../driving {
-  filed, in_march, log_from, open_with, say_it_came, say_past, say_the_bend, where_field,
+  filed, in_march, log_from, marks, open_with, say_it_came, say_past, say_the_bend, where_field,
 }
 import ../rules/fixtures {
   crowded_trip, day_to, many_branches, march_trip, one_river, small_trip, trip_with_stop,
@@ -107,8 +107,6 @@ test "the zoom buttons are clear of the picture, however it's zoomed" {
   picture = tab.bounding_box(css(".map .zoomable-frame"))
   for button in tab.bounding_boxes(css(".map button")) { expect not button.overlaps(picture) }
 }
-
-fn marks(tab: BrowserTab) -> List<Text> { tab.texts(css(".mark text")) }
 
 test "the office's map marks the latest point, and says what has happened since" {
   tab = in_march(filed(march_trip()), 0, 11)
