@@ -1,17 +1,15 @@
 import json
-import ./fixtures { checking_in, day_to, march_trip }
+import ./fixtures { checking_in, day_to, march, march_trip, on_file, watching }
 import ./plan { Day, clock_at }
 import ./river { Place }
 import ./river_edits { with_stop_before }
-import ./watch { Filed, Report, file }
-
-fn filed(trip: Plan) -> Filed { file(trip) else panic("the trip passes") }
+import ./watch { Report }
 
 // The March trip's watch. Each call has its day, and whether it came from somewhere else.
 fn heard(calls: [(Size, Bool)]) -> Watch {
-  var kept = Watch(filed(march_trip()))
+  var kept = watching(march_trip())
   for (day, is_off_plan) in calls {
-    _ = kept.log(checking_in(march_trip(), day, march_trip().moment(day, 19 * 60), is_off_plan))
+    _ = kept.log(checking_in(march_trip(), day, march(day, 19), is_off_plan))
   }
 
   expect kept.calls.size == calls.size
@@ -54,8 +52,8 @@ test "a night's place goes by its name, and not by its number" {
 test "a trip can't be cut back to a day that's been answered, from wherever" {
   kept = heard([(0, false), (2, true)])
   expect obstacles(kept, camping_at([1, 2, 0])) == [:no_check_in_left]
-  expect kept.amended(filed(camping_at([1, 2, 0]))) is none
-  expect kept.amended(filed(camping_at([1, 2, 1, 0])))?.answered() == 3
+  expect kept.amended(on_file(camping_at([1, 2, 0]))) is none
+  expect kept.amended(on_file(camping_at([1, 2, 1, 0])))?.answered() == 3
 }
 
 test "a team that's home can't be sent out again by an amendment" {
@@ -67,7 +65,7 @@ test "a late team's calls don't answer the night that's then added, however ofte
   longer = camping_at([1, 2, 2, 1, 1, 0])
   for trip in [longer, march_trip(), longer] {
     kept =
-      json.decode<Watch>(json.encode(kept.amended(filed(trip)) else panic("it can be amended")))
+      json.decode<Watch>(json.encode(kept.amended(on_file(trip)) else panic("it can be amended")))
     expect kept.calls.size == 3 and kept.answered() == 4
   }
 
@@ -83,26 +81,24 @@ type Step = call(days_on: u8, is_off_plan: Bool) | ring(day: u8) | amend(last_da
 
 // The model notes how many check-ins stood answered after each call, as it was logged.
 test "calls, amendments and calls taken back match a model" (steps: List<Step>) {
-  var kept = Watch(filed(camping_at([1, 1, 0]))), answered = List<Int>(), days = 3
+  var kept = watching(camping_at([1, 1, 0])), answered = List<Int>(), days = 3
   for step in steps {
     so_far = answered.last() else 0
     match step {
       :call(days_on, is_off_plan) if so_far < days => {
         day = min(so_far + days_on % 2, days - 1)
-        expect kept.log(
-          checking_in(kept.filed.plan, day, march_trip().moment(day, 1080), is_off_plan)
-        )
+        expect kept.log(checking_in(kept.filed.plan, day, march(day, 18), is_off_plan))
         answered.push(if is_off_plan and day == days - 1 { day } else { day + 1 })
       }
       :call(_, _) => {}
       :ring(day) => {
-        is_logged = kept.log(Report { at: march_trip().moment(day, 1080), point: :at("Base") })
+        is_logged = kept.log(Report { at: march(day, 18), point: :at("Base") })
         expect is_logged == (so_far < days)
         if is_logged { answered.push(so_far) }
       }
       :amend(last_day) => {
         nights = List.filled(1 + last_day % 6, Size(1))
-        after = kept.amended(filed(camping_at(nights + [0])))
+        after = kept.amended(on_file(camping_at(nights + [0])))
         expect (after is not none) == (so_far < days and so_far <= nights.size)
         if after is some(next) {
           (kept, days) = (json.decode<Watch>(json.encode(next)), nights.size + 1)

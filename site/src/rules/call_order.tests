@@ -1,6 +1,6 @@
-import ./fixtures { march_trip }
+import ./fixtures { march }
 
-fn second(count: Int) -> Moment { march_trip().moment(0, 0) + 1s * count }
+fn second(count: Int) -> Moment { march(0, 0) + 1s * count }
 
 fn left_blank(at: Int) -> Call { Call { day: 0, at: second(at), note: "" } }
 

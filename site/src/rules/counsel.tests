@@ -1,21 +1,7 @@
-import ./fixtures { checking_in, march_trip, stocked_march_trip, the_bend }
+import ./fixtures { march, march_trip, stocked_march_trip, the_bend, watching }
 import ./points { CallPoint, PartWay }
 import ./river { FuelStop, Liters }
-import ./watch { Report, file }
-
-// The first `answered` check-ins have come from their planned places.
-fn watching(trip: Plan, answered: Size) -> Watch {
-  var kept = Watch(file(trip) else panic("the trip passes"))
-  for day in 0..answered {
-    expect kept.log(checking_in(trip, day, trip.moment(day, 19 * 60)))
-  }
-
-  kept
-}
-
-fn march(day: Size, hour: Int, minute: Int = 0) -> Moment {
-  march_trip().moment(day, hour * 60 + minute)
-}
+import ./watch { Report }
 
 fn advised(take kept: Watch, report: Report) -> Counsel {
   expect kept.log(report)
@@ -43,21 +29,20 @@ test "the advice changes at the very liter that each way takes" {
     (58, :no_safe_way),
     (0, :no_safe_way),
   )
-  advice = advised(watching(march_trip(), 0), from(the_bend(), march(0, 11), liters))
+  advice = advised(watching(march_trip()), from(the_bend(), march(0, 11), liters))
   expect advice.decision == decision and ways_of(advice) == ["183:", "59:"]
 }
 
 test "a point gives the same advice from either end of its leg" {
   point = CallPoint.along(PartWay { from: "Village", to: "Base", length: 100, km: 40 })
-  expect ways_of(advised(watching(march_trip(), 0), from(point, march(0, 11)))) == ["183:", "59:"]
+  expect ways_of(advised(watching(march_trip()), from(point, march(0, 11)))) == ["183:", "59:"]
 }
 
 test "confirmed fuel counts once the boat has left the call's point, on the day planned" {
   trip = stocked_march_trip(true)
-  expect ways_of(advised(watching(trip, 0), from(the_bend(), march(0, 11))))
-    == ["113: 40 + 30", "59:"]
+  expect ways_of(advised(watching(trip), from(the_bend(), march(0, 11)))) == ["113: 40 + 30", "59:"]
   at_village = Report { ..from(:at("Village"), march(0, 19)), check_in: 0 }
-  expect ways_of(advised(watching(trip, 0), at_village)) == ["131: 30", "75:"]
+  expect ways_of(advised(watching(trip), at_village)) == ["131: 30", "75:"]
 
   past = from(:along(PartWay { from: "Village", to: "Plot", length: 90, km: 30 }), march(1, 9))
   expect ways_of(advised(watching(trip, 1), past)) == ["114: 30", "57: 30"]
@@ -88,7 +73,7 @@ test "no amount would do for a way that takes more than the containers hold" {
   trip.days[2].destination = 2
 
   // The team is at Plot on a day that it was to spend at Base, so going on takes 76 + 181 + 35 L.
-  advice = advised(watching(trip, 0), from(:at("Plot"), march(0, 11), 240))
+  advice = advised(watching(trip), from(:at("Plot"), march(0, 11), 240))
   expect advice.going_on.least is none and advice.decision == :turn_back
 }
 
@@ -102,7 +87,7 @@ test "arriving on the minute of sunset or the check-in gets no warning" {
     (1141, true, true),
     (1500, true, true),
   )
-  expect advised(watching(march_trip(), 0), from(the_bend(), march(0, 0, minute - 120))).arrival
+  expect advised(watching(march_trip()), from(the_bend(), march(0, 0, minute - 120))).arrival
     == Arrival { minute, is_after_sunset, is_after_check_in }
 }
 
@@ -115,7 +100,7 @@ test "a team that's a day behind spends the usual time at a stop that it has yet
 }
 
 test "the advice is for the call that came last, and its arrival counts from when it came" {
-  var kept = watching(march_trip(), 0)
+  var kept = watching(march_trip())
   late = Report { ..from(the_bend(), march(0, 11), 100), logged_at: march(0, 15, 30) }
   expect advised(kept, late).arrival?.minute == 13 * 60
   expect kept.log(from(:at("Village"), march(0, 15), 185))
@@ -141,7 +126,7 @@ test "there's no time of arrival for a call before that day, or after the trip's
 }
 
 test "there's no advice without both a point and liters in the latest call, or once it's home" {
-  var kept = watching(march_trip(), 0)
+  var kept = watching(march_trip())
   expect counsel(kept) is none
   expect kept.log(from(the_bend(), march(0, 11))) and counsel(kept) is not none
   expect kept.log(

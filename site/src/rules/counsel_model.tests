@@ -1,8 +1,7 @@
 // The advice for generated trips, checked by sailing each way with every amount of fuel.
-import json
 import random
 import ./counsel { Decision, counsel }
-import ./fixtures { checking_in }
+import ./fixtures { checking_in, loaded_watch }
 import ./generated { trip_numbered }
 import ./model {
   Start, burned_in, capacity, counted_on, engine_starts, hoped_for, is_on_way_home, minutes_along,
@@ -10,7 +9,7 @@ import ./model {
 import ./plan { Plan }
 import ./points { point_along }
 import ./river { Hop, base }
-import ./watch { Filed, Report, Watch }
+import ./watch { Report }
 
 // The boat is `short` km from `place`, on the reach that leads there from the base's side.
 data Spot { place: Int, short: Int = 0 }
@@ -123,7 +122,7 @@ fn modeled(trip: Plan, starts: [Start], from: Spot, day: Int) -> Expected {
 fn checked_decision(seed: u32) -> Decision? {
   trip = trip_numbered(seed)
   starts = try engine_starts(trip)
-  var rng = random.new(seed), kept = Watch(json.decode<Filed>(json.fill(`{"plan": ?}`, trip)))
+  var rng = random.new(seed), kept = loaded_watch(trip, [])
   answered = rng.below(trip.days.size)
   if answered > 0 {
     expect kept.log(checking_in(trip, answered - 1, trip.moment(answered - 1, 1380)))

@@ -1,3 +1,5 @@
+// The trips, times and calls that tests share. Days are counted from 0, as in the rules.
+import json
 import time
 import ./boat { Boat }
 import ./nights { check_ins }
@@ -5,7 +7,7 @@ import ./plan { Contact, Container, Day, Load, Plan, clock_at }
 import ./points { CallPoint, PartWay }
 import ./river { FuelStop, Place, Reach, River }
 import ./sun { Position }
-import ./watch { Report }
+import ./watch { Call, Filed, Report, Watch, file }
 
 pub fn day_to(id: Int, destination: Size?) -> Day {
   Day { id, destination, departure: clock_at(7, 0), check_in: clock_at(18, 0), contact_id: 1 }
@@ -121,6 +123,11 @@ pub fn crowded_trip(forks: [Size]) -> Plan {
 pub const one_river: List<Size> = [0, 1, 2, 3, 4, 5, 6, 7, 8, 9, 10, 11, 12, 13]
 pub const many_branches: List<Size> = [0, 1, 2, 3, 4, 5, 6, 7, 2, 9, 10, 5, 5, 7]
 
+// A time on the March trip's clock.
+pub fn march(day: Size, hour: Int, minute: Int = 0) -> Moment {
+  march_trip().moment(day, hour * 60 + minute)
+}
+
 // A point on the March trip's first leg.
 pub fn the_bend() -> CallPoint {
   :along(PartWay { from: "Base", to: "Village", length: 100, km: 60 })
@@ -130,4 +137,21 @@ pub fn the_bend() -> CallPoint {
 pub fn checking_in(trip: Plan, day: Size, at: Moment, is_off_plan: Bool = false) -> Report {
   camp = CallPoint.at(trip.river.name(check_ins(trip)[day].place))
   Report { at, point: if is_off_plan { none } else { camp }, note: "Call {day}", check_in: day }
+}
+
+pub fn on_file(trip: Plan) -> Filed { file(trip) else panic("the trip passes") }
+
+// A trip's watch, whose first `answered` check-ins have come from their planned places at 19:00.
+pub fn watching(trip: Plan, answered: Size = 0) -> Watch {
+  var kept = Watch(on_file(trip))
+  for day in 0..answered {
+    expect kept.log(checking_in(trip, day, trip.moment(day, 19 * 60)))
+  }
+
+  kept
+}
+
+// The watch that the page would load, had this plan and these calls been saved.
+pub fn loaded_watch(trip: Plan, calls: [Call]) -> Watch {
+  json.decode<Watch>(json.fill(`{"filed": {"plan": ?}, "calls": ?}`, trip, calls))
 }

@@ -1,4 +1,4 @@
-import ./fixtures { checking_in, day_to, small_trip, trip_with_stop }
+import ./fixtures { checking_in, day_to, small_trip, trip_with_stop, watching }
 import ./river { FuelStop }
 import ./watch { Report }
 
@@ -50,7 +50,7 @@ test "a search goes back to the last call from a planned camp" {
     ([false, true, true], "1 2 1 0"),
     ([true, false, true], "2 1 0"),
   )
-  var kept = Watch(watch.file(trip) else panic("the trip passes"))
+  var kept = watching(trip)
   for day, is_off_plan in off_plan {
     expect kept.log(checking_in(trip, day, trip.moment(day, 1080), is_off_plan))
   }
@@ -65,7 +65,7 @@ test "a search goes by the call that came last, whichever was logged last" {
   (minute, stray) = each<(Int, Text?)>((1079, none), (1081, "Adrift"))
   check_in = checking_in(trip, 0, trip.moment(0, 1080))
   other = Report { at: trip.moment(0, minute), note: "Adrift" }
-  var kept = Watch(watch.file(trip) else panic("the trip passes"))
+  var kept = watching(trip)
   for report in each([check_in, other], [other, check_in]) {
     expect kept.log(Report { ..report, logged_at: trip.moment(1, 480) })
   }

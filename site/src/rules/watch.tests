@@ -1,5 +1,7 @@
 import time
-import ./fixtures { checking_in, march_trip, small_trip, the_bend }
+import ./fixtures {
+  checking_in, loaded_watch, march, march_trip, on_file, small_trip, the_bend, watching,
+}
 import ./generated { trip_numbered }
 import ./search { search_for }
 import ./sun { Zone }
@@ -44,7 +46,7 @@ fn loaded(trip: Plan) -> Filed? { json.try_decode<Filed>("\{\"plan\":{json.encod
 test "a plan that fails can't be filed, but one that was filed still loads" {
   trip = Plan { ..small_trip(), starting_fuel: 115 }
   expect file(trip) is none and loaded(trip)?.plan == trip
-  saved = json.encode(file(small_trip()) else panic("the trip passes"))
+  saved = json.encode(on_file(small_trip()))
   expect json.try_decode<Filed>(saved) is not none
 }
 
@@ -82,7 +84,7 @@ test "a plan with a missing name can't be filed either, and loads too" {
 
 test "a call that's logged twice, or too early, counts once or not at all" {
   trip = small_trip()
-  var kept = Watch(file(trip) else panic("the trip passes"))
+  var kept = watching(trip)
   for (day, minute) in [(0, 959), (1, 1080), (0, 1080), (0, 1081)] {
     _ = kept.log(checking_in(trip, day, trip.moment(0, minute)))
   }
@@ -92,7 +94,7 @@ test "a call that's logged twice, or too early, counts once or not at all" {
 
 test "a saved log that the page couldn't have written isn't read as the team being home" {
   trip = small_trip()
-  var kept = Watch(file(trip) else panic("the trip passes"))
+  var kept = watching(trip)
   for day in 0..2 {
     expect kept.log(checking_in(trip, day, trip.moment(day, 1080)))
   }
@@ -112,7 +114,7 @@ test "the alarm goes up at the right instant in each zone, and a call puts it of
   deadline = time.parse(utc) else panic("not a time")
   var trip = Plan { ..small_trip(), zone }
   for edit day in trip.days { day.departure = plan.clock_at(8, 0) }
-  var kept = Watch(file(trip) else panic("the trip passes"))
+  var kept = watching(trip)
   expect (kept.status(deadline - 1ms), kept.status(deadline)) == (:late(0), :overdue(0))
   expect kept.log(checking_in(trip, 0, deadline))
   expect (kept.status(deadline + 24h - 1ms), kept.status(deadline + 24h)) == (:late(1), :overdue(1))
@@ -132,7 +134,7 @@ test "a watch that an earlier version saved still loads, with its calls as plann
 // Whatever is wrong with the plan, its watch loads with its call, and the team is missed.
 fn expect_to_stay_watched(trip: Plan) {
   calls = [Call { day: 0, at: trip.moment(0, 1080), note: "Camped", is_off_plan: true }]
-  kept = json.decode<Watch>(json.fill(`{"filed": {"plan": ?}, "calls": ?}`, trip, calls[..]))
+  kept = loaded_watch(trip, calls)
   expect kept.filed.plan == trip and kept.calls == calls
 
   missed = min(1, trip.days.size - 1)
@@ -154,12 +156,8 @@ test "a filed plan stays watched, whichever rules it breaks" (
   expect_to_stay_watched(Plan { ..trip, crew, contacts: named, device })
 }
 
-fn march_watch() -> Watch { Watch(file(march_trip()) else panic("the trip passes")) }
-
-fn march(day: Size, hour: Int) -> Moment { march_trip().moment(day, hour * 60) }
-
 test "a call that isn't the check-in is logged at any hour, and answers nothing" {
-  var kept = march_watch()
+  var kept = watching(march_trip())
   at = each(march(0, -30), march(0, 11), march(0, 19), march(2, 19), march(4, 13), march(900, 0))
   expect kept.log(Report { at, point: each(the_bend(), :at("Village"), :at("Base")) })
   expect kept.status(march(0, 20)) == :late(0) and kept.status(march(0, 21)) == :overdue(0)
@@ -167,7 +165,7 @@ test "a call that isn't the check-in is logged at any hour, and answers nothing"
 }
 
 test "a check-in from any point but the planned place is from somewhere else" {
-  var kept = march_watch()
+  var kept = watching(march_trip())
   (point, is_off_plan) =
     each<(CallPoint, Bool)>((the_bend(), true), (:at("Plot"), true), (:at("Village"), false))
   expect kept.log(Report { at: march(0, 19), point, check_in: 0 })
@@ -175,7 +173,7 @@ test "a check-in from any point but the planned place is from somewhere else" {
 }
 
 test "a call is refused with no whereabouts, too much fuel, or once the team is home" {
-  var kept = march_watch()
+  var kept = watching(march_trip())
   sound = Report { at: march(0, 11), point: the_bend(), liters: 240 }
   expect kept.refusal(sound) is none
   expect kept.refusal(Report { ..sound, liters: 241 }) == :too_much_fuel
@@ -186,7 +184,7 @@ test "a call is refused with no whereabouts, too much fuel, or once the team is 
 }
 
 test "only a team that's at the base can be home for good, and that lets off every check-in" {
-  var kept = march_watch()
+  var kept = watching(march_trip())
   (at, check_in) = each<(Moment, Size?)>((march(0, 9), none), (march(1, 19), 1))
   homecoming = Report { at, point: :at("Base"), note: "Back", check_in, is_home_for_good: true }
   for point in [some(the_bend()), CallPoint.at("Village"), none] {
@@ -198,7 +196,7 @@ test "only a team that's at the base can be home for good, and that lets off eve
 }
 
 test "an entered time can't be still to come, or before the first day" {
-  var kept = march_watch()
+  var kept = watching(march_trip())
   (at, refusal) = each<(Moment, Refusal?)>(
     (march(0, 14) + 1m, :still_to_come),
     (march(0, 0) - 1m, :before_the_trip),
@@ -211,7 +209,7 @@ test "an entered time can't be still to come, or before the first day" {
 }
 
 test "a saved call that's dated later than it was logged is damaged" {
-  var kept = march_watch()
+  var kept = watching(march_trip())
   expect kept.log(Report { at: march(0, 11), logged_at: march(0, 14), point: the_bend() })
   expect json.try_decode<Watch>(json.encode(kept).replace("T15:00", "T18:00")) is not none
   expect json.try_decode<Watch>(json.encode(kept).replace("T15:00", "T18:01")) is none
@@ -225,7 +223,7 @@ test "a call that's logged late can only be the check-in that it could have been
     (march(1, 17), 1),
   )
   for day in 0..5 {
-    var kept = march_watch()
+    var kept = watching(march_trip())
     report = Report { ..checking_in(march_trip(), day, at), logged_at: march(4, 16) }
     expect kept.log(report) == (could_be == day) and not kept.log(report)
   }
@@ -236,7 +234,7 @@ fn home_as_of(at: Moment) -> Report {
 }
 
 test "a homecoming's refusal names the call from the river that came last, and goes by the minute" {
-  var kept = march_watch()
+  var kept = watching(march_trip())
   expect kept.log(Report { at: march(0, 12) + 59s, point: the_bend() })
   expect kept.log(Report { at: march(0, 11), logged_at: march(0, 13), note: "Adrift" })
   expect kept.log(Report { at: march(0, 14), point: :at("Base") })
@@ -246,13 +244,13 @@ test "a homecoming's refusal names the call from the river that came last, and g
 }
 
 test "a homecoming with its time left blank is accepted, even if the clock has been set back" {
-  var kept = march_watch()
+  var kept = watching(march_trip())
   expect kept.log(Report { at: march(0, 12), point: the_bend() })
   expect kept.log(Report { ..home_as_of(march(0, 10)), logged_at: none })
 }
 
 test "the last check-in from anywhere but the base is no homecoming, so a later call doesn't stop it" {
-  var kept = march_watch()
+  var kept = watching(march_trip())
   expect kept.log(Report { at: march(4, 12), point: the_bend() })
   expect kept.log(Report {
     at: march(4, 11),
@@ -269,7 +267,7 @@ test "a check-in that was saved with no point came from its planned place" {
   is_at_base = each(false, true)
   if is_at_base { trip.days[0].destination = none }
   calls = [Call { day: 0, at: march(0, 19), note: "" }]
-  kept = json.decode<Watch>(json.fill(`{"filed": {"plan": ?}, "calls": ?}`, trip, calls[..]))
+  kept = loaded_watch(trip, calls)
   expect (kept.refusal(home_as_of(march(0, 8))) is none) == is_at_base
 }
 
@@ -284,7 +282,7 @@ type Event =
 // The model has a letter for each call: H is an open call for help, and x is any other. It's
 // followed by a full stop if the call brought the team home.
 test "the alarm for help matches a model, whatever the office does" (events: List<Event>) {
-  var kept = march_watch(), model = List<Text>()
+  var kept = watching(march_trip()), model = List<Text>()
   for event in events {
     (day, is_away) = (kept.answered(), not model.any(call => call.ends_with(".")))
     match event {
@@ -320,10 +318,10 @@ type Kind = from_base | from_the_bend | only_a_note | check_in | homecoming
 // What the model knows of a call. `answers` counts the check-ins that it lets off, from the first.
 data Heard { came: Int, number: Int, answers: Int, needs_help: Bool, is_from_base: Bool }
 
-// The model works from the ticket's words, and the March trip's check-in times.
+// The model works from README.md's rules for the log, and the March trip's check-in times.
 test "calls that are logged at any time after they came match a model" (deeds: List<Deed>) {
   (trip, dues) = (march_trip(), [1140, 2580, 4020, 5460, 6540])
-  var kept = march_watch(), model = List<Heard>(), now = 600
+  var kept = watching(march_trip()), model = List<Heard>(), now = 600
   for number, deed in deeds {
     answered = model.map(call => call.answers).max() else 0
     match deed {
