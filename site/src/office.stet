@@ -8,9 +8,10 @@ import ./earlier_saves
 import ./rules/amending { obstacles }
 import ./rules/call_order { latest }
 import ./rules/counsel { counsel }
+import ./rules/filing { file }
 import ./rules/plan { Plan }
 import ./rules/review { review }
-import ./rules/watch { Report, Status, Watch, file }
+import ./rules/watch { Report, Status, Watch }
 import ./words
 
 data Saved is Json { watch: Watch? = none }

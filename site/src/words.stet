@@ -5,8 +5,8 @@ import ./rules/nights { CheckIn }
 import ./rules/plan { Contact, Plan }
 import ./rules/points { CallPoint }
 import ./rules/sun { Position }
+import ./rules/trip_clock { minutes_into }
 import ./rules/voyage { Run }
-import ./rules/watch { minutes_into }
 
 pub const page_name = "River Fieldwork Travel Plan"
 

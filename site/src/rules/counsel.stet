@@ -3,8 +3,9 @@ import ./call_order { latest }
 import ./nights { check_ins }
 import ./plan { Plan }
 import ./points { Fix, is_on, locate }
+import ./trip_clock { minutes_into }
 import ./voyage { Leg, load_after, promised }
-import ./watch { Watch, minutes_into }
+import ./watch { Watch }
 import ./ways {
   Stage, going_home, going_on, keeps_the_reserve, least_for, load_at_end_of, minutes_on, offered_at,
   route, still_to_collect,

@@ -2,8 +2,9 @@
 import ./call_order { latest }
 import ./plan { Plan }
 import ./review { Review }
+import ./trip_clock { minutes_into }
 import ./voyage { Leg }
-import ./watch { Call, Watch, minutes_into }
+import ./watch { Call, Watch }
 
 // The planned route of the days from `first` to `last`, which follows `legs` from `begin_at`.
 // `doubtful` has the unconfirmed fuel stops on the way, at which the team may be waiting or have

@@ -2,12 +2,13 @@
 import json { Json }
 import ./amending { can_amend, obstacles }
 import ./call_order { came_before, in_order, whole_minutes }
+import ./filing { Filed }
 import ./names { is_named }
 import ./nights { CheckIn, check_ins }
 import ./plan { Plan, minute_of }
 import ./points { CallPoint, is_at }
-import ./review { review }
 import ./river { Liters, base }
+import ./trip_clock { due_at, minutes_into, overdue_at }
 
 // A call any earlier than this mustn't count as a check-in, or a team that rang at breakfast
 // wouldn't be missed that night.
@@ -55,25 +56,6 @@ fn Call.is_for_last_day(self, plan: Plan) -> Bool { @was_due_home or @day + 1 ==
 fn Call.answers(self, plan: Plan) -> Int {
   if @is_home_for_good { return plan.days.size }
   if not @is_check_in or (@is_off_plan and @is_for_last_day(plan)) { @day } else { @day + 1 }
-}
-
-// A plan that passed by the rules of the day on which it was filed. Its team may be on the river
-// when the rules change, so loading it must never depend on `review`.
-pub type Filed { pub readonly plan: Plan } where not plan.days.is_empty()
-
-pub Filed is Json
-
-pub fn file(plan: Plan) -> Filed? {
-  claim (result is not none) == review(plan).passes()
-  claim if result is some(filed) { identical(filed.plan, plan) }
-
-  if review(plan).passes() { Filed { plan } } else { none }
-}
-
-// No verdict on a plan, today's or a later version's, keeps it from being on file.
-pub proof fn any_trip_can_be_on_file(plan: Plan) {
-  require not plan.days.is_empty()
-  claim identical(Filed { plan }.plan, plan)
 }
 
 // Other files can't write the log, so a check-in is only ever answered through `log`. The calls are
@@ -128,15 +110,6 @@ pub fn Watch.days_kept_to(self) -> Size {
 
 // Each case but the last has the day of the first check-in that hasn't been answered.
 pub type Status = waiting(day: Size) | late(day: Size) | overdue(day: Size) | home
-
-// From here on, times are in minutes since the start of the trip's first day.
-pub fn minutes_into(plan: Plan, now: Moment) -> Int {
-  (now - plan.moment(0, 0)).ms().floor_div(60_000)
-}
-
-pub fn due_at(check_in: CheckIn) -> Int { check_in.day * 1440 + check_in.due }
-
-pub fn overdue_at(check_in: CheckIn) -> Int { check_in.day * 1440 + check_in.overdue }
 
 pub fn status_at(check_ins: [CheckIn], answered: Size, now: Int) -> Status {
   // The team is overdue exactly when some unanswered check-in has run out of time.

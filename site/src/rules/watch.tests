@@ -3,9 +3,10 @@ import ./fixtures {
   checking_in, loaded_watch, march, march_trip, on_file, small_trip, the_bend, watching,
 }
 import ./generated { trip_numbered }
+import ./review { review }
+import ./river
 import ./search { search_for }
 import ./sun { Zone }
-import ./river
 
 // Every check-in is due at 18:00, which is minute 1080, and is overdue two hours later.
 fn nightly() -> List<CheckIn> { check_ins(small_trip()) }
@@ -32,54 +33,6 @@ test "no call can answer a check-in that's due at the next day's sunrise" (
   sunrise = sun.daylight(position, date, zone).sunrise
   next_day = CheckIn { ..nightly()[1], due: sunrise }
   expect answerable([nightly()[0], next_day], 0, 1439) == 0
-}
-
-test "minutes are counted on the plan's clock" {
-  trip = small_trip()
-  expect minutes_into(trip, trip.moment(1, 30) + 59s) == 1470
-  expect minutes_into(trip, trip.moment(0, 0) - 1s) == -1
-}
-
-// What the page would load, had this plan been saved as filed.
-fn loaded(trip: Plan) -> Filed? { json.try_decode<Filed>("\{\"plan\":{json.encode(trip)}}") }
-
-test "a plan that fails can't be filed, but one that was filed still loads" {
-  trip = Plan { ..small_trip(), starting_fuel: 115 }
-  expect file(trip) is none and loaded(trip)?.plan == trip
-  saved = json.encode(on_file(small_trip()))
-  expect json.try_decode<Filed>(saved) is not none
-}
-
-test "a damaged plan with no days isn't read as the team being home" {
-  expect loaded(Plan { ..small_trip(), days: [] }) is none
-}
-
-test "a plan with an unclear name can't be filed now, but still loads if it was filed before" {
-  var trip = small_trip()
-  match each(0..5) {
-    0 => trip.river.reaches[1].to.name = "Village"
-    1 => trip.river.reaches[1].to.name = "\u{ad}"
-    2 => trip.contacts[0].name = "\u{200b}"
-    3 => trip.crew[0].name = "?"
-    else => trip.device = "-"
-  }
-
-  expect file(trip) is none
-  expect loaded(trip)?.plan == trip
-}
-
-test "a plan with a missing name can't be filed either, and loads too" {
-  var trip = small_trip()
-  match each(0..5) {
-    0 => trip.contacts[0].name = " "
-    1 => trip.days[1].contact_id = none
-    2 => trip.crew[0].name = ""
-    3 => trip.crew = []
-    else => trip.device = ""
-  }
-
-  expect file(trip) is none
-  expect loaded(trip)?.plan == trip
 }
 
 test "a call that's logged twice, or too early, counts once or not at all" {

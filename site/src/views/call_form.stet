@@ -6,9 +6,8 @@ import ../rules/plan { Plan }
 import ../rules/points { CallPoint, is_at, point_along }
 import ../rules/review { Review }
 import ../rules/river { Hop, Liters, River }
-import ../rules/watch {
-  Call, Report, Watch, answerable, earliest_call_minutes, minutes_into, time_refusal,
-}
+import ../rules/trip_clock { minutes_into }
+import ../rules/watch { Call, Report, Watch, answerable, earliest_call_minutes, time_refusal }
 import ../words
 import ./parts { Measure }
 

@@ -8,7 +8,8 @@ import ../rules/plan { Plan }
 import ../rules/points { locate }
 import ../rules/review { Review }
 import ../rules/search { Search, search_for }
-import ../rules/watch { Call, Status, Watch, due_at, minutes_into, overdue_at }
+import ../rules/trip_clock { due_at, minutes_into, overdue_at }
+import ../rules/watch { Call, Status, Watch }
 import ../words { date_and_clock, span }
 import ./call_advice { CallAdvice }
 import ./call_form { CallForm }

@@ -6,8 +6,9 @@ import ../rules/points { locate }
 import ../rules/review { Review }
 import ../rules/river { Place }
 import ../rules/search { Search, drift_km, search }
+import ../rules/trip_clock { overdue_at }
 import ../rules/voyage { Leg }
-import ../rules/watch { Call, overdue_at }
+import ../rules/watch { Call }
 import ../words { clock, date_and_clock }
 import ./document { Document, Particulars }
 import ./river_map { RiverMap }
