@@ -7,11 +7,12 @@ import ./desk
 import ./earlier_saves
 import ./rules/amending { obstacles }
 import ./rules/call_order { latest }
+import ./rules/calls { Report }
 import ./rules/counsel { counsel }
 import ./rules/filing { file }
 import ./rules/plan { Plan }
 import ./rules/review { review }
-import ./rules/watch { Report, Status, Watch }
+import ./rules/watch { Status, Watch }
 import ./words
 
 data Saved is Json { watch: Watch? = none }

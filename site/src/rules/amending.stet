@@ -14,7 +14,7 @@ pub type Obstacle =
 
 pub spec fn can_amend(watch: Watch, plan: Plan) -> Bool {
   filed = watch.filed.plan
-  watch.answered() < filed.days.size
+  not watch.is_home()
     and plan.start == filed.start
     and plan.zone == filed.zone
     and watch.answered() < plan.days.size
@@ -34,7 +34,7 @@ pub fn obstacles(watch: Watch, plan: Plan) -> List<Obstacle> {
   claim result.is_empty() == can_amend(watch, plan)
 
   filed = watch.filed.plan
-  if watch.answered() == filed.days.size { return [:team_is_home] }
+  if watch.is_home() { return [:team_is_home] }
 
   var found = List<Obstacle>()
   if plan.start != filed.start { found.push(:first_day_changed) }

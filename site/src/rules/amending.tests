@@ -1,9 +1,9 @@
 import json
+import ./calls { Report }
 import ./fixtures { checking_in, day_to, march, march_trip, on_file, watching }
 import ./plan { Day, clock_at }
 import ./river { Place }
 import ./river_edits { with_stop_before }
-import ./watch { Report }
 
 // The March trip's watch. Each call has its day, and whether it came from somewhere else.
 fn heard(calls: [(Size, Bool)]) -> Watch {

@@ -1,5 +1,5 @@
 // The order in which calls came. A watch keeps them in the order in which they were logged.
-import ./watch { Call }
+import ./calls { Call }
 
 pub fn whole_minutes(at: Moment) -> Int {
   claim result * 60_000 <= at.ms() < (result + 1) * 60_000

@@ -41,7 +41,7 @@ pub fn counsel(watch: Watch) -> Counsel? {
   // There's advice just when the team is away, and its latest call has liters and a point that's
   // still on the plan. No plan was ever filed without its legs.
   claim (result is not none)
-    == (watch.answered() < plan.days.size
+    == (not watch.is_home()
       and voyage.legs(plan) succeeds
       and latest(watch.calls) is some(call)
       and call.liters is not none
@@ -104,10 +104,10 @@ pub fn counsel(watch: Watch) -> Counsel? {
     }
   }
 
-  (filed, answered, call) = (watch.filed.plan, watch.answered(), try latest(watch.calls))
-  if answered == filed.days.size { return none }
+  if watch.is_home() { return none }
+  (filed, call) = (watch.filed.plan, try latest(watch.calls))
   came = minutes_into(filed, call.at)
-  day: Size = came.floor_div(1440).clamp(answered, filed.days.size - 1)
+  day: Size = came.floor_div(1440).clamp(watch.answered(), filed.days.size - 1)
   (liters, from) = (try call.liters, try locate(filed.river, try call.point))
   legs = voyage.legs(filed) catch _ { return none }
   onward = way(filed, going_on(filed, legs, day, from))

@@ -1,7 +1,7 @@
+import ./calls { Report }
 import ./fixtures { march, march_trip, stocked_march_trip, the_bend, watching }
 import ./points { CallPoint, PartWay }
 import ./river { FuelStop, Liters }
-import ./watch { Report }
 
 fn advised(take kept: Watch, report: Report) -> Counsel {
   expect kept.log(report)

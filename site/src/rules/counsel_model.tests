@@ -1,5 +1,6 @@
 // The advice for generated trips, checked by sailing each way with every amount of fuel.
 import random
+import ./calls { Report }
 import ./counsel { Decision, counsel }
 import ./fixtures { checking_in, loaded_watch }
 import ./generated { trip_numbered }
@@ -9,7 +10,6 @@ import ./model {
 import ./plan { Plan }
 import ./points { point_along }
 import ./river { Hop, base }
-import ./watch { Report }
 
 // The boat is `short` km from `place`, on the reach that leads there from the base's side.
 data Spot { place: Int, short: Int = 0 }

@@ -2,13 +2,14 @@
 import json
 import time
 import ./boat { Boat }
+import ./calls { Call, Report }
 import ./filing { Filed, file }
 import ./nights { check_ins }
 import ./plan { Contact, Container, Day, Load, Plan, clock_at }
 import ./points { CallPoint, PartWay }
 import ./river { FuelStop, Place, Reach, River }
 import ./sun { Position }
-import ./watch { Call, Report, Watch }
+import ./watch { Watch }
 
 pub fn day_to(id: Int, destination: Size?) -> Day {
   Day { id, destination, departure: clock_at(7, 0), check_in: clock_at(18, 0), contact_id: 1 }

@@ -1,10 +1,11 @@
 // Where to look for a team that has missed a check-in.
 import ./call_order { latest }
+import ./calls { Call }
 import ./plan { Plan }
 import ./review { Review }
 import ./trip_clock { minutes_into }
 import ./voyage { Leg }
-import ./watch { Call, Watch }
+import ./watch { Watch }
 
 // The planned route of the days from `first` to `last`, which follows `legs` from `begin_at`.
 // `doubtful` has the unconfirmed fuel stops on the way, at which the team may be waiting or have

@@ -1,6 +1,6 @@
+import ./calls { Report }
 import ./fixtures { checking_in, day_to, small_trip, trip_with_stop, watching }
 import ./river { FuelStop }
-import ./watch { Report }
 
 fn places(found: Search) -> List<Size> { [found.begin_at] + found.legs.map(leg => leg.run.hop.to) }
 

@@ -2,61 +2,17 @@
 import json { Json }
 import ./amending { can_amend, obstacles }
 import ./call_order { came_before, in_order, whole_minutes }
+import ./calls { Call, Report, brings_home, is_from_the_river, lets_off, records }
 import ./filing { Filed }
 import ./names { is_named }
 import ./nights { CheckIn, check_ins }
 import ./plan { Plan, minute_of }
-import ./points { CallPoint, is_at }
-import ./river { Liters, base }
+import ./points { is_at }
 import ./trip_clock { due_at, minutes_into, overdue_at }
 
 // A call any earlier than this mustn't count as a check-in, or a team that rang at breakfast
 // wouldn't be missed that night.
 pub const earliest_call_minutes = 120
-
-// A call from the team. A check-in is for that of `day`, and any other call has the day of the next
-// that was unanswered. Every call `is_off_plan`, except a check-in from the place at which that day
-// was to end. If one that's off the plan has no `point`, its `note` says where it came from.
-// `was_due_home` says that this was the last day, under a plan that has since been amended.
-// It came `at`. If the office entered that time, it has `logged_at` too, and otherwise it was
-// logged as it came.
-pub data Call is Json {
-  day: Size,
-  at: Moment,
-  note: Text,
-  is_off_plan: Bool = false,
-  was_due_home: Bool = false,
-  point: CallPoint? = none,
-  liters: Liters? = none,
-  is_check_in: Bool = true,
-  is_home_for_good: Bool = false,
-  needs_help: Bool = false,
-  stood_down: Moment? = none,
-  logged_at: Moment? = none,
-} where (is_check_in or is_off_plan) and at <= (logged_at else at)
-
-// What the office enters about a call. `check_in` has the day of the one that it's meant for, and
-// the times are as in a Call.
-pub data Report {
-  at: Moment,
-  logged_at: Moment? = none,
-  point: CallPoint? = none,
-  note: Text = "",
-  liters: Liters? = none,
-  needs_help: Bool = false,
-  check_in: Size? = none,
-  is_home_for_good: Bool = false,
-}
-
-fn Call.is_for_last_day(self, plan: Plan) -> Bool { @was_due_home or @day + 1 == plan.days.size }
-
-// How many check-ins stand answered after a call. A check-in answers its own, and any missed ones
-// before it. But nobody expects a call after the last, so that one can only be answered from the
-// base.
-fn Call.answers(self, plan: Plan) -> Int {
-  if @is_home_for_good { return plan.days.size }
-  if not @is_check_in or (@is_off_plan and @is_for_last_day(plan)) { @day } else { @day + 1 }
-}
 
 // Other files can't write the log, so a check-in is only ever answered through `log`. The calls are
 // in the order in which they were logged, and call_order has the one in which they came.
@@ -86,16 +42,11 @@ pub fn Watch.answered(self) -> Int {
   if @calls.last() is some(call) { call.answers(@filed.plan) } else { 0 }
 }
 
-// A check-in is only let off by one for that day or a later one, or by the team's coming home. The
-// last is only let off from the base, and adding days afterward doesn't change that.
-spec fn lets_off(plan: Plan, call: Call, day: Int) -> Bool {
-  was_last = day == plan.days.size - 1 or (day == call.day and call.was_due_home)
-  call.is_home_for_good
-    or (call.is_check_in and call.day >= day and not (was_last and call.is_off_plan))
-}
+// The team is home just when it has made its last check-in from the base, or is home for good.
+pub fn Watch.is_home(self) -> Bool {
+  claim result == any call in @calls { brings_home(@filed.plan, call) }
 
-spec fn brings_home(plan: Plan, call: Call) -> Bool {
-  call.is_home_for_good or (call.day == plan.days.size - 1 and not call.is_off_plan)
+  @answered() == @filed.plan.days.size
 }
 
 // How many days, from the first, end at or before the last planned camp that the team called from.
@@ -214,7 +165,7 @@ pub fn Watch.refusal(self, report: Report) -> Refusal? {
   }
 
   plan = @filed.plan
-  if @answered() == plan.days.size { return :team_is_home }
+  if @is_home() { return :team_is_home }
   if report.logged_at is some(logged_at) and time_refusal(plan, report.at, logged_at) is some(why) {
     return why
   }
@@ -236,24 +187,11 @@ pub fn Watch.refusal(self, report: Report) -> Refusal? {
   :called_since(try since.max_by(call => call.at))
 }
 
-fn Report.is_homecoming(self, plan: Plan) -> Bool {
-  last = check_ins(plan).last() else return false
-  @is_home_for_good or (@check_in == last.day and is_at(@point, plan.river.name(last.place)))
-}
-
-fn Call.is_from_base(self, plan: Plan, nightly: [CheckIn]) -> Bool {
-  if @point is none {
-    not @is_off_plan and nightly[@day].place == base
-  } else {
-    is_at(@point, plan.river.base_name)
-  }
-}
-
 // Only a check-in has to wait for its hour. Only a time that was entered has to be in the trip, and
 // for a homecoming, no earlier than any call from the river.
 spec fn can_log(watch: Watch, report: Report) -> Bool {
   plan = watch.filed.plan
-  watch.answered() < plan.days.size
+  not watch.is_home()
     and (if report.logged_at is some(logged_at) { plan.moment(0, 0) <= report.at <= logged_at })
     and (report.point is not none or is_named(report.note))
     and (report.liters else 0) <= plan.capacity()
@@ -294,11 +232,8 @@ pub fn Watch.log(edit self, report: Report) -> Bool {
 
   // A homecoming is just what brings the team home, and it's never put before a call from the
   // river.
-  claim if result {
-    report.is_homecoming(plan) == (@answered() == plan.days.size)
-  }
-
-  claim if result and @answered() == plan.days.size {
+  claim if result { report.is_homecoming(plan) == @is_home() }
+  claim if result and @is_home() {
     @calls.last() is some(homecoming) and every call in old @calls {
       not (is_from_the_river(plan, call) and came_before(homecoming, call))
     }
@@ -306,7 +241,7 @@ pub fn Watch.log(edit self, report: Report) -> Bool {
 
   // A call for help always raises the alarm, and no call ends that unless it brings the team home.
   claim if result and report.needs_help { @needs_help() }
-  claim if old @needs_help() and @answered() < plan.days.size { @needs_help() }
+  claim if old @needs_help() and not @is_home() { @needs_help() }
 
   // News that the team was home never silences a call for help that it has made since.
   claim every call in old @calls {
@@ -338,31 +273,6 @@ pub fn Watch.log(edit self, report: Report) -> Bool {
   true
 }
 
-// Anywhere but the base counts, and so does a call with only a note. A check-in from the planned
-// place has no point if it was saved before calls had one.
-spec fn is_from_the_river(plan: Plan, call: Call) -> Bool {
-  if call.point is none and not call.is_off_plan {
-    return call.day < plan.days.size and check_ins(plan)[call.day].place != base
-  }
-
-  not is_at(call.point, plan.river.base_name)
-}
-
-// Whether the call has all that was reported. Any point but the planned place is off the plan.
-spec fn records(plan: Plan, call: Call, report: Report) -> Bool {
-  (call.at, call.logged_at, call.liters) == (report.at, report.logged_at, report.liters)
-    and call.point == report.point
-    and call.note == report.note
-    and call.is_home_for_good == report.is_home_for_good
-    and call.needs_help == report.needs_help
-    and call.stood_down is none
-    and not call.was_due_home
-    and report.check_in == (if call.is_check_in { some(call.day) } else { none })
-    and call.day < plan.days.size
-    and call.is_off_plan
-      != (call.is_check_in and is_at(call.point, plan.river.name(check_ins(plan)[call.day].place)))
-}
-
 // The same team's watch under an amended plan, or none if that plan can't take over its calls.
 pub fn Watch.amended(self, filed: Filed) -> Watch? {
   claim (result is not none) == can_amend(self, filed.plan)
@@ -376,7 +286,7 @@ pub fn Watch.amended(self, filed: Filed) -> Watch? {
   }
 
   // No check-in is answered or reopened, and the team is still expected to call.
-  claim if result is some(after) { after.answered() == @answered() < filed.plan.days.size }
+  claim if result is some(after) { after.answered() == @answered() and not after.is_home() }
 
   // That holds call by call, so taking one back later reopens just what it answered.
   claim if result is some(after) {
@@ -402,15 +312,13 @@ pub fn Watch.take_back_last_call(edit self) {
   _ = @calls.pop()
 }
 
-fn Call.is_asking_for_help(self) -> Bool { @needs_help and @stood_down is none }
-
 // The latest call for help whose alarm is still up.
 pub fn Watch.call_for_help(self) -> Call? {
   claim if result is some(call) { @calls.has(call) and call.needs_help }
 
   // Nothing can be logged once the team is home, so its homecoming is the call that was logged
   // last.
-  (is_home, last) = (@answered() == @filed.plan.days.size, @calls.size - 1)
+  (is_home, last) = (@is_home(), @calls.size - 1)
   found = try in_order(@calls).last_where(
     i => @calls[i].is_asking_for_help()
       and (not is_home or i == last or came_before(@calls[last], @calls[i]))

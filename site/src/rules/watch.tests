@@ -3,6 +3,7 @@ import ./fixtures {
   checking_in, loaded_watch, march, march_trip, on_file, small_trip, the_bend, watching,
 }
 import ./generated { trip_numbered }
+import ./points { CallPoint }
 import ./review { review }
 import ./river
 import ./search { search_for }

@@ -2,12 +2,13 @@
 import icons { Icon }
 import time { Date, TimeOfDay }
 import ../office
+import ../rules/calls { Call, Report }
 import ../rules/plan { Plan }
 import ../rules/points { CallPoint, is_at, point_along }
 import ../rules/review { Review }
 import ../rules/river { Hop, Liters, River }
 import ../rules/trip_clock { minutes_into }
-import ../rules/watch { Call, Report, Watch, answerable, earliest_call_minutes, time_refusal }
+import ../rules/watch { Watch, answerable, earliest_call_minutes, time_refusal }
 import ../words
 import ./parts { Measure }
 

@@ -4,12 +4,13 @@ import icons { Icon }
 import ../desk
 import ../office
 import ../rules/call_order { in_order, whole_minutes }
+import ../rules/calls { Call }
 import ../rules/plan { Plan }
 import ../rules/points { locate }
 import ../rules/review { Review }
 import ../rules/search { Search, search_for }
 import ../rules/trip_clock { due_at, minutes_into, overdue_at }
-import ../rules/watch { Call, Status, Watch }
+import ../rules/watch { Status, Watch }
 import ../words { date_and_clock, span }
 import ./call_advice { CallAdvice }
 import ./call_form { CallForm }

@@ -1,5 +1,6 @@
 // The sheet that says where to begin looking after each missed check-in.
 import icons { Icon }
+import ../rules/calls { Call }
 import ../rules/nights { CheckIn }
 import ../rules/plan { Plan }
 import ../rules/points { locate }
@@ -8,7 +9,6 @@ import ../rules/river { Place }
 import ../rules/search { Search, drift_km, search }
 import ../rules/trip_clock { overdue_at }
 import ../rules/voyage { Leg }
-import ../rules/watch { Call }
 import ../words { clock, date_and_clock }
 import ./document { Document, Particulars }
 import ./river_map { RiverMap }

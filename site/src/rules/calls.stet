@@ -1,0 +1,104 @@
+// A call from the team: what the office reports of it, and what the log keeps.
+import json { Json }
+import ./nights { CheckIn, check_ins }
+import ./plan { Plan }
+import ./points { CallPoint, is_at }
+import ./river { Liters, base }
+
+// What the office enters about a call. `check_in` has the day of the one that it's meant for, and
+// the times are as in a Call.
+pub data Report {
+  at: Moment,
+  logged_at: Moment? = none,
+  point: CallPoint? = none,
+  note: Text = "",
+  liters: Liters? = none,
+  needs_help: Bool = false,
+  check_in: Size? = none,
+  is_home_for_good: Bool = false,
+}
+
+pub fn Report.is_homecoming(self, plan: Plan) -> Bool {
+  last = check_ins(plan).last() else return false
+  @is_home_for_good or (@check_in == last.day and is_at(@point, plan.river.name(last.place)))
+}
+
+// A call from the team. A check-in is for that of `day`, and any other call has the day of the next
+// that was unanswered. Every call `is_off_plan`, except a check-in from the place at which that day
+// was to end. If one that's off the plan has no `point`, its `note` says where it came from.
+// `was_due_home` says that this was the last day, under a plan that has since been amended.
+// It came `at`. If the office entered that time, it has `logged_at` too, and otherwise it was
+// logged as it came.
+pub data Call is Json {
+  day: Size,
+  at: Moment,
+  note: Text,
+  is_off_plan: Bool = false,
+  was_due_home: Bool = false,
+  point: CallPoint? = none,
+  liters: Liters? = none,
+  is_check_in: Bool = true,
+  is_home_for_good: Bool = false,
+  needs_help: Bool = false,
+  stood_down: Moment? = none,
+  logged_at: Moment? = none,
+} where (is_check_in or is_off_plan) and at <= (logged_at else at)
+
+pub fn Call.is_for_last_day(self, plan: Plan) -> Bool {
+  @was_due_home or @day + 1 == plan.days.size
+}
+
+// How many check-ins stand answered after a call. A check-in answers its own, and any missed ones
+// before it. But nobody expects a call after the last, so that one can only be answered from the
+// base.
+pub fn Call.answers(self, plan: Plan) -> Int {
+  if @is_home_for_good { return plan.days.size }
+  if not @is_check_in or (@is_off_plan and @is_for_last_day(plan)) { @day } else { @day + 1 }
+}
+
+pub fn Call.is_from_base(self, plan: Plan, nightly: [CheckIn]) -> Bool {
+  if @point is none {
+    not @is_off_plan and nightly[@day].place == base
+  } else {
+    is_at(@point, plan.river.base_name)
+  }
+}
+
+pub fn Call.is_asking_for_help(self) -> Bool { @needs_help and @stood_down is none }
+
+// A check-in is only let off by one for that day or a later one, or by the team's coming home. The
+// last is only let off from the base, and adding days afterward doesn't change that.
+pub spec fn lets_off(plan: Plan, call: Call, day: Int) -> Bool {
+  was_last = day == plan.days.size - 1 or (day == call.day and call.was_due_home)
+  call.is_home_for_good
+    or (call.is_check_in and call.day >= day and not (was_last and call.is_off_plan))
+}
+
+pub spec fn brings_home(plan: Plan, call: Call) -> Bool {
+  call.is_home_for_good or (call.day == plan.days.size - 1 and not call.is_off_plan)
+}
+
+// Anywhere but the base counts, and so does a call with only a note. A check-in from the planned
+// place has no point if it was saved before calls had one.
+pub spec fn is_from_the_river(plan: Plan, call: Call) -> Bool {
+  if call.point is none and not call.is_off_plan {
+    return call.day < plan.days.size and check_ins(plan)[call.day].place != base
+  }
+
+  not is_at(call.point, plan.river.base_name)
+}
+
+// Whether the call has all that was reported. Any point but the planned place is off the plan.
+pub spec fn records(plan: Plan, call: Call, report: Report) -> Bool {
+  (call.at, call.logged_at, call.liters) == (report.at, report.logged_at, report.liters)
+    and call.point == report.point
+    and call.note == report.note
+    and call.is_home_for_good == report.is_home_for_good
+    and call.needs_help == report.needs_help
+    and call.stood_down is none
+    and not call.was_due_home
+    and report.check_in == (if call.is_check_in { some(call.day) } else { none })
+    and call.day < plan.days.size
+    and call.is_off_plan
+      != (call.is_check_in and is_at(call.point, plan.river.name(check_ins(plan)[call.day].place)))
+}
