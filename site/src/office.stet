@@ -10,9 +10,11 @@ import ./rules/call_order { latest }
 import ./rules/calls { Report }
 import ./rules/counsel { counsel }
 import ./rules/filing { file }
+import ./rules/help { latest_call_for_help, needs_help }
 import ./rules/plan { Plan }
 import ./rules/review { review }
-import ./rules/watch { Status, Watch }
+import ./rules/status { Status, status_of }
+import ./rules/watch { Watch }
 import ./words
 
 data Saved is Json { watch: Watch? = none }
@@ -36,9 +38,9 @@ pub live is_unreadable = @saved.is_unreadable
 pub live is_draft_filed = @watch?.filed.plan == desk.plan
 pub live checked = @watch.map(it => review(it.filed.plan))
 
-pub live call_for_help = if @watch is some(kept) { kept.call_for_help() } else { none }
+pub live call_for_help = if @watch is some(kept) { latest_call_for_help(kept) } else { none }
 pub live advice = if @watch is some(kept) { counsel(kept) } else { none }
-pub live status: Status? = @watch.map(it => it.status(@now))
+pub live status: Status? = @watch.map(it => status_of(it, @now))
 
 task carry_over { earlier_saves.carry_over("watch") }
 
@@ -79,7 +81,7 @@ fn why_replace(kept: Watch, plan: Plan) -> Text {
 
 // It follows any other sentence about erasing this watch.
 pub fn help_warning(kept: Watch) -> Str {
-  if kept.needs_help() {
+  if needs_help(kept) {
     " The team has called for help, and erasing the log ends that alarm."
   } else {
     ""
@@ -126,7 +128,7 @@ pub action take_back_last_call() {
   }
 
   shortened.take_back_last_call()
-  detail = if @call_for_help is not none and not shortened.needs_help() {
+  detail = if @call_for_help is not none and not needs_help(shortened) {
     "It's a call for help. It will be erased, and that ends its alarm."
   } else {
     "Its time, and what was noted from it, will be erased."

@@ -5,10 +5,11 @@ import ../office
 import ../rules/calls { Call, Report }
 import ../rules/plan { Plan }
 import ../rules/points { CallPoint, is_at, point_along }
+import ../rules/refusals { answerable, earliest_call_minutes, refusal_for, time_refusal }
 import ../rules/review { Review }
 import ../rules/river { Hop, Liters, River }
 import ../rules/trip_clock { minutes_into }
-import ../rules/watch { Watch, answerable, earliest_call_minutes, time_refusal }
+import ../rules/watch { Watch }
 import ../words
 import ./parts { Measure }
 
@@ -107,7 +108,7 @@ pub view CallForm(watch: Watch, review: Review) {
     is_home_for_good: @can_be_home_early and @draft.is_home_for_good,
   }
 
-  live refusal = watch.refusal(@report)
+  live refusal = refusal_for(watch, @report)
   live is_complete = (@point is not none or @whereabouts == :elsewhere)
     and @came is not none
     and @is_answered

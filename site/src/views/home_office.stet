@@ -9,8 +9,9 @@ import ../rules/plan { Plan }
 import ../rules/points { locate }
 import ../rules/review { Review }
 import ../rules/search { Search, search_for }
+import ../rules/status { Status }
 import ../rules/trip_clock { due_at, minutes_into, overdue_at }
-import ../rules/watch { Status, Watch }
+import ../rules/watch { Watch }
 import ../words { date_and_clock, span }
 import ./call_advice { CallAdvice }
 import ./call_form { CallForm }
