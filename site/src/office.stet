@@ -5,7 +5,7 @@ import widgets/dialog
 import widgets/toasts
 import ./desk
 import ./earlier_saves
-import ./rules/amending { obstacles }
+import ./rules/amending { amended, obstacles }
 import ./rules/call_order { latest }
 import ./rules/calls { Report }
 import ./rules/counsel { counsel }
@@ -62,8 +62,8 @@ pub action file_draft() {
   skip if running
 
   filed = file(desk.plan) else return
-  if @watch is some(seen) and seen.amended(filed) is some(amended) {
-    @choice = Choice { seen, amended }
+  if @watch is some(seen) and amended(seen, filed) is some(next) {
+    @choice = Choice { seen, amended: next }
     return
   }
 

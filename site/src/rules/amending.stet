@@ -1,4 +1,7 @@
 // Whether a new plan can take over the watch of a team that's away, along with its calls.
+import ./calls { Call }
+import ./filing { Filed }
+import ./help { needs_help }
 import ./names { key_of }
 import ./nights { check_ins }
 import ./plan { Plan }
@@ -12,22 +15,31 @@ pub type Obstacle =
   | night_changed(day: Size, was: Text, now: Text)
   | no_check_in_left
 
-pub spec fn can_amend(watch: Watch, plan: Plan) -> Bool {
-  filed = watch.filed.plan
-  not watch.is_home()
-    and plan.start == filed.start
-    and plan.zone == filed.zone
-    and watch.answered() < plan.days.size
-    and every call in watch.calls {
-      call.is_off_plan or every day in 0..=call.day { is_same_night(filed, plan, day) }
-    }
-}
+// The same team's watch under an amended plan, or none if that plan can't take over its calls.
+pub fn amended(watch: Watch, filed: Filed) -> Watch? {
+  claim (result is not none) == can_amend(watch, filed.plan)
+  claim if result is some(after) { identical(after.filed, filed) }
 
-// Places go by name, since an edit to the river can renumber them.
-spec fn is_same_night(filed: Plan, plan: Plan, day: Int) -> Bool {
-  0 <= day < min(filed.days.size, plan.days.size)
-    and key_of(filed.river.name(check_ins(filed)[day].place))
-      == key_of(plan.river.name(check_ins(plan)[day].place))
+  // No call is lost, or changed from how it was logged.
+  claim if result is some(after) {
+    after.calls.size == watch.calls.size and every i, call in watch.calls {
+      Call { ..after.calls[i], was_due_home: call.was_due_home } == call
+    }
+  }
+
+  // No check-in is answered or reopened, and the team is still expected to call.
+  claim if result is some(after) { after.answered() == watch.answered() and not after.is_home() }
+
+  // That holds call by call, so taking one back later reopens just what it answered.
+  claim if result is some(after) {
+    every i, call in watch.calls {
+      after.calls[i].answers(filed.plan) == call.answers(watch.filed.plan)
+    }
+  }
+
+  claim if result is some(after) { needs_help(after) == needs_help(watch) }
+
+  if obstacles(watch, filed.plan).is_empty() { watch.under(filed) } else { none }
 }
 
 pub fn obstacles(watch: Watch, plan: Plan) -> List<Obstacle> {
@@ -57,4 +69,22 @@ fn first_changed_night(filed: Plan, plan: Plan, count: Int) -> Obstacle? {
   }
 
   none
+}
+
+pub spec fn can_amend(watch: Watch, plan: Plan) -> Bool {
+  filed = watch.filed.plan
+  not watch.is_home()
+    and plan.start == filed.start
+    and plan.zone == filed.zone
+    and watch.answered() < plan.days.size
+    and every call in watch.calls {
+      call.is_off_plan or every day in 0..=call.day { is_same_night(filed, plan, day) }
+    }
+}
+
+// Places go by name, since an edit to the river can renumber them.
+spec fn is_same_night(filed: Plan, plan: Plan, day: Int) -> Bool {
+  0 <= day < min(filed.days.size, plan.days.size)
+    and key_of(filed.river.name(check_ins(filed)[day].place))
+      == key_of(plan.river.name(check_ins(plan)[day].place))
 }

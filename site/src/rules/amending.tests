@@ -52,8 +52,8 @@ test "a night's place goes by its name, and not by its number" {
 test "a trip can't be cut back to a day that's been answered, from wherever" {
   kept = heard([(0, false), (2, true)])
   expect obstacles(kept, camping_at([1, 2, 0])) == [:no_check_in_left]
-  expect kept.amended(on_file(camping_at([1, 2, 0]))) is none
-  expect kept.amended(on_file(camping_at([1, 2, 1, 0])))?.answered() == 3
+  expect amended(kept, on_file(camping_at([1, 2, 0]))) is none
+  expect amended(kept, on_file(camping_at([1, 2, 1, 0])))?.answered() == 3
 }
 
 test "a team that's home can't be sent out again by an amendment" {
@@ -65,7 +65,7 @@ test "a late team's calls don't answer the night that's then added, however ofte
   longer = camping_at([1, 2, 2, 1, 1, 0])
   for trip in [longer, march_trip(), longer] {
     kept =
-      json.decode<Watch>(json.encode(kept.amended(on_file(trip)) else panic("it can be amended")))
+      json.decode<Watch>(json.encode(amended(kept, on_file(trip)) else panic("it can be amended")))
     expect kept.calls.size == 3 and kept.answered() == 4
   }
 
@@ -98,7 +98,7 @@ test "calls, amendments and calls taken back match a model" (steps: List<Step>) 
       }
       :amend(last_day) => {
         nights = List.filled(1 + last_day % 6, Size(1))
-        after = kept.amended(on_file(camping_at(nights + [0])))
+        after = amended(kept, on_file(camping_at(nights + [0])))
         expect (after is not none) == (so_far < days and so_far <= nights.size)
         if after is some(next) {
           (kept, days) = (json.decode<Watch>(json.encode(next)), nights.size + 1)

@@ -1,4 +1,5 @@
 import json
+import ./amending { amended }
 import ./calls { Report }
 import ./fixtures { march, march_trip, the_bend, watching }
 
@@ -35,7 +36,7 @@ test "the alarm for help matches a model, whatever the office does" (events: Lis
         kept.take_back_last_call()
         _ = model.pop()
       }
-      :amend if is_away => kept = kept.amended(kept.filed) else panic("it can be amended")
+      :amend if is_away => kept = amended(kept, kept.filed) else panic("it can be amended")
       else => kept = json.decode<Watch>(json.encode(kept))
     }
 

@@ -1,5 +1,6 @@
 import json
 import time
+import ./amending { amended }
 import ./fixtures { checking_in, loaded_watch, march, march_trip, small_trip, the_bend, watching }
 import ./points { CallPoint }
 import ./status { status_of }
@@ -45,7 +46,7 @@ test "only a team that's at the base can be home for good, and that lets off eve
   }
 
   expect kept.log(homecoming) and json.decode<Watch>(json.encode(kept)) == kept
-  expect status_of(kept, march(900, 0)) == :home and kept.amended(kept.filed) is none
+  expect status_of(kept, march(900, 0)) == :home and amended(kept, kept.filed) is none
 }
 
 test "an entered time can't be still to come, or before the first day" {

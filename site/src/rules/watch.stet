@@ -1,6 +1,7 @@
-// The home office's side: which check-ins have come, and whether the team is overdue.
+// A filed plan and its log of calls, with the four ways in which that log can change. What follows
+// from it is in status.stet, help.stet, search.stet and counsel.stet.
 import json { Json }
-import ./amending { can_amend, obstacles }
+import ./amending { can_amend }
 import ./call_order { came_before, whole_minutes }
 import ./calls { Call, Report, brings_home, is_from_the_river, lets_off, records }
 import ./filing { Filed }
@@ -123,31 +124,10 @@ pub fn Watch.log(edit self, report: Report) -> Bool {
   true
 }
 
-// The same team's watch under an amended plan, or none if that plan can't take over its calls.
-pub fn Watch.amended(self, filed: Filed) -> Watch? {
-  claim (result is not none) == can_amend(self, filed.plan)
-  claim if result is some(after) { identical(after.filed, filed) }
+// The same calls under an amended plan. This is only the writing, for amending.stet.
+pub fn Watch.under(self, filed: Filed) -> Watch {
+  proved require can_amend(self, filed.plan)
 
-  // No call is lost, or changed from how it was logged.
-  claim if result is some(after) {
-    after.calls.size == @calls.size and every i, call in @calls {
-      Call { ..after.calls[i], was_due_home: call.was_due_home } == call
-    }
-  }
-
-  // No check-in is answered or reopened, and the team is still expected to call.
-  claim if result is some(after) { after.answered() == @answered() and not after.is_home() }
-
-  // That holds call by call, so taking one back later reopens just what it answered.
-  claim if result is some(after) {
-    every i, call in @calls {
-      after.calls[i].answers(filed.plan) == call.answers(@filed.plan)
-    }
-  }
-
-  claim if result is some(after) { needs_help(after) == needs_help(self) }
-
-  if not obstacles(self, filed.plan).is_empty() { return none }
   calls = @calls.map(call => Call { ..call, was_due_home: call.is_for_last_day(@filed.plan) })
   Watch { filed, calls }
 }
