@@ -23,17 +23,18 @@ pub fn Report.is_homecoming(self, plan: Plan) -> Bool {
   @is_home_for_good or (@check_in == last.day and is_at(@point, plan.river.name(last.place)))
 }
 
-// A call from the team. A check-in is for that of `day`, and any other call has the day of the next
-// that was unanswered. Every call `is_off_plan`, except a check-in from the place at which that day
-// was to end. If one that's off the plan has no `point`, its `note` says where it came from.
-// `was_due_home` says that this was the last day, under a plan that has since been amended.
-// It came `at`. If the office entered that time, it has `logged_at` too, and otherwise it was
-// logged as it came.
+// A call as it's saved. Several fields only mean something together, so code in other files asks
+// `purpose` and `origin`. Claims read the fields themselves, and so don't rest on those two.
 pub data Call is Json {
+  // The day of the check-in that this is, or else of the next one that was unanswered.
   day: Size,
+  // When it came.
   at: Moment,
   note: Text,
+  // This is true of all but a check-in from the planned place. So it's true of any other call, even
+  // one from that very place.
   is_off_plan: Bool = false,
+  // Whether `day` was the last, under a plan that has since been amended.
   was_due_home: Bool = false,
   point: CallPoint? = none,
   liters: Liters? = none,
@@ -41,8 +42,28 @@ pub data Call is Json {
   is_home_for_good: Bool = false,
   needs_help: Bool = false,
   stood_down: Moment? = none,
+  // It has this if the office entered its time, and otherwise it was logged as it came.
   logged_at: Moment? = none,
 } where (is_check_in or is_off_plan) and at <= (logged_at else at)
+
+// A call of any of these kinds can also ask for help, or say that the team is home for good.
+pub type Purpose = planned_check_in(day: Size) | check_in_from_elsewhere(day: Size) | not_a_check_in
+
+pub fn Call.purpose(self) -> Purpose {
+  if not @is_check_in { return :not_a_check_in }
+  if @is_off_plan { :check_in_from_elsewhere(@day) } else { :planned_check_in(@day) }
+}
+
+pub fn Call.is_planned_check_in(self) -> Bool { @purpose() is :planned_check_in(_) }
+
+// Where a call came from. `planned_place` is for a check-in that was saved before calls had a
+// point.
+pub type Origin = point(CallPoint) | only_a_note | planned_place(day: Size)
+
+pub fn Call.origin(self) -> Origin {
+  if @point is some(point) { return :point(point) }
+  if @is_off_plan { :only_a_note } else { :planned_place(@day) }
+}
 
 pub fn Call.is_for_last_day(self, plan: Plan) -> Bool {
   @was_due_home or @day + 1 == plan.days.size
@@ -57,10 +78,10 @@ pub fn Call.answers(self, plan: Plan) -> Int {
 }
 
 pub fn Call.is_from_base(self, plan: Plan, nightly: [CheckIn]) -> Bool {
-  if @point is none {
-    not @is_off_plan and nightly[@day].place == base
-  } else {
-    is_at(@point, plan.river.base_name)
+  match @origin() {
+    :point(point) => is_at(point, plan.river.base_name)
+    :only_a_note => false
+    :planned_place(day) => nightly[day].place == base
   }
 }
 

@@ -73,7 +73,7 @@ pub fn search_for(watch: Watch, review: Review, now: Int) -> Search {
   }
 
   var area = search(review, watch.days_kept_to(), last_day_to_search(review, watch.answered(), now))
-  if latest(watch.calls) is some(call) and call.is_off_plan { area.stray = call }
+  if latest(watch.calls) is some(call) and not call.is_planned_check_in() { area.stray = call }
   area
 }
 

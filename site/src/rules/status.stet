@@ -29,6 +29,25 @@ pub fn status_of(watch: Watch, now: Moment) -> Status {
   status_at(check_ins(watch.filed.plan), watch.answered(), minutes_into(watch.filed.plan, now))
 }
 
+// Whether the team came home by saying so, and not just by its last check-in.
+pub fn is_home_for_good(watch: Watch) -> Bool {
+  claim result == any call in watch.calls { call.is_home_for_good }
+
+  watch.calls.last()?.is_home_for_good == true
+}
+
+// Whether the team has made its last check-in, but not from the base, so that it's still
+// unanswered.
+pub fn is_late_getting_back(watch: Watch) -> Bool {
+  claim result
+    == (not watch.is_home() and any call in watch.calls {
+      call.is_check_in and call.day == watch.filed.plan.days.size - 1
+    })
+
+  last = watch.filed.plan.days.size - 1
+  watch.answered() == last and watch.calls.any(it => it.purpose() == :check_in_from_elsewhere(last))
+}
+
 pub fn status_at(check_ins: [CheckIn], answered: Size, now: Int) -> Status {
   // The team is overdue exactly when some unanswered check-in has run out of time.
   claim (result is :overdue(_)) == any missed in check_ins[min(answered, check_ins.size)..] {

@@ -55,7 +55,8 @@ pub fn Watch.days_kept_to(self) -> Size {
     (day < result) == any call in @calls { call.day >= day and not call.is_off_plan }
   }
 
-  if @calls.last_where(call => not call.is_off_plan) is some(call) { call.day + 1 } else { 0 }
+  latest = @calls.last_where(call => call.is_planned_check_in())
+  if latest?.purpose() is some(:planned_check_in(day)) { day + 1 } else { 0 }
 }
 
 // Returns whether the call was logged.

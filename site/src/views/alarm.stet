@@ -5,13 +5,13 @@ import icons { Icon }
 import page
 import ../desk
 import ../office
+import ../rules/status { is_late_getting_back }
 import ../words
 
 pub view Alarm() {
   live needs_help = office.call_for_help is not none
   live overdue = if (office.watch, office.status) is (some(watch), some(:overdue(day))) {
-    if day + 1 == watch.filed.plan.days.size
-        and watch.calls.any(call => call.is_check_in and call.day == day) {
+    if is_late_getting_back(watch) {
       "The team has called, but isn't back at the base, and is overdue."
     } else {
       "The team missed day {day + 1}'s check-in, and is overdue."

@@ -239,9 +239,11 @@ pub view CallForm(watch: Watch, review: Review) {
 
 fn described(plan: Plan, review: Review, call: Call) -> Text {
   when = words.moment(plan, call.at)
-  if call.point is some(point) { return "{when}, from {words.point(point)}" }
-  if call.is_off_plan { return "{when}, saying “{call.note}”" }
-  "{when}, from {plan.river.name(review.check_ins[call.day].place)}"
+  match call.origin() {
+    :point(point) => "{when}, from {words.point(point)}"
+    :only_a_note => "{when}, saying “{call.note}”"
+    :planned_place(day) => "{when}, from {plan.river.name(review.check_ins[day].place)}"
+  }
 }
 
 view CheckInQuestion(day: Size, edit answer: Answer?, children: view()) {

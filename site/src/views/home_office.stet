@@ -9,7 +9,7 @@ import ../rules/plan { Plan }
 import ../rules/points { locate }
 import ../rules/review { Review }
 import ../rules/search { Search, search_for }
-import ../rules/status { Status }
+import ../rules/status { Status, is_home_for_good }
 import ../rules/trip_clock { due_at, minutes_into, overdue_at }
 import ../rules/watch { Watch }
 import ../words { date_and_clock, span }
@@ -93,7 +93,14 @@ fn latest_mark(watch: Watch, is_searching: Bool) -> Mark? {
   call = watch.calls[index]
   fix = try locate(watch.filed.plan.river, try call.point)
   if order.last() != index { return Mark { fix, label: "Earlier call" } }
-  Mark { fix, label: if is_searching and call.is_off_plan { "Begin here" } else { "Latest call" } }
+  Mark {
+    fix,
+    label: if is_searching and not call.is_planned_check_in() {
+      "Begin here"
+    } else {
+      "Latest call"
+    },
+  }
 }
 
 view HelpHeadline(plan: Plan, call: Call) {
@@ -136,7 +143,7 @@ view Headline(watch: Watch, review: Review, status: Status, now: Int) {
       }
       :home => {
         <h1>"The team is home"</h1>
-        if watch.calls.last()?.is_home_for_good == true {
+        if is_home_for_good(watch) {
           <p>"It has called from {plan.river.base_name}, and is home for good."</p>
         } else {
           <p>"It has made its last check-in, from {plan.river.base_name}."</p>
@@ -152,18 +159,22 @@ view CallLog(watch: Watch) {
   <ol class="calls" tabindex="-1">
     for i in reverse in_order(watch.calls) key i {
       call = watch.calls[i]
+      purpose = call.purpose()
       <li>
-        <Icon name={if call.is_check_in { icons.check } else { icons.phone_incoming }}/>
+        <Icon name={if purpose == :not_a_check_in { icons.phone_incoming } else { icons.check }}/>
         <span>
           <strong>
-            if call.is_check_in { "Day {call.day + 1}" } else { "Not a check-in" }
+            match purpose {
+              :planned_check_in(day) | :check_in_from_elsewhere(day) => "Day {day + 1}"
+              :not_a_check_in => "Not a check-in"
+            }
           </strong>
           ", heard {words.moment(plan, call.at)}"
           if call.logged_at is some(at) and whole_minutes(at) > whole_minutes(call.at) {
             " (logged {words.moment(plan, at)})"
           }
           if call.point is some(point) { ", from {words.point(point)}" }
-          if call.is_check_in and call.is_off_plan { ", away from the planned place" }
+          if purpose is :check_in_from_elsewhere(_) { ", away from the planned place" }
           if call.liters is some(aboard) { ", with {words.liters(aboard)}" }
           if call.is_home_for_good { ", home for good" }
           if call.needs_help { ", " <strong class="danger">"needs help"</strong> }

@@ -112,11 +112,12 @@ pub view Directions(plan: Plan, review: Review, area: Search, now: Int? = none) 
   </div>
 }
 
+// It's never a check-in from the planned place, so it has a point or else a note.
 view LatestCall(plan: Plan, call: Call) {
   heard = words.moment(plan, call.at)
 
   <li class="begin">
-    if call.point is some(point) {
+    if call.origin() is :point(point) {
       <strong>"Begin at {words.point(point)}"</strong>
       <span>
         "The team called from there on {heard}"
