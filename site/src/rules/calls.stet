@@ -87,6 +87,16 @@ pub fn Call.is_from_base(self, plan: Plan, nightly: [CheckIn]) -> Bool {
 
 pub fn Call.is_asking_for_help(self) -> Bool { @needs_help and @stood_down is none }
 
+// Watch.answered and Watch.days_kept_to, for a log or the first part of one.
+pub fn answered_by(plan: Plan, calls: [Call]) -> Int {
+  if calls.last() is some(call) { call.answers(plan) } else { 0 }
+}
+
+pub fn days_kept_to_by(calls: [Call]) -> Size {
+  found = calls.last_where(call => call.is_planned_check_in())
+  if found?.purpose() is some(:planned_check_in(day)) { day + 1 } else { 0 }
+}
+
 // A check-in is only let off by one for that day or a later one, or by the team's coming home. The
 // last is only let off from the base, and adding days afterward doesn't change that.
 pub spec fn lets_off(plan: Plan, call: Call, day: Int) -> Bool {

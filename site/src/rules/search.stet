@@ -1,8 +1,10 @@
-// Where to look for a team that has missed a check-in.
-import ./call_order { latest }
-import ./calls { Call }
+// Where to look for a team that has missed a check-in, or called for help.
+import ./call_order { in_order, latest }
+import ./calls { Call, answered_by, days_kept_to_by }
+import ./help { needs_help }
 import ./plan { Plan }
 import ./review { Review }
+import ./status { status_at }
 import ./trip_clock { minutes_into }
 import ./voyage { Leg }
 import ./watch { Watch }
@@ -51,34 +53,59 @@ pub fn search(review: Review, first: Size, last: Size) -> Search {
   }
 }
 
-// Where to look for the team that's being watched. `now` is in minutes since the start of the
-// trip's first day.
-pub fn search_for(watch: Watch, review: Review, now: Int) -> Search {
-  require watch.answered() < review.check_ins.size
+// Where to look for the team that's being watched, or none if no search is on. `now` is a minute of
+// the trip.
+pub fn search_for(watch: Watch, review: Review, now: Int) -> Search? {
+  require review.check_ins.size == watch.filed.plan.days.size
+
+  // While the team is away, there's a search just when it's overdue or needs help.
+  claim if not watch.is_home() {
+    (result is not none)
+      == (status_at(review.check_ins, watch.answered(), now) is :overdue(_) or needs_help(watch))
+  }
+
+  // Once it's home, there's only one if it needs help, and a call came after its homecoming. The
+  // search is then what it was before the homecoming was logged.
+  spec heard = watch.calls_while_away()
+  claim if watch.is_home() {
+    (result is not none) == (needs_help(watch) and in_order(watch.calls).last() != heard.size)
+  }
 
   // A day's route is only left out if the team has called from where that day, or a later one, was
   // to end.
-  claim every day in 0..review.check_ins.size {
-    (day < result.first) == any call in watch.calls { call.day >= day and not call.is_off_plan }
+  claim if result is some(area) {
+    every day in 0..review.check_ins.size {
+      (day < area.first) == any call in heard { call.day >= day and not call.is_off_plan }
+    }
   }
 
-  claim result.last == last_day_to_search(review, watch.answered(), now)
-  claim result == Search { ..search(review, result.first, result.last), stray: result.stray }
+  claim if result is some(area) {
+    area.last == last_day_to_search(review, answered_by(watch.filed.plan, heard), now)
+      and area == Search { ..search(review, area.first, area.last), stray: area.stray }
+  }
 
   // Nobody is sent to a planned camp first if the team has since said that it's somewhere else.
-  claim if latest(watch.calls) is some(call) and call.is_off_plan {
-    result.stray == call
-  } else {
-    result.stray is none
+  claim if result is some(area) {
+    if latest(heard) is some(call) and call.is_off_plan {
+      area.stray == call
+    } else {
+      area.stray is none
+    }
   }
 
-  var area = search(review, watch.days_kept_to(), last_day_to_search(review, watch.answered(), now))
-  if latest(watch.calls) is some(call) and not call.is_planned_check_in() { area.stray = call }
+  is_overdue = status_at(review.check_ins, watch.answered(), now) is :overdue(_)
+  if not is_overdue and not needs_help(watch) { return none }
+  if watch.is_home() and in_order(watch.calls).last() == watch.calls.size - 1 { return none }
+
+  calls = watch.calls_while_away()
+  last = last_day_to_search(review, answered_by(watch.filed.plan, calls), now)
+  var area = search(review, days_kept_to_by(calls), last)
+  if latest(calls) is some(call) and not call.is_planned_check_in() { area.stray = call }
   area
 }
 
 // A team whose phone has failed may have carried on, so a search reaches as far as today. `now` is
-// in minutes since the start of the trip's first day.
+// a minute of the trip.
 pub fn last_day_to_search(review: Review, first: Size, now: Int) -> Size {
   require first < review.check_ins.size
   claim first <= result < review.check_ins.size

@@ -1,5 +1,7 @@
 import ./calls { Report }
-import ./fixtures { checking_in, day_to, small_trip, trip_with_stop, watching }
+import ./fixtures {
+  checking_in, day_to, march, march_trip, small_trip, the_bend, trip_with_stop, watching,
+}
 import ./river { FuelStop }
 
 fn places(found: Search) -> List<Size> { [found.begin_at] + found.legs.map(leg => leg.run.hop.to) }
@@ -55,7 +57,7 @@ test "a search goes back to the last call from a planned camp" {
     expect kept.log(checking_in(trip, day, trip.moment(day, 1080), is_off_plan))
   }
 
-  found = search_for(kept, review.review(trip), 3 * 1440 + 1200)
+  found = search_for(kept, review.review(trip), 3 * 1440 + 1200) else panic("a search is on")
   expect places(found).map(place => "{place}").join(" ") == route
   expect found.stray?.note == if off_plan[2] { some("Call 2") } else { none }
 }
@@ -70,6 +72,31 @@ test "a search goes by the call that came last, whichever was logged last" {
     expect kept.log(Report { ..report, logged_at: trip.moment(1, 480) })
   }
 
-  found = search_for(kept, review.review(trip), 1440 + 1200)
+  found = search_for(kept, review.review(trip), 1440 + 1200) else panic("a search is on")
   expect found.stray?.note == stray and found.begin_at == 2
+}
+
+test "a search is on from the minute that the team is overdue, or calls for help" {
+  (trip, needs_help) = (march_trip(), each(false, true))
+  var kept = watching(trip)
+  expect kept.log(Report { at: march(0, 11), point: the_bend(), needs_help })
+  expect [1259, 1260].map(now => search_for(kept, review.review(trip), now) is not none)
+    == [needs_help, true]
+}
+
+test "a homecoming that came before a call for help leaves its search as it was" {
+  (checked, now) = (review.review(march_trip()), 2 * 1440)
+  var kept = watching(march_trip(), 1)
+  expect kept.log(Report { at: march(1, 11), point: :at("Base"), needs_help: true })
+  before = search_for(kept, checked, now) else panic("a search is on")
+  is_earlier = each(true, false)
+  expect kept.log(Report {
+    at: march(1, if is_earlier { 10 } else { 11 }),
+    logged_at: march(1, 12),
+    point: :at("Base"),
+    needs_help: each(false, true),
+    is_home_for_good: true,
+  })
+
+  expect search_for(kept, checked, now) == if is_earlier { some(before) } else { none }
 }

@@ -3,7 +3,9 @@
 import json { Json }
 import ./amending { can_amend }
 import ./call_order { came_before, whole_minutes }
-import ./calls { Call, Report, brings_home, is_from_the_river, lets_off, records }
+import ./calls {
+  Call, Report, answered_by, brings_home, days_kept_to_by, is_from_the_river, lets_off, records,
+}
 import ./filing { Filed }
 import ./help { needs_help }
 import ./nights { check_ins }
@@ -38,7 +40,7 @@ pub fn Watch.answered(self) -> Int {
     (day < result) == any call in @calls { lets_off(@filed.plan, call, day) }
   }
 
-  if @calls.last() is some(call) { call.answers(@filed.plan) } else { 0 }
+  answered_by(@filed.plan, @calls)
 }
 
 // The team is home just when it has made its last check-in from the base, or is home for good.
@@ -48,6 +50,14 @@ pub fn Watch.is_home(self) -> Bool {
   @answered() == @filed.plan.days.size
 }
 
+// The log without its homecoming. Nothing can be logged once the team is home, so that's the last.
+pub fn Watch.calls_while_away(self) -> [Call] {
+  claim result.size <= @calls.size and result == @calls[..result.size]
+  claim every i, call in @calls { (i < result.size) == not brings_home(@filed.plan, call) }
+
+  if @is_home() { @calls[..@calls.size - 1] } else { @calls[..] }
+}
+
 // How many days, from the first, end at or before the last planned camp that the team called from.
 pub fn Watch.days_kept_to(self) -> Size {
   claim result <= @answered()
@@ -55,8 +65,7 @@ pub fn Watch.days_kept_to(self) -> Size {
     (day < result) == any call in @calls { call.day >= day and not call.is_off_plan }
   }
 
-  latest = @calls.last_where(call => call.is_planned_check_in())
-  if latest?.purpose() is some(:planned_check_in(day)) { day + 1 } else { 0 }
+  days_kept_to_by(@calls)
 }
 
 // Returns whether the call was logged.

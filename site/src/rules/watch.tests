@@ -50,7 +50,7 @@ fn expect_to_stay_watched(trip: Plan) {
   missed = min(1, trip.days.size - 1)
   deadline = overdue_at(check_ins(trip)[missed])
   expect status_of(kept, trip.moment(0, deadline)) == :overdue(missed)
-  area = search_for(kept, review(trip), deadline)
+  area = search_for(kept, review(trip), deadline) else panic("a search is on")
   expect area.stray == calls[0] and area.begin_at == river.base and area.last >= missed
 }
 

@@ -5,17 +5,17 @@ import ../desk
 import ../office
 import ../rules/call_order { in_order, whole_minutes }
 import ../rules/calls { Call }
+import ../rules/mark { latest_mark }
 import ../rules/plan { Plan }
-import ../rules/points { locate }
 import ../rules/review { Review }
-import ../rules/search { Search, search_for }
+import ../rules/search { search_for }
 import ../rules/status { Status, is_home_for_good }
 import ../rules/trip_clock { due_at, minutes_into, overdue_at }
 import ../rules/watch { Watch }
 import ../words { date_and_clock, span }
 import ./call_advice { CallAdvice }
 import ./call_form { CallForm }
-import ./river_map { Mark, RiverMap }
+import ./river_map { RiverMap }
 import ./search_sheet { Directions, SearchSheet }
 import ./verdict { CopyToForm }
 
@@ -40,12 +40,7 @@ pub view HomeOffice() {
 view WatchPanel(watch: Watch, review: Review, status: Status) {
   plan = watch.filed.plan
   now = minutes_into(plan, office.now)
-  search = if status is :overdue(_) or office.call_for_help is not none {
-    area_to_search(watch, review, status, now)
-  } else {
-    none
-  }
-
+  search = search_for(watch, review, now)
   mark = latest_mark(watch, search is not none)
 
   <section
@@ -74,33 +69,6 @@ view WatchPanel(watch: Watch, review: Review, status: Status) {
       <div class="forest"><RiverMap plan={plan} review={review} mark={mark}/></div>
     }
   </section>
-}
-
-// A team that's home has no route to search, unless another call came after its homecoming. The
-// search is then what it was before that was logged.
-fn area_to_search(watch: Watch, review: Review, status: Status, now: Int) -> Search? {
-  if status != :home { return search_for(watch, review, now) }
-  if in_order(watch.calls).last() == watch.calls.size - 1 { return none }
-  var away = copy watch
-  away.take_back_last_call()
-  search_for(away, review, now)
-}
-
-// The latest point that a call gave, unless an amendment has done away with it.
-fn latest_mark(watch: Watch, is_searching: Bool) -> Mark? {
-  order = in_order(watch.calls)
-  index = try order.last_where(it => watch.calls[it].point is not none)
-  call = watch.calls[index]
-  fix = try locate(watch.filed.plan.river, try call.point)
-  if order.last() != index { return Mark { fix, label: "Earlier call" } }
-  Mark {
-    fix,
-    label: if is_searching and not call.is_planned_check_in() {
-      "Begin here"
-    } else {
-      "Latest call"
-    },
-  }
 }
 
 view HelpHeadline(plan: Plan, call: Call) {

@@ -3,6 +3,7 @@ import icons { Icon }
 import extra/zoomable { Zoomable }
 import ../map_layout { Layout, Spot, label_gap, lay_out, line_height, polyline }
 import ../map_room
+import ../rules/mark { Mark }
 import ../rules/plan { Plan }
 import ../rules/points { Fix }
 import ../rules/review { Review }
@@ -10,9 +11,6 @@ import ../rules/river { base }
 import ../rules/search { Search }
 import ../rules/turning { turning_point }
 import ../words
-
-// The point of a call, and what its flag says.
-pub data Mark { fix: Fix, label: Text }
 
 // With a `search`, the map picks out the water to search and the place to begin. With that or a
 // `mark`, it leaves out the turning point.
@@ -63,7 +61,13 @@ pub view RiverMap(plan: Plan, review: Review, search: Search? = none, mark: Mark
         <Flag class="flag turning" plan={plan} layout={@layout} fix={fix} label="Turning point"/>
       }
       if mark is some(called) {
-        <Flag class="flag mark" plan={plan} layout={@layout} fix={called.fix} label={called.label}/>
+        <Flag
+          class="flag mark"
+          plan={plan}
+          layout={@layout}
+          fix={called.fix}
+          label={called.kind.label}
+        />
       }
     </svg>
   </Zoomable>
