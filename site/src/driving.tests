@@ -1,3 +1,5 @@
+// The steps and questions that page tests share. Days are counted from 1, as on the page, so the
+// March trip's day 1 is Monday 1 March.
 import json
 import test_tabs { BrowserTab, css, open_tab, wait }
 import ./rules/fixtures { march_trip }
@@ -29,13 +31,13 @@ pub fn filed(trip: Plan) -> BrowserTab {
 // millisecond, so it takes one more to reach the minute.
 pub fn reopened_at(tab: BrowserTab, trip: Plan, day: Size, hour: Int, minute: Int) -> BrowserTab {
   tab.close()
-  wait(trip.moment(day, hour * 60 + minute) - Clock.now() + 1ms)
+  wait(trip.moment(day - 1, hour * 60 + minute) - Clock.now() + 1ms)
   again = open_tab("/")
   again.click("Home office")
   again
 }
 
-// The same, for the March trip. Day 0 is Monday.
+// The same, for the March trip.
 pub fn in_march(tab: BrowserTab, day: Size, hour: Int, minute: Int = 0) -> BrowserTab {
   reopened_at(tab, march_trip(), day, hour, minute)
 }
@@ -76,8 +78,8 @@ pub fn log_from_elsewhere(tab: BrowserTab, day: Int, whereabouts: Str) {
 pub const date_field = "Date it came"
 pub const time_field = "Time it came, UTC−4"
 
-// Day 0 is the March trip's Monday.
+// The day is the March trip's.
 pub fn say_it_came(tab: BrowserTab, day: Int, clock: Str) {
-  tab.type(date_field, "{march_trip().date_of(day)}")
+  tab.type(date_field, "{march_trip().date_of(day - 1)}")
   tab.type(time_field, clock)
 }

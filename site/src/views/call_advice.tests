@@ -31,7 +31,7 @@ fn log_with(tab: BrowserTab, liters: Int) {
 const no_fuel = "It counts on no fuel on the way."
 
 test "each call from the bend gets the advice for its liters" {
-  tab = in_march(filed(march_trip()), 0, 11)
+  tab = in_march(filed(march_trip()), 1, 11)
   for (liters, decision) in [
     (205, "Carry on"), (183, "Carry on"), (182, "Turn back"), (59, "Turn back"),
     (58, "No safe way home"),
@@ -46,7 +46,7 @@ test "each call from the bend gets the advice for its liters" {
 }
 
 test "a late call is warned of sunset and the check-in, unless it's the check-in itself" {
-  tab = in_march(filed(march_trip()), 0, 17, 30)
+  tab = in_march(filed(march_trip()), 1, 17, 30)
   is_check_in = each(false, true)
   say_the_bend(tab)
   tab.click(if is_check_in { "Yes" } else { "No" })
@@ -61,20 +61,20 @@ test "a late call is warned of sunset and the check-in, unless it's the check-in
 }
 
 test "each way names the confirmed fuel that it counts on" {
-  morning = in_march(filed(stocked_march_trip(true)), 0, 11)
+  morning = in_march(filed(stocked_march_trip(true)), 1, 11)
   say_the_bend(morning)
   log_with(morning, 205)
   expect advice(morning) == said("Carry on", 113, 59)
   expect counted_on(morning)
     == ["It counts on 40 L at Village on day 2, and 30 L at Village on day 5.", no_fuel]
 
-  evening = in_march(morning, 0, 19)
+  evening = in_march(morning, 1, 19)
   evening.type(fuel_field, "180")
   log_from(evening, 1, "Village")
   expect advice(evening) == said("Carry on", 131, 75)
   expect counted_on(evening) == ["It counts on 30 L at Village on day 5.", no_fuel]
 
-  tab = in_march(evening, 1, 9)
+  tab = in_march(evening, 2, 9)
   say_past(tab, 30, "Village", "Plot")
   log_with(tab, 100)
   expect advice(tab) == said("Turn back", 114, 57)
@@ -89,10 +89,10 @@ test "going home counts on the fuel for the way back, at the turning point and b
   form = open_with(trip)
   expect passes(form) and form.is_visible("Turning point: 63 km past Village toward Plot, on day 2")
   form.click("File this plan")
-  monday = in_march(form, 0, 19)
+  monday = in_march(form, 1, 19)
   log_from(monday, 1, "Village")
 
-  tab = in_march(monday, 1, 9)
+  tab = in_march(monday, 2, 9)
   say_past(tab, 63, "Village", "Plot")
   log_with(tab, 70)
   expect advice(tab) == said("Carry on", 50, 70)
@@ -105,15 +105,15 @@ test "going home counts on the fuel for the way back, at the turning point and b
 test "a working day's advice changes at its check-in, and a call with no liters leaves none" {
   var trip = march_trip()
   (trip.days[2].engine_hours, trip.days[2].samples) = (1, 200)
-  tuesday = in_march(filed(trip), 1, 19)
+  tuesday = in_march(filed(trip), 2, 19)
   log_from(tuesday, 2, "Plot")
-  noon = in_march(tuesday, 2, 12)
+  noon = in_march(tuesday, 3, 12)
   noon.type(where_field, "At Plot")
   log_with(noon, 120)
   expect advice(noon) == said("Turn back", 128, 117)
   expect arrival(noon) == ["The team is already at Plot."]
 
-  tab = in_march(noon, 2, 19)
+  tab = in_march(noon, 3, 19)
   tab.type(fuel_field, "120")
   log_from(tab, 3, "Plot")
   expect advice(tab) == said("Carry on", 117, 117) and arrival(tab) == []
@@ -126,13 +126,13 @@ test "a working day's advice changes at its check-in, and a call with no liters 
 fn silent_until(day: Size, hour: Int) -> BrowserTab {
   var trip = march_trip()
   trip.days[2].samples = 350
-  monday = in_march(filed(trip), 0, 19)
+  monday = in_march(filed(trip), 1, 19)
   log_from(monday, 1, "Village")
   in_march(monday, day, hour)
 }
 
 test "after missed check-ins, the advice has the samples that are aboard by the day of the call" {
-  tab = silent_until(3, 8)
+  tab = silent_until(4, 8)
   for (liters, decision) in [(110, "No safe way home"), (118, "Carry on")] {
     say_past(tab, 10, "Plot", "Village")
     tab.click("No")
@@ -145,18 +145,18 @@ test "after missed check-ins, the advice has the samples that are aboard by the 
 }
 
 test "that's the day on which the call came, and not the one on which it's logged" {
-  tab = silent_until(3, 8)
+  tab = silent_until(4, 8)
   say_past(tab, 10, "Plot", "Village")
-  say_it_came(tab, 1, "11:00")
+  say_it_came(tab, 2, "11:00")
   log_with(tab, 110)
   expect advice(tab) == said("Turn back", 129, 107)
 }
 
 test "just after midnight the team is heading for the new day's camp, and just before it isn't" {
-  tab = in_march(filed(march_trip()), 1, 0, 10)
+  tab = in_march(filed(march_trip()), 2, 0, 10)
   is_before_midnight = each(false, true)
   say_the_bend(tab)
-  if is_before_midnight { say_it_came(tab, 0, "23:59") }
+  if is_before_midnight { say_it_came(tab, 1, "23:59") }
   tab.click("No")
   log_with(tab, 205)
   expect advice(tab) == said("Carry on", 183, 59)
@@ -169,7 +169,7 @@ test "just after midnight the team is heading for the new day's camp, and just b
 }
 
 test "a call after the trip's last day gets that day's advice, with no time of arrival" {
-  tab = silent_until(5, 8)
+  tab = silent_until(6, 8)
   say_the_bend(tab)
   tab.click("No")
   log_with(tab, 60)
@@ -177,7 +177,7 @@ test "a call after the trip's last day gets that day's advice, with no time of a
 }
 
 test "after a missed check-in, the advice doesn't count on fuel that the team has passed" {
-  tab = in_march(filed(stocked_march_trip(true)), 1, 9)
+  tab = in_march(filed(stocked_march_trip(true)), 2, 9)
   say_past(tab, 30, "Village", "Plot")
   tab.click(each("No", "Yes"))
   log_with(tab, 50)
@@ -190,7 +190,7 @@ test "after a missed check-in, the advice doesn't count on fuel that the team ha
 test "a way that full containers wouldn't cover says so" {
   var trip = march_trip()
   (trip.days[0].destination, trip.days[1].destination, trip.days[2].destination) = (none, 1, 2)
-  tab = in_march(filed(trip), 0, 11)
+  tab = in_march(filed(trip), 1, 11)
   tab.type(where_field, "At Plot")
   log_with(tab, 240)
   expect advice(tab) == [
@@ -202,7 +202,7 @@ test "a way that full containers wouldn't cover says so" {
 
 // It's 11:00 on Monday, and the team has called from the bend with 205 L.
 fn heard_from_the_bend() -> BrowserTab {
-  tab = in_march(filed(march_trip()), 0, 11)
+  tab = in_march(filed(march_trip()), 1, 11)
   say_the_bend(tab)
   log_with(tab, 205)
   tab
@@ -246,5 +246,5 @@ test "a call whose leg is amended to another length keeps its words, and gets no
   expect tab.has_text(css(".watch"), "no mark and no advice")
   expect call_log(tab)
     == ["Not a check-in, heard Mon 1 Mar, 11:00, from 60 km past Base toward Village, with 205 L"]
-  expect search_route(in_march(tab, 0, 21))[0] == "Begin at 60 km past Base toward Village"
+  expect search_route(in_march(tab, 1, 21))[0] == "Begin at 60 km past Base toward Village"
 }

@@ -8,7 +8,7 @@ import ../rules/fixtures { march_trip }
 with test_tabs
 
 fn on_monday(hour: Int, minute: Int) -> BrowserTab {
-  in_march(filed(march_trip()), 0, hour, minute)
+  in_march(filed(march_trip()), 1, hour, minute)
 }
 
 test "a morning's call answers nothing, and the search begins at its point" {
@@ -22,7 +22,7 @@ test "a morning's call answers nothing, and the search begins at its point" {
   ]
   expect headline(morning) == "Next check-in in 8 h" and morning.value(fuel_field) == ""
 
-  tab = in_march(morning, 0, 20, 59)
+  tab = in_march(morning, 1, 20, 59)
   expect not is_alarmed(tab)
   wait(70s)
   expect tab.is_visible("The team missed day 1's check-in, and is overdue.")
@@ -67,7 +67,7 @@ test "near the hour, the office has to say whether a call is the check-in" {
   evening.click(if is_check_in { "Yes" } else { "No" })
   evening.click(if is_check_in { "Log day 1's check-in" } else { "Log the call" })
 
-  tab = in_march(evening, 0, 21)
+  tab = in_march(evening, 1, 21)
   expect is_alarmed(tab) == not is_check_in
   if is_check_in {
     expect tab.is_visible("Marta expects a call from Plot on Tue 2 Mar, 19:00 UTC−4.")
@@ -78,7 +78,7 @@ test "near the hour, the office has to say whether a call is the check-in" {
 }
 
 test "a yes for one day's check-in doesn't stand for the next, and the rest of the call is kept" {
-  tab = in_march(filed(march_trip()), 1, 16, 59)
+  tab = in_march(filed(march_trip()), 2, 16, 59)
   tab.type(where_field, "At Village")
   tab.click("Yes")
   wait(70s)
@@ -100,18 +100,18 @@ test "two people who take different calls at once lose neither" {
 }
 
 test "an earlier call doesn't pass for the last day's check-in, in the alarm's words" {
-  thursday = in_march(filed(march_trip()), 3, 19)
+  thursday = in_march(filed(march_trip()), 4, 19)
   log_from(thursday, 4, "Village")
   thursday.type(where_field, "At Village")
   thursday.click("Log the call")
-  expect in_march(thursday, 4, 15).is_visible("The team missed day 5's check-in, and is overdue.")
+  expect in_march(thursday, 5, 15).is_visible("The team missed day 5's check-in, and is overdue.")
 }
 
 // Day 3's check-in came from Plot, and at 16:00 on Thursday the team says that it's at Base.
 fn at_base_early() -> BrowserTab {
-  wednesday = in_march(filed(march_trip()), 2, 19)
+  wednesday = in_march(filed(march_trip()), 3, 19)
   log_from(wednesday, 3, "Plot")
-  tab = in_march(wednesday, 3, 16)
+  tab = in_march(wednesday, 4, 16)
   tab.type(where_field, "At Base")
   tab
 }
@@ -122,7 +122,7 @@ test "a team that's home for good isn't missed, unless that call is taken back" 
   expect call_log(thursday)[0] == "Not a check-in, heard Thu 4 Mar, 16:00, from Base, home for good"
   expect thursday.is_visible("It has called from Base, and is home for good.")
 
-  tab = in_march(thursday, 4, 16)
+  tab = in_march(thursday, 5, 16)
   expect headline(tab) == "The team is home"
     and not is_alarmed(tab)
     and tab.count(css(".call")) == 0
@@ -134,7 +134,7 @@ test "a team that's home for good isn't missed, unless that call is taken back" 
 test "a team that only calls from the base is still missed, and is looked for there" {
   thursday = at_base_early()
   thursday.click("Log the call")
-  tab = in_march(thursday, 3, 20, 59)
+  tab = in_march(thursday, 4, 20, 59)
   expect not is_alarmed(tab)
   wait(70s)
   expect is_alarmed(tab) and search_route(tab) == ["Begin at Base", "Plot", "Village"]
@@ -156,7 +156,7 @@ const stray_watch: [u8] = embed "../rules/samples/stray_watch.json"
 test "a watch from before calls had points keeps its log, alarm and search" {
   earlier = open_tab("/")
   earlier.store(:unsent, "watch", stray_watch.utf8() else panic("not text"))
-  tab = in_march(earlier, 2, 20, 59)
+  tab = in_march(earlier, 3, 20, 59)
   expect call_log(tab) == [
     "Day 2, heard Tue 2 Mar, 19:00, away from the planned place: Still at Village",
     "Day 1, heard Mon 1 Mar, 19:00",

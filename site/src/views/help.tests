@@ -21,7 +21,7 @@ fn call_for_help(tab: BrowserTab) {
 
 // It's 11:00 on Monday, and the team has just called for help from the bend.
 fn adrift() -> BrowserTab {
-  tab = in_march(filed(march_trip()), 0, 11)
+  tab = in_march(filed(march_trip()), 1, 11)
   expect alarms(tab) == []
   call_for_help(tab)
   tab
@@ -38,17 +38,17 @@ test "a call for help raises the alarm at once, on every screen, and shows the s
     expect alarms(tab) == [help]
   }
 
-  expect in_march(tab, 0, 13).is_visible("A boat without power could be 8 km downstream by now.")
+  expect in_march(tab, 1, 13).is_visible("A boat without power could be 8 km downstream by now.")
 }
 
 test "the alarm outlasts a check-in, an amendment and a reload, until it's stood down" {
-  evening = in_march(adrift(), 0, 19)
+  evening = in_march(adrift(), 1, 19)
   log_from(evening, 1, "Village")
   for step in ["Form", "Days", "Add a day after day 3", "File this plan", "Amend"] {
     evening.click(step)
   }
 
-  tab = in_march(evening, 0, 19, 30)
+  tab = in_march(evening, 1, 19, 30)
   expect alarms(tab) == [help] and search_route(tab) == ["Begin at Village", "Plot"]
   before = tab.stored(:unsent, "watch")
   for step in ["Stand down", "Cancel"] { tab.click(step) }
@@ -60,17 +60,17 @@ test "the alarm outlasts a check-in, an amendment and a reload, until it's stood
 }
 
 test "a check-in still falls overdue, and standing down doesn't answer it" {
-  tab = in_march(adrift(), 0, 21, 30)
+  tab = in_march(adrift(), 1, 21, 30)
   expect alarms(tab) == [help, overdue]
   for step in ["Stand down", "Stand it down"] { tab.click(step) }
   expect alarms(tab) == [overdue] and search_route(tab)[0].starts_with("Begin at 60 km")
 }
 
 test "a check-in that asks for help answers the check-in, and raises the alarm" {
-  tab = in_march(filed(march_trip()), 0, 19)
+  tab = in_march(filed(march_trip()), 1, 19)
   tab.click("It needs help")
   log_from(tab, 1, "Village")
-  expect alarms(in_march(tab, 0, 22)) == [help]
+  expect alarms(in_march(tab, 1, 22)) == [help]
 }
 
 test "a yes doesn't stand down a call for help that came after the question" {
@@ -84,7 +84,7 @@ test "a yes doesn't stand down a call for help that came after the question" {
 }
 
 test "getting home ends the alarm, unless that call asks for help too" {
-  tab = in_march(adrift(), 0, 15)
+  tab = in_march(adrift(), 1, 15)
   needs_help = each(false, true)
   tab.type(where_field, "At Base")
   if needs_help { tab.click("It needs help") }
@@ -97,12 +97,12 @@ test "getting home ends the alarm, unless that call asks for help too" {
 test "a homecoming that's logged late only ends a call for help that didn't come after it" {
   (place, came, is_ended) =
     each(("Base", "10:59", false), ("Base", "11:00", true), ("Village", "11:00", true))
-  morning = in_march(filed(march_trip()), 0, 11)
+  morning = in_march(filed(march_trip()), 1, 11)
   morning.type(where_field, "At {place}")
   for step in ["It needs help", "Log the call"] { morning.click(step) }
-  tab = in_march(morning, 0, 14)
+  tab = in_march(morning, 1, 14)
   tab.type(where_field, "At Base")
-  say_it_came(tab, 0, came)
+  say_it_came(tab, 1, came)
   for step in ["It's home for good", "Log the call"] { tab.click(step) }
   expect tab.is_visible("The team is home") and alarms(tab).has(help) != is_ended
   if is_ended {
@@ -117,15 +117,15 @@ test "a homecoming that's logged late only ends a call for help that didn't come
 }
 
 test "a team that's home is searched for from its later call for help, until that's stood down" {
-  early = in_march(filed(march_trip()), 0, 9)
+  early = in_march(filed(march_trip()), 1, 9)
   say_the_bend(early)
   early.click("Log the call")
-  morning = in_march(early, 0, 11)
+  morning = in_march(early, 1, 11)
   morning.type(where_field, "At Base")
   for step in ["It needs help", "Log the call"] { morning.click(step) }
-  tab = in_march(morning, 0, 12)
+  tab = in_march(morning, 1, 12)
   tab.type(where_field, "At Base")
-  say_it_came(tab, 0, "10:00")
+  say_it_came(tab, 1, "10:00")
   for step in ["It's home for good", "Log the call"] { tab.click(step) }
   expect tab.is_visible("The team is home") and tab.title().starts_with("Help needed")
   expect search_route(tab)[0] == "Begin at Base" and marks(tab) == ["Begin here"]
@@ -139,13 +139,13 @@ test "a team that's home is searched for from its later call for help, until tha
 }
 
 test "a call for help that's logged late raises the alarm, and the one that came last is named" {
-  tab = in_march(adrift(), 0, 14)
+  tab = in_march(adrift(), 1, 14)
   is_stood_down = each(false, true)
   if is_stood_down {
     for step in ["Stand down", "Stand it down"] { tab.click(step) }
   }
 
-  say_it_came(tab, 0, "10:00")
+  say_it_came(tab, 1, "10:00")
   call_for_help(tab)
   expect alarms(tab) == [help]
   expect tab.has_text(
@@ -172,11 +172,11 @@ test "erasing the call or the watch ends the alarm, and the question says so" {
 
 test "a call for help before the first day, or long after the last, shows the search too" {
   trip = march_trip()
-  (day, hour) = each((0, -2), (40, 9))
+  (day, hour) = each((1, -2), (41, 9))
   later = Plan { ..trip, start: trip.date_of(3) }
   tab = reopened_at(filed(later), later, day, hour, 0)
   say_the_bend(tab)
-  if day > 0 { tab.click("No") }
+  if day > 1 { tab.click("No") }
   for step in ["It needs help", "Log the call"] { tab.click(step) }
   expect alarms(tab)[0] == help
   expect search_route(tab)[..3] == ["Begin at 60 km past Base toward Village", "Base", "Village"]
@@ -185,7 +185,7 @@ test "a call for help before the first day, or long after the last, shows the se
 test "the alarm, the advice and the form fit a phone, and random steps don't break them" {
   set_time_limit(120s)
   trip = Plan { ..crowded_trip(many_branches), starting_fuel: 240 }
-  tab = in_march(filed(trip), 0, 17)
+  tab = in_march(filed(trip), 1, 17)
   tab.resize(360, 740)
   say_past(tab, 3, trip.river.name(1), trip.river.name(2))
   tab.type(fuel_field, "200")

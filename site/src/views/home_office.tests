@@ -22,7 +22,7 @@ test "a plan that fails can't be filed" {
 
 test "an open page goes from waiting to due to overdue, and says so on every screen" {
   trip = Plan { ..tomorrows_trip(), grace_minutes: 3 }
-  tab = reopened_at(filed(trip), trip, 0, 17, 58)
+  tab = reopened_at(filed(trip), trip, 1, 17, 58)
   expect headline(tab) == "Next check-in in 2 min"
   wait(130s)
   expect headline(tab) == "Day 1's check-in is due" and not is_alarmed(tab)
@@ -41,7 +41,7 @@ test "an open page goes from waiting to due to overdue, and says so on every scr
 
 test "a call in the morning can't stand for the evening's" {
   trip = tomorrows_trip()
-  tab = reopened_at(filed(trip), trip, 0, 15, 59)
+  tab = reopened_at(filed(trip), trip, 1, 15, 59)
   expect not tab.is_visible("Is this day 1's check-in?")
   wait(70s)
   log_from(tab, 1, "Plot")
@@ -50,12 +50,12 @@ test "a call in the morning can't stand for the evening's" {
 
 test "after two silent days the search starts at the last camp heard from, and one call ends it" {
   trip = tomorrows_trip()
-  first_night = reopened_at(filed(trip), trip, 0, 18, 5)
+  first_night = reopened_at(filed(trip), trip, 1, 18, 5)
   first_night.type("Anything that it said", "All well")
   log_from(first_night, 1, "Plot")
   expect first_night.texts(css(".calls span"))[0].ends_with(", 18:05, from Plot: All well")
 
-  tab = reopened_at(first_night, trip, 2, 21, 0)
+  tab = reopened_at(first_night, trip, 3, 21, 0)
   expect tab.is_visible("The team missed day 2's check-in, and is overdue.")
   expect tab.texts(css(".watch .directions strong")) == ["Begin at Plot", "Village", "Base"]
   log_from(tab, 3, "Base")
@@ -68,11 +68,11 @@ test "after two silent days the search starts at the last camp heard from, and o
 
 test "a team that rings from the river on its last day is missed if it doesn't get back" {
   trip = tomorrows_trip()
-  afternoon = reopened_at(filed(trip), trip, 2, 16, 0)
+  afternoon = reopened_at(filed(trip), trip, 3, 16, 0)
   log_from_elsewhere(afternoon, 3, "Below Village, with engine trouble")
   expect headline(afternoon) == "Next check-in in 2 h"
 
-  night = reopened_at(afternoon, trip, 2, 20, 0)
+  night = reopened_at(afternoon, trip, 3, 20, 0)
   expect headline(night) == "Overdue: start the search" and is_alarmed(night)
   log_from_elsewhere(night, 3, "Paddling")
   expect night.is_visible("The team has called, but isn't back at the base, and is overdue.")
@@ -87,7 +87,7 @@ test "a team that rings from the river on its last day is missed if it doesn't g
 
 test "a call can't be logged until it's known where it came from" {
   trip = tomorrows_trip()
-  tab = reopened_at(filed(trip), trip, 0, 18, 0)
+  tab = reopened_at(filed(trip), trip, 1, 18, 0)
   tab.click("Yes")
   tab.type("Anything that it said", " ")
   tab.press("enter")
@@ -100,10 +100,10 @@ test "a call can't be logged until it's known where it came from" {
 
 test "a search begins where the team last called from, and not at a camp that it never reached" {
   trip = tomorrows_trip()
-  evening = reopened_at(filed(trip), trip, 0, 18, 0)
+  evening = reopened_at(filed(trip), trip, 1, 18, 0)
   log_from_elsewhere(evening, 1, "Sandbar below Village")
 
-  tab = reopened_at(evening, trip, 1, 20, 0)
+  tab = reopened_at(evening, trip, 2, 20, 0)
   expect tab.texts(css(".watch .directions strong"))
     == ["Begin where the team last called from", "Base", "Village", "Plot"]
   expect tab.has_text(css(".watch .begin"), "Sandbar below Village")
@@ -114,10 +114,10 @@ test "a search begins where the team last called from, and not at a camp that it
 }
 
 test "a team that's only heard from on its last day is searched for along its whole route" {
-  noon = in_march(filed(march_trip()), 4, 12)
+  noon = in_march(filed(march_trip()), 5, 12)
   say_the_bend(noon)
   for step in ["Yes", "Log day 5's check-in"] { noon.click(step) }
-  tab = in_march(noon, 4, 15)
+  tab = in_march(noon, 5, 15)
   not_back = "The team has called, but isn't back at the base, and is overdue."
   route: List<Text> = ["Base", "Village", "Plot", "Village", "Base"]
   expect tab.is_visible(not_back)
@@ -138,7 +138,7 @@ test "a team that's only heard from on its last day is searched for along its wh
 test "a search goes on to the work site that the team was to reach while it was silent" {
   var trip = tomorrows_trip()
   trip.days[1].activity = "Soil cores on the east trail"
-  tab = reopened_at(filed(trip), trip, 1, 21, 0)
+  tab = reopened_at(filed(trip), trip, 2, 21, 0)
   expect tab.texts(css(".watch .directions span")).last()
     == "Then the work site: Soil cores on the east trail. The boat was to stay at camp."
 }
@@ -147,7 +147,7 @@ test "a boat goes on drifting after the team is overdue" {
   trip = tomorrows_trip()
 
   // That's 26 hours since it set off, at 5 km/h.
-  expect reopened_at(filed(trip), trip, 1, 9, 0).texts(css(".watch .lead"))
+  expect reopened_at(filed(trip), trip, 2, 9, 0).texts(css(".watch .lead"))
     == ["A boat without power could be 130 km downstream by now."]
 }
 
@@ -168,7 +168,7 @@ test "a search has all that the sheet has for each silent day, in order" (seed: 
 
 test "two people who log the same call make one entry" {
   trip = tomorrows_trip()
-  first = reopened_at(filed(trip), trip, 0, 18, 0)
+  first = reopened_at(filed(trip), trip, 1, 18, 0)
   second = open_tab("/")
   second.click("Home office")
   log_from(first, 1, "Plot")
@@ -193,9 +193,9 @@ test "editing the form doesn't change what was filed, until it's filed again" {
 
 // The March trip is filed, day 2's check-in is logged from Plot, and it's 09:00 on day 3.
 fn at_the_plot() -> BrowserTab {
-  evening = reopened_at(filed(march_trip()), march_trip(), 1, 19, 0)
+  evening = reopened_at(filed(march_trip()), march_trip(), 2, 19, 0)
   log_from(evening, 2, "Plot")
-  reopened_at(evening, march_trip(), 2, 9, 0)
+  reopened_at(evening, march_trip(), 3, 9, 0)
 }
 
 test "a day that's added in mid-trip starts no search, and the calls are kept" {
@@ -214,7 +214,7 @@ test "a day that's added in mid-trip starts no search, and the calls are kept" {
   expect headline(tab) == "Next check-in in 10 h" and tab.count(css(".entry")) == 6
   expect tab.is_visible("Marta expects a call from Plot on Wed 3 Mar, 19:00 UTC−4.")
 
-  night = reopened_at(tab, march_trip(), 2, 20, 59)
+  night = reopened_at(tab, march_trip(), 3, 20, 59)
   expect not is_alarmed(night)
   wait(70s)
   expect night.is_visible("The team missed day 3's check-in, and is overdue.")
@@ -242,9 +242,9 @@ test "a plan that moves a night that the team has called from can only replace t
 }
 
 test "it can amend it if that call came from somewhere else" {
-  evening = reopened_at(filed(march_trip()), march_trip(), 1, 19, 0)
+  evening = reopened_at(filed(march_trip()), march_trip(), 2, 19, 0)
   log_from_elsewhere(evening, 2, "Still at Village")
-  tab = reopened_at(evening, march_trip(), 2, 9, 0)
+  tab = reopened_at(evening, march_trip(), 3, 9, 0)
   file_a_day_later(tab)
   expect answers(tab) == ["Cancel", "Replace", "Amend"]
   tab.click("Amend")
@@ -252,7 +252,7 @@ test "it can amend it if that call came from somewhere else" {
 }
 
 test "a team that was said to be at one camp isn't logged at another, after an amendment" {
-  tab = reopened_at(filed(march_trip()), march_trip(), 1, 19, 0)
+  tab = reopened_at(filed(march_trip()), march_trip(), 2, 19, 0)
   tab.type(where_field, "At Plot")
   tab.click("Yes")
   other = open_tab("/")
@@ -263,7 +263,7 @@ test "a team that was said to be at one camp isn't logged at another, after an a
 
 test "the question says what else stops an amendment" {
   trip = march_trip()
-  tab = reopened_at(filed(trip), trip, 2, 19, 0)
+  tab = reopened_at(filed(trip), trip, 3, 19, 0)
   log_from_elsewhere(tab, 3, "Village")
   (draft, reason) = each(
     (Plan { ..trip, start: trip.date_of(1) }, "the first day has changed"),
@@ -296,11 +296,11 @@ test "Replace starts a new watch even where Amend is offered, and Escape does ne
 
 test "a late team's calls are kept when it's given another night, and that night's is still expected" {
   trip = march_trip()
-  thursday = reopened_at(filed(trip), trip, 3, 19, 0)
+  thursday = reopened_at(filed(trip), trip, 4, 19, 0)
   log_from(thursday, 4, "Village")
-  morning = reopened_at(thursday, trip, 4, 11, 5)
+  morning = reopened_at(thursday, trip, 5, 11, 5)
   log_from_elsewhere(morning, 5, "Engine trouble")
-  noon = reopened_at(morning, trip, 4, 12, 0)
+  noon = reopened_at(morning, trip, 5, 12, 0)
   log_from_elsewhere(noon, 5, "Back at Village")
   logged = noon.texts(css(".calls span"))
   for step in ["Form", "Days"] { noon.click(step) }
@@ -311,11 +311,11 @@ test "a late team's calls are kept when it's given another night, and that night
   expect logged.size == 3 and noon.texts(css(".calls span")) == logged
   expect headline(noon) == "Next check-in in 7 h"
 
-  tab = reopened_at(noon, trip, 4, 16, 59)
+  tab = reopened_at(noon, trip, 5, 16, 59)
   expect not tab.is_visible("Is this day 5's check-in?")
   wait(70s)
   expect tab.is_visible("Is this day 5's check-in?")
-  night = reopened_at(tab, trip, 4, 20, 59)
+  night = reopened_at(tab, trip, 5, 20, 59)
   expect not is_alarmed(night)
   wait(70s)
   expect night.is_visible("The team missed day 5's check-in, and is overdue.")
@@ -346,7 +346,7 @@ test "ending one team's watch doesn't end the next team's, filed while the quest
 
 test "a call isn't erased by one press" {
   trip = tomorrows_trip()
-  tab = reopened_at(filed(trip), trip, 0, 18, 0)
+  tab = reopened_at(filed(trip), trip, 1, 18, 0)
   log_from_elsewhere(tab, 1, "Sandbar below Village")
   tab.click("Take back")
   expect tab.count(css(".calls li")) == 1
@@ -381,7 +381,7 @@ fn record() -> Text {
 // It's the last evening, and two calls are logged. The second may have come from the base.
 fn with_calls(is_home: Bool) -> BrowserTab {
   trip = tomorrows_trip()
-  tab = reopened_at(filed(trip), trip, 2, 18, 0)
+  tab = reopened_at(filed(trip), trip, 3, 18, 0)
   log_from_elsewhere(tab, 3, "Village")
   if is_home { log_from(tab, 3, "Base") } else { log_from_elsewhere(tab, 3, "Sandbar") }
   tab
@@ -446,7 +446,7 @@ test "a team whose plan was filed before names were checked is still missed" {
     "watch",
     `{"watch":{"filed":{"plan":PLAN}}}`.replace("PLAN", json.encode(trip)),
   )
-  expect headline(reopened_at(earlier, trip, 0, 20, 0)) == "Overdue: start the search"
+  expect headline(reopened_at(earlier, trip, 1, 20, 0)) == "Overdue: start the search"
 }
 
 test "a team whose filed plan no longer passes is still missed" {
@@ -457,7 +457,7 @@ test "a team whose filed plan no longer passes is still missed" {
     "watch",
     `{"watch":{"filed":{"plan":PLAN}}}`.replace("PLAN", json.encode(trip)),
   )
-  tab = reopened_at(earlier, trip, 0, 20, 0)
+  tab = reopened_at(earlier, trip, 1, 20, 0)
   expect headline(tab) == "Overdue: start the search" and is_alarmed(tab)
   expect tab.texts(css(".watch .directions strong")) == ["Begin at Base", "Village", "Plot"]
   expect tab.texts(css(".stamp")) == ["Draft: does not pass"]
@@ -469,7 +469,7 @@ const march_watch: [u8] = embed "../rules/samples/march_watch.json"
 test "a watch from before the rules were tightened keeps its log, alarm and search" {
   earlier = open_tab("/")
   earlier.store(:unsent, "watch", march_watch.utf8() else panic("not text"))
-  tab = reopened_at(earlier, march_trip(), 1, 20, 59)
+  tab = reopened_at(earlier, march_trip(), 2, 20, 59)
   expect tab.texts(css(".calls span")) == ["Day 1, heard Mon 1 Mar, 19:00"]
   expect tab.texts(css(".stamp")) == ["Draft: does not pass"] and not is_alarmed(tab)
   wait(70s)
@@ -485,7 +485,7 @@ const midnight_watch: [u8] = embed "../rules/samples/midnight_watch.json"
 test "a watch that was filed with a check-in at midnight keeps its log and its alarm" {
   earlier = open_tab("/")
   earlier.store(:unsent, "watch", midnight_watch.utf8() else panic("not text"))
-  tab = reopened_at(earlier, march_trip(), 2, 1, 59)
+  tab = reopened_at(earlier, march_trip(), 3, 1, 59)
   expect tab.texts(css(".calls strong")) == ["Day 2", "Day 1"] and not is_alarmed(tab)
   wait(70s)
   expect headline(tab) == "Overdue: start the search" and is_alarmed(tab)

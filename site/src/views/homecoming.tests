@@ -25,15 +25,15 @@ fn expect_refusal(tab: BrowserTab, call: Str) {
 
 // It's 22:00 on Thursday, and nothing has been heard since Wednesday's check-in.
 fn missing_since_wednesday() -> BrowserTab {
-  wednesday = in_march(filed(march_trip()), 2, 19)
+  wednesday = in_march(filed(march_trip()), 3, 19)
   log_from(wednesday, 3, "Plot")
-  in_march(wednesday, 3, 22)
+  in_march(wednesday, 4, 22)
 }
 
 test "home for good is refused as having come before a check-in from the river" {
   tab = missing_since_wednesday()
   say_home_for_good(tab)
-  (day, clock) = each((0, "08:00"), (2, "18:59"))
+  (day, clock) = each((1, "08:00"), (3, "18:59"))
   say_it_came(tab, day, clock)
   expect_refusal(tab, "Wed 3 Mar, 19:00, from Plot")
   expect headline(tab) == "Overdue: start the search"
@@ -42,29 +42,29 @@ test "home for good is refused as having come before a check-in from the river" 
 test "it's accepted in that call's minute, or with the time left blank" {
   tab = missing_since_wednesday()
   say_home_for_good(tab)
-  if each(false, true) { say_it_came(tab, 2, "19:00") } else { tab.click("No") }
+  if each(false, true) { say_it_came(tab, 3, "19:00") } else { tab.click("No") }
   tab.click("Log the call")
   expect headline(tab) == "The team is home" and not is_alarmed(tab)
 }
 
 test "the last check-in is refused as having come before a call from the river" {
-  thursday = in_march(filed(march_trip()), 3, 19)
+  thursday = in_march(filed(march_trip()), 4, 19)
   log_from(thursday, 4, "Village")
-  noon = in_march(thursday, 4, 12)
+  noon = in_march(thursday, 5, 12)
   say_the_bend(noon)
   for step in ["No", "Log the call"] { noon.click(step) }
-  tab = in_march(noon, 4, 16)
+  tab = in_march(noon, 5, 16)
   tab.type(where_field, "At Base")
-  say_it_came(tab, 4, "11:30")
+  say_it_came(tab, 5, "11:30")
   tab.click("Yes")
   expect_refusal(tab, "Fri 5 Mar, 12:00, from 60 km past Base toward Village")
-  say_it_came(tab, 4, "14:30")
+  say_it_came(tab, 5, "14:30")
   for step in ["Yes", "Log day 5's check-in"] { tab.click(step) }
   expect headline(tab) == "The team is home" and not is_alarmed(tab)
 }
 
 test "after a call for help from the river, or with only a note, more calls can still be logged" {
-  morning = in_march(filed(march_trip()), 0, 11)
+  morning = in_march(filed(march_trip()), 1, 11)
   has_point = each(true, false)
   if has_point {
     say_the_bend(morning)
@@ -74,9 +74,9 @@ test "after a call for help from the river, or with only a note, more calls can 
   }
 
   for step in ["It needs help", "Log the call"] { morning.click(step) }
-  tab = in_march(morning, 0, 12)
+  tab = in_march(morning, 1, 12)
   say_home_for_good(tab)
-  say_it_came(tab, 0, "10:00")
+  say_it_came(tab, 1, "10:00")
   whereabouts = if has_point { "from 60 km past Base toward Village" } else { "saying “Adrift”" }
   expect_refusal(tab, "Mon 1 Mar, 11:00, {whereabouts}")
   say_the_bend(tab)
@@ -85,12 +85,12 @@ test "after a call for help from the river, or with only a note, more calls can 
 }
 
 test "a call from the base stops counting as one once an amendment has renamed the base" {
-  morning = in_march(filed(march_trip()), 0, 7)
+  morning = in_march(filed(march_trip()), 1, 7)
   morning.type(where_field, "At Base")
   morning.click("Log the call")
-  tab = in_march(morning, 0, 12)
+  tab = in_march(morning, 1, 12)
   say_home_for_good(tab)
-  say_it_came(tab, 0, "06:00")
+  say_it_came(tab, 1, "06:00")
   expect complaints(tab) == [] and not tab.is_disabled("Log the call")
 
   for step in ["Form", "Edit Base"] { tab.click(step) }
@@ -98,39 +98,39 @@ test "a call from the base stops counting as one once an amendment has renamed t
   for step in ["Save", "File this plan", "Amend"] { tab.click(step) }
   tab.type(where_field, "At Station")
   tab.click("It's home for good")
-  say_it_came(tab, 0, "06:00")
+  say_it_came(tab, 1, "06:00")
   expect tab.is_disabled("Log the call")
   expect complaints(tab)
     == ["The team can't have been home by then, since it called on Mon 1 Mar, 07:00, from Base."]
-  say_it_came(tab, 0, "07:00")
+  say_it_came(tab, 1, "07:00")
   tab.click("Log the call")
   expect headline(tab) == "The team is home"
 }
 
 test "of two calls in one minute, the refusal goes by the second, and the log doesn't" {
-  tab = in_march(filed(march_trip()), 0, 11)
+  tab = in_march(filed(march_trip()), 1, 11)
   wait(20s)
   tab.type(where_field, "Somewhere else")
   tab.type("Where it is, and anything that it said", "Adrift")
   for step in ["It needs help", "Log the call"] { tab.click(step) }
   say_the_bend(tab)
-  say_it_came(tab, 0, "11:00")
+  say_it_came(tab, 1, "11:00")
   tab.click("Log the call")
   expect call_log(tab)[0].ends_with("from 60 km past Base toward Village")
   say_home_for_good(tab)
-  say_it_came(tab, 0, "10:00")
+  say_it_came(tab, 1, "10:00")
   expect_refusal(tab, "Mon 1 Mar, 11:00, saying “Adrift”")
 }
 
 test "the refusal fits a phone, however long a word the call's note has" {
   set_time_limit(120s)
-  tab = in_march(filed(march_trip()), 0, 11)
+  tab = in_march(filed(march_trip()), 1, 11)
   tab.resize(360, 740)
   tab.type(where_field, "Somewhere else")
   tab.paste("Where it is, and anything that it said", "Adrift".repeat(15))
   tab.click("Log the call")
   say_home_for_good(tab)
-  say_it_came(tab, 0, "10:00")
+  say_it_came(tab, 1, "10:00")
   expect complaints(tab).size == 1 and not tab.overflows_horizontally(css("html"))
 }
 
@@ -140,9 +140,9 @@ const march_watch: [u8] = embed "../rules/samples/march_watch.json"
 test "a check-in that was saved with no point is named by its planned place" {
   earlier = open_tab("/")
   earlier.store(:unsent, "watch", march_watch.utf8() else panic("not text"))
-  tab = in_march(earlier, 1, 22)
+  tab = in_march(earlier, 2, 22)
   say_home_for_good(tab)
-  say_it_came(tab, 0, "08:00")
+  say_it_came(tab, 1, "08:00")
   expect_refusal(tab, "Mon 1 Mar, 19:00, from Village")
 }
 
@@ -152,7 +152,7 @@ const adrift_watch: [u8] = embed "../rules/samples/adrift_watch.json"
 test "a watch that was saved with such a homecoming keeps its calls, its alarm and its search" {
   earlier = open_tab("/")
   earlier.store(:unsent, "watch", adrift_watch.utf8() else panic("not text"))
-  tab = in_march(earlier, 0, 14)
+  tab = in_march(earlier, 1, 14)
   expect call_log(tab) == [
     "Not a check-in, heard Mon 1 Mar, 11:00, from 60 km past Base toward Village, needs help",
     "Not a check-in, heard Mon 1 Mar, 10:00 (logged Mon 1 Mar, 12:00), from Base, home for good",

@@ -38,9 +38,9 @@ fn fill_in_call_for_help(tab: BrowserTab) {
 }
 
 test "drift and the arrival count from when a call came, and the log has both times" {
-  tab = on(0, 14)
+  tab = on(1, 14)
   fill_in_call_for_help(tab)
-  say_it_came(tab, 0, "11:00")
+  say_it_came(tab, 1, "11:00")
   tab.click("Log the call")
   expect tab.value(date_field) == "" and tab.value(time_field) == ""
   if each(false, true) {
@@ -56,10 +56,10 @@ test "drift and the arrival count from when a call came, and the log has both ti
 }
 
 test "left alone or cleared, the time is that of logging, and not of beginning the form" {
-  tab = on(0, 13, 50)
+  tab = on(1, 13, 50)
   fill_in_call_for_help(tab)
   if each(false, true) {
-    say_it_came(tab, 0, "11:00")
+    say_it_came(tab, 1, "11:00")
     tab.click("Clear the time")
   }
 
@@ -72,56 +72,56 @@ test "left alone or cleared, the time is that of logging, and not of beginning t
 }
 
 test "Monday's check-in, logged on Tuesday evening, doesn't answer Tuesday's" {
-  tab = on(1, 17, 30)
+  tab = on(2, 17, 30)
   tab.type(where_field, "At Village")
-  say_it_came(tab, 0, "19:05")
+  say_it_came(tab, 1, "19:05")
   expect question(tab) == "Is this day 1's check-in?" and is_alarmed(tab)
   for step in ["Yes", "Log day 1's check-in"] { tab.click(step) }
   expect headline(tab) == "Next check-in in 1 h 30 min" and not is_alarmed(tab)
 
-  night = in_march(tab, 1, 21)
+  night = in_march(tab, 2, 21)
   expect is_alarmed(night) and search_route(night)[0] == "Begin at Village"
   expect drift(night) == drifted(54)
 }
 
 test "the form asks again whenever a new time changes which check-in it could be" {
-  tab = on(1, 17, 30)
+  tab = on(2, 17, 30)
   tab.type(where_field, "At Village")
-  say_it_came(tab, 0, "19:05")
+  say_it_came(tab, 1, "19:05")
   tab.click("Yes")
   tab.type(time_field, "19:10")
   expect tab.is_checked("Yes")
-  say_it_came(tab, 1, "17:00")
+  say_it_came(tab, 2, "17:00")
   expect question(tab) == "Is this day 2's check-in?" and not has_answer(tab)
   expect tab.is_disabled("Log the call")
-  say_it_came(tab, 0, "19:05")
+  say_it_came(tab, 1, "19:05")
   expect question(tab) == "Is this day 1's check-in?" and not has_answer(tab)
 }
 
 test "a call that came over two hours before the check-in can't be it, however late it's logged" {
-  tab = on(0, 20)
+  tab = on(1, 20)
   tab.type(where_field, "At Village")
   tab.click("Yes")
   can_be = each(false, true)
-  say_it_came(tab, 0, if can_be { "17:00" } else { "16:59" })
+  say_it_came(tab, 1, if can_be { "17:00" } else { "16:59" })
   expect question(tab) == if can_be { "Is this day 1's check-in?" } else { "" }
   expect tab.is_visible("A call at that time can't be a check-in that's still unanswered.")
     != can_be
   tab.click(if can_be { "Log day 1's check-in" } else { "Log the call" })
-  expect is_alarmed(in_march(tab, 0, 21)) != can_be
+  expect is_alarmed(in_march(tab, 1, 21)) != can_be
 }
 
 // It's 15:30 on Monday. A call from Village was logged at 15:00, and now one from the bend has
 // been.
 fn with_two_calls(bend_came: Str) -> BrowserTab {
-  earlier = on(0, 15)
+  earlier = on(1, 15)
   earlier.type(where_field, "At Village")
   earlier.type(fuel_field, "185")
   earlier.click("Log the call")
-  tab = in_march(earlier, 0, 15, 30)
+  tab = in_march(earlier, 1, 15, 30)
   say_the_bend(tab)
   tab.type(fuel_field, "100")
-  say_it_came(tab, 0, bend_came)
+  say_it_came(tab, 1, bend_came)
   tab.click("Log the call")
   tab
 }
@@ -139,7 +139,7 @@ test "an earlier call that's logged last moves nothing, and is the one that's ta
   expect afternoon.is_visible("Going on takes 161 L with the reserve.")
   expect afternoon.is_visible("From Village, with 185 L, as of Mon 1 Mar, 15:00.")
 
-  tab = in_march(afternoon, 0, 21)
+  tab = in_march(afternoon, 1, 21)
   expect search_route(tab)[0] == "Begin at Village" and drift(tab) == drifted(24)
   expect tab.texts(css(".calls li:has(button) span")) == [late_from_the_bend("11:00")]
   tab.click("Take back")
@@ -157,14 +157,14 @@ test "of two calls in one minute, the one that was logged later is the latest" {
 }
 
 test "a call from before a check-in that's been answered isn't asked about, and changes no search" {
-  monday = on(0, 19)
+  monday = on(1, 19)
   log_from(monday, 1, "Village")
-  morning = in_march(monday, 1, 8)
+  morning = in_march(monday, 2, 8)
   say_the_bend(morning)
-  say_it_came(morning, 0, "18:00")
+  say_it_came(morning, 1, "18:00")
   expect question(morning) == ""
   morning.click("Log the call")
-  tab = in_march(morning, 1, 21)
+  tab = in_march(morning, 2, 21)
   expect call_log(tab).size == 2
   expect search_route(tab) == ["Begin at Village", "Plot"] and drift(tab) == drifted(54)
 }
@@ -181,9 +181,9 @@ test "a time is read on the plan's clock, and is refused if it's to come or befo
   tab.click("File this plan")
   say_the_bend(tab)
   for (day, clock, complaint) in [
-    (0, "14:01", still_to_come),
-    (-1, "23:59", "That's before the trip's first day, Mon 1 Mar 2027."),
-    (2_900_000, "23:59", still_to_come),
+    (1, "14:01", still_to_come),
+    (0, "23:59", "That's before the trip's first day, Mon 1 Mar 2027."),
+    (2_900_001, "23:59", still_to_come),
   ] {
     say_it_came(tab, day, clock)
     tab.press_in(fuel_field, "enter")
@@ -194,7 +194,7 @@ test "a time is read on the plan's clock, and is refused if it's to come or befo
 
   for clock in ["14:00", "00:00"] {
     say_the_bend(tab)
-    say_it_came(tab, 0, clock)
+    say_it_came(tab, 1, clock)
     tab.click("Log the call")
   }
 
@@ -205,19 +205,19 @@ test "a time is read on the plan's clock, and is refused if it's to come or befo
 }
 
 test "the minute that has just begun isn't refused" {
-  before = on(0, 13, 59)
+  before = on(1, 13, 59)
   wait(58s)
   tab = open_tab("/")
   tab.click("Home office")
   say_the_bend(tab)
   wait(2s)
-  say_it_came(tab, 0, "14:00")
+  say_it_came(tab, 1, "14:00")
   tab.click("Log the call")
   expect call_log(before) == ["Not a check-in, heard Mon 1 Mar, 14:00, {from_the_bend}"]
 }
 
 test "a date with no time, or a time with no date, isn't logged as now" {
-  tab = on(0, 14)
+  tab = on(1, 14)
   say_the_bend(tab)
   (field, typed) = each((date_field, "2027-03-01"), (time_field, "11:00"))
   tab.type(field, typed)
@@ -228,7 +228,7 @@ test "a date with no time, or a time with no date, isn't logged as now" {
 
 test "a time that's half typed isn't logged as now, until it's cleared" {
   set_time_limit(120s)
-  tab = on(0, 14)
+  tab = on(1, 14)
   say_the_bend(tab)
   tab.press_in(each(date_field, time_field), "1")
   tab.click("Log the call")
@@ -238,11 +238,11 @@ test "a time that's half typed isn't logged as now, until it's cleared" {
 }
 
 test "the last check-in brings the team home when it's logged late, until it's taken back" {
-  thursday = on(3, 19)
+  thursday = on(4, 19)
   log_from(thursday, 4, "Village")
-  tab = in_march(thursday, 4, 16)
+  tab = in_march(thursday, 5, 16)
   expect is_alarmed(tab)
-  say_it_came(tab, 4, "12:30")
+  say_it_came(tab, 5, "12:30")
   log_from(tab, 5, "Base")
   expect headline(tab) == "The team is home" and not is_alarmed(tab)
   take_back(tab)
@@ -250,10 +250,10 @@ test "the last check-in brings the team home when it's logged late, until it's t
 }
 
 test "two people who log the same check-in late make only one of it" {
-  first = on(1, 17, 30)
+  first = on(2, 17, 30)
   second = open_tab("/")
   second.click("Home office")
-  for tab in [first, second] { say_it_came(tab, 0, "19:05") }
+  for tab in [first, second] { say_it_came(tab, 1, "19:05") }
   second.type(where_field, "At Village")
   second.click("Yes")
   log_from(first, 1, "Village")
@@ -272,7 +272,7 @@ test "a watch that was already saved keeps its calls in order, each with one tim
   saved = bend_watch.utf8() else panic("not text")
   earlier = open_tab("/")
   earlier.store(:unsent, "watch", saved.replace("2027-03-01T15:00", utc))
-  tab = in_march(earlier, 0, 20)
+  tab = in_march(earlier, 1, 20)
   first = "Not a check-in, heard {shown}, {from_the_bend}"
   expect call_log(tab) == ["Day 1, heard Mon 1 Mar, 19:00, from Village", first]
   take_back(tab)

@@ -109,7 +109,7 @@ test "the zoom buttons are clear of the picture, however it's zoomed" {
 }
 
 test "the office's map marks the latest point, and says what has happened since" {
-  tab = in_march(filed(march_trip()), 0, 11)
+  tab = in_march(filed(march_trip()), 1, 11)
   expect marks(tab) == []
   say_the_bend(tab)
   tab.click("Log the call")
@@ -124,19 +124,19 @@ test "the office's map marks the latest point, and says what has happened since"
   tab.click("Log the call")
   expect marks(tab) == ["Earlier call"] and share_of_leg(tab, ".mark", 2) == 80.0
 
-  evening = in_march(tab, 0, 19)
+  evening = in_march(tab, 1, 19)
   log_from(evening, 1, "Village")
   expect marks(evening) == ["Latest call"] and share_of_leg(evening, ".mark", 1) == 100.0
   expect evening.texts(css(".start .name")) == ["Village"]
 }
 
 test "the mark stays at the call that came last, when an earlier one is logged after it" {
-  tab = in_march(filed(march_trip()), 0, 15)
+  tab = in_march(filed(march_trip()), 1, 15)
   tab.type(where_field, "At Village")
   tab.click("Log the call")
   for (came, share) in [("11:00", 100.0), ("15:00", 60.0)] {
     say_past(tab, 60, "Base", "Village")
-    say_it_came(tab, 0, came)
+    say_it_came(tab, 1, came)
     tab.click("Log the call")
     expect marks(tab) == ["Latest call"] and share_of_leg(tab, ".mark", 1) == share
   }
