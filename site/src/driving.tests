@@ -42,15 +42,27 @@ pub fn in_march(tab: BrowserTab, day: Size, hour: Int, minute: Int = 0) -> Brows
   reopened_at(tab, march_trip(), day, hour, minute)
 }
 
+// The office's screen at this time, with the March trip on file and nothing logged.
+pub fn office_on(day: Size, hour: Int, minute: Int = 0) -> BrowserTab {
+  in_march(filed(march_trip()), day, hour, minute)
+}
+
 pub fn headline(tab: BrowserTab) -> Text { tab.texts(css(".watch h1")).join("") }
 
 pub fn is_alarmed(tab: BrowserTab) -> Bool { tab.count(css(".alarm")) > 0 }
+
+pub fn alarms(tab: BrowserTab) -> List<Text> { tab.texts(css(".alarm span")) }
 
 pub fn call_log(tab: BrowserTab) -> List<Text> { tab.texts(css(".calls span")) }
 
 pub fn search_route(tab: BrowserTab) -> List<Text> { tab.texts(css(".watch .directions strong")) }
 
 pub fn marks(tab: BrowserTab) -> List<Text> { tab.texts(css(".mark text")) }
+
+// What the call form says is wrong with what's been entered.
+pub fn complaints(tab: BrowserTab) -> List<Text> {
+  tab.texts(css(".call :is([role=alert], [role=status])"))
+}
 
 pub const where_field = "Where is the team?"
 pub const fuel_field = "Fuel it will leave there with, if known"
@@ -62,6 +74,17 @@ pub fn say_past(tab: BrowserTab, km: Int, from: Str, to: Str) {
 
 pub fn say_the_bend(tab: BrowserTab) { say_past(tab, 60, "Base", "Village") }
 
+// The call has no point, and only this note.
+pub fn say_elsewhere(tab: BrowserTab, whereabouts: Str) {
+  tab.type(where_field, "Somewhere else")
+  tab.type("Where it is, and anything that it said", whereabouts)
+}
+
+pub fn say_home_for_good(tab: BrowserTab) {
+  tab.type(where_field, "At Base")
+  tab.click("It's home for good")
+}
+
 pub fn log_from(tab: BrowserTab, day: Int, place: Str) {
   tab.type(where_field, "At {place}")
   tab.click("Yes")
@@ -69,8 +92,7 @@ pub fn log_from(tab: BrowserTab, day: Int, place: Str) {
 }
 
 pub fn log_from_elsewhere(tab: BrowserTab, day: Int, whereabouts: Str) {
-  tab.type(where_field, "Somewhere else")
-  tab.type("Where it is, and anything that it said", whereabouts)
+  say_elsewhere(tab, whereabouts)
   tab.click("Yes")
   tab.click("Log day {day}'s check-in")
 }
@@ -82,4 +104,17 @@ pub const time_field = "Time it came, UTC−4"
 pub fn say_it_came(tab: BrowserTab, day: Int, clock: Str) {
   tab.type(date_field, "{march_trip().date_of(day - 1)}")
   tab.type(time_field, clock)
+}
+
+pub fn take_back(tab: BrowserTab) {
+  for step in ["Take back", "Take it back"] { tab.click(step) }
+}
+
+pub fn stand_down(tab: BrowserTab) {
+  for step in ["Stand down", "Stand it down"] { tab.click(step) }
+}
+
+// It stops at the question of whether to amend or replace.
+pub fn file_with_another_day(tab: BrowserTab) {
+  for step in ["Form", "Days", "Add a day after day 3", "File this plan"] { tab.click(step) }
 }

@@ -1,7 +1,6 @@
 // The alarm stays in sight, and shows in the tab's title.
 import test_tabs { BrowserTab, css, open_tab, wait }
-import ../driving { filed, in_march, is_alarmed, log_from, say_the_bend }
-import ../rules/fixtures { march_trip }
+import ../driving { in_march, is_alarmed, log_from, office_on, say_the_bend, stand_down }
 
 with test_tabs
 
@@ -17,7 +16,7 @@ fn scroll_page(tab: BrowserTab, y: F64) { tab.scroll_by(css("html"), 0.0, y) }
 test "the alarm comes into sight on a form that's scrolled to day 5, and at each screen's foot" {
   set_time_limit(120s)
   (width, height) = each((1280, 800), (390, 844))
-  tab = in_march(filed(march_trip()), 1, 20, 59)
+  tab = office_on(1, 20, 59)
   tab.resize(width, height)
   for step in ["Form", "Days"] { tab.click(step) }
   tab.focus("Expected by, day 5")
@@ -36,7 +35,7 @@ test "the alarm comes into sight on a form that's scrolled to day 5, and at each
 }
 
 test "the title begins with the alarm, in a hidden tab too, and is as usual with none" {
-  tab = in_march(filed(march_trip()), 1, 20, 59)
+  tab = office_on(1, 20, 59)
   hidden = open_tab("/")
   hidden.hide()
   expect [tab.title(), hidden.title()] == [usual_title, usual_title]
@@ -45,7 +44,7 @@ test "the title begins with the alarm, in a hidden tab too, and is as usual with
   say_the_bend(tab)
   for step in ["It needs help", "No", "Log the call"] { tab.click(step) }
   for it in [tab, hidden] { expect it.title() == "Help needed – {usual_title}" }
-  for step in ["Stand down", "Stand it down"] { tab.click(step) }
+  stand_down(tab)
   for it in [tab, hidden] { expect it.title() == "Overdue – {usual_title}" }
   log_from(tab, 1, "Village")
   expect [tab.title(), hidden.title()] == [usual_title, usual_title]
@@ -66,7 +65,7 @@ fn expect_nothing_hidden(tab: BrowserTab, height: Int) {
 
 // It's 16:00 on Friday, and the last check-in came from the bend, which gives the longest alarm.
 fn late_on_the_last_day(needs_help: Bool) -> BrowserTab {
-  thursday = in_march(filed(march_trip()), 4, 19)
+  thursday = office_on(4, 19)
   log_from(thursday, 4, "Village")
   tab = in_march(thursday, 5, 16)
   say_the_bend(tab)
@@ -110,7 +109,7 @@ test "going back up the form with Shift+Tab leaves no focused field under an ala
 test "an alarm that goes up over the field that's being typed in moves it clear, and no other" {
   set_time_limit(120s)
   (width, height, top) = each((1280, 800, 60.0), (390, 844, 5.0))
-  tab = in_march(filed(march_trip()), 1, 20, 59)
+  tab = office_on(1, 20, 59)
   tab.resize(width, height)
   for step in ["Form", "Days"] { tab.click(step) }
   (field, is_in_sight) = ("Expected by, day 1", each(true, false))
@@ -147,7 +146,7 @@ test "a dialog leaves the alarms in sight, and can still be filled in" {
 
 test "paper is laid out the same with an alarm as without" {
   set_time_limit(120s)
-  tab = in_march(filed(march_trip()), 1, 20, 59)
+  tab = office_on(1, 20, 59)
   tab.click(each("Trip plan", "Home office"))
   tab.set_printing(true)
   calm = tab.bounding_box(css(".document"))

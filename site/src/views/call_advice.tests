@@ -1,7 +1,7 @@
 import test_tabs { BrowserTab, css }
 import ../driving {
-  call_log, enter, filed, fuel_field, in_march, log_from, open_with, passes, say_it_came, say_past,
-  say_the_bend, search_route, where_field,
+  call_log, enter, filed, fuel_field, in_march, log_from, office_on, open_with, passes, say_it_came,
+  say_past, say_the_bend, search_route, where_field,
 }
 import ../rules/fixtures { march_trip, stocked_march_trip }
 import ../rules/plan { Plan }
@@ -31,7 +31,7 @@ fn log_with(tab: BrowserTab, liters: Int) {
 const no_fuel = "It counts on no fuel on the way."
 
 test "each call from the bend gets the advice for its liters" {
-  tab = in_march(filed(march_trip()), 1, 11)
+  tab = office_on(1, 11)
   for (liters, decision) in [
     (205, "Carry on"), (183, "Carry on"), (182, "Turn back"), (59, "Turn back"),
     (58, "No safe way home"),
@@ -46,7 +46,7 @@ test "each call from the bend gets the advice for its liters" {
 }
 
 test "a late call is warned of sunset and the check-in, unless it's the check-in itself" {
-  tab = in_march(filed(march_trip()), 1, 17, 30)
+  tab = office_on(1, 17, 30)
   is_check_in = each(false, true)
   say_the_bend(tab)
   tab.click(if is_check_in { "Yes" } else { "No" })
@@ -153,7 +153,7 @@ test "that's the day on which the call came, and not the one on which it's logge
 }
 
 test "just after midnight the team is heading for the new day's camp, and just before it isn't" {
-  tab = in_march(filed(march_trip()), 2, 0, 10)
+  tab = office_on(2, 0, 10)
   is_before_midnight = each(false, true)
   say_the_bend(tab)
   if is_before_midnight { say_it_came(tab, 1, "23:59") }
@@ -202,7 +202,7 @@ test "a way that full containers wouldn't cover says so" {
 
 // It's 11:00 on Monday, and the team has called from the bend with 205 L.
 fn heard_from_the_bend() -> BrowserTab {
-  tab = in_march(filed(march_trip()), 1, 11)
+  tab = office_on(1, 11)
   say_the_bend(tab)
   log_with(tab, 205)
   tab

@@ -1,18 +1,13 @@
 import test_tabs { BrowserTab, css, open_tab, wait }
 import ../driving {
-  call_log, filed, fuel_field, headline, in_march, is_alarmed, log_from, say_past, say_the_bend,
-  search_route, where_field,
+  alarms, call_log, fuel_field, headline, in_march, is_alarmed, log_from, office_on, say_past,
+  say_the_bend, search_route, take_back, where_field,
 }
-import ../rules/fixtures { march_trip }
 
 with test_tabs
 
-fn on_monday(hour: Int, minute: Int) -> BrowserTab {
-  in_march(filed(march_trip()), 1, hour, minute)
-}
-
 test "a morning's call answers nothing, and the search begins at its point" {
-  morning = on_monday(11, 0)
+  morning = office_on(1, 11)
   say_the_bend(morning)
   morning.type(fuel_field, "205")
   morning.type("Anything that it said", "A can leaked")
@@ -33,7 +28,7 @@ test "a morning's call answers nothing, and the search begins at its point" {
 }
 
 test "more fuel than the containers hold is refused, and so is a point beyond its leg" {
-  tab = on_monday(11, 0)
+  tab = office_on(1, 11)
   (km, liters, complaint) = each(
     (60, "241", "The containers only hold 240 L."),
     (101, "240", "That leg is 100 km long, so that point isn't on it."),
@@ -49,7 +44,7 @@ test "more fuel than the containers hold is refused, and so is a point beyond it
 }
 
 test "a leg with no kilometers, or fuel that isn't whole liters, isn't logged as unknown" {
-  tab = on_monday(11, 0)
+  tab = office_on(1, 11)
   tab.type(where_field, "Past Village toward Base")
   tab.type("Anything that it said", "All well")
   expect tab.is_disabled("Log the call")
@@ -60,7 +55,7 @@ test "a leg with no kilometers, or fuel that isn't whole liters, isn't logged as
 }
 
 test "near the hour, the office has to say whether a call is the check-in" {
-  evening = on_monday(17, 30)
+  evening = office_on(1, 17, 30)
   say_the_bend(evening)
   expect evening.is_disabled("Log the call")
   is_check_in = each(false, true)
@@ -78,7 +73,7 @@ test "near the hour, the office has to say whether a call is the check-in" {
 }
 
 test "a yes for one day's check-in doesn't stand for the next, and the rest of the call is kept" {
-  tab = in_march(filed(march_trip()), 2, 16, 59)
+  tab = office_on(2, 16, 59)
   tab.type(where_field, "At Village")
   tab.click("Yes")
   wait(70s)
@@ -90,7 +85,7 @@ test "a yes for one day's check-in doesn't stand for the next, and the rest of t
 }
 
 test "two people who take different calls at once lose neither" {
-  first = on_monday(19, 0)
+  first = office_on(1, 19)
   second = open_tab("/")
   second.click("Home office")
   say_the_bend(second)
@@ -100,7 +95,7 @@ test "two people who take different calls at once lose neither" {
 }
 
 test "an earlier call doesn't pass for the last day's check-in, in the alarm's words" {
-  thursday = in_march(filed(march_trip()), 4, 19)
+  thursday = office_on(4, 19)
   log_from(thursday, 4, "Village")
   thursday.type(where_field, "At Village")
   thursday.click("Log the call")
@@ -109,7 +104,7 @@ test "an earlier call doesn't pass for the last day's check-in, in the alarm's w
 
 // Day 3's check-in came from Plot, and at 16:00 on Thursday the team says that it's at Base.
 fn at_base_early() -> BrowserTab {
-  wednesday = in_march(filed(march_trip()), 3, 19)
+  wednesday = office_on(3, 19)
   log_from(wednesday, 3, "Plot")
   tab = in_march(wednesday, 4, 16)
   tab.type(where_field, "At Base")
@@ -126,7 +121,7 @@ test "a team that's home for good isn't missed, unless that call is taken back" 
   expect headline(tab) == "The team is home"
     and not is_alarmed(tab)
     and tab.count(css(".call")) == 0
-  for step in ["Take back", "Take it back"] { tab.click(step) }
+  take_back(tab)
   expect is_alarmed(tab)
   expect tab.has_text(css(".watch hgroup"), "overdue since Thu 4 Mar, 21:00")
 }
@@ -163,7 +158,7 @@ test "a watch from before calls had points keeps its log, alarm and search" {
   ]
   expect not is_alarmed(tab) and tab.count(css(".advice")) == 0
   wait(70s)
-  expect tab.texts(css(".alarm span")) == ["The team missed day 3's check-in, and is overdue."]
+  expect alarms(tab) == ["The team missed day 3's check-in, and is overdue."]
   expect search_route(tab) == ["Begin where the team last called from", "Village", "Plot"]
   expect tab.texts(css(".watch .begin span")) == ["Tue 2 Mar, 19:00: Still at Village"]
 }

@@ -1,8 +1,9 @@
 // A call for help, from when it's logged until its alarm is ended.
 import test_tabs { BrowserTab, css, open_tab }
 import ../driving {
-  call_log, filed, fuel_field, headline, in_march, log_from, marks, reopened_at, say_it_came,
-  say_past, say_the_bend, search_route, where_field,
+  alarms, call_log, file_with_another_day, filed, fuel_field, headline, in_march, log_from, marks,
+  office_on, reopened_at, say_it_came, say_past, say_the_bend, search_route, stand_down, take_back,
+  where_field,
 }
 import ../rules/fixtures { crowded_trip, many_branches, march_trip }
 import ../rules/plan { Plan }
@@ -12,8 +13,6 @@ with test_tabs
 const help = "The team has called for help."
 const overdue = "The team missed day 1's check-in, and is overdue."
 
-fn alarms(tab: BrowserTab) -> List<Text> { tab.texts(css(".alarm span")) }
-
 fn call_for_help(tab: BrowserTab) {
   say_the_bend(tab)
   for step in ["It needs help", "Log the call"] { tab.click(step) }
@@ -21,7 +20,7 @@ fn call_for_help(tab: BrowserTab) {
 
 // It's 11:00 on Monday, and the team has just called for help from the bend.
 fn adrift() -> BrowserTab {
-  tab = in_march(filed(march_trip()), 1, 11)
+  tab = office_on(1, 11)
   expect alarms(tab) == []
   call_for_help(tab)
   tab
@@ -44,16 +43,14 @@ test "a call for help raises the alarm at once, on every screen, and shows the s
 test "the alarm outlasts a check-in, an amendment and a reload, until it's stood down" {
   evening = in_march(adrift(), 1, 19)
   log_from(evening, 1, "Village")
-  for step in ["Form", "Days", "Add a day after day 3", "File this plan", "Amend"] {
-    evening.click(step)
-  }
-
+  file_with_another_day(evening)
+  evening.click("Amend")
   tab = in_march(evening, 1, 19, 30)
   expect alarms(tab) == [help] and search_route(tab) == ["Begin at Village", "Plot"]
   before = tab.stored(:unsent, "watch")
   for step in ["Stand down", "Cancel"] { tab.click(step) }
   expect alarms(tab) == [help] and tab.stored(:unsent, "watch") == before
-  for step in ["Stand down", "Stand it down"] { tab.click(step) }
+  stand_down(tab)
   expect alarms(tab) == [] and search_route(tab) == []
   expect call_log(tab)[1]
     == "Not a check-in, heard Mon 1 Mar, 11:00, from 60 km past Base toward Village, needs help (stood down Mon 1 Mar, 19:30)"
@@ -62,12 +59,12 @@ test "the alarm outlasts a check-in, an amendment and a reload, until it's stood
 test "a check-in still falls overdue, and standing down doesn't answer it" {
   tab = in_march(adrift(), 1, 21, 30)
   expect alarms(tab) == [help, overdue]
-  for step in ["Stand down", "Stand it down"] { tab.click(step) }
+  stand_down(tab)
   expect alarms(tab) == [overdue] and search_route(tab)[0].starts_with("Begin at 60 km")
 }
 
 test "a check-in that asks for help answers the check-in, and raises the alarm" {
-  tab = in_march(filed(march_trip()), 1, 19)
+  tab = office_on(1, 19)
   tab.click("It needs help")
   log_from(tab, 1, "Village")
   expect alarms(in_march(tab, 1, 22)) == [help]
@@ -90,14 +87,14 @@ test "getting home ends the alarm, unless that call asks for help too" {
   if needs_help { tab.click("It needs help") }
   for step in ["It's home for good", "Log the call"] { tab.click(step) }
   expect alarms(tab).has(help) == needs_help and search_route(tab) == []
-  for step in ["Take back", "Take it back"] { tab.click(step) }
+  take_back(tab)
   expect alarms(tab) == [help]
 }
 
 test "a homecoming that's logged late only ends a call for help that didn't come after it" {
   (place, came, is_ended) =
     each(("Base", "10:59", false), ("Base", "11:00", true), ("Village", "11:00", true))
-  morning = in_march(filed(march_trip()), 1, 11)
+  morning = office_on(1, 11)
   morning.type(where_field, "At {place}")
   for step in ["It needs help", "Log the call"] { morning.click(step) }
   tab = in_march(morning, 1, 14)
@@ -112,12 +109,12 @@ test "a homecoming that's logged late only ends a call for help that didn't come
 
   expect search_route(tab) == ["Begin at Base", "Base", "Village"]
   expect tab.is_visible("A boat without power could be 12 km downstream by now.")
-  for step in ["Stand down", "Stand it down"] { tab.click(step) }
+  stand_down(tab)
   expect alarms(tab) == [] and search_route(tab) == []
 }
 
 test "a team that's home is searched for from its later call for help, until that's stood down" {
-  early = in_march(filed(march_trip()), 1, 9)
+  early = office_on(1, 9)
   say_the_bend(early)
   early.click("Log the call")
   morning = in_march(early, 1, 11)
@@ -131,20 +128,17 @@ test "a team that's home is searched for from its later call for help, until tha
   expect search_route(tab)[0] == "Begin at Base" and marks(tab) == ["Begin here"]
   expect tab.is_visible("A boat without power could be 4 km downstream by now.")
 
-  for step in ["Stand down", "Stand it down"] { tab.click(step) }
+  stand_down(tab)
   expect alarms(tab) == [] and search_route(tab) == [] and marks(tab) == ["Latest call"]
   expect tab.title() == "River Fieldwork Travel Plan"
-  for step in ["Take back", "Take it back"] { tab.click(step) }
+  take_back(tab)
   expect headline(tab) == "Next check-in in 7 h"
 }
 
 test "a call for help that's logged late raises the alarm, and the one that came last is named" {
   tab = in_march(adrift(), 1, 14)
   is_stood_down = each(false, true)
-  if is_stood_down {
-    for step in ["Stand down", "Stand it down"] { tab.click(step) }
-  }
-
+  if is_stood_down { stand_down(tab) }
   say_it_came(tab, 1, "10:00")
   call_for_help(tab)
   expect alarms(tab) == [help]
@@ -157,7 +151,7 @@ test "a call for help that's logged late raises the alarm, and the one that came
 test "erasing the call or the watch ends the alarm, and the question says so" {
   tab = adrift()
   if each(false, true) {
-    for step in ["Form", "Days", "Add a day after day 3", "File this plan"] { tab.click(step) }
+    file_with_another_day(tab)
     expect tab.has_text(css("dialog"), "erasing the log ends that alarm")
     tab.click("Replace")
   } else {

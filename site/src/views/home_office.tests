@@ -2,8 +2,9 @@ import json
 import test_tabs { BrowserTab, css, open_tab, wait }
 import time
 import ../driving {
-  enter, filed, headline, in_march, is_alarmed, log_from, log_from_elsewhere, marks, open_with,
-  reopened_at, say_the_bend, search_route, where_field,
+  call_log, enter, file_with_another_day, filed, headline, in_march, is_alarmed, log_from,
+  log_from_elsewhere, marks, office_on, open_with, reopened_at, say_elsewhere, say_the_bend,
+  search_route, take_back, where_field,
 }
 import ../rules/fixtures { march_trip, small_trip }
 import ../rules/generated { trip_numbered }
@@ -36,7 +37,7 @@ test "an open page goes from waiting to due to overdue, and says so on every scr
   expect tab.texts(css(".watch hgroup p")) == [
     "The team has been overdue since {words.date(trip.start)}, 18:03 UTC−4. Marta expected its call.",
   ]
-  expect tab.texts(css(".watch .directions strong")) == ["Begin at Base", "Village", "Plot"]
+  expect search_route(tab) == ["Begin at Base", "Village", "Plot"]
 }
 
 test "a call in the morning can't stand for the evening's" {
@@ -53,16 +54,15 @@ test "after two silent days the search starts at the last camp heard from, and o
   first_night = reopened_at(filed(trip), trip, 1, 18, 5)
   first_night.type("Anything that it said", "All well")
   log_from(first_night, 1, "Plot")
-  expect first_night.texts(css(".calls span"))[0].ends_with(", 18:05, from Plot: All well")
+  expect call_log(first_night)[0].ends_with(", 18:05, from Plot: All well")
 
   tab = reopened_at(first_night, trip, 3, 21, 0)
   expect tab.is_visible("The team missed day 2's check-in, and is overdue.")
-  expect tab.texts(css(".watch .directions strong")) == ["Begin at Plot", "Village", "Base"]
+  expect search_route(tab) == ["Begin at Plot", "Village", "Base"]
   log_from(tab, 3, "Base")
   expect headline(tab) == "The team is home" and not is_alarmed(tab)
 
-  tab.click("Take back")
-  tab.click("Take it back")
+  take_back(tab)
   expect is_alarmed(tab) and tab.count(css(".calls li")) == 1
 }
 
@@ -76,8 +76,7 @@ test "a team that rings from the river on its last day is missed if it doesn't g
   expect headline(night) == "Overdue: start the search" and is_alarmed(night)
   log_from_elsewhere(night, 3, "Paddling")
   expect night.is_visible("The team has called, but isn't back at the base, and is overdue.")
-  expect night.texts(css(".calls span"))[0]
-    .ends_with("20:00, away from the planned place: Paddling")
+  expect call_log(night)[0].ends_with("20:00, away from the planned place: Paddling")
   expect night.is_disabled("Log the call")
   log_from(night, 3, "Base")
   night.reload()
@@ -104,8 +103,7 @@ test "a search begins where the team last called from, and not at a camp that it
   log_from_elsewhere(evening, 1, "Sandbar below Village")
 
   tab = reopened_at(evening, trip, 2, 20, 0)
-  expect tab.texts(css(".watch .directions strong"))
-    == ["Begin where the team last called from", "Base", "Village", "Plot"]
+  expect search_route(tab) == ["Begin where the team last called from", "Base", "Village", "Plot"]
   expect tab.has_text(css(".watch .begin"), "Sandbar below Village")
   expect tab.count(css(".watch .used")) == 2 and tab.count(css(".watch .start")) == 0
 
@@ -114,7 +112,7 @@ test "a search begins where the team last called from, and not at a camp that it
 }
 
 test "a team that's only heard from on its last day is searched for along its whole route" {
-  noon = in_march(filed(march_trip()), 5, 12)
+  noon = office_on(5, 12)
   say_the_bend(noon)
   for step in ["Yes", "Log day 5's check-in"] { noon.click(step) }
   tab = in_march(noon, 5, 15)
@@ -124,13 +122,12 @@ test "a team that's only heard from on its last day is searched for along its wh
   expect search_route(tab) == ["Begin at 60 km past Base toward Village"] + route
   expect tab.is_visible("A boat without power could be 12 km downstream by now.")
 
-  tab.type(where_field, "Somewhere else")
-  tab.type("Where it is, and anything that it said", "Paddling")
+  say_elsewhere(tab, "Paddling")
   for step in ["No", "Log the call"] { tab.click(step) }
   expect tab.is_visible(not_back) and marks(tab) == ["Earlier call"]
   expect search_route(tab) == ["Begin where the team last called from"] + route
 
-  for step in ["Take back", "Take it back", "Take back", "Take it back"] { tab.click(step) }
+  for _ in 0..2 { take_back(tab) }
   expect tab.is_visible("The team missed day 1's check-in, and is overdue.")
   expect tab.has_text(css(".watch hgroup"), "overdue since Mon 1 Mar, 21:00")
 }
@@ -200,17 +197,14 @@ fn at_the_plot() -> BrowserTab {
 
 test "a day that's added in mid-trip starts no search, and the calls are kept" {
   tab = at_the_plot()
-  for step in ["Form", "Days", "Add a day after day 3", "File this plan", "Amend"] {
-    tab.click(step)
-  }
-
+  file_with_another_day(tab)
+  tab.click("Amend")
   if each(false, true) {
     tab.reload()
     tab.click("Home office")
   }
 
-  expect tab.texts(css(".calls span")) == ["Day 2, heard Tue 2 Mar, 19:00, from Plot"]
-    and not is_alarmed(tab)
+  expect call_log(tab) == ["Day 2, heard Tue 2 Mar, 19:00, from Plot"] and not is_alarmed(tab)
   expect headline(tab) == "Next check-in in 10 h" and tab.count(css(".entry")) == 6
   expect tab.is_visible("Marta expects a call from Plot on Wed 3 Mar, 19:00 UTC−4.")
 
@@ -218,7 +212,7 @@ test "a day that's added in mid-trip starts no search, and the calls are kept" {
   expect not is_alarmed(night)
   wait(70s)
   expect night.is_visible("The team missed day 3's check-in, and is overdue.")
-  expect night.texts(css(".watch .directions strong")) == ["Begin at Plot"]
+  expect search_route(night) == ["Begin at Plot"]
 }
 
 // Day 2 becomes work at Village, and day 3 the travel to Plot.
@@ -287,7 +281,7 @@ test "the question says what else stops an amendment" {
 test "Replace starts a new watch even where Amend is offered, and Escape does neither" {
   tab = at_the_plot()
   before = tab.stored(:unsent, "watch")
-  for step in ["Form", "Days", "Add a day after day 3", "File this plan"] { tab.click(step) }
+  file_with_another_day(tab)
   tab.press("escape")
   expect answers(tab) == [] and tab.stored(:unsent, "watch") == before
   for step in ["File this plan", "Replace"] { tab.click(step) }
@@ -302,13 +296,13 @@ test "a late team's calls are kept when it's given another night, and that night
   log_from_elsewhere(morning, 5, "Engine trouble")
   noon = reopened_at(morning, trip, 5, 12, 0)
   log_from_elsewhere(noon, 5, "Back at Village")
-  logged = noon.texts(css(".calls span"))
+  logged = call_log(noon)
   for step in ["Form", "Days"] { noon.click(step) }
   noon.type("Plan for day 5", "Work at Village")
   noon.click("Add a day of travel")
   noon.type("Check in at, day 5", "19:00")
   for step in ["File this plan", "Amend"] { noon.click(step) }
-  expect logged.size == 3 and noon.texts(css(".calls span")) == logged
+  expect logged.size == 3 and call_log(noon) == logged
   expect headline(noon) == "Next check-in in 7 h"
 
   tab = reopened_at(noon, trip, 5, 16, 59)
@@ -459,7 +453,7 @@ test "a team whose filed plan no longer passes is still missed" {
   )
   tab = reopened_at(earlier, trip, 1, 20, 0)
   expect headline(tab) == "Overdue: start the search" and is_alarmed(tab)
-  expect tab.texts(css(".watch .directions strong")) == ["Begin at Base", "Village", "Plot"]
+  expect search_route(tab) == ["Begin at Base", "Village", "Plot"]
   expect tab.texts(css(".stamp")) == ["Draft: does not pass"]
 }
 
@@ -470,11 +464,11 @@ test "a watch from before the rules were tightened keeps its log, alarm and sear
   earlier = open_tab("/")
   earlier.store(:unsent, "watch", march_watch.utf8() else panic("not text"))
   tab = reopened_at(earlier, march_trip(), 2, 20, 59)
-  expect tab.texts(css(".calls span")) == ["Day 1, heard Mon 1 Mar, 19:00"]
+  expect call_log(tab) == ["Day 1, heard Mon 1 Mar, 19:00"]
   expect tab.texts(css(".stamp")) == ["Draft: does not pass"] and not is_alarmed(tab)
   wait(70s)
   expect headline(tab) == "Overdue: start the search" and is_alarmed(tab)
-  expect tab.texts(css(".watch .directions strong")) == ["Begin at Village", "Plot"]
+  expect search_route(tab) == ["Begin at Village", "Plot"]
   log_from(tab, 2, "Plot")
   expect tab.count(css(".calls li")) == 2 and not is_alarmed(tab)
 }

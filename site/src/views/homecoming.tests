@@ -1,19 +1,12 @@
 // A homecoming that's dated before another call.
 import test_tabs { BrowserTab, css, open_tab, wait }
 import ../driving {
-  call_log, filed, fuel_field, headline, in_march, is_alarmed, log_from, say_it_came, say_the_bend,
-  search_route, where_field,
+  call_log, complaints, fuel_field, headline, in_march, is_alarmed, log_from, office_on,
+  say_elsewhere, say_home_for_good, say_it_came, say_the_bend, search_route, stand_down,
+  where_field,
 }
-import ../rules/fixtures { march_trip }
 
 with test_tabs
-
-fn complaints(tab: BrowserTab) -> List<Text> { tab.texts(css(".call [role=alert]")) }
-
-fn say_home_for_good(tab: BrowserTab) {
-  tab.type(where_field, "At Base")
-  tab.click("It's home for good")
-}
 
 fn expect_refusal(tab: BrowserTab, call: Str) {
   before = call_log(tab)
@@ -25,7 +18,7 @@ fn expect_refusal(tab: BrowserTab, call: Str) {
 
 // It's 22:00 on Thursday, and nothing has been heard since Wednesday's check-in.
 fn missing_since_wednesday() -> BrowserTab {
-  wednesday = in_march(filed(march_trip()), 3, 19)
+  wednesday = office_on(3, 19)
   log_from(wednesday, 3, "Plot")
   in_march(wednesday, 4, 22)
 }
@@ -48,7 +41,7 @@ test "it's accepted in that call's minute, or with the time left blank" {
 }
 
 test "the last check-in is refused as having come before a call from the river" {
-  thursday = in_march(filed(march_trip()), 4, 19)
+  thursday = office_on(4, 19)
   log_from(thursday, 4, "Village")
   noon = in_march(thursday, 5, 12)
   say_the_bend(noon)
@@ -64,14 +57,9 @@ test "the last check-in is refused as having come before a call from the river" 
 }
 
 test "after a call for help from the river, or with only a note, more calls can still be logged" {
-  morning = in_march(filed(march_trip()), 1, 11)
+  morning = office_on(1, 11)
   has_point = each(true, false)
-  if has_point {
-    say_the_bend(morning)
-  } else {
-    morning.type(where_field, "Somewhere else")
-    morning.type("Where it is, and anything that it said", "Adrift")
-  }
+  if has_point { say_the_bend(morning) } else { say_elsewhere(morning, "Adrift") }
 
   for step in ["It needs help", "Log the call"] { morning.click(step) }
   tab = in_march(morning, 1, 12)
@@ -85,7 +73,7 @@ test "after a call for help from the river, or with only a note, more calls can 
 }
 
 test "a call from the base stops counting as one once an amendment has renamed the base" {
-  morning = in_march(filed(march_trip()), 1, 7)
+  morning = office_on(1, 7)
   morning.type(where_field, "At Base")
   morning.click("Log the call")
   tab = in_march(morning, 1, 12)
@@ -108,10 +96,9 @@ test "a call from the base stops counting as one once an amendment has renamed t
 }
 
 test "of two calls in one minute, the refusal goes by the second, and the log doesn't" {
-  tab = in_march(filed(march_trip()), 1, 11)
+  tab = office_on(1, 11)
   wait(20s)
-  tab.type(where_field, "Somewhere else")
-  tab.type("Where it is, and anything that it said", "Adrift")
+  say_elsewhere(tab, "Adrift")
   for step in ["It needs help", "Log the call"] { tab.click(step) }
   say_the_bend(tab)
   say_it_came(tab, 1, "11:00")
@@ -124,7 +111,7 @@ test "of two calls in one minute, the refusal goes by the second, and the log do
 
 test "the refusal fits a phone, however long a word the call's note has" {
   set_time_limit(120s)
-  tab = in_march(filed(march_trip()), 1, 11)
+  tab = office_on(1, 11)
   tab.resize(360, 740)
   tab.type(where_field, "Somewhere else")
   tab.paste("Where it is, and anything that it said", "Adrift".repeat(15))
@@ -160,6 +147,6 @@ test "a watch that was saved with such a homecoming keeps its calls, its alarm a
   expect tab.is_visible("The team is home") and is_alarmed(tab)
   expect search_route(tab) == ["Begin at 60 km past Base toward Village", "Base", "Village"]
   expect tab.is_visible("A boat without power could be 12 km downstream by now.")
-  for step in ["Stand down", "Stand it down"] { tab.click(step) }
+  stand_down(tab)
   expect not is_alarmed(tab) and search_route(tab) == []
 }

@@ -2,8 +2,8 @@
 import json
 import test_tabs { BrowserTab, css, open_blank_tab, open_tab, wait }
 import ../driving {
-  call_log, date_field, filed, fuel_field, headline, in_march, is_alarmed, log_from, say_it_came,
-  say_the_bend, search_route, time_field, where_field,
+  call_log, complaints, date_field, fuel_field, headline, in_march, is_alarmed, log_from, office_on,
+  say_it_came, say_the_bend, search_route, take_back, time_field, where_field,
 }
 import ../rules/fixtures { march_trip }
 
@@ -11,21 +11,9 @@ with test_tabs
 
 const from_the_bend = "from 60 km past Base toward Village"
 
-fn take_back(tab: BrowserTab) {
-  for step in ["Take back", "Take it back"] { tab.click(step) }
-}
-
-fn on(day: Size, hour: Int, minute: Int = 0) -> BrowserTab {
-  in_march(filed(march_trip()), day, hour, minute)
-}
-
 fn question(tab: BrowserTab) -> Text { tab.texts(css(".call legend")).join("") }
 
 fn has_answer(tab: BrowserTab) -> Bool { tab.is_checked("Yes") or tab.is_checked("No") }
-
-fn complaints(tab: BrowserTab) -> List<Text> {
-  tab.texts(css(".call :is([role=alert], [role=status])"))
-}
 
 fn drift(tab: BrowserTab) -> List<Text> { tab.texts(css(".watch .lead", showing: "without power")) }
 
@@ -38,7 +26,7 @@ fn fill_in_call_for_help(tab: BrowserTab) {
 }
 
 test "drift and the arrival count from when a call came, and the log has both times" {
-  tab = on(1, 14)
+  tab = office_on(1, 14)
   fill_in_call_for_help(tab)
   say_it_came(tab, 1, "11:00")
   tab.click("Log the call")
@@ -56,7 +44,7 @@ test "drift and the arrival count from when a call came, and the log has both ti
 }
 
 test "left alone or cleared, the time is that of logging, and not of beginning the form" {
-  tab = on(1, 13, 50)
+  tab = office_on(1, 13, 50)
   fill_in_call_for_help(tab)
   if each(false, true) {
     say_it_came(tab, 1, "11:00")
@@ -72,7 +60,7 @@ test "left alone or cleared, the time is that of logging, and not of beginning t
 }
 
 test "Monday's check-in, logged on Tuesday evening, doesn't answer Tuesday's" {
-  tab = on(2, 17, 30)
+  tab = office_on(2, 17, 30)
   tab.type(where_field, "At Village")
   say_it_came(tab, 1, "19:05")
   expect question(tab) == "Is this day 1's check-in?" and is_alarmed(tab)
@@ -85,7 +73,7 @@ test "Monday's check-in, logged on Tuesday evening, doesn't answer Tuesday's" {
 }
 
 test "the form asks again whenever a new time changes which check-in it could be" {
-  tab = on(2, 17, 30)
+  tab = office_on(2, 17, 30)
   tab.type(where_field, "At Village")
   say_it_came(tab, 1, "19:05")
   tab.click("Yes")
@@ -99,7 +87,7 @@ test "the form asks again whenever a new time changes which check-in it could be
 }
 
 test "a call that came over two hours before the check-in can't be it, however late it's logged" {
-  tab = on(1, 20)
+  tab = office_on(1, 20)
   tab.type(where_field, "At Village")
   tab.click("Yes")
   can_be = each(false, true)
@@ -114,7 +102,7 @@ test "a call that came over two hours before the check-in can't be it, however l
 // It's 15:30 on Monday. A call from Village was logged at 15:00, and now one from the bend has
 // been.
 fn with_two_calls(bend_came: Str) -> BrowserTab {
-  earlier = on(1, 15)
+  earlier = office_on(1, 15)
   earlier.type(where_field, "At Village")
   earlier.type(fuel_field, "185")
   earlier.click("Log the call")
@@ -157,7 +145,7 @@ test "of two calls in one minute, the one that was logged later is the latest" {
 }
 
 test "a call from before a check-in that's been answered isn't asked about, and changes no search" {
-  monday = on(1, 19)
+  monday = office_on(1, 19)
   log_from(monday, 1, "Village")
   morning = in_march(monday, 2, 8)
   say_the_bend(morning)
@@ -205,7 +193,7 @@ test "a time is read on the plan's clock, and is refused if it's to come or befo
 }
 
 test "the minute that has just begun isn't refused" {
-  before = on(1, 13, 59)
+  before = office_on(1, 13, 59)
   wait(58s)
   tab = open_tab("/")
   tab.click("Home office")
@@ -217,7 +205,7 @@ test "the minute that has just begun isn't refused" {
 }
 
 test "a date with no time, or a time with no date, isn't logged as now" {
-  tab = on(1, 14)
+  tab = office_on(1, 14)
   say_the_bend(tab)
   (field, typed) = each((date_field, "2027-03-01"), (time_field, "11:00"))
   tab.type(field, typed)
@@ -228,7 +216,7 @@ test "a date with no time, or a time with no date, isn't logged as now" {
 
 test "a time that's half typed isn't logged as now, until it's cleared" {
   set_time_limit(120s)
-  tab = on(1, 14)
+  tab = office_on(1, 14)
   say_the_bend(tab)
   tab.press_in(each(date_field, time_field), "1")
   tab.click("Log the call")
@@ -238,7 +226,7 @@ test "a time that's half typed isn't logged as now, until it's cleared" {
 }
 
 test "the last check-in brings the team home when it's logged late, until it's taken back" {
-  thursday = on(4, 19)
+  thursday = office_on(4, 19)
   log_from(thursday, 4, "Village")
   tab = in_march(thursday, 5, 16)
   expect is_alarmed(tab)
@@ -250,7 +238,7 @@ test "the last check-in brings the team home when it's logged late, until it's t
 }
 
 test "two people who log the same check-in late make only one of it" {
-  first = on(2, 17, 30)
+  first = office_on(2, 17, 30)
   second = open_tab("/")
   second.click("Home office")
   for tab in [first, second] { say_it_came(tab, 1, "19:05") }

@@ -1,9 +1,10 @@
 import test_tabs { BrowserTab, css }
 import ../driving {
-  filed, in_march, log_from, marks, open_with, say_it_came, say_past, say_the_bend, where_field,
+  in_march, log_from, marks, office_on, open_with, say_elsewhere, say_it_came, say_past,
+  say_the_bend, where_field,
 }
 import ../rules/fixtures {
-  crowded_trip, day_to, many_branches, march_trip, one_river, small_trip, trip_with_stop,
+  crowded_trip, day_to, many_branches, one_river, small_trip, trip_with_stop,
 }
 import ../rules/plan { Day }
 import ../rules/river { FuelStop }
@@ -109,7 +110,7 @@ test "the zoom buttons are clear of the picture, however it's zoomed" {
 }
 
 test "the office's map marks the latest point, and says what has happened since" {
-  tab = in_march(filed(march_trip()), 1, 11)
+  tab = office_on(1, 11)
   expect marks(tab) == []
   say_the_bend(tab)
   tab.click("Log the call")
@@ -119,8 +120,7 @@ test "the office's map marks the latest point, and says what has happened since"
   for step in ["It needs help", "Log the call"] { tab.click(step) }
   expect marks(tab) == ["Begin here"] and share_of_leg(tab, ".mark", 2) == 80.0
 
-  tab.type(where_field, "Somewhere else")
-  tab.type("Where it is, and anything that it said", "Up a creek")
+  say_elsewhere(tab, "Up a creek")
   tab.click("Log the call")
   expect marks(tab) == ["Earlier call"] and share_of_leg(tab, ".mark", 2) == 80.0
 
@@ -131,7 +131,7 @@ test "the office's map marks the latest point, and says what has happened since"
 }
 
 test "the mark stays at the call that came last, when an earlier one is logged after it" {
-  tab = in_march(filed(march_trip()), 1, 15)
+  tab = office_on(1, 15)
   tab.type(where_field, "At Village")
   tab.click("Log the call")
   for (came, share) in [("11:00", 100.0), ("15:00", 60.0)] {
