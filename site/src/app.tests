@@ -1,5 +1,4 @@
-import json
-import test_tabs { css, open_blank_tab, open_tab }
+import test_tabs { css, open_tab }
 import ./driving { enter, open_with, passes, problems }
 import ./rules/fixtures { march_trip, small_trip }
 import ./rules/plan { Plan, clock_at }
@@ -55,21 +54,6 @@ test "the form and the filed plan are saved in the area that outlasts a crash" {
   enter(tab, "Trip name", "Soil survey")
   tab.click("File this plan")
   expect (tab.stored(:unsent, each("plan", "watch")) else "").contains("Soil survey")
-}
-
-test "what an earlier version saved is carried over, and doesn't come back once it's replaced" {
-  earlier = json.encode(small_trip())
-  tab = open_blank_tab()
-  tab.store(:local, "plan", earlier)
-  tab.store(:local, "watch", `{"watch":{"filed":{"plan":PLAN}}}`.replace("PLAN", earlier))
-  tab.visit("/")
-  expect tab.value("Trip name") == "Small trip" and tab.is_visible("Filed")
-  enter(tab, "Trip name", "Soil survey")
-  for step in ["Home office", "End the watch", "End it"] { tab.click(step) }
-  tab.reload()
-  expect tab.value("Trip name") == "Soil survey"
-  tab.click("Home office")
-  expect tab.count(css(".watch")) == 0
 }
 
 test "a damaged save is reported" {

@@ -2,8 +2,12 @@
 // March trip's day 1 is Monday 1 March.
 import json
 import test_tabs { BrowserTab, css, open_tab, wait }
-import ./rules/fixtures { march_trip }
+import time
+import ./rules/fixtures { march_trip, small_trip }
 import ./rules/plan { Plan }
+
+// The small trip, from tomorrow. Its check-ins are due at 18:00, and overdue from 20:00.
+pub fn tomorrows_trip() -> Plan { Plan { ..small_trip(), start: time.date(Clock.now() + 24h) } }
 
 // Opens the page with this plan already saved.
 pub fn open_with(trip: Plan) -> BrowserTab {
@@ -117,4 +121,12 @@ pub fn stand_down(tab: BrowserTab) {
 // It stops at the question of whether to amend or replace.
 pub fn file_with_another_day(tab: BrowserTab) {
   for step in ["Form", "Days", "Add a day after day 3", "File this plan"] { tab.click(step) }
+}
+
+pub fn expect_homecoming_refused(tab: BrowserTab, call: Str) {
+  before = call_log(tab)
+  tab.press_in(fuel_field, "enter")
+  expect call_log(tab) == before and is_alarmed(tab) and not tab.is_visible("The team is home")
+  expect tab.is_disabled(css(".call button.primary"))
+  expect complaints(tab) == ["The team can't have been home by then, since it called on {call}."]
 }

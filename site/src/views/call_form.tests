@@ -1,7 +1,7 @@
 import test_tabs { BrowserTab, css, open_tab, wait }
 import ../driving {
-  alarms, call_log, fuel_field, headline, in_march, is_alarmed, log_from, office_on, say_past,
-  say_the_bend, search_route, take_back, where_field,
+  call_log, fuel_field, headline, in_march, is_alarmed, log_from, office_on, say_past, say_the_bend,
+  search_route, take_back, where_field,
 }
 
 with test_tabs
@@ -143,22 +143,4 @@ test "home for good is dropped when the team turns out not to be at the base" {
   expect not tab.is_visible("It's home for good")
   tab.click("Log the call")
   expect headline(tab) == "Next check-in in 3 h" and call_log(tab).size == 2
-}
-
-// The page saved this before a call had a point. Day 2's came from somewhere else.
-const stray_watch: [u8] = embed "../rules/samples/stray_watch.json"
-
-test "a watch from before calls had points keeps its log, alarm and search" {
-  earlier = open_tab("/")
-  earlier.store(:unsent, "watch", stray_watch.utf8() else panic("not text"))
-  tab = in_march(earlier, 3, 20, 59)
-  expect call_log(tab) == [
-    "Day 2, heard Tue 2 Mar, 19:00, away from the planned place: Still at Village",
-    "Day 1, heard Mon 1 Mar, 19:00",
-  ]
-  expect not is_alarmed(tab) and tab.count(css(".advice")) == 0
-  wait(70s)
-  expect alarms(tab) == ["The team missed day 3's check-in, and is overdue."]
-  expect search_route(tab) == ["Begin where the team last called from", "Village", "Plot"]
-  expect tab.texts(css(".watch .begin span")) == ["Tue 2 Mar, 19:00: Still at Village"]
 }

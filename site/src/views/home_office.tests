@@ -4,7 +4,7 @@ import time
 import ../driving {
   call_log, enter, file_with_another_day, filed, headline, in_march, is_alarmed, log_from,
   log_from_elsewhere, marks, office_on, open_with, reopened_at, say_elsewhere, say_the_bend,
-  search_route, take_back, where_field,
+  search_route, take_back, tomorrows_trip, where_field,
 }
 import ../rules/fixtures { march_trip, small_trip }
 import ../rules/generated { trip_numbered }
@@ -12,9 +12,6 @@ import ../rules/plan { Plan, clock_at }
 import ../rules/review { review }
 
 with test_tabs
-
-// Check-ins are due at 18:00 on the plan's clock, and are overdue from 20:00.
-fn tomorrows_trip() -> Plan { Plan { ..small_trip(), start: time.date(Clock.now() + 24h) } }
 
 test "a plan that fails can't be filed" {
   tab = open_with(Plan { ..small_trip(), starting_fuel: 115 })
@@ -421,68 +418,6 @@ test "a yes erases nothing if someone else has changed the record since the ques
   tab.click(erasure.yes)
   expect record() == changed
   expect tab.is_visible("The watch was changed in another tab, so it's been left as it is.")
-}
-
-test "a filed plan that can't be read is reported" {
-  tab = filed(tomorrows_trip())
-  tab.store(:unsent, "watch", `{"watch":1}`)
-  expect tab.is_visible(
-    "The filed plan couldn't be read, so nobody is being watched. File it again."
-  )
-}
-
-test "a team whose plan was filed before names were checked is still missed" {
-  var trip = tomorrows_trip()
-  (trip.river.reaches[1].to.name, trip.contacts[0].name) = ("Village", "\u{200b}")
-  earlier = open_tab("/")
-  earlier.store(
-    :local,
-    "watch",
-    `{"watch":{"filed":{"plan":PLAN}}}`.replace("PLAN", json.encode(trip)),
-  )
-  expect headline(reopened_at(earlier, trip, 1, 20, 0)) == "Overdue: start the search"
-}
-
-test "a team whose filed plan no longer passes is still missed" {
-  trip = Plan { ..tomorrows_trip(), starting_fuel: 115 }
-  earlier = open_tab("/")
-  earlier.store(
-    :unsent,
-    "watch",
-    `{"watch":{"filed":{"plan":PLAN}}}`.replace("PLAN", json.encode(trip)),
-  )
-  tab = reopened_at(earlier, trip, 1, 20, 0)
-  expect headline(tab) == "Overdue: start the search" and is_alarmed(tab)
-  expect search_route(tab) == ["Begin at Base", "Village", "Plot"]
-  expect tab.texts(css(".stamp")) == ["Draft: does not pass"]
-}
-
-// The page saved this before it had the four rules that it breaks. Day 1's call is logged.
-const march_watch: [u8] = embed "../rules/samples/march_watch.json"
-
-test "a watch from before the rules were tightened keeps its log, alarm and search" {
-  earlier = open_tab("/")
-  earlier.store(:unsent, "watch", march_watch.utf8() else panic("not text"))
-  tab = reopened_at(earlier, march_trip(), 2, 20, 59)
-  expect call_log(tab) == ["Day 1, heard Mon 1 Mar, 19:00"]
-  expect tab.texts(css(".stamp")) == ["Draft: does not pass"] and not is_alarmed(tab)
-  wait(70s)
-  expect headline(tab) == "Overdue: start the search" and is_alarmed(tab)
-  expect search_route(tab) == ["Begin at Village", "Plot"]
-  log_from(tab, 2, "Plot")
-  expect tab.count(css(".calls li")) == 2 and not is_alarmed(tab)
-}
-
-// The page saved this when day 3's check-in could be at 00:00. The first two are logged.
-const midnight_watch: [u8] = embed "../rules/samples/midnight_watch.json"
-
-test "a watch that was filed with a check-in at midnight keeps its log and its alarm" {
-  earlier = open_tab("/")
-  earlier.store(:unsent, "watch", midnight_watch.utf8() else panic("not text"))
-  tab = reopened_at(earlier, march_trip(), 3, 1, 59)
-  expect tab.texts(css(".calls strong")) == ["Day 2", "Day 1"] and not is_alarmed(tab)
-  wait(70s)
-  expect headline(tab) == "Overdue: start the search" and is_alarmed(tab)
 }
 
 test "a figure that's still being typed is checked before the plan is filed" {

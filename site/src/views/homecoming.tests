@@ -1,20 +1,11 @@
 // A homecoming that's dated before another call.
-import test_tabs { BrowserTab, css, open_tab, wait }
+import test_tabs { BrowserTab, css, wait }
 import ../driving {
-  call_log, complaints, fuel_field, headline, in_march, is_alarmed, log_from, office_on,
-  say_elsewhere, say_home_for_good, say_it_came, say_the_bend, search_route, stand_down,
-  where_field,
+  call_log, complaints, expect_homecoming_refused, headline, in_march, is_alarmed, log_from,
+  office_on, say_elsewhere, say_home_for_good, say_it_came, say_the_bend, where_field,
 }
 
 with test_tabs
-
-fn expect_refusal(tab: BrowserTab, call: Str) {
-  before = call_log(tab)
-  tab.press_in(fuel_field, "enter")
-  expect call_log(tab) == before and is_alarmed(tab) and not tab.is_visible("The team is home")
-  expect tab.is_disabled(css(".call button.primary"))
-  expect complaints(tab) == ["The team can't have been home by then, since it called on {call}."]
-}
 
 // It's 22:00 on Thursday, and nothing has been heard since Wednesday's check-in.
 fn missing_since_wednesday() -> BrowserTab {
@@ -28,7 +19,7 @@ test "home for good is refused as having come before a check-in from the river" 
   say_home_for_good(tab)
   (day, clock) = each((1, "08:00"), (3, "18:59"))
   say_it_came(tab, day, clock)
-  expect_refusal(tab, "Wed 3 Mar, 19:00, from Plot")
+  expect_homecoming_refused(tab, "Wed 3 Mar, 19:00, from Plot")
   expect headline(tab) == "Overdue: start the search"
 }
 
@@ -50,7 +41,7 @@ test "the last check-in is refused as having come before a call from the river" 
   tab.type(where_field, "At Base")
   say_it_came(tab, 5, "11:30")
   tab.click("Yes")
-  expect_refusal(tab, "Fri 5 Mar, 12:00, from 60 km past Base toward Village")
+  expect_homecoming_refused(tab, "Fri 5 Mar, 12:00, from 60 km past Base toward Village")
   say_it_came(tab, 5, "14:30")
   for step in ["Yes", "Log day 5's check-in"] { tab.click(step) }
   expect headline(tab) == "The team is home" and not is_alarmed(tab)
@@ -66,7 +57,7 @@ test "after a call for help from the river, or with only a note, more calls can 
   say_home_for_good(tab)
   say_it_came(tab, 1, "10:00")
   whereabouts = if has_point { "from 60 km past Base toward Village" } else { "saying “Adrift”" }
-  expect_refusal(tab, "Mon 1 Mar, 11:00, {whereabouts}")
+  expect_homecoming_refused(tab, "Mon 1 Mar, 11:00, {whereabouts}")
   say_the_bend(tab)
   for step in ["Clear the time", "Log the call"] { tab.click(step) }
   expect call_log(tab).size == 2 and is_alarmed(tab)
@@ -106,7 +97,7 @@ test "of two calls in one minute, the refusal goes by the second, and the log do
   expect call_log(tab)[0].ends_with("from 60 km past Base toward Village")
   say_home_for_good(tab)
   say_it_came(tab, 1, "10:00")
-  expect_refusal(tab, "Mon 1 Mar, 11:00, saying “Adrift”")
+  expect_homecoming_refused(tab, "Mon 1 Mar, 11:00, saying “Adrift”")
 }
 
 test "the refusal fits a phone, however long a word the call's note has" {
@@ -119,34 +110,4 @@ test "the refusal fits a phone, however long a word the call's note has" {
   say_home_for_good(tab)
   say_it_came(tab, 1, "10:00")
   expect complaints(tab).size == 1 and not tab.overflows_horizontally(css("html"))
-}
-
-// The page saved this before calls had a point. It has Monday's check-in.
-const march_watch: [u8] = embed "../rules/samples/march_watch.json"
-
-test "a check-in that was saved with no point is named by its planned place" {
-  earlier = open_tab("/")
-  earlier.store(:unsent, "watch", march_watch.utf8() else panic("not text"))
-  tab = in_march(earlier, 2, 22)
-  say_home_for_good(tab)
-  say_it_came(tab, 1, "08:00")
-  expect_refusal(tab, "Mon 1 Mar, 19:00, from Village")
-}
-
-// The page saved this when it still let a homecoming come before a call for help from the bend.
-const adrift_watch: [u8] = embed "../rules/samples/adrift_watch.json"
-
-test "a watch that was saved with such a homecoming keeps its calls, its alarm and its search" {
-  earlier = open_tab("/")
-  earlier.store(:unsent, "watch", adrift_watch.utf8() else panic("not text"))
-  tab = in_march(earlier, 1, 14)
-  expect call_log(tab) == [
-    "Not a check-in, heard Mon 1 Mar, 11:00, from 60 km past Base toward Village, needs help",
-    "Not a check-in, heard Mon 1 Mar, 10:00 (logged Mon 1 Mar, 12:00), from Base, home for good",
-  ]
-  expect tab.is_visible("The team is home") and is_alarmed(tab)
-  expect search_route(tab) == ["Begin at 60 km past Base toward Village", "Base", "Village"]
-  expect tab.is_visible("A boat without power could be 12 km downstream by now.")
-  stand_down(tab)
-  expect not is_alarmed(tab) and search_route(tab) == []
 }

@@ -54,7 +54,7 @@ test "a file with two places of one name opens, but can't be filed until one is 
   expect passes(tab)
 }
 
-test "a file or a saved form that breaks the newer rules opens, and doesn't pass" {
+test "a file or a saved form with a contact aboard or figures that can't be meant opens, and doesn't pass" {
   var trip = march_trip()
   (trip.contacts[0].name, trip.reserve, trip.crew[1].kg) = ("Ana", 0, 0)
   (trip.days[2].engine_hours, trip.days[2].check_in) = (2, clock_at(8, 0))
