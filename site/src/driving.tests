@@ -68,6 +68,8 @@ pub fn complaints(tab: BrowserTab) -> List<Text> {
   tab.texts(css(".call :is([role=alert], [role=status])"))
 }
 
+pub fn dialog_buttons(tab: BrowserTab) -> List<Text> { tab.texts(css("dialog button")) }
+
 pub const where_field = "Where is the team?"
 pub const fuel_field = "Fuel it will leave there with, if known"
 

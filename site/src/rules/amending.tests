@@ -1,7 +1,6 @@
 import json
 import ./calls { Report }
 import ./fixtures { checking_in, day_to, march, march_trip, on_file, watching }
-import ./plan { Day, clock_at }
 import ./river { Place }
 import ./river_edits { with_stop_before }
 

@@ -1,11 +1,55 @@
-// A homecoming that's dated before another call.
+// Coming home early, and a homecoming that's dated before another call.
 import test_tabs { BrowserTab, css, wait }
 import ../driving {
   call_log, complaints, expect_homecoming_refused, headline, in_march, is_alarmed, log_from,
-  office_on, say_elsewhere, say_home_for_good, say_it_came, say_the_bend, where_field,
+  office_on, say_elsewhere, say_home_for_good, say_it_came, say_the_bend, search_route, take_back,
+  where_field,
 }
 
 with test_tabs
+
+// Day 3's check-in came from Plot, and at 16:00 on Thursday the team says that it's at Base.
+fn at_base_early() -> BrowserTab {
+  wednesday = office_on(3, 19)
+  log_from(wednesday, 3, "Plot")
+  tab = in_march(wednesday, 4, 16)
+  tab.type(where_field, "At Base")
+  tab
+}
+
+test "a team that's home for good isn't missed, unless that call is taken back" {
+  thursday = at_base_early()
+  for step in ["It's home for good", "Log the call"] { thursday.click(step) }
+  expect call_log(thursday)[0] == "Not a check-in, heard Thu 4 Mar, 16:00, from Base, home for good"
+  expect thursday.is_visible("It has called from Base, and is home for good.")
+
+  tab = in_march(thursday, 5, 16)
+  expect headline(tab) == "The team is home"
+    and not is_alarmed(tab)
+    and tab.count(css(".call")) == 0
+  take_back(tab)
+  expect is_alarmed(tab)
+  expect tab.has_text(css(".watch hgroup"), "overdue since Thu 4 Mar, 21:00")
+}
+
+test "a team that only calls from the base is still missed, and is looked for there" {
+  thursday = at_base_early()
+  thursday.click("Log the call")
+  tab = in_march(thursday, 4, 20, 59)
+  expect not is_alarmed(tab)
+  wait(70s)
+  expect is_alarmed(tab) and search_route(tab) == ["Begin at Base", "Plot", "Village"]
+  expect tab.texts(css(".watch .begin small")) == ["3.3540° S, 64.7110° W"]
+}
+
+test "home for good is dropped when the team turns out not to be at the base" {
+  tab = at_base_early()
+  tab.click("It's home for good")
+  tab.type(where_field, "At Village")
+  expect not tab.is_visible("It's home for good")
+  tab.click("Log the call")
+  expect headline(tab) == "Next check-in in 3 h" and call_log(tab).size == 2
+}
 
 // It's 22:00 on Thursday, and nothing has been heard since Wednesday's check-in.
 fn missing_since_wednesday() -> BrowserTab {
