@@ -3,8 +3,8 @@ import storage
 import time
 import extra/undo
 import widgets/toasts
-import ./advice { Section }
 import ./earlier_saves
+import ./findings { Section }
 import ./rules/plan { Plan }
 import ./rules/review { review }
 import ./rules/templates

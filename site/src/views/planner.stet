@@ -1,7 +1,7 @@
 // The screen on which a plan is written: the form, beside what the checks make of it.
 import widgets/tabs
-import ../advice { Section }
 import ../desk
+import ../findings { Section }
 import ../words
 import ./boat_form { BoatForm }
 import ./days_form { DaysForm }

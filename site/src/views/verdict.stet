@@ -1,12 +1,12 @@
 // Whether the plan passes, and what's left to mend.
 import icons { Icon }
-import ../advice { Note }
 import ../desk
+import ../findings { Finding }
 import ../office
 
 pub view Verdict() {
-  live problems = advice.problems(desk.plan, desk.checked)
-  live cautions = advice.cautions(desk.plan, desk.checked)
+  live problems = findings.problems(desk.plan, desk.checked)
+  live cautions = findings.cautions(desk.plan, desk.checked)
 
   <section class="panel verdict" class.passes={desk.checked.passes()}>
     <header>
@@ -44,8 +44,8 @@ pub view Verdict() {
       <CopyToForm/>
     }
     <ul>
-      for i, note in @problems key i { <NoteRow note={note} class="problem"/> }
-      for i, note in @cautions key i { <NoteRow note={note} class="caution"/> }
+      for i, finding in @problems key i { <FindingRow finding={finding} class="problem"/> }
+      for i, finding in @cautions key i { <FindingRow finding={finding} class="caution"/> }
     </ul>
   </section>
 }
@@ -56,15 +56,15 @@ pub view CopyToForm() {
   </button>
 }
 
-view NoteRow(note: Note, ...li) {
+view FindingRow(finding: Finding, ...li) {
   fn open_section() {
-    desk.show_section(note.section)
+    desk.show_section(finding.section)
     Window.scroll_into_view("sections")
   }
 
   <li ...>
     <button class="plain" on.click={open_section()}>
-      <span><strong>{note.headline}</strong><small>{note.remedy}</small></span>
+      <span><strong>{finding.headline}</strong><small>{finding.remedy}</small></span>
       <Icon name={icons.chevron_right}/>
     </button>
   </li>

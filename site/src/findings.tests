@@ -22,7 +22,7 @@ test "a shortage is blamed on an unconfirmed stop only if its fuel would be enou
     == ["{start} Shorten the trip, or set out with at least 116 L."]
 }
 
-test "the latest start that's advised does arrive in daylight" {
+test "the latest start that's suggested does arrive in daylight" {
   var trip = small_trip()
   trip.days[0].check_in = clock_at(21, 0)
   trip.days[0].departure = clock_at(13, 0)
@@ -143,7 +143,7 @@ test "the example has its two faults on every day of the year" {
   }
 }
 
-test "whatever the figures, there's advice for every problem" (
+test "whatever the figures, every problem is put into words" (
   boat: Boat,
   reserve: Liters,
   km: Km,

@@ -20,45 +20,47 @@ pub table Section | label: Str {
 }
 
 // `section` is the part of the form in which to mend it.
-pub data Note { section: Section, headline: Text, remedy: Text }
+pub data Finding { section: Section, headline: Text, remedy: Text }
 
-fn note(section: Section, headline: Str, remedy: Str) -> Note { Note { section, headline, remedy } }
+fn finding(section: Section, headline: Str, remedy: Str) -> Finding {
+  Finding { section, headline, remedy }
+}
 
-pub fn problems(plan: Plan, review: Review) -> List<Note> {
+pub fn problems(plan: Plan, review: Review) -> List<Finding> {
   review.problems.map(problem => explain(plan, review, problem))
 }
 
-fn explain(plan: Plan, review: Review, problem: Problem) -> Note {
+fn explain(plan: Plan, review: Review, problem: Problem) -> Finding {
   match problem {
     :no_trip => if plan.river.reaches.is_empty() {
-      note(:river, "There's nowhere to go yet", "Add the places along your route.")
+      finding(:river, "There's nowhere to go yet", "Add the places along your route.")
     } else {
-      note(:days, "The boat never leaves the base", "Add a day of travel.")
+      finding(:days, "The boat never leaves the base", "Add a day of travel.")
     }
-    :not_home(place) => note(
+    :not_home(place) => finding(
       :days,
       "The plan ends at {plan.river.name(place)}",
       "Add the days that bring the team back to {plan.river.base_name}.",
     )
-    :unnamed_place(place) => note(
+    :unnamed_place(place) => finding(
       :river,
       "Place {place + 1} in the list has no name",
       "Give it one that searchers will know.",
     )
-    :shared_name(place) => note(
+    :shared_name(place) => finding(
       :river,
       "Two places are named {plan.river.name(place)}",
       "Rename one, so that searchers know which is meant.",
     )
-    :no_crew => note(:team, "The crew list isn't complete", "Name everyone aboard.")
+    :no_crew => finding(:team, "The crew list isn't complete", "Name everyone aboard.")
     :no_weight(person) => no_weight(plan, person)
-    :no_device => note(:team, "There's no way to reach the team", "Say what it will call in on.")
-    :no_contact(day) => note(
+    :no_device => finding(:team, "There's no way to reach the team", "Say what it will call in on.")
+    :no_contact(day) => finding(
       if plan.contacts.any(who => is_named(who.name)) { :days } else { :team },
       "Nobody expects the check-in on day {day + 1}",
       "Choose a named contact for that day.",
     )
-    :contact_aboard(contact) => note(
+    :contact_aboard(contact) => finding(
       if plan.contacts.any(who => is_named(who.name) and not is_aboard(plan, who)) {
         :days
       } else {
@@ -67,17 +69,17 @@ fn explain(plan: Plan, review: Review, problem: Problem) -> Note {
       "{contact.name} is aboard, and can't expect the team's call at home",
       "Choose someone who stays behind. If these are two people, tell their names apart.",
     )
-    :overfilled => note(
+    :overfilled => finding(
       :boat,
       "{liters(plan.starting_fuel)} won't fit in the containers",
       "They hold {liters(plan.capacity())}, and only that much is counted.",
     )
-    :small_reserve(least) => note(
+    :small_reserve(least) => finding(
       :boat,
       "A reserve of {liters(plan.reserve)} is less than one hour's burn",
       "Keep at least {liters(least)} in reserve.",
     )
-    :overloaded(run) => note(
+    :overloaded(run) => finding(
       :boat,
       "The boat is overloaded from day {run.day + 1}",
       "It carries {run.load} kg, which is {run.load - plan.boat.max_load} kg too much.",
@@ -86,12 +88,12 @@ fn explain(plan: Plan, review: Review, problem: Problem) -> Note {
     :reserve_broken(leg) => reserve_broken(plan, review.legs, leg)
     :dark_departure(leg) => dark_departure(plan, leg)
     :dark_arrival(leg) => dark_arrival(plan, review.legs, leg)
-    :early_check_in(leg) => note(
+    :early_check_in(leg) => finding(
       :days,
       "Day {leg.run.day + 1}'s check-in comes before the team arrives",
       "It reaches {plan.river.name(leg.run.hop.to)} at {clock(leg.arrives())}. Call later, or leave earlier.",
     )
-    :check_in_before_sunrise(day) => note(
+    :check_in_before_sunrise(day) => finding(
       :days,
       "Day {day + 1}'s check-in is before sunrise, at {clock(review.check_ins[day].due)}",
       "The sun rises at {clock(plan.daylight(day, review.check_ins[day].place).sunrise)}, so call no earlier. For midnight, enter 23:59.",
@@ -100,22 +102,22 @@ fn explain(plan: Plan, review: Review, problem: Problem) -> Note {
   }
 }
 
-fn no_weight(plan: Plan, person: Size) -> Note {
+fn no_weight(plan: Plan, person: Size) -> Finding {
   name = plan.crew[person].name
   who = if is_named(name) { name } else { "Person {person + 1}" }
-  note(:team, "{who} weighs 0 kg", "Enter their weight, or the fuel will be understated.")
+  finding(:team, "{who} weighs 0 kg", "Enter their weight, or the fuel will be understated.")
 }
 
-fn no_headway(plan: Plan, run: Run) -> Note {
+fn no_headway(plan: Plan, run: Run) -> Finding {
   current = plan.river.reach_of(run.hop).current
-  note(
+  finding(
     :boat,
     "The boat makes no headway {stretch(plan, run)} on day {run.day + 1}",
     "It's too slow with {run.load} kg aboard, in a current of {current} km/h. No times or fuel can be worked out.",
   )
 }
 
-fn reserve_broken(plan: Plan, legs: [Leg], index: Size) -> Note {
+fn reserve_broken(plan: Plan, legs: [Leg], index: Size) -> Finding {
   (tanks, steps, run) = (plan.tanks(), steps_of(legs), legs[index].run)
   headline = "Fuel falls into the reserve on day {run.day + 1}, {stretch(plan, run)}"
   carry = if fuel.least_needed(tanks, steps) is some(needed) {
@@ -125,28 +127,32 @@ fn reserve_broken(plan: Plan, legs: [Leg], index: Size) -> Note {
   }
 
   if fuel.levels(tanks, steps, :stops_stocked).any(level => level.arrival < tanks.reserve) {
-    return note(:boat, headline, "Shorten the trip, or {carry}.")
+    return finding(:boat, headline, "Shorten the trip, or {carry}.")
   }
 
   stops = Set.of(legs.filter(leg => leg.step.unconfirmed > 0).map(leg => leg.run.hop.from)).keys()
   names = stops.map(place => plan.river.name(place)).join(" and ")
-  note(:river, headline, "The trip relies on unconfirmed fuel at {names}. Confirm it, or {carry}.")
+  finding(
+    :river,
+    headline,
+    "The trip relies on unconfirmed fuel at {names}. Confirm it, or {carry}.",
+  )
 }
 
-fn dark_departure(plan: Plan, leg: Leg) -> Note {
+fn dark_departure(plan: Plan, leg: Leg) -> Finding {
   sunrise = plan.daylight(leg.run.day, leg.run.hop.from).sunrise
-  note(
+  finding(
     :days,
     "Day {leg.run.day + 1} starts in the dark, at {clock(leg.departs)}",
     "The sun rises at {clock(sunrise)}.",
   )
 }
 
-fn dark_arrival(plan: Plan, legs: [Leg], leg: Leg) -> Note {
+fn dark_arrival(plan: Plan, legs: [Leg], leg: Leg) -> Finding {
   (day, place) = (leg.run.day, leg.run.hop.to)
   light = plan.daylight(day, place)
   headline = "Day {day + 1} reaches {plan.river.name(place)} in the dark, at {clock(leg.arrives())}"
-  if leg.arrives() < light.sunrise { return note(:days, headline, "Leave after sunrise.") }
+  if leg.arrives() < light.sunrise { return finding(:days, headline, "Leave after sunrise.") }
 
   // Sunset differs a little from place to place, so every leg of the day has a say.
   today = legs.filter(other => other.run.day == day)
@@ -158,10 +164,10 @@ fn dark_arrival(plan: Plan, legs: [Leg], leg: Leg) -> Note {
     "That's too far for one day's light, so camp on the way."
   }
 
-  note(:days, headline, "The sun sets at {clock(light.sunset)}. {remedy}")
+  finding(:days, headline, "The sun sets at {clock(light.sunset)}. {remedy}")
 }
 
-fn long_engine_time(plan: Plan, review: Review, run: Run) -> Note {
+fn long_engine_time(plan: Plan, review: Review, run: Run) -> Finding {
   (light, due) = (plan.daylight(run.day, run.hop.from), review.check_ins[run.day].due)
 
   // The form takes tenths of an hour, and a check-in before sunrise leaves none.
@@ -172,7 +178,7 @@ fn long_engine_time(plan: Plan, review: Review, run: Run) -> Note {
     ("sunset at {clock(light.sunset)}", "Use the engine less, or add a working day.")
   }
 
-  note(
+  finding(
     :days,
     "Day {run.day + 1}'s {plan.days[run.day].engine_hours} h of engine time doesn't fit the day",
     "From sunrise at {clock(light.sunrise)} to {end}, {hours} h would fit. {remedy}",
@@ -180,25 +186,25 @@ fn long_engine_time(plan: Plan, review: Review, run: Run) -> Note {
 }
 
 // Things that are worth knowing, but don't stop a plan from passing.
-pub fn cautions(plan: Plan, review: Review) -> List<Note> {
+pub fn cautions(plan: Plan, review: Review) -> List<Finding> {
   dusk_arrivals(plan, review.legs) + fuel_left_behind(plan, review.legs)
 }
 
-fn dusk_arrivals(plan: Plan, legs: [Leg]) -> List<Note> {
-  var notes = List<Note>()
+fn dusk_arrivals(plan: Plan, legs: [Leg]) -> List<Finding> {
+  var found = List<Finding>()
   for leg in last_of_each_day(legs) {
     margin = plan.daylight(leg.run.day, leg.run.hop.to).sunset - leg.arrives()
     if leg.run.is_local() or arrives_in_dark(plan, leg) or margin >= dusk_minutes { continue }
     headline = "Day {leg.run.day + 1} ends only {span(margin)} before sunset"
-    notes.push(note(:days, headline, "A small delay would mean arriving in the dark."))
+    found.push(finding(:days, headline, "A small delay would mean arriving in the dark."))
   }
 
-  notes
+  found
 }
 
 // The room is what the trip plan has, with every unconfirmed stop empty.
-fn fuel_left_behind(plan: Plan, legs: [Leg]) -> List<Note> {
-  var notes = List<Note>()
+fn fuel_left_behind(plan: Plan, legs: [Leg]) -> List<Finding> {
+  var found = List<Finding>()
   for index, level in fuel.levels(plan.tanks(), steps_of(legs), :stops_empty) {
     if level.departure < 0 { break }
     leg = legs[index]
@@ -214,8 +220,8 @@ fn fuel_left_behind(plan: Plan, legs: [Leg]) -> List<Note> {
     }
 
     remedy = "There's room for {liters(room)} of the {liters(offered)}. {counted}"
-    notes.push(note(:river, headline, remedy))
+    found.push(finding(:river, headline, remedy))
   }
 
-  notes
+  found
 }
