@@ -5,10 +5,10 @@ import widgets/dialog
 import widgets/toasts
 import ./desk
 import ./earlier_saves
+import ./rules/advice { advice_for }
 import ./rules/amending { amended, obstacles }
 import ./rules/call_order { latest }
 import ./rules/calls { Report }
-import ./rules/counsel { counsel }
 import ./rules/filing { file }
 import ./rules/help { latest_call_for_help, needs_help }
 import ./rules/plan { Plan }
@@ -39,7 +39,7 @@ pub live is_draft_filed = @watch?.filed.plan == desk.plan
 pub live checked = @watch.map(it => review(it.filed.plan))
 
 pub live call_for_help = if @watch is some(kept) { latest_call_for_help(kept) } else { none }
-pub live advice = if @watch is some(kept) { counsel(kept) } else { none }
+pub live advice = if @watch is some(kept) { advice_for(kept) } else { none }
 pub live status: Status? = @watch.map(it => status_of(it, @now))
 
 task carry_over { earlier_saves.carry_over("watch") }

@@ -1,5 +1,5 @@
 // A filed plan and its log of calls, with the four ways in which that log can change. What follows
-// from it is in status.stet, help.stet, search.stet and counsel.stet.
+// from it is in status.stet, help.stet, search.stet and advice.stet.
 import json { Json }
 import ./amending { can_amend }
 import ./call_order { came_before, whole_minutes }

@@ -1,8 +1,8 @@
 // What to tell the team after its latest call.
 import icons { Icon }
 import ../office
+import ../rules/advice { Arrival, Way }
 import ../rules/call_order { latest }
-import ../rules/counsel { Arrival, Way }
 import ../rules/nights { CheckIn }
 import ../rules/plan { Plan }
 import ../rules/points { locate }

@@ -25,7 +25,7 @@ pub data Arrival { minute: Int, is_after_sunset: Bool, is_after_check_in: Bool }
 
 // `day` is that of the next unanswered check-in, or of the call if that's later, but never past the
 // trip's last. There's an `arrival` if the call came on that day, and the boat can reach its camp.
-pub data Counsel {
+pub data Advice {
   from: Fix,
   liters: Size,
   day: Size,
@@ -35,7 +35,7 @@ pub data Counsel {
   arrival: Arrival?,
 }
 
-pub fn counsel(watch: Watch) -> Counsel? {
+pub fn advice_for(watch: Watch) -> Advice? {
   spec plan = watch.filed.plan
 
   // There's advice just when the team is away, and its latest call has liters and a point that's
@@ -122,7 +122,7 @@ pub fn counsel(watch: Watch) -> Counsel? {
 
   leaves = came - day * 1440
   arrival = if 0 <= leaves < 1440 { arrival_at_camp(filed, legs, day, from, leaves) } else { none }
-  Counsel { from, liters, day, going_on: onward, going_home: home, decision, arrival }
+  Advice { from, liters, day, going_on: onward, going_home: home, decision, arrival }
 }
 
 fn way(plan: Plan, stages: [Stage]) -> Way { Way { stages, least: least_for(plan, stages) } }

@@ -3,9 +3,9 @@ import ./fixtures { march, march_trip, stocked_march_trip, the_bend, watching }
 import ./points { CallPoint, PartWay }
 import ./river { FuelStop, Liters }
 
-fn advised(take kept: Watch, report: Report) -> Counsel {
+fn advised(take kept: Watch, report: Report) -> Advice {
   expect kept.log(report)
-  counsel(kept) else panic("there's advice")
+  advice_for(kept) else panic("there's advice")
 }
 
 fn from(point: CallPoint, at: Moment, liters: Liters = 205) -> Report {
@@ -18,7 +18,7 @@ fn summary(way: Way) -> Text {
   "{way.least else -1}: {offers.join(" + ")}".trim()
 }
 
-fn ways_of(advice: Counsel) -> List<Text> { [summary(advice.going_on), summary(advice.going_home)] }
+fn ways_of(advice: Advice) -> List<Text> { [summary(advice.going_on), summary(advice.going_home)] }
 
 test "the advice changes at the very liter that each way takes" {
   (liters, decision) = each<(Liters, Decision)>(
@@ -127,8 +127,8 @@ test "there's no time of arrival for a call before that day, or after the trip's
 
 test "there's no advice without both a point and liters in the latest call, or once it's home" {
   var kept = watching(march_trip())
-  expect counsel(kept) is none
-  expect kept.log(from(the_bend(), march(0, 11))) and counsel(kept) is not none
+  expect advice_for(kept) is none
+  expect kept.log(from(the_bend(), march(0, 11))) and advice_for(kept) is not none
   expect kept.log(
     each(
       Report { at: march(0, 12), point: the_bend() },
@@ -136,5 +136,5 @@ test "there's no advice without both a point and liters in the latest call, or o
       Report { ..from(:at("Base"), march(0, 12)), is_home_for_good: true },
     )
   )
-  expect counsel(kept) is none
+  expect advice_for(kept) is none
 }

@@ -1,7 +1,7 @@
 // The advice for generated trips, checked by sailing each way with every amount of fuel.
 import random
+import ./advice { Decision, advice_for }
 import ./calls { Report }
-import ./counsel { Decision, counsel }
 import ./fixtures { checking_in, loaded_watch }
 import ./generated { trip_numbered }
 import ./model {
@@ -142,7 +142,7 @@ fn checked_decision(seed: u32) -> Decision? {
   came_on = answered + [0, 0, -1, 1, 2, 9][rng.below(6)]
   leaves = if came_on < answered { 1439 } else { [480, 0, 1439][rng.below(3)] }
   expect kept.log(Report { at: trip.moment(0, came_on * 1440 + leaves), point, liters })
-  advice = counsel(kept) else panic("there's advice")
+  advice = advice_for(kept) else panic("there's advice")
   spot = if km == 0 {
     Spot { place: reach.from }
   } else {
