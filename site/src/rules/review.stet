@@ -40,7 +40,7 @@ pub fn review(plan: Plan) -> Review {
   claim if result.passes() { voyage.legs(plan) succeeds and not result.legs.is_empty() }
 
   // The reserve is whole after every leg, without any unconfirmed fuel.
-  claim if result.passes() { keeps_the_reserve(plan, result.legs) }
+  claim if result.passes() { fuel_fits_and_lasts(plan, result.legs) }
 
   // That reserve runs the engine for an hour, and nobody's weight is left out of the load.
   claim if result.passes() { has_an_hours_reserve(plan) and is_everyone_weighed(plan) }
@@ -82,16 +82,17 @@ pub fn review(plan: Plan) -> Review {
   // Nothing else fails a plan.
   claim if voyage.legs(plan) returns legs { result.passes() == is_sound(plan, legs) }
 
+  // These don't depend on the legs, so they're reported even if the boat makes no headway.
   nightly = check_ins(plan)
-  paperwork = naming_problems(plan.river)
-    + paperwork_problems(plan, nightly)
+  other_problems = naming_problems(plan.river)
+    + completeness_problems(plan, nightly)
     + figure_problems(plan)
     + check_ins_before_sunrise(plan, nightly)
   legs = voyage.legs(plan) catch stuck {
     return Review {
       check_ins: nightly,
       legs: [],
-      problems: [Problem.no_headway(stuck.run)] + paperwork,
+      problems: [Problem.no_headway(stuck.run)] + other_problems,
     }
   }
 
@@ -108,11 +109,11 @@ pub fn review(plan: Plan) -> Review {
     every leg in legs { leg.run.is_local() or leg.departs + leg.minutes < 1440 }
   }
 
-  Review { check_ins: nightly, legs, problems: problems + paperwork }
+  Review { check_ins: nightly, legs, problems: problems + other_problems }
 }
 
 spec fn is_sound(plan: Plan, legs: [Leg]) -> Bool {
-  keeps_the_reserve(plan, legs)
+  fuel_fits_and_lasts(plan, legs)
     and has_an_hours_reserve(plan)
     and is_everyone_weighed(plan)
     and has_distinct_names(plan.river)
@@ -123,7 +124,7 @@ spec fn is_sound(plan: Plan, legs: [Leg]) -> Bool {
     }
 }
 
-spec fn keeps_the_reserve(plan: Plan, legs: [Leg]) -> Bool {
+spec fn fuel_fits_and_lasts(plan: Plan, legs: [Leg]) -> Bool {
   plan.starting_fuel <= plan.capacity()
     and lasts(plan.tanks(), plan.starting_fuel, legs.map(leg => leg.step))
 }
@@ -192,7 +193,7 @@ fn figure_problems(plan: Plan) -> List<Problem> {
 }
 
 fn fuel_problems(plan: Plan, legs: [Leg]) -> List<Problem> {
-  claim result.is_empty() == keeps_the_reserve(plan, legs)
+  claim result.is_empty() == fuel_fits_and_lasts(plan, legs)
 
   tanks = plan.tanks()
   var found = List<Problem>()
@@ -291,7 +292,7 @@ fn naming_problems(river: River) -> List<Problem> {
   found
 }
 
-fn paperwork_problems(plan: Plan, nightly: [CheckIn]) -> List<Problem> {
+fn completeness_problems(plan: Plan, nightly: [CheckIn]) -> List<Problem> {
   claim result.is_empty() == is_complete(plan, nightly)
 
   var found = List<Problem>()

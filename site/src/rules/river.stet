@@ -56,7 +56,7 @@ pub fn River.km_from_base(self, number: Size) -> Int {
   @path(number, base).sum(hop => @reach_of(hop).km)
 }
 
-// A move between two neighboring places, in either direction.
+// A reach, in either direction. voyage.stet says how all the pieces of a trip relate.
 pub data Hop { from: Size, to: Size }
 
 pub fn Hop.is_outward(self) -> Bool { @to > @from }

@@ -1,4 +1,15 @@
 // Turns a plan's days into legs, each with its times and its fuel.
+//
+// A piece of a trip has seven names. From the river up to the plan:
+// - A Reach (river.stet) is the water between two neighboring places, as it's entered on the form.
+// - A Hop (river.stet) is a reach in one direction, by the numbers of its two places.
+// - A Run is a hop on one day, with that day's load. A working day's ends where it starts.
+// - A Step (fuel.stet) is a run's fuel alone: what's offered before it, and what it burns.
+// - A Leg is a run with its kilometers, its times and its step. The page calls a reach a leg too.
+//
+// The advice starts from a call's point, which may be in mid-reach, so it has two more:
+// - A Move (ways.stet) is the last so many kilometers of a hop, which may be all of it.
+// - A Stage (ways.stet) is a move, or a leg that's still to come, with its day and its fuel.
 import ./boat { Pace, minutes_for }
 import ./fuel { Step }
 import ./nights { CheckIn, check_ins }

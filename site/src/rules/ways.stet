@@ -1,5 +1,5 @@
 // The two ways from the point of a call: going on with the trip, and going straight home. Neither
-// counts on unconfirmed fuel.
+// counts on unconfirmed fuel. voyage.stet says how all the pieces of a trip relate.
 import ./boat { minutes_for }
 import ./fuel { Step, lasts }
 import ./nights { check_ins }
