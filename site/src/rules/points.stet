@@ -11,22 +11,37 @@ pub type CallPoint = at(place: Text) | along(PartWay)
 
 pub CallPoint is Json
 
-// Either end of the leg counts as the place that's there. It's none beyond them.
-pub fn point_along(river: River, hop: Hop, km: Int) -> CallPoint? {
-  claim (result is not none) == (0 <= km <= river.reach_of(hop).km)
-
-  (from, to, length) = (river.name(hop.from), river.name(hop.to), river.reach_of(hop).km)
-  if km < 0 or km > length { return none }
-  if km == 0 { return :at(from) }
-  if km == length { :at(to) } else { :along(PartWay { from, to, length, km }) }
-}
-
 pub fn is_at(point: CallPoint?, name: Str) -> Bool {
   point is some(:at(place)) and key_of(place) == key_of(name)
 }
 
 // A point on one plan's river, by the numbers of its places.
 pub type Fix = at(place: Size) | along(hop: Hop, km: Size)
+
+// The spot that's `km` along a hop of this length. Either end counts as the place that's there.
+pub fn fix_along(hop: Hop, length: Size, km: Size) -> Fix {
+  if km == 0 { return :at(hop.from) }
+  if km == length { :at(hop.to) } else { :along(hop, km) }
+}
+
+// The same spot by its names. `locate` goes the other way.
+pub fn Fix.named(self, river: River) -> CallPoint {
+  match self {
+    :at(place) => :at(river.name(place))
+    :along(hop, km) => {
+      (from, to, length) = (river.name(hop.from), river.name(hop.to), river.reach_of(hop).km)
+      :along(PartWay { from, to, length, km })
+    }
+  }
+}
+
+// It's none beyond the leg's ends.
+pub fn point_along(river: River, hop: Hop, km: Int) -> CallPoint? {
+  claim (result is not none) == (0 <= km <= river.reach_of(hop).km)
+
+  length = river.reach_of(hop).km
+  if 0 <= km <= length { fix_along(hop, length, km).named(river) } else { none }
+}
 
 pub spec fn is_on(river: River, fix: Fix) -> Bool {
   match fix {

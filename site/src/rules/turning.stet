@@ -3,6 +3,7 @@
 import ./boat { Boat, Pace, minutes_for }
 import ./fuel { Level, Step, Tanks, lasts }
 import ./plan { Plan }
+import ./points { Fix, fix_along }
 import ./river { Hop, base }
 import ./voyage { Leg, Run, confirmed_at, ground_speed, pace_on, steps_of }
 
@@ -140,6 +141,10 @@ spec fn can_turn_anywhere_on(plan: Plan, legs: [Leg], index: Size) -> Bool {
 
 // A point on the trip, `km` along one of its legs.
 pub data TurningPoint { leg: Size, km: Size }
+
+pub fn TurningPoint.fix(self, legs: [Leg]) -> Fix {
+  fix_along(legs[@leg].run.hop, legs[@leg].km, @km)
+}
 
 // The last point before the team first loses the option of going straight home. It's none if that
 // never happens.

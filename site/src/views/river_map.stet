@@ -27,7 +27,12 @@ pub view RiverMap(plan: Plan, review: Review, search: Search? = none, mark: Mark
     words.nights(@nights[place])
   })
 
-  live turning = if search is none and mark is none { turning_fix(plan, review) } else { none }
+  live turning = if search is none and mark is none {
+    turning_point(plan, review.legs)?.fix(review.legs)
+  } else {
+    none
+  }
+
   live layout = lay_out(
     plan.river,
     map_room.width,
@@ -81,13 +86,6 @@ fn nights_at(review: Review, place_count: Size) -> List<List<Int>> {
   }
 
   nights
-}
-
-fn turning_fix(plan: Plan, review: Review) -> Fix? {
-  point = try turning_point(plan, review.legs)
-  leg = review.legs[point.leg]
-  if point.km == 0 { return :at(leg.run.hop.from) }
-  if point.km == leg.km { :at(leg.run.hop.to) } else { :along(leg.run.hop, point.km) }
 }
 
 view Water(plan: Plan, layout: Layout, place: Size, is_used: Bool) {

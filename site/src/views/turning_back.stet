@@ -14,7 +14,7 @@ pub view TurningBack(plan: Plan, legs: List<Leg>) {
       <li class="bad">
         <Icon name={icons.flag}/>
         <p>
-          <strong>"Turning point: {whereabouts(plan, legs[point.leg], point)}"</strong>
+          <strong>"Turning point: {whereabouts(plan, legs, point)}"</strong>
           <small>
             "Past it, the team can't go straight home on confirmed fuel and keep its reserve."
           </small>
@@ -51,16 +51,10 @@ pub view TurningBack(plan: Plan, legs: List<Leg>) {
   </ul>
 }
 
-fn whereabouts(plan: Plan, leg: Leg, point: TurningPoint) -> Text {
-  (from, to) = (plan.river.name(leg.run.hop.from), plan.river.name(leg.run.hop.to))
-  day = "day {leg.run.day + 1}"
-  if leg.run.is_local() { return "{from}, before using the engine on {day}" }
-  if point.km == 0 { return "{from}, on {day}" }
-  if point.km == leg.km {
-    "{to}, on {day}"
-  } else {
-    "{point.km} km past {from} toward {to}, on {day}"
-  }
+fn whereabouts(plan: Plan, legs: [Leg], point: TurningPoint) -> Text {
+  run = legs[point.leg].run
+  when = if run.is_local() { "before using the engine on" } else { "on" }
+  "{words.point(point.fix(legs).named(plan.river))}, {when} day {run.day + 1}"
 }
 
 fn decision(halt: Halt) -> Str {
