@@ -80,8 +80,9 @@ fn assess(tanks: Tanks, leg: Size, aboard: Int, home: List<Step>?, onward: [Step
   Halt { leg, aboard, needed, can_finish }
 }
 
-// The way to the base from a place. It collects the confirmed fuel that the `remaining` legs would
-// have, at the places that it passes.
+// The way to the base from a place on the planned route. It collects the confirmed fuel that the
+// `remaining` legs would have, wherever it passes, and that includes the place where it starts.
+// `going_home` in ways.stet is for a call, and leaves that place's fuel out.
 fn way_home(plan: Plan, place: Size, load: Size, remaining: [Leg]) -> List<Step>? {
   spec hops = plan.river.path(place, base)
   claim (result is none) == any hop in hops { ground_speed(plan, hop, load) <= 0 }

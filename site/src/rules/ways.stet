@@ -73,6 +73,7 @@ pub fn minutes_on(plan: Plan, move: Move, load: Size) -> Size? {
 pub fn load_at_end_of(plan: Plan, day: Size) -> Size {
   require day < plan.days.size
   claim result == load_after(plan, check_ins(plan)[..day + 1])
+  claim every earlier in 0..=day { result >= load_after(plan, check_ins(plan)[..earlier]) }
 
   done = check_ins(plan)[..day + 1]
   plan.starting_load()
@@ -127,10 +128,7 @@ pub fn going_on(plan: Plan, legs: [Leg], day: Size, from: Fix) -> List<Stage> {
       and stage.offered == if has_left(before) { leg.step.confirmed } else { 0 }
   }
 
-  // No fuel is counted that the plan doesn't have confirmed, and none is counted twice.
-  claim every place: Size { offered_at(result, place) <= confirmed_at(legs, place) }
-
-  // Nor is any that was to be collected on an earlier day.
+  // No fuel is counted twice, or unless the plan has it confirmed for this day or a later one.
   claim every place: Size {
     offered_at(result, place) <= still_to_collect(legs, day, place)
   }
@@ -168,6 +166,8 @@ pub fn going_on(plan: Plan, legs: [Leg], day: Size, from: Fix) -> List<Stage> {
 }
 
 // Straight to the base. A stop gives whatever going on, which is `onward`, would be offered there.
+// The call's own point gives none, since the call's liters include it. `way_home` in turning.stet
+// is for the plan's turning point, and does count the fuel where it starts.
 pub fn going_home(plan: Plan, onward: [Stage], day: Size, from: Fix) -> List<Stage> {
   proved require day < plan.days.size and is_on(plan.river, from)
   claim makes(plan, result, route(plan.river, from, base), load_at_end_of(plan, day))

@@ -31,8 +31,6 @@ pub view Verdict() {
       <p>
         "The reserve holds on confirmed fuel alone, the boat travels in daylight, and someone expects a call every night."
       </p>
-    }
-    if desk.checked.passes() {
       <p class="muted">
         "Filing starts the watch in this browser only. For an office on another computer, download the plan, and have it opened and filed there."
       </p>
