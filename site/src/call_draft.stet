@@ -52,15 +52,37 @@ pub data Draft {
   note: Text = "",
 }
 
-// What the date and the time come to.
 pub type Timing = blank | half_entered | refused(Refusal) | entered
 
-// What a draft comes to. `open_day` has the check-in that the call could be, which the office is
-// asked about, and `refusal` says why `report` can't be logged.
+// What the date and the time come to. `at` is the present until both have been entered.
+pub data Came { timing: Timing, at: Moment }
+
+pub fn Draft.came(self, plan: Plan, now: Moment) -> Came {
+  if @date is none and @clock is none { return Came { timing: :blank, at: now } }
+  (some(date), some(clock)) = (@date, @clock) else return Came { timing: :half_entered, at: now }
+  at = plan.moment_on(date, clock)
+  Came {
+    timing: if time_refusal(plan, at, now) is some(why) { :refused(why) } else { :entered },
+    at,
+  }
+}
+
+fn Came.is_usable(self) -> Bool { @timing is :blank | :entered }
+
+// The day of the check-in that the call could be, which the office is asked about.
+pub fn Came.open_day(self, watch: Watch, review: Review) -> Size? {
+  if not @is_usable() { return none }
+  answerable(review.check_ins, watch.answered(), minutes_into(watch.filed.plan, @at))
+}
+
+// The question is asked again once a usable time has changed which check-in the call could be.
+pub fn Draft.drop_stale_answer(edit self, came: Came, open_day: Size?) {
+  if came.is_usable() and @answer?.day != open_day { @answer = none }
+}
+
+// What a whole draft comes to. `refusal` says why `report` can't be logged.
 pub data Reading {
   whereabouts: Whereabouts?,
-  timing: Timing,
-  open_day: Size?,
   can_be_home_early: Bool,
   report: Report,
   refusal: Refusal?,
@@ -70,29 +92,23 @@ pub data Reading {
 // `choices` are those that the form offers.
 pub fn Draft.read(
   self,
-  choices: [Whereabouts],
   watch: Watch,
-  review: Review,
+  choices: [Whereabouts],
+  came: Came,
+  open_day: Size?,
   now: Moment,
 ) -> Reading {
   plan = watch.filed.plan
   whereabouts = @choice.map(index => choices[index])
   point = if whereabouts is some(chosen) { chosen.point(plan.river, @km) } else { none }
-  (timing, at) = @time_it_came(plan, now)
-  open_day = if timing.is_usable() {
-    answerable(review.check_ins, watch.answered(), minutes_into(plan, at))
-  } else {
-    none
-  }
-
   is_answered = open_day is none or @answer?.day == open_day
   check_in = if is_answered and @answer?.is_check_in == true { open_day } else { none }
 
   // The last check-in from the base brings the team home by itself.
   can_be_home_early = is_at(point, plan.river.base_name) and check_in != plan.days.size - 1
   report = Report {
-    at,
-    logged_at: if timing == :blank { none } else { now },
+    at: came.at,
+    logged_at: if came.timing == :blank { none } else { now },
     point,
     note: @note.trim(),
     liters: @liters,
@@ -103,32 +119,13 @@ pub fn Draft.read(
 
   refusal = refusal_for(watch, report)
   is_placed = report.point is not none or whereabouts == :elsewhere
-  is_complete = is_placed and timing.is_usable() and is_answered and refusal is none
-  Reading { whereabouts, timing, open_day, can_be_home_early, report, refusal, is_complete }
-}
-
-// The time is `now` until both the date and the clock have been entered.
-fn Draft.time_it_came(self, plan: Plan, now: Moment) -> (Timing, Moment) {
-  match (@date, @clock) {
-    (none, none) => (:blank, now)
-    (some(date), some(clock)) => {
-      at = plan.moment_on(date, clock)
-      if time_refusal(plan, at, now) is some(why) { (:refused(why), at) } else { (:entered, at) }
-    }
-    else => (:half_entered, now)
-  }
-}
-
-fn Timing.is_usable(self) -> Bool { self is :blank | :entered }
-
-// Whether the answer was given for another check-in than the one that the call could now be.
-pub fn Reading.outdates(self, answer: Answer?) -> Bool {
-  @timing.is_usable() and answer is some(given) and given.day != @open_day
+  is_complete = is_placed and came.is_usable() and is_answered and refusal is none
+  Reading { whereabouts, can_be_home_early, report, refusal, is_complete }
 }
 
 // The report, as it's logged at this very moment.
 pub fn Reading.stamped(self, now: Moment) -> Report {
-  if @timing == :blank {
+  if @report.logged_at is none {
     Report { ..@report, at: now }
   } else {
     Report { ..@report, logged_at: now }

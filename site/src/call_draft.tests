@@ -5,7 +5,8 @@ import ./rules/review { review }
 // It's 19:00 on Monday, and nothing has been logged.
 fn reading_of(draft: Draft) -> Reading {
   trip = march_trip()
-  draft.read(choices_on(trip.river), watching(trip), review(trip), march(0, 19))
+  (watch, came) = (watching(trip), draft.came(trip, march(0, 19)))
+  draft.read(watch, choices_on(trip.river), came, came.open_day(watch, review(trip)), march(0, 19))
 }
 
 // A call from Village, which is said to be Monday's check-in.
@@ -34,6 +35,10 @@ test "the answer is kept while the time is unusable, and dropped once it rules t
     (checking_in_at(16), :entered, true),
   )
   reading = reading_of(draft)
-  expect reading.timing == timing and reading.outdates(draft.answer) == is_outdated
   expect reading.report.check_in is none and reading.is_complete == (timing == :entered)
+
+  (trip, came) = (march_trip(), draft.came(march_trip(), march(0, 19)))
+  var retimed = draft
+  retimed.drop_stale_answer(came, came.open_day(watching(trip), review(trip)))
+  expect came.timing == timing and (retimed.answer is none) == is_outdated
 }

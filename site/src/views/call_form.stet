@@ -6,7 +6,7 @@ import ../rules/calls { Call, Report }
 import ../rules/nights { CheckIn }
 import ../rules/plan { Plan }
 import ../rules/points { is_at }
-import ../rules/refusals { earliest_call_minutes }
+import ../rules/refusals { Refusal, earliest_call_minutes }
 import ../rules/review { Review }
 import ../rules/watch { Watch }
 import ../words
@@ -16,12 +16,14 @@ pub view CallForm(watch: Watch, review: Review) {
   var draft = Draft {}
   live plan = watch.filed.plan
   live choices = choices_on(@plan.river)
-  live reading = @draft.read(@choices, watch, review, office.now)
+  live came = @draft.came(@plan, office.now)
+  live open_day = @came.open_day(watch, review)
+  live reading = @draft.read(watch, @choices, @came, @open_day, office.now)
 
   // The page's clock can be seconds behind, and would then refuse the minute that has just begun.
   fn notice_new_time() {
     office.read_clock()
-    if @reading.outdates(@draft.answer) { @draft.answer = none }
+    @draft.drop_stale_answer(@came, @open_day)
   }
 
   fn submit() {
@@ -30,14 +32,25 @@ pub view CallForm(watch: Watch, review: Review) {
 
   <form class="call" on.submit={submit()}>
     <h2>"Log a call"</h2>
-    <WhereFields plan={@plan} choices={@choices} reading={@reading} draft={edit @draft}/>
+    <div class="fields">
+      <WhereField plan={@plan} choices={@choices} choice={edit @draft.choice}/>
+      if @reading.whereabouts is some(:along(hop)) {
+        <Measure label="How far past {@plan.river.name(hop.from)}" unit="km">
+          <input inputmode="numeric" value={edit @draft.km}/>
+        </Measure>
+      }
+      <Measure label="Fuel it will leave there with, if known" unit="L">
+        <input inputmode="numeric" value={edit @draft.liters}/>
+      </Measure>
+    </div>
+    <FigureMessages plan={@plan} reading={@reading} km={@draft.km}/>
     <WhenFields plan={@plan} draft={edit @draft} on.retime={notice_new_time()}>
-      <TimeMessage plan={@plan} review={review} reading={@reading}/>
+      <TimeMessage plan={@plan} review={review} timing={@came.timing} refusal={@reading.refusal}/>
     </WhenFields>
     <label class="tick">
       <input type="checkbox" checked={edit @draft.needs_help}/>"It needs help"
     </label>
-    if @reading.open_day is some(day) {
+    if @open_day is some(day) {
       <CheckInQuestion day={day} answer={edit @draft.answer}>
         <CheckInHint plan={@plan} check_in={review.check_ins[day]} report={@reading.report}/>
       </CheckInQuestion>
@@ -63,33 +76,24 @@ pub view CallForm(watch: Watch, review: Review) {
         "Log the call"
       }
     </button>
-    if @reading.open_day is none { <WhyNoCheckIn timing={@reading.timing}/> }
+    if @open_day is none { <WhyNoCheckIn timing={@came.timing}/> }
   </form>
 }
 
-view WhereFields(plan: Plan, choices: List<Whereabouts>, reading: Reading, edit draft: Draft) {
-  <div class="fields">
-    <label>
-      "Where is the team?"
-      <select value={edit @draft.choice}>
-        <option value="">"Choose…"</option>
-        for index, choice in choices key index {
-          <option value={index}>{choice.label(plan.river)}</option>
-        }
-      </select>
-    </label>
-    if reading.whereabouts is some(:along(hop)) {
-      <Measure label="How far past {plan.river.name(hop.from)}" unit="km">
-        <input inputmode="numeric" value={edit @draft.km}/>
-      </Measure>
-    }
-    <Measure label="Fuel it will leave there with, if known" unit="L">
-      <input inputmode="numeric" value={edit @draft.liters}/>
-    </Measure>
-  </div>
-  if reading.whereabouts is some(:along(hop))
-      and @draft.km is not none
-      and reading.report.point is none {
+view WhereField(plan: Plan, choices: List<Whereabouts>, edit choice: Size?) {
+  <label>
+    "Where is the team?"
+    <select value={edit @choice}>
+      <option value="">"Choose…"</option>
+      for index, offered in choices key index {
+        <option value={index}>{offered.label(plan.river)}</option>
+      }
+    </select>
+  </label>
+}
+
+view FigureMessages(plan: Plan, reading: Reading, km: Int?) {
+  if reading.whereabouts is some(:along(hop)) and km is not none and reading.report.point is none {
     <p class="danger" role="alert">
       "That leg is {plan.river.reach_of(hop).km} km long, so that point isn't on it."
     </p>
@@ -123,22 +127,22 @@ view WhenFields(plan: Plan, edit draft: Draft, children: view(), on.retime) {
   </div>
 }
 
-view TimeMessage(plan: Plan, review: Review, reading: Reading) {
-  if reading.timing == :refused(:still_to_come) {
+view TimeMessage(plan: Plan, review: Review, timing: Timing, refusal: Refusal?) {
+  if timing == :refused(:still_to_come) {
     <p class="danger" role="alert">
       "That time is still to come. It's now {words.moment(plan, office.now)} {words.zone(plan)}."
     </p>
-  } else if reading.timing == :refused(:before_the_trip) {
+  } else if timing == :refused(:before_the_trip) {
     <p class="danger" role="alert">
       "That's before the trip's first day, {words.date(plan.start)} {plan.start.year}."
     </p>
-  } else if reading.timing == :half_entered {
+  } else if timing == :half_entered {
     <p role="status">"Enter both the date and the time, or leave both blank."</p>
-  } else if reading.refusal is some(:called_since(call)) {
+  } else if refusal is some(:called_since(call)) {
     <p class="danger" role="alert">
       "The team can't have been home by then, since it called on {described(plan, review, call)}."
     </p>
-  } else if reading.timing == :blank {
+  } else if timing == :blank {
     <p class="muted">"Leave these blank if the call has just come."</p>
   }
 }
