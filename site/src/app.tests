@@ -1,5 +1,5 @@
 import test_tabs { css, open_tab }
-import ./driving { enter, open_with, passes, problems }
+import ./driving { enter, fuel_field, open_with, passes, problems, say_past }
 import ./rules/fixtures { march_trip, small_trip }
 import ./rules/plan { Plan, clock_at }
 
@@ -65,7 +65,7 @@ test "a damaged save is reported" {
   expect tab.is_visible(notice)
 }
 
-test "the example passes once its own remedies are followed, and can then be filed" {
+test "README.md's example runs as shown, from mending the first visit's trip to logging a call" {
   tab = open_tab("/")
   tab.click("Fuel at Vila Aurora is confirmed")
   tab.click("Days")
@@ -78,6 +78,17 @@ test "the example passes once its own remedies are followed, and can then be fil
   (upland, lake) = ("Castanhal plot", "Lago Preto plot")
   starts = ["Tefé station", "Vila Aurora", upland, upland, upland, lake, lake]
   expect tab.texts(css(".entry .begin > strong")) == starts.map(place => "Begin at {place}")
+
+  for (liters, decision) in [("200", "Carry on"), ("150", "Turn back")] {
+    say_past(tab, 20, "Boca do Japurá", "Vila Aurora")
+    tab.type(fuel_field, liters)
+    tab.click("Log the call")
+    expect tab.texts(css(".advice :is(h2, strong)")) == [
+      decision,
+      "Going on takes 156 L with the reserve.",
+      "Going home takes 53 L with the reserve.",
+    ]
+  }
 }
 
 test "clicking and typing at random never breaks the page" {
